@@ -1,0 +1,136 @@
+// Turns a station's bytes into events with full times, from pieces that may end anywhere.
+must only panic explicitly
+
+import ./wire { Event, Kind, Time }
+
+pub table Problem | message: Str {
+  no_start        | "it doesn't begin with a start record"
+  unknown_record  | "the record is of no known kind"
+  out_of_order    | "the record is out of order, or repeated"
+  during_loss     | "there's a click or a second loss during a loss"
+  stray_resume    | "recording resumes, but nothing was lost"
+  after_end       | "there's more data after the end record"
+  cut_short       | "the stream stops before its end record"
+}
+
+// The offset is that of the first byte that isn't part of a good record.
+pub data Damage { offset: Int, problem: Problem }
+
+pub Damage is Shown {
+  fn text(self) -> Text { "byte {@offset}: {@problem.message}" }
+}
+
+type Phase = unstarted | recording | losing | ended
+
+// A timed record's place in its period: its counter, and then its code. -1 is before them all.
+type Rank = Int where -1 <= it < 1 << 32
+
+pub type Decoder {
+  phase: Phase = :unstarted,
+  epoch: Time = 0,  // The time of the latest rollover.
+  last_rank: Rank = -1,
+  offset: Int = 0,         // How many bytes the good records have taken up.
+  partial: List<u8> = [],  // The start of a record whose other bytes are still to come.
+}
+
+pub fn Decoder.new() -> Decoder { Decoder {} }
+
+// No event that's still to come is earlier than this.
+pub fn Decoder.now(self) -> Time { later(@epoch, max(@last_rank, 0) / 16) }
+
+// Calls visit for each event that the piece completes. A decoder that has failed mustn't be fed
+// again.
+pub inline fn Decoder.feed(edit self, piece: [u8], visit: fn(Event)) {
+  var at: Size = 0
+  if @partial.first() is some(first_byte) {
+    size = wire.record_size(first_byte)
+    while @partial.size < size {
+      if at == piece.size { return }
+      @partial.push(piece[at])
+      at += 1
+    }
+
+    record = replace(edit @partial, [])
+    if @read(record[..size]) is some(event) { visit(event) }
+  }
+
+  while at < piece.size {
+    size = wire.record_size(piece[at])
+    if size > piece.size - at { break }
+    if @read(piece[at..at + size]) is some(event) { visit(event) }
+    at += size
+  }
+
+  @partial.extend(piece[at..])
+}
+
+// Call this when there are no more bytes. A pipe looks finished even if its writer has died, so
+// only the end record shows that the stream is whole.
+pub fn Decoder.finish(self) {
+  claim succeeds == (@phase is :ended and @partial.is_empty())
+
+  if @phase is not :ended { fail @damage(:cut_short) }
+  if not @partial.is_empty() { fail @damage(:after_end) }
+}
+
+fn Decoder.read(edit self, record: [u8]) -> Event? {
+  require record.size > 0, record.size == wire.record_size(record[0])
+
+  var event: Event? = none
+  if @phase is :ended { fail @damage(:after_end) }
+  if @phase is :unstarted {
+    if record != wire.start_record { fail @damage(:no_start) }
+    @phase = :recording
+  } else if record.size == 4 {
+    event = @read_timed(record.load_be32(0))
+  } else {
+    rollovers = rollover_count(record) else fail @damage(:unknown_record)
+    @epoch = later(@epoch, i128(rollovers) * wire.period)
+    @last_rank = -1
+  }
+
+  @offset = @offset.checked_add(record.size) else panic("no stream has 2^63 bytes")
+  event
+}
+
+fn Decoder.read_timed(edit self, word: u32) -> Event {
+  code = Int(word) / wire.period
+  counter = Int(word) % wire.period
+  kind = kind_of(u8(code)) else fail @damage(:unknown_record)
+  rank = counter * 16 + code
+  if rank <= @last_rank { fail @damage(:out_of_order) }
+
+  @phase = match kind {
+    :click(_) | :loss if @phase is :losing => fail @damage(:during_loss)
+    :resume if @phase is :recording => fail @damage(:stray_resume)
+    :click(_) | :resume => :recording
+    :loss => :losing
+    :end => :ended
+  }
+
+  @last_rank = rank
+  Event { time: later(@epoch, counter), kind }
+}
+
+fn Decoder.damage(self, problem: Problem) -> Damage { Damage { offset: @offset, problem } }
+
+fn kind_of(code: u8) -> Kind? {
+  if code == wire.resume_code { return :resume }
+  if code == wire.loss_code { return :loss }
+  if code == wire.end_code { return :end }
+  :click(try wire.Detector.of(Int(code) - wire.first_click_code))
+}
+
+fn rollover_count(record: [u8]) -> Int? {
+  require record.size > 0, record.size == wire.record_size(record[0])
+
+  code = record[0] / 16
+  top_bits = Int(record[0] % 16)
+  if code == wire.short_rollover_code { return top_bits + 1 }
+  if code == wire.long_rollover_code { return top_bits * (1 << 32) + record.load_be32(1) + 1 }
+  none
+}
+
+inline fn later(time: Time, step: i128) -> Time {
+  Time.of(time + step) else panic("no stream is long enough to leave Time's range")
+}

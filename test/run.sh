@@ -1,0 +1,7 @@
+#!/bin/sh
+# Runs the built program on bytes that were written by hand.
+set -eu
+
+printf '\367TAG\200\120\000\000\004\040\000\000\011' > short.tags
+"$PROGRAM" dump short.tags > out
+printf '268435460 click 1\n268435465 end\n' | diff - out
