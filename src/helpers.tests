@@ -1,5 +1,6 @@
 import ./decoder { Decoder }
 import ./encoder { Encoder }
+import ./simulator { Settings, Side, Simulator }
 import ./wire { Detector, Event, Time }
 
 pub fn encode(events: [Event]) -> List<u8> {
@@ -13,6 +14,12 @@ pub fn decode(bytes: [u8], piece_size: Int = 1 << 16) -> List<Event> {
   for piece in bytes.chunks(piece_size) { decoder.feed(piece, event => events.push(event)) }
   decoder.finish()
   events
+}
+
+pub fn simulated(settings: Settings, side: Side) -> List<u8> {
+  var station = Simulator.new(settings, side), bytes = List<u8>()
+  while station.next() is some(piece) { bytes.append(piece) }
+  bytes
 }
 
 // What a station does next. A toggle begins a loss or ends one.

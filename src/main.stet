@@ -2,10 +2,12 @@ import cli
 import io
 import system
 import ./decoder { Damage, Decoder }
+import ./simulator { Settings, Side, Simulator }
 
 // Counts the photons that two stations saw in pairs.
 type Command =
   | dump(stream: cli.FileOrDash)  // print a stream's events, with their full times in picoseconds
+  | simulate(station: Side, Settings)  // write the stream of simulated station a or b
 
 Command is cli.Cli
 
@@ -24,6 +26,12 @@ fn dump(stream: cli.FileOrDash) -> u8 {
   0
 }
 
+fn simulate_station(side: Side, settings: Settings) -> u8 {
+  var station = Simulator.new(settings, side)
+  io.with_stdout(add => while station.next() is some(piece) { add(piece) })
+  0
+}
+
 fn report(exit_code: u8, message: Str) -> u8 {
   io.report(exit_code, "tagmatch: {system.unquoted_line(message)}")
 }
@@ -31,6 +39,7 @@ fn report(exit_code: u8, message: Str) -> u8 {
 fn run(command: Command) -> u8 {
   match command {
     :dump(stream) => dump(stream)
+    :simulate(side, settings) => simulate_station(side, settings)
   }
 }
 

@@ -5,3 +5,6 @@ set -eu
 printf '\367TAG\200\120\000\000\004\040\000\000\011' > short.tags
 "$PROGRAM" dump short.tags > out
 printf '268435460 click 1\n268435465 end\n' | diff - out
+
+"$PROGRAM" simulate a --duration 1ms | "$PROGRAM" dump - | tail -n 1 > out
+echo '1000000000 end' | diff - out
