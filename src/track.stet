@@ -89,3 +89,20 @@ pub fn Track.pass_edges(edit self, time: i128) {
     @edges.pop_front()
   }
 }
+
+pub fn Track.skip_to(edit self, time: i128) {
+  @drop_clicks_before(time)
+  @pass_edges(time)
+}
+
+// The time on A's clock before which both tracks are complete, if B's clock reads `delay` more.
+// Once both have ended, it's the later of their ends.
+pub fn horizon(a: Track, b: Track, delay: Int) -> i128 {
+  (a_until, b_until) = (i128(a.known_until), b.known_until - delay)
+  match (a.has_ended, b.has_ended) {
+    (false, false) => min(a_until, b_until)
+    (false, true) => a_until
+    (true, false) => b_until
+    (true, true) => max(a_until, b_until)
+  }
+}
