@@ -1,7 +1,7 @@
 import ./decoder { Decoder }
 import ./encoder { Encoder }
-import ./simulator { Settings, Side, Simulator }
-import ./wire { Detector, Event, Time }
+import ./simulator { Settings, Simulator }
+import ./wire { Detector, Event, Side, Time }
 
 pub fn encode(events: [Event]) -> List<u8> {
   var encoder = Encoder.new()

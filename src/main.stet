@@ -2,17 +2,52 @@ import cli
 import io
 import system
 import ./decoder { Damage, Decoder }
-import ./simulator { Settings, Side, Simulator }
+import ./pairing { Window }
+import ./report
+import ./session { Session }
+import ./simulator { Settings, Simulator }
+import ./span { Span }
+import ./wire { Side }
 
 // Counts the photons that two stations saw in pairs.
 type Command =
+  // count the pairs in two stations' streams
+  | count(a: cli.FileOrDash, b: cli.FileOrDash, Options)
   | dump(stream: cli.FileOrDash)  // print a stream's events, with their full times in picoseconds
   | simulate(station: Side, Settings)  // write the stream of simulated station a or b
 
+data Options {
+  window: Span = Span { picos: 1000 },  // how far apart a pair's clicks may be, after the delay
+  delay: Span,                          // how much later B sees a pair than A does
+} where window.picos >= 0, "--window can't be negative"
+
 Command is cli.Cli
+Options is cli.Cli { window as "--window TIME", delay as "--delay TIME" }
 
 const damaged_exit_code = 1
 const io_exit_code = 2
+
+fn count_pairs(a: cli.FileOrDash, b: cli.FileOrDash, options: Options) -> u8 {
+  if a.path() is none and b.path() is none {
+    return cli.report(cli.invalid("tagmatch", "only one stream can come from standard input"))
+  }
+
+  var a_reader = io.reader_or_stdin(a.path()), b_reader = io.reader_or_stdin(b.path())
+  var session = Session.new(Window { delay: options.delay.picos, width: options.window.picos })
+  var exit_code: u8 = 0
+  while session.wanted() is some(side) {
+    piece = if side is :a { a_reader.next() } else { b_reader.next() }
+    session.feed(side, piece) catch damage {
+      name = if side is :a { a.text() } else { b.text() }
+      exit_code = complain(damaged_exit_code, "{name}: {damage}")
+    }
+
+    session.catch_up()
+  }
+
+  io.write_stdout(report.summary(session.matcher.counts, session.track(:a), session.track(:b)))
+  exit_code
+}
 
 fn dump(stream: cli.FileOrDash) -> u8 {
   var reader = io.reader_or_stdin(stream.path()), decoder = Decoder.new()
@@ -20,7 +55,7 @@ fn dump(stream: cli.FileOrDash) -> u8 {
     while reader.next() is some(piece) { decoder.feed(piece, event => Console.print("{event}")) }
     decoder.finish()
   } catch Damage(damage) {
-    return report(damaged_exit_code, "{stream.text()}: {damage}")
+    return complain(damaged_exit_code, "{stream.text()}: {damage}")
   }
 
   0
@@ -32,12 +67,13 @@ fn simulate_station(side: Side, settings: Settings) -> u8 {
   0
 }
 
-fn report(exit_code: u8, message: Str) -> u8 {
+fn complain(exit_code: u8, message: Str) -> u8 {
   io.report(exit_code, "tagmatch: {system.unquoted_line(message)}")
 }
 
 fn run(command: Command) -> u8 {
   match command {
+    :count(a, b, options) => count_pairs(a, b, options)
     :dump(stream) => dump(stream)
     :simulate(side, settings) => simulate_station(side, settings)
   }
@@ -45,5 +81,5 @@ fn run(command: Command) -> u8 {
 
 fn main() -> u8 {
   command = cli.read<Command>("tagmatch") catch e { return cli.report(e) }
-  run(command) catch e { report(io_exit_code, e.unquoted()) }
+  run(command) catch e { complain(io_exit_code, e.unquoted()) }
 }

@@ -1,7 +1,21 @@
 // These tests run the real main on a simulated machine.
 import server/scenarios { CommandResult, run_command }
+import ./helpers { encode, run_of }
 
-fn with_tool(scene: fn()) { scenarios.run(main, autostart: false, scene) }
+// On A's clock, B's clicks are at 1.5, 3.5 and 9 ns, and it loses the time from 5 to 7 ns.
+const a_stream =
+  encode(run_of([(1000, :click(0)), (1000, :click(1)), (4000, :click(2)), (3000, :click(3))], 999))
+
+const b_stream = encode(
+  run_of(
+    [(21_500, :click(1)), (2000, :click(1)), (1500, :toggle), (2000, :toggle), (2000, :click(2))],
+    2999,
+  )
+)
+
+fn with_tool(scene: fn()) {
+  scenarios.run(main, autostart: false, files: [("a", a_stream), ("b", b_stream)], scene)
+}
 
 const short_run: [u8] = [0xF7, 'T', 'A', 'G', 0x80, 0x50, 0, 0, 4, 0x20, 0, 0, 9]
 
@@ -26,5 +40,50 @@ test "a missing file is reported" with scenarios {
   with_tool(() => {
     expect run_command("dump x")
       == CommandResult { exit_code: 2, stderr: "tagmatch: x: no such file or folder\n" }
+  })
+}
+
+test "count prints pairs by detector, and the usable time" with scenarios {
+  expected = """
+    usable time: 0.000000008 s
+    pairs: 2
+
+    pairs  B0  B1  B2  B3
+    A0      0   1   0   0
+    A1      0   0   0   0
+    A2      0   0   0   0
+    A3      0   0   1   0
+
+    station            run           lost  clicks  usable clicks
+    A         0.00000001 s            0 s       4              3
+    B        0.000000032 s  0.000000002 s       3              3
+
+    """
+  with_tool(() => {
+    expect run_command("count a b --delay 20ns") == CommandResult { stdout: expected }
+    expect run_command("count a - --delay 20ns", input: b_stream).stdout == expected
+    expect run_command("count a b --delay 20ns --window 499ps").stdout.contains("pairs: 1\n")
+    expect run_command("count b a --delay -20ns").stdout.contains("pairs: 2\n")
+  })
+}
+
+test "count reports damage, and counts only what came before it" with scenarios {
+  with_tool(() => {
+    result = run_command("count a - --delay 20ns", input: b_stream[..14])
+    expect result.exit_code == 1
+    expect result.stderr == "tagmatch: -: byte 12: the stream stops before its end record\n"
+    expect result.stdout.contains("usable time: 0.0000000035 s\npairs: 1\n")
+
+    extra = run_command("count - b --delay 20ns", input: a_stream + [0x80])
+    expect extra.exit_code == 1
+    expect extra.stderr == "tagmatch: -: byte 24: there's more data after the end record\n"
+  })
+}
+
+test "count refuses bad options" with scenarios {
+  with_tool(() => {
+    arguments = each("- - --delay 0ps", "a b --delay 5", "a b --delay 0ps --window -1ns")
+    result = run_command("count {arguments}")
+    expect result.exit_code == 2 and result.stdout == ""
   })
 }

@@ -4,7 +4,7 @@ import cli
 import random { Rng }
 import ./encoder { Encoder }
 import ./span { Span }
-import ./wire { Detector, Event, Kind, Time }
+import ./wire { Detector, Event, Kind, Side, Time }
 
 pub type Rate = Int where 0 <= it <= 1_000_000_000
 
@@ -28,8 +28,6 @@ pub Settings is cli.Cli {
   jitter as "--jitter TIME",
   loss_length as "--loss-length TIME"
 }
-
-pub type Side = a | b
 
 const picos_per_second = 1e12
 

@@ -30,6 +30,7 @@ pub const long_rollover_code = 0x9
 // over 2^62 bytes of rollover records to leave this range.
 pub type Time = i128 where 0 <= it < 1 << 124
 
+pub type Side = a | b
 pub type Detector = u8 where it < detector_count
 pub type Kind = resume | loss | end | click(Detector)
 pub data Event { time: Time, kind: Kind }

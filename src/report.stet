@@ -1,0 +1,33 @@
+// What the count command prints.
+import unicode
+import ./matcher { Counts }
+import ./span { seconds }
+import ./track { Track }
+
+pub fn summary(counts: Counts, a: Track, b: Track) -> Text {
+  stations: List<List<Text>> = [
+    ["station", "run", "lost", "clicks", "usable clicks"],
+    station_row("A", a, counts.usable_a_clicks),
+    station_row("B", b, counts.usable_b_clicks),
+  ]
+
+  "usable time: {seconds(counts.usable_time)}\npairs: {counts.pair_count()}\n\n"
+    + "{pair_table(counts)}\n"
+    + unicode.format_table(stations, [:left, :right, :right, :right, :right])
+}
+
+fn pair_table(counts: Counts) -> Text {
+  var rows: List<List<Text>> = [["pairs", "B0", "B1", "B2", "B3"]]
+  for a, row in counts.pairs { rows.push(["A{a}"] + row.map(count => "{count}")) }
+  unicode.format_table(rows, [:left, :right, :right, :right, :right])
+}
+
+fn station_row(name: Str, track: Track, usable_clicks: Int) -> List<Text> {
+  [
+    name,
+    seconds(track.known_until),
+    seconds(track.lost_time),
+    "{track.click_count}",
+    "{usable_clicks}",
+  ]
+}
