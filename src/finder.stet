@@ -1,0 +1,63 @@
+// Decides when to look for the delay. The tracks hold on to their clicks meanwhile, so that those
+// can be paired afterward. Samples end at set counts, and not where a read does, so the same
+// streams always give the same delay.
+import ./histogram { Peak, Search }
+import ./track { Track }
+import ./wire { Time }
+
+const first_sample_size = 1 << 12
+const growth = 4
+
+// This is what bounds the memory that the search takes.
+pub const default_max_sample_size = 1 << 20
+
+pub type Finder {
+  search: Search,
+  max_sample_size: Size,
+  sample_size: Size,
+  pub readonly start: Time = 0,  // What came before this showed no peak, and has been dropped.
+}
+
+pub fn Finder.new(search: Search, max_sample_size: Size = default_max_sample_size) -> Finder {
+  // Up to four clicks share a time, so dropping a smaller sample might drop nothing.
+  require max_sample_size >= 4
+
+  Finder { search, max_sample_size, sample_size: min(first_sample_size, max_sample_size) }
+}
+
+// Tries ever larger samples, as far as they've arrived. If the largest has no peak, as when the
+// source isn't on yet, it drops that sample and starts again after it.
+pub fn Finder.look(edit self, edit a: Track, edit b: Track) -> Peak? {
+  while @sample_end(a, b) is some(end) {
+    (a_sample, b_sample) = (a.times()[..a.count_before(end)], b.times()[..b.count_before(end)])
+    if histogram.find_peak(a_sample, b_sample, @search) is some(peak) { return peak }
+
+    if @sample_size < @max_sample_size {
+      @sample_size = min(@sample_size * growth, @max_sample_size)
+    } else {
+      a.skip_to(end)
+      b.skip_to(end)
+      @start = end
+      @sample_size = min(first_sample_size, @max_sample_size)
+    }
+  }
+
+  if a.has_ended and b.has_ended {
+    histogram.find_peak(a.times(), b.times(), @search)
+  } else {
+    none
+  }
+}
+
+// A sample ends when either station has had enough clicks, or as many notices, which take room too.
+fn Finder.sample_end(self, a: Track, b: Track) -> Time? {
+  ends: List<Time?> = [
+    a.times().get(@sample_size),
+    b.times().get(@sample_size),
+    a.edges.get(@sample_size)?.time,
+    b.edges.get(@sample_size)?.time,
+  ]
+
+  end = try ends.filter_map(each_end => each_end).min()
+  if end <= track.horizon(a, b, 0) { end } else { none }
+}
