@@ -2,9 +2,9 @@ import cli
 import io
 import system
 import ./decoder { Damage, Decoder }
-import ./pairing { Window }
+import ./histogram { Search }
 import ./report
-import ./session { Session }
+import ./session { Delay, News, Session }
 import ./simulator { Settings, Simulator }
 import ./span { Span }
 import ./wire { Side }
@@ -17,15 +17,30 @@ type Command =
   | simulate(station: Side, Settings)  // write the stream of simulated station a or b
 
 data Options {
-  window: Span = Span { picos: 1000 },  // how far apart a pair's clicks may be, after the delay
-  delay: Span,                          // how much later B sees a pair than A does
-} where window.picos >= 0, "--window can't be negative"
+  window: Span = Span { picos: 1000 },      // how far apart a pair's clicks may be, after the delay
+  delay: Span?,                             // how much later B sees a pair than A does, if you know
+  range: Span = Span { picos: 1_000_000 },  // how far from zero to look for the delay
+  bin: Span = Span { picos: 100 },          // the width of the histogram's bins
+}
+  where window.picos >= 0, "--window can't be negative",
+    0 < bin.picos <= histogram.max_bin, "--bin must be from 1ps to 1ms",
+    0 <= range.picos <= histogram.max_bins_each_way * bin.picos,
+    "--range must be from 0 to 8000000 bins. To look further, widen --bin"
 
 Command is cli.Cli
-Options is cli.Cli { window as "--window TIME", delay as "--delay TIME" }
+
+Options is cli.Cli {
+  window as "--window TIME", delay as "--delay TIME", range as "--range TIME", bin as "--bin TIME"
+}
 
 const damaged_exit_code = 1
 const io_exit_code = 2
+const no_delay_exit_code = 3
+
+fn Options.delay_to_use(self) -> Delay {
+  if @delay is some(delay) { return :given(delay.picos) }
+  :unknown(Search { range: @range.picos, bin: @bin.picos })
+}
 
 fn count_pairs(a: cli.FileOrDash, b: cli.FileOrDash, options: Options) -> u8 {
   if a.path() is none and b.path() is none {
@@ -33,7 +48,7 @@ fn count_pairs(a: cli.FileOrDash, b: cli.FileOrDash, options: Options) -> u8 {
   }
 
   var a_reader = io.reader_or_stdin(a.path()), b_reader = io.reader_or_stdin(b.path())
-  var session = Session.new(Window { delay: options.delay.picos, width: options.window.picos })
+  var session = Session.new(options.delay_to_use(), options.window.picos)
   var exit_code: u8 = 0
   while session.wanted() is some(side) {
     piece = if side is :a { a_reader.next() } else { b_reader.next() }
@@ -42,11 +57,24 @@ fn count_pairs(a: cli.FileOrDash, b: cli.FileOrDash, options: Options) -> u8 {
       exit_code = complain(damaged_exit_code, "{name}: {damage}")
     }
 
-    session.catch_up()
+    session.catch_up(tell)
   }
 
-  io.write_stdout(report.summary(session.matcher.counts, session.track(:a), session.track(:b)))
+  counts = session.counts() else {
+    advice = "Try a wider --range or --bin, or give --delay"
+    code = if exit_code == 0 { no_delay_exit_code } else { exit_code }
+    return complain(code, "no delay within {options.range} of zero stands out. {advice}")
+  }
+
+  io.write_stdout(report.summary(counts, session.track(:a), session.track(:b)))
   exit_code
+}
+
+fn tell(news: News) {
+  match news {
+    :still_searching => Log.line("tagmatch: no delay stands out yet, so time is being skipped")
+    :found(peak, start) => io.write_stdout(report.delay_found(peak, start))
+  }
 }
 
 fn dump(stream: cli.FileOrDash) -> u8 {

@@ -82,8 +82,16 @@ test "count reports damage, and counts only what came before it" with scenarios 
 
 test "count refuses bad options" with scenarios {
   with_tool(() => {
-    arguments = each("- - --delay 0ps", "a b --delay 5", "a b --delay 0ps --window -1ns")
+    arguments = each("- -", "a b --delay 5", "a b --window -1ns", "a b --bin 0ps", "a b --range 1s")
     result = run_command("count {arguments}")
     expect result.exit_code == 2 and result.stdout == ""
+  })
+}
+
+test "count says so if it finds no delay" with scenarios {
+  with_tool(() => {
+    result = run_command("count a b")
+    expect result.exit_code == 3 and result.stdout == ""
+    expect result.stderr.starts_with("tagmatch: no delay within 1us of zero stands out.")
   })
 }

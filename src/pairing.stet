@@ -2,8 +2,10 @@
 import ./span { Picos }
 import ./wire { Time }
 
+pub type Width = Picos where it >= 0
+
 // Two clicks may be a pair if B's time minus A's is the delay, give or take the width.
-pub data Window { delay: Picos, width: Picos } where width >= 0
+pub data Window { delay: Picos, width: Width }
 
 // A position in each station's clicks.
 pub data Pair { a: Size, b: Size }

@@ -1,8 +1,16 @@
 // What the count command prints.
 import unicode
+import ./histogram { Peak }
 import ./matcher { Counts }
-import ./span { seconds }
+import ./span { Span, seconds }
 import ./track { Track }
+import ./wire { Time }
+
+pub fn delay_found(peak: Peak, start: Time) -> Text {
+  delay = Span { picos: peak.delay }
+  line = "delay: {delay} (peak {peak.height}, runner-up {peak.runner_up})\n"
+  if start == 0 { line } else { "{line}skipped while searching: {seconds(start)}\n" }
+}
 
 pub fn summary(counts: Counts, a: Track, b: Track) -> Text {
   stations: List<List<Text>> = [

@@ -1,16 +1,40 @@
 // One measurement, from two streams of bytes to counts. It says which stream it needs next, and so
 // never has to hold much more than a piece of each.
 import ./decoder { Decoder }
-import ./matcher { Matcher }
-import ./pairing { Window }
+import ./finder { Finder }
+import ./histogram { Peak, Search }
+import ./matcher { Counts, Matcher }
+import ./pairing { Width, Window }
+import ./span { Picos }
 import ./track { Track }
-import ./wire { Side }
+import ./wire { Side, Time }
 
 type Station { decoder: Decoder = Decoder.new(), track: Track = Track.new(), is_open: Bool = true }
 
-pub type Session { a: Station = Station {}, b: Station = Station {}, pub readonly matcher: Matcher }
+pub type Delay = given(Picos) | unknown(Search)
 
-pub fn Session.new(window: Window) -> Session { Session { matcher: Matcher.new(window, 0) } }
+// What there is to tell the user while the streams are still arriving.
+pub type News =
+  | still_searching  // The first full sample had no peak.
+  | found(Peak, start: Time)
+
+type Stage = searching(Finder) | matching(Matcher)
+
+pub type Session { a: Station = Station {}, b: Station = Station {}, width: Width, stage: Stage }
+
+pub fn Session.new(delay: Delay, width: Width) -> Session {
+  stage: Stage = match delay {
+    :given(picos) => :matching(Matcher.new(Window { delay: picos, width }, 0))
+    :unknown(search) => :searching(Finder.new(search))
+  }
+
+  Session { width, stage }
+}
+
+// There are none until the delay is known.
+pub fn Session.counts(self) -> Counts? {
+  if @stage is :matching(matcher) { matcher.counts } else { none }
+}
 
 pub fn Session.track(self, side: Side) -> read Track {
   if side is :a { @a.track } else { @b.track }
@@ -21,8 +45,8 @@ pub fn Session.track(self, side: Side) -> read Track {
 pub fn Session.wanted(self) -> Side? {
   match (@a.track.has_ended, @b.track.has_ended) {
     (false, false) => {
-      is_a_behind = @a.track.known_until <= @b.track.known_until - @matcher.window.delay
-      if is_a_behind { :a } else { :b }
+      delay = if @stage is :matching(matcher) { matcher.window.delay } else { 0 }
+      if @a.track.known_until <= @b.track.known_until - delay { :a } else { :b }
     }
     (false, true) => :a
     (true, false) => :b
@@ -44,7 +68,20 @@ pub fn Session.feed(edit self, side: Side, piece: [u8]?) {
   }
 }
 
-// Counts all that it can of what has arrived.
-pub fn Session.catch_up(edit self) {
-  @matcher.advance(edit @a.track, edit @b.track, @matcher.horizon(@a.track, @b.track))
+// Does all that it can with what has arrived.
+pub fn Session.catch_up<E>(edit self, tell: fn(News) fails E) {
+  if edit @stage is :searching(finder) {
+    had_dropped = finder.start > 0
+    peak = finder.look(edit @a.track, edit @b.track)
+    start = finder.start
+    if start > 0 and not had_dropped { tell(:still_searching) }
+    if peak is some(found) {
+      tell(:found(found, start))
+      @stage = :matching(Matcher.new(Window { delay: found.delay, width: @width }, start))
+    }
+  }
+
+  if edit @stage is :matching(matcher) {
+    matcher.advance(edit @a.track, edit @b.track, matcher.horizon(@a.track, @b.track))
+  }
 }

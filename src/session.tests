@@ -1,0 +1,56 @@
+import ./helpers { decode, simulated }
+import ./simulator { Settings }
+import ./span { Span }
+
+const search = Search { range: 1_000_000, bin: 100 }
+
+data Outcome { news: List<News>, counts: Counts?, most_clicks_held: Int }
+
+fn measure(take session: Session, settings: Settings, piece_size: Int) -> Outcome {
+  var a_pieces = Deque.of(simulated(settings, :a).chunks(piece_size).map(piece => piece.list()))
+  var b_pieces = Deque.of(simulated(settings, :b).chunks(piece_size).map(piece => piece.list()))
+  var news = List<News>(), most_clicks_held = 0
+  while session.wanted() is some(side) {
+    piece = if side is :a { a_pieces.pop_front() } else { b_pieces.pop_front() }
+    session.feed(side, piece)
+    session.catch_up(item => news.push(item))
+    held = session.track(:a).times().size + session.track(:b).times().size
+    most_clicks_held = max(most_clicks_held, held)
+  }
+
+  Outcome { news, counts: session.counts(), most_clicks_held }
+}
+
+const lossy = Settings {
+  duration: Span { picos: 10_000_000_000 },
+  losses: 1000,
+  loss_length: Span { picos: 100_000_000 },
+}
+
+test "the delay and the counts don't depend on the size of the reads" {
+  whole = measure(Session.new(:unknown(search), 1000), lossy, 1 << 20)
+  pieces = measure(Session.new(:unknown(search), 1000), lossy, each(3, 4099))
+  expect pieces.news == whole.news and pieces.counts == whole.counts
+}
+
+test "finding the delay loses no pairs, compared with knowing it" {
+  settings = Settings { ..lossy, delay: Span { picos: each(-700_000, 0, 700_000) } }
+  searched = measure(Session.new(:unknown(search), 1000), settings, 4096)
+  [:found(peak, 0)] = searched.news else panic("expected only the delay")
+  expect (peak.delay - settings.delay.picos).abs() <= 15
+  expect searched.counts == measure(Session.new(:given(peak.delay), 1000), settings, 4096).counts
+}
+
+test "every pair that the source sent is counted, once" {
+  settings = Settings { ..lossy, noise: 0, losses: 0 }
+  counts =
+    measure(Session.new(:unknown(search), 1000), settings, 4096).counts else panic("no delay")
+  b_clicks = decode(simulated(settings, :b)).count(event => event.kind is :click(_))
+  expect counts.pair_count() == b_clicks
+}
+
+test "little more than a piece is held, even if the delay is most of the run" {
+  delay = each(-8_000_000_000, 8_000_000_000)
+  settings = Settings { ..lossy, delay: Span { picos: delay } }
+  expect measure(Session.new(:given(delay), 1000), settings, 400).most_clicks_held <= 110
+}
