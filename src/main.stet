@@ -17,20 +17,26 @@ type Command =
   | simulate(station: Side, Settings)  // write the stream of simulated station a or b
 
 data Options {
-  window: Span = Span { picos: 1000 },      // how far apart a pair's clicks may be, after the delay
-  delay: Span?,                             // how much later B sees a pair than A does, if you know
+  window: Span = Span { picos: 1000 },  // how far apart a pair's clicks may be, after the delay
+  delay: Span?,  // how much later B sees a pair than A does, if you know
   range: Span = Span { picos: 1_000_000 },  // how far from zero to look for the delay
-  bin: Span = Span { picos: 100 },          // the width of the histogram's bins
+  bin: Span = Span { picos: 100 },  // the width of the histogram's bins
+  interval: Span?,  // print the totals so far after each such stretch of A's time
 }
   where window.picos >= 0, "--window can't be negative",
     0 < bin.picos <= histogram.max_bin, "--bin must be from 1ps to 1ms",
     0 <= range.picos <= histogram.max_bins_each_way * bin.picos,
-    "--range must be from 0 to 8000000 bins. To look further, widen --bin"
+    "--range must be from 0 to 8000000 bins. To look further, widen --bin",
+    (interval?.picos else 1) > 0, "--every must be above zero"
 
 Command is cli.Cli
 
 Options is cli.Cli {
-  window as "--window TIME", delay as "--delay TIME", range as "--range TIME", bin as "--bin TIME"
+  window as "--window TIME",
+  delay as "--delay TIME",
+  range as "--range TIME",
+  bin as "--bin TIME",
+  interval as "--every TIME"
 }
 
 const damaged_exit_code = 1
@@ -48,7 +54,7 @@ fn count_pairs(a: cli.FileOrDash, b: cli.FileOrDash, options: Options) -> u8 {
   }
 
   var a_reader = io.reader_or_stdin(a.path()), b_reader = io.reader_or_stdin(b.path())
-  var session = Session.new(options.delay_to_use(), options.window.picos)
+  var session = Session.new(options.delay_to_use(), options.window.picos, options.interval?.picos)
   var exit_code: u8 = 0
   while session.wanted() is some(side) {
     piece = if side is :a { a_reader.next() } else { b_reader.next() }
@@ -74,6 +80,7 @@ fn tell(news: News) {
   match news {
     :still_searching => Log.line("tagmatch: no delay stands out yet, so time is being skipped")
     :found(peak, start) => io.write_stdout(report.delay_found(peak, start))
+    :progress(time, counts) => io.write_stdout(report.progress(time, counts))
   }
 }
 

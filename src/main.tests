@@ -82,7 +82,14 @@ test "count reports damage, and counts only what came before it" with scenarios 
 
 test "count refuses bad options" with scenarios {
   with_tool(() => {
-    arguments = each("- -", "a b --delay 5", "a b --window -1ns", "a b --bin 0ps", "a b --range 1s")
+    arguments = each(
+      "- -",
+      "a b --delay 5",
+      "a b --window -1ns",
+      "a b --bin 0ps",
+      "a b --range 1s",
+      "a b --every 0s",
+    )
     result = run_command("count {arguments}")
     expect result.exit_code == 2 and result.stdout == ""
   })
@@ -93,5 +100,18 @@ test "count says so if it finds no delay" with scenarios {
     result = run_command("count a b")
     expect result.exit_code == 3 and result.stdout == ""
     expect result.stderr.starts_with("tagmatch: no delay within 1us of zero stands out.")
+  })
+}
+
+test "count prints running totals" with scenarios {
+  expected = """
+    at 0.000000003 s: 1 pairs in 0.000000003 s usable
+    at 0.000000006 s: 1 pairs in 0.000000005 s usable
+    at 0.000000009 s: 1 pairs in 0.000000007 s usable
+    at 0.000000012 s: 2 pairs in 0.000000008 s usable
+    usable time:
+    """
+  with_tool(() => {
+    expect run_command("count a b --delay 20ns --every 3ns").stdout.starts_with(expected)
   })
 }

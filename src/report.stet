@@ -12,6 +12,10 @@ pub fn delay_found(peak: Peak, start: Time) -> Text {
   if start == 0 { line } else { "{line}skipped while searching: {seconds(start)}\n" }
 }
 
+pub fn progress(time: i128, counts: Counts) -> Text {
+  "at {seconds(time)}: {counts.pair_count()} pairs in {seconds(counts.usable_time)} usable\n"
+}
+
 pub fn summary(counts: Counts, a: Track, b: Track) -> Text {
   stations: List<List<Text>> = [
     ["station", "run", "lost", "clicks", "usable clicks"],

@@ -17,18 +17,27 @@ pub type Delay = given(Picos) | unknown(Search)
 pub type News =
   | still_searching  // The first full sample had no peak.
   | found(Peak, start: Time)
+  | progress(time: i128, Counts)  // The totals up to a time on A's clock.
 
 type Stage = searching(Finder) | matching(Matcher)
 
-pub type Session { a: Station = Station {}, b: Station = Station {}, width: Width, stage: Stage }
+pub type Interval = Picos where it > 0
 
-pub fn Session.new(delay: Delay, width: Width) -> Session {
+pub type Session {
+  a: Station = Station {},
+  b: Station = Station {},
+  width: Width,
+  progress_interval: Interval?,
+  stage: Stage,
+}
+
+pub fn Session.new(delay: Delay, width: Width, progress_interval: Interval? = none) -> Session {
   stage: Stage = match delay {
     :given(picos) => :matching(Matcher.new(Window { delay: picos, width }, 0))
     :unknown(search) => :searching(Finder.new(search))
   }
 
-  Session { width, stage }
+  Session { width, progress_interval, stage }
 }
 
 // There are none until the delay is known.
@@ -82,6 +91,14 @@ pub fn Session.catch_up<E>(edit self, tell: fn(News) fails E) {
   }
 
   if edit @stage is :matching(matcher) {
-    matcher.advance(edit @a.track, edit @b.track, matcher.horizon(@a.track, @b.track))
+    horizon = matcher.horizon(@a.track, @b.track)
+    while @progress_interval is some(interval) {
+      mark = (matcher.now / interval + 1) * interval
+      if mark > horizon { break }
+      matcher.advance(edit @a.track, edit @b.track, mark)
+      tell(:progress(mark, matcher.counts))
+    }
+
+    matcher.advance(edit @a.track, edit @b.track, horizon)
   }
 }

@@ -27,9 +27,10 @@ const lossy = Settings {
   loss_length: Span { picos: 100_000_000 },
 }
 
-test "the delay and the counts don't depend on the size of the reads" {
-  whole = measure(Session.new(:unknown(search), 1000), lossy, 1 << 20)
-  pieces = measure(Session.new(:unknown(search), 1000), lossy, each(3, 4099))
+test "the delay, the running totals and the counts don't depend on the size of the reads" {
+  whole = measure(Session.new(:unknown(search), 1000, 1_000_000_000), lossy, 1 << 20)
+  pieces = measure(Session.new(:unknown(search), 1000, 1_000_000_000), lossy, each(3, 4099))
+  expect whole.news.count(item => item is :progress(_, _)) == 10
   expect pieces.news == whole.news and pieces.counts == whole.counts
 }
 
