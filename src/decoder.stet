@@ -54,7 +54,9 @@ pub inline fn Decoder.feed(edit self, piece: [u8], visit: fn(Event)) {
     if @read(record[..size]) is some(event) { visit(event) }
   }
 
-  while at < piece.size {
+  loop {
+    at += @read_clicks(piece[at..], visit)
+    if at == piece.size { break }
     size = wire.record_size(piece[at])
     if size > piece.size - at { break }
     if @read(piece[at..at + size]) is some(event) { visit(event) }
@@ -71,6 +73,26 @@ pub fn Decoder.finish(self) {
 
   if @phase is not :ended { fail @damage(:cut_short) }
   if not @partial.is_empty() { fail @damage(:after_end) }
+}
+
+// Nearly every record is a click. This does what `read` would with as many good ones as come first,
+// and returns how many bytes they take up.
+inline fn Decoder.read_clicks(edit self, bytes: [u8], visit: fn(Event)) -> Size {
+  if @phase is not :recording { return 0 }
+  epoch = @epoch
+  var at: Size = 0, last_rank = @last_rank
+  while at + 4 <= bytes.size {
+    word = bytes.load_be32(at)
+    rank = word.rotate_left(4)
+    if word >> 30 != 1 or rank <= last_rank { break }
+    visit(Event { time: later(epoch, word % wire.period), kind: :click(u8((word >> 28) & 3)) })
+    last_rank = rank
+    at += 4
+  }
+
+  @last_rank = last_rank
+  @offset = @offset.checked_add(at) else panic("no stream has 2^63 bytes")
+  at
 }
 
 fn Decoder.read(edit self, record: [u8]) -> Event? {

@@ -71,3 +71,35 @@ test "damage is named and located" {
 test "a run may end during a loss" {
   expect decode(stream([0x10, 0, 0, 1, 0x20, 0, 0, 2])) == "1 loss, 2 end"
 }
+
+// The events, the damage, and how far the decoder got.
+fn outcome(bytes: [u8], piece_size: Int) -> (List<Event>, Damage?, Time) {
+  var decoder = Decoder.new(), events = List<Event>()
+  {
+    for piece in bytes.chunks(piece_size) { decoder.feed(piece, event => events.push(event)) }
+    decoder.finish()
+  } catch damage {
+    return (events, damage, decoder.now())
+  }
+
+  (events, none, decoder.now())
+}
+
+// Pieces of one byte never take the fast path.
+test "the fast path agrees with the plain one, whichever byte is damaged" {
+  clicks: List<u8> = [0x40, 0, 0, 0, 0x50, 0, 0, 0, 0x50, 0, 0, 1, 0x40, 0, 0, 2, 0x80]
+  good = stream(clicks + every_record[4..])
+  for at in 0..good.size {
+    for byte in 0..256 {
+      var bytes = copy good
+      bytes[at] = u8(byte)
+      expect outcome(bytes, bytes.size) == outcome(bytes, 1)
+    }
+  }
+}
+
+test "any bytes give events in order, or damage" (records: List<u8>, piece_size: u8) {
+  (events, damage, now) = outcome(stream(records), Int(piece_size) + 1)
+  expect (events, damage, now) == outcome(stream(records), 1)
+  expect (events.map(event => event.time) + [now]).is_sorted()
+}

@@ -1,4 +1,5 @@
 // Pairs up the clicks of two stations.
+import hint
 import ./span { Picos }
 import ./wire { Time }
 
@@ -22,7 +23,13 @@ pub fn pair_up(a: [Time], b: [Time], window: Window, edit pairs: List<Pair>) -> 
   // pair, and keeps it only if both stations move on.
   var i: Size = 0, j: Size = 0, count: Size = 0
   while i < a.size and j < b.size {
-    difference = b[j] - a[i]
+    // Comparing in 64 bits is much quicker, and clicks that are too far apart for that are no pair.
+    difference = Int.of(b[j] - a[i]) else {
+      hint.cold_path()
+      if a[i] < b[j] { i += 1 } else { j += 1 }
+      continue
+    }
+
     is_a_settled = difference >= low
     is_b_settled = difference <= high
     pairs[count] = Pair { a: i, b: j }

@@ -35,3 +35,9 @@ test "no other choice makes more pairs" (a: List<u8>, b: List<u8>, shift: u8, si
   (delay, width) = (Int(shift % 7) - 3, Int(size % 4))
   expect pairs_of(a_times, b_times, delay, width).size == most_pairs(a_times, b_times, delay, width)
 }
+
+test "clicks whose times agree only in their low 64 bits aren't a pair" {
+  far: Time = 1 << 64
+  expect pairs_of([5, far + 9], [far + 5, far + 9], 0, 1) == [(1, 1)]
+  expect pairs_of([far + 5, far + 9], [5, far + 9], 0, 1) == [(1, 1)]
+}
