@@ -18,6 +18,10 @@ const enough_differences = 1 << 28
 // How many standard deviations a peak has to stand above the runner-up.
 const sigmas = 5
 
+// A click has only one true partner. A peak with many more differences than clicks comes from bins
+// so wide that they show when the stations were recording, and not which clicks were pairs.
+const max_height_per_click = 4
+
 // The delay is looked for from -range to range.
 pub data Search { range: Picos, bin: Picos }
   where 0 < bin <= max_bin, 0 <= range <= max_bins_each_way * bin
@@ -32,6 +36,7 @@ pub fn find_peak(a: [Time], b: [Time], search: Search) -> Peak? {
   lowest = -bins_each_way * search.bin
   bins = histogram(a, b, lowest, search.bin, 2 * bins_each_way)
   (start, height) = highest(bins)
+  if height > max_height_per_click * min(a.size, b.size) { return none }
   runner_up = max(
     highest(bins.first_items(max(start - peak_bins, 0))).1,
     highest(bins[min(start + 2 * peak_bins, bins.size)..]).1,

@@ -45,6 +45,14 @@ test "unrelated clicks have no peak" {
   expect find_peak(random_times(seed, count), random_times(seed + 100, count), search) is none
 }
 
+// The differences of any two short samples pile up around zero.
+test "wide bins don't mistake the sample's own length for a peak" {
+  bin = each(1, 10, 100, 1000) * microsecond
+  wide = Search { range: 5000 * bin, bin }
+  count = each(30, 300, 4096)
+  expect find_peak(random_times(1, count), random_times(2, count), wide) is none
+}
+
 test "a delay outside the range isn't reported" {
   a = random_times(1, 2000)
   expect find_peak(a, shifted(a, each(1, -1) * (microsecond + each(300, 2400, 9000))), search)
