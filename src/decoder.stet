@@ -29,11 +29,17 @@ pub type Decoder {
   phase: Phase = :unstarted,
   epoch: Time = 0,  // The time of the latest rollover.
   last_rank: Rank = -1,
-  offset: Int = 0,         // How many bytes the good records have taken up.
+  offset: Int = 0,  // How many bytes the good records have taken up.
   partial: List<u8> = [],  // The start of a record whose other bytes are still to come.
+  given: ProofOnly<List<Time>> = proof_only([]),  // The times of the events so far.
 }
+  claim @partial.is_empty() or @partial.size < wire.record_size(@partial[0])
 
-pub fn Decoder.new() -> Decoder { Decoder {} }
+pub fn Decoder.new() -> Decoder {
+  claim result.epoch == 0 and result.partial.is_empty() and result.given == []
+
+  Decoder {}
+}
 
 // No event that's still to come is earlier than this.
 pub fn Decoder.now(self) -> Time { later(@epoch, max(@last_rank, 0) / 16) }
@@ -41,25 +47,39 @@ pub fn Decoder.now(self) -> Time { later(@epoch, max(@last_rank, 0) / 16) }
 // Calls visit for each event that the piece completes. A decoder that has failed mustn't be fed
 // again.
 pub inline fn Decoder.feed(edit self, piece: [u8], visit: fn(Event)) {
+  // Whatever bytes follow, the times given so far and those still to come add up to the same list.
+  // So every time is exact and given once, wherever the pieces end.
+  claim if succeeds {
+    every rest: [u8] {
+      @given + times_in(@epoch, @partial + rest)
+        == old @given + times_in(old @epoch, old @partial + piece + rest)
+    }
+  }
+
   var at: Size = 0
   if @partial.first() is some(first_byte) {
-    size = wire.record_size(first_byte)
-    while @partial.size < size {
-      if at == piece.size { return }
-      @partial.push(piece[at])
-      at += 1
+    at = wire.record_size(first_byte) - @partial.size
+    if at > piece.size {
+      @partial.extend(piece)
+      return
     }
 
-    record = replace(edit @partial, [])
-    if @read(record[..size]) is some(event) { visit(event) }
+    record = replace(edit @partial, []) + piece[..at]
+    if @read(record) is some(event) { @emit(event, visit) }
   }
 
   loop {
+    invariant at <= piece.size and @partial.is_empty()
+    invariant every rest: [u8] {
+      @given + times_in(@epoch, piece[at..] + rest)
+        == old @given + times_in(old @epoch, old @partial + piece + rest)
+    }
+
     at += @read_clicks(piece[at..], visit)
     if at == piece.size { break }
     size = wire.record_size(piece[at])
     if size > piece.size - at { break }
-    if @read(piece[at..at + size]) is some(event) { visit(event) }
+    if @read(piece[at..at + size]) is some(event) { @emit(event, visit) }
     at += size
   }
 
@@ -78,14 +98,28 @@ pub fn Decoder.finish(self) {
 // Nearly every record is a click. This does what `read` would with as many good ones as come first,
 // and returns how many bytes they take up.
 inline fn Decoder.read_clicks(edit self, bytes: [u8], visit: fn(Event)) -> Size {
+  claim result <= bytes.size and @epoch == old @epoch and @partial == old @partial
+  claim every rest: [u8] {
+    @given + times_in(@epoch, bytes[result..] + rest) == old @given + times_in(@epoch, bytes + rest)
+  }
+
   if @phase is not :recording { return 0 }
   epoch = @epoch
   var at: Size = 0, last_rank = @last_rank
   while at + 4 <= bytes.size {
+    invariant at <= bytes.size
+    invariant @epoch == epoch and @partial == old @partial
+    invariant every rest: [u8] {
+      @given + times_in(epoch, bytes[at..] + rest) == old @given + times_in(epoch, bytes + rest)
+    }
+
     word = bytes.load_be32(at)
     rank = word.rotate_left(4)
     if word >> 30 != 1 or rank <= last_rank { break }
-    visit(Event { time: later(epoch, word % wire.period), kind: :click(u8((word >> 28) & 3)) })
+    @emit(
+      Event { time: later(epoch, word % wire.period), kind: :click(u8((word >> 28) & 3)) },
+      visit,
+    )
     last_rank = rank
     at += 4
   }
@@ -97,6 +131,19 @@ inline fn Decoder.read_clicks(edit self, bytes: [u8], visit: fn(Event)) -> Size 
 
 fn Decoder.read(edit self, record: [u8]) -> Event? {
   require record.size > 0, record.size == wire.record_size(record[0])
+
+  claim @partial == old @partial and @given == old @given
+  claim if succeeds {
+    record.size == size_of(record[0])
+      and @epoch == old @epoch + rollovers_in(record) * (1 << 28)
+      and (result is not none) == is_timed(record)
+  }
+
+  claim if succeeds and result is some(timed) { timed.time == @epoch + number_in(record) }
+
+  // Time never runs backward.
+  claim @now() >= (old self).now()
+  claim if succeeds and result is some(timed) { timed.time == @now() }
 
   var event: Event? = none
   if @phase is :ended { fail @damage(:after_end) }
@@ -134,6 +181,12 @@ fn Decoder.read_timed(edit self, word: u32) -> Event {
   Event { time: later(@epoch, counter), kind }
 }
 
+// Every event goes out through here, so that claims can list them.
+inline fn Decoder.emit(edit self, event: Event, visit: fn(Event)) {
+  @given = proof_only(@given + [event.time])
+  visit(event)
+}
+
 fn Decoder.damage(self, problem: Problem) -> Damage { Damage { offset: @offset, problem } }
 
 fn kind_of(code: u8) -> Kind? {
@@ -155,4 +208,36 @@ fn rollover_count(record: [u8]) -> Int? {
 
 inline fn later(time: Time, step: i128) -> Time {
   Time.of(time + step) else panic("no stream is long enough to leave Time's range")
+}
+
+// The format, as wire.stet describes it, for the claims above.
+spec fn size_of(first_byte: u8) -> Int {
+  if first_byte / 16 == 0x8 { 1 } else if first_byte / 16 == 0x9 { 5 } else { 4 }
+}
+
+spec fn is_timed(record: [u8]) -> Bool { record.size > 0 and record[0] < 0x80 }
+
+// The number that a record holds after its top four bits.
+spec fn number_in(record: [u8]) -> Int {
+  match record {
+    [a] => a % 16
+    [a, b, c, d] => ((a % 16 * 256 + b) * 256 + c) * 256 + d
+    [a, b, c, d, e] => (((a % 16 * 256 + b) * 256 + c) * 256 + d) * 256 + e
+    else => 0
+  }
+}
+
+spec fn rollovers_in(record: [u8]) -> Int {
+  if record.size > 0 and 0x80 <= record[0] < 0xA0 { number_in(record) + 1 } else { 0 }
+}
+
+// The full times of the whole records in some bytes, if the latest rollover was at `epoch`.
+spec fn times_in(epoch: Int, bytes: [u8]) -> [Int] {
+  decreases bytes.size
+
+  if bytes.size == 0 or bytes.size < size_of(bytes[0]) { return [] }
+  size = size_of(bytes[0])
+  record = bytes[..size]
+  later_times = times_in(epoch + rollovers_in(record) * (1 << 28), bytes[size..])
+  if is_timed(record) { [epoch + number_in(record)] + later_times } else { later_times }
 }
