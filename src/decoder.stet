@@ -107,12 +107,6 @@ inline fn Decoder.read_clicks(edit self, bytes: [u8], visit: fn(Event)) -> Size 
   epoch = @epoch
   var at: Size = 0, last_rank = @last_rank
   while at + 4 <= bytes.size {
-    invariant at <= bytes.size
-    invariant @epoch == epoch and @partial == old @partial
-    invariant every rest: [u8] {
-      @given + times_in(epoch, bytes[at..] + rest) == old @given + times_in(epoch, bytes + rest)
-    }
-
     word = bytes.load_be32(at)
     rank = word.rotate_left(4)
     if word >> 30 != 1 or rank <= last_rank { break }

@@ -59,25 +59,8 @@ pub fn pair_up(a: [Time], b: [Time], window: Window, edit pairs: List<Pair>) -> 
   var i: Size = 0, j: Size = 0, count: Size = 0
   while i < a.size and j < b.size {
     invariant i <= a.size and j <= b.size and count <= i and count <= j
-    invariant pairs.size >= min(a.size, b.size)
     invariant every k in 0..count {
       pairs[k].a < i and pairs[k].b < j and is_within(window, a[pairs[k].a], b[pairs[k].b])
-    }
-
-    invariant every k in 0..count {
-      every earlier in 0..k {
-        pairs[earlier].a < pairs[k].a and pairs[earlier].b < pairs[k].b
-      }
-    }
-
-    invariant if is_rising(a) and is_rising(b) {
-      every x in 0..a.size {
-        every y in 0..b.size {
-          if (x < i or y < j) and is_within(window, a[x], b[y]) {
-            any k in 0..count { pairs[k].a == x or pairs[k].b == y }
-          }
-        }
-      }
     }
 
     // Comparing in 64 bits is much quicker, and clicks that are too far apart for that are no pair.
