@@ -5,10 +5,16 @@ import ./model
 import ./wire { Detector, Event }
 
 // Feeds the stations in a random order, a few bytes at a time.
-fn counts_of(a_run: [Event], b_run: [Event], window: Window, seed: Int = 0) -> Counts {
+fn counts_of(
+  a_run: [Event],
+  b_run: [Event],
+  window: Window,
+  seed: Int = 0,
+  start: Time = 0,
+) -> Counts {
   var a = Track.new(), a_decoder = Decoder.new(), a_bytes = encode(a_run)
   var b = Track.new(), b_decoder = Decoder.new(), b_bytes = encode(b_run)
-  var matcher = Matcher.new(window, 0), rng = random.new(seed)
+  var matcher = Matcher.new(window, start), rng = random.new(seed)
   while not (a.has_ended and b.has_ended) {
     a.feed(edit a_decoder, take_some(edit a_bytes, rng.below(20)))
     b.feed(edit b_decoder, take_some(edit b_bytes, rng.below(20)))
@@ -62,6 +68,22 @@ test "the counts match a plain model, however the bytes arrive" {
     expect counts_of(a, b, Window { delay, width }, seed)
       == model.expected_counts(a, b, delay, width)
   }
+}
+
+test "the counts match the model when measuring starts late, even after 2^70 ps" {
+  silence: Time = each(0, (1 << 28) - 20, (1 << 64) - 20, 1 << 70)
+  for seed in 0..300 {
+    var rng = random.new(seed)
+    (a, b) = (crowded_run(edit rng), crowded_run(edit rng))
+    (delay, width, start) = (rng.between(-12, 12), rng.below(8), rng.below(30))
+    (late_a, late_b) = (after(silence, a), after(silence, b))
+    expect counts_of(late_a, late_b, Window { delay, width }, seed, silence + start)
+      == model.expected_counts(a, b, delay, width, start)
+  }
+}
+
+fn after(silence: Time, run: [Event]) -> List<Event> {
+  run.map(event => Event { ..event, time: silence + event.time })
 }
 
 test "clicks aren't kept while the other station is silent, losing data or finished" {

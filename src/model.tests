@@ -19,9 +19,11 @@ fn usable_clicks(run: [Event], delay: Int, usable: Set<Int>) -> List<(Int, Int)>
   clicks
 }
 
-pub fn expected_counts(a: [Event], b: [Event], delay: Int, width: Int) -> Counts {
+// Nothing counts until each station's own clock has reached `start`.
+pub fn expected_counts(a: [Event], b: [Event], delay: Int, width: Int, start: Int = 0) -> Counts {
   var usable = Set<Int>()
   for time in 0..Int(a[a.size - 1].time) {
+    if time < start or time + delay < start { continue }
     if was_recording(a, time) and was_recording(b, time + delay) { usable.add(time) }
   }
 

@@ -1,4 +1,4 @@
-import ./helpers { decode, simulated }
+import ./helpers { Action, decode, encode, run_of, simulated }
 import ./simulator { Settings }
 import ./span { Span }
 
@@ -7,8 +7,12 @@ const search = Search { range: 1_000_000, bin: 100 }
 data Outcome { news: List<News>, counts: Counts?, most_clicks_held: Int }
 
 fn measure(take session: Session, settings: Settings, piece_size: Int) -> Outcome {
-  var a_pieces = Deque.of(simulated(settings, :a).chunks(piece_size).map(piece => piece.list()))
-  var b_pieces = Deque.of(simulated(settings, :b).chunks(piece_size).map(piece => piece.list()))
+  measure_streams(session, simulated(settings, :a), simulated(settings, :b), piece_size)
+}
+
+fn measure_streams(take session: Session, a: [u8], b: [u8], piece_size: Int) -> Outcome {
+  var a_pieces = Deque.of(a.chunks(piece_size).map(piece => piece.list()))
+  var b_pieces = Deque.of(b.chunks(piece_size).map(piece => piece.list()))
   var news = List<News>(), most_clicks_held = 0
   while session.wanted() is some(side) {
     piece = if side is :a { a_pieces.pop_front() } else { b_pieces.pop_front() }
@@ -54,4 +58,21 @@ test "little more than a piece is held, even if the delay is most of the run" {
   delay = each(-8_000_000_000, 8_000_000_000)
   settings = Settings { ..lossy, delay: Span { picos: delay } }
   expect measure(Session.new(:given(delay), 1000), settings, 400).most_clicks_held <= 110
+}
+
+test "if the pairs begin after the largest sample, measuring starts where that ended" {
+  set_time_limit(120s)
+
+  // A clicks every 3 us. B is silent until A's last 1000 clicks, and sees those 777 ps sooner.
+  period: Time = 3_000_000
+  click = [(period, Action.click(0))]
+  unseen = finder.default_max_sample_size + 100
+  a = encode(run_of(click.repeat(unseen + 1000), 0))
+  b = encode(run_of([(Time((unseen + 1) * period - 777), Action.click(0))] + click.repeat(999), 0))
+
+  outcome = measure_streams(Session.new(:unknown(search), 0), a, b, 1 << 16)
+  [:still_searching, :found(peak, start)] = outcome.news else panic("expected a warning first")
+  expect peak.delay == -777 and start == (finder.default_max_sample_size + 1) * period
+  expect outcome.counts?.pair_count() == 1000
+  expect outcome.counts?.usable_time == 1099 * period + 1 - 777
 }
