@@ -16,3 +16,22 @@
 5. A rebuilt timestamp is exact, however many rollovers came before it.
 6. The results don't depend on how the bytes arrive, even if a read ends in the middle of a record.
 7. A damaged or unfinished stream is never passed off as a good one.
+
+## Other rules
+- A loss includes its start and not its end, and a run doesn't include its end.
+- Usable time is when both stations were recording, after correcting for the delay. So the part of
+  one run that the other doesn't overlap is excluded too.
+- A pair never straddles a loss, even one that's shorter than the window.
+- The delay is found once, from the start of the streams, and isn't adjusted for drifting clocks.
+- A peak counts only if it leads the best peak elsewhere by five standard deviations, and has no
+  more than four differences for each click. So equal peaks, or bins that are far too wide, give no
+  delay.
+- The clicks that the delay was found from are paired too. But if about a million clicks of one
+  station show no peak, that stretch is skipped with a warning, and the search starts again. Skipped
+  time isn't usable, and its length is printed with the delay.
+- Damage is reported at once, and ends that station's run at its last good record. The other stream
+  is still read to its end.
+- A station's `run`, `lost` and `clicks` are its own totals, whatever the other station did.
+- A running total counts a pair once both of its clicks are before that line's time.
+- `count` waits for the station that's behind. So a silent station has to keep reporting its
+  rollovers, and a program that writes both streams mustn't let one wait for the other.
