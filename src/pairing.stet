@@ -1,5 +1,4 @@
 // Pairs up the clicks of two stations.
-import hint
 import ./span { Picos }
 import ./wire { Time }
 
@@ -65,7 +64,6 @@ pub fn pair_up(a: [Time], b: [Time], window: Window, edit pairs: List<Pair>) -> 
 
     // Comparing in 64 bits is much quicker, and clicks that are too far apart for that are no pair.
     difference = Int.of(b[j] - a[i]) else {
-      hint.cold_path()
       if a[i] < b[j] { i += 1 } else { j += 1 }
       continue
     }
