@@ -55,8 +55,9 @@ waiting in it. A search that finds no delay takes about 40 MB. At the widest ran
 - Rebuilt timestamps are exact. For any stream that it accepts, the decoder gives each record's
   counter plus all the rollovers before it, once and in order, wherever the reads end. Times have
   124 bits. That limit is checked at run time, and it would take exabytes of rollovers to reach.
-- Within a batch of clicks, no click is in two pairs, each pair is within the window after the
-  delay, and no two clicks that could be a pair are both left without a partner.
+- Within a batch of clicks, no click is in two pairs, and each pair is within the window after the
+  delay. If the batch is in order of time, no two clicks that could be a pair are both left without
+  a partner.
 
 ## What's only tested
 
