@@ -1,5 +1,7 @@
+import random { Rng }
 import ./decoder { Decoder }
 import ./encoder { Encoder }
+import ./pairing { Window }
 import ./simulator { Settings, Simulator }
 import ./wire { Detector, Event, Side, Time }
 
@@ -43,4 +45,54 @@ pub fn run_of(steps: [(Time, Action)], last_wait: Time) -> List<Event> {
   }
 
   events + [Event { time: time + last_wait + 1, kind: :end }]
+}
+
+pub data Trial { a: List<Event>, b: List<Event>, window: Window }
+
+fn one_of(edit rng: Rng, choices: [Int]) -> Int { choices[rng.below(choices.size)] }
+
+// Makes two runs of about `size` events, with a window to count them in. They range from crowded to
+// a click in several periods, and have ties, losses and long silences. Many of their pairs are just
+// inside or outside the window, or on either side of a rollover.
+pub fn any_trial(edit rng: Rng, size: Size) -> Trial {
+  gap = one_of(edit rng, [3, 40, 5000, 400_000, 8_000_000, 1 << 30])
+  width = one_of(edit rng, [0, 1, gap / 200, gap / 200, gap / 10, 3 * gap, 1 << 28, 1 << 59])
+  delay = rng.between(-1000, 1000) * one_of(edit rng, [0, 1, gap / 50, 1 << 18, 1 << 40])
+  (a_chance, b_chance) = (one_of(edit rng, [1, 6, 6, 10]), one_of(edit rng, [1, 6, 6, 10]))
+  jitter = min(width, gap) + 1
+
+  var a = List<(Time, Action)>(), b = List<(Time, Action)>()
+  var now = i128(max(-delay, 0) + jitter + max(wire.period - rng.below(gap * size + 1), 0))
+  for _ in 0..size {
+    now += rng.below(gap)
+    if rng.below(size) == 0 { now += i128(rng.below(1 << 40)) << one_of(edit rng, [0, 26]) }
+    if rng.below(size) == 0 { now += wire.period - 1 - now % wire.period }
+    b_time = now + delay + one_of(edit rng, [-jitter, 1 - jitter, 0, jitter - 1, jitter])
+    if rng.below(10) < a_chance { act(edit a, edit rng, Time(now), gap) }
+    if rng.below(10) < b_chance { act(edit b, edit rng, Time(b_time), gap) }
+  }
+
+  Trial { a: run_at(a, Time(gap)), b: run_at(b, Time(gap)), window: Window { delay, width } }
+}
+
+fn act(edit actions: List<(Time, Action)>, edit rng: Rng, time: Time, gap: Int) {
+  actions.push((time, :click(Detector(rng.below(4)))))
+  if rng.below(400) == 0 {
+    actions.push((time, :toggle))
+    actions.push((time + rng.below(20 * gap), :toggle))
+  }
+}
+
+// Like run_of, for actions that come with their times, in any order.
+fn run_at(actions: [(Time, Action)], last_wait: Time) -> List<Event> {
+  var steps = List<(Time, Action)>(), due: Time = 0, last_order = -1, is_losing = false
+  for (time, action) in actions.sorted_by(((time, _)) => time) {
+    order = if action is :click(detector) { 2 + Int(detector) } else { Int(not is_losing) }
+    wait = max(time - due, i128(Int(order <= last_order)))
+    steps.push((Time(wait), action))
+    (due, last_order) = (Time(due + wait), order)
+    if action is :toggle { is_losing = not is_losing }
+  }
+
+  run_of(steps, last_wait)
 }

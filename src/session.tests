@@ -1,4 +1,6 @@
-import ./helpers { Action, decode, encode, run_of, simulated }
+import random
+import ./helpers { Action, any_trial, decode, encode, run_of, simulated }
+import ./plain
 import ./simulator { Settings }
 import ./span { Span }
 
@@ -36,6 +38,29 @@ test "the delay, the running totals and the counts don't depend on the size of t
   pieces = measure(Session.new(:unknown(search), 1000, 1_000_000_000), lossy, each(3, 4099))
   expect whole.news.count(item => item is :progress(_, _)) == 10
   expect pieces.news == whole.news and pieces.counts == whole.counts
+}
+
+test "simulated runs have the plain version's counts and running totals" {
+  settings = Settings { ..lossy, noise: 4_000_000, duration: Span { picos: 4_000_000_000 } }
+  window = Window { delay: settings.delay.picos, width: each(200, 1000, 100_000) }
+  (a, b) = (decode(simulated(settings, :a)), decode(simulated(settings, :b)))
+  outcome = measure(Session.new(:given(window.delay), window.width, 900_000_000), settings, 1 << 14)
+  marks = List.filled_by(4, k => i128(k + 1) * 900_000_000)
+  expect outcome.news == marks.map(mark => News.progress(mark, plain.counts(a, b, window, 0, mark)))
+  expect outcome.counts == plain.counts(a, b, window, 0, 1 << 124)
+}
+
+test "generated runs have the plain version's counts" {
+  set_time_limit(120s)
+
+  for seed in 0..600 {
+    var rng = random.new(seed)
+    trial = any_trial(edit rng, 1200)
+    session = Session.new(:given(trial.window.delay), trial.window.width)
+    piece_size = [37, 601, 1 << 16][seed % 3]
+    expect measure_streams(session, encode(trial.a), encode(trial.b), piece_size).counts
+      == plain.counts(trial.a, trial.b, trial.window, 0, 1 << 124)
+  }
 }
 
 test "finding the delay loses no pairs, compared with knowing it" {

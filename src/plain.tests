@@ -1,0 +1,58 @@
+// The plain way to count: with both runs whole and in memory, and every time in full. Unlike the
+// model, it's quick enough for long runs, and its pairs come from the proved pair_up.
+import ./matcher { Counts }
+import ./pairing { Pair, Window }
+import ./wire { Event }
+
+// The stretches in which a station was recording, from `start` on its own clock.
+fn recorded(run: [Event], start: i128) -> List<(i128, i128)> {
+  var stretches = List<(i128, i128)>(), since: i128? = 0
+  for event in run {
+    match event.kind {
+      :click(_) => {}
+      :resume => since = event.time
+      :loss | :end => if since.take() is some(from) {
+        stretches.push((max(from, start), event.time))
+      }
+    }
+  }
+
+  stretches
+}
+
+fn clicks_within(run: [Event], from: i128, to: i128) -> List<Event> {
+  first = run.partition_point(event => event.time < from)
+  end = run.partition_point(event => event.time < to)
+  run[first..end].filter(event => event.kind is :click(_))
+}
+
+fn detector_of(event: Event) -> Int {
+  :click(detector) = event.kind else panic("only clicks are paired")
+  detector
+}
+
+// The counts from when each station's own clock has reached `start`, up to `until` on A's.
+pub fn counts(a: [Event], b: [Event], window: Window, start: i128, until: i128) -> Counts {
+  var totals = Counts {}, pairs = List<Pair>()
+  b_stretches = recorded(b, start)
+  for (a_from, a_to) in recorded(a, start) {
+    for (b_from, b_to) in b_stretches {
+      from = max(a_from, b_from - window.delay)
+      to = min(min(a_to, b_to - window.delay), until)
+      if from >= to { continue }
+
+      a_clicks = clicks_within(a, from, to)
+      b_clicks = clicks_within(b, from + window.delay, to + window.delay)
+      totals.usable_time += to - from
+      totals.usable_a_clicks += a_clicks.size
+      totals.usable_b_clicks += b_clicks.size
+      (a_times, b_times) = (a_clicks.map(click => click.time), b_clicks.map(click => click.time))
+      _ = pairing.pair_up(a_times, b_times, window, edit pairs)
+      for pair in pairs {
+        totals.pairs[detector_of(a_clicks[pair.a])][detector_of(b_clicks[pair.b])] += 1
+      }
+    }
+  }
+
+  totals
+}
