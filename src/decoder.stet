@@ -1,6 +1,7 @@
 // Turns a station's bytes into events with full times, from pieces that may end anywhere.
 must only panic explicitly
 
+import masks
 import ./wire { Event, Kind, Time }
 
 pub table Problem | message: Str {
@@ -27,7 +28,7 @@ type Rank = Int where -1 <= it < 1 << 32
 
 pub type Decoder {
   phase: Phase = :unstarted,
-  epoch: Time = 0,  // The time of the latest rollover.
+  pub readonly epoch: Time = 0,  // The time of the latest rollover.
   last_rank: Rank = -1,
   offset: Int = 0,  // How many bytes the good records have taken up.
   partial: List<u8> = [],  // The start of a record whose other bytes are still to come.
@@ -86,6 +87,25 @@ pub inline fn Decoder.feed(edit self, piece: [u8], visit: fn(Event)) {
   @partial.extend(piece[at..])
 }
 
+// A quicker way to feed clicks, which are nearly all of a stream. It takes as many good ones as
+// come first, writes their ranks, and returns how many there were. They all have the same epoch.
+pub inline fn Decoder.feed_clicks(edit self, bytes: [u8], edit ranks: [u32]) -> Size {
+  require ranks.size >= bytes.size / 4
+
+  claim result <= bytes.size / 4
+
+  if @phase is not :recording or not @partial.is_empty() { return 0 }
+  count = rank_clicks(bytes, u32(max(@last_rank, 0)), edit ranks)
+  if count > 0 { @last_rank = ranks[count - 1] }
+  @offset = @offset.checked_add(4 * count) else panic("no stream has 2^63 bytes")
+  count
+}
+
+// How many bytes would complete the current record, if this byte is the next.
+pub inline fn Decoder.bytes_to_finish(self, next_byte: u8) -> Size {
+  wire.record_size(@partial.first() else next_byte) - @partial.size
+}
+
 // Call this when there are no more bytes. A pipe looks finished even if its writer has died, so
 // only the end record shows that the stream is whole.
 pub fn Decoder.finish(self) {
@@ -122,6 +142,44 @@ inline fn Decoder.read_clicks(edit self, bytes: [u8], visit: fn(Event)) -> Size 
   @offset = @offset.checked_add(at) else panic("no stream has 2^63 bytes")
   at
 }
+
+// Counts the clicks at the start of these bytes whose ranks rise from `last_rank`. It may write
+// more ranks than it counts.
+simd fn rank_clicks(bytes: [u8], last_rank: u32, edit ranks: [u32]) -> Size {
+  require ranks.size >= bytes.size / 4
+
+  claim result <= bytes.size / 4
+
+  var count: Size = 0, last_row = [last_rank; 16]
+  while count + 16 <= bytes.size / 4 {
+    var words = [u32(0); 16], row = [u32(0); 16], earlier = [u32(0); 16]
+    for k in 0..16 { words[k] = bytes.load_be32(4 * count + 4 * k) }
+    for k in 0..16 { row[k] = words[k].rotate_left(4) }
+    for k in 0..16 {
+      earlier[k] = if k == 0 { last_row[15] } else { row[k - 1] }
+    }
+
+    for k in 0..16 { ranks[count + k] = row[k] }
+    good = masks.bitmask_x16(k => is_click(words[k]) & (row[k] > earlier[k]))
+    if good != 0xFFFF { return count + min((~good).trailing_zeros(), 15) }
+    last_row = row
+    count += 16
+  }
+
+  var last = last_row[15]
+  while count < bytes.size / 4 {
+    word = bytes.load_be32(4 * count)
+    if not is_click(word) or word.rotate_left(4) <= last { break }
+    last = word.rotate_left(4)
+    ranks[count] = last
+    count += 1
+  }
+
+  count
+}
+
+// Whether the top two bits are 01, in one comparison.
+inline fn is_click(word: u32) -> Bool { i32.wrap(word) >= 0x4000_0000 }
 
 fn Decoder.read(edit self, record: [u8]) -> Event? {
   require record.size > 0, record.size == wire.record_size(record[0])

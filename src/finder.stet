@@ -29,7 +29,8 @@ pub fn Finder.new(search: Search, max_sample_size: Size = default_max_sample_siz
 // source isn't on yet, it drops that sample and starts again after it.
 pub fn Finder.look(edit self, edit a: Track, edit b: Track) -> Peak? {
   while @sample_end(a, b) is some(end) {
-    (a_sample, b_sample) = (a.times()[..a.count_before(end)], b.times()[..b.count_before(end)])
+    a_sample = a.clicks.times(a.clicks.count_before(end))
+    b_sample = b.clicks.times(b.clicks.count_before(end))
     if histogram.find_peak(a_sample, b_sample, @search) is some(peak) { return peak }
 
     if @sample_size < @max_sample_size {
@@ -43,7 +44,7 @@ pub fn Finder.look(edit self, edit a: Track, edit b: Track) -> Peak? {
   }
 
   if a.has_ended and b.has_ended {
-    histogram.find_peak(a.times(), b.times(), @search)
+    histogram.find_peak(a.clicks.times(a.clicks.size()), b.clicks.times(b.clicks.size()), @search)
   } else {
     none
   }
@@ -52,8 +53,8 @@ pub fn Finder.look(edit self, edit a: Track, edit b: Track) -> Peak? {
 // A sample ends when either station has had enough clicks, or as many notices, which take room too.
 fn Finder.sample_end(self, a: Track, b: Track) -> Time? {
   ends: List<Time?> = [
-    a.times().get(@sample_size),
-    b.times().get(@sample_size),
+    a.clicks.time_at(@sample_size),
+    b.clicks.time_at(@sample_size),
     a.edges.get(@sample_size)?.time,
     b.edges.get(@sample_size)?.time,
   ]

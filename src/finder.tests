@@ -17,7 +17,7 @@ test "the delay is found before the streams end, and no click is dropped" {
   var b = track_of(simulated(settings, :b)[..30_000])
   var finder = Finder.new(search)
   expect finder.look(edit a, edit b) is some(peak) and (peak.delay - 123_400).abs() <= 15
-  expect finder.start == 0 and a.times().size == a.click_count and b.times().size == b.click_count
+  expect finder.start == 0 and a.clicks.size() == a.click_count and b.clicks.size() == b.click_count
 }
 
 test "a run that's shorter than a sample is searched when it ends" {
@@ -37,7 +37,7 @@ test "samples with no peak are dropped, until one has a peak" {
   var b = track_of(encode(run_of([(Time(753_000_777), Action.click(0))] + click.repeat(249), 0)))
   var finder = Finder.new(search, max_sample_size: 100)
   expect finder.look(edit a, edit b)?.delay == 777
-  expect finder.start == 603_000_000 and a.times().size == 300
+  expect finder.start == 603_000_000 and a.clicks.size() == 300
 }
 
 test "a stream of nothing but notices isn't held either" {

@@ -1,4 +1,5 @@
 import random { Rng }
+import ./clicks { Clicks }
 import ./decoder { Decoder }
 import ./encoder { Encoder }
 import ./pairing { Window }
@@ -23,6 +24,14 @@ pub fn simulated(settings: Settings, side: Side) -> List<u8> {
   while station.next() is some(piece) { bytes.append(piece) }
   bytes
 }
+
+pub fn clicks_of(times: [Time]) -> Clicks {
+  var clicks = Clicks.new()
+  for time in times { clicks.push(time, 0) }
+  clicks
+}
+
+pub fn times_of(clicks: Clicks) -> List<Time> { clicks.times(clicks.size()) }
 
 // What a station does next. A toggle begins a loss or ends one.
 pub type Action = click(Detector) | toggle

@@ -1,7 +1,9 @@
 // Walks along two stations' tracks together, and counts pairs wherever both were recording.
 //
 // Times here are on A's clock. B's clock reads the delay more for the same moment.
-import ./pairing { Pair, Window }
+import ./clicks { Clicks }
+import ./merge
+import ./pairing { Window }
 import ./track { Track }
 import ./wire { Time, detector_count }
 
@@ -15,11 +17,14 @@ pub data Counts {
 
 pub fn Counts.pair_count(self) -> Int { @pairs.sum(row => row.sum()) }
 
+// How many of A's clicks are paired before their outcomes are added up.
+const batch_size = 1 << 13
+
 pub type Matcher {
   pub readonly window: Window,
   pub readonly now: i128,  // The counts cover the clicks before this time.
   pub readonly counts: Counts = Counts {},
-  scratch: List<Pair> = [],
+  outcomes: List<u8> = List.filled(batch_size + clicks.slack, u8(0)),  // Scratch space.
 }
 
 // Measuring begins once both stations' own clocks have reached `start`.
@@ -48,7 +53,7 @@ pub fn Matcher.advance(edit self, edit a: Track, edit b: Track, until: i128) {
     if b.edges.first() is some(edge) { next = min(next, edge.time - delay) }
 
     if a.is_recording and b.is_recording {
-      @count_usable(edit a, edit b, next)
+      @count_usable(edit a.clicks, edit b.clicks, next)
       drop_before(edit a, edit b, next - @window.width, delay)
     } else {
       // This also drops the clicks that were waiting, so that no pair straddles a loss.
@@ -60,21 +65,29 @@ pub fn Matcher.advance(edit self, edit a: Track, edit b: Track, until: i128) {
 }
 
 // Counts the stretch from now to `end`, through which both stations were recording.
-fn Matcher.count_usable(edit self, edit a: Track, edit b: Track, end: i128) {
-  a_count = a.count_before(end)
-  b_count = b.count_before(end + @window.delay)
+fn Matcher.count_usable(edit self, edit a: Clicks, edit b: Clicks, end: i128) {
+  var a_count = a.count_before(end), b_count = b.count_before(end + @window.delay)
   @counts.usable_time += end - @now
   @counts.usable_a_clicks += a_count - a.count_before(@now)
   @counts.usable_b_clicks += b_count - b.count_before(@now + @window.delay)
 
-  settled = pairing.pair_up(a.times()[..a_count], b.times()[..b_count], @window, edit @scratch)
-  (a_detectors, b_detectors) = (a.detectors(), b.detectors())
-  for pair in @scratch { @counts.pairs[a_detectors[pair.a]][b_detectors[pair.b]] += 1 }
-  a.drop_clicks(settled.a)
-  b.drop_clicks(settled.b)
+  while a_count > 0 and b_count > 0 {
+    var filled: Size = 0
+    while a_count > 0 and b_count > 0 and filled < batch_size {
+      a_burst = a.front(min(a_count, batch_size - filled))
+      settled = merge.pair_up(a_burst, b.front(b_count), @window, edit @outcomes[filled..])
+      a.drop(settled.a)
+      b.drop(settled.b)
+      (a_count, b_count, filled) = (a_count - settled.a, b_count - settled.b, filled + settled.a)
+    }
+
+    for outcome, count in merge.tally(@outcomes[..filled]) {
+      @counts.pairs[outcome / detector_count][outcome % detector_count] += count
+    }
+  }
 }
 
 fn drop_before(edit a: Track, edit b: Track, time: i128, delay: Int) {
-  a.drop_clicks_before(time)
-  b.drop_clicks_before(time + delay)
+  a.clicks.drop_before(time)
+  b.clicks.drop_before(time + delay)
 }

@@ -95,5 +95,5 @@ test "clicks aren't kept while the other station is silent, losing data or finis
 
   var matcher = Matcher.new(Window { delay: 0, width: 20 }, 0)
   matcher.advance(edit a, edit b, matcher.horizon(a, b))
-  expect b.times().size <= 3
+  expect b.clicks.size() <= 3
 }

@@ -20,7 +20,7 @@ fn measure_streams(take session: Session, a: [u8], b: [u8], piece_size: Int) -> 
     piece = if side is :a { a_pieces.pop_front() } else { b_pieces.pop_front() }
     session.feed(side, piece)
     session.catch_up(item => news.push(item))
-    held = session.track(:a).times().size + session.track(:b).times().size
+    held = session.track(:a).clicks.size() + session.track(:b).clicks.size()
     most_clicks_held = max(most_clicks_held, held)
   }
 

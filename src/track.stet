@@ -1,14 +1,13 @@
 // What has been decoded of one station's run, and isn't dealt with yet.
+import ./clicks { Clicks }
 import ./decoder { Decoder }
-import ./wire { Detector, Event, Time }
+import ./wire { Event, Time }
 
 // From this time on, the station is recording or it isn't.
 pub data Edge { time: Time, is_recording: Bool }
 
 pub type Track {
-  all_times: List<Time> = [],
-  all_detectors: List<Detector> = [],
-  first: Size = 0,  // The clicks before this one are dropped.
+  pub clicks: Clicks = Clicks.new(),
   pub readonly edges: Deque<Edge> = Deque(),
   pub readonly is_recording: Bool = true,  // Up to the first of the edges.
   pub readonly known_until: Time = 0,      // Every click and edge before this has arrived.
@@ -20,23 +19,33 @@ pub type Track {
 
 pub fn Track.new() -> Track { Track {} }
 
-pub fn Track.times(self) -> [Time] { @all_times[@first..] }
-pub fn Track.detectors(self) -> [Detector] { @all_detectors[@first..] }
-
 // Adds the events that a piece of the stream completes. If it's damaged, the run ends at the last
 // good record.
 pub fn Track.feed(edit self, edit decoder: Decoder, piece: [u8]) {
-  @all_times.remove_range(0, @first)
-  @all_detectors.remove_range(0, @first)
-  @first = 0
-
-  decoder.feed(piece, event => @add(event)) catch damage {
+  @clicks.compact()
+  @decode(edit decoder, piece) catch damage {
     @known_until = decoder.now()
     @end()
     fail damage
   }
 
   @known_until = decoder.now()
+}
+
+// Takes clicks in bulk, and every other record by itself.
+fn Track.decode(edit self, edit decoder: Decoder, piece: [u8]) {
+  var at: Size = 0
+  while at < piece.size {
+    count = decoder.feed_clicks(piece[at..], edit @clicks.room((piece.size - at) / 4))
+    @clicks.commit(decoder.epoch, count)
+    @click_count += count
+    at += 4 * count
+
+    next_byte = piece.get(at) else break
+    end = min(at + decoder.bytes_to_finish(next_byte), piece.size)
+    decoder.feed(piece[at..end], event => @add(event))
+    at = end
+  }
 }
 
 // Ends the run where it has got to, unless it has ended already.
@@ -47,8 +56,7 @@ pub fn Track.end(edit self) {
 inline fn Track.add(edit self, event: Event) {
   match event.kind {
     :click(detector) => {
-      @all_times.push(event.time)
-      @all_detectors.push(detector)
+      @clicks.push(event.time, detector)
       @click_count += 1
     }
     :loss => {
@@ -70,18 +78,6 @@ fn Track.add_edge(edit self, edge: Edge) {
   @edges.push_back(edge)
 }
 
-pub fn Track.count_before(self, time: i128) -> Size {
-  @times().partition_point(click_time => click_time < time)
-}
-
-pub fn Track.drop_clicks(edit self, count: Size) {
-  require count <= @times().size
-
-  @first += count
-}
-
-pub fn Track.drop_clicks_before(edit self, time: i128) { @drop_clicks(@count_before(time)) }
-
 // Afterward, is_recording says whether the station was recording at this time.
 pub fn Track.pass_edges(edit self, time: i128) {
   while @edges.first() is some(edge) and edge.time <= time {
@@ -91,7 +87,7 @@ pub fn Track.pass_edges(edit self, time: i128) {
 }
 
 pub fn Track.skip_to(edit self, time: i128) {
-  @drop_clicks_before(time)
+  @clicks.drop_before(time)
   @pass_edges(time)
 }
 

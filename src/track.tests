@@ -1,5 +1,6 @@
+import random
 import ./decoder { Damage }
-import ./helpers { encode }
+import ./helpers { any_trial, encode, times_of }
 
 const run = [
   Event { time: 5, kind: :click(1) },
@@ -14,11 +15,11 @@ test "a track keeps clicks until they're dropped, and adds up its losses" {
   var track = Track.new(), decoder = Decoder.new()
   bytes = encode(run)
   track.feed(edit decoder, bytes[..10])
-  expect track.times() == [5] and track.known_until == 5 and not track.has_ended
+  expect times_of(track.clicks) == [5] and track.known_until == 5 and not track.has_ended
 
-  track.drop_clicks_before(6)
+  track.clicks.drop_before(6)
   track.feed(edit decoder, bytes[10..])
-  expect track.times() == [30] and track.detectors() == [2]
+  expect times_of(track.clicks) == [30] and wire.detector_of(track.clicks.front(1).ranks[0]) == 2
   expect track.has_ended and track.click_count == 2 and track.lost_time == 23
 }
 
@@ -43,4 +44,50 @@ test "a damaged or unfinished run ends at its last good record" {
 
   expect track.has_ended
   expect track.edges.last() == Edge { time: wire.period, is_recording: false }
+}
+
+data Decoded { clicks: List<Event>, damage: Damage?, now: Time }
+
+fn plainly_decoded(bytes: [u8]) -> Decoded {
+  var decoder = Decoder.new(), clicks = List<Event>(), damage: Damage? = none
+  decoder.feed(bytes, event => if event.kind is :click(_) { clicks.push(event) }) catch e {
+    damage = e
+  }
+
+  Decoded { clicks, damage, now: decoder.now() }
+}
+
+fn decoded_in_bulk(bytes: [u8], piece_size: Int) -> Decoded {
+  var track = Track.new(), decoder = Decoder.new(), clicks = List<Event>(), damage: Damage? = none
+  {
+    for piece in bytes.chunks(piece_size) { track.feed(edit decoder, piece) }
+  } catch e {
+    damage = e
+  }
+
+  track.clicks.each_burst(0, track.click_count, (epoch, ranks) => {
+    for rank in ranks {
+      clicks.push(Event {
+        time: epoch + wire.counter_of(rank),
+        kind: :click(wire.detector_of(rank)),
+      })
+    }
+  })
+
+  Decoded { clicks, damage, now: track.known_until }
+}
+
+test "decoding in bulk agrees with the proved decoder, on good and damaged streams" {
+  for seed in 0..3000 {
+    var rng = random.new(seed), bytes = encode(any_trial(edit rng, 200).a)
+    at = rng.below(bytes.size - 7)
+    match seed % 4 {
+      0 => {}
+      1 => bytes[at] = u8(rng.below(256))
+      2 => bytes[at] ^= u8(1 << rng.below(8))
+      else => bytes.copy_items(at, at + 4, 4)  // This may repeat a record.
+    }
+
+    expect decoded_in_bulk(bytes, rng.between(1, 400)) == plainly_decoded(bytes)
+  }
 }

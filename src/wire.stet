@@ -56,3 +56,8 @@ pub fn record_size(first_byte: u8) -> Size {
     else => 1
   }
 }
+
+// A timed record's *rank* is its counter and then its top four bits, so the ranks rise between two
+// rollovers.
+pub inline fn counter_of(rank: u32) -> Int { rank >> 4 }
+pub inline fn detector_of(click_rank: u32) -> Detector { u8(click_rank & 3) }

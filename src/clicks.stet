@@ -1,0 +1,109 @@
+// A station's clicks in order of time, in four bytes each.
+//
+// The clicks of one period of the counter are a *burst*. They share an epoch, so each needs only
+// its rank, and can be compared with the others in 32 bits.
+import ./wire { Detector, Time }
+
+// Vector code reads whole rows, so there are always this many spare ranks after the last click.
+pub const slack = 32
+
+// A burst begins where the one before it ends.
+data Burst { epoch: Time, end: Size }
+
+pub type Clicks {
+  ranks: List<u32> = List.filled(slack, u32(0)),
+  first: Size = 0,  // The ranks from `first` up to `end` are in use.
+  end: Size = 0,
+  bursts: List<Burst> = [],
+  first_burst: Size = 0,  // The one that `first` is in.
+}
+
+// The first `count` of these ranks are clicks, and at least `slack` more can be read.
+pub data Ranks { epoch: Time, ranks: [u32], count: Size }
+
+pub fn Clicks.new() -> Clicks { Clicks {} }
+
+pub fn Clicks.size(self) -> Size { @end - @first }
+
+// Clicks have to be added in order.
+pub fn Clicks.push(edit self, time: Time, detector: Detector) {
+  counter = u32.wrap(time) % wire.period
+  @room(1)[0] = counter * 16 + wire.first_click_code + detector
+  @commit(time - counter, 1)
+}
+
+// Returns a place to write up to `count` more ranks, which `commit` then adds.
+pub fn Clicks.room(edit self, count: Size) -> edit [u32] {
+  @ranks.grow_to(@end + count + slack, 0)
+  @ranks[@end..@end + count]
+}
+
+pub fn Clicks.commit(edit self, epoch: Time, count: Size) {
+  if count == 0 { return }
+  has_clicks = @first < @end
+  @end += count
+  if has_clicks and edit @bursts.last() is some(burst) and burst.epoch == epoch {
+    burst.end = @end
+  } else {
+    @bursts.push(Burst { epoch, end: @end })
+  }
+}
+
+pub fn Clicks.time_at(self, index: Size) -> Time? {
+  at = @first + index
+  burst = try @bursts.get(@bursts.partition_point(each_burst => each_burst.end <= at))
+  burst.epoch + wire.counter_of(@ranks[at])
+}
+
+pub fn Clicks.count_before(self, time: i128) -> Size {
+  live = @bursts[@first_burst..]
+  passed = live.partition_point(burst => burst.epoch + wire.period <= time)
+  burst = live.get(passed) else return @size()
+  start = if passed == 0 { @first } else { live[passed - 1].end }
+  counter = Int(max(time - burst.epoch, 0))
+  start - @first + @ranks[start..burst.end].partition_point(rank => rank < counter * 16)
+}
+
+// The earliest clicks, as far as they're in one burst.
+pub inline fn Clicks.front(self, max_count: Size) -> Ranks {
+  burst = @bursts[@first_burst]
+  Ranks { epoch: burst.epoch, ranks: @ranks[@first..], count: min(burst.end - @first, max_count) }
+}
+
+// Calls visit for each of the clicks from index `from` up to `to`, a burst at a time.
+pub inline fn Clicks.each_burst(self, from: Size, to: Size, visit: fn(Time, [u32])) {
+  var at = @first + from
+  for burst in @bursts[@bursts.partition_point(each_burst => each_burst.end <= at)..] {
+    end = min(burst.end, @first + to)
+    if end <= at { break }
+    visit(burst.epoch, @ranks[at..end])
+    at = end
+  }
+}
+
+pub fn Clicks.times(self, count: Size) -> List<Time> {
+  var times = List<Time>()
+  @each_burst(0, count, (epoch, ranks) => {
+    for rank in ranks { times.push(epoch + wire.counter_of(rank)) }
+  })
+
+  times
+}
+
+pub fn Clicks.drop(edit self, count: Size) {
+  require count <= @size()
+
+  @first += count
+  while @first_burst < @bursts.size and @bursts[@first_burst].end <= @first { @first_burst += 1 }
+}
+
+pub fn Clicks.drop_before(edit self, time: i128) { @drop(@count_before(time)) }
+
+// Reuses the room of the dropped clicks, once they outnumber those that would have to be moved.
+pub fn Clicks.compact(edit self) {
+  if @first <= @size() { return }
+  @ranks.copy_items(@first, 0, @size())
+  @bursts.remove_range(0, @first_burst)
+  for edit burst in @bursts { burst.end -= @first }
+  (@first, @end, @first_burst) = (0, @size(), 0)
+}
