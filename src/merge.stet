@@ -1,4 +1,5 @@
 // Pairs up the clicks of two bursts, as pairing.pair_up would, but from their 32-bit ranks.
+import masks
 import ./clicks { Ranks }
 import ./pairing { Pair, Window }
 import ./wire { counter_of, detector_count, detector_of }
@@ -6,40 +7,201 @@ import ./wire { counter_of, detector_count, detector_of }
 // What became of one of A's clicks. A pair is 4 times A's detector, plus B's.
 pub const unpaired: u8 = 16
 
+// A pair's counters differ by from `low` to `high`.
+data Limits { low: Difference, high: Difference }
+type Difference = Int where -wire.period <= it <= wire.period
+
+// A row of A's clicks looks for partners among this many of B's.
+const row_size = 16
+const reach = 32
+
 // Gives each click the earliest free partner in its window, until either station's clicks run out.
 // Returns how many of each station's clicks are settled, and writes an outcome for each of A's that
-// is.
+// is. There has to be room for `clicks.slack` more outcomes than A has clicks.
 pub inline fn pair_up(a: Ranks, b: Ranks, window: Window, edit outcomes: [u8]) -> Pair {
   // Two counters differ by less than a period, so limits beyond that are all alike.
   offset = i128(window.delay) - (b.epoch - a.epoch)
   low = Int((offset - window.width).clamp(-wire.period, wire.period))
   high = Int((offset + window.width).clamp(-wire.period, wire.period))
-  pair_singly(a.ranks[..a.count], b.ranks[..b.count], low, high, edit outcomes)
+  pair_rows(a.ranks, a.count, b.ranks, b.count, Limits { low, high }, edit outcomes)
 }
 
-// A pair's counters differ by from `low` to `high`.
-fn pair_singly(a: [u32], b: [u32], low: Int, high: Int, edit outcomes: [u8]) -> Pair {
-  require outcomes.size >= a.size
+// A click's *target* is the rank in B at which its window opens, and its *candidate* is B's first
+// click from there on. Each click of a row finds its candidate by itself, which gives the right
+// pairs up to the first *clash*: a pair whose click in B is the next click's candidate too.
+simd fn pair_rows(
+  a: [u32],
+  a_count: Size,
+  b: [u32],
+  b_count: Size,
+  limits: Limits,
+  edit outcomes: [u8],
+) -> Pair {
+  require a.size >= a_count + row_size + 1, b.size >= b_count + reach
+  require outcomes.size >= a_count + row_size
 
-  // Which click comes next is random, so a branch would often be mispredicted. Each step writes an
-  // outcome, which stays only if A moves on.
-  var i: Size = 0, j: Size = 0
-  while i < a.size and j < b.size {
-    difference = counter_of(b[j]) - counter_of(a[i])
-    is_b_settled = difference <= high
-    pair = detector_of(a[i]) * detector_count + detector_of(b[j])
-    outcomes[i] = if is_b_settled { pair } else { unpaired }
-    i += Int(difference >= low)
-    j += Int(is_b_settled)
+  // A window that opens before B's period has no target.
+  var at = Pair { a: 0, b: 0 }
+  while at.a < a_count and at.b < b_count and counter_of(a[at.a]) + limits.low < 1 {
+    at = step(a, b, at, limits, edit outcomes)
+  }
+
+  max_gap = u32(min(limits.high - limits.low, wire.period - 1) * 16 + 15)
+  var i = at.a, j = at.b, offsets = [u32(0); 16]
+  for k in 0..16 { offsets[k] = u32.wrap(16 * limits.low - 5 * (k % 4)) }
+
+  while i < a_count and j < b_count {
+    // Nearly every row is whole, has its candidates within reach, and has no clash.
+    while i + row_size < a_count and j + reach <= b_count {
+      last_target = (counter_of(a[i + row_size - 1]) + limits.low) * 16
+      if b[j + reach - 1] < last_target { break }
+      b.prefetch(j + 128)
+      a.prefetch(i + 128)
+
+      var others = [u32(0); reach]
+      for k in 0..reach { others[k] = b[j + k] }
+      if pair_row(a, i, others, offsets, max_gap, edit outcomes).clashes != 0 { break }
+
+      i += row_size
+      j += 4 * fours_before(b, j, last_target)
+    }
+
+    // Any other row is settled as far as it can be, and leaves B at exactly its next click.
+    other_count = min(b_count - j, reach)
+    last_counter = counter_of(b[j + other_count - 1]) - limits.low
+    if counter_of(a[i]) > last_counter {
+      j += other_count
+      continue
+    }
+
+    var others = [u32(0); reach]
+    for k in 0..reach { others[k] = b[j + k] }
+    for k in 0..reach {
+      others[k] = if u32(k) < u32(other_count) { others[k] } else { u32.max_value() }
+    }
+
+    last_rank = u32(min(last_counter, wire.period - 1) * 16 + 15)
+    in_reach = (~masks.bitmask_x16(k => a[i + k] <= last_rank)).trailing_zeros()
+    row = pair_row(a, i, others, offsets, max_gap, edit outcomes)
+    size = min(min(a_count - i, in_reach), row.clashes.trailing_zeros() + 1)
+    last_target = u32((counter_of(a[i + size - 1]) + limits.low) * 16)
+    i += size
+    j += masks.bitmask_x32(k => others[k] < last_target).count_ones()
+    j += Int((row.pairs >> (size - 1)) & 1)
+
+    // With a crowded window, a row would settle only a click or two.
+    if size < 4 and row.clashes.count_ones() > 2 {
+      at = Pair { a: i, b: j }
+      for _ in 0..256 {
+        if at.a >= a_count or at.b >= b_count { break }
+        at = step(a, b, at, limits, edit outcomes)
+      }
+
+      (i, j) = (at.a, at.b)
+    }
   }
 
   Pair { a: i, b: j }
 }
 
+// Counts B's clicks from `j` on that are before a target, in whole fours. B may lag by the rest.
+// Written out like this it stays scalar, and so the next row needn't wait for any vector.
+inline fn fours_before(b: [u32], j: Size, target: Int) -> Int {
+  require j + reach <= b.size
+
+  early = (Int(b[j + 3] < target) + Int(b[j + 7] < target))
+    + (Int(b[j + 11] < target) + Int(b[j + 15] < target))
+  early + (Int(b[j + 19] < target) + Int(b[j + 23] < target) + Int(b[j + 27] < target))
+}
+
+// A bit for each click of a row.
+data Row { pairs: u16, clashes: u16 }
+
+// Writes the outcomes that A's clicks from `i` on would have if each were the only one.
+//
+// The offsets turn a rank into a target. They also change its last four bits, so that those of the
+// gap from the target to a candidate are the pair's outcome. A lane whose candidate isn't among
+// `others` may wrap around, and the caller ignores it.
+inline fn pair_row(
+  a: [u32],
+  i: Size,
+  others: [u32; reach],
+  offsets: [u32; 16],
+  max_gap: u32,
+  edit outcomes: [u8],
+) -> Row {
+  require i + row_size + 1 <= a.size, i + row_size <= outcomes.size
+
+  var targets = [u32(0); row_size], at = [u32(0); row_size], gaps = [u32(0); row_size]
+  for k in 0..row_size { targets[k] = a[i + k] +% offsets[Int(a[i + k] & 15)] }
+
+  // A binary search leaves two clicks. One that's before the target has the larger gap, as it
+  // wraps.
+  for level in 0..4 {
+    half = u32(16) >> level
+    for k in 0..row_size {
+      at[k] = if others[Int((at[k] | (half - 1)) & 31)] < targets[k] { at[k] | half } else { at[k] }
+    }
+  }
+
+  for k in 0..row_size {
+    gaps[k] =
+      min(others[Int(at[k] & 31)] -% targets[k], others[Int((at[k] | 1) & 31)] -% targets[k])
+  }
+
+  var row = [u8(0); row_size]
+  for k in 0..row_size {
+    row[k] = u8.wrap(if gaps[k] <= max_gap { gaps[k] & 15 } else { unpaired })
+  }
+
+  for k in 0..row_size { outcomes[i + k] = row[k] }
+  Row {
+    pairs: masks.bitmask_x16(k => gaps[k] <= max_gap),
+    clashes: masks.bitmask_x16(
+      k => (gaps[k] <= max_gap) & (a[i + k + 1] -% a[i + k] <= (gaps[k] | 15))
+    ),
+  }
+}
+
+// Settles A's next click, or B's, or both. Which it is is random, so a branch would often be
+// mispredicted. The outcome that's written stays only if A moves on.
+inline fn step(a: [u32], b: [u32], at: Pair, limits: Limits, edit outcomes: [u8]) -> Pair {
+  difference = counter_of(b[at.b]) - counter_of(a[at.a])
+  is_b_settled = difference <= limits.high
+  pair = detector_of(a[at.a]) * detector_count + detector_of(b[at.b])
+  outcomes[at.a] = if is_b_settled { pair } else { unpaired }
+  Pair { a: at.a + Int(difference >= limits.low), b: at.b + Int(is_b_settled) }
+}
+
 // Returns how many pairs there are with each outcome.
-pub fn tally(outcomes: [u8]) -> [Int; 16] {
-  var counts = [0; 16]
-  for outcome in outcomes {
+pub simd fn tally(outcomes: [u8]) -> [Int; 16] {
+  var counts = [0; 16], at: Size = 0
+  while outcomes.size - at >= 64 {
+    // Each lane counts in a byte, so it takes no more than 255 rows.
+    var lanes = [[u8(0); 64]; 16]
+    end = min(at + 255 * 64, outcomes.size)
+    while at + 64 <= end {
+      for kind in 0..16 {
+        for k in 0..64 {
+          lanes[kind][k] = if outcomes[at + k] == u8(kind) {
+            lanes[kind][k] +% 1
+          } else {
+            lanes[kind][k]
+          }
+        }
+      }
+
+      at += 64
+    }
+
+    for kind in 0..16 {
+      var total: u32 = 0
+      for k in 0..64 { total += lanes[kind][k] }
+      counts[kind] += total
+    }
+  }
+
+  for outcome in outcomes[at..] {
     if outcome < unpaired { counts[outcome] += 1 }
   }
 
