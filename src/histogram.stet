@@ -1,13 +1,11 @@
 // Finds the delay between two stations, as the peak in a histogram of B's times minus A's.
+import ./bins { Bins, Highest, peak_bins }
 import ./span { Picos }
 import ./wire { Time }
 
-// These two keep a histogram within about 64 MB, and its sums within an Int.
+// These two keep a histogram within about 80 MB, and its sums within an Int.
 pub const max_bins_each_way = 8_000_000
 pub const max_bin = 1_000_000_000
-
-// A peak's height is the total of this many bins in a row.
-const peak_bins = 8
 
 // Bins beyond each end of the range, so that a peak near an end is seen whole.
 const margin_bins = 3 * peak_bins
@@ -34,20 +32,15 @@ pub data Peak { delay: Picos, height: Int, runner_up: Int }
 pub fn find_peak(a: [Time], b: [Time], search: Search) -> Peak? {
   bins_each_way = search.range.ceil_div(search.bin) + margin_bins
   lowest = -bins_each_way * search.bin
-  bins = histogram(a, b, lowest, search.bin, 2 * bins_each_way)
-  (start, height) = highest(bins)
+  counts = histogram(a, b, lowest, search.bin, 2 * bins_each_way)
+  Highest { start, height, runner_up } = counts.highest()
   if height > max_height_per_click * min(a.size, b.size) { return none }
-  runner_up = max(
-    highest(bins.first_items(max(start - peak_bins, 0))).1,
-    highest(bins[min(start + 2 * peak_bins, bins.size)..]).1,
-  )
-
   lead = height - runner_up
   if lead <= 0 or lead * lead < sigmas * sigmas * (height + runner_up) { return none }
 
   // The peak's tails may be just outside its highest bins.
   from = max(start - peak_bins / 2, 0)
-  around = bins[from..min(start + peak_bins + peak_bins / 2, bins.size)]
+  around = counts.counts(from, start + peak_bins + peak_bins / 2)
   weights = around.map(count => max(Int(count) * peak_bins - runner_up, 0))
   delay = weighted_mean(a, b, lowest + from * search.bin, search.bin, weights)
   if delay.abs() > search.range + search.bin { return none }
@@ -55,10 +48,10 @@ pub fn find_peak(a: [Time], b: [Time], search: Search) -> Peak? {
 }
 
 // Bin k counts the differences from lowest + k * bin up to the next bin's.
-fn histogram(a: [Time], b: [Time], lowest: Int, bin: Int, size: Size) -> List<u32> {
-  var bins = List.filled(size, u32(0))
-  each_difference(a, b, lowest, size * bin, above => bins[above / bin] += 1)
-  bins
+fn histogram(a: [Time], b: [Time], lowest: Int, bin: Int, size: Size) -> Bins {
+  var counts = Bins.new(size)
+  each_difference(a, b, lowest, size * bin, above => counts.increment(above / bin))
+  counts
 }
 
 // Averages the bins that have these weights. Each stands for the mean of its own differences, and
@@ -93,18 +86,4 @@ inline fn each_difference(a: [Time], b: [Time], lowest: Int, span: Int, visit: f
 
     if total >= enough_differences { break }
   }
-}
-
-// Returns where the row of peak_bins bins with the greatest total starts, and that total.
-fn highest(bins: [u32]) -> (Int, Int) {
-  var best_start = 0, best_total = 0, total = 0
-  for at, count in bins {
-    total += count
-    if at >= peak_bins { total -= bins[at - peak_bins] }
-    if total > best_total {
-      (best_start, best_total) = (max(at + 1 - peak_bins, 0), total)
-    }
-  }
-
-  (best_start, best_total)
 }

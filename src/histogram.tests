@@ -1,4 +1,5 @@
 import random
+import ./plain_search
 
 const microsecond = 1_000_000
 const search = Search { range: microsecond, bin: 100 }
@@ -22,7 +23,7 @@ test "the histogram matches a count of every difference" (a: List<u8>, b: List<u
     }
   }
 
-  expect histogram(a_times, b_times, -20, bin, 11) == expected
+  expect histogram(a_times, b_times, -20, bin, 11).counts(0, 11) == expected
 }
 
 test "a delay anywhere in the range is found to within a tenth of a bin" {
@@ -71,4 +72,16 @@ test "the true peak is found among a pulsed laser's" {
   on_pulses = [1, 2].map(seed => random_times(seed, 5000).map(t => Time(t - t % 12_500)))
   b = shifted((on_pulses[0][..1000] + on_pulses[1]).sorted(), 30_000)
   expect find_peak(on_pulses[0], b, search)?.delay == 30_000
+}
+
+test "the peak is the plain version's" {
+  for seed in 0..200 {
+    var rng = random.new(seed)
+    bin = [1, 7, 100, 128, 5000, 100_000][rng.below(6)]
+    wide = Search { range: bin * rng.below(20_000), bin }
+    a = random_times(seed, rng.between(1, 600))
+    delay = rng.between(-min(wide.range, 10 * microsecond), wide.range)
+    b = (shifted(a.first_items(rng.below(600)), delay) + random_times(-seed, 300)).sorted()
+    expect find_peak(a, b, wide) == plain_search.find_peak(a, b, wide)
+  }
 }

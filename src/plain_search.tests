@@ -1,0 +1,101 @@
+// The plain way to find the delay, with a new histogram of u32s for each sample.
+import ./histogram { Peak, Search }
+import ./wire { Time }
+
+const peak_bins = 8
+const margin_bins = 24
+const sigmas = 5
+const max_height_per_click = 4
+
+// Returns none unless one delay in the range clearly stands out. Comparing with the runner-up, and
+// not with the mean, also rejects the row of equal peaks that a pulsed laser makes.
+pub fn find_peak(a: [Time], b: [Time], search: Search, enough: Int = 1 << 28) -> Peak? {
+  bins_each_way = search.range.ceil_div(search.bin) + margin_bins
+  lowest = -bins_each_way * search.bin
+  bins = bins_of(a, b, lowest, search.bin, 2 * bins_each_way, enough)
+  (start, height, runner_up) = rows_of(bins)
+  if height > max_height_per_click * min(a.size, b.size) { return none }
+  lead = height - runner_up
+  if lead <= 0 or lead * lead < sigmas * sigmas * (height + runner_up) { return none }
+
+  // The peak's tails may be just outside its highest bins.
+  from = max(start - peak_bins / 2, 0)
+  around = bins[from..min(start + peak_bins + peak_bins / 2, bins.size)]
+  weights = around.map(count => max(Int(count) * peak_bins - runner_up, 0))
+  delay = weighted_mean(a, b, lowest + from * search.bin, search.bin, weights, enough)
+  if delay.abs() > search.range + search.bin { return none }
+  Peak { delay, height, runner_up }
+}
+
+// Bin k counts the differences from lowest + k * bin up to the next bin's.
+pub fn bins_of(a: [Time], b: [Time], lowest: Int, bin: Int, size: Size, enough: Int) -> List<u32> {
+  var bins = List.filled(size, u32(0))
+  each_difference(a, b, lowest, size * bin, enough, above => bins[above / bin] += 1)
+  bins
+}
+
+// Averages the bins that have these weights. Each stands for the mean of its own differences, and
+// not for its middle, so the answer is much finer than a bin.
+fn weighted_mean(a: [Time], b: [Time], lowest: Int, bin: Int, weights: [Int], enough: Int) -> Int {
+  var counts = List.filled(weights.size, 0), sums = List.filled(weights.size, i128(0))
+  each_difference(a, b, lowest, weights.size * bin, enough, above => {
+    counts[above / bin] += 1
+    sums[above / bin] += above
+  })
+
+  var moment: i128 = 0
+  for at, weight in weights {
+    if weight > 0 { moment += weight * sums[at] / counts[at] }
+  }
+
+  lowest + Int(moment.div_round(weights.sum(), :half_even) else panic("a peak has some weight"))
+}
+
+// For each difference that's from `lowest` up to `lowest + span`, says how far above `lowest` it
+// is.
+inline fn each_difference(
+  a: [Time],
+  b: [Time],
+  lowest: Int,
+  span: Int,
+  enough: Int,
+  visit: fn(Int),
+) {
+  var first: Size = 0, total = 0
+  for a_time in a {
+    from = a_time + lowest
+    while first < b.size and b[first] < from { first += 1 }
+    for b_time in b[first..] {
+      if b_time - from >= span { break }
+      visit(Int(b_time - from))
+      total += 1
+    }
+
+    if total >= enough { break }
+  }
+}
+
+// Returns where the highest row starts, its height, and the greatest height well clear of it.
+pub fn rows_of(bins: [u32]) -> (Int, Int, Int) {
+  (start, height) = highest(bins)
+  runner_up = max(
+    highest(bins.first_items(max(start - peak_bins, 0))).1,
+    highest(bins[min(start + 2 * peak_bins, bins.size)..]).1,
+  )
+
+  (start, height, runner_up)
+}
+
+// Returns where the row of peak_bins bins with the greatest total starts, and that total.
+fn highest(bins: [u32]) -> (Int, Int) {
+  var best_start = 0, best_total = 0, total = 0
+  for at, count in bins {
+    total += count
+    if at >= peak_bins { total -= bins[at - peak_bins] }
+    if total > best_total {
+      (best_start, best_total) = (max(at + 1 - peak_bins, 0), total)
+    }
+  }
+
+  (best_start, best_total)
+}
