@@ -81,15 +81,6 @@ pub inline fn Clicks.each_burst(self, from: Size, to: Size, visit: fn(Time, [u32
   }
 }
 
-pub fn Clicks.times(self, count: Size) -> List<Time> {
-  var times = List<Time>()
-  @each_burst(0, count, (epoch, ranks) => {
-    for rank in ranks { times.push(epoch + wire.counter_of(rank)) }
-  })
-
-  times
-}
-
 pub fn Clicks.drop(edit self, count: Size) {
   require count <= @size()
 

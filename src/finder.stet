@@ -1,7 +1,8 @@
 // Decides when to look for the delay. The tracks hold on to their clicks meanwhile, so that those
 // can be paired afterward. Samples end at set counts, and not where a read does, so the same
 // streams always give the same delay.
-import ./histogram { Peak, Search }
+import ./differences { Sample }
+import ./histogram { Histogram, Peak, Search }
 import ./track { Track }
 import ./wire { Time }
 
@@ -13,6 +14,7 @@ pub const default_max_sample_size = 1 << 20
 
 pub type Finder {
   search: Search,
+  histogram: Histogram,
   max_sample_size: Size,
   sample_size: Size,
   pub readonly start: Time = 0,  // What came before this showed no peak, and has been dropped.
@@ -22,16 +24,15 @@ pub fn Finder.new(search: Search, max_sample_size: Size = default_max_sample_siz
   // Up to four clicks share a time, so dropping a smaller sample might drop nothing.
   require max_sample_size >= 4
 
-  Finder { search, max_sample_size, sample_size: min(first_sample_size, max_sample_size) }
+  sample_size = min(first_sample_size, max_sample_size)
+  Finder { search, histogram: Histogram.new(search), max_sample_size, sample_size }
 }
 
 // Tries ever larger samples, as far as they've arrived. If the largest has no peak, as when the
 // source isn't on yet, it drops that sample and starts again after it.
 pub fn Finder.look(edit self, edit a: Track, edit b: Track) -> Peak? {
   while @sample_end(a, b) is some(end) {
-    a_sample = a.clicks.times(a.clicks.count_before(end))
-    b_sample = b.clicks.times(b.clicks.count_before(end))
-    if histogram.find_peak(a_sample, b_sample, @search) is some(peak) { return peak }
+    if @find_peak_before(a, b, end) is some(peak) { return peak }
 
     if @sample_size < @max_sample_size {
       @sample_size = min(@sample_size * growth, @max_sample_size)
@@ -39,15 +40,20 @@ pub fn Finder.look(edit self, edit a: Track, edit b: Track) -> Peak? {
       a.skip_to(end)
       b.skip_to(end)
       @start = end
+      @histogram = Histogram.new(@search)
       @sample_size = min(first_sample_size, @max_sample_size)
     }
   }
 
-  if a.has_ended and b.has_ended {
-    histogram.find_peak(a.clicks.times(a.clicks.size()), b.clicks.times(b.clicks.size()), @search)
-  } else {
-    none
-  }
+  if not (a.has_ended and b.has_ended) { return none }
+  @find_peak_before(a, b, i128(max(a.known_until, b.known_until)) + 1)
+}
+
+fn Finder.find_peak_before(edit self, a: Track, b: Track, end: i128) -> Peak? {
+  @histogram.find_peak(
+    Sample { clicks: a.clicks, from: 0, to: a.clicks.count_before(end) },
+    Sample { clicks: b.clicks, from: 0, to: b.clicks.count_before(end) },
+  )
 }
 
 // A sample ends when either station has had enough clicks, or as many notices, which take room too.

@@ -31,7 +31,14 @@ pub fn clicks_of(times: [Time]) -> Clicks {
   clicks
 }
 
-pub fn times_of(clicks: Clicks) -> List<Time> { clicks.times(clicks.size()) }
+pub fn times_of(clicks: Clicks) -> List<Time> {
+  var times = List<Time>()
+  clicks.each_burst(0, clicks.size(), (epoch, ranks) => {
+    for rank in ranks { times.push(epoch + wire.counter_of(rank)) }
+  })
+
+  times
+}
 
 // What a station does next. A toggle begins a loss or ends one.
 pub type Action = click(Detector) | toggle

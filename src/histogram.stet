@@ -1,7 +1,7 @@
 // Finds the delay between two stations, as the peak in a histogram of B's times minus A's.
 import ./bins { Bins, Highest, peak_bins }
+import ./differences { Block, Lags, Sample }
 import ./span { Picos }
-import ./wire { Time }
 
 // These two keep a histogram within about 80 MB, and its sums within an Int.
 pub const max_bins_each_way = 8_000_000
@@ -27,41 +27,99 @@ pub data Search { range: Picos, bin: Picos }
 // The runner-up is the greatest height that's well clear of the peak.
 pub data Peak { delay: Picos, height: Int, runner_up: Int }
 
+// The differences between the first clicks of two stations. Bin k counts those from
+// lowest + k * bin up to the next bin's.
+pub type Histogram {
+  search: Search,
+  lags: Lags,
+  enough: Int,
+  counts: Bins,
+  budget: Int,        // How many more differences would be enough.
+  a_count: Size = 0,  // How many of each station's clicks are in it.
+  b_count: Size = 0,
+}
+
+pub fn Histogram.new(search: Search, enough: Int = enough_differences) -> Histogram {
+  bins_each_way = search.range.ceil_div(search.bin) + margin_bins
+  lags = Lags { lowest: -bins_each_way * search.bin, span: 2 * bins_each_way * search.bin }
+  Histogram { search, lags, enough, counts: Bins.new(2 * bins_each_way), budget: enough }
+}
+
 // Returns none unless one delay in the range clearly stands out. Comparing with the runner-up, and
 // not with the mean, also rejects the row of equal peaks that a pulsed laser makes.
-pub fn find_peak(a: [Time], b: [Time], search: Search) -> Peak? {
-  bins_each_way = search.range.ceil_div(search.bin) + margin_bins
-  lowest = -bins_each_way * search.bin
-  counts = histogram(a, b, lowest, search.bin, 2 * bins_each_way)
-  Highest { start, height, runner_up } = counts.highest()
-  if height > max_height_per_click * min(a.size, b.size) { return none }
+//
+// Each call's samples have to start at the first clicks, and include those of the call before.
+pub fn Histogram.find_peak(edit self, a: Sample, b: Sample) -> Peak? {
+  @grow_to(a, b)
+  Highest { start, height, runner_up } = @counts.highest()
+  if height > max_height_per_click * min(a.to, b.to) { return none }
   lead = height - runner_up
   if lead <= 0 or lead * lead < sigmas * sigmas * (height + runner_up) { return none }
 
   // The peak's tails may be just outside its highest bins.
   from = max(start - peak_bins / 2, 0)
-  around = counts.counts(from, start + peak_bins + peak_bins / 2)
+  around = @counts.counts(from, start + peak_bins + peak_bins / 2)
   weights = around.map(count => max(Int(count) * peak_bins - runner_up, 0))
-  delay = weighted_mean(a, b, lowest + from * search.bin, search.bin, weights)
-  if delay.abs() > search.range + search.bin { return none }
+  delay = @weighted_mean(a, b, @lags.lowest + from * @search.bin, weights)
+  if delay.abs() > @search.range + @search.bin { return none }
   Peak { delay, height, runner_up }
 }
 
-// Bin k counts the differences from lowest + k * bin up to the next bin's.
-fn histogram(a: [Time], b: [Time], lowest: Int, bin: Int, size: Size) -> Bins {
-  var counts = Bins.new(size)
-  each_difference(a, b, lowest, size * bin, above => counts.increment(above / bin))
-  counts
+// Adds only the differences that the last samples didn't have.
+fn Histogram.grow_to(edit self, a: Sample, b: Sample) {
+  (old_a, new_b) = (Sample { ..a, to: @a_count }, Sample { ..b, from: @b_count })
+  var spare = max(@budget, 1)
+  _ = differences.each_block(
+    old_a,
+    new_b,
+    @lags,
+    edit spare,
+    block => add(edit @counts, block, @search.bin),
+  )
+  added = max(@budget, 1) - spare
+  @budget -= added
+  if added > 0 and @budget <= 0 {
+    // With B's new clicks, fewer of A's may be enough than are in it already.
+    self = Histogram.new(@search, @enough)
+  }
+
+  new_a = Sample { ..a, from: @a_count }
+  if @budget > 0 {
+    @a_count = differences.each_block(
+      new_a,
+      b,
+      @lags,
+      edit @budget,
+      block => add(edit @counts, block, @search.bin),
+    )
+  }
+
+  @b_count = b.to
+}
+
+// Returns how many differences it added.
+fn add(edit counts: Bins, block: Block, bin: Int) -> Int {
+  block.each_bin(bin, at => counts.increment(at))
 }
 
 // Averages the bins that have these weights. Each stands for the mean of its own differences, and
 // not for its middle, so the answer is much finer than a bin.
-fn weighted_mean(a: [Time], b: [Time], lowest: Int, bin: Int, weights: [Int]) -> Int {
+fn Histogram.weighted_mean(self, a: Sample, b: Sample, lowest: Int, weights: [Int]) -> Int {
+  bin = @search.bin
   var counts = List.filled(weights.size, 0), sums = List.filled(weights.size, i128(0))
-  each_difference(a, b, lowest, weights.size * bin, above => {
-    counts[above / bin] += 1
-    sums[above / bin] += above
-  })
+  var budget = @enough
+  _ = differences.each_block(
+    a,
+    b,
+    Lags { lowest, span: weights.size * bin },
+    edit budget,
+    block => {
+      block.each_difference(above => {
+        counts[above / bin] += 1
+        sums[above / bin] += above
+      })
+    },
+  )
 
   var moment: i128 = 0
   for at, weight in weights {
@@ -69,21 +127,4 @@ fn weighted_mean(a: [Time], b: [Time], lowest: Int, bin: Int, weights: [Int]) ->
   }
 
   lowest + Int(moment.div_round(weights.sum(), :half_even) else panic("a peak has some weight"))
-}
-
-// For each difference that's from `lowest` up to `lowest + span`, says how far above `lowest` it
-// is.
-inline fn each_difference(a: [Time], b: [Time], lowest: Int, span: Int, visit: fn(Int)) {
-  var first: Size = 0, total = 0
-  for a_time in a {
-    from = a_time + lowest
-    while first < b.size and b[first] < from { first += 1 }
-    for b_time in b[first..] {
-      if b_time - from >= span { break }
-      visit(Int(b_time - from))
-      total += 1
-    }
-
-    if total >= enough_differences { break }
-  }
 }

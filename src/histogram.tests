@@ -1,5 +1,8 @@
 import random
+import ./clicks { Clicks }
+import ./helpers { clicks_of }
 import ./plain_search
+import ./wire { Time }
 
 const microsecond = 1_000_000
 const search = Search { range: microsecond, bin: 100 }
@@ -12,18 +15,27 @@ fn random_times(seed: Int, count: Size) -> List<Time> {
 
 fn shifted(times: [Time], delay: Int) -> List<Time> { times.map(time => Time(time + delay)) }
 
+fn first(clicks: Clicks, count: Size) -> Sample { Sample { clicks, from: 0, to: count } }
+
+fn find_peak(a: [Time], b: [Time], options: Search) -> Peak? {
+  var histogram = Histogram.new(options)
+  histogram.find_peak(first(clicks_of(a), a.size), first(clicks_of(b), b.size))
+}
+
 test "the histogram matches a count of every difference" (a: List<u8>, b: List<u8>, size: u8) {
   (a_times, b_times) = (a.map(n => Time(n)).sorted(), b.map(n => Time(n)).sorted())
   bin = Int(size % 9) + 1
-  var expected = List.filled(11, u32(0))
+  var expected = List.filled(48, u32(0))
   for a_time in a_times {
     for b_time in b_times {
-      at = Int(b_time - a_time + 20).floor_div(bin)
-      if 0 <= at < 11 { expected[at] += 1 }
+      at = Int(b_time - a_time + 24 * bin).floor_div(bin)
+      if 0 <= at < 48 { expected[at] += 1 }
     }
   }
 
-  expect histogram(a_times, b_times, -20, bin, 11).counts(0, 11) == expected
+  var histogram = Histogram.new(Search { range: 0, bin })
+  histogram.grow_to(first(clicks_of(a_times), a.size), first(clicks_of(b_times), b.size))
+  expect histogram.counts.counts(0, 48) == expected
 }
 
 test "a delay anywhere in the range is found to within a tenth of a bin" {
@@ -84,4 +96,42 @@ test "the peak is the plain version's" {
     b = (shifted(a.first_items(rng.below(600)), delay) + random_times(-seed, 300)).sorted()
     expect find_peak(a, b, wide) == plain_search.find_peak(a, b, wide)
   }
+}
+
+// Grows one histogram through samples that end at these times, and checks it after each.
+fn expect_plain_growth(a: [Time], b: [Time], options: Search, enough: Int, ends: [i128]) {
+  (a_clicks, b_clicks) = (clicks_of(a), clicks_of(b))
+  var histogram = Histogram.new(options, enough)
+  for end in ends {
+    (a_count, b_count) = (a_clicks.count_before(end), b_clicks.count_before(end))
+    (a_sample, b_sample) = (a[..a_count], b[..b_count])
+    expect histogram.find_peak(first(a_clicks, a_count), first(b_clicks, b_count))
+      == plain_search.find_peak(a_sample, b_sample, options, enough)
+    size = histogram.counts.size()
+    expect histogram.counts.counts(0, size)
+      == plain_search.bins_of(a_sample, b_sample, histogram.lags.lowest, options.bin, size, enough)
+  }
+}
+
+test "a histogram that grows is the one that would be made afresh, even once it has enough" {
+  for seed in 0..500 {
+    var rng = random.new(seed)
+    bin = [1, 3, 64][rng.below(3)]
+    length = rng.between(1, 3000) * bin
+    silence = [Time(0), wire.period - 500, 1 << 60, 1 << 70][rng.below(4)]
+    a = List
+      .filled_by(rng.below(150), _ => Time(rng.below(length) + silence * rng.below(2)))
+      .sorted()
+    strays = List.filled_by(rng.below(80), _ => Time(rng.below(length) + silence * rng.below(2)))
+    b = (shifted(a.first_items(rng.below(200)), rng.below(99)) + strays).sorted()
+    ends = List.filled_by(4, _ => rng.below(2 * length) + silence * rng.below(2)).sorted()
+    enough = [1, 40, 500, 1 << 28][rng.below(4)]
+    expect_plain_growth(a, b, Search { range: rng.below(400) * bin, bin }, enough, ends)
+  }
+}
+
+test "a sample of several blocks has the plain version's histogram" {
+  a = random_times(1, 80_000)
+  b = (shifted(a[..500], 777) + random_times(2, 70_000)).sorted()
+  expect_plain_growth(a, b, search, each(200_000, 1 << 28), [1_000_000_000, 1 << 40])
 }
