@@ -1,4 +1,5 @@
 // A histogram's counts, in little more than a byte each, and where they're highest.
+import masks
 import parallel
 
 // A peak's height is the total of this many bins in a row.
@@ -30,6 +31,59 @@ pub inline fn Bins.increment(edit self, at: Size) {
   low_byte = @low_bytes[at] +% 1
   @low_bytes[at] = low_byte
   if low_byte == 0 { @carry(at) }
+}
+
+// What was added to some of the low bytes, with the index of a byte for each time that it wrapped.
+pub data Added { count: Int = 0, carries: List<Size> = [] }
+
+// Has `add` add to the low bytes from each bound up to the next, on all cores. Returns how much.
+pub inline fn Bins.add_in_parts(
+  edit self,
+  bounds: [Int],
+  add: pure fn(Int, edit [u8]) -> Added,
+) -> Int {
+  var total = 0
+  for part, added in parallel.map_parts(edit @low_bytes, bounds, add) {
+    total += added.count
+    for at in added.carries { @carry(bounds[part] + at) }
+  }
+
+  total
+}
+
+pub fn Added.increment(edit self, edit low_bytes: [u8], at: Size) {
+  low_bytes[at] = low_bytes[at] +% 1
+  if low_bytes[at] == 0 { @carries.push(at) }
+  @count += 1
+}
+
+pub simd fn add_bytes(edit low_bytes: [u8], counts: [u8]) -> Added {
+  require counts.size == low_bytes.size
+
+  var carries = List<Size>(), at: Size = 0
+  while at + 64 <= counts.size {
+    for k in 0..64 { low_bytes[at + k] = low_bytes[at + k] +% counts[at + k] }
+    var wrapped = masks.bitmask_x64(k => low_bytes[at + k] < counts[at + k])
+    while wrapped != 0 {
+      carries.push(at + masks.first_set_bit(wrapped))
+      wrapped = masks.clear_first_set_bit(wrapped)
+    }
+
+    at += 64
+  }
+
+  for last in at..counts.size {
+    low_bytes[last] = low_bytes[last] +% counts[last]
+    if low_bytes[last] < counts[last] { carries.push(last) }
+  }
+
+  Added { count: total_of(counts), carries }
+}
+
+pub simd fn total_of(counts: [u8]) -> Int {
+  var total = 0
+  for count in counts { total += count }
+  total
 }
 
 fn Bins.carry(edit self, at: Size) {

@@ -14,8 +14,8 @@ pub data Sample { clicks: read Clicks, from: Size, to: Size }
 // The differences from `lowest` up to `lowest + span`.
 pub data Lags { lowest: Int, span: Int }
 
-// Some of A's times, and all of B's that are within their lags. They're shifted so that B's minus
-// A's is how far a difference is above the lowest, and so that A's start from 0.
+// Some of A's times, and B's from the first one's lags to the last one's. They're shifted so that
+// B's minus A's is how far a difference is above the lowest, and so that A's start from 0.
 pub data Block { a: List<Int>, b: List<Int>, span: Int }
 
 // Calls visit with blocks of A's clicks in order, until a click uses up the budget of differences.
@@ -41,6 +41,8 @@ pub fn each_block(
     }
 
     block.a.truncate(block.clicks_within(budget))
+    last = block.a[block.a.size - 1]
+    block.b.truncate(block.b.partition_point(time => time < last + lags.span))
     at += block.a.size
     budget -= visit(block)
   }

@@ -1,6 +1,7 @@
 // Finds the delay between two stations, as the peak in a histogram of B's times minus A's.
 import ./bins { Bins, Highest, peak_bins }
 import ./differences { Block, Lags, Sample }
+import ./slices
 import ./span { Picos }
 
 // These two keep a histogram within about 80 MB, and its sums within an Int.
@@ -99,6 +100,7 @@ fn Histogram.grow_to(edit self, a: Sample, b: Sample) {
 
 // Returns how many differences it added.
 fn add(edit counts: Bins, block: Block, bin: Int) -> Int {
+  if slices.suit(block, bin) { return slices.add(edit counts, block, bin) }
   block.each_bin(bin, at => counts.increment(at))
 }
 

@@ -135,3 +135,10 @@ test "a sample of several blocks has the plain version's histogram" {
   b = (shifted(a[..500], 777) + random_times(2, 70_000)).sorted()
   expect_plain_growth(a, b, search, each(200_000, 1 << 28), [1_000_000_000, 1 << 40])
 }
+
+test "a wide search, which is counted in slices, has the plain version's histogram and peak" {
+  wide = Search { range: 15 * microsecond, bin: 100 }
+  a = random_times(1, 6000)
+  b = (shifted(a[..each(100, 3000)], 9_876_543) + random_times(2, 6000)).sorted()
+  expect_plain_growth(a, b, wide, each(250_000, 1 << 28), [500_000_000, 2_000_000_000, 1 << 40])
+}
