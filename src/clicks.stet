@@ -23,6 +23,13 @@ pub data Ranks { epoch: Time, ranks: [u32], count: Size }
 
 pub fn Clicks.new() -> Clicks { Clicks {} }
 
+// Drops every click, and leaves room for `append` to put this many before those that come next.
+pub fn Clicks.reset(edit self, headroom: Size) {
+  @ranks.grow_to(headroom + slack, 0)
+  @bursts.clear()
+  (@first, @end, @first_burst) = (headroom, headroom, 0)
+}
+
 pub fn Clicks.size(self) -> Size { @end - @first }
 
 // Clicks have to be added in order.
@@ -46,6 +53,24 @@ pub fn Clicks.commit(edit self, epoch: Time, count: Size) {
     burst.end = @end
   } else {
     @bursts.push(Burst { epoch, end: @end })
+  }
+}
+
+// Adds clicks whose times were counted from `epoch`. If these fit in front of them, they stay where
+// they are.
+pub fn Clicks.append(edit self, take later: Clicks, epoch: Time) {
+  var at = later.first
+  if @size() <= at {
+    later.ranks[at - @size()..at].copy_from(@ranks[@first..@end])
+    swap(edit @ranks, edit later.ranks)
+    @renumber(at - @size())
+  } else {
+    @room(later.size()).copy_from(later.ranks[at..later.end])
+  }
+
+  for burst in later.bursts[later.first_burst..] {
+    @commit(burst.epoch + epoch, burst.end - at)
+    at = burst.end
   }
 }
 
@@ -94,7 +119,12 @@ pub fn Clicks.drop_before(edit self, time: i128) { @drop(@count_before(time)) }
 pub fn Clicks.compact(edit self) {
   if @first <= @size() { return }
   @ranks.copy_items(@first, 0, @size())
+  @renumber(0)
+}
+
+// Call this when the clicks' ranks have been moved, to start at `first`.
+fn Clicks.renumber(edit self, first: Size) {
   @bursts.remove_range(0, @first_burst)
-  for edit burst in @bursts { burst.end -= @first }
-  (@first, @end, @first_burst) = (0, @size(), 0)
+  for edit burst in @bursts { burst.end += first - @first }
+  (@first, @end, @first_burst) = (first, first + @size(), 0)
 }

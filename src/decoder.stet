@@ -42,6 +42,26 @@ pub fn Decoder.new() -> Decoder {
   Decoder {}
 }
 
+// A decoder for the middle of a stream, on a guess that a record starts there.
+pub fn Decoder.guess(is_losing: Bool) -> Decoder {
+  Decoder { phase: if is_losing { :losing } else { :recording } }
+}
+
+// Counts times and offsets from here on.
+pub fn Decoder.restart(edit self) { (@epoch, @offset) = (0, 0) }
+
+// Whether both would make the same of any bytes, apart from where they count from.
+pub fn Decoder.is_like(self, other: Decoder) -> Bool {
+  @phase == other.phase and @last_rank == other.last_rank and @partial == other.partial
+}
+
+// Catches up with a restarted decoder, which has read on from a state that was like this one's.
+pub fn Decoder.follow(edit self, leader: Decoder) {
+  epoch = later(@epoch, leader.epoch)
+  offset = @offset.checked_add(leader.offset) else panic("no stream has 2^63 bytes")
+  self = Decoder { ..leader, epoch, offset }
+}
+
 // No event that's still to come is earlier than this.
 pub fn Decoder.now(self) -> Time { later(@epoch, max(@last_rank, 0) / 16) }
 

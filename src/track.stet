@@ -48,6 +48,67 @@ fn Track.decode(edit self, edit decoder: Decoder, piece: [u8]) {
   }
 }
 
+// A piece from the middle of a stream, which was decoded before the bytes ahead of it were. That
+// takes a guess at the decoder's state, which `join` checks.
+pub type Piece {
+  head: List<u8>,  // These first bytes only served to make the guess.
+  after_head: Decoder,
+  after_all: Decoder,
+  track: Track,  // The rest, with its times counted from the head's last rollover.
+}
+
+// A wrong guess has almost always failed, or fallen into step with the records, within this.
+const head_size = 64
+
+// Room for the clicks that a track still holds when the piece is joined to it.
+const headroom = 1 << 13
+
+// Returns none unless some guess makes it all good records, from before the run's end. It reuses
+// the memory of `spare`.
+pub fn Piece.decode(bytes: [u8], take spare: Clicks) -> Piece? {
+  head = bytes.first_items(head_size)
+  var track = Track { clicks: spare }
+  for is_losing in [false, true] {
+    for skipped in 0..min(wire.max_record_size, head.size) {
+      var decoder = Decoder.guess(is_losing)
+      decoder.feed(head[skipped..], _ => {}) catch _ { continue }
+      decoder.restart()
+      after_head = copy decoder
+
+      track = Track { clicks: take track.clicks }
+      track.clicks.reset(headroom)
+      track.decode(edit decoder, bytes[head.size..]) catch _ { continue }
+      if not track.has_ended { return Piece { head, after_head, after_all: decoder, track } }
+    }
+  }
+
+  none
+}
+
+// Does what `feed` would with the piece's bytes. If its guess was wrong, returns false and changes
+// nothing.
+pub fn Track.join(edit self, edit decoder: Decoder, take piece: Piece) -> Bool {
+  var probe = copy decoder, events = List<Event>()
+  probe.feed(piece.head, event => events.push(event)) catch _ { return false }
+  if not probe.is_like(piece.after_head) { return false }
+
+  @clicks.compact()
+  for event in events { @add(event) }
+  for edge in piece.track.edges {
+    @add(Event {
+      time: probe.epoch + edge.time,
+      kind: if edge.is_recording { :resume } else { :loss },
+    })
+  }
+
+  @click_count += piece.track.click_count
+  @clicks.append(take piece.track.clicks, probe.epoch)
+  probe.follow(piece.after_all)
+  decoder = probe
+  @known_until = decoder.now()
+  true
+}
+
 // Ends the run where it has got to, unless it has ended already.
 pub fn Track.end(edit self) {
   if not @has_ended { @end_at(@known_until) }

@@ -1,6 +1,8 @@
 import random
 import ./decoder { Damage }
-import ./helpers { any_trial, encode, times_of }
+import ./helpers { any_trial, encode, simulated, times_of }
+import ./simulator { Settings }
+import ./span { Span }
 
 const run = [
   Event { time: 5, kind: :click(1) },
@@ -90,4 +92,59 @@ test "decoding in bulk agrees with the proved decoder, on good and damaged strea
 
     expect decoded_in_bulk(bytes, rng.between(1, 400)) == plainly_decoded(bytes)
   }
+}
+
+fn expect_same(track: Track, expected: Track) {
+  expect times_of(track.clicks) == times_of(expected.clicks)
+  expect Track { ..track, clicks: Clicks.new() } == Track { ..expected, clicks: Clicks.new() }
+}
+
+fn damage_at_end(decoder: Decoder) -> Damage? {
+  decoder.finish() catch damage { return damage }
+  none
+}
+
+test "joining a piece does what feeding it would, or nothing" {
+  set_time_limit(120s)
+
+  for seed in 0..400 {
+    var rng = random.new(seed), bytes = encode(any_trial(edit rng, 600).a)
+    if seed % 4 == 0 { bytes[rng.below(bytes.size)] = u8(rng.below(256)) }
+    var track = Track.new(), decoder = Decoder.new()
+    var fed = Track.new(), fed_decoder = Decoder.new()
+    for piece_bytes in bytes.chunks(rng.between(1, 300)) {
+      is_joined = if Piece.decode(piece_bytes, Clicks.new()) is some(piece) {
+        track.join(edit decoder, piece)
+      } else {
+        false
+      }
+
+      fed.feed(edit fed_decoder, piece_bytes) catch _ {
+        expect not is_joined
+        break
+      }
+
+      if not is_joined { track.feed(edit decoder, piece_bytes) }
+      expect_same(track, fed)
+      expect decoder.is_like(fed_decoder) and decoder.epoch == fed_decoder.epoch
+      expect damage_at_end(decoder) == damage_at_end(fed_decoder)
+
+      count = rng.below(track.clicks.size() + 1)
+      track.clicks.drop(count)
+      fed.clicks.drop(count)
+    }
+  }
+}
+
+test "every piece from the middle of a simulated stream is joined" {
+  noise = each(3000, 1_000_000, 100_000_000)
+  duration = Span { picos: 20_000 * 1_000_000_000_000 / noise }
+  bytes = simulated(Settings { duration, pairs: 0, noise, losses: 100 }, :a)
+  var track = Track.new(), decoder = Decoder.new()
+  track.feed(edit decoder, bytes[..4])
+  for piece in bytes[4..bytes.size - 4].chunks(1001) {
+    expect track.join(edit decoder, Piece.decode(piece, Clicks.new()) else panic("no guess fits"))
+  }
+
+  expect times_of(track.clicks) == plainly_decoded(bytes).clicks.map(click => click.time)
 }

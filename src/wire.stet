@@ -17,6 +17,7 @@
 pub const period = 1 << 28
 pub const start_record: [u8; 4] = [0xF7, 'T', 'A', 'G']
 pub const detector_count = 4
+pub const max_record_size = 5
 
 // The top four bits of each record.
 pub const resume_code = 0x0
