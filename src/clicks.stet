@@ -113,6 +113,33 @@ pub fn Clicks.drop(edit self, count: Size) {
   while @first_burst < @bursts.size and @bursts[@first_burst].end <= @first { @first_burst += 1 }
 }
 
+// Removes and returns the first clicks. Only they or the rest are copied, whichever are fewer.
+pub fn Clicks.take_first(edit self, count: Size) -> Clicks {
+  require count <= @size()
+
+  if 2 * count <= @size() {
+    taken = @part(0, count)
+    @drop(count)
+    return taken
+  }
+
+  var taken = replace(edit self, @part(count, @size()))
+  taken.end = taken.first + count
+  taken.bursts.truncate(taken.bursts.partition_point(burst => burst.end < taken.end) + 1)
+  if edit taken.bursts.last() is some(burst) { burst.end = taken.end }
+  taken
+}
+
+fn Clicks.part(self, from: Size, to: Size) -> Clicks {
+  var part = Clicks { ranks: List.filled(to - from + slack, u32(0)) }
+  @each_burst(from, to, (epoch, ranks) => {
+    part.room(ranks.size).copy_from(ranks)
+    part.commit(epoch, ranks.size)
+  })
+
+  part
+}
+
 pub fn Clicks.drop_before(edit self, time: i128) { @drop(@count_before(time)) }
 
 // Reuses the room of the dropped clicks, once they outnumber those that would have to be moved.

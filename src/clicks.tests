@@ -12,7 +12,12 @@ test "clicks match a plain list of times, as they're added and dropped" {
 
       if rng.chance(0.1) {
         count = rng.below(expected.size + 1)
-        clicks.drop(count)
+        if rng.chance(0.5) {
+          clicks.drop(count)
+        } else {
+          expect times_of(clicks.take_first(count)) == expected[..count]
+        }
+
         expected.remove_range(0, count)
       }
 

@@ -17,19 +17,30 @@ pub data Counts {
 
 pub fn Counts.pair_count(self) -> Int { @pairs.sum(row => row.sum()) }
 
+pub fn Counts.add(edit self, more: Counts) {
+  @usable_time += more.usable_time
+  @usable_a_clicks += more.usable_a_clicks
+  @usable_b_clicks += more.usable_b_clicks
+  for a in 0..detector_count {
+    for b in 0..detector_count { @pairs[a][b] += more.pairs[a][b] }
+  }
+}
+
 // How many of A's clicks are paired before their outcomes are added up.
 const batch_size = 1 << 13
 
 pub type Matcher {
   pub readonly window: Window,
+  start: i128,
   pub readonly now: i128,  // The counts cover the clicks before this time.
   pub readonly counts: Counts = Counts {},
-  outcomes: List<u8> = List.filled(batch_size + clicks.slack, u8(0)),  // Scratch space.
+  outcomes: List<u8> = [],  // Scratch space.
 }
 
 // Measuring begins once both stations' own clocks have reached `start`.
 pub fn Matcher.new(window: Window, start: Time) -> Matcher {
-  Matcher { window, now: max(start, start - window.delay) }
+  now = max(start, start - window.delay)
+  Matcher { window, start: now, now }
 }
 
 // How far the matcher can go with what has arrived.
@@ -39,7 +50,7 @@ pub fn Matcher.horizon(self, a: Track, b: Track) -> i128 { track.horizon(a, b, @
 // later pair.
 pub fn Matcher.advance(edit self, edit a: Track, edit b: Track, until: i128) {
   delay = @window.delay
-  if @counts.usable_time == 0 {
+  if @now == @start {
     // One station starts a delay before the other, and that part of its run has no counterpart.
     a.skip_to(@now)
     b.skip_to(@now + delay)
@@ -64,6 +75,34 @@ pub fn Matcher.advance(edit self, edit a: Track, edit b: Track, until: i128) {
   }
 }
 
+// Returns a time from now up to the horizon, and near that, which no pair can straddle because
+// neither station clicked in the window's width before it. A crowded window may have none.
+pub fn Matcher.quiet_time(self, a: Track, b: Track) -> i128? {
+  var time = @horizon(a, b)
+  for _ in 0..256 {
+    if time <= @now { return @now }
+    (a_last, b_last) = (last_before(a.clicks, time), last_before(b.clicks, time + @window.delay))
+    lasts: List<i128?> = [a_last, b_last.map(last => last - @window.delay)]
+    last = lasts.filter_map(each_last => each_last).max() else return time
+    if last < time - @window.width { return time }
+    time = last
+  }
+
+  none
+}
+
+fn last_before(clicks: Clicks, time: i128) -> i128? {
+  i128(try clicks.time_at(try Size.of(clicks.count_before(time) - 1)))
+}
+
+// Moves on to a quiet time without counting. It returns a matcher to count that far from zero,
+// whose counts have to be added afterward.
+pub fn Matcher.hand_over(edit self, quiet_time: i128) -> Matcher {
+  Matcher { window: @window, start: @start, now: replace(edit @now, quiet_time) }
+}
+
+pub fn Matcher.add(edit self, counts: Counts) { @counts.add(counts) }
+
 // Counts the stretch from now to `end`, through which both stations were recording.
 fn Matcher.count_usable(edit self, edit a: Clicks, edit b: Clicks, end: i128) {
   var a_count = a.count_before(end), b_count = b.count_before(end + @window.delay)
@@ -71,6 +110,7 @@ fn Matcher.count_usable(edit self, edit a: Clicks, edit b: Clicks, end: i128) {
   @counts.usable_a_clicks += a_count - a.count_before(@now)
   @counts.usable_b_clicks += b_count - b.count_before(@now + @window.delay)
 
+  @outcomes.grow_to(min(a_count, batch_size) + clicks.slack, 0)
   while a_count > 0 and b_count > 0 {
     var filled: Size = 0
     while a_count > 0 and b_count > 0 and filled < batch_size {

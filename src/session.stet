@@ -1,12 +1,13 @@
 // One measurement, from two streams of bytes to counts. It says which stream it needs next, and so
 // never has to hold much more than a piece of each.
+import ./clicks { Clicks }
 import ./decoder { Decoder }
 import ./finder { Finder }
 import ./histogram { Peak, Search }
 import ./matcher { Counts, Matcher }
 import ./pairing { Width, Window }
 import ./span { Picos }
-import ./track { Track }
+import ./track { Piece, Track }
 import ./wire { Side, Time }
 
 type Station { decoder: Decoder = Decoder.new(), track: Track = Track.new(), is_open: Bool = true }
@@ -92,13 +93,107 @@ pub fn Session.catch_up<E>(edit self, tell: fn(News) fails E) {
 
   if edit @stage is :matching(matcher) {
     horizon = matcher.horizon(@a.track, @b.track)
-    while @progress_interval is some(interval) {
-      mark = (matcher.now / interval + 1) * interval
-      if mark > horizon { break }
-      matcher.advance(edit @a.track, edit @b.track, mark)
-      tell(:progress(mark, matcher.counts))
-    }
-
-    matcher.advance(edit @a.track, edit @b.track, horizon)
+    advance(
+      edit matcher,
+      edit @a.track,
+      edit @b.track,
+      horizon,
+      @progress_interval,
+      (mark, counts) => tell(:progress(mark, counts)),
+    )
   }
+}
+
+// Counts up to a time, and reports the counts at each multiple of the interval on the way.
+fn advance<E>(
+  edit matcher: Matcher,
+  edit a: Track,
+  edit b: Track,
+  until: i128,
+  progress_interval: Interval?,
+  report: fn(i128, Counts) fails E,
+) {
+  while progress_interval is some(interval) {
+    mark = (matcher.now / interval + 1) * interval
+    if mark > until { break }
+    matcher.advance(edit a, edit b, mark)
+    report(mark, matcher.counts)
+  }
+
+  matcher.advance(edit a, edit b, until)
+}
+
+// The rest of this file lets other cores do the work of `feed` and `catch_up`, once the delay is
+// known.
+
+// Like feed, but returns false and does nothing if the piece doesn't fit.
+pub fn Session.join(edit self, side: Side, take piece: Piece) -> Bool {
+  edit station = if side is :a { @a } else { @b }
+  station.track.join(edit station.decoder, piece)
+}
+
+// Some of the measurement's time, which can be counted apart from the rest.
+pub type Stretch { matcher: Matcher, a: Track, b: Track, until: i128, progress_interval: Interval? }
+
+// A stretch's own counts, at each time that a running total is due and at its end.
+pub type Tally { progress: List<(i128, Counts)>, counts: Counts }
+
+// This bounds the memory that a Tally takes.
+const max_marks_in_stretch = 256
+
+// Takes nearly all that catch_up would count. Returns none if it can't, because the window is too
+// crowded or the running totals are too many. Each stretch's Tally has to be added, in order,
+// before catch_up is next called.
+pub fn Session.take_stretch(edit self) -> Stretch? {
+  :matching(matcher) = edit @stage else return none
+  matcher.advance(edit @a.track, edit @b.track, matcher.now)
+  until = try matcher.quiet_time(@a.track, @b.track)
+  if @progress_interval is some(interval)
+      and (until - matcher.now) / interval > max_marks_in_stretch {
+    return none
+  }
+
+  // If no time is taken, clicks that are waiting for partners have to stay.
+  if until == matcher.now {
+    return Stretch {
+      matcher: matcher.hand_over(until),
+      a: Track.new(),
+      b: Track.new(),
+      until,
+      progress_interval: none,
+    }
+  }
+
+  Stretch {
+    a: @a.track.take_before(until),
+    b: @b.track.take_before(until + matcher.window.delay),
+    matcher: matcher.hand_over(until),
+    until,
+    progress_interval: @progress_interval,
+  }
+}
+
+// Also returns the memory that each station's clicks were in, to be used again.
+pub fn Stretch.count(take self) -> (Tally, Clicks, Clicks) {
+  var progress = List<(i128, Counts)>()
+  advance(
+    edit @matcher,
+    edit @a,
+    edit @b,
+    @until,
+    @progress_interval,
+    (mark, counts) => progress.push((mark, counts)),
+  )
+  (Tally { progress, counts: @matcher.counts }, take @a.clicks, take @b.clicks)
+}
+
+pub fn Session.add<E>(edit self, tally: Tally, tell: fn(News) fails E) {
+  :matching(matcher) = edit @stage else panic("only a session that's matching has stretches")
+  for (mark, counts) in tally.progress {
+    var totals = matcher.counts
+    totals.add(counts)
+    tell(:progress(mark, totals))
+  }
+
+  matcher.add(tally.counts)
 }

@@ -63,6 +63,47 @@ test "generated runs have the plain version's counts" {
   }
 }
 
+// Switches at random between catching up and taking stretches, which are counted later.
+fn measure_in_stretches(take session: Session, a: [u8], b: [u8], edit rng: random.Rng) -> Outcome {
+  var a_pieces = Deque.of(a.chunks(rng.between(1, 300)).map(piece => piece.list()))
+  var b_pieces = Deque.of(b.chunks(rng.between(1, 300)).map(piece => piece.list()))
+  var news = List<News>(), stretches = Deque<Stretch>()
+  while session.wanted() is some(side) {
+    session.feed(side, if side is :a { a_pieces.pop_front() } else { b_pieces.pop_front() })
+    if session.wanted() is not none
+        and rng.chance(0.9)
+        and session.take_stretch() is some(stretch) {
+      stretches.push_back(stretch)
+      continue
+    }
+
+    while stretches.pop_front() is some(stretch) {
+      session.add(stretch.count().0, item => news.push(item))
+    }
+
+    session.catch_up(item => news.push(item))
+  }
+
+  Outcome { news, counts: session.counts(), most_clicks_held: 0 }
+}
+
+test "counting in stretches gives the same counts and running totals" {
+  set_time_limit(120s)
+
+  for seed in 0..600 {
+    var rng = random.new(seed)
+    trial = any_trial(edit rng, 400)
+    length =
+      max(trial.a[trial.a.size - 1].time, trial.b[trial.b.size - 1].time - trial.window.delay)
+    interval = Interval.of(Int.of(length / rng.between(1, 400) + 1) else 0)
+    session = Session.new(:given(trial.window.delay), trial.window.width, interval)
+    (a, b) = (encode(trial.a), encode(trial.b))
+    (plainly, apart) =
+      (measure_streams(session, a, b, 1 << 16), measure_in_stretches(session, a, b, edit rng))
+    expect apart.counts == plainly.counts and apart.news == plainly.news
+  }
+}
+
 test "finding the delay loses no pairs, compared with knowing it" {
   settings = Settings { ..lossy, delay: Span { picos: each(-700_000, 0, 700_000) } }
   searched = measure(Session.new(:unknown(search), 1000), settings, 4096)

@@ -152,6 +152,19 @@ pub fn Track.skip_to(edit self, time: i128) {
   @pass_edges(time)
 }
 
+// Like skip_to, but returns a track of what was skipped.
+pub fn Track.take_before(edit self, time: i128) -> Track {
+  clicks = @clicks.take_first(@clicks.count_before(time))
+  var earlier = Track { clicks, is_recording: @is_recording }
+  while @edges.first() is some(edge) and edge.time <= time {
+    earlier.edges.push_back(edge)
+    @is_recording = edge.is_recording
+    @edges.pop_front()
+  }
+
+  earlier
+}
+
 // The time on A's clock before which both tracks are complete, if B's clock reads `delay` more.
 // Once both have ended, it's the later of their ends.
 pub fn horizon(a: Track, b: Track, delay: Int) -> i128 {
