@@ -2,6 +2,7 @@ import cli
 import io
 import system
 import ./decoder { Damage, Decoder }
+import ./files { Input }
 import ./histogram { Search }
 import ./report
 import ./session { Delay, News, Session }
@@ -39,6 +40,10 @@ Options is cli.Cli {
   interval as "--every TIME"
 }
 
+// This much is read in order before other cores are started. Each time that they have to stop,
+// twice as much is, so that streams which don't suit them lose little time.
+const first_bytes_in_order = 1 << 20
+
 const damaged_exit_code = 1
 const io_exit_code = 2
 const no_delay_exit_code = 3
@@ -53,9 +58,12 @@ fn count_pairs(a: cli.FileOrDash, b: cli.FileOrDash, options: Options) -> u8 {
     return cli.report(cli.invalid("tagmatch", "only one stream can come from standard input"))
   }
 
-  var a_reader = io.reader_or_stdin(a.path()), b_reader = io.reader_or_stdin(b.path())
+  (a_file, b_file) = (open(a), open(b))
+  var a_reader = reader_of(a_file), b_reader = reader_of(b_file)
   var session = Session.new(options.delay_to_use(), options.window.picos, options.interval?.picos)
   var exit_code: u8 = 0
+  var in_order_until = first_bytes_in_order
+  var bytes_in_order = first_bytes_in_order
   while session.wanted() is some(side) {
     piece = if side is :a { a_reader.next() } else { b_reader.next() }
     session.feed(side, piece) catch damage {
@@ -64,6 +72,17 @@ fn count_pairs(a: cli.FileOrDash, b: cli.FileOrDash, options: Options) -> u8 {
     }
 
     session.catch_up(tell)
+    if a_reader.position() + b_reader.position() >= in_order_until and session.can_be_shared() {
+      if input_of(a_file, a_reader) is some(a_input)
+          and input_of(b_file, b_reader) is some(b_input) {
+        (advanced, offsets) = files.count(session, a_input, b_input, tell)
+        session = advanced
+        _ = a_reader.seek(offsets.a)
+        _ = b_reader.seek(offsets.b)
+        bytes_in_order *= 2
+        in_order_until = offsets.a + offsets.b + bytes_in_order
+      }
+    }
   }
 
   counts = session.counts() else {
@@ -74,6 +93,17 @@ fn count_pairs(a: cli.FileOrDash, b: cli.FileOrDash, options: Options) -> u8 {
 
   io.write_stdout(report.summary(counts, session.track(:a), session.track(:b)))
   exit_code
+}
+
+fn open(stream: cli.FileOrDash) -> io.File? { io.open(try stream.path()) }
+
+fn reader_of(file: io.File?) -> io.Reader {
+  if file is some(opened) { opened.reader() } else { io.stdin() }
+}
+
+// Only a regular file can be read out of order.
+fn input_of(file: io.File?, reader: io.Reader) -> Input? {
+  Input { file: try file, offset: reader.position(), size: try reader.size() }
 }
 
 fn tell(news: News) {

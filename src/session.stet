@@ -50,14 +50,17 @@ pub fn Session.track(self, side: Side) -> read Track {
   if side is :a { @a.track } else { @b.track }
 }
 
+// How far a station's stream has been decoded, on A's clock once the delay is known.
+pub fn Session.time_reached(self, side: Side) -> i128 {
+  delay = if side is :b and @stage is :matching(matcher) { matcher.window.delay } else { 0 }
+  @track(side).known_until - delay
+}
+
 // Returns the station that's behind. A stream whose run has ended is read last, since its writer
 // may keep it open until the other is finished too.
 pub fn Session.wanted(self) -> Side? {
   match (@a.track.has_ended, @b.track.has_ended) {
-    (false, false) => {
-      delay = if @stage is :matching(matcher) { matcher.window.delay } else { 0 }
-      if @a.track.known_until <= @b.track.known_until - delay { :a } else { :b }
-    }
+    (false, false) => if @time_reached(:a) <= @time_reached(:b) { :a } else { :b }
     (false, true) => :a
     (true, false) => :b
     (true, true) => if @a.is_open { :a } else if @b.is_open { :b } else { none }
@@ -125,6 +128,13 @@ fn advance<E>(
 
 // The rest of this file lets other cores do the work of `feed` and `catch_up`, once the delay is
 // known.
+
+pub fn Session.can_be_shared(self) -> Bool {
+  @stage is :matching(_) and not @a.track.has_ended and not @b.track.has_ended
+}
+
+// How many clicks and notices are waiting to be counted.
+pub fn Session.held(self) -> Int { @a.track.held() + @b.track.held() }
 
 // Like feed, but returns false and does nothing if the piece doesn't fit.
 pub fn Session.join(edit self, side: Side, take piece: Piece) -> Bool {

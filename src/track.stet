@@ -19,6 +19,8 @@ pub type Track {
 
 pub fn Track.new() -> Track { Track {} }
 
+pub fn Track.held(self) -> Int { @clicks.size() + @edges.size }
+
 // Adds the events that a piece of the stream completes. If it's damaged, the run ends at the last
 // good record.
 pub fn Track.feed(edit self, edit decoder: Decoder, piece: [u8]) {

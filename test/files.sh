@@ -1,0 +1,36 @@
+#!/bin/sh
+# Files are counted on all cores, and standard input in order. Both have to print the same.
+set -eu
+
+same() {
+  files_code=0
+  stream_code=0
+  "$PROGRAM" count a.tags b.tags "$@" > files.out 2> files.err || files_code=$?
+  cat b.tags | "$PROGRAM" count a.tags - "$@" > stream.out 2> stream.err || stream_code=$?
+  diff files.out stream.out
+  sed 's/b\.tags/-/' files.err | diff - stream.err
+  test "$files_code" = "$expected_code"
+  test "$stream_code" = "$expected_code"
+}
+
+simulate() {
+  "$PROGRAM" simulate a "$@" > a.tags &
+  "$PROGRAM" simulate b "$@" > b.tags
+  wait
+}
+
+expected_code=0
+simulate --duration 2s --pairs 1000 --noise 1000000 --delay 480us
+same --range 500us --every 100ms
+grep -q '^delay: 480.0000' files.out
+
+simulate --duration 1s --pairs 1000000 --noise 4000000
+same --every 1ms
+same --window 3us
+same --delay -400ms
+
+# Eight bytes that are no record, in the middle of B.
+expected_code=1
+printf '\356\356\356\356\356\356\356\356' | dd of=b.tags bs=1 seek=9000001 conv=notrunc 2> dd.err
+same --every 10ms
+grep -q 'b.tags: byte 90000' files.err
