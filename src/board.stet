@@ -6,15 +6,15 @@
 //
 // Anything unusual, such as damage or a failed read, just ends the work early.
 import ./pace { Order, Pace, Place, Range }
-import ./session { News, Session, Stretch, Tally }
+import ./session { News, Session, Spare, Stretch, Tally }
 import ./track { Piece }
 import ./wire { Side }
 
 // A piece is none if it couldn't be read or decoded.
 pub data Pieces { order: Order, a: Piece?, b: Piece? }
 
-pub type Job = read(turn: Int, Order) | count(turn: Int, Stretch) | tell(List<News>) | stop
-pub type Done = read(turn: Int, Pieces) | counted(turn: Int, Tally) | told
+pub type Job = read(turn: Int, Order, Spare) | count(turn: Int, Stretch) | tell(List<News>) | stop
+pub type Done = read(turn: Int, Pieces) | counted(turn: Int, Tally, Spare) | told
 
 type Turn =
   | reading
@@ -35,6 +35,7 @@ pub type Board {
   pace: Pace,
   max_in_memory: Int,  // How many turns may have clicks at once.
   in_memory: Int = 0,
+  spares: List<Spare> = [],  // The last is from the core that handed in last, and is in its cache.
   turns: Deque<Turn> = Deque(),  // From the first whose tally hasn't been added.
   first_turn: Int = 0,
   next_to_join: Int = 0,
@@ -46,7 +47,7 @@ pub type Board {
 
 // The session has to know its delay.
 pub fn Board.new(take session: Session, offsets: Offsets, take pace: Pace, cores: Int) -> Board {
-  Board { session, offsets, pace, max_in_memory: 2 * cores }
+  Board { session, offsets, pace, max_in_memory: cores + cores / 2 }
 }
 
 // Returns none if this core has to wait for another's job.
@@ -61,7 +62,7 @@ pub fn Board.next(edit self, core: Int) -> Job? {
     if @pace.next() is some(order) {
       @turns.push_back(:reading)
       @in_memory += 1
-      return :read(@first_turn + @turns.size - 1, order)
+      return :read(@first_turn + @turns.size - 1, order, @spares.pop() else Spare {})
     }
 
     @has_more = false
@@ -85,7 +86,10 @@ fn Board.take_stretch(edit self, is_wanted: fn(Int) -> Bool) -> Job? {
 pub fn Board.hand_in(edit self, core: Int, take done: Done) {
   match take done {
     :read(turn, pieces) => @turns[turn - @first_turn] = :decoded(pieces, core)
-    :counted(turn, tally) => @finish(turn - @first_turn, tally)
+    :counted(turn, tally, spare) => {
+      @finish(turn - @first_turn, tally)
+      @spares.push(spare)
+    }
     :told => @is_telling = false
   }
 

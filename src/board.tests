@@ -47,14 +47,15 @@ fn run_cores(edit board: Board, a: [u8], b: [u8], edit rng: random.Rng) -> List<
     match take jobs[core].take() {
       none => jobs[core] = board.next(core)
       some(:stop) => jobs[core] = :stop
-      some(:read(turn, order)) => {
+      some(:read(turn, order, _)) => {
         board.hand_in(core, :read(turn, Pieces {
           order,
           a: piece_of(a, order.a),
           b: piece_of(b, order.b),
         }))
       }
-      some(:count(turn, stretch)) => board.hand_in(core, :counted(turn, stretch.count().0))
+      some(:count(turn, stretch)) =>
+        board.hand_in(core, :counted(turn, stretch.count().0, Spare {}))
       some(:tell(items)) => {
         news.append(items)
         board.hand_in(core, :told)

@@ -15,7 +15,8 @@ pub type Clicks {
   first: Size = 0,  // The ranks from `first` up to `end` are in use.
   end: Size = 0,
   bursts: List<Burst> = [],
-  first_burst: Size = 0,  // The one that `first` is in.
+  first_burst: Size = 0,        // The one that `first` is in.
+  spare_ranks: List<u32> = [],  // `append` frees a list, and `take_first` needs one.
 }
 
 // The first `count` of these ranks are clicks, and at least `slack` more can be read.
@@ -23,9 +24,13 @@ pub data Ranks { epoch: Time, ranks: [u32], count: Size }
 
 pub fn Clicks.new() -> Clicks { Clicks {} }
 
-// Drops every click, and leaves room for `append` to put this many before those that come next.
-pub fn Clicks.reset(edit self, headroom: Size) {
-  @ranks.grow_to(headroom + slack, 0)
+// Drops every click, and makes room for `count` more, with `headroom` for `append` before them.
+pub fn Clicks.reset(edit self, headroom: Size, count: Size) {
+  // Pieces vary in size, and growing a little at a time would leave freed lists behind.
+  if @ranks.size < headroom + count + slack {
+    @ranks = List.filled(headroom + count + count / 4 + slack, u32(0))
+  }
+
   @bursts.clear()
   (@first, @end, @first_burst) = (headroom, headroom, 0)
 }
@@ -72,6 +77,8 @@ pub fn Clicks.append(edit self, take later: Clicks, epoch: Time) {
     @commit(burst.epoch + epoch, burst.end - at)
     at = burst.end
   }
+
+  @spare_ranks = take later.ranks
 }
 
 pub fn Clicks.time_at(self, index: Size) -> Time? {
@@ -123,15 +130,17 @@ pub fn Clicks.take_first(edit self, count: Size) -> Clicks {
     return taken
   }
 
-  var taken = replace(edit self, @part(count, @size()))
+  rest = @part(count, @size())
+  var taken = replace(edit self, rest)
   taken.end = taken.first + count
   taken.bursts.truncate(taken.bursts.partition_point(burst => burst.end < taken.end) + 1)
   if edit taken.bursts.last() is some(burst) { burst.end = taken.end }
   taken
 }
 
-fn Clicks.part(self, from: Size, to: Size) -> Clicks {
-  var part = Clicks { ranks: List.filled(to - from + slack, u32(0)) }
+fn Clicks.part(edit self, from: Size, to: Size) -> Clicks {
+  var part = Clicks { ranks: replace(edit @spare_ranks, []) }
+  part.ranks.grow_to(to - from + slack, 0)
   @each_burst(from, to, (epoch, ranks) => {
     part.room(ranks.size).copy_from(ranks)
     part.commit(epoch, ranks.size)

@@ -64,7 +64,7 @@ fn start_of(session: Session, side: Side, input: Input) -> Start {
 
 // Does jobs until there are none left, or another core has failed.
 fn work<E>(core: Int, a_file: io.File, b_file: io.File, tell: fn(News) fails E) {
-  var buffer = List<u8>(), spares = List<(Clicks, Clicks)>(), next: Job? = none
+  var buffer = List<u8>(), next: Job? = none
   loop {
     job = next.take() else {
       :ok(awaited) = board_changed.wait_for_item(() => Jobs.next(core)) else return
@@ -72,16 +72,14 @@ fn work<E>(core: Int, a_file: io.File, b_file: io.File, tell: fn(News) fails E) 
     }
 
     done: Done = match take job {
-      :read(turn, order) => {
-        (a_spare, b_spare) = spares.pop() else (Clicks.new(), Clicks.new())
-        a = read_piece(a_file, order.a, edit buffer, a_spare)
-        b = read_piece(b_file, order.b, edit buffer, b_spare)
+      :read(turn, order, spare) => {
+        a = read_piece(a_file, order.a, edit buffer, take spare.a)
+        b = read_piece(b_file, order.b, edit buffer, take spare.b)
         :read(turn, Pieces { order, a, b })
       }
       :count(turn, stretch) => {
-        (tally, a_spare, b_spare) = stretch.count()
-        if spares.size < 2 { spares.push((a_spare, b_spare)) }
-        :counted(turn, tally)
+        (tally, spare) = stretch.count()
+        :counted(turn, tally, spare)
       }
       :tell(news) => {
         for item in news { tell(item) }
@@ -95,7 +93,7 @@ fn work<E>(core: Int, a_file: io.File, b_file: io.File, tell: fn(News) fails E) 
 }
 
 fn read_piece(file: io.File, range: Range, edit buffer: List<u8>, take spare: Clicks) -> Piece? {
-  buffer.grow_to(range.size, 0)
+  if buffer.size < range.size { buffer = List.filled(range.size + range.size / 4, u8(0)) }
   size = file.read_at(range.from, edit buffer[..range.size]) catch _ { return none }
   if size < range.size { return none }
   Piece.decode(buffer[..size], spare)

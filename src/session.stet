@@ -183,8 +183,10 @@ pub fn Session.take_stretch(edit self) -> Stretch? {
   }
 }
 
-// Also returns the memory that each station's clicks were in, to be used again.
-pub fn Stretch.count(take self) -> (Tally, Clicks, Clicks) {
+// The memory that a stretch's clicks were in, to be used again.
+pub data Spare { a: Clicks = Clicks.new(), b: Clicks = Clicks.new() }
+
+pub fn Stretch.count(take self) -> (Tally, Spare) {
   var progress = List<(i128, Counts)>()
   advance(
     edit @matcher,
@@ -194,7 +196,7 @@ pub fn Stretch.count(take self) -> (Tally, Clicks, Clicks) {
     @progress_interval,
     (mark, counts) => progress.push((mark, counts)),
   )
-  (Tally { progress, counts: @matcher.counts }, take @a.clicks, take @b.clicks)
+  (Tally { progress, counts: @matcher.counts }, Spare { a: take @a.clicks, b: take @b.clicks })
 }
 
 pub fn Session.add<E>(edit self, tally: Tally, tell: fn(News) fails E) {

@@ -63,7 +63,7 @@ pub type Piece {
 const head_size = 64
 
 // Room for the clicks that a track still holds when the piece is joined to it.
-const headroom = 1 << 13
+const headroom = 1 << 14
 
 // Returns none unless some guess makes it all good records, from before the run's end. It reuses
 // the memory of `spare`.
@@ -78,7 +78,7 @@ pub fn Piece.decode(bytes: [u8], take spare: Clicks) -> Piece? {
       after_head = copy decoder
 
       track = Track { clicks: take track.clicks }
-      track.clicks.reset(headroom)
+      track.clicks.reset(headroom, bytes.size / 4)
       track.decode(edit decoder, bytes[head.size..]) catch _ { continue }
       if not track.has_ended { return Piece { head, after_head, after_all: decoder, track } }
     }
