@@ -97,10 +97,10 @@ fn Block.clicks_within(self, budget: Int) -> Size {
 }
 
 // Says how far each difference is above the lowest, and returns how many there are.
-pub inline fn Block.each_difference(self, visit: fn(Int)) -> Int {
-  var first: Size = 0, total = 0
-  (b_times, span) = (@b[..], @span)
-  for a_time in @a {
+pub inline fn each_difference(a_times: [Int], b_times: [Int], span: Int, visit: fn(Int)) -> Int {
+  earliest = a_times.first() else return 0
+  var first = b_times.partition_point(time => time < earliest), total = 0
+  for a_time in a_times {
     first = skip_before(b_times, first, a_time)
     for b_time in b_times[first..] {
       if b_time - a_time >= span { break }
@@ -118,13 +118,9 @@ pub inline fn Block.each_difference(self, visit: fn(Int)) -> Int {
 // remainder in its low ones, a subtraction leaves the bin in the high bits.
 pub inline fn Block.each_bin(self, bin: Int, visit: fn(Int)) -> Int {
   shift = (bin - 1).bit_width()
-  divided = Block {
-    a: @a.map(time => ((time / bin) << shift) + time % bin),
-    b: @b.map(time => ((time / bin) << shift) + time % bin),
-    span: (@span / bin) << shift,
-  }
-
-  divided.each_difference(above => visit(above >> shift))
+  a = @a.map(time => ((time / bin) << shift) + time % bin)
+  b = @b.map(time => ((time / bin) << shift) + time % bin)
+  each_difference(a, b, (@span / bin) << shift, above => visit(above >> shift))
 }
 
 // Returns the first index from `from` on whose time isn't before this one. That's usually a short

@@ -1,4 +1,5 @@
 // Finds the delay between two stations, as the peak in a histogram of B's times minus A's.
+import parallel
 import ./bins { Bins, Highest, peak_bins }
 import ./differences { Block, Lags, Sample }
 import ./slices
@@ -108,25 +109,41 @@ fn add(edit counts: Bins, block: Block, bin: Int) -> Int {
 // not for its middle, so the answer is much finer than a bin.
 fn Histogram.weighted_mean(self, a: Sample, b: Sample, lowest: Int, weights: [Int]) -> Int {
   bin = @search.bin
-  var counts = List.filled(weights.size, 0), sums = List.filled(weights.size, i128(0))
-  var budget = @enough
-  _ = differences.each_block(
-    a,
-    b,
-    Lags { lowest, span: weights.size * bin },
-    edit budget,
-    block => {
-      block.each_difference(above => {
-        counts[above / bin] += 1
-        sums[above / bin] += above
-      })
-    },
-  )
+  var totals = [Total {}; 2 * peak_bins], budget = @enough
+  lags = Lags { lowest, span: weights.size * bin }
+  _ = differences.each_block(a, b, lags, edit budget, block => {
+    var count = 0
+    for part in parallel.map(
+      block.a.chunks(1 << 12).list(),
+      times => totals_of(times, block, bin),
+    ) {
+      for at, total in part {
+        totals[at].count += total.count
+        totals[at].sum += total.sum
+        count += total.count
+      }
+    }
+
+    count
+  })
 
   var moment: i128 = 0
   for at, weight in weights {
-    if weight > 0 { moment += weight * sums[at] / counts[at] }
+    if weight > 0 { moment += weight * totals[at].sum / totals[at].count }
   }
 
   lowest + Int(moment.div_round(weights.sum(), :half_even) else panic("a peak has some weight"))
+}
+
+// The differences in one of the bins around a peak.
+data Total { count: Int = 0, sum: i128 = 0 }
+
+fn totals_of(a_times: [Int], block: Block, bin: Int) -> [Total; 2 * peak_bins] {
+  var totals = [Total {}; 2 * peak_bins]
+  _ = differences.each_difference(a_times, block.b, block.span, above => {
+    totals[above / bin].count += 1
+    totals[above / bin].sum += above
+  })
+
+  totals
 }

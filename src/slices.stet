@@ -4,6 +4,7 @@
 // Each station's time is cut into *cells* of 4096 bins. A slice takes the differences whose click
 // in B is from 15 cells, a set number after that of their click in A. So a table gives each click's
 // partners without a search, and their bins are within a *window* of 16 cells.
+import parallel
 import ./bins { Bins, Added }
 import ./differences { Block }
 
@@ -35,7 +36,7 @@ pub fn suit(block: Block, bin: Int) -> Bool {
   bin <= max_bin
     and block.span / bin > window_size
     and block.b.size >= b_slices
-    and block.a.size * block.b.size / b_slices >= 2000
+    and block.a.size * block.b.size / b_slices >= 256
 }
 
 // Returns how many differences it added.
@@ -61,11 +62,10 @@ pub fn add(edit counts: Bins, block: Block, bin: Int) -> Int {
 fn window_start(slice: Int) -> Int { slice * slice_size - cell_size }
 
 fn cells_of(block: Block, bin: Int, slice_count: Int) -> Cells {
-  a = block.a.map(time => click_at(time, bin))
+  a = parallel.map(block.a, time => click_at(time, bin))
   var b_starts = List.filled((a.last()?.cell else 0) + slice_count * slice_cells + 2, u32(0))
   var b_keys = List.filled(block.b.size + row_size, u32(0))
-  for index, time in block.b {
-    click = click_at(time, bin)
+  for index, click in parallel.map(block.b, time => click_at(time, bin)) {
     b_keys[index] = click.key
     b_starts[click.cell + 1] = u32(index + 1)
   }
