@@ -38,7 +38,7 @@ pub fn Clicks.reset(edit self, headroom: Size, count: Size) {
 pub fn Clicks.size(self) -> Size { @end - @first }
 
 // Clicks have to be added in order.
-pub fn Clicks.push(edit self, time: Time, detector: Detector) {
+pub inline fn Clicks.push(edit self, time: Time, detector: Detector) {
   counter = u32.wrap(time) % wire.period
   @room(1)[0] = counter * 16 + wire.first_click_code + detector
   @commit(time - counter, 1)
@@ -50,7 +50,7 @@ pub fn Clicks.room(edit self, count: Size) -> edit [u32] {
   @ranks[@end..@end + count]
 }
 
-pub fn Clicks.commit(edit self, epoch: Time, count: Size) {
+pub inline fn Clicks.commit(edit self, epoch: Time, count: Size) {
   if count == 0 { return }
   has_clicks = @first < @end
   @end += count
@@ -89,6 +89,9 @@ pub fn Clicks.time_at(self, index: Size) -> Time? {
 
 pub fn Clicks.count_before(self, time: i128) -> Size {
   live = @bursts[@first_burst..]
+
+  // Most calls are about a time that has been passed already.
+  if live.is_empty() or live[0].epoch + wire.counter_of(@ranks[@first]) >= time { return 0 }
   passed = live.partition_point(burst => burst.epoch + wire.period <= time)
   burst = live.get(passed) else return @size()
   start = if passed == 0 { @first } else { live[passed - 1].end }

@@ -114,12 +114,14 @@ pub inline fn Decoder.feed_clicks(edit self, bytes: [u8], edit ranks: [u32]) -> 
 
   claim result <= bytes.size / 4
 
-  if @phase is not :recording or not @partial.is_empty() { return 0 }
+  if @phase is not :recording or @is_mid_record() { return 0 }
   count = rank_clicks(bytes, u32(max(@last_rank, 0)), edit ranks)
   if count > 0 { @last_rank = ranks[count - 1] }
   @offset = @offset.checked_add(4 * count) else panic("no stream has 2^63 bytes")
   count
 }
+
+pub fn Decoder.is_mid_record(self) -> Bool { not @partial.is_empty() }
 
 // How many bytes would complete the current record, if this byte is the next.
 pub inline fn Decoder.bytes_to_finish(self, next_byte: u8) -> Size {

@@ -23,7 +23,14 @@ pub inline fn pair_up(a: Ranks, b: Ranks, window: Window, edit outcomes: [u8]) -
   offset = i128(window.delay) - (b.epoch - a.epoch)
   low = Int((offset - window.width).clamp(-wire.period, wire.period))
   high = Int((offset + window.width).clamp(-wire.period, wire.period))
-  pair_rows(a.ranks, a.count, b.ranks, b.count, Limits { low, high }, edit outcomes)
+  limits = Limits { low, high }
+  if a.count + b.count >= row_size {
+    return pair_rows(a.ranks, a.count, b.ranks, b.count, limits, edit outcomes)
+  }
+
+  var at = Pair { a: 0, b: 0 }
+  while at.a < a.count and at.b < b.count { at = step(a.ranks, b.ranks, at, limits, edit outcomes) }
+  at
 }
 
 // A click's *target* is the rank in B at which its window opens, and its *candidate* is B's first

@@ -34,7 +34,8 @@ pub fn Track.feed(edit self, edit decoder: Decoder, piece: [u8]) {
   @known_until = decoder.now()
 }
 
-// Takes clicks in bulk, and every other record by itself.
+// Takes clicks in bulk, and the record after them by itself. Where few clicks come in a row, it's
+// quicker to feed a stretch of records in the ordinary way.
 fn Track.decode(edit self, edit decoder: Decoder, piece: [u8]) {
   var at: Size = 0
   while at < piece.size {
@@ -44,7 +45,8 @@ fn Track.decode(edit self, edit decoder: Decoder, piece: [u8]) {
     at += 4 * count
 
     next_byte = piece.get(at) else break
-    end = min(at + decoder.bytes_to_finish(next_byte), piece.size)
+    is_sparse = count < 8 and not decoder.is_mid_record()
+    end = min(at + if is_sparse { 256 } else { decoder.bytes_to_finish(next_byte) }, piece.size)
     decoder.feed(piece[at..end], event => @add(event))
     at = end
   }
