@@ -15,6 +15,9 @@ import ./wire { Side }
 // Both pieces and their clicks fit in a core's own cache.
 const default_order_size = 1 << 18
 
+// Joining takes a core about a twentieth of its time, and only one can do it at once.
+const max_cores = 16
+
 // An open file, how far the session has got in it, and its size.
 pub data Input { file: read io.File, offset: Size, size: Size }
 
@@ -47,7 +50,7 @@ pub fn count<E: Copy>(
   order_size: Size = default_order_size,
 ) -> (Session, Offsets) {
   pace = Pace.new(start_of(session, :a, a), start_of(session, :b, b), order_size)
-  core_count = cores.count()
+  core_count = min(cores.count(), max_cores)
   board = Board.new(session, Offsets { a: a.offset, b: b.offset }, pace, core_count)
   with Jobs = SharedBoard { board } {
     cores.each(core_count, core => work(core, a.file, b.file, tell))
