@@ -39,3 +39,22 @@ test "the front is the rest of the first burst" {
   last = clicks.front(9)
   expect last.epoch == wire.period and last.count == 1 and last.ranks.size >= 1 + slack
 }
+
+test "appended clicks follow on, whether or not the earlier ones fit in front of them" {
+  var clicks = clicks_of([1, 2, wire.period + 3, 2 * wire.period + 4]), later = Clicks.new()
+  clicks.drop(1)
+  later.reset(each(0, 2, 3, 50), 2)
+  later.push(5, 0)
+  later.push(wire.period + 6, 0)
+  clicks.append(later, 2 * wire.period)
+
+  expected: List<Time> = [
+    2,
+    wire.period + 3,
+    2 * wire.period + 4,
+    2 * wire.period + 5,
+    3 * wire.period + 6,
+  ]
+  expect times_of(clicks) == expected
+  for index, time in expected { expect clicks.count_before(time) == index }
+}
