@@ -25,6 +25,11 @@ pub fn Bins.new(size: Size) -> Bins {
   Bins { low_bytes: List.filled(size, u8(0)), carries: List.filled(size.ceil_div(page_size), []) }
 }
 
+pub fn Bins.clear(edit self) {
+  @low_bytes.fill(0)
+  for edit page in @carries { page = [] }
+}
+
 pub fn Bins.size(self) -> Size { @low_bytes.size }
 
 pub inline fn Bins.increment(edit self, at: Size) {

@@ -13,7 +13,6 @@ const growth = 4
 pub const default_max_sample_size = 1 << 20
 
 pub type Finder {
-  search: Search,
   histogram: Histogram,
   max_sample_size: Size,
   sample_size: Size,
@@ -25,7 +24,7 @@ pub fn Finder.new(search: Search, max_sample_size: Size = default_max_sample_siz
   require max_sample_size >= 4
 
   sample_size = min(first_sample_size, max_sample_size)
-  Finder { search, histogram: Histogram.new(search), max_sample_size, sample_size }
+  Finder { histogram: Histogram.new(search), max_sample_size, sample_size }
 }
 
 // Tries ever larger samples, as far as they've arrived. If the largest has no peak, as when the
@@ -40,7 +39,7 @@ pub fn Finder.look(edit self, edit a: Track, edit b: Track) -> Peak? {
       a.skip_to(end)
       b.skip_to(end)
       @start = end
-      @histogram = Histogram.new(@search)
+      @histogram.clear()
       @sample_size = min(first_sample_size, @max_sample_size)
     }
   }

@@ -47,10 +47,16 @@ pub fn Histogram.new(search: Search, enough: Int = enough_differences) -> Histog
   Histogram { search, lags, enough, counts: Bins.new(2 * bins_each_way), budget: enough }
 }
 
+pub fn Histogram.clear(edit self) {
+  @counts.clear()
+  (@budget, @a_count, @b_count) = (@enough, 0, 0)
+}
+
 // Returns none unless one delay in the range clearly stands out. Comparing with the runner-up, and
 // not with the mean, also rejects the row of equal peaks that a pulsed laser makes.
 //
-// Each call's samples have to start at the first clicks, and include those of the call before.
+// Each call's samples have to start at the first clicks, and include those of the call before,
+// unless it has been cleared since.
 pub fn Histogram.find_peak(edit self, a: Sample, b: Sample) -> Peak? {
   @grow_to(a, b)
   Highest { start, height, runner_up } = @counts.highest()
@@ -82,7 +88,7 @@ fn Histogram.grow_to(edit self, a: Sample, b: Sample) {
   @budget -= added
   if added > 0 and @budget <= 0 {
     // With B's new clicks, fewer of A's may be enough than are in it already.
-    self = Histogram.new(@search, @enough)
+    @clear()
   }
 
   new_a = Sample { ..a, from: @a_count }
