@@ -14,7 +14,8 @@
 3. No pair is missed: there's no way to make more pairs from the usable clicks.
 4. Time that's lost at either station is excluded at both, from the pairs and from the usable time.
 5. A rebuilt timestamp is exact, however many rollovers came before it.
-6. The results don't depend on how the bytes arrive, even if a read ends in the middle of a record.
+6. The results don't depend on how the bytes arrive, even if a read ends in the middle of a record,
+   nor on how many cores count them.
 7. A damaged or unfinished stream is never passed off as a good one.
 
 ## Other rules

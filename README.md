@@ -45,25 +45,44 @@ A stream may be a file, a named pipe or `-`. To see totals while the stations ar
 The exit code is 1 for a damaged or unfinished stream, 2 for a wrong option or a failed read or
 write, and 3 if no delay was found. After damage, the counts cover only the time before it.
 
-On one core of the machine that it was written on, `count` took 0.5 to 0.7 s and 2 MB for 99 million
-clicks, and the same memory for 2 billion. A very wide window has to hold the clicks that are
-waiting in it. A search that finds no delay takes about 40 MB. At the widest range it took up to
-154 MB, and can fall far behind the streams.
+## Speed
+
+Two files are counted on all cores, up to 16, and so is a wide search for the delay. If either stream
+is a pipe or `-`, they're counted on one. Set `STET_CORES` to use fewer. On four cores with AVX-512,
+with the files in the system's cache:
+
+| Load | Clicks | Time | Memory | On one core |
+|-|-|-|-|-|
+| 60 s at 5 million clicks a second, with `--every 1s` | 594 million | 0.26 s | 9 MB | 1.1 s, 3.5 MB |
+| 10 s of a weak link, with `--range 500us` | 20 million | 0.13 s | 18 MB | 0.4 s, 18 MB |
+
+With only AVX2, the first takes twice as long. Memory doesn't grow with the length of a run, but a
+very wide window has to hold the clicks that are waiting in it. A search that finds no delay took
+13 MB, or 31 MB at the widest range, or 55 MB with only a few thousand clicks a second.
 
 ## What's proved
 
-- Rebuilt timestamps are exact. For any stream that it accepts, the decoder gives each record's
-  counter plus all the rollovers before it, once and in order, wherever the reads end. Times have
-  124 bits. That limit is checked at run time, and it would take exabytes of rollovers to reach.
-- Within a batch of clicks, no click is in two pairs, and each pair is within the window after the
-  delay. If the batch is in order of time, no two clicks that could be a pair are both left without
-  a partner.
+These proofs are about the plain decoder and the plain pairing. `count` runs quicker versions of
+both, which are only tested against them.
+
+- The timestamps that `dump` prints are rebuilt exactly. For any stream that it accepts, the plain
+  decoder gives each record's counter plus all the rollovers before it, once and in order, wherever
+  the reads end. Times have 124 bits. That limit is checked at run time, and it would take exabytes
+  of rollovers to reach.
+- In the plain pairing of a batch of clicks, no click is in two pairs, and each pair is within the
+  window after the delay. If the batch is in order of time, no two clicks that could be a pair are
+  both left without a partner.
 
 ## What's only tested
 
-- Cutting the streams into those batches, and adding up the counts. That includes not offering a
-  paired click again, excluding lost time at both stations, and the usable time. They're compared
-  with a plain model on thousands of crowded runs, fed a few bytes at a time.
+- That `count` rebuilds the same times and finds the same damage as the plain decoder, though it
+  takes clicks sixteen at a time, and decodes the pieces of a file out of order.
+- That `count` makes the same pairs as the plain pairing, on thousands of generated runs.
+- Cutting the streams into batches, and adding up the counts. That includes not offering a paired
+  click again, excluding lost time at both stations, and the usable time. They're compared with a
+  plain model on thousands of crowded runs, fed a few bytes at a time.
+- That several cores give what one does, in whatever order they finish.
 - That no other choice of partners makes more pairs, against a search of every choice.
 - Each record's kind and detector, and which streams the decoder accepts or refuses.
-- Finding the delay, the simulator, and what's printed.
+- Finding the delay, whose histogram and peak are compared with a plain version's.
+- The simulator, and what's printed.
