@@ -2,6 +2,7 @@
 must only panic explicitly
 
 import masks
+import ./reading { Phase, Reading, Tag, damage_is_final, reads_a_record, reads_in_parts, tag_of }
 import ./wire { Event, Kind, Time }
 
 pub table Problem | message: Str {
@@ -21,8 +22,6 @@ pub Damage is Shown {
   fn text(self) -> Text { "byte {@offset}: {@problem.message}" }
 }
 
-type Phase = unstarted | recording | losing | ended
-
 // A timed record's place in its period: its counter, and then its code. -1 is before them all.
 type Rank = Int where -1 <= it < 1 << 32
 
@@ -32,12 +31,16 @@ pub type Decoder {
   last_rank: Rank = -1,
   offset: Int = 0,  // How many bytes the good records have taken up.
   partial: List<u8> = [],  // The start of a record whose other bytes are still to come.
-  given: ProofOnly<List<Time>> = proof_only([]),  // The times of the events so far.
+  given: ProofOnly<List<Tag>> = proof_only([]),  // The events so far.
 }
   claim @partial.is_empty() or @partial.size < wire.record_size(@partial[0])
 
+pub spec fn Decoder.reading(self) -> Reading {
+  Reading { tags: @given, phase: @phase, epoch: @epoch, last_rank: @last_rank, partial: @partial }
+}
+
 pub fn Decoder.new() -> Decoder {
-  claim result.epoch == 0 and result.partial.is_empty() and result.given == []
+  claim result.reading() == Reading {}
 
   Decoder {}
 }
@@ -68,40 +71,53 @@ pub fn Decoder.now(self) -> Time { later(@epoch, max(@last_rank, 0) / 16) }
 // Calls visit for each event that the piece completes. A decoder that has failed mustn't be fed
 // again.
 pub inline fn Decoder.feed(edit self, piece: [u8], visit: fn(Event)) {
-  // Whatever bytes follow, the times given so far and those still to come add up to the same list.
-  // So every time is exact and given once, wherever the pieces end.
-  claim if succeeds {
-    every rest: [u8] {
-      @given + times_in(@epoch, @partial + rest)
-        == old @given + times_in(old @epoch, old @partial + piece + rest)
-    }
-  }
+  spec start = (old self).reading()
+
+  // It gives just the events that the format says, each with its exact time, its kind and its
+  // detector, and fails at just the first record that the format doesn't allow.
+  claim Reading { ..@reading(), is_damaged: fails } == start.after(piece)
 
   var at: Size = 0
   if @partial.first() is some(first_byte) {
     at = wire.record_size(first_byte) - @partial.size
     if at > piece.size {
+      proof if piece.size > 0 { reads_a_record(start, piece) }
       @partial.extend(piece)
       return
     }
 
+    proof {
+      reads_a_record(start, piece[..at])
+      damage_is_final(start, piece, at)
+    }
+
     record = replace(edit @partial, []) + piece[..at]
-    if @read(record) is some(event) { @emit(event, visit) }
+    @read(record, visit)
   }
 
   loop {
-    invariant at <= piece.size and @partial.is_empty()
-    invariant every rest: [u8] {
-      @given + times_in(@epoch, piece[at..] + rest)
-        == old @given + times_in(old @epoch, old @partial + piece + rest)
-    }
+    invariant at <= piece.size and @partial.is_empty() and @reading() == start.after(piece[..at])
 
+    spec before = at
     at += @read_clicks(piece[at..], visit)
+    proof reads_in_parts(start, piece, before, at)
     if at == piece.size { break }
     size = wire.record_size(piece[at])
     if size > piece.size - at { break }
-    if @read(piece[at..at + size]) is some(event) { @emit(event, visit) }
+
+    proof {
+      reads_a_record(@reading(), piece[at..at + size])
+      reads_in_parts(start, piece, at, at + size)
+      damage_is_final(start, piece, at + size)
+    }
+
+    @read(piece[at..at + size], visit)
     at += size
+  }
+
+  proof if at < piece.size {
+    reads_a_record(@reading(), piece[at..])
+    reads_in_parts(start, piece, at, piece.size)
   }
 
   @partial.extend(piece[at..])
@@ -131,7 +147,7 @@ pub inline fn Decoder.bytes_to_finish(self, next_byte: u8) -> Size {
 // Call this when there are no more bytes. A pipe looks finished even if its writer has died, so
 // only the end record shows that the stream is whole.
 pub fn Decoder.finish(self) {
-  claim succeeds == (@phase is :ended and @partial.is_empty())
+  claim succeeds == @reading().is_whole()
 
   if @phase is not :ended { fail @damage(:cut_short) }
   if not @partial.is_empty() { fail @damage(:after_end) }
@@ -140,18 +156,22 @@ pub fn Decoder.finish(self) {
 // Nearly every record is a click. This does what `read` would with as many good ones as come first,
 // and returns how many bytes they take up.
 inline fn Decoder.read_clicks(edit self, bytes: [u8], visit: fn(Event)) -> Size {
-  claim result <= bytes.size and @epoch == old @epoch and @partial == old @partial
-  claim every rest: [u8] {
-    @given + times_in(@epoch, bytes[result..] + rest) == old @given + times_in(@epoch, bytes + rest)
-  }
+  spec start = (old self).reading()
+  proved require @partial.is_empty()
+  claim result <= bytes.size and @partial == old @partial
+  claim @reading() == start.after(bytes[..result])
 
   if @phase is not :recording { return 0 }
   epoch = @epoch
   var at: Size = 0, last_rank = @last_rank
   while at + 4 <= bytes.size {
+    invariant at <= bytes.size and @phase is :recording and @epoch == epoch and @partial.is_empty()
+    invariant Reading { ..@reading(), last_rank } == start.after(bytes[..at])
+
     word = bytes.load_be32(at)
     rank = word.rotate_left(4)
     if word >> 30 != 1 or rank <= last_rank { break }
+    proof reads_a_click(start, bytes, at)
     @emit(
       Event { time: later(epoch, word % wire.period), kind: :click(u8((word >> 28) & 3)) },
       visit,
@@ -203,17 +223,22 @@ simd fn rank_clicks(bytes: [u8], last_rank: u32, edit ranks: [u32]) -> Size {
 // Whether the top two bits are 01, in one comparison.
 inline fn is_click(word: u32) -> Bool { i32.wrap(word) >= 0x4000_0000 }
 
-fn Decoder.read(edit self, record: [u8]) -> Event? {
+inline fn Decoder.read(edit self, record: [u8], visit: fn(Event)) {
   require record.size > 0, record.size == wire.record_size(record[0])
 
-  claim @partial == old @partial and @given == old @given
-  claim if succeeds {
-    record.size == size_of(record[0])
-      and @epoch == old @epoch + rollovers_in(record) * (1 << 28)
-      and (result is not none) == is_timed(record)
-  }
+  claim Reading { ..@reading(), is_damaged: fails } == (old self).reading().after_record(record)
 
-  claim if succeeds and result is some(timed) { timed.time == @epoch + number_in(record) }
+  if @event_in(record) is some(event) { @emit(event, visit) }
+}
+
+fn Decoder.event_in(edit self, record: [u8]) -> Event? {
+  require record.size > 0, record.size == wire.record_size(record[0])
+
+  spec expected = (old self).reading().after_record(record)
+  claim @partial == old @partial and @given == old @given
+  claim Reading { ..@reading(), tags: expected.tags, is_damaged: fails } == expected
+  claim expected.tags
+    == if succeeds and result is some(timed) { @given + [tag_of(timed)] } else { @given }
 
   // Time never runs backward.
   claim @now() >= (old self).now()
@@ -257,7 +282,7 @@ fn Decoder.read_timed(edit self, word: u32) -> Event {
 
 // Every event goes out through here, so that claims can list them.
 inline fn Decoder.emit(edit self, event: Event, visit: fn(Event)) {
-  @given = proof_only(@given + [event.time])
+  @given = proof_only(@given + [tag_of(event)])
   visit(event)
 }
 
@@ -284,34 +309,23 @@ inline fn later(time: Time, step: i128) -> Time {
   Time.of(time + step) else panic("no stream is long enough to leave Time's range")
 }
 
-// The format, as wire.stet describes it, for the claims above.
-spec fn size_of(first_byte: u8) -> Int {
-  if first_byte / 16 == 0x8 { 1 } else if first_byte / 16 == 0x9 { 5 } else { 4 }
-}
+proof fn reads_a_click(start: Reading, bytes: [u8], at: Int) {
+  require 0 <= at, at + 4 <= bytes.size
 
-spec fn is_timed(record: [u8]) -> Bool { record.size > 0 and record[0] < 0x80 }
+  before = start.after(bytes[..at])
+  word = bytes.load_be32(at)
+  rank = word.rotate_left(4)
 
-// The number that a record holds after its top four bits.
-spec fn number_in(record: [u8]) -> Int {
-  match record {
-    [a] => a % 16
-    [a, b, c, d] => ((a % 16 * 256 + b) * 256 + c) * 256 + d
-    [a, b, c, d, e] => (((a % 16 * 256 + b) * 256 + c) * 256 + d) * 256 + e
-    else => 0
+  require not before.is_damaged, before.phase is :recording, before.partial.is_empty()
+  require word >> 30 == 1, rank > before.last_rank
+
+  claim rank >> 4 == word % (1 << 28) and rank & 15 == 4 + ((word >> 28) & 3)
+  claim start.after(bytes[..at + 4]) == Reading {
+    ..before,
+    tags: before.tags + [Tag { time: before.epoch + (rank >> 4), code: rank & 15 }],
+    last_rank: rank,
   }
-}
 
-spec fn rollovers_in(record: [u8]) -> Int {
-  if record.size > 0 and 0x80 <= record[0] < 0xA0 { number_in(record) + 1 } else { 0 }
-}
-
-// The full times of the whole records in some bytes, if the latest rollover was at `epoch`.
-spec fn times_in(epoch: Int, bytes: [u8]) -> [Int] {
-  decreases bytes.size
-
-  if bytes.size == 0 or bytes.size < size_of(bytes[0]) { return [] }
-  size = size_of(bytes[0])
-  record = bytes[..size]
-  later_times = times_in(epoch + rollovers_in(record) * (1 << 28), bytes[size..])
-  if is_timed(record) { [epoch + number_in(record)] + later_times } else { later_times }
+  reads_a_record(before, bytes[at..at + 4])
+  reads_in_parts(start, bytes, at, at + 4)
 }

@@ -1,0 +1,136 @@
+// What a stream's bytes mean, as wire.stet describes it in words. Only claims use this, and it
+// shares no code or constant with the decoder.
+import ./wire { Event }
+
+// A timed record: its full time, and its top four bits.
+pub spec data Tag { time: Int, code: Int }
+
+pub spec fn Tag.is_click(self) -> Bool { 4 <= @code <= 7 }
+
+pub spec fn tag_of(event: Event) -> Tag {
+  code = match event.kind {
+    :resume => 0
+    :loss => 1
+    :end => 2
+    :click(detector) => 4 + Int(detector)
+  }
+
+  Tag { time: event.time, code }
+}
+
+pub type Phase = unstarted | recording | losing | ended
+
+// All that some bytes have said. Once they're damaged, nothing more is read.
+pub spec data Reading {
+  tags: List<Tag> = [],
+  phase: Phase = :unstarted,
+  epoch: Int = 0,
+  last_rank: Int = -1,
+  partial: List<u8> = [],
+  is_damaged: Bool = false,
+}
+
+// It takes a byte at a time, so it can't matter where a read ends.
+pub spec fn Reading.after(self, bytes: [u8]) -> Reading {
+  decreases bytes.size
+
+  if bytes.size == 0 { return self }
+  @after(bytes[..bytes.size - 1]).after_byte(bytes[bytes.size - 1])
+}
+
+pub spec fn Reading.after_byte(self, byte: u8) -> Reading {
+  if @is_damaged { return self }
+  record = @partial + [byte]
+  if record.size < size_of(record[0]) { return Reading { ..self, partial: record } }
+  Reading { ..self, partial: [] }.after_record(record)
+}
+
+pub spec fn Reading.after_record(self, record: [u8]) -> Reading {
+  require record.size > 0
+
+  code = Int(record[0] / 16)
+  number = number_in(record)
+  damaged = Reading { ..self, is_damaged: true }
+  if @phase is :ended { return damaged }
+  if @phase is :unstarted {
+    return if record == [0xF7, 0x54, 0x41, 0x47] {
+      Reading { ..self, phase: :recording }
+    } else {
+      damaged
+    }
+  }
+
+  if code == 8 or code == 9 {
+    return Reading { ..self, epoch: @epoch + (number + 1) * (1 << 28), last_rank: -1 }
+  }
+
+  phase = phase_after(@phase, code) else return damaged
+  rank = number * 16 + code
+  if rank <= @last_rank { return damaged }
+  Reading { ..self, tags: @tags + [Tag { time: @epoch + number, code }], phase, last_rank: rank }
+}
+
+// Returns none if a timed record can't have this code here.
+pub spec fn phase_after(phase: Phase, code: Int) -> Phase? {
+  match code {
+    0 if phase is :losing => :recording
+    1 if phase is :recording => :losing
+    2 => :ended
+    4..=7 if phase is :recording => :recording
+    else => none
+  }
+}
+
+pub spec fn size_of(first_byte: u8) -> Int {
+  code = first_byte / 16
+  if code == 9 { 5 } else if code <= 2 or 4 <= code <= 7 or code == 15 { 4 } else { 1 }
+}
+
+// The number that a record holds after its top four bits.
+pub spec fn number_in(record: [u8]) -> Int {
+  claim result >= 0
+
+  match record {
+    [a] => a % 16
+    [a, b, c, d] => ((a % 16 * 256 + b) * 256 + c) * 256 + d
+    [a, b, c, d, e] => (((a % 16 * 256 + b) * 256 + c) * 256 + d) * 256 + e
+    else => 0
+  }
+}
+
+pub spec fn Reading.is_whole(self) -> Bool {
+  not @is_damaged and @phase is :ended and @partial.is_empty()
+}
+
+pub proof fn reads_in_parts(start: Reading, bytes: [u8], cut: Int, end: Int) {
+  require 0 <= cut <= end <= bytes.size
+  decreases end
+  claim start.after(bytes[..cut]).after(bytes[cut..end]) == start.after(bytes[..end])
+
+  if cut < end { reads_in_parts(start, bytes, cut, end - 1) }
+}
+
+pub proof fn damage_is_final(start: Reading, bytes: [u8], cut: Int) {
+  require 0 <= cut <= bytes.size
+  decreases bytes.size
+  claim if start.after(bytes[..cut]).is_damaged { start.after(bytes) == start.after(bytes[..cut]) }
+
+  if cut < bytes.size { damage_is_final(start, bytes[..bytes.size - 1], cut) }
+}
+
+// Bytes that go no further than the end of one record.
+pub proof fn reads_a_record(start: Reading, bytes: [u8]) {
+  record = start.partial + bytes
+
+  require not start.is_damaged, bytes.size > 0, record.size <= size_of(record[0])
+  decreases bytes.size
+
+  claim start.after(bytes)
+    == if record.size < size_of(record[0]) {
+      Reading { ..start, partial: record }
+    } else {
+      Reading { ..start, partial: [] }.after_record(record)
+    }
+
+  if bytes.size > 1 { reads_a_record(start, bytes[..bytes.size - 1]) }
+}
