@@ -2,7 +2,9 @@
 must only panic explicitly
 
 import masks
-import ./reading { Phase, Reading, Tag, damage_is_final, reads_a_record, reads_in_parts, tag_of }
+import ./reading {
+  Phase, Reading, Tag, damage_is_final, reads_a_record, reads_in_parts, tag_at, tag_of,
+}
 import ./wire { Event, Kind, Time }
 
 pub table Problem | message: Str {
@@ -128,10 +130,16 @@ pub inline fn Decoder.feed(edit self, piece: [u8], visit: fn(Event)) {
 pub inline fn Decoder.feed_clicks(edit self, bytes: [u8], edit ranks: [u32]) -> Size {
   require ranks.size >= bytes.size / 4
 
-  claim result <= bytes.size / 4
+  spec start = (old self).reading()
+  claim result <= bytes.size / 4 and @epoch == old @epoch
+  claim @reading() == start.after(bytes[..4 * result])
+  claim @given == old @given + ranks[..result].map(rank => tag_at(@epoch, rank))
+  claim every k in 0..result { tag_at(@epoch, ranks[k]).is_click() }
 
   if @phase is not :recording or @is_mid_record() { return 0 }
   count = rank_clicks(bytes, u32(max(@last_rank, 0)), edit ranks)
+  proof reads_clicks(start, bytes, ranks[..count])
+  @given = proof_only(@given + ranks[..count].map(rank => tag_at(@epoch, rank)))
   if count > 0 { @last_rank = ranks[count - 1] }
   @offset = @offset.checked_add(4 * count) else panic("no stream has 2^63 bytes")
   count
@@ -191,9 +199,13 @@ simd fn rank_clicks(bytes: [u8], last_rank: u32, edit ranks: [u32]) -> Size {
   require ranks.size >= bytes.size / 4
 
   claim result <= bytes.size / 4
+  claim every k in 0..result { is_ranked(bytes, last_rank, ranks, k) }
 
   var count: Size = 0, last_row = [last_rank; 16]
   while count + 16 <= bytes.size / 4 {
+    invariant count <= bytes.size / 4 and last_row[15] == rank_before(last_rank, ranks, count)
+    invariant every k in 0..count { is_ranked(bytes, last_rank, ranks, k) }
+
     var words = [u32(0); 16], row = [u32(0); 16], earlier = [u32(0); 16]
     for k in 0..16 { words[k] = bytes.load_be32(4 * count + 4 * k) }
     for k in 0..16 { row[k] = words[k].rotate_left(4) }
@@ -210,6 +222,9 @@ simd fn rank_clicks(bytes: [u8], last_rank: u32, edit ranks: [u32]) -> Size {
 
   var last = last_row[15]
   while count < bytes.size / 4 {
+    invariant count <= bytes.size / 4 and last == rank_before(last_rank, ranks, count)
+    invariant every k in 0..count { is_ranked(bytes, last_rank, ranks, k) }
+
     word = bytes.load_be32(4 * count)
     if not is_click(word) or word.rotate_left(4) <= last { break }
     last = word.rotate_left(4)
@@ -218,6 +233,22 @@ simd fn rank_clicks(bytes: [u8], last_rank: u32, edit ranks: [u32]) -> Size {
   }
 
   count
+}
+
+// Whether word k is a click that's in order, and its rank has been written.
+spec fn is_ranked(bytes: [u8], last_rank: u32, ranks: [u32], k: Int) -> Bool {
+  require 0 <= k < ranks.size, 4 * k + 4 <= bytes.size
+
+  word = bytes.load_be32(4 * k)
+  word >> 30 == 1
+    and ranks[k] == word.rotate_left(4)
+    and ranks[k] > rank_before(last_rank, ranks, k)
+}
+
+spec fn rank_before(last_rank: u32, ranks: [u32], k: Int) -> u32 {
+  require 0 <= k <= ranks.size
+
+  if k == 0 { last_rank } else { ranks[k - 1] }
 }
 
 // Whether the top two bits are 01, in one comparison.
@@ -328,4 +359,22 @@ proof fn reads_a_click(start: Reading, bytes: [u8], at: Int) {
 
   reads_a_record(before, bytes[at..at + 4])
   reads_in_parts(start, bytes, at, at + 4)
+}
+
+proof fn reads_clicks(start: Reading, bytes: [u8], ranks: [u32]) {
+  require not start.is_damaged, start.phase is :recording, start.partial.is_empty()
+  require 4 * ranks.size <= bytes.size, start.last_rank < 1 << 32
+  require every k in 0..ranks.size { is_ranked(bytes, u32(max(start.last_rank, 0)), ranks, k) }
+  decreases ranks.size
+  claim every k in 0..ranks.size { tag_at(start.epoch, ranks[k]).is_click() }
+  claim start.after(bytes[..4 * ranks.size]) == Reading {
+    ..start,
+    tags: start.tags + ranks.map(rank => tag_at(start.epoch, rank)),
+    last_rank: if ranks.size == 0 { start.last_rank } else { ranks[ranks.size - 1] },
+  }
+
+  if ranks.size > 0 {
+    reads_clicks(start, bytes, ranks[..ranks.size - 1])
+    reads_a_click(start, bytes, 4 * (ranks.size - 1))
+  }
 }

@@ -18,6 +18,11 @@ pub spec fn tag_of(event: Event) -> Tag {
   Tag { time: event.time, code }
 }
 
+// The record with this rank, if the latest rollover was at `epoch`.
+pub spec fn tag_at(epoch: Int, rank: u32) -> Tag {
+  Tag { time: epoch + rank / 16, code: rank % 16 }
+}
+
 pub type Phase = unstarted | recording | losing | ended
 
 // All that some bytes have said. Once they're damaged, nothing more is read.
