@@ -36,6 +36,7 @@ pub type Decoder {
   given: ProofOnly<List<Tag>> = proof_only([]),  // The events so far.
 }
   claim @partial.is_empty() or @partial.size < wire.record_size(@partial[0])
+  claim @epoch % wire.period == 0
 
 pub spec fn Decoder.reading(self) -> Reading {
   Reading { tags: @given, phase: @phase, epoch: @epoch, last_rank: @last_rank, partial: @partial }

@@ -7,6 +7,19 @@ pub spec data Tag { time: Int, code: Int }
 
 pub spec fn Tag.is_click(self) -> Bool { 4 <= @code <= 7 }
 
+pub spec fn Tag.later_by(self, time: Int) -> Tag { Tag { ..self, time: @time + time } }
+
+// Tags with the same time are in order of their codes, and none is repeated.
+pub spec fn in_order(tags: [Tag]) -> Bool {
+  every later in 0..tags.size {
+    every earlier in 0..later { tags[earlier].is_before(tags[later]) }
+  }
+}
+
+pub spec fn Tag.is_before(self, other: Tag) -> Bool {
+  @time < other.time or (@time == other.time and @code < other.code)
+}
+
 pub spec fn tag_of(event: Event) -> Tag {
   code = match event.kind {
     :resume => 0

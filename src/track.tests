@@ -96,7 +96,10 @@ test "decoding in bulk agrees with the proved decoder, on good and damaged strea
 
 fn expect_same(track: Track, expected: Track) {
   expect times_of(track.clicks) == times_of(expected.clicks)
-  expect Track { ..track, clicks: Clicks.new() } == Track { ..expected, clicks: Clicks.new() }
+  expect track.edges == expected.edges and track.is_recording == expected.is_recording
+  expect track.known_until == expected.known_until and track.has_ended == expected.has_ended
+  expect track.lost_since == expected.lost_since and track.lost_time == expected.lost_time
+  expect track.click_count == expected.click_count
 }
 
 fn damage_at_end(decoder: Decoder) -> Damage? {
