@@ -33,7 +33,7 @@ pub type Decoder {
   last_rank: Rank = -1,
   offset: Int = 0,  // How many bytes the good records have taken up.
   partial: List<u8> = [],  // The start of a record whose other bytes are still to come.
-  given: ProofOnly<List<Tag>> = proof_only([]),  // The events so far.
+  pub readonly given: ProofOnly<List<Tag>> = proof_only([]),  // The events so far.
 }
   claim @partial.is_empty() or @partial.size < wire.record_size(@partial[0])
   claim @epoch % wire.period == 0
@@ -54,18 +54,32 @@ pub fn Decoder.guess(is_losing: Bool) -> Decoder {
 }
 
 // Counts times and offsets from here on.
-pub fn Decoder.restart(edit self) { (@epoch, @offset) = (0, 0) }
+pub fn Decoder.restart(edit self) {
+  claim @reading() == (old self).reading().restarted()
+
+  (@epoch, @offset) = (0, 0)
+  @given = proof_only([])
+}
 
 // Whether both would make the same of any bytes, apart from where they count from.
 pub fn Decoder.is_like(self, other: Decoder) -> Bool {
+  claim result == (@reading().restarted() == other.reading().restarted())
+
   @phase == other.phase and @last_rank == other.last_rank and @partial == other.partial
 }
 
 // Catches up with a restarted decoder, which has read on from a state that was like this one's.
 pub fn Decoder.follow(edit self, leader: Decoder) {
+  claim @reading() == (old self).reading().followed_by(leader.reading())
+
   epoch = later(@epoch, leader.epoch)
   offset = @offset.checked_add(leader.offset) else panic("no stream has 2^63 bytes")
-  self = Decoder { ..leader, epoch, offset }
+  self = Decoder {
+    ..leader,
+    epoch,
+    offset,
+    given: proof_only(@reading().followed_by(leader.reading()).tags),
+  }
 }
 
 // No event that's still to come is earlier than this.
@@ -314,8 +328,8 @@ fn Decoder.read_timed(edit self, word: u32) -> Event {
 
 // Every event goes out through here, so that claims can list them.
 inline fn Decoder.emit(edit self, event: Event, visit: fn(Event)) {
-  @given = proof_only(@given + [tag_of(event)])
   visit(event)
+  @given = proof_only(@given + [tag_of(event)])
 }
 
 fn Decoder.damage(self, problem: Problem) -> Damage { Damage { offset: @offset, problem } }

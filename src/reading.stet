@@ -36,6 +36,29 @@ pub spec fn tag_at(epoch: Int, rank: u32) -> Tag {
   Tag { time: epoch + rank / 16, code: rank % 16 }
 }
 
+// A station's clicks, and its notices of losing data, resuming and ending.
+pub spec data Run { clicks: List<Tag>, notices: List<Tag> }
+
+pub spec fn run_in(tags: [Tag]) -> Run {
+  Run {
+    clicks: tags.filter(tag => tag.is_click()),
+    notices: tags.filter(tag => not tag.is_click()),
+  }
+}
+
+pub spec fn Run.with_tag(self, tag: Tag) -> Run {
+  if tag.is_click() {
+    Run { ..self, clicks: @clicks + [tag] }
+  } else {
+    Run { ..self, notices: @notices + [tag] }
+  }
+}
+
+// A run that has no end record ends at this time.
+pub spec fn Run.ended_by(self, time: Int) -> Run {
+  if @notices.any(notice => notice.code == 2) { self } else { @with_tag(Tag { time, code: 2 }) }
+}
+
 pub type Phase = unstarted | recording | losing | ended
 
 // All that some bytes have said. Once they're damaged, nothing more is read.
@@ -116,6 +139,17 @@ pub spec fn number_in(record: [u8]) -> Int {
   }
 }
 
+// `later` has read on from here, but began with no tags and counted its times from 0.
+pub spec fn Reading.followed_by(self, later: Reading) -> Reading {
+  Reading {
+    ..later,
+    tags: @tags + later.tags.map(tag => tag.later_by(@epoch)),
+    epoch: @epoch + later.epoch,
+  }
+}
+
+pub spec fn Reading.restarted(self) -> Reading { Reading { ..self, tags: [], epoch: 0 } }
+
 pub spec fn Reading.is_whole(self) -> Bool {
   not @is_damaged and @phase is :ended and @partial.is_empty()
 }
@@ -151,4 +185,24 @@ pub proof fn reads_a_record(start: Reading, bytes: [u8]) {
     }
 
   if bytes.size > 1 { reads_a_record(start, bytes[..bytes.size - 1]) }
+}
+
+// More clicks leave a run's notices alone.
+pub proof fn adds_clicks(tags: [Tag], clicks: [Tag]) {
+  require every click in clicks { click.is_click() }
+  claim run_in(tags + clicks) == Run { ..run_in(tags), clicks: run_in(tags).clicks + clicks }
+}
+
+pub proof fn reads_apart(start: Reading, bytes: [u8]) {
+  decreases bytes.size
+  claim start.followed_by(start.restarted().after(bytes)) == start.after(bytes)
+
+  if bytes.size > 0 { reads_apart(start, bytes[..bytes.size - 1]) }
+}
+
+pub proof fn adds_later_tags(tags: [Tag], more: [Tag], epoch: Int) {
+  claim run_in(tags + more.map(tag => tag.later_by(epoch))) == Run {
+    clicks: run_in(tags).clicks + run_in(more).clicks.map(tag => tag.later_by(epoch)),
+    notices: run_in(tags).notices + run_in(more).notices.map(tag => tag.later_by(epoch)),
+  }
 }

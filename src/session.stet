@@ -11,6 +11,13 @@ import ./track { Piece, Track }
 import ./wire { Side, Time }
 
 type Station { decoder: Decoder = Decoder.new(), track: Track = Track.new(), is_open: Bool = true }
+  claim if @is_open { @track.has_got(@decoder.given) } else { @track.has_ended }
+
+spec fn Session.station(self, side: Side) -> Station {
+  if side is :a { @a } else { @b }
+}
+
+pub spec fn Session.is_open(self, side: Side) -> Bool { @station(side).is_open }
 
 pub type Delay = given(Picos) | unknown(Search)
 
@@ -59,6 +66,8 @@ pub fn Session.time_reached(self, side: Side) -> i128 {
 // Returns the station that's behind. A stream whose run has ended is read last, since its writer
 // may keep it open until the other is finished too.
 pub fn Session.wanted(self) -> Side? {
+  claim if result is some(side) { @is_open(side) } else { not @is_open(:a) and not @is_open(:b) }
+
   match (@a.track.has_ended, @b.track.has_ended) {
     (false, false) => if @time_reached(:a) <= @time_reached(:b) { :a } else { :b }
     (false, true) => :a
@@ -70,6 +79,8 @@ pub fn Session.wanted(self) -> Side? {
 // Takes a stream's next piece, or none at its end. If that shows damage, the station's run ends at
 // its last good record, and the session can carry on with the other.
 pub fn Session.feed(edit self, side: Side, piece: [u8]?) {
+  proved require @is_open(side)
+
   edit station = if side is :a { @a } else { @b }
   station.is_open = false
   if piece is some(bytes) {
@@ -139,6 +150,7 @@ pub fn Session.held(self) -> Int { @a.track.held() + @b.track.held() }
 // Like feed, but returns false and does nothing if the piece doesn't fit.
 pub fn Session.join(edit self, side: Side, take piece: Piece) -> Bool {
   edit station = if side is :a { @a } else { @b }
+  if not station.is_open { panic("only an open stream has more pieces") }
   station.track.join(edit station.decoder, piece)
 }
 

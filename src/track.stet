@@ -1,6 +1,10 @@
 // What has been decoded of one station's run, and isn't dealt with yet.
 import ./clicks { Clicks }
 import ./decoder { Decoder }
+import ./reading {
+  Reading, Run, Tag, adds_clicks, adds_later_tags, reads_apart, in_order, damage_is_final,
+  reads_in_parts, run_in, tag_of,
+}
 import ./wire { Event, Time }
 
 // From this time on, the station is recording or it isn't.
@@ -15,6 +19,52 @@ pub type Track {
   pub readonly click_count: Int = 0,
   lost_since: Time? = none,
   pub readonly lost_time: i128 = 0,
+  // All so far, even those that are passed.
+  pub readonly notices: ProofOnly<List<Tag>> = proof_only([]),
+}
+  // The edges are the last of the notices, and is_recording is what the one before them said.
+  claim @edges.size <= @notices.size
+  claim every k, edge in @edges.items() {
+    edge.is_notice(@notices[@notices.size - @edges.size + k])
+  }
+  claim @is_recording
+    == (@edges.size == @notices.size or @notices[@notices.size - @edges.size - 1].code == 0)
+
+spec fn Edge.is_notice(self, notice: Tag) -> Bool {
+  @time == notice.time and 0 <= notice.code <= 2 and @is_recording == (notice.code == 0)
+}
+
+// All that has arrived, including what has been dealt with.
+pub spec fn Track.run(self) -> Run { Run { clicks: @clicks.added, notices: @notices } }
+
+// How many clicks and notices have been dealt with.
+pub spec fn Track.passed(self) -> (Int, Int) { (@clicks.passed(), @notices.size - @edges.size) }
+
+// Whether it differs from an earlier state only by having dealt with more.
+pub spec fn Track.is_on_from(self, earlier: Track) -> Bool {
+  @run() == earlier.run()
+    and @known_until == earlier.known_until
+    and @has_ended == earlier.has_ended
+    and @passed().0 >= earlier.passed().0
+    and @passed().1 >= earlier.passed().1
+}
+
+// Whether the clicks that it has dealt with since an earlier state are just those before a time.
+pub spec fn Track.passed_clicks(self, earlier: Track, time: Int) -> Bool {
+  not in_order(@clicks.added) or every k, click in @clicks.added {
+    if k >= earlier.passed().0 { (click.time < time) == (k < @passed().0) }
+  }
+}
+
+// The same for the notices up to a time, including that time.
+pub spec fn Track.passed_notices(self, earlier: Track, time: Int) -> Bool {
+  not in_order(@notices) or every k, notice in @notices {
+    if k >= earlier.passed().1 { (notice.time <= time) == (k < @passed().1) }
+  }
+}
+
+pub spec fn Track.has_got(self, tags: [Tag]) -> Bool {
+  @run() == run_in(tags) and @has_ended == @notices.any(notice => notice.code == 2)
 }
 
 pub fn Track.new() -> Track { Track {} }
@@ -24,6 +74,14 @@ pub fn Track.held(self) -> Int { @clicks.size() + @edges.size }
 // Adds the events that a piece of the stream completes. If it's damaged, the run ends at the last
 // good record.
 pub fn Track.feed(edit self, edit decoder: Decoder, piece: [u8]) {
+  proved require @has_got(decoder.given)
+  claim Reading { ..decoder.reading(), is_damaged: fails } == (old decoder).reading().after(piece)
+  claim @known_until == decoder.now() and @passed() == (old self).passed()
+  claim if succeeds { @has_got(decoder.given) }
+  claim if fails {
+    @has_ended and @run() == run_in(decoder.given).ended_by(@known_until)
+  }
+
   @clicks.compact()
   @decode(edit decoder, piece) catch damage {
     @known_until = decoder.now()
@@ -37,19 +95,50 @@ pub fn Track.feed(edit self, edit decoder: Decoder, piece: [u8]) {
 // Takes clicks in bulk, and the record after them by itself. Where few clicks come in a row, it's
 // quicker to feed a stretch of records in the ordinary way.
 fn Track.decode(edit self, edit decoder: Decoder, piece: [u8]) {
+  spec start = (old decoder).reading()
+  proved require @has_got(decoder.given)
+  claim Reading { ..decoder.reading(), is_damaged: fails } == start.after(piece)
+  claim @has_got(decoder.given) and @passed() == (old self).passed()
+
   var at: Size = 0
   while at < piece.size {
+    invariant at <= piece.size and decoder.reading() == start.after(piece[..at])
+    invariant @has_got(decoder.given) and @passed() == (old self).passed()
+
+    spec before = decoder.given
     count = decoder.feed_clicks(piece[at..], edit @clicks.room((piece.size - at) / 4))
+    spec clicks = @clicks.written(decoder.epoch, count)
+    prove decoder.given == before + clicks
+    proof adds_clicks(before, clicks)
     @clicks.commit(decoder.epoch, count)
     @click_count += count
+    prove @has_got(decoder.given)
+    proof reads_in_parts(start, piece, at, at + 4 * count)
     at += 4 * count
 
     next_byte = piece.get(at) else break
     is_sparse = count < 8 and not decoder.is_mid_record()
     end = min(at + if is_sparse { 256 } else { decoder.bytes_to_finish(next_byte) }, piece.size)
-    decoder.feed(piece[at..end], event => @add(event))
+    proof {
+      reads_in_parts(start, piece, at, end)
+      damage_is_final(start, piece, end)
+    }
+
+    @feed_plainly(edit decoder, piece[at..end])
     at = end
   }
+}
+
+inline fn Track.feed_plainly(edit self, edit decoder: Decoder, bytes: [u8]) {
+  proved require @has_got(decoder.given)
+  claim Reading { ..decoder.reading(), is_damaged: fails } == (old decoder).reading().after(bytes)
+  claim @has_got(decoder.given) and @passed() == (old self).passed()
+
+  decoder.feed(bytes, event => {
+    invariant @has_got(decoder.given) and @passed() == (old self).passed()
+
+    @add(event)
+  })
 }
 
 // A piece from the middle of a stream, which was decoded before the bytes ahead of it were. That
@@ -59,7 +148,11 @@ pub type Piece {
   after_head: Decoder,
   after_all: Decoder,
   track: Track,  // The rest, with its times counted from the head's last rollover.
+  pub readonly bytes: ProofOnly<List<u8>>,
 }
+  claim @head.is_prefix_of(@bytes)
+  claim @after_all.reading() == @after_head.reading().restarted().after(@bytes[@head.size..])
+  claim @track.has_got(@after_all.given) and @track.passed() == (0, 0) and not @track.has_ended
 
 // A wrong guess has almost always failed, or fallen into step with the records, within this.
 const head_size = 64
@@ -70,6 +163,8 @@ const headroom = 1 << 14
 // Returns none unless some guess makes it all good records, from before the run's end. It reuses
 // the memory of `spare`.
 pub fn Piece.decode(bytes: [u8], take spare: Clicks) -> Piece? {
+  claim if result is some(piece) { piece.bytes == bytes }
+
   head = bytes.first_items(head_size)
   var track = Track { clicks: spare }
   for is_losing in [false, true] {
@@ -82,7 +177,9 @@ pub fn Piece.decode(bytes: [u8], take spare: Clicks) -> Piece? {
       track = Track { clicks: take track.clicks }
       track.clicks.reset(headroom, bytes.size / 4)
       track.decode(edit decoder, bytes[head.size..]) catch _ { continue }
-      if not track.has_ended { return Piece { head, after_head, after_all: decoder, track } }
+      if not track.has_ended {
+        return Piece { head, after_head, after_all: decoder, track, bytes: proof_only(bytes) }
+      }
     }
   }
 
@@ -92,19 +189,36 @@ pub fn Piece.decode(bytes: [u8], take spare: Clicks) -> Piece? {
 // Does what `feed` would with the piece's bytes. If its guess was wrong, returns false and changes
 // nothing.
 pub fn Track.join(edit self, edit decoder: Decoder, take piece: Piece) -> Bool {
-  var probe = copy decoder, events = List<Event>()
-  probe.feed(piece.head, event => events.push(event)) catch _ { return false }
-  if not probe.is_like(piece.after_head) { return false }
-
-  @clicks.compact()
-  for event in events { @add(event) }
-  for edge in piece.track.edges {
-    @add(Event {
-      time: probe.epoch + edge.time,
-      kind: if edge.is_recording { :resume } else { :loss },
-    })
+  spec start = (old decoder).reading()
+  proved require @has_got(decoder.given)
+  claim if result {
+    decoder.reading() == start.after(piece.bytes) and @known_until == decoder.now()
+  } else {
+    identical(decoder, old decoder) and identical(self, old self)
   }
 
+  claim @has_got(decoder.given) and @passed() == (old self).passed()
+
+  var probe = copy decoder, events = List<Event>()
+  probe.feed(piece.head, event => {
+    invariant probe.given == decoder.given + events.map(each_event => tag_of(each_event))
+
+    events.push(event)
+  }) catch _ {
+    return false
+  }
+
+  if not probe.is_like(piece.after_head) { return false }
+
+  proof {
+    reads_apart(probe.reading(), piece.bytes[piece.head.size..])
+    reads_in_parts(start, piece.bytes, piece.head.size, piece.bytes.size)
+    adds_later_tags(probe.given, piece.after_all.given, probe.epoch)
+  }
+
+  @clicks.compact()
+  @add_events(events, decoder.given)
+  @add_edges(piece.track, probe.epoch)
   @click_count += piece.track.click_count
   @clicks.append(take piece.track.clicks, probe.epoch)
   probe.follow(piece.after_all)
@@ -113,38 +227,85 @@ pub fn Track.join(edit self, edit decoder: Decoder, take piece: Piece) -> Bool {
   true
 }
 
+fn Track.add_events(edit self, events: [Event], given: ProofOnly<List<Tag>>) {
+  proved require @has_got(given)
+  claim @has_got(given + events.map(event => tag_of(event))) and @passed() == (old self).passed()
+
+  for at, event in events {
+    invariant @has_got(given + events[..at].map(each_event => tag_of(each_event)))
+      and @passed() == (old self).passed()
+
+    @add(event)
+  }
+}
+
+fn Track.add_edges(edit self, later: Track, epoch: Time) {
+  proved require later.passed().1 == 0 and not later.notices.any(notice => notice.code == 2)
+  claim @notices == old @notices + later.notices.map(notice => notice.later_by(epoch))
+  claim @clicks.added == old @clicks.added
+    and @has_ended == old @has_ended
+    and @passed() == (old self).passed()
+
+  for at, edge in later.edges {
+    invariant @notices == old @notices + later.notices[..at].map(notice => notice.later_by(epoch))
+    invariant @clicks.added == old @clicks.added
+      and @has_ended == old @has_ended
+      and @passed() == (old self).passed()
+
+    @add(Event { time: epoch + edge.time, kind: if edge.is_recording { :resume } else { :loss } })
+  }
+}
+
 // Ends the run where it has got to, unless it has ended already.
 pub fn Track.end(edit self) {
+  claim @has_ended and @known_until == old @known_until and @passed() == (old self).passed()
+  claim @run()
+    == if old @has_ended {
+      (old self).run()
+    } else {
+      (old self).run().with_tag(Tag { time: @known_until, code: 2 })
+    }
+
   if not @has_ended { @end_at(@known_until) }
 }
 
 inline fn Track.add(edit self, event: Event) {
+  claim @run() == (old self).run().with_tag(tag_of(event)) and @passed() == (old self).passed()
+  claim @has_ended == (old @has_ended or event.kind is :end)
+
   match event.kind {
     :click(detector) => {
       @clicks.push(event.time, detector)
       @click_count += 1
     }
     :loss => {
-      @add_edge(Edge { time: event.time, is_recording: false })
+      @add_edge(Edge { time: event.time, is_recording: false }, proof_only(tag_of(event)))
       @lost_since = event.time
     }
-    :resume => @add_edge(Edge { time: event.time, is_recording: true })
+    :resume => @add_edge(Edge { time: event.time, is_recording: true }, proof_only(tag_of(event)))
     :end => @end_at(event.time)
   }
 }
 
 fn Track.end_at(edit self, time: Time) {
-  @add_edge(Edge { time, is_recording: false })
+  @add_edge(Edge { time, is_recording: false }, proof_only(Tag { time, code: 2 }))
   @has_ended = true
 }
 
-fn Track.add_edge(edit self, edge: Edge) {
+fn Track.add_edge(edit self, edge: Edge, notice: ProofOnly<Tag>) {
+  proved require edge.is_notice(notice)
+
   if @lost_since.take() is some(start) { @lost_time += edge.time - start }
   @edges.push_back(edge)
+  @notices = proof_only(@notices + [notice])
 }
 
 // Afterward, is_recording says whether the station was recording at this time.
 pub fn Track.pass_edges(edit self, time: i128) {
+  claim @is_on_from(old self)
+    and @passed_notices(old self, time)
+    and identical(@clicks, old @clicks)
+
   while @edges.first() is some(edge) and edge.time <= time {
     @is_recording = edge.is_recording
     @edges.pop_front()
@@ -152,21 +313,38 @@ pub fn Track.pass_edges(edit self, time: i128) {
 }
 
 pub fn Track.skip_to(edit self, time: i128) {
+  claim @is_on_from(old self) and @passed_clicks(old self, time) and @passed_notices(old self, time)
+
   @clicks.drop_before(time)
   @pass_edges(time)
 }
 
 // Like skip_to, but returns a track of what was skipped.
 pub fn Track.take_before(edit self, time: i128) -> Track {
+  claim @is_on_from(old self) and @passed_clicks(old self, time) and @passed_notices(old self, time)
+  claim result.run()
+    == Run { clicks: @clicks.added[..@passed().0], notices: @notices[..@passed().1] }
+  claim result.passed() == (old self).passed()
+
   clicks = @clicks.take_first(@clicks.count_before(time))
-  var earlier = Track { clicks, is_recording: @is_recording }
+  is_recording = @is_recording
+  var edges = Deque<Edge>()
   while @edges.first() is some(edge) and edge.time <= time {
-    earlier.edges.push_back(edge)
+    invariant edges.items() + @edges.items() == old @edges.items()
+    invariant every passed in edges.items() { passed.time <= time }
+    invariant @is_recording == (edges.items().last()?.is_recording else is_recording)
+
+    edges.push_back(edge)
     @is_recording = edge.is_recording
     @edges.pop_front()
   }
 
-  earlier
+  Track {
+    clicks,
+    edges,
+    is_recording,
+    notices: proof_only(@notices[..@notices.size - @edges.size]),
+  }
 }
 
 // The time on A's clock before which both tracks are complete, if B's clock reads `delay` more.
