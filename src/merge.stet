@@ -182,14 +182,31 @@ inline fn step(a: [u32], b: [u32], at: Pair, limits: Limits, edit outcomes: [u8]
 
 // Returns how many pairs there are with each outcome.
 pub simd fn tally(outcomes: [u8]) -> [Int; 16] {
+  claim every kind in 0..16 { result[kind] == times_in(outcomes, kind, 0, outcomes.size) }
+
   var counts = [0; 16], at: Size = 0
   while outcomes.size - at >= 64 {
+    invariant at <= outcomes.size
+      and every kind in 0..16 { counts[kind] == times_in(outcomes, kind, 0, at) }
+
     // Each lane counts in a byte, so it takes no more than 255 rows.
     var lanes = [[u8(0); 64]; 16]
+    spec start = at
     end = min(at + 255 * 64, outcomes.size)
     while at + 64 <= end {
+      invariant start <= at <= end and (at - start) % 64 == 0
+      invariant every kind in 0..16 { has_tallied(lanes[kind], outcomes, kind, start, at) }
+
       for kind in 0..16 {
+        invariant every done in 0..kind { has_tallied(lanes[done], outcomes, done, start, at + 64) }
+        invariant every left in kind..16 { has_tallied(lanes[left], outcomes, left, start, at) }
+
+        spec before = lanes
         for k in 0..64 {
+          invariant every other in 0..16 { other == kind or lanes[other] == before[other] }
+          invariant every lane in 0..64 { lanes[kind][lane] <= (at - start) / 64 + Int(lane < k) }
+          invariant lanes[kind].sum() == times_in(outcomes, kind, start, at + k)
+
           lanes[kind][k] = if outcomes[at + k] == u8(kind) {
             lanes[kind][k] +% 1
           } else {
@@ -202,15 +219,40 @@ pub simd fn tally(outcomes: [u8]) -> [Int; 16] {
     }
 
     for kind in 0..16 {
+      invariant every each_kind in 0..16 {
+        counts[each_kind]
+          == times_in(outcomes, each_kind, 0, if each_kind < kind { at } else { start })
+      }
+
       var total: u32 = 0
-      for k in 0..64 { total += lanes[kind][k] }
+      for k in 0..64 {
+        invariant total == lanes[kind][..k].sum()
+
+        total += lanes[kind][k]
+      }
+
       counts[kind] += total
     }
   }
 
-  for outcome in outcomes[at..] {
+  for k, outcome in outcomes[at..] {
+    invariant every kind in 0..16 { counts[kind] == times_in(outcomes, kind, 0, at + k) }
+
     if outcome < unpaired { counts[outcome] += 1 }
   }
 
   counts
+}
+
+pub spec fn times_in(outcomes: [u8], kind: Int, from: Int, to: Int) -> Int {
+  require 0 <= from <= to <= outcomes.size
+
+  outcomes[from..to].count(outcome => outcome == kind)
+}
+
+spec fn has_tallied(lanes: [u8], outcomes: [u8], kind: Int, from: Int, to: Int) -> Bool {
+  require 0 <= from <= to <= outcomes.size
+
+  lanes.sum() == times_in(outcomes, kind, from, to)
+    and every lane in lanes { lane <= (to - from) / 64 }
 }
