@@ -1,4 +1,6 @@
 // Pairs up the clicks of two bursts, as pairing.pair_up would, but from their 32-bit ranks.
+part proofs/merge
+
 import masks
 import ./clicks { Ranks }
 import ./pairing { Pair, Window }
@@ -19,17 +21,26 @@ const reach = 32
 // Returns how many of each station's clicks are settled, and writes an outcome for each of A's that
 // is. There has to be room for `clicks.slack` more outcomes than A has clicks.
 pub inline fn pair_up(a: Ranks, b: Ranks, window: Window, edit outcomes: [u8]) -> Pair {
+  proved require a.count <= a.ranks.size and b.count <= b.ranks.size
+
   // Two counters differ by less than a period, so limits beyond that are all alike.
   offset = i128(window.delay) - (b.epoch - a.epoch)
   low = Int((offset - window.width).clamp(-wire.period, wire.period))
   high = Int((offset + window.width).clamp(-wire.period, wire.period))
   limits = Limits { low, high }
+  bursts: ProofOnly<Bursts> =
+    proof_only(Bursts { a: a.ranks[..a.count], b: b.ranks[..b.count], low, high })
   if a.count + b.count >= row_size {
-    return pair_rows(a.ranks, a.count, b.ranks, b.count, limits, edit outcomes)
+    return pair_rows(a.ranks, a.count, b.ranks, b.count, limits, edit outcomes, bursts)
   }
 
   var at = Pair { a: 0, b: 0 }
-  while at.a < a.count and at.b < b.count { at = step(a.ranks, b.ranks, at, limits, edit outcomes) }
+  while at.a < a.count and at.b < b.count {
+    invariant if bursts.are_sound() { bursts.are_settled(at.a, at.b, outcomes) }
+
+    at = step(a.ranks, b.ranks, at, limits, edit outcomes, bursts)
+  }
+
   at
 }
 
@@ -43,14 +54,21 @@ simd fn pair_rows(
   b_count: Size,
   limits: Limits,
   edit outcomes: [u8],
+  bursts: ProofOnly<Bursts>,
 ) -> Pair {
   require a.size >= a_count + row_size + 1, b.size >= b_count + reach
   require outcomes.size >= a_count + row_size
+  proved require bursts.stand_for(a, b, limits)
+    and bursts.a.size == a_count
+    and bursts.b.size == b_count
+  claim if bursts.are_sound() { bursts.are_settled(result.a, result.b, outcomes) }
 
   // A window that opens before B's period has no target.
   var at = Pair { a: 0, b: 0 }
   while at.a < a_count and at.b < b_count and counter_of(a[at.a]) + limits.low < 1 {
-    at = step(a, b, at, limits, edit outcomes)
+    invariant if bursts.are_sound() { bursts.are_settled(at.a, at.b, outcomes) }
+
+    at = step(a, b, at, limits, edit outcomes, bursts)
   }
 
   max_gap = u32(min(limits.high - limits.low, wire.period - 1) * 16 + 15)
@@ -58,8 +76,16 @@ simd fn pair_rows(
   for k in 0..16 { offsets[k] = u32.wrap(16 * limits.low - 5 * (k % 4)) }
 
   while i < a_count and j < b_count {
+    invariant if bursts.are_sound() { bursts.are_settled(i, j, outcomes) }
+    invariant if bursts.are_sound() and i < a_count and j < b_count { a[i] / 16 + limits.low >= 1 }
+
     // Nearly every row is whole, has its candidates within reach, and has no clash.
     while i + row_size < a_count and j + reach <= b_count {
+      invariant i < a_count and j < b_count
+      invariant if bursts.are_sound() {
+        bursts.are_settled(i, j, outcomes) and a[i] / 16 + limits.low >= 1
+      }
+
       last_target = (counter_of(a[i + row_size - 1]) + limits.low) * 16
       if b[j + reach - 1] < last_target { break }
       b.prefetch(j + 128)
@@ -67,7 +93,17 @@ simd fn pair_rows(
 
       var others = [u32(0); reach]
       for k in 0..reach { others[k] = b[j + k] }
-      if pair_row(a, i, others, offsets, max_gap, edit outcomes).clashes != 0 { break }
+      row = pair_row(a, i, others, offsets, max_gap, edit outcomes, bursts, proof_only(j))
+      if row.clashes != 0 { break }
+
+      proof if bursts.are_sound() {
+        prove every k in i..i + 16 {
+          bursts.is_in_reach(k, j) and not bursts.clashes(k, bursts.seek(k, j))
+        }
+
+        row_is_independent(bursts, i, j, i + 16)
+        prove bursts.are_settled(i + 16, j, outcomes)
+      }
 
       i += row_size
       j += 4 * fours_before(b, j, last_target)
@@ -89,19 +125,31 @@ simd fn pair_rows(
 
     last_rank = u32(min(last_counter, wire.period - 1) * 16 + 15)
     in_reach = (~masks.bitmask_x16(k => a[i + k] <= last_rank)).trailing_zeros()
-    row = pair_row(a, i, others, offsets, max_gap, edit outcomes)
+    row = pair_row(a, i, others, offsets, max_gap, edit outcomes, bursts, proof_only(j))
     size = min(min(a_count - i, in_reach), row.clashes.trailing_zeros() + 1)
     last_target = u32((counter_of(a[i + size - 1]) + limits.low) * 16)
+    too_early = masks.bitmask_x32(k => others[k] < last_target)
+    proof if bursts.are_sound() {
+      prove size >= 1 and every k in i..i + size { bursts.is_in_reach(k, j) }
+      prove every k in i..i + size - 1 { not bursts.clashes(k, bursts.seek(k, j)) }
+      row_is_independent(bursts, i, j, i + size - 1)
+      counts_low_bits(too_early, bursts.seek(i + size - 1, j) - j)
+      prove bursts.first_free(i + size)
+        == j + too_early.count_ones() + Int((row.pairs >> (size - 1)) & 1)
+      prove bursts.are_settled(i + size, bursts.first_free(i + size), outcomes)
+    }
+
     i += size
-    j += masks.bitmask_x32(k => others[k] < last_target).count_ones()
-    j += Int((row.pairs >> (size - 1)) & 1)
+    j += too_early.count_ones() + Int((row.pairs >> (size - 1)) & 1)
 
     // With a crowded window, a row would settle only a click or two.
     if size < 4 and row.clashes.count_ones() > 2 {
       at = Pair { a: i, b: j }
       for _ in 0..256 {
+        invariant at.a >= i and if bursts.are_sound() { bursts.are_settled(at.a, at.b, outcomes) }
+
         if at.a >= a_count or at.b >= b_count { break }
-        at = step(a, b, at, limits, edit outcomes)
+        at = step(a, b, at, limits, edit outcomes, bursts)
       }
 
       (i, j) = (at.a, at.b)
@@ -136,24 +184,42 @@ inline fn pair_row(
   offsets: [u32; 16],
   max_gap: u32,
   edit outcomes: [u8],
+  bursts: ProofOnly<Bursts>,
+  j: ProofOnly<Int>,
 ) -> Row {
   require i + row_size + 1 <= a.size, i + row_size <= outcomes.size
-
-  var targets = [u32(0); row_size], at = [u32(0); row_size], gaps = [u32(0); row_size]
-  for k in 0..row_size { targets[k] = a[i + k] +% offsets[Int(a[i + k] & 15)] }
-
-  // A binary search leaves two clicks. One that's before the target has the larger gap, as it
-  // wraps.
-  for level in 0..4 {
-    half = u32(16) >> level
-    for k in 0..row_size {
-      at[k] = if others[Int((at[k] | (half - 1)) & 31)] < targets[k] { at[k] | half } else { at[k] }
+  proved require bursts.a.is_prefix_of(a) and bursts.has_others(j, others)
+  proved require max_gap == min(bursts.high - bursts.low, wire.period - 1) * 16 + 15
+  proved require -wire.period <= bursts.low <= wire.period
+    and every k in 0..16 { offsets[k] == u32.wrap(16 * bursts.low - 5 * (k % 4)) }
+  claim every k in 0..i { outcomes[k] == (old outcomes)[k] }
+  claim every k in 0..row_size {
+    if bursts.are_sound() and bursts.is_in_reach(i + k, j) {
+      candidate = bursts.seek(i + k, j)
+      candidate < min(j + reach, bursts.b.size)
+        and outcomes[i + k] == bursts.outcome(i + k, candidate)
+        and ((u64(result.pairs) >> k) & 1 == 1) == bursts.is_pair(i + k, candidate)
+        and ((u64(result.clashes) >> k) & 1 == 1 or not bursts.clashes(i + k, candidate))
     }
   }
 
-  for k in 0..row_size {
-    gaps[k] =
-      min(others[Int(at[k] & 31)] -% targets[k], others[Int((at[k] | 1) & 31)] -% targets[k])
+  var targets = [u32(0); row_size]
+  for k in 0..row_size { targets[k] = a[i + k] +% offsets[Int(a[i + k] & 15)] }
+  gaps = gaps_to(others, targets)
+  prove every k in 0..row_size {
+    if bursts.are_sound() and bursts.is_in_reach(i + k, j) { bursts.has_gap(i + k, j, gaps[k]) }
+  } by {
+    finds_candidate(bursts, i + k, j, others, targets[k], gaps[k])
+  }
+
+  prove every k in 0..row_size {
+    if bursts.are_sound()
+        and bursts.is_in_reach(i + k, j)
+        and bursts.clashes(i + k, bursts.seek(i + k, j)) {
+      gaps[k] <= max_gap and a[i + k + 1] -% a[i + k] <= (gaps[k] | 15)
+    }
+  } by {
+    sees_clash(bursts, i + k, j, gaps[k])
   }
 
   var row = [u8(0); row_size]
@@ -170,9 +236,55 @@ inline fn pair_row(
   }
 }
 
+// How far each target is from the first of the others that isn't before it.
+inline fn gaps_to(others: [u32; reach], targets: [u32; row_size]) -> [u32; row_size] {
+  claim every k in 0..row_size { is_gap(others, targets[k], result[k]) }
+
+  var at = [u32(0); row_size], gaps = [u32(0); row_size]
+
+  // A binary search leaves two clicks. One that's before the target has the larger gap, as it
+  // wraps.
+  for level in 0..4 {
+    invariant every k in 0..row_size { is_narrowed(others, targets[k], at[k], level) }
+
+    half = u32(16) >> level
+    for k in 0..row_size {
+      invariant every lane in 0..row_size {
+        is_narrowed(others, targets[lane], at[lane], level + Int(lane < k))
+      }
+
+      proof narrows(others, targets[k], at[k], level)
+      at[k] = if others[Int((at[k] | (half - 1)) & 31)] < targets[k] { at[k] | half } else { at[k] }
+    }
+  }
+
+  for k in 0..row_size {
+    invariant every lane in 0..k { is_gap(others, targets[lane], gaps[lane]) }
+
+    proof takes_nearer(others, targets[k], at[k])
+    gaps[k] =
+      min(others[Int(at[k] & 31)] -% targets[k], others[Int((at[k] | 1) & 31)] -% targets[k])
+  }
+
+  gaps
+}
+
 // Settles A's next click, or B's, or both. Which it is is random, so a branch would often be
 // mispredicted. The outcome that's written stays only if A moves on.
-inline fn step(a: [u32], b: [u32], at: Pair, limits: Limits, edit outcomes: [u8]) -> Pair {
+inline fn step(
+  a: [u32],
+  b: [u32],
+  at: Pair,
+  limits: Limits,
+  edit outcomes: [u8],
+  bursts: ProofOnly<Bursts>,
+) -> Pair {
+  proved require bursts.stand_for(a, b, limits) and at.a < bursts.a.size and at.b < bursts.b.size
+  claim result.a >= at.a
+  claim if bursts.are_settled(at.a, at.b, old outcomes) and bursts.are_sound() {
+    bursts.are_settled(result.a, result.b, outcomes)
+  }
+
   difference = counter_of(b[at.b]) - counter_of(a[at.a])
   is_b_settled = difference <= limits.high
   pair = detector_of(a[at.a]) * detector_count + detector_of(b[at.b])
