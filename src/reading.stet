@@ -46,6 +46,8 @@ pub spec fn run_in(tags: [Tag]) -> Run {
   }
 }
 
+pub spec fn Run.is_in_order(self) -> Bool { in_order(@clicks) and in_order(@notices) }
+
 pub spec fn Run.with_tag(self, tag: Tag) -> Run {
   if tag.is_click() {
     Run { ..self, clicks: @clicks + [tag] }
