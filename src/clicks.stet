@@ -70,6 +70,13 @@ pub spec fn Clicks.held(self) -> [Tag] { @added[@passed()..] }
 // The first `count` of these ranks are clicks, and at least `slack` more can be read.
 pub data Ranks { epoch: Time, ranks: [u32], count: Size }
 
+// Whether these are the clicks from position `first` on.
+pub spec fn Ranks.stand_for(self, clicks: [Tag], first: Int) -> Bool {
+  @count <= @ranks.size and 0 <= first <= clicks.size - @count and every k in 0..@count {
+    clicks[first + k] == tag_at(@epoch, @ranks[k]) and clicks[first + k].is_click()
+  }
+}
+
 pub fn Clicks.new() -> Clicks {
   claim result.added == []
 
@@ -230,13 +237,7 @@ pub fn Clicks.count_before(self, time: i128) -> Size {
 
 // The earliest clicks, as far as they're in one burst.
 pub inline fn Clicks.front(self, max_count: Size) -> Ranks {
-  claim result.count <= max_count
-    and result.count <= result.ranks.size
-    and @passed() + result.count <= @added.size
-  claim every k in 0..result.count {
-    tag_at(result.epoch, result.ranks[k]) == @added[@passed() + k]
-      and @added[@passed() + k].is_click()
-  }
+  claim result.count <= max_count and result.stand_for(@added, @passed())
 
   burst = @bursts[@first_burst]
   Ranks { epoch: burst.epoch, ranks: @ranks[@first..], count: min(burst.end - @first, max_count) }

@@ -4,6 +4,8 @@ part proofs/merge
 import masks
 import ./clicks { Ranks }
 import ./pairing { Pair, Window }
+import ./place { Place, lines_up }
+import ./rules { Measurement }
 import ./wire { counter_of, detector_count, detector_of }
 
 // What became of one of A's clicks. A pair is 4 times A's detector, plus B's.
@@ -22,6 +24,15 @@ const reach = 32
 // is. There has to be room for `clicks.slack` more outcomes than A has clicks.
 pub inline fn pair_up(a: Ranks, b: Ranks, window: Window, edit outcomes: [u8]) -> Pair {
   proved require a.count <= a.ranks.size and b.count <= b.ranks.size
+  claim result.a <= a.count and result.b <= b.count
+
+  // Wherever these bursts are in two runs, each click gets the partner that it has in the whole
+  // measurement, and the clicks that are left can be paired without looking back.
+  claim every m: Measurement {
+    every from: Place {
+      if are_next(m, from, a, b, window) { are_paired(m, from, result, outcomes) }
+    }
+  }
 
   // Two counters differ by less than a period, so limits beyond that are all alike.
   offset = i128(window.delay) - (b.epoch - a.epoch)
@@ -30,18 +41,45 @@ pub inline fn pair_up(a: Ranks, b: Ranks, window: Window, edit outcomes: [u8]) -
   limits = Limits { low, high }
   bursts: ProofOnly<Bursts> =
     proof_only(Bursts { a: a.ranks[..a.count], b: b.ranks[..b.count], low, high })
+  var at = Pair { a: 0, b: 0 }
   if a.count + b.count >= row_size {
-    return pair_rows(a.ranks, a.count, b.ranks, b.count, limits, edit outcomes, bursts)
+    at = pair_rows(a.ranks, a.count, b.ranks, b.count, limits, edit outcomes, bursts)
+  } else {
+    while at.a < a.count and at.b < b.count {
+      invariant at.a <= a.count and at.b <= b.count
+      invariant if bursts.are_sound() { bursts.are_settled(at.a, at.b, outcomes) }
+
+      at = step(a.ranks, b.ranks, at, limits, edit outcomes, bursts)
+    }
   }
 
-  var at = Pair { a: 0, b: 0 }
-  while at.a < a.count and at.b < b.count {
-    invariant if bursts.are_sound() { bursts.are_settled(at.a, at.b, outcomes) }
-
-    at = step(a.ranks, b.ranks, at, limits, edit outcomes, bursts)
+  prove every m: Measurement {
+    every from: Place {
+      if are_next(m, from, a, b, window) { are_paired(m, from, at, outcomes) }
+    }
+  } by {
+    are_part_of_whole(bursts, m, from, a, b, window)
+    pairs_as_whole(bursts, m, from, at, outcomes)
   }
 
   at
+}
+
+// Whether these bursts are the next clicks to deal with, and are before the place's time.
+pub spec fn are_next(m: Measurement, from: Place, a: Ranks, b: Ranks, window: Window) -> Bool {
+  m.is_sound()
+    and m.delay == window.delay
+    and m.width == window.width
+    and a.stand_for(m.a.clicks, from.a)
+    and b.stand_for(m.b.clicks, from.b)
+    and from.is_settled(m)
+    and Place { a: from.a + a.count, b: from.b + b.count, time: from.time }.is_behind(m)
+}
+
+pub spec fn are_paired(m: Measurement, from: Place, settled: Pair, outcomes: [u8]) -> Bool {
+  Place { a: from.a + settled.a, b: from.b + settled.b, time: from.time }.is_settled(m)
+    and settled.a <= outcomes.size
+    and every k in 0..settled.a { outcomes[k] == m.outcome(from.a + k) }
 }
 
 // A click's *target* is the rank in B at which its window opens, and its *candidate* is B's first
@@ -61,6 +99,7 @@ simd fn pair_rows(
   proved require bursts.stand_for(a, b, limits)
     and bursts.a.size == a_count
     and bursts.b.size == b_count
+  claim result.a <= a_count and result.b <= b_count
   claim if bursts.are_sound() { bursts.are_settled(result.a, result.b, outcomes) }
 
   // A window that opens before B's period has no target.

@@ -54,6 +54,12 @@ pub spec fn Measurement.partner(self, i: Int) -> Int? {
   if @can_pair(i, @candidate(i)) { @candidate(i) } else { none }
 }
 
+// A pair is 4 times A's detector plus B's, and a click with no partner is 16.
+pub spec fn Measurement.outcome(self, i: Int) -> Int {
+  j = @partner(i) else return 16
+  4 * (@a.clicks[i].code - 4) + (@b.clicks[j].code - 4)
+}
+
 pub spec fn Measurement.candidate(self, i: Int) -> Int { @seek(i, @first_free(i)) }
 
 pub spec fn Measurement.first_free(self, i: Int) -> Int {

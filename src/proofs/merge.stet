@@ -196,3 +196,86 @@ proof fn sees_clash(bursts: Bursts, i: Int, j: Int, gap: u32) {
 
   prove (gap | 15) == gap / 16 * 16 + 15
 }
+
+// Whether the bursts are the measurement's clicks from a place on, and pair just as those do.
+spec fn Bursts.are_part_of(self, m: Measurement, from: Place) -> Bool {
+  Place { a: from.a + @a.size, b: from.b + @b.size, time: from.time }.is_behind(m)
+    and m.is_sound()
+    and from.is_settled(m)
+    and (every i in 0..@a.size { m.a.clicks[from.a + i].code == 4 + @a[i] % 4 })
+    and (every j in 0..@b.size { m.b.clicks[from.b + j].code == 4 + @b[j] % 4 })
+    and every i in 0..@a.size {
+      every j in 0..@b.size {
+        m.can_pair(from.a + i, from.b + j) == @is_pair(i, j)
+          and m.is_too_early(from.a + i, from.b + j) == (@difference(i, j) < @low)
+      }
+    }
+}
+
+proof fn are_part_of_whole(
+  bursts: Bursts,
+  m: Measurement,
+  from: Place,
+  a: Ranks,
+  b: Ranks,
+  window: Window,
+) {
+  offset = window.delay - (b.epoch - a.epoch)
+
+  require are_next(m, from, a, b, window),
+    bursts.a == a.ranks[..a.count],
+    bursts.b == b.ranks[..b.count]
+  require bursts.low == min(max(offset - window.width, -wire.period), wire.period)
+  require bursts.high == min(max(offset + window.width, -wire.period), wire.period)
+
+  claim bursts.are_sound() and bursts.are_part_of(m, from)
+
+  prove every i in 0..a.count {
+    every j in 0..b.count {
+      m.b_time(from.b + j) - m.a_time(from.a + i) == bursts.difference(i, j) - offset
+        and m.is_all_usable(
+          min(m.a_time(from.a + i), m.b_time(from.b + j)),
+          max(m.a_time(from.a + i), m.b_time(from.b + j)) + 1,
+        )
+    }
+  }
+}
+
+proof fn seeks_as_whole(bursts: Bursts, m: Measurement, from: Place, i: Int, j: Int) {
+  require bursts.are_part_of(m, from), 0 <= i < bursts.a.size, 0 <= j <= bursts.b.size
+  decreases bursts.b.size - j
+  claim m.seek(from.a + i, from.b + j) == m.seek(from.a + i, from.b + bursts.seek(i, j))
+  claim if bursts.seek(i, j) < bursts.b.size {
+    m.seek(from.a + i, from.b + j) == from.b + bursts.seek(i, j)
+  }
+
+  if j < bursts.seek(i, j) { seeks_as_whole(bursts, m, from, i, j + 1) }
+}
+
+proof fn follows_whole(bursts: Bursts, m: Measurement, from: Place, i: Int) {
+  require bursts.are_part_of(m, from), 0 <= i <= bursts.a.size
+  require every k in 0..i { bursts.candidate(k) < bursts.b.size }
+  decreases i
+  claim lines_up(m, from.a + i, from.b + bursts.first_free(i))
+  claim every k in 0..i { m.candidate(from.a + k) == from.b + bursts.candidate(k) }
+
+  if i > 0 {
+    follows_whole(bursts, m, from, i - 1)
+    seeks_as_whole(bursts, m, from, i - 1, bursts.first_free(i - 1))
+    prove m.first_free(from.a + i) == from.b + bursts.first_free(i)
+  }
+}
+
+proof fn pairs_as_whole(bursts: Bursts, m: Measurement, from: Place, at: Pair, outcomes: [u8]) {
+  require bursts.are_part_of(m, from), bursts.are_settled(at.a, at.b, outcomes)
+  claim are_paired(m, from, at, outcomes)
+
+  follows_whole(bursts, m, from, at.a)
+  if at.a < bursts.a.size {
+    seeks_as_whole(bursts, m, from, at.a, at.b)
+    seeks_as_whole(bursts, m, from, at.a, bursts.first_free(at.a))
+  }
+
+  prove lines_up(m, from.a + at.a, from.b + at.b)
+  prove every i in from.a..from.a + at.a { m.candidate(i) == from.b + bursts.candidate(i - from.a) }
+}

@@ -1,0 +1,39 @@
+// How far a count has got through a Measurement, and how it may move on. Only claims use this.
+import ./rules { Measurement }
+
+// How many of each station's clicks have been dealt with, and the time that has been reached.
+pub spec data Place { a: Int, b: Int, time: Int }
+
+// Whether pairing from these positions on finds what pairing from the very start would.
+pub spec fn lines_up(m: Measurement, i: Int, j: Int) -> Bool {
+  0 <= i <= m.a.clicks.size
+    and 0 <= j <= m.b.clicks.size
+    and (i == m.a.clicks.size or m.seek(i, j) == m.candidate(i))
+}
+
+// Whether the clicks that have been dealt with are all in the past.
+pub spec fn Place.is_behind(self, m: Measurement) -> Bool {
+  0 <= @a <= m.a.clicks.size
+    and 0 <= @b <= m.b.clicks.size
+    and (every i in 0..@a { m.a_time(i) < @time })
+    and (every j in 0..@b { m.b_time(j) < @time })
+}
+
+// Whether the pairs so far are in the past too, and no time has been lost since any waiting click.
+pub spec fn Place.is_settled(self, m: Measurement) -> Bool {
+  @is_behind(m)
+    and lines_up(m, @a, @b)
+    and (every i in 0..@a {
+      if m.partner(i) is some(j) { m.b_time(j) < @time }
+    })
+    and (@a == m.a.clicks.size or m.is_all_usable(m.a_time(@a), @time))
+    and (@b == m.b.clicks.size or m.is_all_usable(m.b_time(@b), @time))
+}
+
+// Whether at most one station has clicks that are waiting.
+pub spec fn Place.is_drained(self, m: Measurement) -> Bool {
+  not (0 <= @a < m.a.clicks.size
+    and m.a_time(@a) < @time
+    and 0 <= @b < m.b.clicks.size
+    and m.b_time(@b) < @time)
+}
