@@ -67,6 +67,10 @@ pub spec fn Clicks.passed(self) -> Int { @added.size - (@end - @first) }
 
 pub spec fn Clicks.held(self) -> [Tag] { @added[@passed()..] }
 
+pub spec fn Clicks.is_on_from(self, earlier: Clicks) -> Bool {
+  @added == earlier.added and @passed() >= earlier.passed()
+}
+
 // The first `count` of these ranks are clicks, and at least `slack` more can be read.
 pub data Ranks { epoch: Time, ranks: [u32], count: Size }
 

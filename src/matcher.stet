@@ -1,9 +1,14 @@
 // Walks along two stations' tracks together, and counts pairs wherever both were recording.
 //
 // Times here are on A's clock. B's clock reads the delay more for the same moment.
+part proofs/matcher
+
 import ./clicks { Clicks }
 import ./merge
 import ./pairing { Window }
+import ./place { Place, is_cut, partners_are_waiting }
+import ./reading { Tag, has_all_before }
+import ./rules { Measurement }
 import ./track { Track }
 import ./wire { Time, detector_count }
 
@@ -15,6 +20,27 @@ pub data Counts {
   pairs: [[Int; detector_count]; detector_count] = [[0; detector_count]; detector_count],
 }
 
+// Whether these are the earlier counts, plus just what the measurement has between two times.
+pub spec fn Counts.have_added(
+  self,
+  earlier: Counts,
+  m: Measurement,
+  from: Int,
+  until: Int,
+) -> Bool {
+  @usable_time - earlier.usable_time == m.usable_time(until) - m.usable_time(from)
+    and @usable_a_clicks - earlier.usable_a_clicks
+      == m.usable_clicks(m.a.clicks, 0, until) - m.usable_clicks(m.a.clicks, 0, from)
+    and @usable_b_clicks - earlier.usable_b_clicks
+      == m.usable_clicks(m.b.clicks, m.delay, until) - m.usable_clicks(m.b.clicks, m.delay, from)
+    and every x in 0..4 {
+      every y in 0..4 {
+        @pairs[x][y] - earlier.pairs[x][y]
+          == m.pairs_before(until, 4 * x + y) - m.pairs_before(from, 4 * x + y)
+      }
+    }
+}
+
 pub fn Counts.pair_count(self) -> Int { @pairs.sum(row => row.sum()) }
 
 pub fn Counts.add(edit self, more: Counts) {
@@ -23,6 +49,24 @@ pub fn Counts.add(edit self, more: Counts) {
   @usable_b_clicks += more.usable_b_clicks
   for a in 0..detector_count {
     for b in 0..detector_count { @pairs[a][b] += more.pairs[a][b] }
+  }
+}
+
+fn Counts.add_pairs(edit self, by_outcome: [Int; 16]) {
+  claim self == Counts { ..old self, pairs: @pairs }
+  claim every x in 0..4 {
+    every y in 0..4 { @pairs[x][y] == (old @pairs)[x][y] + by_outcome[4 * x + y] }
+  }
+
+  for outcome, count in by_outcome {
+    invariant every x in 0..4 {
+      every y in 0..4 {
+        @pairs[x][y]
+          == (old @pairs)[x][y] + if 4 * x + y < outcome { by_outcome[4 * x + y] } else { 0 }
+      }
+    }
+
+    @pairs[outcome / detector_count][outcome % detector_count] += count
   }
 }
 
@@ -105,24 +149,131 @@ pub fn Matcher.add(edit self, counts: Counts) { @counts.add(counts) }
 
 // Counts the stretch from now to `end`, through which both stations were recording.
 fn Matcher.count_usable(edit self, edit a: Clicks, edit b: Clicks, end: i128) {
-  var a_count = a.count_before(end), b_count = b.count_before(end + @window.delay)
-  @counts.usable_time += end - @now
-  @counts.usable_a_clicks += a_count - a.count_before(@now)
-  @counts.usable_b_clicks += b_count - b.count_before(@now + @window.delay)
+  claim a.is_on_from(old a) and b.is_on_from(old b)
+  claim every m: Measurement {
+    if can_count(m, @window, old a, old b, @now, end) {
+      @counts.have_added(old @counts, m, @now, end)
+        and place_of(a, b, end).is_settled(m)
+        and place_of(a, b, end).is_drained(m)
+    }
+  }
 
+  (a_count, b_count) = (a.count_before(end), b.count_before(end + @window.delay))
+  (a_waiting, b_waiting) = (a.count_before(@now), b.count_before(@now + @window.delay))
+  @counts.usable_time += end - @now
+  @counts.usable_a_clicks += a_count - a_waiting
+  @counts.usable_b_clicks += b_count - b_waiting
+
+  spec from = place_of(a, b, @now)
+  spec last = Place { a: from.a + a_count, b: from.b + b_count, time: end }
+  prove every m: Measurement {
+    if can_count(m, @window, a, b, @now, end) {
+      is_cut(m, from, last.a, last.b, end)
+        and is_cut(m, from, from.a + a_waiting, from.b + b_waiting, @now)
+        and can_pair_up(m, @window, a, b, last)
+    }
+  }
+
+  @count_pairs(edit a, edit b, a_count, b_count, proof_only(last))
+  prove every m: Measurement {
+    if can_count(m, @window, old a, old b, @now, end) {
+      @counts.have_added(old @counts, m, @now, end)
+        and place_of(a, b, end).is_settled(m)
+        and place_of(a, b, end).is_drained(m)
+    }
+  } by {
+    counts_usable_time(m, @now, end)
+    counts_usable_clicks(m, m.a.clicks, 0, @now, end, from.a + a_waiting, last.a)
+    counts_usable_clicks(m, m.b.clicks, m.delay, @now, end, from.b + b_waiting, last.b)
+    outcomes_add_up(m, 0, from.a, a.passed())
+    prove place_of(a, b, end).is_drained(m)
+    prove every kind in 0..16 {
+      m.pairs_before(end, kind) - m.pairs_before(@now, kind)
+        == outcomes_in(m, kind, from.a, a.passed())
+    } by {
+      pairs_so_far(m, from, kind)
+      pairs_so_far(m, place_of(a, b, end), kind)
+    }
+  }
+}
+
+// Pairs each station's first clicks, until either's run out.
+fn Matcher.count_pairs(
+  edit self,
+  edit a: Clicks,
+  edit b: Clicks,
+  a_size: Size,
+  b_size: Size,
+  end: ProofOnly<Place>,
+) {
+  proved require end.a == a.passed() + a_size and end.b == b.passed() + b_size
+  spec first = (old a).passed()
+  claim a.is_on_from(old a) and b.is_on_from(old b) and (a.passed() == end.a or b.passed() == end.b)
+  claim @counts == Counts { ..old @counts, pairs: @counts.pairs }
+  claim every m: Measurement {
+    if can_pair_up(m, @window, old a, old b, end) {
+      can_pair_up(m, @window, a, b, end)
+        and has_added_pairs(@counts, old @counts, m, first, a.passed())
+    }
+  }
+
+  var a_count = a_size, b_count = b_size
   @outcomes.grow_to(min(a_count, batch_size) + clicks.slack, 0)
   while a_count > 0 and b_count > 0 {
+    invariant a.is_on_from(old a)
+      and b.is_on_from(old b)
+      and end.a == a.passed() + a_count
+      and end.b == b.passed() + b_count
+    invariant every m: Measurement {
+      if can_pair_up(m, @window, old a, old b, end) {
+        can_pair_up(m, @window, a, b, end)
+          and has_added_pairs(@counts, old @counts, m, first, a.passed())
+      }
+    }
+
+    spec batch = a.passed()
     var filled: Size = 0
     while a_count > 0 and b_count > 0 and filled < batch_size {
+      invariant a.is_on_from(old a)
+        and b.is_on_from(old b)
+        and end.a == a.passed() + a_count
+        and end.b == b.passed() + b_count
+      invariant a.passed() == batch + filled
+      invariant every m: Measurement {
+        if can_pair_up(m, @window, old a, old b, end) {
+          can_pair_up(m, @window, a, b, end)
+            and filled <= @outcomes.size
+            and every k in 0..filled { @outcomes[k] == m.outcome(batch + k) }
+        }
+      }
+
+      spec from = place_of(a, b, end.time)
       a_burst = a.front(min(a_count, batch_size - filled))
-      settled = merge.pair_up(a_burst, b.front(b_count), @window, edit @outcomes[filled..])
+      b_burst = b.front(b_count)
+      prove every m: Measurement {
+        if can_pair_up(m, @window, a, b, end) { merge.are_next(m, from, a_burst, b_burst, @window) }
+      }
+
+      settled = merge.pair_up(a_burst, b_burst, @window, edit @outcomes[filled..])
+      prove every m: Measurement {
+        if can_pair_up(m, @window, a, b, end) {
+          merge.are_paired(m, from, settled, @outcomes[filled..])
+        }
+      }
+
       a.drop(settled.a)
       b.drop(settled.b)
       (a_count, b_count, filled) = (a_count - settled.a, b_count - settled.b, filled + settled.a)
     }
 
-    for outcome, count in merge.tally(@outcomes[..filled]) {
-      @counts.pairs[outcome / detector_count][outcome % detector_count] += count
+    @counts.add_pairs(merge.tally(@outcomes[..filled]))
+    prove every m: Measurement {
+      if can_pair_up(m, @window, old a, old b, end) {
+        has_added_pairs(@counts, old @counts, m, first, a.passed())
+      }
+    } by {
+      tallies_outcomes(m, @outcomes[..filled], batch, filled)
+      outcomes_add_up(m, first, batch, a.passed())
     }
   }
 }

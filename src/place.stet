@@ -37,3 +37,21 @@ pub spec fn Place.is_drained(self, m: Measurement) -> Bool {
     and 0 <= @b < m.b.clicks.size
     and m.b_time(@b) < @time)
 }
+
+// Whether, of the clicks from a place on, those before positions i and j are just those before a
+// time.
+pub spec fn is_cut(m: Measurement, from: Place, i: Int, j: Int, time: Int) -> Bool {
+  0 <= from.a <= i <= m.a.clicks.size
+    and 0 <= from.b <= j <= m.b.clicks.size
+    and (every x in from.a..m.a.clicks.size { (m.a_time(x) < time) == (x < i) })
+    and (every y in from.b..m.b.clicks.size { (m.b_time(y) < time) == (y < j) })
+}
+
+// A click of B's that has been dealt with is never wanted again.
+pub proof fn partners_are_waiting(m: Measurement, i: Int, j: Int, end: Int) {
+  require lines_up(m, i, j), end <= m.a.clicks.size
+  decreases max(end, 0)
+  claim every x in i..end { m.candidate(x) >= j }
+
+  if end > i { partners_are_waiting(m, i, j, end - 1) }
+}

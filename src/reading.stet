@@ -16,6 +16,11 @@ pub spec fn in_order(tags: [Tag]) -> Bool {
   }
 }
 
+// Whether these are the first of all the tags, and the rest aren't before this time.
+pub spec fn has_all_before(tags: [Tag], all: [Tag], time: Int) -> Bool {
+  tags.is_prefix_of(all) and every k in tags.size..all.size { all[k].time >= time }
+}
+
 pub spec fn Tag.is_before(self, other: Tag) -> Bool {
   @time < other.time or (@time == other.time and @code < other.code)
 }

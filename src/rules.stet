@@ -30,6 +30,10 @@ pub spec fn Measurement.is_all_usable(self, from: Int, until: Int) -> Bool {
   every time in from..until { @is_usable(time) }
 }
 
+pub spec fn Measurement.is_all_lost(self, from: Int, until: Int) -> Bool {
+  every time in from..until { not @is_usable(time) }
+}
+
 pub spec fn Measurement.a_time(self, i: Int) -> Int {
   require 0 <= i < @a.clicks.size
 
@@ -85,6 +89,23 @@ pub spec fn Measurement.is_too_early(self, i: Int, j: Int) -> Bool {
     and 0 <= j < @b.clicks.size
     and @b_time(j) < @a_time(i)
     and not @can_pair(i, j)
+}
+
+// The totals up to a time. A pair counts once both of its clicks are before that.
+pub spec fn Measurement.usable_time(self, until: Int) -> Int {
+  range_list(@start, until).count(time => @is_usable(time))
+}
+
+pub spec fn Measurement.usable_clicks(self, clicks: [Tag], delay: Int, until: Int) -> Int {
+  clicks.count(click => click.time - delay < until and @is_usable(click.time - delay))
+}
+
+pub spec fn Measurement.pairs_before(self, until: Int, kind: Int) -> Int {
+  range_list(0, @a.clicks.size).count(i => @is_paired_before(i, until) and @outcome(i) == kind)
+}
+
+pub spec fn Measurement.is_paired_before(self, i: Int, until: Int) -> Bool {
+  @partner(i) is some(j) and @a_time(i) < until and @b_time(j) < until
 }
 
 // No click belongs to more than one pair. One of A's has just the one `partner`, so this is about
