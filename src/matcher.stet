@@ -6,10 +6,10 @@ part proofs/matcher
 import ./clicks { Clicks }
 import ./merge
 import ./pairing { Window }
-import ./place { Place, is_cut, partners_are_waiting }
-import ./reading { Tag, has_all_before }
+import ./place { Place, is_cut, is_gap, partners_are_waiting, skips_to_gap, stops_waiting }
+import ./reading { Tag, has_all_before, in_order }
 import ./rules { Measurement }
-import ./track { Track }
+import ./track { Track, knows_recording }
 import ./wire { Time, detector_count }
 
 pub data Counts {
@@ -75,10 +75,27 @@ const batch_size = 1 << 13
 
 pub type Matcher {
   pub readonly window: Window,
-  start: i128,
+  pub readonly start: i128,
   pub readonly now: i128,  // The counts cover the clicks before this time.
   pub readonly counts: Counts = Counts {},
   outcomes: List<u8> = [],  // Scratch space.
+}
+
+// Whether the tracks are of this measurement's runs, and have been dealt with up to now.
+pub spec fn Matcher.is_in(self, m: Measurement, a: Track, b: Track) -> Bool {
+  m.is_sound()
+    and m.delay == @window.delay
+    and m.width == @window.width
+    and m.start == @start
+    and a.is_part_of(m.a, @now)
+    and b.is_part_of(m.b, @now + m.delay)
+    and place_of(a.clicks, b.clicks, @now).is_reached(m)
+}
+
+// Whether they also have all that's needed to count up to a time.
+pub spec fn Matcher.can_reach(self, m: Measurement, a: Track, b: Track, until: Int) -> Bool {
+  @is_in(m, a, b)
+    and (until <= @now or (a.has_all_before(m.a, until) and b.has_all_before(m.b, until + m.delay)))
 }
 
 // Measuring begins once both stations' own clocks have reached `start`.
@@ -93,30 +110,105 @@ pub fn Matcher.horizon(self, a: Track, b: Track) -> i128 { track.horizon(a, b, @
 // Counts up to a time that's no later than the horizon, and drops the clicks that can't be in any
 // later pair.
 pub fn Matcher.advance(edit self, edit a: Track, edit b: Track, until: i128) {
+  claim @now == max(old @now, until) and a.is_on_from(old a) and b.is_on_from(old b)
+
+  // Whatever the rest of the runs turn out to be, it adds just what they have in this time.
+  claim every m: Measurement {
+    if (old self).can_reach(m, old a, old b, until) {
+      @is_in(m, a, b) and @counts.have_added(old @counts, m, old @now, @now)
+    }
+  }
+
   delay = @window.delay
   if @now == @start {
     // One station starts a delay before the other, and that part of its run has no counterpart.
     a.skip_to(@now)
     b.skip_to(@now + delay)
+    prove every m: Measurement {
+      if (old self).can_reach(m, old a, old b, until) {
+        @is_in(m, a, b) and (until <= @now or is_ready(m, self, a, b, until))
+      }
+    } by {
+      skips_to_start(m, self, old a, old b, a, b, until)
+    }
   }
 
   while @now < until {
-    a.pass_edges(@now)
-    b.pass_edges(@now + delay)
-    var next = until
-    if a.edges.first() is some(edge) { next = min(next, edge.time) }
-    if b.edges.first() is some(edge) { next = min(next, edge.time - delay) }
-
-    if a.is_recording and b.is_recording {
-      @count_usable(edit a.clicks, edit b.clicks, next)
-      drop_before(edit a, edit b, next - @window.width, delay)
-    } else {
-      // This also drops the clicks that were waiting, so that no pair straddles a loss.
-      drop_before(edit a, edit b, next, delay)
+    invariant old @now <= @now <= max(old @now, until)
+      and a.is_on_from(old a)
+      and b.is_on_from(old b)
+    invariant every m: Measurement {
+      if (old self).can_reach(m, old a, old b, until) {
+        @is_in(m, a, b)
+          and (until <= @now or is_ready(m, self, a, b, until))
+          and @counts.have_added(old @counts, m, old @now, @now)
+      }
     }
 
-    @now = next
+    @advance_to_edge(edit a, edit b, until)
   }
+}
+
+// Goes on until either station next stops or starts recording, or as far as `until`.
+inline fn Matcher.advance_to_edge(edit self, edit a: Track, edit b: Track, until: i128) {
+  proved require @now < until
+  claim old @now < @now <= until and a.is_on_from(old a) and b.is_on_from(old b)
+  claim every m: Measurement {
+    if is_ready(m, old self, old a, old b, until) {
+      is_ready(m, self, a, b, until) and @counts.have_added(old @counts, m, old @now, @now)
+    }
+  }
+
+  delay = @window.delay
+  a.pass_edges(@now)
+  b.pass_edges(@now + delay)
+  var next = until
+  if a.edges.first() is some(edge) { next = min(next, edge.time) }
+  if b.edges.first() is some(edge) { next = min(next, edge.time - delay) }
+
+  spec from = place_of(a.clicks, b.clicks, @now)
+  prove every m: Measurement {
+    if is_ready(m, self, old a, old b, until) {
+      is_ready(m, self, a, b, until)
+        and if a.is_recording and b.is_recording {
+          can_count(m, @window, a.clicks, b.clicks, @now, next)
+        } else {
+          m.is_all_lost(@now, next)
+        }
+    }
+  } by {
+    knows_recording(old a, a, m.a, @now, next)
+    knows_recording(old b, b, m.b, @now + delay, next + delay)
+  }
+
+  if a.is_recording and b.is_recording {
+    @count_usable(edit a.clicks, edit b.clicks, next)
+    spec counted = place_of(a.clicks, b.clicks, next)
+    drop_before(edit a, edit b, next - @window.width, delay)
+    prove every m: Measurement {
+      if is_ready(m, old self, old a, old b, until) {
+        place_of(a.clicks, b.clicks, next).is_settled(m)
+          and place_of(a.clicks, b.clicks, next).is_drained(m)
+      }
+    } by {
+      stops_waiting(m, counted, place_of(a.clicks, b.clicks, next))
+    }
+  } else {
+    // This also drops the clicks that were waiting, so that no pair straddles a loss.
+    drop_before(edit a, edit b, next, delay)
+    prove every m: Measurement {
+      if is_ready(m, old self, old a, old b, until) {
+        place_of(a.clicks, b.clicks, next).is_settled(m)
+          and place_of(a.clicks, b.clicks, next).is_drained(m)
+          and @counts.have_added(@counts, m, @now, next)
+      }
+    } by {
+      skips_to_gap(m, from, place_of(a.clicks, b.clicks, next))
+      lost_time_adds_nothing(m, @counts, @now, next)
+    }
+  }
+
+  @now = next
 }
 
 // Returns a time from now up to the horizon, and near that, which no pair can straddle because
@@ -279,6 +371,25 @@ fn Matcher.count_pairs(
 }
 
 fn drop_before(edit a: Track, edit b: Track, time: i128, delay: Int) {
+  claim a.is_on_from(old a)
+    and b.is_on_from(old b)
+    and a.passed().1 == (old a).passed().1
+    and b.passed().1 == (old b).passed().1
+  claim every m: Measurement {
+    if m.is_sound()
+        and m.delay == delay
+        and has_all_before(a.clicks.added, m.a.clicks, time)
+        and has_all_before(b.clicks.added, m.b.clicks, time + delay) {
+      is_cut(
+        m,
+        place_of(old a.clicks, old b.clicks, time),
+        a.clicks.passed(),
+        b.clicks.passed(),
+        time,
+      )
+    }
+  }
+
   a.clicks.drop_before(time)
   b.clicks.drop_before(time + delay)
 }

@@ -2,9 +2,10 @@
 import ./clicks { Clicks }
 import ./decoder { Decoder }
 import ./reading {
-  Reading, Run, Tag, adds_clicks, adds_later_tags, reads_apart, in_order, damage_is_final,
-  reads_in_parts, run_in, tag_of,
+  Reading, Run, Tag, adds_clicks, adds_later_tags, reads_apart, in_order, has_all_before,
+  damage_is_final, reads_in_parts, run_in, tag_of,
 }
+import ./rules { follows_notice, was_recording }
 import ./wire { Event, Time }
 
 // From this time on, the station is recording or it isn't.
@@ -39,6 +40,17 @@ pub spec fn Track.run(self) -> Run { Run { clicks: @clicks.added, notices: @noti
 
 // How many clicks and notices have been dealt with.
 pub spec fn Track.passed(self) -> (Int, Int) { (@clicks.passed(), @notices.size - @edges.size) }
+
+// Whether it has the first of a run's clicks and notices, and has passed no notice after `now`.
+pub spec fn Track.is_part_of(self, run: Run, now: Int) -> Bool {
+  @clicks.added.is_prefix_of(run.clicks)
+    and @notices.is_prefix_of(run.notices)
+    and every k in 0..@passed().1 { @notices[k].time <= now }
+}
+
+pub spec fn Track.has_all_before(self, run: Run, time: Int) -> Bool {
+  has_all_before(@clicks.added, run.clicks, time) and has_all_before(@notices, run.notices, time)
+}
 
 // Whether it differs from an earlier state only by having dealt with more.
 pub spec fn Track.is_on_from(self, earlier: Track) -> Bool {
@@ -300,11 +312,26 @@ fn Track.add_edge(edit self, edge: Edge, notice: ProofOnly<Tag>) {
   @notices = proof_only(@notices + [notice])
 }
 
+// Once its edges up to `now` are passed, a track knows whether its station was recording.
+pub proof fn knows_recording(earlier: Track, track: Track, run: Run, now: Int, until: Int) {
+  require run.is_in_order(), earlier.is_part_of(run, now), earlier.has_all_before(run, until)
+  require track.is_on_from(earlier), track.passed_notices(earlier, now)
+  require if track.edges.first() is some(edge) { until <= edge.time }
+  claim track.is_part_of(run, now)
+  claim every time in now..until { was_recording(run.notices, time) == track.is_recording }
+
+  prove in_order(track.notices)
+  prove every time in now..until { was_recording(run.notices, time) == track.is_recording } by {
+    follows_notice(run.notices, track.passed().1, time)
+  }
+}
+
 // Afterward, is_recording says whether the station was recording at this time.
 pub fn Track.pass_edges(edit self, time: i128) {
   claim @is_on_from(old self)
     and @passed_notices(old self, time)
     and identical(@clicks, old @clicks)
+  claim if @edges.first() is some(edge) { edge.time > time }
 
   while @edges.first() is some(edge) and edge.time <= time {
     @is_recording = edge.is_recording

@@ -130,3 +130,54 @@ proof fn counts_usable_clicks(
     counts_usable_clicks(m, clicks[..clicks.size - 1], delay, from, until, first, end)
   }
 }
+
+// Like can_reach, once what came before the start has been dropped.
+spec fn is_ready(m: Measurement, matcher: Matcher, a: Track, b: Track, until: Int) -> Bool {
+  matcher.is_in(m, a, b)
+    and a.has_all_before(m.a, until)
+    and b.has_all_before(m.b, until + m.delay)
+    and place_of(a.clicks, b.clicks, matcher.now).is_settled(m)
+    and place_of(a.clicks, b.clicks, matcher.now).is_drained(m)
+}
+
+proof fn skips_to_start(
+  m: Measurement,
+  matcher: Matcher,
+  old_a: Track,
+  old_b: Track,
+  a: Track,
+  b: Track,
+  until: Int,
+) {
+  require matcher.can_reach(m, old_a, old_b, until), matcher.now == matcher.start
+  require a.is_on_from(old_a), a.passed_clicks(old_a, m.start), a.passed_notices(old_a, m.start)
+  require b.is_on_from(old_b),
+    b.passed_clicks(old_b, m.start + m.delay),
+    b.passed_notices(old_b, m.start + m.delay)
+  claim matcher.is_in(m, a, b) and (until <= m.start or is_ready(m, matcher, a, b, until))
+
+  prove in_order(a.clicks.added)
+    and in_order(a.notices)
+    and in_order(b.clicks.added)
+    and in_order(b.notices)
+
+  if until > m.start {
+    skips_to_gap(
+      m,
+      place_of(old_a.clicks, old_b.clicks, m.start),
+      place_of(a.clicks, b.clicks, m.start),
+    )
+  }
+}
+
+proof fn lost_time_adds_nothing(m: Measurement, counts: Counts, from: Int, until: Int) {
+  require m.start <= from <= until, m.is_all_lost(from, until)
+  claim counts.have_added(counts, m, from, until)
+
+  counts_usable_time(m, from, until)
+  prove every i in 0..m.a.clicks.size {
+    m.is_paired_before(i, until) == m.is_paired_before(i, from)
+  }
+
+  prove every kind in 0..16 { m.pairs_before(until, kind) == m.pairs_before(from, kind) }
+}
