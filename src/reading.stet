@@ -157,6 +157,12 @@ pub spec fn Reading.followed_by(self, later: Reading) -> Reading {
 
 pub spec fn Reading.restarted(self) -> Reading { Reading { ..self, tags: [], epoch: 0 } }
 
+// The time of the latest good record, or of the latest rollover.
+pub spec fn Reading.now(self) -> Int { @epoch + max(@last_rank, 0) / 16 }
+
+// What a stream that stops here has said of its run.
+pub spec fn Reading.run(self) -> Run { run_in(@tags).ended_by(@now()) }
+
 pub spec fn Reading.is_whole(self) -> Bool {
   not @is_damaged and @phase is :ended and @partial.is_empty()
 }
@@ -211,5 +217,75 @@ pub proof fn adds_later_tags(tags: [Tag], more: [Tag], epoch: Int) {
   claim run_in(tags + more.map(tag => tag.later_by(epoch))) == Run {
     clicks: run_in(tags).clicks + run_in(more).clicks.map(tag => tag.later_by(epoch)),
     notices: run_in(tags).notices + run_in(more).notices.map(tag => tag.later_by(epoch)),
+  }
+}
+
+// What's true after any bytes at all.
+pub spec fn Reading.is_sound(self) -> Bool {
+  (@partial.is_empty() or @partial.size < size_of(@partial[0]))
+    and -1 <= @last_rank < 1 << 32
+    and in_order(@tags)
+    and every k, tag in @tags {
+      (0 <= tag.code <= 2 or tag.is_click())
+        and 16 * tag.time + tag.code <= 16 * @epoch + @last_rank
+        and (tag.code != 2 or (@phase is :ended and k == @tags.size - 1))
+    }
+}
+
+// Time never runs backward, and nothing follows the end.
+pub proof fn reads_in_order(start: Reading, bytes: [u8]) {
+  end = start.after(bytes)
+
+  require start.is_sound()
+  decreases bytes.size
+
+  claim end.is_sound()
+    and end.now() >= start.now()
+    and has_all_before(start.tags, end.tags, start.now())
+  claim if start.phase is :ended { end.phase is :ended and end.tags == start.tags }
+
+  if bytes.size > 0 { reads_in_order(start, bytes[..bytes.size - 1]) }
+}
+
+pub proof fn reads_on(start: Reading, bytes: [u8], more: [u8]) {
+  claim start.after(bytes).after(more) == start.after(bytes + more)
+
+  reads_in_parts(start, bytes + more, bytes.size, bytes.size + more.size)
+}
+
+// Whether its end, if it has one, is its last notice, and no notice is after `now`.
+pub spec fn Run.is_up_to(self, now: Int) -> Bool {
+  @is_in_order() and every k, notice in @notices {
+    notice.time <= now and (notice.code != 2 or k == @notices.size - 1)
+  }
+}
+
+pub proof fn splits_in_order(tags: [Tag], now: Int) {
+  require in_order(tags),
+    every k, tag in tags { tag.time <= now and (tag.code != 2 or k == tags.size - 1) }
+  decreases tags.size
+  claim run_in(tags).is_up_to(now)
+
+  if tags.size > 0 {
+    earlier = tags[..tags.size - 1]
+    last = tags[tags.size - 1]
+    splits_in_order(earlier, now)
+    prove run_in(tags) == run_in(earlier).with_tag(last)
+    prove every tag in run_in(earlier).clicks { tag.is_before(last) }
+    prove every tag in run_in(earlier).notices { tag.is_before(last) and tag.code != 2 }
+  }
+}
+
+pub proof fn splits_later_tags(tags: [Tag], all: [Tag], time: Int) {
+  require has_all_before(tags, all, time)
+  decreases all.size
+  claim has_all_before(run_in(tags).clicks, run_in(all).clicks, time)
+  claim has_all_before(run_in(tags).notices, run_in(all).notices, time)
+
+  if all.size > tags.size {
+    splits_later_tags(tags, all[..all.size - 1], time)
+    prove run_in(all) == run_in(all[..all.size - 1]).with_tag(all[all.size - 1])
+  } else {
+    prove all == tags
   }
 }

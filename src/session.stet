@@ -6,12 +6,83 @@ import ./finder { Finder }
 import ./histogram { Peak, Search }
 import ./matcher { Counts, Matcher }
 import ./pairing { Width, Window }
+import ./reading {
+  Reading, has_all_before, reads_in_order, reads_on, run_in, splits_in_order, splits_later_tags,
+}
 import ./span { Picos }
 import ./track { Piece, Track }
 import ./wire { Side, Time }
 
-type Station { decoder: Decoder = Decoder.new(), track: Track = Track.new(), is_open: Bool = true }
-  claim if @is_open { @track.has_got(@decoder.given) } else { @track.has_ended }
+type Station {
+  decoder: Decoder = Decoder.new(),
+  track: Track = Track.new(),
+  is_open: Bool = true,
+  bytes: ProofOnly<List<u8>> = proof_only([]),  // All of the stream so far.
+}
+  // The track has just the events that those bytes stand for, however they arrived. Damage or a
+  // stream that's cut short ends the run at its last good record.
+  claim Reading { ..@decoder.reading(), is_damaged: Reading {}.after(@bytes).is_damaged }
+    == Reading {}.after(@bytes)
+  claim @track.known_until == @decoder.reading().now() and @track.run().is_up_to(@track.known_until)
+  claim if @is_open {
+    not Reading {}.after(@bytes).is_damaged and @track.has_got(@decoder.given)
+  } else {
+    @track.has_ended and @track.run() == @decoder.reading().run()
+  }
+
+fn Station.feed(edit self, piece: [u8]?) {
+  proved require @is_open
+  claim @bytes == old @bytes + (piece else []) and @track.extends(old @track)
+  claim @is_open == (succeeds and piece is not none)
+  claim succeeds
+    == if piece is none {
+      Reading {}.after(@bytes).is_whole()
+    } else {
+      not Reading {}.after(@bytes).is_damaged
+    }
+
+  proof reads_more(@bytes, piece else [])
+  @is_open = false
+  if piece is some(bytes) {
+    @bytes = proof_only(@bytes + bytes)
+    @track.feed(edit @decoder, bytes)
+    @is_open = true
+  } else {
+    @track.end()
+    @decoder.finish()
+  }
+}
+
+fn Station.join(edit self, take piece: Piece) -> Bool {
+  require @is_open
+
+  claim @bytes == (if result { old @bytes + piece.bytes } else { old @bytes })
+    and @track.extends(old @track)
+    and @is_open
+
+  proof reads_more(@bytes, piece.bytes)
+  spec bytes = @bytes + piece.bytes
+  if not @track.join(edit @decoder, piece) { return false }
+  @bytes = proof_only(bytes)
+  true
+}
+
+proof fn reads_more(bytes: [u8], more: [u8]) {
+  start = Reading {}.after(bytes)
+  end = Reading {}.after(bytes + more)
+  claim end == start.after(more) and end.now() >= start.now()
+  claim run_in(end.tags).is_up_to(end.now()) and end.run().is_up_to(end.now())
+  claim has_all_before(run_in(start.tags).clicks, run_in(end.tags).clicks, start.now())
+  claim has_all_before(run_in(start.tags).notices, run_in(end.tags).notices, start.now())
+  claim if run_in(start.tags).notices.any(notice => notice.code == 2) { end.tags == start.tags }
+
+  reads_on(Reading {}, bytes, more)
+  reads_in_order(Reading {}, bytes)
+  reads_in_order(start, more)
+  splits_in_order(end.tags, end.now())
+  splits_later_tags(start.tags, end.tags, start.now())
+  prove every notice in run_in(end.tags).notices { notice.code <= 2 }
+}
 
 spec fn Session.station(self, side: Side) -> Station {
   if side is :a { @a } else { @b }
@@ -82,14 +153,7 @@ pub fn Session.feed(edit self, side: Side, piece: [u8]?) {
   proved require @is_open(side)
 
   edit station = if side is :a { @a } else { @b }
-  station.is_open = false
-  if piece is some(bytes) {
-    station.track.feed(edit station.decoder, bytes)
-    station.is_open = true
-  } else {
-    station.track.end()
-    station.decoder.finish()
-  }
+  station.feed(piece)
 }
 
 // Does all that it can with what has arrived.
@@ -150,8 +214,7 @@ pub fn Session.held(self) -> Int { @a.track.held() + @b.track.held() }
 // Like feed, but returns false and does nothing if the piece doesn't fit.
 pub fn Session.join(edit self, side: Side, take piece: Piece) -> Bool {
   edit station = if side is :a { @a } else { @b }
-  if not station.is_open { panic("only an open stream has more pieces") }
-  station.track.join(edit station.decoder, piece)
+  station.join(piece)
 }
 
 // Some of the measurement's time, which can be counted apart from the rest.

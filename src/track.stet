@@ -52,6 +52,14 @@ pub spec fn Track.has_all_before(self, run: Run, time: Int) -> Bool {
   has_all_before(@clicks.added, run.clicks, time) and has_all_before(@notices, run.notices, time)
 }
 
+// Whether it differs from an earlier state only by what has arrived since, which was in order.
+pub spec fn Track.extends(self, earlier: Track) -> Bool {
+  @passed() == earlier.passed()
+    and @known_until >= earlier.known_until
+    and earlier.has_all_before(@run(), earlier.known_until)
+    and if earlier.has_ended { @has_ended and @run() == earlier.run() }
+}
+
 // Whether it differs from an earlier state only by having dealt with more.
 pub spec fn Track.is_on_from(self, earlier: Track) -> Bool {
   @run() == earlier.run()
