@@ -43,7 +43,18 @@ pub spec fn Counts.have_added(
 
 pub fn Counts.pair_count(self) -> Int { @pairs.sum(row => row.sum()) }
 
+pub spec fn Counts.is_sum_of(self, first: Counts, second: Counts) -> Bool {
+  @usable_time == first.usable_time + second.usable_time
+    and @usable_a_clicks == first.usable_a_clicks + second.usable_a_clicks
+    and @usable_b_clicks == first.usable_b_clicks + second.usable_b_clicks
+    and every x in 0..4 {
+      every y in 0..4 { @pairs[x][y] == first.pairs[x][y] + second.pairs[x][y] }
+    }
+}
+
 pub fn Counts.add(edit self, more: Counts) {
+  claim @is_sum_of(old self, more)
+
   @usable_time += more.usable_time
   @usable_a_clicks += more.usable_a_clicks
   @usable_b_clicks += more.usable_b_clicks
@@ -111,6 +122,7 @@ pub fn Matcher.horizon(self, a: Track, b: Track) -> i128 { track.horizon(a, b, @
 // later pair.
 pub fn Matcher.advance(edit self, edit a: Track, edit b: Track, until: i128) {
   claim @now == max(old @now, until) and a.is_on_from(old a) and b.is_on_from(old b)
+  claim if until <= old @now { @counts == old @counts }
 
   // Whatever the rest of the runs turn out to be, it adds just what they have in this time.
   claim every m: Measurement {
@@ -214,8 +226,21 @@ inline fn Matcher.advance_to_edge(edit self, edit a: Track, edit b: Track, until
 // Returns a time from now up to the horizon, and near that, which no pair can straddle because
 // neither station clicked in the window's width before it. A crowded window may have none.
 pub fn Matcher.quiet_time(self, a: Track, b: Track) -> i128? {
+  claim if result is some(time) {
+    time == @now
+      or (@now < time
+        and is_quiet(a.clicks, time, @window.width)
+        and is_quiet(b.clicks, time + @window.delay, @window.width))
+  }
+
+  claim if result is some(time) and in_order(a.clicks.added) and in_order(b.clicks.added) {
+    time <= max(@now, @horizon(a, b))
+  }
+
   var time = @horizon(a, b)
   for _ in 0..256 {
+    invariant if in_order(a.clicks.added) and in_order(b.clicks.added) { time <= @horizon(a, b) }
+
     if time <= @now { return @now }
     (a_last, b_last) = (last_before(a.clicks, time), last_before(b.clicks, time + @window.delay))
     lasts: List<i128?> = [a_last, b_last.map(last => last - @window.delay)]
@@ -227,15 +252,71 @@ pub fn Matcher.quiet_time(self, a: Track, b: Track) -> i128? {
   none
 }
 
+pub spec fn is_quiet(clicks: Clicks, time: Int, width: Int) -> Bool {
+  not in_order(clicks.added) or every k in clicks.passed()..clicks.added.size {
+    not time - width <= clicks.added[k].time < time
+  }
+}
+
 fn last_before(clicks: Clicks, time: i128) -> i128? {
+  claim if in_order(clicks.added) and result is some(last) { last < time }
+  claim if in_order(clicks.added) {
+    every k in clicks.passed()..clicks.added.size {
+      if clicks.added[k].time < time { result is some(last) and clicks.added[k].time <= last }
+    }
+  }
+
   i128(try clicks.time_at(try Size.of(clicks.count_before(time) - 1)))
 }
 
-// Moves on to a quiet time without counting. It returns a matcher to count that far from zero,
-// whose counts have to be added afterward.
-pub fn Matcher.hand_over(edit self, quiet_time: i128) -> Matcher {
-  Matcher { window: @window, start: @start, now: replace(edit @now, quiet_time) }
+// Moves on to a quiet time without counting. It returns a matcher to count that far from zero, with
+// its tracks. Its counts have to be added afterward.
+pub fn Matcher.hand_over(
+  edit self,
+  edit a: Track,
+  edit b: Track,
+  quiet_time: i128,
+) -> (Matcher, Track, Track) {
+  proved require @now < quiet_time
+    and is_quiet(a.clicks, quiet_time, @window.width)
+    and is_quiet(b.clicks, quiet_time + @window.delay, @window.width)
+  claim @now == quiet_time and a.is_on_from(old a) and b.is_on_from(old b)
+  claim result.0.now == old @now and result.0.counts == Counts {}
+
+  // Each of the two can go on without the other, so no pair is counted by both, or by neither.
+  claim every m: Measurement {
+    if (old self).can_reach(m, old a, old b, quiet_time) {
+      @is_in(m, a, b) and result.0.can_reach(m, result.1, result.2, quiet_time)
+    }
+  }
+
+  a_part = a.take_before(quiet_time)
+  b_part = b.take_before(quiet_time + @window.delay)
+  matcher = @idle()
+  @now = quiet_time
+  prove every m: Measurement {
+    if (old self).can_reach(m, old a, old b, quiet_time) {
+      @is_in(m, a, b) and matcher.can_reach(m, a_part, b_part, quiet_time)
+    }
+  } by {
+    prove in_order((old a).clicks.added)
+      and in_order((old a).notices)
+      and a.is_part_of(m.a, quiet_time)
+    prove in_order((old b).clicks.added)
+      and in_order((old b).notices)
+      and b.is_part_of(m.b, quiet_time + m.delay)
+    skips_to_gap(
+      m,
+      place_of((old a).clicks, (old b).clicks, old @now),
+      place_of(a.clicks, b.clicks, quiet_time),
+    )
+  }
+
+  (matcher, a_part, b_part)
 }
+
+// A matcher that has got as far as this one, and has counted nothing.
+pub fn Matcher.idle(self) -> Matcher { Matcher { window: @window, start: @start, now: @now } }
 
 pub fn Matcher.add(edit self, counts: Counts) { @counts.add(counts) }
 

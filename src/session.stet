@@ -9,6 +9,7 @@ import ./pairing { Width, Window }
 import ./reading {
   Reading, has_all_before, reads_in_order, reads_on, run_in, splits_in_order, splits_later_tags,
 }
+import ./rules { Measurement }
 import ./span { Picos }
 import ./track { Piece, Track }
 import ./wire { Side, Time }
@@ -191,7 +192,27 @@ fn advance<E>(
   progress_interval: Interval?,
   report: fn(i128, Counts) fails E,
 ) {
+  claim a.is_on_from(old a) and b.is_on_from(old b) and matcher.now >= old matcher.now
+  claim if succeeds { matcher.now == max(old matcher.now, until) }
+  claim if until <= old matcher.now { matcher.counts == old matcher.counts }
+  claim every m: Measurement {
+    if (old matcher).can_reach(m, old a, old b, until) {
+      matcher.is_in(m, a, b)
+        and matcher.counts.have_added(old matcher.counts, m, old matcher.now, matcher.now)
+    }
+  }
+
   while progress_interval is some(interval) {
+    invariant a.is_on_from(old a)
+      and b.is_on_from(old b)
+      and old matcher.now <= matcher.now <= max(old matcher.now, until)
+    invariant every m: Measurement {
+      if (old matcher).can_reach(m, old a, old b, until) {
+        matcher.is_in(m, a, b)
+          and matcher.counts.have_added(old matcher.counts, m, old matcher.now, matcher.now)
+      }
+    }
+
     mark = (matcher.now / interval + 1) * interval
     if mark > until { break }
     matcher.advance(edit a, edit b, mark)
@@ -219,9 +240,18 @@ pub fn Session.join(edit self, side: Side, take piece: Piece) -> Bool {
 
 // Some of the measurement's time, which can be counted apart from the rest.
 pub type Stretch { matcher: Matcher, a: Track, b: Track, until: i128, progress_interval: Interval? }
+  claim @matcher.counts == Counts {} and @matcher.now <= @until
+
+pub spec fn Stretch.is_part_of(self, m: Measurement) -> Bool {
+  @matcher.now == @until or @matcher.can_reach(m, @a, @b, @until)
+}
 
 // A stretch's own counts, at each time that a running total is due and at its end.
-pub type Tally { progress: List<(i128, Counts)>, counts: Counts }
+pub type Tally { from: i128, until: i128, progress: List<(i128, Counts)>, counts: Counts }
+
+pub spec fn Tally.is_right_for(self, m: Measurement) -> Bool {
+  @counts.have_added(Counts {}, m, @from, @until)
+}
 
 // This bounds the memory that a Tally takes.
 const max_marks_in_stretch = 256
@@ -241,7 +271,7 @@ pub fn Session.take_stretch(edit self) -> Stretch? {
   // If no time is taken, clicks that are waiting for partners have to stay.
   if until == matcher.now {
     return Stretch {
-      matcher: matcher.hand_over(until),
+      matcher: matcher.idle(),
       a: Track.new(),
       b: Track.new(),
       until,
@@ -249,20 +279,21 @@ pub fn Session.take_stretch(edit self) -> Stretch? {
     }
   }
 
-  Stretch {
-    a: @a.track.take_before(until),
-    b: @b.track.take_before(until + matcher.window.delay),
-    matcher: matcher.hand_over(until),
-    until,
-    progress_interval: @progress_interval,
-  }
+  (part, a, b) = matcher.hand_over(edit @a.track, edit @b.track, until)
+  Stretch { matcher: part, a, b, until, progress_interval: @progress_interval }
 }
 
 // The memory that a stretch's clicks were in, to be used again.
 pub data Spare { a: Clicks = Clicks.new(), b: Clicks = Clicks.new() }
 
 pub fn Stretch.count(take self) -> (Tally, Spare) {
+  claim result.0.from == @matcher.now and result.0.until == @until
+  claim every m: Measurement {
+    if @is_part_of(m) { result.0.is_right_for(m) }
+  }
+
   var progress = List<(i128, Counts)>()
+  from = @matcher.now
   advance(
     edit @matcher,
     edit @a,
@@ -271,7 +302,10 @@ pub fn Stretch.count(take self) -> (Tally, Spare) {
     @progress_interval,
     (mark, counts) => progress.push((mark, counts)),
   )
-  (Tally { progress, counts: @matcher.counts }, Spare { a: take @a.clicks, b: take @b.clicks })
+  (
+    Tally { from, until: @until, progress, counts: @matcher.counts },
+    Spare { a: take @a.clicks, b: take @b.clicks },
+  )
 }
 
 pub fn Session.add<E>(edit self, tally: Tally, tell: fn(News) fails E) {
