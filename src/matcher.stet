@@ -87,7 +87,8 @@ const batch_size = 1 << 13
 pub type Matcher {
   pub readonly window: Window,
   pub readonly start: i128,
-  pub readonly now: i128,  // The counts cover the clicks before this time.
+  pub readonly now: i128,  // The clicks before this time have been counted, or handed over.
+  pub readonly time_owed: i128 = 0,  // The last of that time, whose counts are still to be added.
   pub readonly counts: Counts = Counts {},
   outcomes: List<u8> = [],  // Scratch space.
 }
@@ -280,7 +281,10 @@ pub fn Matcher.hand_over(
   proved require @now < quiet_time
     and is_quiet(a.clicks, quiet_time, @window.width)
     and is_quiet(b.clicks, quiet_time + @window.delay, @window.width)
-  claim @now == quiet_time and a.is_on_from(old a) and b.is_on_from(old b)
+  claim @now == quiet_time
+    and @counted_until() == (old self).counted_until()
+    and a.is_on_from(old a)
+    and b.is_on_from(old b)
   claim result.0.now == old @now and result.0.counts == Counts {}
 
   // Each of the two can go on without the other, so no pair is counted by both, or by neither.
@@ -294,6 +298,7 @@ pub fn Matcher.hand_over(
   b_part = b.take_before(quiet_time + @window.delay)
   matcher = @idle()
   @now = quiet_time
+  @time_owed += quiet_time - matcher.now
   prove every m: Measurement {
     if (old self).can_reach(m, old a, old b, quiet_time) {
       @is_in(m, a, b) and matcher.can_reach(m, a_part, b_part, quiet_time)
@@ -318,7 +323,17 @@ pub fn Matcher.hand_over(
 // A matcher that has got as far as this one, and has counted nothing.
 pub fn Matcher.idle(self) -> Matcher { Matcher { window: @window, start: @start, now: @now } }
 
-pub fn Matcher.add(edit self, counts: Counts) { @counts.add(counts) }
+pub fn Matcher.counted_until(self) -> i128 { @now - @time_owed }
+
+// Adds the counts of the earliest stretch that's owed.
+pub fn Matcher.add(edit self, counts: Counts, from: i128, until: i128) {
+  require from == @counted_until(), from <= until <= @now
+
+  claim @counts.is_sum_of(old @counts, counts) and @counted_until() == until
+
+  @counts.add(counts)
+  @time_owed = @now - until
+}
 
 // Counts the stretch from now to `end`, through which both stations were recording.
 fn Matcher.count_usable(edit self, edit a: Clicks, edit b: Clicks, end: i128) {

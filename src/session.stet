@@ -120,9 +120,14 @@ pub fn Session.new(delay: Delay, width: Width, progress_interval: Interval? = no
   Session { width, progress_interval, stage }
 }
 
-// There are none until the delay is known.
+// The final counts. There are none if the delay was never found.
 pub fn Session.counts(self) -> Counts? {
-  if @stage is :matching(matcher) { matcher.counts } else { none }
+  :matching(matcher) = @stage else return none
+  is_finished = @a.track.has_ended
+    and @b.track.has_ended
+    and matcher.counted_until() >= matcher.horizon(@a.track, @b.track)
+  if not is_finished { panic("some of the measurement hasn't been counted") }
+  matcher.counts
 }
 
 pub fn Session.track(self, side: Side) -> read Track {
@@ -171,6 +176,7 @@ pub fn Session.catch_up<E>(edit self, tell: fn(News) fails E) {
   }
 
   if edit @stage is :matching(matcher) {
+    if matcher.time_owed != 0 { panic("a stretch's tally hasn't been added") }
     horizon = matcher.horizon(@a.track, @b.track)
     advance(
       edit matcher,
@@ -316,5 +322,5 @@ pub fn Session.add<E>(edit self, tally: Tally, tell: fn(News) fails E) {
     tell(:progress(mark, totals))
   }
 
-  matcher.add(tally.counts)
+  matcher.add(tally.counts, tally.from, tally.until)
 }

@@ -1,4 +1,6 @@
 import random
+import sim
+import tasks
 import ./helpers { Action, any_trial, decode, encode, run_of, simulated }
 import ./plain
 import ./simulator { Settings }
@@ -102,6 +104,40 @@ test "counting in stretches gives the same counts and running totals" {
       (measure_streams(session, a, b, 1 << 16), measure_in_stretches(session, a, b, edit rng))
     expect apart.counts == plainly.counts and apart.news == plainly.news
   }
+}
+
+// Takes two stretches and adds their tallies in this order. Returns the pairs, or none if it
+// stopped.
+fn pairs_after_adding(order: [Int], catches_up: Bool = true) -> Int? {
+  stream = encode(run_of([(Time(10), Action.click(0))].repeat(6), 0))
+  tasks.isolated(() => {
+    var session = Session.new(:given(0), 0), tallies = List<Tally>()
+    for piece in [stream[..12], stream[12..20], stream[20..]] {
+      for side in Side.all { session.feed(side, piece) }
+      if tallies.size < 2 { tallies.push((try session.take_stretch()).count().0) }
+    }
+
+    for at in order {
+      session.add(tallies[at], _ => {})
+    }
+
+    if catches_up {
+      session.catch_up(_ => {})
+    }
+
+    session.counts()?.pair_count()
+  }) catch tasks.StopReport(_) {
+    none
+  }
+}
+
+test "a tally that's left out, repeated or out of order stops the count" {
+  sim.allow_panics(7)
+
+  expect pairs_after_adding([0, 1]) == 6
+  expect pairs_after_adding([0, 1], catches_up: false) is none
+  orders: List<List<Int>> = [[], [0], [1], [1, 0], [0, 0], [0, 1, 1]]
+  for order in orders { expect pairs_after_adding(order) is none }
 }
 
 test "finding the delay loses no pairs, compared with knowing it" {
