@@ -27,10 +27,22 @@ pub fn Finder.new(search: Search, max_sample_size: Size = default_max_sample_siz
   Finder { histogram: Histogram.new(search), max_sample_size, sample_size }
 }
 
+// Whether the search has dropped nothing of this track but what came before its start.
+pub spec fn Finder.is_ahead_of(self, track: Track) -> Bool {
+  track.run().is_in_order() and track.has_passed_only(@start)
+}
+
 // Tries ever larger samples, as far as they've arrived. If the largest has no peak, as when the
 // source isn't on yet, it drops that sample and starts again after it.
 pub fn Finder.look(edit self, edit a: Track, edit b: Track) -> Peak? {
+  spec was_behind = (old self).is_ahead_of(old a) and (old self).is_ahead_of(old b)
+  claim a.is_on_from(old a) and b.is_on_from(old b)
+  claim if was_behind { @is_ahead_of(a) and @is_ahead_of(b) }
+
   while @sample_end(a, b) is some(end) {
+    invariant a.is_on_from(old a) and b.is_on_from(old b)
+    invariant if was_behind { @is_ahead_of(a) and @is_ahead_of(b) }
+
     if @find_peak_before(a, b, end) is some(peak) { return peak }
 
     if @sample_size < @max_sample_size {
@@ -38,7 +50,7 @@ pub fn Finder.look(edit self, edit a: Track, edit b: Track) -> Peak? {
     } else {
       a.skip_to(end)
       b.skip_to(end)
-      @start = end
+      @start = max(@start, end)
       @histogram.clear()
       @sample_size = min(first_sample_size, @max_sample_size)
     }

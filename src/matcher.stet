@@ -20,6 +20,16 @@ pub data Counts {
   pairs: [[Int; detector_count]; detector_count] = [[0; detector_count]; detector_count],
 }
 
+// Whether these are just what the measurement has before a time.
+pub spec fn Counts.are_totals(self, m: Measurement, until: Int) -> Bool {
+  @usable_time == m.usable_time(until)
+    and @usable_a_clicks == m.usable_clicks(m.a.clicks, 0, until)
+    and @usable_b_clicks == m.usable_clicks(m.b.clicks, m.delay, until)
+    and every x in 0..4 {
+      every y in 0..4 { @pairs[x][y] == m.pairs_before(until, 4 * x + y) }
+    }
+}
+
 // Whether these are the earlier counts, plus just what the measurement has between two times.
 pub spec fn Counts.have_added(
   self,
@@ -282,7 +292,7 @@ pub fn Matcher.hand_over(
     and is_quiet(a.clicks, quiet_time, @window.width)
     and is_quiet(b.clicks, quiet_time + @window.delay, @window.width)
   claim @now == quiet_time
-    and @counted_until() == (old self).counted_until()
+    and @now - @time_owed == old (@now - @time_owed)
     and a.is_on_from(old a)
     and b.is_on_from(old b)
   claim result.0.now == old @now and result.0.counts == Counts {}
@@ -329,7 +339,7 @@ pub fn Matcher.counted_until(self) -> i128 { @now - @time_owed }
 pub fn Matcher.add(edit self, counts: Counts, from: i128, until: i128) {
   require from == @counted_until(), from <= until <= @now
 
-  claim @counts.is_sum_of(old @counts, counts) and @counted_until() == until
+  claim @counts.is_sum_of(old @counts, counts) and @now - @time_owed == until
 
   @counts.add(counts)
   @time_owed = @now - until

@@ -4,12 +4,12 @@ import ./clicks { Clicks }
 import ./decoder { Decoder }
 import ./finder { Finder }
 import ./histogram { Peak, Search }
-import ./matcher { Counts, Matcher }
+import ./matcher { Counts, Matcher, lost_time_adds_nothing, starts_from_zero }
 import ./pairing { Width, Window }
 import ./reading {
   Reading, has_all_before, reads_in_order, reads_on, run_in, splits_in_order, splits_later_tags,
 }
-import ./rules { Measurement }
+import ./rules { Measurement, follows_notice }
 import ./span { Picos }
 import ./track { Piece, Track }
 import ./wire { Side, Time }
@@ -109,6 +109,50 @@ pub type Session {
   width: Width,
   progress_interval: Interval?,
   stage: Stage,
+  tallies: ProofOnly<List<Tally>> = proof_only([]),  // Those that other cores have handed in.
+}
+  claim if @stage is :searching(finder) {
+    finder.is_ahead_of(@a.track) and finder.is_ahead_of(@b.track)
+  }
+  claim if @stage is :matching(matcher) {
+    matcher.window.width == @width
+      and matcher.start <= matcher.now - matcher.time_owed <= matcher.now
+  }
+
+  // Whatever the rest of the streams turn out to hold, the counts so far are right.
+  claim if @stage is :matching(matcher) {
+    every m: Measurement {
+      if may_measure(m, matcher, @a.track, @b.track) {
+        is_right(m, matcher, @a.track, @b.track, @tallies)
+      }
+    }
+  }
+
+spec fn may_measure(m: Measurement, matcher: Matcher, a: Track, b: Track) -> Bool {
+  m.is_sound()
+    and a.may_become(m.a)
+    and b.may_become(m.b)
+    and m.delay == matcher.window.delay
+    and m.width == matcher.window.width
+    and m.start == matcher.start
+}
+
+spec fn is_right(m: Measurement, matcher: Matcher, a: Track, b: Track, tallies: [Tally]) -> Bool {
+  matcher.is_in(m, a, b)
+    and if tallies.all(tally => tally.is_right_for(m)) {
+      matcher.counts.are_totals(m, matcher.now - matcher.time_owed)
+    }
+}
+
+// The runs that the streams' bytes stand for, and the window and start that they're counted with.
+spec fn Session.measurement(self, matcher: Matcher) -> Measurement {
+  Measurement {
+    a: Reading {}.after(@a.bytes).run(),
+    b: Reading {}.after(@b.bytes).run(),
+    delay: matcher.window.delay,
+    width: @width,
+    start: matcher.start,
+  }
 }
 
 pub fn Session.new(delay: Delay, width: Width, progress_interval: Interval? = none) -> Session {
@@ -117,16 +161,47 @@ pub fn Session.new(delay: Delay, width: Width, progress_interval: Interval? = no
     :unknown(search) => :searching(Finder.new(search))
   }
 
+  prove every m: Measurement { Counts {}.are_totals(m, m.start) } by { starts_from_zero(m) }
   Session { width, progress_interval, stage }
 }
 
 // The final counts. There are none if the delay was never found.
 pub fn Session.counts(self) -> Counts? {
+  // They're exactly those of the whole streams, if each tally from another core was right.
+  claim if @stage is :matching(matcher) {
+    m = @measurement(matcher)
+    m.is_sound()
+      and result is some(counts)
+      and if @tallies.all(tally => tally.is_right_for(m)) {
+        every until: i128 {
+          if until >= matcher.now { counts.are_totals(m, until) }
+        }
+      }
+  }
+
   :matching(matcher) = @stage else return none
   is_finished = @a.track.has_ended
     and @b.track.has_ended
     and matcher.counted_until() >= matcher.horizon(@a.track, @b.track)
   if not is_finished { panic("some of the measurement hasn't been counted") }
+
+  spec whole = @measurement(matcher)
+  spec counted = matcher.now - matcher.time_owed
+  prove whole.a == @a.track.run()
+    and whole.b == @b.track.run()
+    and may_measure(whole, matcher, @a.track, @b.track)
+  prove every until: i128 {
+    if until >= counted { Counts {}.have_added(Counts {}, whole, counted, until) }
+  } by {
+    prove whole.is_all_lost(counted, until) by {
+      prove every time in counted..until { not whole.is_usable(time) } by {
+        follows_notice(whole.a.notices, whole.a.notices.size, time)
+      }
+    }
+
+    lost_time_adds_nothing(whole, Counts {}, counted, until)
+  }
+
   matcher.counts
 }
 
@@ -171,6 +246,7 @@ pub fn Session.catch_up<E>(edit self, tell: fn(News) fails E) {
     if start > 0 and not had_dropped { tell(:still_searching) }
     if peak is some(found) {
       tell(:found(found, start))
+      prove every m: Measurement { Counts {}.are_totals(m, m.start) } by { starts_from_zero(m) }
       @stage = :matching(Matcher.new(Window { delay: found.delay, width: @width }, start))
     }
   }
@@ -266,6 +342,12 @@ const max_marks_in_stretch = 256
 // crowded or the running totals are too many. Each stretch's Tally has to be added, in order,
 // before catch_up is next called.
 pub fn Session.take_stretch(edit self) -> Stretch? {
+  claim if @stage is :matching(matcher) and result is some(stretch) {
+    every m: Measurement {
+      if may_measure(m, matcher, @a.track, @b.track) { stretch.is_part_of(m) }
+    }
+  }
+
   :matching(matcher) = edit @stage else return none
   matcher.advance(edit @a.track, edit @b.track, matcher.now)
   until = try matcher.quiet_time(@a.track, @b.track)
@@ -323,4 +405,5 @@ pub fn Session.add<E>(edit self, tally: Tally, tell: fn(News) fails E) {
   }
 
   matcher.add(tally.counts, tally.from, tally.until)
+  @tallies = proof_only(@tallies + [tally])
 }

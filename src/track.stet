@@ -52,6 +52,16 @@ pub spec fn Track.has_all_before(self, run: Run, time: Int) -> Bool {
   has_all_before(@clicks.added, run.clicks, time) and has_all_before(@notices, run.notices, time)
 }
 
+// Whether the whole run could turn out to be this one.
+pub spec fn Track.may_become(self, run: Run) -> Bool {
+  @has_all_before(run, @known_until) and if @has_ended { run == @run() }
+}
+
+pub spec fn Track.has_passed_only(self, time: Int) -> Bool {
+  (every k in 0..@passed().0 { @clicks.added[k].time < time })
+    and every k in 0..@passed().1 { @notices[k].time <= time }
+}
+
 // Whether it differs from an earlier state only by what has arrived since, which was in order.
 pub spec fn Track.extends(self, earlier: Track) -> Bool {
   @passed() == earlier.passed()

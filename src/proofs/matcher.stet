@@ -170,7 +170,7 @@ proof fn skips_to_start(
   }
 }
 
-proof fn lost_time_adds_nothing(m: Measurement, counts: Counts, from: Int, until: Int) {
+pub proof fn lost_time_adds_nothing(m: Measurement, counts: Counts, from: Int, until: Int) {
   require m.start <= from <= until, m.is_all_lost(from, until)
   claim counts.have_added(counts, m, from, until)
 
@@ -180,4 +180,10 @@ proof fn lost_time_adds_nothing(m: Measurement, counts: Counts, from: Int, until
   }
 
   prove every kind in 0..16 { m.pairs_before(until, kind) == m.pairs_before(from, kind) }
+}
+
+pub proof fn starts_from_zero(m: Measurement) {
+  claim Counts {}.are_totals(m, m.start)
+
+  prove every i in 0..m.a.clicks.size { not m.is_paired_before(i, m.start) }
 }
