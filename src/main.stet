@@ -54,6 +54,11 @@ fn Options.delay_to_use(self) -> Delay {
 }
 
 fn count_pairs(a: cli.FileOrDash, b: cli.FileOrDash, options: Options) -> u8 {
+  // It exits with 0 only if it has read both streams to their ends, and met no damage.
+  claim if succeeds and result == 0 {
+    Session.feed never failed and last Session.wanted returned none
+  }
+
   if a.path() is none and b.path() is none {
     return cli.report(cli.invalid("tagmatch", "only one stream can come from standard input"))
   }
@@ -115,6 +120,8 @@ fn tell(news: News) {
 }
 
 fn dump(stream: cli.FileOrDash) -> u8 {
+  claim if succeeds and result == 0 { Decoder.feed never failed and Decoder.finish returned _ }
+
   var reader = io.reader_or_stdin(stream.path()), decoder = Decoder.new()
   {
     while reader.next() is some(piece) { decoder.feed(piece, event => Console.print("{event}")) }

@@ -122,6 +122,8 @@ pub spec fn Matcher.can_reach(self, m: Measurement, a: Track, b: Track, until: I
 
 // Measuring begins once both stations' own clocks have reached `start`.
 pub fn Matcher.new(window: Window, start: Time) -> Matcher {
+  claim result.start == max(start, start - window.delay) and result.window == window
+
   now = max(start, start - window.delay)
   Matcher { window, start: now, now }
 }

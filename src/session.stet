@@ -89,6 +89,12 @@ spec fn Session.station(self, side: Side) -> Station {
   if side is :a { @a } else { @b }
 }
 
+// Whether one station has had these bytes since an earlier state, and the other has had nothing.
+spec fn Session.has_read(self, earlier: Session, side: Side, bytes: [u8]) -> Bool {
+  @station(side).bytes == earlier.station(side).bytes + bytes
+    and if side is :a { identical(@b, earlier.b) } else { identical(@a, earlier.a) }
+}
+
 pub spec fn Session.is_open(self, side: Side) -> Bool { @station(side).is_open }
 
 pub type Delay = given(Picos) | unknown(Search)
@@ -118,6 +124,17 @@ pub type Session {
     matcher.window.width == @width
       and matcher.start <= matcher.now - matcher.time_owed <= matcher.now
   }
+
+  // The window never changes, nor the delay and the start once they're known.
+  claim every method {
+    @width == old @width
+      and if old @stage is :matching(was) {
+        @stage is :matching(matcher) and matcher.window == was.window and matcher.start == was.start
+      }
+  }
+
+  // Nothing else counts as reading a stream.
+  claim every method except [feed, join] { @a.bytes == old @a.bytes and @b.bytes == old @b.bytes }
 
   // Whatever the rest of the streams turn out to hold, the counts so far are right.
   claim if @stage is :matching(matcher) {
@@ -156,6 +173,16 @@ spec fn Session.measurement(self, matcher: Matcher) -> Measurement {
 }
 
 pub fn Session.new(delay: Delay, width: Width, progress_interval: Interval? = none) -> Session {
+  claim result.a.bytes == []
+    and result.b.bytes == []
+    and result.tallies == []
+    and result.width == width
+  claim if delay is :given(picos) {
+    result.stage is :matching(matcher)
+      and matcher.window.delay == picos
+      and matcher.start == max(0, -picos)
+  }
+
   stage: Stage = match delay {
     :given(picos) => :matching(Matcher.new(Window { delay: picos, width }, 0))
     :unknown(search) => :searching(Finder.new(search))
@@ -231,7 +258,13 @@ pub fn Session.wanted(self) -> Side? {
 // Takes a stream's next piece, or none at its end. If that shows damage, the station's run ends at
 // its last good record, and the session can carry on with the other.
 pub fn Session.feed(edit self, side: Side, piece: [u8]?) {
+  spec reading = Reading {}.after((old self).station(side).bytes + (piece else []))
   proved require @is_open(side)
+  claim @has_read(old self, side, piece else [])
+
+  // A damaged or unfinished stream is never passed off as a good one, and a good one is accepted.
+  claim succeeds == if piece is none { reading.is_whole() } else { not reading.is_damaged }
+  claim @is_open(side) == (succeeds and piece is not none)
 
   edit station = if side is :a { @a } else { @b }
   station.feed(piece)
@@ -316,6 +349,8 @@ pub fn Session.held(self) -> Int { @a.track.held() + @b.track.held() }
 
 // Like feed, but returns false and does nothing if the piece doesn't fit.
 pub fn Session.join(edit self, side: Side, take piece: Piece) -> Bool {
+  claim @has_read(old self, side, if result { piece.bytes } else { [] }) and @is_open(side)
+
   edit station = if side is :a { @a } else { @b }
   station.join(piece)
 }
