@@ -19,6 +19,7 @@ fn disk_with_streams() -> FakeDisk {
   var disk = FakeDisk.new()
   disk.files["a"] = a_stream
   disk.files["b"] = b_stream
+  disk.files["short"] = b_stream[..b_stream.size / 2]
   disk
 }
 
@@ -44,6 +45,11 @@ fn expect_plain_counts(a_file: io.File, b_file: io.File) -> Offsets {
 test "the cores count nearly all of two files" {
   offsets = expect_plain_counts(io.open("a"), io.open("b"))
   expect offsets.a > a_stream.size - 3000 and offsets.b > b_stream.size - 3000
+}
+
+test "the cores skip no bytes if a file is shorter than its size was" {
+  offsets = expect_plain_counts(io.open("a"), io.open("short"))
+  expect b_stream.size / 2 - 3000 < offsets.b <= b_stream.size / 2
 }
 
 test "the counts are the same however the cores take turns, and whichever reads fail" {

@@ -103,6 +103,14 @@ test "count says so if it finds no delay" with scenarios {
   })
 }
 
+test "damage is the exit code even if no delay is found" with scenarios {
+  with_tool(() => {
+    result = run_command("count a -", input: b_stream[..14])
+    expect result.exit_code == 1 and result.stdout == ""
+    expect result.stderr.contains("the stream stops before its end record\ntagmatch: no delay")
+  })
+}
+
 test "count prints running totals" with scenarios {
   expected = """
     at 0.000000003 s: 1 pairs in 0.000000003 s usable

@@ -1,0 +1,33 @@
+import ./decoder { Decoder }
+import ./helpers { Action, encode, run_of }
+
+fn track_of(steps: [(Time, Action)]) -> Track {
+  var track = Track.new(), decoder = Decoder.new()
+  track.feed(edit decoder, encode(run_of(steps, 0)))
+  track
+}
+
+// No two figures are alike, so none can stand in for another.
+test "each station's row has its own figures" {
+  a = track_of([(1, :click(0)), (1, :click(0)), (1, :click(0)), (1, :toggle), (5, :toggle)])
+  b = track_of([
+    (2, :toggle),
+    (7, :toggle),
+    (1, :toggle),
+    (1, :toggle),
+    (1, :click(0)),
+    (1, :click(0)),
+  ])
+  lines = summary(Counts { usable_a_clicks: 0, usable_b_clicks: 1 }, a, b)
+    .lines()
+    .map(line => line.words().list().join(" "))
+  expect lines.last_items(2)
+    == ["A 0.00000000001 s 0.000000000005 s 3 0", "B 0.000000000014 s 0.000000000008 s 2 1"]
+}
+
+test "time that the search skipped is printed with the delay" {
+  peak = Peak { delay: -1500, height: 90, runner_up: 4 }
+  line = "delay: -1.5ns (peak 90, runner-up 4)\n"
+  expect delay_found(peak, 0) == line
+  expect delay_found(peak, 250_000_000_000) == "{line}skipped while searching: 0.25 s\n"
+}
