@@ -211,24 +211,7 @@ pub fn Session.counts(self) -> Counts? {
     and @b.track.has_ended
     and matcher.counted_until() >= matcher.horizon(@a.track, @b.track)
   if not is_finished { panic("some of the measurement hasn't been counted") }
-
-  spec whole = @measurement(matcher)
-  spec counted = matcher.now - matcher.time_owed
-  prove whole.a == @a.track.run()
-    and whole.b == @b.track.run()
-    and may_measure(whole, matcher, @a.track, @b.track)
-  prove every until: i128 {
-    if until >= counted { Counts {}.have_added(Counts {}, whole, counted, until) }
-  } by {
-    prove whole.is_all_lost(counted, until) by {
-      prove every time in counted..until { not whole.is_usable(time) } by {
-        follows_notice(whole.a.notices, whole.a.notices.size, time)
-      }
-    }
-
-    lost_time_adds_nothing(whole, Counts {}, counted, until)
-  }
-
+  proof has_counted_all(self, matcher)
   matcher.counts
 }
 
@@ -272,30 +255,49 @@ pub fn Session.feed(edit self, side: Side, piece: [u8]?) {
 
 // Does all that it can with what has arrived.
 pub fn Session.catch_up<E>(edit self, tell: fn(News) fails E) {
-  if edit @stage is :searching(finder) {
-    had_dropped = finder.start > 0
-    peak = finder.look(edit @a.track, edit @b.track)
-    start = finder.start
-    if start > 0 and not had_dropped { tell(:still_searching) }
-    if peak is some(found) {
-      tell(:found(found, start))
-      prove every m: Measurement { Counts {}.are_totals(m, m.start) } by { starts_from_zero(m) }
-      @stage = :matching(Matcher.new(Window { delay: found.delay, width: @width }, start))
+  @search(tell)
+  @count_to_horizon(tell)
+}
+
+fn Session.search<E>(edit self, tell: fn(News) fails E) {
+  :searching(finder) = edit @stage else return
+  had_dropped = finder.start > 0
+  peak = finder.look(edit @a.track, edit @b.track)
+  start = finder.start
+  if start > 0 and not had_dropped { tell(:still_searching) }
+  found = peak else return
+  tell(:found(found, start))
+
+  matcher = Matcher.new(Window { delay: found.delay, width: @width }, start)
+  prove every m: Measurement {
+    if may_measure(m, matcher, @a.track, @b.track) {
+      is_right(m, matcher, @a.track, @b.track, @tallies)
+    }
+  } by {
+    starts_right(m, matcher, @a.track, @b.track, @tallies)
+  }
+
+  @stage = :matching(matcher)
+}
+
+fn Session.count_to_horizon<E>(edit self, tell: fn(News) fails E) {
+  :matching(matcher) = edit @stage else return
+  if matcher.time_owed != 0 { panic("a stretch's tally hasn't been added") }
+  horizon = matcher.horizon(@a.track, @b.track)
+  prove every m: Measurement {
+    if may_measure(m, matcher, @a.track, @b.track) {
+      matcher.can_reach(m, @a.track, @b.track, horizon)
     }
   }
 
-  if edit @stage is :matching(matcher) {
-    if matcher.time_owed != 0 { panic("a stretch's tally hasn't been added") }
-    horizon = matcher.horizon(@a.track, @b.track)
-    advance(
-      edit matcher,
-      edit @a.track,
-      edit @b.track,
-      horizon,
-      @progress_interval,
-      (mark, counts) => tell(:progress(mark, counts)),
-    )
-  }
+  advance(
+    edit matcher,
+    edit @a.track,
+    edit @b.track,
+    horizon,
+    @progress_interval,
+    (mark, counts) => tell(:progress(mark, counts)),
+  )
 }
 
 // Counts up to a time, and reports the counts at each multiple of the interval on the way.
@@ -441,4 +443,42 @@ pub fn Session.add<E>(edit self, tally: Tally, tell: fn(News) fails E) {
 
   matcher.add(tally.counts, tally.from, tally.until)
   @tallies = proof_only(@tallies + [tally])
+}
+
+proof fn starts_right(m: Measurement, matcher: Matcher, a: Track, b: Track, tallies: [Tally]) {
+  require may_measure(m, matcher, a, b),
+    matcher.now == matcher.start,
+    matcher.time_owed == 0,
+    matcher.counts == Counts {}
+  require a.has_passed_only(matcher.start), b.has_passed_only(matcher.start + m.delay)
+  claim is_right(m, matcher, a, b, tallies)
+
+  starts_from_zero(m)
+}
+
+// Once both runs have ended, they can be only one measurement, and nothing later is usable.
+proof fn has_counted_all(session: Session, matcher: Matcher) {
+  m = session.measurement(matcher)
+  a = session.a.track
+  b = session.b.track
+  counted = matcher.now - matcher.time_owed
+
+  require a.has_ended,
+    b.has_ended,
+    counted >= a.known_until,
+    counted >= matcher.start,
+    matcher.window.width == session.width
+
+  claim may_measure(m, matcher, a, b)
+  claim every until: i128 {
+    if until >= counted { Counts {}.have_added(Counts {}, m, counted, until) }
+  } by {
+    prove every time in counted..until { not m.is_usable(time) } by {
+      follows_notice(m.a.notices, m.a.notices.size, time)
+    }
+
+    lost_time_adds_nothing(m, Counts {}, counted, until)
+  }
+
+  prove m.a == a.run() and m.b == b.run()
 }
