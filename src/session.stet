@@ -1,5 +1,7 @@
 // One measurement, from two streams of bytes to counts. It says which stream it needs next, and so
 // never has to hold much more than a piece of each.
+part station, proofs/session
+
 import ./clicks { Clicks }
 import ./decoder { Decoder }
 import ./finder { Finder }
@@ -13,89 +15,6 @@ import ./rules { Measurement, follows_notice }
 import ./span { Picos }
 import ./track { Piece, Track }
 import ./wire { Side, Time }
-
-type Station {
-  decoder: Decoder = Decoder.new(),
-  track: Track = Track.new(),
-  is_open: Bool = true,
-  bytes: ProofOnly<List<u8>> = proof_only([]),  // All of the stream so far.
-}
-  // The track has just the events that those bytes stand for, however they arrived. Damage or a
-  // stream that's cut short ends the run at its last good record.
-  claim Reading { ..@decoder.reading(), is_damaged: Reading {}.after(@bytes).is_damaged }
-    == Reading {}.after(@bytes)
-  claim @track.known_until == @decoder.reading().now() and @track.run().is_up_to(@track.known_until)
-  claim if @is_open {
-    not Reading {}.after(@bytes).is_damaged and @track.has_got(@decoder.given)
-  } else {
-    @track.has_ended and @track.run() == @decoder.reading().run()
-  }
-
-fn Station.feed(edit self, piece: [u8]?) {
-  proved require @is_open
-  claim @bytes == old @bytes + (piece else []) and @track.extends(old @track)
-  claim @is_open == (succeeds and piece is not none)
-  claim succeeds
-    == if piece is none {
-      Reading {}.after(@bytes).is_whole()
-    } else {
-      not Reading {}.after(@bytes).is_damaged
-    }
-
-  proof reads_more(@bytes, piece else [])
-  @is_open = false
-  if piece is some(bytes) {
-    @bytes = proof_only(@bytes + bytes)
-    @track.feed(edit @decoder, bytes)
-    @is_open = true
-  } else {
-    @track.end()
-    @decoder.finish()
-  }
-}
-
-fn Station.join(edit self, take piece: Piece) -> Bool {
-  require @is_open
-
-  claim @bytes == (if result { old @bytes + piece.bytes } else { old @bytes })
-    and @track.extends(old @track)
-    and @is_open
-
-  proof reads_more(@bytes, piece.bytes)
-  spec bytes = @bytes + piece.bytes
-  if not @track.join(edit @decoder, piece) { return false }
-  @bytes = proof_only(bytes)
-  true
-}
-
-proof fn reads_more(bytes: [u8], more: [u8]) {
-  start = Reading {}.after(bytes)
-  end = Reading {}.after(bytes + more)
-  claim end == start.after(more) and end.now() >= start.now()
-  claim run_in(end.tags).is_up_to(end.now()) and end.run().is_up_to(end.now())
-  claim has_all_before(run_in(start.tags).clicks, run_in(end.tags).clicks, start.now())
-  claim has_all_before(run_in(start.tags).notices, run_in(end.tags).notices, start.now())
-  claim if run_in(start.tags).notices.any(notice => notice.code == 2) { end.tags == start.tags }
-
-  reads_on(Reading {}, bytes, more)
-  reads_in_order(Reading {}, bytes)
-  reads_in_order(start, more)
-  splits_in_order(end.tags, end.now())
-  splits_later_tags(start.tags, end.tags, start.now())
-  prove every notice in run_in(end.tags).notices { notice.code <= 2 }
-}
-
-spec fn Session.station(self, side: Side) -> Station {
-  if side is :a { @a } else { @b }
-}
-
-// Whether one station has had these bytes since an earlier state, and the other has had nothing.
-spec fn Session.has_read(self, earlier: Session, side: Side, bytes: [u8]) -> Bool {
-  @station(side).bytes == earlier.station(side).bytes + bytes
-    and if side is :a { identical(@b, earlier.b) } else { identical(@a, earlier.a) }
-}
-
-pub spec fn Session.is_open(self, side: Side) -> Bool { @station(side).is_open }
 
 pub type Delay = given(Picos) | unknown(Search)
 
@@ -171,6 +90,18 @@ spec fn Session.measurement(self, matcher: Matcher) -> Measurement {
     start: matcher.start,
   }
 }
+
+spec fn Session.station(self, side: Side) -> Station {
+  if side is :a { @a } else { @b }
+}
+
+// Whether one station has had these bytes since an earlier state, and the other has had nothing.
+spec fn Session.has_read(self, earlier: Session, side: Side, bytes: [u8]) -> Bool {
+  @station(side).bytes == earlier.station(side).bytes + bytes
+    and if side is :a { identical(@b, earlier.b) } else { identical(@a, earlier.a) }
+}
+
+pub spec fn Session.is_open(self, side: Side) -> Bool { @station(side).is_open }
 
 pub fn Session.new(delay: Delay, width: Width, progress_interval: Interval? = none) -> Session {
   claim result.a.bytes == []
@@ -443,42 +374,4 @@ pub fn Session.add<E>(edit self, tally: Tally, tell: fn(News) fails E) {
 
   matcher.add(tally.counts, tally.from, tally.until)
   @tallies = proof_only(@tallies + [tally])
-}
-
-proof fn starts_right(m: Measurement, matcher: Matcher, a: Track, b: Track, tallies: [Tally]) {
-  require may_measure(m, matcher, a, b),
-    matcher.now == matcher.start,
-    matcher.time_owed == 0,
-    matcher.counts == Counts {}
-  require a.has_passed_only(matcher.start), b.has_passed_only(matcher.start + m.delay)
-  claim is_right(m, matcher, a, b, tallies)
-
-  starts_from_zero(m)
-}
-
-// Once both runs have ended, they can be only one measurement, and nothing later is usable.
-proof fn has_counted_all(session: Session, matcher: Matcher) {
-  m = session.measurement(matcher)
-  a = session.a.track
-  b = session.b.track
-  counted = matcher.now - matcher.time_owed
-
-  require a.has_ended,
-    b.has_ended,
-    counted >= a.known_until,
-    counted >= matcher.start,
-    matcher.window.width == session.width
-
-  claim may_measure(m, matcher, a, b)
-  claim every until: i128 {
-    if until >= counted { Counts {}.have_added(Counts {}, m, counted, until) }
-  } by {
-    prove every time in counted..until { not m.is_usable(time) } by {
-      follows_notice(m.a.notices, m.a.notices.size, time)
-    }
-
-    lost_time_adds_nothing(m, Counts {}, counted, until)
-  }
-
-  prove m.a == a.run() and m.b == b.run()
 }

@@ -1,3 +1,4 @@
+// The lemmas behind the rules.
 part of rules
 
 proof fn moves_on(m: Measurement, i: Int, later: Int) {

@@ -1,0 +1,57 @@
+// Why a session's counts stay right as its streams arrive.
+part of session
+
+proof fn reads_more(bytes: [u8], more: [u8]) {
+  start = Reading {}.after(bytes)
+  end = Reading {}.after(bytes + more)
+  claim end == start.after(more) and end.now() >= start.now()
+  claim run_in(end.tags).is_up_to(end.now()) and end.run().is_up_to(end.now())
+  claim has_all_before(run_in(start.tags).clicks, run_in(end.tags).clicks, start.now())
+  claim has_all_before(run_in(start.tags).notices, run_in(end.tags).notices, start.now())
+  claim if run_in(start.tags).notices.any(notice => notice.code == 2) { end.tags == start.tags }
+
+  reads_on(Reading {}, bytes, more)
+  reads_in_order(Reading {}, bytes)
+  reads_in_order(start, more)
+  splits_in_order(end.tags, end.now())
+  splits_later_tags(start.tags, end.tags, start.now())
+  prove every notice in run_in(end.tags).notices { notice.code <= 2 }
+}
+
+proof fn starts_right(m: Measurement, matcher: Matcher, a: Track, b: Track, tallies: [Tally]) {
+  require may_measure(m, matcher, a, b),
+    matcher.now == matcher.start,
+    matcher.time_owed == 0,
+    matcher.counts == Counts {}
+  require a.has_passed_only(matcher.start), b.has_passed_only(matcher.start + m.delay)
+  claim is_right(m, matcher, a, b, tallies)
+
+  starts_from_zero(m)
+}
+
+// Once both runs have ended, they can be only one measurement, and nothing later is usable.
+proof fn has_counted_all(session: Session, matcher: Matcher) {
+  m = session.measurement(matcher)
+  a = session.a.track
+  b = session.b.track
+  counted = matcher.now - matcher.time_owed
+
+  require a.has_ended,
+    b.has_ended,
+    counted >= a.known_until,
+    counted >= matcher.start,
+    matcher.window.width == session.width
+
+  claim may_measure(m, matcher, a, b)
+  claim every until: i128 {
+    if until >= counted { Counts {}.have_added(Counts {}, m, counted, until) }
+  } by {
+    prove every time in counted..until { not m.is_usable(time) } by {
+      follows_notice(m.a.notices, m.a.notices.size, time)
+    }
+
+    lost_time_adds_nothing(m, Counts {}, counted, until)
+  }
+
+  prove m.a == a.run() and m.b == b.run()
+}
