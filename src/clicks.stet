@@ -202,12 +202,10 @@ fn Clicks.commit_bursts(
   for n in first_burst..bursts.size {
     invariant from <= at <= to
       and (at == to or at == if n == first_burst { from } else { bursts[n - 1].end })
-    invariant @ranks == old @ranks and @end == old @end + at - from and @first == old @first
     invariant @added == old @added + clicks[..at - from]
 
     if at == to { break }
     end = min(bursts[n].end, to)
-    prove @written(bursts[n].epoch + epoch, end - at) == clicks[at - from..end - from]
     @commit(bursts[n].epoch + epoch, end - at)
     at = end
   }

@@ -240,7 +240,6 @@ simd fn rank_clicks(bytes: [u8], last_rank: u32, edit ranks: [u32]) -> Size {
   var last = last_row[15]
   while count < bytes.size / 4 {
     invariant count <= bytes.size / 4 and last == rank_before(last_rank, ranks, count)
-    invariant every k in 0..count { is_ranked(bytes, last_rank, ranks, k) }
 
     word = bytes.load_be32(4 * count)
     if not is_click(word) or word.rotate_left(4) <= last { break }

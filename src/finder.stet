@@ -40,7 +40,6 @@ pub fn Finder.look(edit self, edit a: Track, edit b: Track) -> Peak? {
   claim if was_behind { @is_ahead_of(a) and @is_ahead_of(b) }
 
   while @sample_end(a, b) is some(end) {
-    invariant a.is_on_from(old a) and b.is_on_from(old b)
     invariant if was_behind { @is_ahead_of(a) and @is_ahead_of(b) }
 
     if @find_peak_before(a, b, end) is some(peak) { return peak }

@@ -159,9 +159,6 @@ pub fn Matcher.advance(edit self, edit a: Track, edit b: Track, until: i128) {
   }
 
   while @now < until {
-    invariant old @now <= @now <= max(old @now, until)
-      and a.is_on_from(old a)
-      and b.is_on_from(old b)
     invariant every m: Measurement {
       if (old self).can_reach(m, old a, old b, until) {
         @is_in(m, a, b)
@@ -252,8 +249,6 @@ pub fn Matcher.quiet_time(self, a: Track, b: Track) -> i128? {
 
   var time = @horizon(a, b)
   for _ in 0..256 {
-    invariant if in_order(a.clicks.added) and in_order(b.clicks.added) { time <= @horizon(a, b) }
-
     if time <= @now { return @now }
     (a_last, b_last) = (last_before(a.clicks, time), last_before(b.clicks, time + @window.delay))
     lasts: List<i128?> = [a_last, b_last.map(last => last - @window.delay)]
@@ -316,12 +311,6 @@ pub fn Matcher.hand_over(
       @is_in(m, a, b) and matcher.can_reach(m, a_part, b_part, quiet_time)
     }
   } by {
-    prove in_order((old a).clicks.added)
-      and in_order((old a).notices)
-      and a.is_part_of(m.a, quiet_time)
-    prove in_order((old b).clicks.added)
-      and in_order((old b).notices)
-      and b.is_part_of(m.b, quiet_time + m.delay)
     skips_to_gap(
       m,
       place_of((old a).clicks, (old b).clicks, old @now),
@@ -386,7 +375,6 @@ fn Matcher.count_usable(edit self, edit a: Clicks, edit b: Clicks, end: i128) {
     counts_usable_clicks(m, m.a.clicks, 0, @now, end, from.a + a_waiting, last.a)
     counts_usable_clicks(m, m.b.clicks, m.delay, @now, end, from.b + b_waiting, last.b)
     outcomes_add_up(m, 0, from.a, a.passed())
-    prove place_of(a, b, end).is_drained(m)
     prove every kind in 0..16 {
       m.pairs_before(end, kind) - m.pairs_before(@now, kind)
         == outcomes_in(m, kind, from.a, a.passed())
@@ -420,10 +408,6 @@ fn Matcher.count_pairs(
   var a_count = a_size, b_count = b_size
   @outcomes.grow_to(min(a_count, batch_size) + clicks.slack, 0)
   while a_count > 0 and b_count > 0 {
-    invariant a.is_on_from(old a)
-      and b.is_on_from(old b)
-      and end.a == a.passed() + a_count
-      and end.b == b.passed() + b_count
     invariant every m: Measurement {
       if can_pair_up(m, @window, old a, old b, end) {
         can_pair_up(m, @window, a, b, end)
@@ -447,20 +431,9 @@ fn Matcher.count_pairs(
         }
       }
 
-      spec from = place_of(a, b, end.time)
       a_burst = a.front(min(a_count, batch_size - filled))
       b_burst = b.front(b_count)
-      prove every m: Measurement {
-        if can_pair_up(m, @window, a, b, end) { merge.are_next(m, from, a_burst, b_burst, @window) }
-      }
-
       settled = merge.pair_up(a_burst, b_burst, @window, edit @outcomes[filled..])
-      prove every m: Measurement {
-        if can_pair_up(m, @window, a, b, end) {
-          merge.are_paired(m, from, settled, @outcomes[filled..])
-        }
-      }
-
       a.drop(settled.a)
       b.drop(settled.b)
       (a_count, b_count, filled) = (a_count - settled.a, b_count - settled.b, filled + settled.a)

@@ -46,7 +46,6 @@ pub inline fn pair_up(a: Ranks, b: Ranks, window: Window, edit outcomes: [u8]) -
     at = pair_rows(a.ranks, a.count, b.ranks, b.count, limits, edit outcomes, bursts)
   } else {
     while at.a < a.count and at.b < b.count {
-      invariant at.a <= a.count and at.b <= b.count
       invariant if bursts.are_sound() { bursts.are_settled(at.a, at.b, outcomes) }
 
       at = step(a.ranks, b.ranks, at, limits, edit outcomes, bursts)
@@ -58,7 +57,6 @@ pub inline fn pair_up(a: Ranks, b: Ranks, window: Window, edit outcomes: [u8]) -
       if are_next(m, from, a, b, window) { are_paired(m, from, at, outcomes) }
     }
   } by {
-    are_part_of_whole(bursts, m, from, a, b, window)
     pairs_as_whole(bursts, m, from, at, outcomes)
   }
 
@@ -115,6 +113,7 @@ simd fn pair_rows(
   for k in 0..16 { offsets[k] = u32.wrap(16 * limits.low - 5 * (k % 4)) }
 
   while i < a_count and j < b_count {
+    // A's first i clicks have their outcomes, and the rest all have targets.
     invariant if bursts.are_sound() { bursts.are_settled(i, j, outcomes) }
     invariant if bursts.are_sound() and i < a_count and j < b_count { a[i] / 16 + limits.low >= 1 }
 
@@ -141,7 +140,6 @@ simd fn pair_rows(
         }
 
         row_is_independent(bursts, i, j, i + 16)
-        prove bursts.are_settled(i + 16, j, outcomes)
       }
 
       i += row_size
@@ -170,11 +168,8 @@ simd fn pair_rows(
     too_early = masks.bitmask_x32(k => others[k] < last_target)
     proof if bursts.are_sound() {
       prove size >= 1 and every k in i..i + size { bursts.is_in_reach(k, j) }
-      prove every k in i..i + size - 1 { not bursts.clashes(k, bursts.seek(k, j)) }
       row_is_independent(bursts, i, j, i + size - 1)
       counts_low_bits(too_early, bursts.seek(i + size - 1, j) - j)
-      prove bursts.first_free(i + size)
-        == j + too_early.count_ones() + Int((row.pairs >> (size - 1)) & 1)
       prove bursts.are_settled(i + size, bursts.first_free(i + size), outcomes)
     }
 
@@ -298,8 +293,6 @@ inline fn gaps_to(others: [u32; reach], targets: [u32; row_size]) -> [u32; row_s
   }
 
   for k in 0..row_size {
-    invariant every lane in 0..k { is_gap(others, targets[lane], gaps[lane]) }
-
     proof takes_nearer(others, targets[k], at[k])
     gaps[k] =
       min(others[Int(at[k] & 31)] -% targets[k], others[Int((at[k] | 1) & 31)] -% targets[k])

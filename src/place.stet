@@ -1,7 +1,7 @@
 // How far a count has got through a Measurement, and how it may move on. Only claims use this.
 part proofs/place
 
-import ./rules { Measurement, stays_too_early }
+import ./rules { Measurement }
 
 // How many of each station's clicks have been dealt with, and the time that has been reached.
 pub spec data Place { a: Int, b: Int, time: Int }

@@ -134,12 +134,6 @@ pub proof fn lost_time_is_excluded(m: Measurement, time: Int, n: Int) {
       max(m.a_time(i), m.b_time(j)) < time or min(m.a_time(i), m.b_time(j)) > time
     }
   }
-
-  if is_lost(m.a.notices, n, time) {
-    follows_notice(m.a.notices, n + 1, time)
-  } else {
-    follows_notice(m.b.notices, n + 1, time + m.delay)
-  }
 }
 
 // Whether notice n is a loss or the end, and is the latest at this time.

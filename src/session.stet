@@ -11,7 +11,7 @@ import ./pairing { Width, Window }
 import ./reading {
   Reading, has_all_before, reads_in_order, reads_on, run_in, splits_in_order, splits_later_tags,
 }
-import ./rules { Measurement, follows_notice }
+import ./rules { Measurement }
 import ./span { Picos }
 import ./track { Piece, Track }
 import ./wire { Side, Time }

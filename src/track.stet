@@ -5,7 +5,7 @@ import ./reading {
   Reading, Run, Tag, adds_clicks, adds_later_tags, reads_apart, in_order, has_all_before,
   damage_is_final, reads_in_parts, run_in, tag_of,
 }
-import ./rules { follows_notice, was_recording }
+import ./rules { was_recording }
 import ./wire { Event, Time }
 
 // From this time on, the station is recording or it isn't.
@@ -133,7 +133,6 @@ fn Track.decode(edit self, edit decoder: Decoder, piece: [u8]) {
   var at: Size = 0
   while at < piece.size {
     invariant at <= piece.size and decoder.reading() == start.after(piece[..at])
-    invariant @has_got(decoder.given) and @passed() == (old self).passed()
 
     spec before = decoder.given
     count = decoder.feed_clicks(piece[at..], edit @clicks.room((piece.size - at) / 4))
@@ -142,7 +141,6 @@ fn Track.decode(edit self, edit decoder: Decoder, piece: [u8]) {
     proof adds_clicks(before, clicks)
     @clicks.commit(decoder.epoch, count)
     @click_count += count
-    prove @has_got(decoder.given)
     proof reads_in_parts(start, piece, at, at + 4 * count)
     at += 4 * count
 
@@ -278,9 +276,6 @@ fn Track.add_edges(edit self, later: Track, epoch: Time) {
 
   for at, edge in later.edges {
     invariant @notices == old @notices + later.notices[..at].map(notice => notice.later_by(epoch))
-    invariant @clicks.added == old @clicks.added
-      and @has_ended == old @has_ended
-      and @passed() == (old self).passed()
 
     @add(Event { time: epoch + edge.time, kind: if edge.is_recording { :resume } else { :loss } })
   }
@@ -339,9 +334,6 @@ pub proof fn knows_recording(earlier: Track, track: Track, run: Run, now: Int, u
   claim every time in now..until { was_recording(run.notices, time) == track.is_recording }
 
   prove in_order(track.notices)
-  prove every time in now..until { was_recording(run.notices, time) == track.is_recording } by {
-    follows_notice(run.notices, track.passed().1, time)
-  }
 }
 
 // Afterward, is_recording says whether the station was recording at this time.
@@ -377,7 +369,6 @@ pub fn Track.take_before(edit self, time: i128) -> Track {
   while @edges.first() is some(edge) and edge.time <= time {
     invariant edges.items() + @edges.items() == old @edges.items()
     invariant every passed in edges.items() { passed.time <= time }
-    invariant @is_recording == (edges.items().last()?.is_recording else is_recording)
 
     edges.push_back(edge)
     @is_recording = edge.is_recording

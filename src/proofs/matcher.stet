@@ -72,8 +72,6 @@ proof fn outcomes_add_up(m: Measurement, from: Int, middle: Int, to: Int) {
     outcomes_in(m, kind, from, to)
       == outcomes_in(m, kind, from, middle) + outcomes_in(m, kind, middle, to)
   }
-
-  range_list_join(from, middle, to)
 }
 
 // The pairs that are in the past are those of the clicks that have been dealt with.
@@ -86,7 +84,6 @@ proof fn pairs_so_far(m: Measurement, place: Place, kind: Int) {
     m.is_paired_before(i, place.time) == (i < place.a and m.partner(i) is not none)
   }
 
-  range_list_join(0, place.a, m.a.clicks.size)
   count_same(
     range_list(0, place.a),
     i => m.is_paired_before(i, place.time) and m.outcome(i) == kind,
@@ -156,11 +153,6 @@ proof fn skips_to_start(
     b.passed_notices(old_b, m.start + m.delay)
   claim matcher.is_in(m, a, b) and (until <= m.start or is_ready(m, matcher, a, b, until))
 
-  prove in_order(a.clicks.added)
-    and in_order(a.notices)
-    and in_order(b.clicks.added)
-    and in_order(b.notices)
-
   if until > m.start {
     skips_to_gap(
       m,
@@ -178,12 +170,6 @@ pub proof fn lost_time_adds_nothing(m: Measurement, counts: Counts, from: Int, u
   prove every i in 0..m.a.clicks.size {
     m.is_paired_before(i, until) == m.is_paired_before(i, from)
   }
-
-  prove every kind in 0..16 { m.pairs_before(until, kind) == m.pairs_before(from, kind) }
 }
 
-pub proof fn starts_from_zero(m: Measurement) {
-  claim Counts {}.are_totals(m, m.start)
-
-  prove every i in 0..m.a.clicks.size { not m.is_paired_before(i, m.start) }
-}
+pub proof fn starts_from_zero(m: Measurement) { claim Counts {}.are_totals(m, m.start) }

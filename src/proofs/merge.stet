@@ -97,11 +97,7 @@ proof fn row_is_independent(bursts: Bursts, i: Int, j: Int, last: Int) {
   decreases last
   claim every k in i..last + 1 { bursts.candidate(k) == bursts.seek(k, j) }
 
-  if i < last {
-    row_is_independent(bursts, i, j, last - 1)
-    prove every y in j..bursts.first_free(last) { bursts.difference(last, y) < bursts.low }
-    prove bursts.candidate(last) == bursts.seek(last, j)
-  }
+  if i < last { row_is_independent(bursts, i, j, last - 1) }
 }
 
 proof fn counts_low_bits(mask: u32, count: Int) {
@@ -139,8 +135,6 @@ proof fn narrows(others: [u32; 32], target: u32, at: u32, level: Int) {
     if others[Int((at | (half - 1)) & 31)] < target { at | half } else { at },
     level + 1,
   )
-
-  cases level
 }
 
 spec fn is_gap(others: [u32; 32], target: u32, gap: u32) -> Bool {
@@ -179,14 +173,8 @@ proof fn finds_candidate(bursts: Bursts, i: Int, j: Int, others: [u32; 32], targ
   require is_gap(others, target, gap)
   claim bursts.has_gap(i, j, gap)
 
-  first = bursts.seek(i, j) - j
-  prove first < 32 and j + first < bursts.b.size
+  // B's ranks end in 4 to 7, so the change to a target's last bits moves it past none of them.
   prove target == 16 * (bursts.a[i] / 16 + bursts.low) + 4 - 4 * Int(bursts.a[i] % 4)
-  prove every k in 0..32 {
-    if k < first { others[k] < target } else { others[k] >= others[first] >= target }
-  }
-
-  prove gap == others[first] - target
 }
 
 proof fn sees_clash(bursts: Bursts, i: Int, j: Int, gap: u32) {
@@ -212,35 +200,6 @@ spec fn Bursts.are_part_of(self, m: Measurement, from: Place) -> Bool {
     }
 }
 
-proof fn are_part_of_whole(
-  bursts: Bursts,
-  m: Measurement,
-  from: Place,
-  a: Ranks,
-  b: Ranks,
-  window: Window,
-) {
-  offset = window.delay - (b.epoch - a.epoch)
-
-  require are_next(m, from, a, b, window),
-    bursts.a == a.ranks[..a.count],
-    bursts.b == b.ranks[..b.count]
-  require bursts.low == min(max(offset - window.width, -wire.period), wire.period)
-  require bursts.high == min(max(offset + window.width, -wire.period), wire.period)
-
-  claim bursts.are_sound() and bursts.are_part_of(m, from)
-
-  prove every i in 0..a.count {
-    every j in 0..b.count {
-      m.b_time(from.b + j) - m.a_time(from.a + i) == bursts.difference(i, j) - offset
-        and m.is_all_usable(
-          min(m.a_time(from.a + i), m.b_time(from.b + j)),
-          max(m.a_time(from.a + i), m.b_time(from.b + j)) + 1,
-        )
-    }
-  }
-}
-
 proof fn seeks_as_whole(bursts: Bursts, m: Measurement, from: Place, i: Int, j: Int) {
   require bursts.are_part_of(m, from), 0 <= i < bursts.a.size, 0 <= j <= bursts.b.size
   decreases bursts.b.size - j
@@ -259,11 +218,7 @@ proof fn follows_whole(bursts: Bursts, m: Measurement, from: Place, i: Int) {
   claim lines_up(m, from.a + i, from.b + bursts.first_free(i))
   claim every k in 0..i { m.candidate(from.a + k) == from.b + bursts.candidate(k) }
 
-  if i > 0 {
-    follows_whole(bursts, m, from, i - 1)
-    seeks_as_whole(bursts, m, from, i - 1, bursts.first_free(i - 1))
-    prove m.first_free(from.a + i) == from.b + bursts.first_free(i)
-  }
+  if i > 0 { follows_whole(bursts, m, from, i - 1) }
 }
 
 proof fn pairs_as_whole(bursts: Bursts, m: Measurement, from: Place, at: Pair, outcomes: [u8]) {
@@ -271,11 +226,5 @@ proof fn pairs_as_whole(bursts: Bursts, m: Measurement, from: Place, at: Pair, o
   claim are_paired(m, from, at, outcomes)
 
   follows_whole(bursts, m, from, at.a)
-  if at.a < bursts.a.size {
-    seeks_as_whole(bursts, m, from, at.a, at.b)
-    seeks_as_whole(bursts, m, from, at.a, bursts.first_free(at.a))
-  }
-
-  prove lines_up(m, from.a + at.a, from.b + at.b)
-  prove every i in from.a..from.a + at.a { m.candidate(i) == from.b + bursts.candidate(i - from.a) }
+  if at.a < bursts.a.size { seeks_as_whole(bursts, m, from, at.a, at.b) }
 }

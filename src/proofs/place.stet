@@ -22,11 +22,7 @@ proof fn stays_before_gap(m: Measurement, from: Place, i: Int, j: Int, time: Int
     if m.partner(k) is some(y) { y < j }
   }
 
-  if x > from.a {
-    stays_before_gap(m, from, i, j, time, x - 1)
-    prove not m.is_too_early(x - 1, j)
-    prove from.b <= m.candidate(x - 1) <= j
-  }
+  if x > from.a { stays_before_gap(m, from, i, j, time, x - 1) }
 }
 
 // What's before a gap has no bearing on what's after it, however it's dealt with.
@@ -42,11 +38,6 @@ pub proof fn crosses_gap(m: Measurement, from: Place, to: Place, time: Int) {
 
   stays_before_gap(m, from, to.a, to.b, time, to.a)
   partners_are_waiting(m, from.a, from.b, to.a)
-  if to.a < m.a.clicks.size {
-    prove every y in from.b..to.b { m.is_too_early(to.a, y) }
-    prove m.seek(to.a, from.b) == m.seek(to.a, to.b)
-    if to.a > from.a { prove m.seek(to.a, m.first_free(to.a)) == m.seek(to.a, to.b) }
-  }
 }
 
 // All of the clicks before a gap may be dropped, or left for another core.

@@ -71,8 +71,6 @@ pub proof fn reads_in_order(start: Reading, bytes: [u8]) {
 
 pub proof fn reads_on(start: Reading, bytes: [u8], more: [u8]) {
   claim start.after(bytes).after(more) == start.after(bytes + more)
-
-  reads_in_parts(start, bytes + more, bytes.size, bytes.size + more.size)
 }
 
 pub proof fn splits_in_order(tags: [Tag], now: Int) {
@@ -86,8 +84,6 @@ pub proof fn splits_in_order(tags: [Tag], now: Int) {
     last = tags[tags.size - 1]
     splits_in_order(earlier, now)
     prove run_in(tags) == run_in(earlier).with_tag(last)
-    prove every tag in run_in(earlier).clicks { tag.is_before(last) }
-    prove every tag in run_in(earlier).notices { tag.is_before(last) and tag.code != 2 }
   }
 }
 
@@ -97,10 +93,5 @@ pub proof fn splits_later_tags(tags: [Tag], all: [Tag], time: Int) {
   claim has_all_before(run_in(tags).clicks, run_in(all).clicks, time)
   claim has_all_before(run_in(tags).notices, run_in(all).notices, time)
 
-  if all.size > tags.size {
-    splits_later_tags(tags, all[..all.size - 1], time)
-    prove run_in(all) == run_in(all[..all.size - 1]).with_tag(all[all.size - 1])
-  } else {
-    prove all == tags
-  }
+  if all.size > tags.size { splits_later_tags(tags, all[..all.size - 1], time) }
 }

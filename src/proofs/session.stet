@@ -46,12 +46,6 @@ proof fn has_counted_all(session: Session, matcher: Matcher) {
   claim every until: i128 {
     if until >= counted { Counts {}.have_added(Counts {}, m, counted, until) }
   } by {
-    prove every time in counted..until { not m.is_usable(time) } by {
-      follows_notice(m.a.notices, m.a.notices.size, time)
-    }
-
     lost_time_adds_nothing(m, Counts {}, counted, until)
   }
-
-  prove m.a == a.run() and m.b == b.run()
 }
