@@ -29,6 +29,7 @@ pub type Clicks {
   // The ranks in use stand for the last clicks that were added, exactly.
   claim stand_for(@ranks, @bursts, @first_burst, @first, @added[@added.size - (@end - @first)..])
 
+// The bursts in use share out the ranks in use, and each has another epoch than the one before.
 spec fn are_bursts(bursts: [Burst], first_burst: Int, first: Int, end: Int) -> Bool {
   (every n, burst in bursts {
     (burst.end > first) == (n >= first_burst)
@@ -67,6 +68,7 @@ pub spec fn Clicks.passed(self) -> Int { @added.size - (@end - @first) }
 
 pub spec fn Clicks.held(self) -> [Tag] { @added[@passed()..] }
 
+// Whether it differs from an earlier state only by having dropped more.
 pub spec fn Clicks.is_on_from(self, earlier: Clicks) -> Bool {
   @added == earlier.added and @passed() >= earlier.passed()
 }

@@ -454,8 +454,8 @@ fn Matcher.count_pairs(
 fn drop_before(edit a: Track, edit b: Track, time: i128, delay: Int) {
   claim a.is_on_from(old a)
     and b.is_on_from(old b)
-    and a.passed().1 == (old a).passed().1
-    and b.passed().1 == (old b).passed().1
+    and a.passed().notices == (old a).passed().notices
+    and b.passed().notices == (old b).passed().notices
   claim every m: Measurement {
     if m.is_sound()
         and m.delay == delay

@@ -74,6 +74,8 @@ pub spec fn are_next(m: Measurement, from: Place, a: Ranks, b: Ranks, window: Wi
     and Place { a: from.a + a.count, b: from.b + b.count, time: from.time }.is_behind(m)
 }
 
+// Whether the settled clicks have their outcomes, and the place after them is as good as `from`
+// was.
 pub spec fn are_paired(m: Measurement, from: Place, settled: Pair, outcomes: [u8]) -> Bool {
   Place { a: from.a + settled.a, b: from.b + settled.b, time: from.time }.is_settled(m)
     and settled.a <= outcomes.size

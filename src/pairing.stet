@@ -1,5 +1,5 @@
-// Pairs up the clicks of two stations. This is the plain version, which is proved. `count` runs the
-// quicker one in merge.stet, and the tests compare the two.
+// Pairs up the clicks of two stations. This is the plain version, which only the tests use. `count`
+// runs the quicker one in merge.stet.
 import ./span { Picos }
 import ./wire { Time }
 

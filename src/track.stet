@@ -1,9 +1,11 @@
 // What has been decoded of one station's run, and isn't dealt with yet.
+part track_terms
+
 import ./clicks { Clicks }
 import ./decoder { Decoder }
 import ./reading {
-  Reading, Run, Tag, adds_clicks, adds_later_tags, reads_apart, in_order, has_all_before,
-  damage_is_final, reads_in_parts, run_in, tag_of,
+  Reading, Run, Tag, adds_clicks, adds_later_tags, damage_is_final, has_all_before, in_order,
+  reads_apart, reads_in_parts, run_in, tag_of,
 }
 import ./rules { was_recording }
 import ./wire { Event, Time }
@@ -20,7 +22,8 @@ pub type Track {
   pub readonly click_count: Int = 0,
   lost_since: Time? = none,
   pub readonly lost_time: i128 = 0,
-  // All so far, even those that are passed.
+
+  // Every notice so far, even those whose edges have been passed.
   pub readonly notices: ProofOnly<List<Tag>> = proof_only([]),
 }
   // The edges are the last of the notices, and is_recording is what the one before them said.
@@ -33,68 +36,6 @@ pub type Track {
 
 spec fn Edge.is_notice(self, notice: Tag) -> Bool {
   @time == notice.time and 0 <= notice.code <= 2 and @is_recording == (notice.code == 0)
-}
-
-// All that has arrived, including what has been dealt with.
-pub spec fn Track.run(self) -> Run { Run { clicks: @clicks.added, notices: @notices } }
-
-// How many clicks and notices have been dealt with.
-pub spec fn Track.passed(self) -> (Int, Int) { (@clicks.passed(), @notices.size - @edges.size) }
-
-// Whether it has the first of a run's clicks and notices, and has passed no notice after `now`.
-pub spec fn Track.is_part_of(self, run: Run, now: Int) -> Bool {
-  @clicks.added.is_prefix_of(run.clicks)
-    and @notices.is_prefix_of(run.notices)
-    and every k in 0..@passed().1 { @notices[k].time <= now }
-}
-
-pub spec fn Track.has_all_before(self, run: Run, time: Int) -> Bool {
-  has_all_before(@clicks.added, run.clicks, time) and has_all_before(@notices, run.notices, time)
-}
-
-// Whether the whole run could turn out to be this one.
-pub spec fn Track.may_become(self, run: Run) -> Bool {
-  @has_all_before(run, @known_until) and if @has_ended { run == @run() }
-}
-
-pub spec fn Track.has_passed_only(self, time: Int) -> Bool {
-  (every k in 0..@passed().0 { @clicks.added[k].time < time })
-    and every k in 0..@passed().1 { @notices[k].time <= time }
-}
-
-// Whether it differs from an earlier state only by what has arrived since, which was in order.
-pub spec fn Track.extends(self, earlier: Track) -> Bool {
-  @passed() == earlier.passed()
-    and @known_until >= earlier.known_until
-    and earlier.has_all_before(@run(), earlier.known_until)
-    and if earlier.has_ended { @has_ended and @run() == earlier.run() }
-}
-
-// Whether it differs from an earlier state only by having dealt with more.
-pub spec fn Track.is_on_from(self, earlier: Track) -> Bool {
-  @run() == earlier.run()
-    and @known_until == earlier.known_until
-    and @has_ended == earlier.has_ended
-    and @passed().0 >= earlier.passed().0
-    and @passed().1 >= earlier.passed().1
-}
-
-// Whether the clicks that it has dealt with since an earlier state are just those before a time.
-pub spec fn Track.passed_clicks(self, earlier: Track, time: Int) -> Bool {
-  not in_order(@clicks.added) or every k, click in @clicks.added {
-    if k >= earlier.passed().0 { (click.time < time) == (k < @passed().0) }
-  }
-}
-
-// The same for the notices up to a time, including that time.
-pub spec fn Track.passed_notices(self, earlier: Track, time: Int) -> Bool {
-  not in_order(@notices) or every k, notice in @notices {
-    if k >= earlier.passed().1 { (notice.time <= time) == (k < @passed().1) }
-  }
-}
-
-pub spec fn Track.has_got(self, tags: [Tag]) -> Bool {
-  @run() == run_in(tags) and @has_ended == @notices.any(notice => notice.code == 2)
 }
 
 pub fn Track.new() -> Track { Track {} }
@@ -157,6 +98,7 @@ fn Track.decode(edit self, edit decoder: Decoder, piece: [u8]) {
   }
 }
 
+// This is apart from `decode` so that its closure has a small proof of its own.
 inline fn Track.feed_plainly(edit self, edit decoder: Decoder, bytes: [u8]) {
   proved require @has_got(decoder.given)
   claim Reading { ..decoder.reading(), is_damaged: fails } == (old decoder).reading().after(bytes)
@@ -180,7 +122,9 @@ pub type Piece {
 }
   claim @head.is_prefix_of(@bytes)
   claim @after_all.reading() == @after_head.reading().restarted().after(@bytes[@head.size..])
-  claim @track.has_got(@after_all.given) and @track.passed() == (0, 0) and not @track.has_ended
+  claim @track.has_got(@after_all.given)
+    and @track.passed() == Passed { clicks: 0, notices: 0 }
+    and not @track.has_ended
 
 // A wrong guess has almost always failed, or fallen into step with the records, within this.
 const head_size = 64
@@ -268,7 +212,7 @@ fn Track.add_events(edit self, events: [Event], given: ProofOnly<List<Tag>>) {
 }
 
 fn Track.add_edges(edit self, later: Track, epoch: Time) {
-  proved require later.passed().1 == 0 and not later.notices.any(notice => notice.code == 2)
+  proved require later.passed().notices == 0 and not later.notices.any(notice => notice.code == 2)
   claim @notices == old @notices + later.notices.map(notice => notice.later_by(epoch))
   claim @clicks.added == old @clicks.added
     and @has_ended == old @has_ended
@@ -325,17 +269,6 @@ fn Track.add_edge(edit self, edge: Edge, notice: ProofOnly<Tag>) {
   @notices = proof_only(@notices + [notice])
 }
 
-// Once its edges up to `now` are passed, a track knows whether its station was recording.
-pub proof fn knows_recording(earlier: Track, track: Track, run: Run, now: Int, until: Int) {
-  require run.is_in_order(), earlier.is_part_of(run, now), earlier.has_all_before(run, until)
-  require track.is_on_from(earlier), track.passed_notices(earlier, now)
-  require if track.edges.first() is some(edge) { until <= edge.time }
-  claim track.is_part_of(run, now)
-  claim every time in now..until { was_recording(run.notices, time) == track.is_recording }
-
-  prove in_order(track.notices)
-}
-
 // Afterward, is_recording says whether the station was recording at this time.
 pub fn Track.pass_edges(edit self, time: i128) {
   claim @is_on_from(old self)
@@ -360,7 +293,7 @@ pub fn Track.skip_to(edit self, time: i128) {
 pub fn Track.take_before(edit self, time: i128) -> Track {
   claim @is_on_from(old self) and @passed_clicks(old self, time) and @passed_notices(old self, time)
   claim result.run()
-    == Run { clicks: @clicks.added[..@passed().0], notices: @notices[..@passed().1] }
+    == Run { clicks: @clicks.added[..@passed().clicks], notices: @notices[..@passed().notices] }
   claim result.passed() == (old self).passed()
 
   clicks = @clicks.take_first(@clicks.count_before(time))
