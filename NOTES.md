@@ -11,7 +11,8 @@
 ## Rules that must always hold
 1. No click belongs to more than one pair.
 2. The two clicks of a pair are within the window of each other, after correcting for the delay.
-3. No pair is missed: there's no way to make more pairs from the usable clicks.
+3. No pair is missed: there's no way to make more pairs from the usable clicks, unless one straddles
+   a loss.
 4. Time that's lost at either station is excluded at both, from the pairs and from the usable time.
 5. A rebuilt timestamp is exact, however many rollovers came before it.
 6. The results don't depend on how the bytes arrive, even if a read ends in the middle of a record,

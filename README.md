@@ -62,27 +62,47 @@ very wide window has to hold the clicks that are waiting in it. A search that fi
 
 ## What's proved
 
-These proofs are about the plain decoder and the plain pairing. `count` runs quicker versions of
-both, which are only tested against them.
+These proofs are about the code that `count` and `dump` run, vector code included. They hold for any
+bytes, wherever the reads end. src/reading.stet says what a stream's bytes mean, src/rules.stet says
+what has to be found in two runs, and the claim on `Session.counts` ties the program to both.
 
-- The timestamps that `dump` prints are rebuilt exactly. For any stream that it accepts, the plain
-  decoder gives each record's counter plus all the rollovers before it, once and in order, wherever
-  the reads end. Times have 124 bits. That limit is checked at run time, and it would take exabytes
-  of rollovers to reach.
-- In the plain pairing of a batch of clicks, no click is in two pairs, and each pair is within the
-  window after the delay. If the batch is in order of time, no two clicks that could be a pair are
-  both left without a partner.
+- **Decoding.** Each record gives one event, in order, with its exact time, its kind and its
+  detector, after any number of rollovers. That holds for a piece of a file that's decoded out of
+  order too.
+- **Damage.** A stream is refused just when it breaks the format or stops before its end record, and
+  its run then ends at the last good record. `count` and `dump` exit with 0 only if neither happened.
+- **The counts.** The final pairs by detector, usable time and usable clicks are exactly those of
+  the two whole runs, however they were cut into batches. In those counts:
+  - No click is in two pairs.
+  - Each pair is within the window, after the delay.
+  - Time that's lost at either station is excluded at both. It isn't usable time, and no pair has a
+    click in it or straddles it. All other time in which both stations were recording is usable,
+    apart from what the search for the delay skipped.
+  - No other choice of partners that keeps those three rules makes more pairs.
+- **Several cores.** A stretch that's cut off for another core gets exactly the counts that the
+  whole runs have in that time, and what's left is counted as if nothing had been cut off.
+
+The proofs start at the bytes that a session is given, with its window and delay, and stop at the
+numbers that it returns. They don't show that it returns: nothing proves that `count` never panics or
+hangs. With several cores, they take it that the counts which are handed in came from this session's
+own stretches.
+
+## What's checked as it runs
+
+If one of these fails, the program stops.
+
+- Each stretch's counts are added once and in order, and none is missing from the final counts.
+- Times fit in 124 bits, which it would take exabytes of rollovers to exceed.
 
 ## What's only tested
 
-- That `count` rebuilds the same times and finds the same damage as the plain decoder, though it
-  takes clicks sixteen at a time, and decodes the pieces of a file out of order.
-- That `count` makes the same pairs as the plain pairing, on thousands of generated runs.
-- Cutting the streams into batches, and adding up the counts. That includes not offering a paired
-  click again, excluding lost time at both stations, and the usable time. They're compared with a
-  plain model on thousands of crowded runs, fed a few bytes at a time.
-- That several cores give what one does, in whatever order they finish.
-- That no other choice of partners makes more pairs, against a search of every choice.
-- Each record's kind and detector, and which streams the decoder accepts or refuses.
-- Finding the delay, whose histogram and peak are compared with a plain version's.
+- Reading the options and the files, and giving each station's bytes to the session once and in
+  order. That includes sharing out the work, with cores that finish in any order and reads that fail.
+- Finding the delay, whose histogram and peak are compared with a plain version's, and how much time
+  the search skips. The proofs hold for whatever delay and start it chooses.
+- The running totals of `--every`, and each station's own `run`, `lost` and `clicks`.
+- Which problem and which byte a report of damage names.
 - The simulator, and what's printed.
+
+The tests also compare the counts with a plain model and a plain pairing on thousands of generated
+runs, which would show a mistake that the code shared with src/rules.stet.
