@@ -70,7 +70,8 @@ what has to be found in two runs, and the claim on `Session.counts` ties the pro
   detector, after any number of rollovers. That holds for a piece of a file that's decoded out of
   order too.
 - **Damage.** A stream is refused just when it breaks the format or stops before its end record, and
-  its run then ends at the last good record. `count` and `dump` exit with 0 only if neither happened.
+  its run then ends at the last good record. `count` and `dump` exit with 0 only if neither
+  happened.
 - **The counts.** The final pairs by detector, usable time and usable clicks are exactly those of
   the two whole runs, however they were cut into batches. In those counts:
   - No click is in two pairs.
@@ -83,9 +84,9 @@ what has to be found in two runs, and the claim on `Session.counts` ties the pro
   whole runs have in that time, and what's left is counted as if nothing had been cut off.
 
 The proofs start at the bytes that a session is given, with its window and delay, and stop at the
-numbers that it returns. They don't show that it returns: nothing proves that `count` never panics or
-hangs. With several cores, they take it that the counts which are handed in came from this session's
-own stretches.
+numbers that it returns. They don't show that it returns: nothing proves that `count` never panics
+or hangs. With several cores, they take it that the counts which are handed in came from this
+session's own stretches.
 
 ## What's checked as it runs
 
@@ -97,7 +98,8 @@ If one of these fails, the program stops.
 ## What's only tested
 
 - Reading the options and the files, and giving each station's bytes to the session once and in
-  order. That includes sharing out the work, with cores that finish in any order and reads that fail.
+  order. That includes sharing out the work, with cores that finish in any order and reads that
+  fail.
 - Finding the delay, whose histogram and peak are compared with a plain version's, and how much time
   the search skips. The proofs hold for whatever delay and start it chooses.
 - The running totals of `--every`, and each station's own `run`, `lost` and `clicks`.
