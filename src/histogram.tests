@@ -66,6 +66,47 @@ test "wide bins don't mistake the sample's own length for a peak" {
   expect find_peak(random_times(1, count), random_times(2, count), wide) is none
 }
 
+// About two clicks a microsecond, in spells of recording. There may be long gaps between those.
+fn times_in_spells(edit rng: random.Rng) -> List<Time> {
+  spell_size = [300, 3000][rng.below(2)]
+  gap = [0, 1000, 30_000][rng.below(3)] * microsecond
+  var times = List<Time>(), now = 0
+  while times.size < 3000 {
+    now += rng.below(gap + 1)
+    for _ in 0..rng.between(50, spell_size) {
+      now += rng.between(1, microsecond)
+      times.push(Time(now))
+    }
+  }
+
+  times
+}
+
+test "unrelated stations have no peak, whenever they record and however they're searched" {
+  set_time_limit(120s)
+
+  var seeds_with_peaks = List<Int>()
+  for seed in 0..400 {
+    var rng = random.new(seed)
+    (a, b) = (times_in_spells(edit rng), times_in_spells(edit rng))
+    bin = 3.pow(rng.between(4, 18))
+    enough = [20_000, 300_000, 1 << 28][rng.below(3)]
+    var histogram = Histogram.new(Search { range: bin * rng.below(2000), bin }, enough)
+    if histogram.find_peak(first(clicks_of(a), a.size), first(clicks_of(b), b.size)) is not none {
+      seeds_with_peaks.push(seed)
+    }
+  }
+
+  expect seeds_with_peaks == []
+}
+
+test "a flash that all four detectors see at both stations is a peak, even among other clicks" {
+  flashes = List.filled_by(4000, n => Time(n / 4 * 10 * microsecond + n % 4))
+  a = (flashes + random_times(1, each(0, 20_000))).sorted()
+  b = (shifted(flashes, 5050) + random_times(2, a.size - flashes.size)).sorted()
+  expect find_peak(a, b, search) is some(peak) and (peak.delay - 5050).abs() <= 10
+}
+
 test "a delay outside the range isn't reported" {
   a = random_times(1, 2000)
   expect find_peak(a, shifted(a, each(1, -1) * (microsecond + each(300, 2400, 9000))), search)
