@@ -26,8 +26,8 @@
 - A pair never straddles a loss, even one that's shorter than the window.
 - The delay is found once, from the start of the streams, and isn't adjusted for drifting clocks.
 - A peak counts only if it leads the best peak elsewhere by five standard deviations, and has no
-  more than four differences for each click. So equal peaks, or bins that are far too wide, give no
-  delay.
+  more than four differences for each click that's in or next to it. So equal peaks, or bins that
+  are far too wide, give no delay.
 - The clicks that the delay was found from are paired too. But if about a million clicks of one
   station show no peak, that stretch is skipped with a warning, and the search starts again. Skipped
   time isn't usable, and its length is printed with the delay.

@@ -50,6 +50,27 @@ pub fn each_block(
   at
 }
 
+// How many clicks have a difference among these lags, at the station where fewer do.
+pub fn clicks_involved(a: Sample, b: Sample, lags: Lags) -> Int {
+  seen_from_b = Lags { lowest: 1 - lags.lowest - lags.span, span: lags.span }
+  min(a_clicks_involved(a, b, lags), a_clicks_involved(b, a, seen_from_b))
+}
+
+fn a_clicks_involved(a: Sample, b: Sample, lags: Lags) -> Int {
+  var involved = 0, budget = Int.max_value()
+  _ = each_block(a, b, lags, edit budget, block => {
+    var first: Size = 0
+    for time in block.a {
+      first = skip_before(block.b, first, time)
+      involved += Int(block.b.get(first) is some(b_time) and b_time < time + block.span)
+    }
+
+    0
+  })
+
+  involved
+}
+
 fn Sample.time_at(self, index: Size) -> i128 {
   @clicks.time_at(index) else panic("a sample's clicks are still held")
 }

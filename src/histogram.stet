@@ -19,7 +19,8 @@ const enough_differences = 1 << 28
 const sigmas = 5
 
 // A click has only one true partner. A peak with many more differences than clicks comes from bins
-// so wide that they show when the stations were recording, and not which clicks were pairs.
+// so wide that they show when the stations were recording, and not which clicks were pairs. Only
+// the clicks with a difference in or next to the peak count, since the rest say nothing about it.
 const max_height_per_click = 4
 
 // The delay is looked for from -range to range.
@@ -60,9 +61,13 @@ pub fn Histogram.clear(edit self) {
 pub fn Histogram.find_peak(edit self, a: Sample, b: Sample) -> Peak? {
   @grow_to(a, b)
   Highest { start, height, runner_up } = @counts.highest()
-  if height > max_height_per_click * min(a.to, b.to) { return none }
   lead = height - runner_up
   if lead <= 0 or lead * lead < sigmas * sigmas * (height + runner_up) { return none }
+
+  row = peak_bins * @search.bin
+  near = Lags { lowest: @lags.lowest + start * @search.bin - row, span: 3 * row }
+  clicks = differences.clicks_involved(Sample { ..a, to: @a_count }, b, near)
+  if height > max_height_per_click * clicks { return none }
 
   // The peak's tails may be just outside its highest bins.
   from = max(start - peak_bins / 2, 0)

@@ -14,9 +14,13 @@ pub fn find_peak(a: [Time], b: [Time], search: Search, enough: Int = 1 << 28) ->
   lowest = -bins_each_way * search.bin
   bins = bins_of(a, b, lowest, search.bin, 2 * bins_each_way, enough)
   (start, height, runner_up) = rows_of(bins)
-  if height > max_height_per_click * min(a.size, b.size) { return none }
   lead = height - runner_up
   if lead <= 0 or lead * lead < sigmas * sigmas * (height + runner_up) { return none }
+
+  near = lowest + (start - peak_bins) * search.bin
+  in_histogram = a[..clicks_taken(a, b, lowest, bins.size * search.bin, enough)]
+  clicks = clicks_involved(in_histogram, b, near, 3 * peak_bins * search.bin)
+  if height > max_height_per_click * clicks { return none }
 
   // The peak's tails may be just outside its highest bins.
   from = max(start - peak_bins / 2, 0)
@@ -25,6 +29,28 @@ pub fn find_peak(a: [Time], b: [Time], search: Search, enough: Int = 1 << 28) ->
   delay = weighted_mean(a, b, lowest + from * search.bin, search.bin, weights, enough)
   if delay.abs() > search.range + search.bin { return none }
   Peak { delay, height, runner_up }
+}
+
+// How many of A's first clicks have enough differences.
+fn clicks_taken(a: [Time], b: [Time], lowest: Int, span: Int, enough: Int) -> Size {
+  var total = 0
+  for at, time in a {
+    total += count_in(b, time + lowest, span)
+    if total >= enough { return at + 1 }
+  }
+
+  a.size
+}
+
+fn clicks_involved(a: [Time], b: [Time], lowest: Int, span: Int) -> Int {
+  min(
+    a.count(time => count_in(b, time + lowest, span) > 0),
+    b.count(time => count_in(a, time - lowest - span + 1, span) > 0),
+  )
+}
+
+fn count_in(times: [Time], from: i128, span: Int) -> Int {
+  times.partition_point(time => time < from + span) - times.partition_point(time => time < from)
 }
 
 // Bin k counts the differences from lowest + k * bin up to the next bin's.
