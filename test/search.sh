@@ -20,3 +20,11 @@ simulate --pairs 0 --noise 2000000
 finds_no_delay --range 1s --bin 100us
 simulate --pairs 0 --noise 2000000 --losses 10000 --loss-length 20ms --duration 2s
 finds_no_delay --range 1ms --bin 3us
+
+# A's first clicks have no partners, since B's run began after it would have seen them.
+simulate --delay -50ms
+"$PROGRAM" count a.tags b.tags --range 80ms --bin 10ns > out
+grep -E '^delay: -(50|50\.00000.*|49\.99999.*)ms' out
+simulate --delay -700us --pairs 5000000 --noise 25000000 --duration 50ms
+"$PROGRAM" count a.tags b.tags --range 800us > out
+grep -E '^delay: -(700|700\.0000.*|699\.9999.*)us' out
