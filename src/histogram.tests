@@ -45,6 +45,29 @@ test "a delay anywhere in the range is found to within a tenth of a bin" {
   expect find_peak(a, b, search) is some(peak) and (peak.delay - delay).abs() <= 10
 }
 
+test "a histogram that's too small for every difference finds any delay, wherever the pairs are" {
+  set_time_limit(120s)
+
+  // Each run is 10 ms, and the pairs are in half of it. There are over 10 million differences.
+  wide = Search { range: 400 * microsecond, bin: 1000 }
+  var seeds_missed = List<Int>()
+  for seed in 0..30 {
+    var rng = random.new(seed)
+    delay = rng.between(-wide.range, wide.range)
+    a = random_times(seed, 20_000)
+    first_paired = [0, rng.below(10_000)][seed % 2]
+    paired = a[first_paired..first_paired + 10_000].filter(time => time + delay >= 0)
+    b = (shifted(paired, delay) + random_times(seed + 100, 20_000)).sorted()
+    var histogram = Histogram.new(wide, rng.between(500_000, 5_000_000))
+    peak = histogram.find_peak(first(clicks_of(a), a.size), first(clicks_of(b), b.size))
+    if not (peak is some(found) and (found.delay - delay).abs() <= wide.bin) {
+      seeds_missed.push(seed)
+    }
+  }
+
+  expect seeds_missed == []
+}
+
 test "a peak that's wider than its bins is centered" {
   var rng = random.new(7)
   a = random_times(1, 20_000)
