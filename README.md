@@ -58,7 +58,7 @@ with the files in the system's cache:
 
 With only AVX2, the first takes twice as long. Memory doesn't grow with the length of a run, but a
 very wide window has to hold the clicks that are waiting in it. A search that finds no delay took
-13 MB, or 31 MB at the widest range, or 55 MB with only a few thousand clicks a second.
+13 MB, or 45 MB at the widest range, or 65 MB with only a few thousand clicks a second.
 
 ## What's proved
 

@@ -1,12 +1,15 @@
 // Goes through the differences between two stations' times, a block of A's clicks at a time.
 import ./clicks { Clicks }
-import ./wire
+import ./wire { Time }
 
 // A block of this many clicks stays in a core's own cache.
 const max_block_size = 1 << 15
 
 // This keeps a block's numbers well within an Int.
 const max_block_time = 1 << 60
+
+// The rough bound on a sample's differences takes this many clicks at a time.
+const group_size = 128
 
 // Some of a station's clicks, from index `from` up to `to`.
 pub data Sample { clicks: read Clicks, from: Size, to: Size }
@@ -18,57 +21,69 @@ pub data Lags { lowest: Int, span: Int }
 // B's minus A's is how far a difference is above the lowest, and so that A's start from 0.
 pub data Block { a: List<Int>, b: List<Int>, span: Int }
 
-// Calls visit with blocks of A's clicks in order, until a click uses up the budget of differences.
-// visit has to return how many its block has. Returns the index after the last click that it took.
-pub fn each_block(
-  a: Sample,
-  b: Sample,
-  lags: Lags,
-  edit budget: Int,
-  visit: fn(Block) -> Int,
-) -> Size {
-  if b.from == b.to { return a.to }
+// Calls visit with blocks of A's clicks in order. It may leave out clicks that have no differences.
+pub fn each_block(a: Sample, b: Sample, lags: Lags, visit: fn(Block)) {
+  if b.from == b.to { return }
   var at = a.index_of(b.time_at(b.from) - lags.lowest - lags.span + 1)
-  while at < a.to and budget > 0 {
+  while at < a.to {
     origin = a.time_at(at)
     end = min(at + max_block_size, a.index_of(origin + max_block_time))
     b_origin = origin + lags.lowest
     b_end = b.index_of(a.time_at(end - 1) + lags.lowest + lags.span)
-    var block = Block {
+    visit(Block {
       a: a.times_after(origin, at, end),
       b: b.times_after(b_origin, b.index_of(b_origin), b_end),
       span: lags.span,
-    }
+    })
 
-    block.a.truncate(block.clicks_within(budget))
-    last = block.a[block.a.size - 1]
-    block.b.truncate(block.b.partition_point(time => time < last + lags.span))
-    at += block.a.size
-    budget -= visit(block)
+    at = end
+  }
+}
+
+// How many differences there are among these lags, or none if that's within the limit.
+pub fn total_if_over(a: Sample, b: Sample, lags: Lags, limit: Int) -> Int? {
+  // Most samples are far within the limit, which a rough bound shows more quickly.
+  var bound = 0
+  for first in a.from..a.to by group_size {
+    last = min(first + group_size, a.to) - 1
+    b_end = b.index_of(a.time_at(last) + lags.lowest + lags.span)
+    bound += group_size * (b_end - b.index_of(a.time_at(first) + lags.lowest))
   }
 
-  at
+  if bound <= limit { return none }
+  var total = 0
+  each_count(a, b, lags, count => total += count)
+  if total > limit { total } else { none }
 }
 
 // How many clicks have a difference among these lags, at the station where fewer do.
 pub fn clicks_involved(a: Sample, b: Sample, lags: Lags) -> Int {
   seen_from_b = Lags { lowest: 1 - lags.lowest - lags.span, span: lags.span }
-  min(a_clicks_involved(a, b, lags), a_clicks_involved(b, a, seen_from_b))
+  var a_clicks = 0, b_clicks = 0
+  each_count(a, b, lags, count => a_clicks += Int(count > 0))
+  each_count(b, a, seen_from_b, count => b_clicks += Int(count > 0))
+  min(a_clicks, b_clicks)
 }
 
-fn a_clicks_involved(a: Sample, b: Sample, lags: Lags) -> Int {
-  var involved = 0, budget = Int.max_value()
-  _ = each_block(a, b, lags, edit budget, block => {
-    var first: Size = 0
+// Says how many differences each of A's clicks has. It may leave out clicks that have none.
+inline fn each_count(a: Sample, b: Sample, lags: Lags, visit: fn(Int)) {
+  each_block(a, b, lags, block => {
+    var first: Size = 0, end: Size = 0
     for time in block.a {
       first = skip_before(block.b, first, time)
-      involved += Int(block.b.get(first) is some(b_time) and b_time < time + block.span)
+      end = skip_before(block.b, end, time + block.span)
+      visit(end - first)
     }
-
-    0
   })
+}
 
-  involved
+pub fn Sample.size(self) -> Size { @to - @from }
+
+// The times of this many of the clicks, evenly spread through the sample.
+pub fn Sample.thinned_to(self, count: Size) -> Clicks {
+  var kept = Clicks.new()
+  for k in 0..count { kept.push(Time(@time_at(@from + k * @size() / count)), 0) }
+  kept
 }
 
 fn Sample.time_at(self, index: Size) -> i128 {
@@ -93,28 +108,6 @@ simd fn write_times(ranks: [u32], epoch: Offset, edit times: [Int]) {
   require times.size == ranks.size
 
   for k in 0..ranks.size { times[k] = epoch + wire.counter_of(ranks[k]) }
-}
-
-// How many of A's clicks it takes to use up a budget of differences, or all of them.
-fn Block.clicks_within(self, budget: Int) -> Size {
-  // Nearly every block is far within the budget, which a rough bound shows more quickly.
-  var bound = 0
-  for group in @a.chunks(256) {
-    (first, last) = (group[0], group[group.size - 1])
-    seen =
-      @b.partition_point(time => time < last + @span) - @b.partition_point(time => time < first)
-    bound += group.size * seen
-  }
-
-  if bound < budget { return @a.size }
-  var total = 0, first: Size = 0, end: Size = 0
-  for index, time in @a {
-    (first, end) = (skip_before(@b, first, time), skip_before(@b, end, time + @span))
-    total += end - first
-    if total >= budget { return index + 1 }
-  }
-
-  @a.size
 }
 
 // Says how far each difference is above the lowest, and returns how many there are.

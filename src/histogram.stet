@@ -12,7 +12,7 @@ pub const max_bin = 1_000_000_000
 // Bins beyond each end of the range, so that a peak near an end is seen whole.
 const margin_bins = 3 * peak_bins
 
-// A histogram is complete once it has this many differences, which bounds the time that it takes.
+// A histogram takes no more than about this many differences, which bounds the time that it takes.
 const enough_differences = 1 << 28
 
 // How many standard deviations a peak has to stand above the runner-up.
@@ -37,7 +37,6 @@ pub type Histogram {
   lags: Lags,
   enough: Int,
   counts: Bins,
-  budget: Int,        // How many more differences would be enough.
   a_count: Size = 0,  // How many of each station's clicks are in it.
   b_count: Size = 0,
 }
@@ -45,12 +44,12 @@ pub type Histogram {
 pub fn Histogram.new(search: Search, enough: Int = enough_differences) -> Histogram {
   bins_each_way = search.range.ceil_div(search.bin) + margin_bins
   lags = Lags { lowest: -bins_each_way * search.bin, span: 2 * bins_each_way * search.bin }
-  Histogram { search, lags, enough, counts: Bins.new(2 * bins_each_way), budget: enough }
+  Histogram { search, lags, enough, counts: Bins.new(2 * bins_each_way) }
 }
 
 pub fn Histogram.clear(edit self) {
   @counts.clear()
-  (@budget, @a_count, @b_count) = (@enough, 0, 0)
+  (@a_count, @b_count) = (0, 0)
 }
 
 // Returns none unless one delay in the range clearly stands out. Comparing with the runner-up, and
@@ -59,6 +58,16 @@ pub fn Histogram.clear(edit self) {
 // Each call's samples have to start at the first clicks, and include those of the call before,
 // unless it has been cleared since.
 pub fn Histogram.find_peak(edit self, a: Sample, b: Sample) -> Peak? {
+  total = differences.total_if_over(a, b, @lags, @enough) else return @peak_of(a, b)
+
+  // A's first clicks alone would miss a peak if they had no partners, as with a negative delay.
+  // Any later sample is larger, and so is thinned too, and starts afresh.
+  thinned = a.thinned_to(a.size() * @enough / total)
+  @clear()
+  @peak_of(Sample { clicks: thinned, from: 0, to: thinned.size() }, b)
+}
+
+fn Histogram.peak_of(edit self, a: Sample, b: Sample) -> Peak? {
   @grow_to(a, b)
   Highest { start, height, runner_up } = @counts.highest()
   lead = height - runner_up
@@ -66,8 +75,7 @@ pub fn Histogram.find_peak(edit self, a: Sample, b: Sample) -> Peak? {
 
   row = peak_bins * @search.bin
   near = Lags { lowest: @lags.lowest + start * @search.bin - row, span: 3 * row }
-  clicks = differences.clicks_involved(Sample { ..a, to: @a_count }, b, near)
-  if height > max_height_per_click * clicks { return none }
+  if height > max_height_per_click * differences.clicks_involved(a, b, near) { return none }
 
   // The peak's tails may be just outside its highest bins.
   from = max(start - peak_bins / 2, 0)
@@ -80,50 +88,30 @@ pub fn Histogram.find_peak(edit self, a: Sample, b: Sample) -> Peak? {
 
 // Adds only the differences that the last samples didn't have.
 fn Histogram.grow_to(edit self, a: Sample, b: Sample) {
-  (old_a, new_b) = (Sample { ..a, to: @a_count }, Sample { ..b, from: @b_count })
-  var spare = max(@budget, 1)
-  _ = differences.each_block(
-    old_a,
-    new_b,
-    @lags,
-    edit spare,
-    block => add(edit @counts, block, @search.bin),
-  )
-  added = max(@budget, 1) - spare
-  @budget -= added
-  if added > 0 and @budget <= 0 {
-    // With B's new clicks, fewer of A's may be enough than are in it already.
-    @clear()
-  }
-
-  new_a = Sample { ..a, from: @a_count }
-  if @budget > 0 {
-    @a_count = differences.each_block(
-      new_a,
-      b,
-      @lags,
-      edit @budget,
-      block => add(edit @counts, block, @search.bin),
-    )
-  }
-
-  @b_count = b.to
+  @add(Sample { ..a, to: @a_count }, Sample { ..b, from: @b_count })
+  @add(Sample { ..a, from: @a_count }, b)
+  (@a_count, @b_count) = (a.to, b.to)
 }
 
-// Returns how many differences it added.
-fn add(edit counts: Bins, block: Block, bin: Int) -> Int {
-  if slices.suit(block, bin) { return slices.add(edit counts, block, bin) }
-  block.each_bin(bin, at => counts.increment(at))
+fn Histogram.add(edit self, a: Sample, b: Sample) {
+  bin = @search.bin
+  edit counts = @counts
+  differences.each_block(a, b, @lags, block => {
+    _ = if slices.suit(block, bin) {
+      slices.add(edit counts, block, bin)
+    } else {
+      block.each_bin(bin, at => counts.increment(at))
+    }
+  })
 }
 
 // Averages the bins that have these weights. Each stands for the mean of its own differences, and
 // not for its middle, so the answer is much finer than a bin.
 fn Histogram.weighted_mean(self, a: Sample, b: Sample, lowest: Int, weights: [Int]) -> Int {
   bin = @search.bin
-  var totals = [Total {}; 2 * peak_bins], budget = @enough
+  var totals = [Total {}; 2 * peak_bins]
   lags = Lags { lowest, span: weights.size * bin }
-  _ = differences.each_block(a, b, lags, edit budget, block => {
-    var count = 0
+  differences.each_block(a, b, lags, block => {
     for part in parallel.map(
       block.a.chunks(1 << 12).list(),
       times => totals_of(times, block, bin),
@@ -131,11 +119,8 @@ fn Histogram.weighted_mean(self, a: Sample, b: Sample, lowest: Int, weights: [In
       for at, total in part {
         totals[at].count += total.count
         totals[at].sum += total.sum
-        count += total.count
       }
     }
-
-    count
   })
 
   var moment: i128 = 0

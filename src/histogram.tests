@@ -171,9 +171,10 @@ fn expect_plain_growth(a: [Time], b: [Time], options: Search, enough: Int, ends:
     (a_sample, b_sample) = (a[..a_count], b[..b_count])
     expect histogram.find_peak(first(a_clicks, a_count), first(b_clicks, b_count))
       == plain_search.find_peak(a_sample, b_sample, options, enough)
-    size = histogram.counts.size()
+    (size, lags) = (histogram.counts.size(), histogram.lags)
+    kept = plain_search.thinned(a_sample, b_sample, lags.lowest, lags.span, enough)
     expect histogram.counts.counts(0, size)
-      == plain_search.bins_of(a_sample, b_sample, histogram.lags.lowest, options.bin, size, enough)
+      == plain_search.bins_of(kept, b_sample, lags.lowest, options.bin, size)
   }
 }
 

@@ -9,37 +9,33 @@ const max_height_per_click = 4
 
 // Returns none unless one delay in the range clearly stands out. Comparing with the runner-up, and
 // not with the mean, also rejects the row of equal peaks that a pulsed laser makes.
-pub fn find_peak(a: [Time], b: [Time], search: Search, enough: Int = 1 << 28) -> Peak? {
+pub fn find_peak(all_of_a: [Time], b: [Time], search: Search, enough: Int = 1 << 28) -> Peak? {
   bins_each_way = search.range.ceil_div(search.bin) + margin_bins
   lowest = -bins_each_way * search.bin
-  bins = bins_of(a, b, lowest, search.bin, 2 * bins_each_way, enough)
+  a = thinned(all_of_a, b, lowest, -2 * lowest, enough)
+  bins = bins_of(a, b, lowest, search.bin, 2 * bins_each_way)
   (start, height, runner_up) = rows_of(bins)
   lead = height - runner_up
   if lead <= 0 or lead * lead < sigmas * sigmas * (height + runner_up) { return none }
 
   near = lowest + (start - peak_bins) * search.bin
-  in_histogram = a[..clicks_taken(a, b, lowest, bins.size * search.bin, enough)]
-  clicks = clicks_involved(in_histogram, b, near, 3 * peak_bins * search.bin)
+  clicks = clicks_involved(a, b, near, 3 * peak_bins * search.bin)
   if height > max_height_per_click * clicks { return none }
 
   // The peak's tails may be just outside its highest bins.
   from = max(start - peak_bins / 2, 0)
   around = bins[from..min(start + peak_bins + peak_bins / 2, bins.size)]
   weights = around.map(count => max(Int(count) * peak_bins - runner_up, 0))
-  delay = weighted_mean(a, b, lowest + from * search.bin, search.bin, weights, enough)
+  delay = weighted_mean(a, b, lowest + from * search.bin, search.bin, weights)
   if delay.abs() > search.range + search.bin { return none }
   Peak { delay, height, runner_up }
 }
 
-// How many of A's first clicks have enough differences.
-fn clicks_taken(a: [Time], b: [Time], lowest: Int, span: Int, enough: Int) -> Size {
-  var total = 0
-  for at, time in a {
-    total += count_in(b, time + lowest, span)
-    if total >= enough { return at + 1 }
-  }
-
-  a.size
+// A's clicks, or as many as have about enough differences, evenly spread.
+pub fn thinned(a: [Time], b: [Time], lowest: Int, span: Int, enough: Int) -> List<Time> {
+  total = a.sum(time => count_in(b, time + lowest, span))
+  count = if total <= enough { a.size } else { a.size * enough / total }
+  List.filled_by(count, k => a[k * a.size / count])
 }
 
 fn clicks_involved(a: [Time], b: [Time], lowest: Int, span: Int) -> Int {
@@ -54,17 +50,17 @@ fn count_in(times: [Time], from: i128, span: Int) -> Int {
 }
 
 // Bin k counts the differences from lowest + k * bin up to the next bin's.
-pub fn bins_of(a: [Time], b: [Time], lowest: Int, bin: Int, size: Size, enough: Int) -> List<u32> {
+pub fn bins_of(a: [Time], b: [Time], lowest: Int, bin: Int, size: Size) -> List<u32> {
   var bins = List.filled(size, u32(0))
-  each_difference(a, b, lowest, size * bin, enough, above => bins[above / bin] += 1)
+  each_difference(a, b, lowest, size * bin, above => bins[above / bin] += 1)
   bins
 }
 
 // Averages the bins that have these weights. Each stands for the mean of its own differences, and
 // not for its middle, so the answer is much finer than a bin.
-fn weighted_mean(a: [Time], b: [Time], lowest: Int, bin: Int, weights: [Int], enough: Int) -> Int {
+fn weighted_mean(a: [Time], b: [Time], lowest: Int, bin: Int, weights: [Int]) -> Int {
   var counts = List.filled(weights.size, 0), sums = List.filled(weights.size, i128(0))
-  each_difference(a, b, lowest, weights.size * bin, enough, above => {
+  each_difference(a, b, lowest, weights.size * bin, above => {
     counts[above / bin] += 1
     sums[above / bin] += above
   })
@@ -79,25 +75,15 @@ fn weighted_mean(a: [Time], b: [Time], lowest: Int, bin: Int, weights: [Int], en
 
 // For each difference that's from `lowest` up to `lowest + span`, says how far above `lowest` it
 // is.
-inline fn each_difference(
-  a: [Time],
-  b: [Time],
-  lowest: Int,
-  span: Int,
-  enough: Int,
-  visit: fn(Int),
-) {
-  var first: Size = 0, total = 0
+inline fn each_difference(a: [Time], b: [Time], lowest: Int, span: Int, visit: fn(Int)) {
+  var first: Size = 0
   for a_time in a {
     from = a_time + lowest
     while first < b.size and b[first] < from { first += 1 }
     for b_time in b[first..] {
       if b_time - from >= span { break }
       visit(Int(b_time - from))
-      total += 1
     }
-
-    if total >= enough { break }
   }
 }
 
