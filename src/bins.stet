@@ -38,28 +38,19 @@ pub inline fn Bins.increment(edit self, at: Size) {
   if low_byte == 0 { @carry(at) }
 }
 
-// What was added to some of the low bytes, with the index of a byte for each time that it wrapped.
-pub data Added { count: Int = 0, carries: List<Size> = [] }
+// What was added to some of the low bytes: the index of a byte for each time that it wrapped.
+pub data Added { carries: List<Size> = [] }
 
-// Has `add` add to the low bytes from each bound up to the next, on all cores. Returns how much.
-pub inline fn Bins.add_in_parts(
-  edit self,
-  bounds: [Int],
-  add: pure fn(Int, edit [u8]) -> Added,
-) -> Int {
-  var total = 0
+// Has `add` add to the low bytes from each bound up to the next, on all cores.
+pub inline fn Bins.add_in_parts(edit self, bounds: [Int], add: pure fn(Int, edit [u8]) -> Added) {
   for part, added in parallel.map_parts(edit @low_bytes, bounds, add) {
-    total += added.count
     for at in added.carries { @carry(bounds[part] + at) }
   }
-
-  total
 }
 
 pub fn Added.increment(edit self, edit low_bytes: [u8], at: Size) {
   low_bytes[at] = low_bytes[at] +% 1
   if low_bytes[at] == 0 { @carries.push(at) }
-  @count += 1
 }
 
 pub simd fn add_bytes(edit low_bytes: [u8], counts: [u8]) -> Added {
@@ -82,7 +73,7 @@ pub simd fn add_bytes(edit low_bytes: [u8], counts: [u8]) -> Added {
     if low_bytes[last] < counts[last] { carries.push(last) }
   }
 
-  Added { count: total_of(counts), carries }
+  Added { carries }
 }
 
 pub simd fn total_of(counts: [u8]) -> Int {

@@ -27,12 +27,11 @@ test "bytes that are added in parts carry into the counts" {
   bounds = [5, 70, 4100, 8999]
   for _ in 0..4 {
     more = rng.bytes(9000)
-    added = bins.add_in_parts(
+    bins.add_in_parts(
       bounds,
       (k, edit bytes) => add_bytes(edit bytes, more[bounds[k]..bounds[k + 1]]),
     )
     for at in 5..8999 { expected[at] += more[at] }
-    expect added == more[5..8999].sum(count => Int(count))
   }
 
   expect bins.counts(0, 9000) == expected

@@ -110,27 +110,24 @@ simd fn write_times(ranks: [u32], epoch: Offset, edit times: [Int]) {
   for k in 0..ranks.size { times[k] = epoch + wire.counter_of(ranks[k]) }
 }
 
-// Says how far each difference is above the lowest, and returns how many there are.
-pub inline fn each_difference(a_times: [Int], b_times: [Int], span: Int, visit: fn(Int)) -> Int {
-  earliest = a_times.first() else return 0
-  var first = b_times.partition_point(time => time < earliest), total = 0
+// Says how far each difference is above the lowest.
+pub inline fn each_difference(a_times: [Int], b_times: [Int], span: Int, visit: fn(Int)) {
+  earliest = a_times.first() else return
+  var first = b_times.partition_point(time => time < earliest)
   for a_time in a_times {
     first = skip_before(b_times, first, a_time)
     for b_time in b_times[first..] {
       if b_time - a_time >= span { break }
       visit(b_time - a_time)
-      total += 1
     }
   }
-
-  total
 }
 
-// Says which bin each difference is in, and returns how many there are.
+// Says which bin each difference is in.
 //
 // It divides each time, and not each difference. With the quotient in a number's high bits and the
 // remainder in its low ones, a subtraction leaves the bin in the high bits.
-pub inline fn Block.each_bin(self, bin: Int, visit: fn(Int)) -> Int {
+pub inline fn Block.each_bin(self, bin: Int, visit: fn(Int)) {
   shift = (bin - 1).bit_width()
   a = @a.map(time => ((time / bin) << shift) + time % bin)
   b = @b.map(time => ((time / bin) << shift) + time % bin)

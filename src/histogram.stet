@@ -97,7 +97,7 @@ fn Histogram.add(edit self, a: Sample, b: Sample) {
   bin = @search.bin
   edit counts = @counts
   differences.each_block(a, b, @lags, block => {
-    _ = if slices.suit(block, bin) {
+    if slices.suit(block, bin) {
       slices.add(edit counts, block, bin)
     } else {
       block.each_bin(bin, at => counts.increment(at))
@@ -136,7 +136,7 @@ data Total { count: Int = 0, sum: i128 = 0 }
 
 fn totals_of(a_times: [Int], block: Block, bin: Int) -> [Total; 2 * peak_bins] {
   var totals = [Total {}; 2 * peak_bins]
-  _ = differences.each_difference(a_times, block.b, block.span, above => {
+  differences.each_difference(a_times, block.b, block.span, above => {
     totals[above / bin].count += 1
     totals[above / bin].sum += above
   })

@@ -39,8 +39,7 @@ pub fn suit(block: Block, bin: Int) -> Bool {
     and block.a.size * block.b.size / b_slices >= 256
 }
 
-// Returns how many differences it added.
-pub fn add(edit counts: Bins, block: Block, bin: Int) -> Int {
+pub fn add(edit counts: Bins, block: Block, bin: Int) {
   require 0 < bin <= max_bin
 
   size = counts.size()
@@ -48,14 +47,11 @@ pub fn add(edit counts: Bins, block: Block, bin: Int) -> Int {
   cells = cells_of(block, bin, slice_count)
 
   // Neighbors' windows overlap by a cell, so the even slices go first and then the odd ones.
-  var added = 0
   for parity in 0..2 {
     starts = List.filled_by((slice_count + 1 - parity) / 2, k => window_start(2 * k + parity))
     bounds = (starts + [size]).map(start => start.clamp(0, size))
-    added += counts.add_in_parts(bounds, (k, edit bytes) => cells.count(2 * k + parity, edit bytes))
+    counts.add_in_parts(bounds, (k, edit bytes) => cells.count(2 * k + parity, edit bytes))
   }
-
-  added
 }
 
 // The bin at which a slice's window starts. The first one's starts before the histogram.

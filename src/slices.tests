@@ -26,17 +26,13 @@ test "slices count each difference once, in its bin" {
     for _ in 0..3 {
       a = [0] + any_times(edit rng, rng.between(1, 40 * cell_size) * bin, bin)
       b = any_times(edit rng, a[a.size - 1] + size * bin, bin)
-      var total = 0
       for a_time in a {
         for b_time in b {
-          if 0 <= b_time - a_time < size * bin {
-            expected[(b_time - a_time) / bin] += 1
-            total += 1
-          }
+          if 0 <= b_time - a_time < size * bin { expected[(b_time - a_time) / bin] += 1 }
         }
       }
 
-      expect add(edit counts, Block { a, b, span: size * bin }, bin) == total
+      add(edit counts, Block { a, b, span: size * bin }, bin)
     }
 
     expect counts.counts(0, size) == expected
