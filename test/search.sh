@@ -28,3 +28,11 @@ grep -E '^delay: -(50|50\.00000.*|49\.99999.*)ms' out
 simulate --delay -700us --pairs 5000000 --noise 25000000 --duration 50ms
 "$PROGRAM" count a.tags b.tags --range 800us > out
 grep -E '^delay: -(700|700\.0000.*|699\.9999.*)us' out
+
+# Bins that are far wider than the window still lead to the pairs, of which there are 976798.
+simulate
+for bin in 100ns 200ns; do
+  "$PROGRAM" count a.tags b.tags --bin $bin > out
+  head -n 3 out
+  grep -q '^pairs: 976[78]..$' out
+done
