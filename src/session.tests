@@ -148,6 +148,34 @@ test "finding the delay loses no pairs, compared with knowing it" {
   expect searched.counts == measure(Session.new(:given(peak.delay), 1000), settings, 4096).counts
 }
 
+test "a delay that's found gives nearly the true delay's pairs, whatever the bins and the window" {
+  set_time_limit(120s)
+
+  var seeds_with_lost_pairs = List<Int>()
+  for seed in 0..60 {
+    var rng = random.new(seed)
+    (bin, width) = (2.pow(rng.between(7, 18)), 2.pow(rng.between(4, 14)))
+    (delay, jitter) = (rng.between(-1_000_000, 1_000_000), rng.below(min(width, 2 * bin)))
+    settings = Settings {
+      seed,
+      duration: Span { picos: 20_000_000_000 },
+      pairs: [200_000, 500_000][rng.below(2)],
+      noise: 500_000,
+      delay: Span { picos: delay },
+      jitter: Span { picos: jitter },
+    }
+
+    searched =
+      measure(Session.new(:unknown(Search { range: 2_000_000, bin }), width), settings, 1 << 16)
+    found = searched.counts?.pair_count() else panic("no delay")
+    known = measure(Session.new(:given(delay), width), settings, 1 << 16).counts?.pair_count()
+      else panic("it was given")
+    if 100 * found < 97 * known { seeds_with_lost_pairs.push(seed) }
+  }
+
+  expect seeds_with_lost_pairs == []
+}
+
 test "every pair that the source sent is counted, once" {
   settings = Settings { ..lossy, noise: 0, losses: 0 }
   counts =
