@@ -28,6 +28,9 @@
 - A peak counts only if it leads the best peak elsewhere by five standard deviations, and has no
   more than four differences for each click that's in or next to it. So equal peaks, or bins that
   are far too wide, give no delay.
+- If the bins are wider than a quarter of `--window`, the peak is looked at again with finer ones, for
+  as long as it still stands out. So the delay may differ slightly with the window. The heights that
+  are printed are the first histogram's.
 - A histogram takes about 268 million differences at most. If a search is too wide for that, it uses
   fewer of A's clicks, evenly spread through the stretch that it's searching.
 - The clicks that the delay was found from are paired too. But if about a million clicks of one

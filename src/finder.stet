@@ -3,6 +3,7 @@
 // streams always give the same delay.
 import ./differences { Sample }
 import ./histogram { Histogram, Peak, Search }
+import ./pairing { Width }
 import ./track { Track }
 import ./wire { Time }
 
@@ -14,17 +15,22 @@ pub const default_max_sample_size = 1 << 20
 
 pub type Finder {
   histogram: Histogram,
+  width: Width,  // Of the window that the delay has to be good enough for.
   max_sample_size: Size,
   sample_size: Size,
   pub readonly start: Time = 0,  // What came before this showed no peak, and has been dropped.
 }
 
-pub fn Finder.new(search: Search, max_sample_size: Size = default_max_sample_size) -> Finder {
+pub fn Finder.new(
+  search: Search,
+  width: Width,
+  max_sample_size: Size = default_max_sample_size,
+) -> Finder {
   // Up to four clicks share a time, so dropping a smaller sample might drop nothing.
   require max_sample_size >= 4
 
   sample_size = min(first_sample_size, max_sample_size)
-  Finder { histogram: Histogram.new(search), max_sample_size, sample_size }
+  Finder { histogram: Histogram.new(search), width, max_sample_size, sample_size }
 }
 
 // Whether the search has dropped nothing of this track but what came before its start.
@@ -60,10 +66,10 @@ pub fn Finder.look(edit self, edit a: Track, edit b: Track) -> Peak? {
 }
 
 fn Finder.find_peak_before(edit self, a: Track, b: Track, end: i128) -> Peak? {
-  @histogram.find_peak(
-    Sample { clicks: a.clicks, from: 0, to: a.clicks.count_before(end) },
-    Sample { clicks: b.clicks, from: 0, to: b.clicks.count_before(end) },
-  )
+  a_sample = Sample { clicks: a.clicks, from: 0, to: a.clicks.count_before(end) }
+  b_sample = Sample { clicks: b.clicks, from: 0, to: b.clicks.count_before(end) }
+  peak = try @histogram.find_peak(a_sample, b_sample)
+  @histogram.sharpen(a_sample, b_sample, peak, @width)
 }
 
 // A sample ends when either station has had enough clicks, or as many notices, which take room too.

@@ -2,6 +2,7 @@
 import parallel
 import ./bins { Bins, Highest, peak_bins }
 import ./differences { Block, Lags, Sample }
+import ./pairing { Width }
 import ./slices
 import ./span { Picos }
 
@@ -23,8 +24,8 @@ const sigmas = 5
 // the clicks with a difference in or next to the peak count, since the rest say nothing about it.
 const max_height_per_click = 4
 
-// The delay is looked for from -range to range.
-pub data Search { range: Picos, bin: Picos }
+// The delay is looked for up to the range from the center, either way.
+pub data Search { range: Picos, bin: Picos, center: Picos = 0 }
   where 0 < bin <= max_bin, 0 <= range <= max_bins_each_way * bin
 
 // The runner-up is the greatest height that's well clear of the peak.
@@ -43,7 +44,11 @@ pub type Histogram {
 
 pub fn Histogram.new(search: Search, enough: Int = enough_differences) -> Histogram {
   bins_each_way = search.range.ceil_div(search.bin) + margin_bins
-  lags = Lags { lowest: -bins_each_way * search.bin, span: 2 * bins_each_way * search.bin }
+  lags = Lags {
+    lowest: search.center - bins_each_way * search.bin,
+    span: 2 * bins_each_way * search.bin,
+  }
+
   Histogram { search, lags, enough, counts: Bins.new(2 * bins_each_way) }
 }
 
@@ -82,8 +87,24 @@ fn Histogram.peak_of(edit self, a: Sample, b: Sample) -> Peak? {
   around = @counts.counts(from, start + peak_bins + peak_bins / 2)
   weights = around.map(count => max(Int(count) * peak_bins - runner_up, 0))
   delay = @weighted_mean(a, b, @lags.lowest + from * @search.bin, weights)
-  if delay.abs() > @search.range + @search.bin { return none }
+  if (delay - @search.center).abs() > @search.range + @search.bin { return none }
   Peak { delay, height, runner_up }
+}
+
+// A peak's delay may be off by a bin or so, and the pairs would then miss a narrow window. So this
+// looks at it with ever finer bins, until a row of them is as narrow as the window, or the peak is
+// too broad to stand out in them.
+pub fn Histogram.sharpen(self, a: Sample, b: Sample, peak: Peak, width: Width) -> Peak {
+  finest = max(2 * width / peak_bins, 1)
+  var delay = peak.delay, bin = @search.bin
+  while bin > finest {
+    range = peak_bins * bin
+    bin = max(bin / peak_bins, finest)
+    var closer = Histogram.new(Search { range, bin, center: delay }, @enough)
+    delay = closer.find_peak(a, b)?.delay else break
+  }
+
+  Peak { ..peak, delay }
 }
 
 // Adds only the differences that the last samples didn't have.

@@ -11,8 +11,8 @@ const max_height_per_click = 4
 // not with the mean, also rejects the row of equal peaks that a pulsed laser makes.
 pub fn find_peak(all_of_a: [Time], b: [Time], search: Search, enough: Int = 1 << 28) -> Peak? {
   bins_each_way = search.range.ceil_div(search.bin) + margin_bins
-  lowest = -bins_each_way * search.bin
-  a = thinned(all_of_a, b, lowest, -2 * lowest, enough)
+  lowest = search.center - bins_each_way * search.bin
+  a = thinned(all_of_a, b, lowest, 2 * bins_each_way * search.bin, enough)
   bins = bins_of(a, b, lowest, search.bin, 2 * bins_each_way)
   (start, height, runner_up) = rows_of(bins)
   lead = height - runner_up
@@ -27,7 +27,7 @@ pub fn find_peak(all_of_a: [Time], b: [Time], search: Search, enough: Int = 1 <<
   around = bins[from..min(start + peak_bins + peak_bins / 2, bins.size)]
   weights = around.map(count => max(Int(count) * peak_bins - runner_up, 0))
   delay = weighted_mean(a, b, lowest + from * search.bin, search.bin, weights)
-  if delay.abs() > search.range + search.bin { return none }
+  if (delay - search.center).abs() > search.range + search.bin { return none }
   Peak { delay, height, runner_up }
 }
 

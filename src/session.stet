@@ -116,7 +116,7 @@ pub fn Session.new(delay: Delay, width: Width, progress_interval: Interval? = no
 
   stage: Stage = match delay {
     :given(picos) => :matching(Matcher.new(Window { delay: picos, width }, 0))
-    :unknown(search) => :searching(Finder.new(search))
+    :unknown(search) => :searching(Finder.new(search, width))
   }
 
   prove every m: Measurement { Counts {}.are_totals(m, m.start) } by { starts_from_zero(m) }
