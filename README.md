@@ -43,7 +43,8 @@ A stream may be a file, a named pipe or `-`. To see totals while the stations ar
 `./tagmatch simulate --help` lists the simulator's options. Give both stations the same ones.
 
 The exit code is 1 for a damaged or unfinished stream, 2 for a wrong option or a failed read or
-write, and 3 if no delay was found. After damage, the counts cover only the time before it.
+write, and 3 if no delay was found. After damage, the counts cover only the time before it. If
+their reader stops early, as `| head` does, `dump` and `simulate` end quietly with 141.
 
 ## Speed
 

@@ -123,10 +123,19 @@ fn dump(stream: cli.FileOrDash) -> u8 {
   claim if succeeds and result == 0 { Decoder.feed never failed and Decoder.finish returned _ }
 
   var reader = io.reader_or_stdin(stream.path()), decoder = Decoder.new()
-  {
-    while reader.next() is some(piece) { decoder.feed(piece, event => Console.print("{event}")) }
+  io.with_stdout(add => {
+    while reader.next() is some(piece) {
+      var lines = ""
+      decoder.feed(piece, event => lines.add("{event}\n")) catch damage {
+        add(lines)
+        fail damage
+      }
+
+      add(lines)
+    }
+
     decoder.finish()
-  } catch Damage(damage) {
+  }) catch Damage(damage) {
     return complain(damaged_exit_code, "{stream.text()}: {damage}")
   }
 
