@@ -1,6 +1,18 @@
 # Notes
 
 ## Open questions
+- The format has no checksum, so a changed byte that leaves good records goes unnoticed. One flipped
+  bit in a rollover shifts every later time: halfway through README.md's example, it halves the
+  pairs, and the exit code is still 0. Should the records carry a checksum, or a full time now and
+  then?
+- The delay is found once, and isn't adjusted for drifting clocks. If B's runs fast by 10 parts in a
+  billion, that example gives a ninth of its pairs, with no warning. Do the stations share a clock?
+  If not, `count` should follow the drift, or warn when the peak is gone.
+- The search never adds up more than about a million clicks of the busier station. So 150 pairs a
+  second among 10 million clicks give no delay, however long the run, and need `--delay`. Should it
+  keep adding up, at the cost of skipping all that time?
+- A regular file is read only as far as it reached when it was opened, so one that's still being
+  written is reported as unfinished. Should `count` follow it, as it does a pipe?
 - SPEC.md speaks of "two detectors' time tags", of two stations, and of "pair counts by detector".
   This is read as two streams, one from each station, where a station has up to four detectors. A
   station with a single detector uses only detector 0.
@@ -17,20 +29,20 @@
 5. A rebuilt timestamp is exact, however many rollovers came before it.
 6. The results don't depend on how the bytes arrive, even if a read ends in the middle of a record,
    nor on how many cores count them.
-7. A damaged or unfinished stream is never passed off as a good one.
+7. A stream that breaks the format or is unfinished is never passed off as a good one.
 
 ## Other rules
 - A loss includes its start and not its end, and a run doesn't include its end.
 - Usable time is when both stations were recording, after correcting for the delay. So the part of
   one run that the other doesn't overlap is excluded too.
 - A pair never straddles a loss, even one that's shorter than the window.
-- The delay is found once, from the start of the streams, and isn't adjusted for drifting clocks.
+- The delay is found from the start of the streams.
 - A peak counts only if it leads the best peak elsewhere by five standard deviations, and has no
   more than four differences for each click that's in or next to it. So equal peaks, or bins that
   are far too wide, give no delay.
-- If the bins are wider than a quarter of `--window`, the peak is looked at again with finer ones, for
-  as long as it still stands out. So the delay may differ slightly with the window. The heights that
-  are printed are the first histogram's.
+- If the bins are wider than a quarter of `--window`, the peak is looked at again with finer ones,
+  for as long as it still stands out. So the delay may differ slightly with the window. The heights
+  that are printed are the first histogram's.
 - A histogram takes about 268 million differences at most. If a search is too wide for that, it uses
   fewer of A's clicks, evenly spread through the stretch that it's searching.
 - The clicks that the delay was found from are paired too. But if about a million clicks of one

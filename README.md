@@ -43,8 +43,9 @@ A stream may be a file, a named pipe or `-`. To see totals while the stations ar
 `./tagmatch simulate --help` lists the simulator's options. Give both stations the same ones.
 
 The exit code is 1 for a damaged or unfinished stream, 2 for a wrong option or a failed read or
-write, and 3 if no delay was found. After damage, the counts cover only the time before it. If
-their reader stops early, as `| head` does, `dump` and `simulate` end quietly with 141.
+write, and 3 if no delay was found. After damage, the counts cover only the time before the first
+bad record. If their reader stops early, as `| head` does, `dump` and `simulate` end quietly with
+141.
 
 ## Speed
 
@@ -59,7 +60,8 @@ with the files in the system's cache:
 
 With only AVX2, the first takes twice as long. Memory doesn't grow with the length of a run, but a
 very wide window has to hold the clicks that are waiting in it. A search that finds no delay took
-13 MB, or 45 MB at the widest range, or 65 MB with only a few thousand clicks a second.
+13 MB, or 45 MB at the widest range, and up to 80 MB with wide bins or only a few thousand clicks a
+second.
 
 ## What's proved
 
@@ -72,7 +74,7 @@ what has to be found in two runs, and the claim on `Session.counts` ties the pro
   order too.
 - **Damage.** A stream is refused just when it breaks the format or stops before its end record, and
   its run then ends at the last good record. `count` and `dump` exit with 0 only if neither
-  happened.
+  happened. The format has no checksum, so a changed byte that leaves good records isn't noticed.
 - **The counts.** The final pairs by detector, usable time and usable clicks are exactly those of
   the two whole runs, however they were cut into batches. In those counts:
   - No click is in two pairs.
@@ -101,8 +103,10 @@ If one of these fails, the program stops.
 - Reading the options and the files, and giving each station's bytes to the session once and in
   order. That includes sharing out the work, with cores that finish in any order and reads that
   fail.
-- Finding the delay, whose histogram and peak are compared with a plain version's, and how much time
-  the search skips. The proofs hold for whatever delay and start it chooses.
+- Finding the delay, and how much time the search skips. The proofs hold for whatever delay and
+  start it chooses, even a wrong one. The histogram and its peak are compared with a plain
+  version's. On generated runs, unrelated stations have to give no delay, and related ones have to
+  give nearly the pairs that the true delay does.
 - The running totals of `--every`, and each station's own `run`, `lost` and `clicks`.
 - Which problem and which byte a report of damage names.
 - The simulator, and what's printed.

@@ -127,7 +127,7 @@ fn Histogram.add(edit self, a: Sample, b: Sample) {
 }
 
 // Averages the bins that have these weights. Each stands for the mean of its own differences, and
-// not for its middle, so the answer is much finer than a bin.
+// not for its middle, so the answer is much finer than a bin, unless many are there by chance.
 fn Histogram.weighted_mean(self, a: Sample, b: Sample, lowest: Int, weights: [Int]) -> Int {
   bin = @search.bin
   var totals = [Total {}; 2 * peak_bins]
