@@ -1,24 +1,7 @@
 # Notes
 
 ## Open questions
-- The format has no checksum, so a changed byte that leaves good records goes unnoticed. One flipped
-  bit in a rollover shifts every later time: halfway through README.md's example, it halves the
-  pairs, and the exit code is still 0. Should the records carry a checksum, or a full time now and
-  then?
-- The delay is found once, and isn't adjusted for drifting clocks. If B's runs fast by 10 parts in a
-  billion, that example gives a ninth of its pairs, with no warning. Do the stations share a clock?
-  If not, `count` should follow the drift, or warn when the peak is gone.
-- The search never adds up more than about a million clicks of the busier station. So 150 pairs a
-  second among 10 million clicks give no delay, however long the run, and need `--delay`. Should it
-  keep adding up, at the cost of skipping all that time?
-- A regular file is read only as far as it reached when it was opened, so one that's still being
-  written is reported as unfinished. Should `count` follow it, as it does a pipe?
-- SPEC.md speaks of "two detectors' time tags", of two stations, and of "pair counts by detector".
-  This is read as two streams, one from each station, where a station has up to four detectors. A
-  station with a single detector uses only detector 0.
-- "In a fixed window" may mean the coincidence window or the memory that's used. Both are fixed.
-- SPEC.md doesn't say which partner a click gets when several are in its window. It gets the
-  earliest free one, which makes the most pairs, even if a later one is nearer.
+None.
 
 ## Rules that must always hold
 1. No click belongs to more than one pair.
@@ -32,6 +15,10 @@
 7. A stream that breaks the format or is unfinished is never passed off as a good one.
 
 ## Other rules
+- There are two streams, one from each station, and a station has up to four detectors. One with a
+  single detector uses only detector 0.
+- If several clicks are in a click's window, its partner is the earliest free one. That makes the
+  most pairs, even if a later one is nearer.
 - A loss includes its start and not its end, and a run doesn't include its end.
 - Usable time is when both stations were recording, after correcting for the delay. So the part of
   one run that the other doesn't overlap is excluded too.

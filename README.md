@@ -47,6 +47,15 @@ write, and 3 if no delay was found. After damage, the counts cover only the time
 bad record. If their reader stops early, as `| head` does, `dump` and `simulate` end quietly with
 141.
 
+## Limits
+
+- The format has no checksum, so a changed byte that leaves good records isn't reported as damage.
+  One flipped bit in a rollover shifts every later time, and so ends the pairs.
+- A run has one delay, which isn't adjusted for drifting clocks. If B's is fast by 10 parts in a
+  billion, the example above gives a ninth of its pairs.
+- The search never adds up more than about a million clicks of the busier station. So a very weak
+  link, such as 150 pairs a second among 10 million clicks, needs `--delay`, however long the run.
+
 ## Speed
 
 Two files are counted on all cores, up to 16, and so is a wide search for the delay. If either stream
