@@ -11,7 +11,8 @@ echo '1000000000 end' | diff - out
 
 # Every command exits with 2 if its output is lost, as it is here on a closed descriptor.
 "$PROGRAM" simulate a --duration 20ms > long.tags
-for command in 'dump short.tags' 'dump long.tags' 'count long.tags long.tags' 'simulate a'; do
+for command in 'dump short.tags' 'dump long.tags' 'count long.tags long.tags' 'simulate a' \
+  --help -h 'count --help' 'dump --help' 'simulate --help'; do
   code=0
   "$PROGRAM" $command >&- 2> err || code=$?
   echo "$command: $code"
