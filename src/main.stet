@@ -152,7 +152,8 @@ fn complain(exit_code: u8, message: Str) -> u8 {
   io.report(exit_code, "tagmatch: {system.unquoted_line(message)}")
 }
 
-fn run(command: Command) -> u8 {
+fn run() -> u8 {
+  command = cli.read<Command>("tagmatch", prints_help: false) catch e { return report_usage(e) }
   match command {
     :count(a, b, options) => count_pairs(a, b, options)
     :dump(stream) => dump(stream)
@@ -160,7 +161,13 @@ fn run(command: Command) -> u8 {
   }
 }
 
+// The help is written here, since the library would exit with 101 if it was lost.
+fn report_usage(stop: cli.Error) -> u8 {
+  if stop.reason is not :help { return cli.report(stop) }
+  io.with_stdout(add => for line in stop.help { add("{line.unquoted()}\n") })
+  0
+}
+
 fn main() -> u8 {
-  command = cli.read<Command>("tagmatch") catch e { return cli.report(e) }
-  run(command) catch e { complain(io_exit_code, e.unquoted()) }
+  run() catch e { complain(io_exit_code, e.unquoted()) }
 }

@@ -123,3 +123,11 @@ test "count prints running totals" with scenarios {
     expect run_command("count a b --delay 20ns --every 3ns").stdout.starts_with(expected)
   })
 }
+
+test "help goes to standard output" with scenarios {
+  with_tool(() => {
+    result = run_command(each("--help", "-h", "count --help", "dump -h", "simulate --help"))
+    expect result.exit_code == 0 and result.stderr == ""
+    expect result.stdout.starts_with("usage: tagmatch ") and result.stdout.ends_with("--help\n")
+  })
+}
