@@ -25,6 +25,13 @@ pub fn simulated(settings: Settings, side: Side) -> List<u8> {
   bytes
 }
 
+// The run of a station whose clock slips: each time from `from` on is later by one rollover.
+pub fn slipped(run: [Event], from: Time) -> List<Event> {
+  run.map(event => {
+    if event.time < from { event } else { Event { ..event, time: event.time + wire.period } }
+  })
+}
+
 pub fn clicks_of(times: [Time]) -> Clicks {
   var clicks = Clicks.new()
   for time in times { clicks.push(time, 0) }
