@@ -106,6 +106,48 @@ fn act(edit actions: List<(Time, Action)>, edit rng: Rng, time: Time, gap: Int) 
   }
 }
 
+// Makes two runs of a few seconds, in which the source and the noise come and go. Many of their
+// clicks, losses and ends are on a multiple of 0.1 s or just beside one, and many of their windows
+// are wide enough for pairs to come by chance.
+pub fn any_long_trial(edit rng: Rng) -> Trial {
+  tenth = 100_000_000_000
+  width = one_of(edit rng, [0, 1000, tenth / 20_000, tenth / 2000, tenth / 200])
+  delay = one_of(edit rng, [0, 123_400, -123_400, 3 * tenth, -5 * tenth / 2])
+
+  var a = List<(Time, Action)>(), b = List<(Time, Action)>(), now = max(-delay, 0) + tenth / 10
+  for _ in 0..rng.between(3, 10) {
+    end = (now / tenth + one_of(edit rng, [1, 1, 2, 5, 12])) * tenth
+      + one_of(edit rng, [0, 0, -1, 1, rng.below(tenth)])
+    for k in 0..one_of(edit rng, [0, 0, 25, 100, 100, 160, 400]) {
+      time = if k == 0 { end - 1 } else { rng.between(now, max(now, end - 1)) }
+      a.push((Time(time), :click(0)))
+      b.push((Time(time + delay + one_of(edit rng, [-width, 0, width])), :click(0)))
+    }
+
+    for _ in 0..one_of(edit rng, [0, 0, 3, 200]) {
+      a.push((Time(rng.between(now, end)), :click(1)))
+      b.push((Time(rng.between(now, end) + delay), :click(1)))
+    }
+
+    if rng.below(8) == 0 {
+      a.extend([(Time(now), Action.toggle), (Time(end), Action.toggle)])
+    }
+
+    if rng.below(8) == 0 {
+      b.extend([now, end].map(time => (Time(time + delay), Action.toggle)))
+    }
+
+    now = end
+  }
+
+  waits = [0, 0, tenth, rng.below(30 * tenth)]
+  Trial {
+    a: run_at(a, Time(one_of(edit rng, waits))),
+    b: run_at(b, Time(one_of(edit rng, waits))),
+    window: Window { delay, width },
+  }
+}
+
 // Like run_of, for actions that come with their times, in any order.
 fn run_at(actions: [(Time, Action)], last_wait: Time) -> List<Event> {
   var steps = List<(Time, Action)>(), due: Time = 0, last_order = -1, is_losing = false

@@ -1,9 +1,11 @@
 // These tests run the real main on runs whose pairs may fade.
-import server/scenarios { CommandResult, run_command }
-import ./helpers { decode, encode, simulated, slipped }
+import random
+import server/scenarios { run_command, write_file }
+import ./helpers { any_long_trial, decode, encode, simulated, slipped }
 import ./main
+import ./plain
 import ./simulator { Settings }
-import ./span { Span }
+import ./span { Span, seconds }
 import ./wire { Event }
 
 const second = 1_000_000_000_000
@@ -71,4 +73,57 @@ test "long losses get no warning" with scenarios {
   }
 
   expect_count(simulated(settings, :a), simulated(settings, :b), 106_362, "")
+}
+
+test "generated runs get just the warning that the plain rule gives" with scenarios {
+  set_time_limit(120s)
+
+  scenarios.run(main.main, autostart: false, () => {
+    var wrong_seeds = List<Int>(), warnings = 0
+    for seed in 0..200 {
+      var rng = random.new(seed)
+      trial = any_long_trial(edit rng)
+      write_file("a", encode(trial.a))
+      write_file("b", encode(trial.b))
+      options = "--delay {trial.window.delay}ps --window {trial.window.width}ps"
+      result = run_command("count a b {options} {["", "--every 70ms"][seed % 2]}")
+      expected = plain.faded_block(trial.a, trial.b, trial.window, 0)
+        .map(((from, until)) => warning(seconds(from), seconds(until)))
+      if result.exit_code != 0 or result.stderr != (expected else "") { wrong_seeds.push(seed) }
+      if expected is not none { warnings += 1 }
+    }
+
+    expect 50 < warnings < 150
+    expect wrong_seeds == []
+  })
+}
+
+// This doesn't look at the rule. It asks for what a user needs of it.
+test "a strong source gets a warning soon after a slip, and never without one" with scenarios {
+  set_time_limit(120s)
+
+  scenarios.run(main.main, autostart: false, () => {
+    for seed in 0..12 {
+      var rng = random.new(seed)
+      settings = Settings {
+        seed,
+        duration: Span { picos: 2 * second },
+        pairs: rng.between(2000, 20_000),
+        noise: rng.below(20_000),
+        delay: Span { picos: rng.between(-900_000, 900_000) },
+      }
+
+      b = simulated(settings, :b)
+      slip = rng.between(second, 3 * second / 2)
+      write_file("a", simulated(settings, :a))
+      write_file("steady", b)
+      write_file("slipped", encode(slipped(decode(b), slip)))
+      expect run_command("count a steady").stderr == ""
+
+      message = run_command("count a slipped").stderr
+      expect message.starts_with("tagmatch: pairs faded between ") and message.lines().size == 1
+      until = message.words().get(7)?.to_float() else panic("expected the block's end")
+      expect 0.0 < until - F64(slip) / F64(second) <= 0.4
+    }
+  })
 }

@@ -56,3 +56,32 @@ pub fn counts(a: [Event], b: [Event], window: Window, start: i128, until: i128) 
 
   totals
 }
+
+// The start and end of the first block in which the pairs have faded. It tries every tenth of a
+// second in turn.
+pub fn faded_block(a: [Event], b: [Event], window: Window, start: i128) -> (i128, i128)? {
+  tenth = 100_000_000_000
+  last_end = max(a[a.size - 1].time, b[b.size - 1].time - window.delay)
+  var from = 0, before = Counts {}, first: (F64, F64)? = none
+  for k in 1..=Int(last_end / tenth) {
+    totals = counts(a, b, window, start, k * tenth)
+    time = F64(totals.usable_time - before.usable_time)
+    if time == 0.0 { continue }
+
+    pairs = F64(totals.pair_count() - before.pair_count())
+    a_clicks = F64(totals.usable_a_clicks - before.usable_a_clicks)
+    b_clicks = F64(totals.usable_b_clicks - before.usable_b_clicks)
+    surplus = pairs - a_clicks * b_clicks * 2.0 * F64(window.width) / time
+    if first is some((first_surplus, first_time)) {
+      if time < first_time { continue }
+      if surplus / time < first_surplus / first_time / 4.0 { return (i128(from), i128(k * tenth)) }
+    } else {
+      if surplus <= 0.0 or surplus < 10.0 * pairs.sqrt() { continue }
+      first = (surplus, time)
+    }
+
+    (from, before) = (k * tenth, totals)
+  }
+
+  none
+}
