@@ -47,6 +47,20 @@ write, and 3 if no delay was found. After damage, the counts cover only the time
 bad record. If their reader stops early, as `| head` does, `dump` and `simulate` end quietly with
 141.
 
+## When the pairs fade
+
+The streams can't tell a clock that has drifted or slipped from a source that was switched off, so
+one rule covers them all, whether the delay is found or given:
+
+- A's clock is cut at each multiple of 0.1 s. A *block* is a row of these tenths, and starts where
+  the last one ended, or at 0. A pair is in the tenth of its later click.
+- A block's *surplus* is its pairs, less those expected by chance: A's usable clicks × B's usable
+  clicks × twice the window ÷ its usable time.
+- The first block is the shortest whose surplus is above zero and at least ten times the square root
+  of its pairs. Each later block is the shortest with at least as much usable time as the first. One
+  that would end after both runs isn't judged.
+- A later block has faded if its surplus per usable second is under a quarter of the first block's.
+
 ## Limits
 
 - The format has no checksum, so a changed byte that leaves good records isn't reported as damage.
