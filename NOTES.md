@@ -13,6 +13,8 @@ None.
 6. The results don't depend on how the bytes arrive, even if a read ends in the middle of a record,
    nor on how many cores count them.
 7. A stream that breaks the format or is unfinished is never passed off as a good one.
+8. Whether and where the pairs are said to have faded doesn't depend on the reads, the cores or
+   `--every`.
 
 ## Other rules
 - There are two streams, one from each station, and a station has up to four detectors. One with a
@@ -39,5 +41,8 @@ None.
   is still read to its end.
 - A station's `run`, `lost` and `clicks` are its own totals, whatever the other station did.
 - A running total counts a pair once both of its clicks are before that line's time.
+- A block's surplus is compared exactly, with no rounding. A block with no usable time has none.
+- A block that ends just as the later run does is judged. B's end is taken after the delay.
+- Time that the search skipped is in the first block, and isn't usable there either.
 - `count` waits for the station that's behind. So a silent station has to keep reporting its
   rollovers, and a program that writes both streams mustn't let one wait for the other.

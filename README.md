@@ -61,6 +61,22 @@ one rule covers them all, whether the delay is found or given:
   that would end after both runs isn't judged.
 - A later block has faded if its surplus per usable second is under a quarter of the first block's.
 
+As soon as it has counted a faded block, and only once in a run, `count` prints this on standard
+error. It then counts on, and its output and exit code are what they would have been.
+
+    tagmatch: pairs faded between 0.6 s and 0.8 s: a clock may have drifted or slipped, or the source is off
+
+No warning doesn't mean that no pairs were lost. The rule can miss:
+
+- A fall that leaves a quarter of the first block's rate or more, as a slow drift may.
+- Pairs that were already missing in the first block, as with a `--delay` that's slightly off. If the
+  source was still warming up, later blocks are held only to that low rate.
+- Anything in a run that never has a first block, which takes at least 100 pairs. That includes a
+  wrong `--delay`, and a clock that slips before then.
+- A gap that doesn't cover most of a block. Blocks are long if the link is weak, or if the source
+  came on late.
+- A fade near the end of the runs, after the last whole block or partway through it.
+
 ## Limits
 
 - The format has no checksum, so a changed byte that leaves good records isn't reported as damage.

@@ -116,6 +116,7 @@ fn tell(news: News) {
     :still_searching => Log.line("tagmatch: no delay stands out yet, so time is being skipped")
     :found(peak, start) => io.write_stdout(report.delay_found(peak, start))
     :progress(time, counts) => io.write_stdout(report.progress(time, counts))
+    :faded(fade) => Log.line("tagmatch: {system.unquoted_line(report.faded(fade))}")
   }
 }
 

@@ -1,5 +1,6 @@
 // What the count command prints.
 import unicode
+import ./fading { Fade }
 import ./histogram { Peak }
 import ./matcher { Counts }
 import ./span { Span, seconds }
@@ -14,6 +15,11 @@ pub fn delay_found(peak: Peak, start: Time) -> Text {
 
 pub fn progress(time: i128, counts: Counts) -> Text {
   "at {seconds(time)}: {counts.pair_count()} pairs in {seconds(counts.usable_time)} usable\n"
+}
+
+pub fn faded(fade: Fade) -> Text {
+  "pairs faded between {seconds(fade.from)} and {seconds(fade.until)}: "
+    + "a clock may have drifted or slipped, or the source is off"
 }
 
 pub fn summary(counts: Counts, a: Track, b: Track) -> Text {

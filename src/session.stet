@@ -1,9 +1,10 @@
 // One measurement, from two streams of bytes to counts. It says which stream it needs next, and so
 // never has to hold much more than a piece of each.
-part station, proofs/session
+part marks, station, proofs/session
 
 import ./clicks { Clicks }
 import ./decoder { Decoder }
+import ./fading { Fade, Watch, tenth }
 import ./finder { Finder }
 import ./histogram { Peak, Search }
 import ./matcher { Counts, Matcher, lost_time_adds_nothing, starts_from_zero }
@@ -23,6 +24,7 @@ pub type News =
   | still_searching  // The first full sample had no peak.
   | found(Peak, start: Time)
   | progress(time: i128, Counts)  // The totals up to a time on A's clock.
+  | faded(Fade)
 
 type Stage = searching(Finder) | matching(Matcher)
 
@@ -32,7 +34,7 @@ pub type Session {
   a: Station = Station {},
   b: Station = Station {},
   width: Width,
-  progress_interval: Interval?,
+  reporter: Reporter,
   stage: Stage,
   tallies: ProofOnly<List<Tally>> = proof_only([]),  // Those that other cores have handed in.
 }
@@ -120,7 +122,8 @@ pub fn Session.new(delay: Delay, width: Width, progress_interval: Interval? = no
   }
 
   prove every m: Measurement { Counts {}.are_totals(m, m.start) } by { starts_from_zero(m) }
-  Session { width, progress_interval, stage }
+  start = if stage is :matching(matcher) { matcher.start } else { 0 }
+  Session { width, reporter: Reporter { progress_interval, watch: Watch.new(width, start) }, stage }
 }
 
 // The final counts. There are none if the delay was never found.
@@ -208,6 +211,7 @@ fn Session.search<E>(edit self, tell: fn(News) fails E) {
     starts_right(m, matcher, @a.track, @b.track, @tallies)
   }
 
+  @reporter.watch = Watch.new(@width, matcher.start)
   @stage = :matching(matcher)
 }
 
@@ -226,18 +230,18 @@ fn Session.count_to_horizon<E>(edit self, tell: fn(News) fails E) {
     edit @a.track,
     edit @b.track,
     horizon,
-    @progress_interval,
-    (mark, counts) => tell(:progress(mark, counts)),
+    @reporter.marks(),
+    (mark, counts) => @reporter.note(mark, counts, tell),
   )
 }
 
-// Counts up to a time, and reports the counts at each multiple of the interval on the way.
+// Counts up to a time, and reports the counts at each mark on the way.
 fn advance<E>(
   edit matcher: Matcher,
   edit a: Track,
   edit b: Track,
   until: i128,
-  progress_interval: Interval?,
+  marks: Marks,
   report: fn(i128, Counts) fails E,
 ) {
   claim a.is_on_from(old a) and b.is_on_from(old b) and matcher.now >= old matcher.now
@@ -250,7 +254,7 @@ fn advance<E>(
     }
   }
 
-  while progress_interval is some(interval) {
+  while marks.next(matcher, a, b, until) is some(mark) {
     invariant a.is_on_from(old a)
       and b.is_on_from(old b)
       and old matcher.now <= matcher.now <= max(old matcher.now, until)
@@ -261,8 +265,6 @@ fn advance<E>(
       }
     }
 
-    mark = (matcher.now / interval + 1) * interval
-    if mark > until { break }
     matcher.advance(edit a, edit b, mark)
     report(mark, matcher.counts)
   }
@@ -289,21 +291,22 @@ pub fn Session.join(edit self, side: Side, take piece: Piece) -> Bool {
 }
 
 // Some of the measurement's time, which can be counted apart from the rest.
-pub type Stretch { matcher: Matcher, a: Track, b: Track, until: i128, progress_interval: Interval? }
+pub type Stretch { matcher: Matcher, a: Track, b: Track, until: i128, marks: Marks }
   claim @matcher.counts == Counts {} and @matcher.now <= @until
 
 pub spec fn Stretch.is_part_of(self, m: Measurement) -> Bool {
   @matcher.now == @until or @matcher.can_reach(m, @a, @b, @until)
 }
 
-// A stretch's own counts, at each time that a running total is due and at its end.
-pub type Tally { from: i128, until: i128, progress: List<(i128, Counts)>, counts: Counts }
+// A stretch's own counts, at each mark and at its end.
+pub type Tally { from: i128, until: i128, at_marks: List<(i128, Counts)>, counts: Counts }
 
 pub spec fn Tally.is_right_for(self, m: Measurement) -> Bool {
   @counts.have_added(Counts {}, m, @from, @until)
 }
 
-// This bounds the memory that a Tally takes.
+// This bounds the running totals in a Tally. Its other marks are at most two for each click or
+// notice.
 const max_marks_in_stretch = 256
 
 // Takes nearly all that catch_up would count. Returns none if it can't, because the window is too
@@ -319,7 +322,7 @@ pub fn Session.take_stretch(edit self) -> Stretch? {
   :matching(matcher) = edit @stage else return none
   matcher.advance(edit @a.track, edit @b.track, matcher.now)
   until = try matcher.quiet_time(@a.track, @b.track)
-  if @progress_interval is some(interval)
+  if @reporter.progress_interval is some(interval)
       and (until - matcher.now) / interval > max_marks_in_stretch {
     return none
   }
@@ -331,12 +334,12 @@ pub fn Session.take_stretch(edit self) -> Stretch? {
       a: Track.new(),
       b: Track.new(),
       until,
-      progress_interval: none,
+      marks: @reporter.marks(),
     }
   }
 
   (part, a, b) = matcher.hand_over(edit @a.track, edit @b.track, until)
-  Stretch { matcher: part, a, b, until, progress_interval: @progress_interval }
+  Stretch { matcher: part, a, b, until, marks: @reporter.marks() }
 }
 
 // The memory that a stretch's clicks were in, to be used again.
@@ -348,28 +351,28 @@ pub fn Stretch.count(take self) -> (Tally, Spare) {
     if @is_part_of(m) { result.0.is_right_for(m) }
   }
 
-  var progress = List<(i128, Counts)>()
+  var at_marks = List<(i128, Counts)>()
   from = @matcher.now
   advance(
     edit @matcher,
     edit @a,
     edit @b,
     @until,
-    @progress_interval,
-    (mark, counts) => progress.push((mark, counts)),
+    @marks,
+    (mark, counts) => at_marks.push((mark, counts)),
   )
   (
-    Tally { from, until: @until, progress, counts: @matcher.counts },
+    Tally { from, until: @until, at_marks, counts: @matcher.counts },
     Spare { a: take @a.clicks, b: take @b.clicks },
   )
 }
 
 pub fn Session.add<E>(edit self, tally: Tally, tell: fn(News) fails E) {
   :matching(matcher) = edit @stage else panic("only a session that's matching has stretches")
-  for (mark, counts) in tally.progress {
-    var totals = matcher.counts
+  for (mark, counts) in tally.at_marks {
+    var totals = copy matcher.counts
     totals.add(counts)
-    tell(:progress(mark, totals))
+    @reporter.note(mark, totals, tell)
   }
 
   matcher.add(tally.counts, tally.from, tally.until)

@@ -1,7 +1,7 @@
 import random
 import sim
 import tasks
-import ./helpers { Action, any_trial, decode, encode, run_of, simulated }
+import ./helpers { Action, any_long_trial, any_trial, decode, encode, run_of, simulated }
 import ./plain
 import ./simulator { Settings }
 import ./span { Span }
@@ -106,6 +106,60 @@ test "counting in stretches gives the same counts and running totals" {
   }
 }
 
+fn fades_in(news: [News]) -> List<(i128, i128)> {
+  news.filter_map(item => if item is :faded(fade) { (fade.from, fade.until) } else { none })
+}
+
+test "the warning is the plain version's, whatever the reads, the stretches and the interval" {
+  set_time_limit(120s)
+
+  for seed in 0..1000 {
+    var rng = random.new(seed)
+    trial = any_long_trial(edit rng)
+    (a, b) = (encode(trial.a), encode(trial.b))
+    interval = Interval.of([0, 0, tenth / 3, tenth, 7 * tenth / 2, 10 * tenth][rng.below(6)])
+    session = Session.new(:given(trial.window.delay), trial.window.width, interval)
+    plainly = measure_streams(session, a, b, [3, 601, 1 << 16][seed % 3])
+    expect fades_in(plainly.news).first() == plain.faded_block(trial.a, trial.b, trial.window, 0)
+    expect fades_in(plainly.news).size <= 1
+    expect measure_in_stretches(session, a, b, edit rng).news == plainly.news
+  }
+}
+
+// A run with 400 clicks in its first tenth of a second, and then these steps.
+fn bright_start(steps: [(Time, Action)], last_wait: Time) -> List<u8> {
+  encode(run_of([(Time(1_000_000), Action.click(0))].repeat(400) + steps, last_wait))
+}
+
+fn fades_of(a: [u8], b: [u8]) -> List<(i128, i128)> {
+  fades_in(measure_streams(Session.new(:given(0), 1000), a, b, 1 << 16).news)
+}
+
+test "a block is judged if either run lasts to its end" {
+  ending_at_block = bright_start([], 2 * tenth - 400_000_001)
+  ending_before = bright_start([], 2 * tenth - 400_000_002)
+  expect fades_of(ending_at_block, ending_at_block) == [(tenth, 2 * tenth)]
+  expect fades_of(ending_before, ending_before) == []
+
+  // A loss shortens the first block, so the second has enough usable time before either run ends.
+  loss = [(Time(1), Action.toggle), (Time(tenth / 2), Action.toggle)]
+  (short, long) = (bright_start(loss, 12 * tenth / 10), bright_start(loss, 15 * tenth / 10))
+  expect fades_of(short, short) == []
+  expect fades_of(short, long) == [(tenth, 2 * tenth)] and fades_of(long, short).size == 1
+}
+
+test "silences and losses of a thousand years take no time" {
+  years: Time = 1000 * 365 * 864_000 * i128(tenth)
+  sparse = encode(run_of([(years, Action.click(0))].repeat(50), years))
+  expect fades_of(sparse, sparse) == []
+
+  silent = bright_start([], years)
+  expect fades_of(silent, silent) == [(tenth, 2 * tenth)]
+
+  lost = bright_start([(Time(tenth), Action.toggle), (years, Action.toggle)], years)
+  expect fades_of(lost, bright_start([], 2 * years)) == [(tenth, years + 2 * tenth)]
+}
+
 // Takes two stretches and adds their tallies in this order. Returns the pairs, or none if it
 // stopped.
 fn pairs_after_adding(order: [Int], catches_up: Bool = true) -> Int? {
@@ -205,4 +259,18 @@ test "if the pairs begin after the largest sample, measuring starts where that e
   expect peak.delay == -777 and start == (finder.default_max_sample_size + 1) * period
   expect outcome.counts?.pair_count() == 1000
   expect outcome.counts?.usable_time == 1099 * period + 1 - 777
+}
+
+test "time that the search skipped isn't part of the first block's usable time" {
+  set_time_limit(120s)
+
+  // As above, with a silence afterward. The search skips 3.145731 s.
+  period: Time = 3_000_000
+  click = [(period, Action.click(0))]
+  unseen = finder.default_max_sample_size + 100
+  a = run_of(click.repeat(unseen + 1000), 10 * tenth)
+  b = run_of([(Time((unseen + 1) * period), Action.click(0))] + click.repeat(999), 10 * tenth)
+
+  news = measure_streams(Session.new(:unknown(search), 0), encode(a), encode(b), 1 << 16).news
+  expect fades_in(news) == [(32 * tenth, 33 * tenth)]
 }

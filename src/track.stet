@@ -42,6 +42,14 @@ pub fn Track.new() -> Track { Track {} }
 
 pub fn Track.held(self) -> Int { @clicks.size() + @edges.size }
 
+// Returns a time, up to `until`, such that no click or edge lies from `from` to just before it.
+pub fn Track.quiet_until(self, from: i128, until: i128) -> i128 {
+  var end = until
+  if @clicks.time_at(@clicks.count_before(from)) is some(time) { end = min(end, time) }
+  if @edges.first() is some(edge) { end = min(end, edge.time) }
+  end
+}
+
 // Adds the events that a piece of the stream completes. If it's damaged, the run ends at the last
 // good record.
 pub fn Track.feed(edit self, edit decoder: Decoder, piece: [u8]) {

@@ -34,3 +34,15 @@ expected_code=1
 printf '\356\356\356\356\356\356\356\356' | dd of=b.tags bs=1 seek=9000001 conv=notrunc 2> dd.err
 same --every 10ms
 grep -q 'b.tags: byte 90000' files.err
+
+# A rollover too many, put in where a run of half the length would have its end record.
+expected_code=0
+simulate
+half=$(($("$PROGRAM" simulate b --duration 500ms | wc -c) - 4))
+{ head -c "$half" b.tags; printf '\200'; tail -c "+$((half + 1))" b.tags; } > slipped.tags
+mv slipped.tags b.tags
+for options in '' '--every 7ms'; do
+  same $options
+  test "$(wc -l < files.err)" = 1
+  grep -q '^tagmatch: pairs faded between 0.6 s and 0.8 s: ' files.err
+done
