@@ -15,6 +15,8 @@ None.
 7. A stream that breaks the format or is unfinished is never passed off as a good one.
 8. Whether and where the pairs are said to have faded doesn't depend on the reads, the cores or
    `--every`.
+9. A followed file that gets finished gives just the answer that the finished file gives, however
+   its bytes arrived.
 
 ## Other rules
 - There are two streams, one from each station, and a station has up to four detectors. One with a
@@ -46,3 +48,9 @@ None.
 - Time that the search skipped is in the first block, and isn't usable there either.
 - `count` waits for the station that's behind. So a silent station has to keep reporting its
   rollovers, and a program that writes both streams mustn't let one wait for the other.
+- `--follow`'s time starts when `count` begins to wait for that file, and again with each new byte.
+  So two files that have both stopped take twice that time to give up.
+- Nothing waits for a file that's damaged, or whose end record has come. Bytes that follow an end
+  record by the time both runs have ended are damage.
+- A followed file is looked at every 10 ms, and the other file's size is checked then too. Bytes
+  that are rewritten after they were read aren't noticed, nor is a new file with the same name.

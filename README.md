@@ -31,6 +31,14 @@ A stream may be a file, a named pipe or `-`. To see totals while the stations ar
 
     ./tagmatch count --every 1s <(./tagmatch simulate a --duration 5s) <(./tagmatch simulate b --duration 5s)
 
+A file is read as far as it reached when `count` began. To count files that are still being written:
+
+    ./tagmatch count --every 1s --follow 10s a.tags b.tags
+
+This waits whenever a file runs out before its end record, and prints what it would from a pipe. A
+file that gains no byte for 10 s is unfinished, and the other is still followed to its end. One that
+becomes shorter than what has been read is a failed read. Both files have to exist at the start.
+
 | Option of `count` | Default | Meaning |
 |-|-|-|
 | `--window` | 1ns | A pair's clicks are at most this far apart, either way, after the delay |
@@ -38,6 +46,7 @@ A stream may be a file, a named pipe or `-`. To see totals while the stations ar
 | `--range` | 1us | How far from zero to look for the delay, up to 8 million bins |
 | `--bin` | 100ps | The width of the histogram's bins. The peak should fit in about 8 of them |
 | `--every` | never | Print the totals so far after each such stretch of A's time |
+| `--follow` | don't wait | How long to wait for an unfinished file to grow. It doesn't apply to a pipe or `-` |
 
 `./tagmatch dump a.tags` lists a stream's events with their full times, in picoseconds, and
 `./tagmatch simulate --help` lists the simulator's options. Give both stations the same ones.

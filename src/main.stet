@@ -2,11 +2,12 @@ import cli
 import io
 import system
 import ./decoder { Damage, Decoder }
-import ./files { Input }
+import ./files
 import ./histogram { Search }
 import ./report
 import ./session { Delay, News, Session }
 import ./simulator { Settings, Simulator }
+import ./source { Source }
 import ./span { Span }
 import ./wire { Side }
 
@@ -23,12 +24,14 @@ data Options {
   range: Span = Span { picos: 1_000_000 },  // how far from zero to look for the delay
   bin: Span = Span { picos: 100 },  // the width of the histogram's bins
   interval: Span?,  // print the totals so far after each such stretch of A's time
+  follow: Span?,  // wait up to this long for more bytes, if a file is unfinished
 }
   where window.picos >= 0, "--window can't be negative",
     0 < bin.picos <= histogram.max_bin, "--bin must be from 1ps to 1ms",
     0 <= range.picos <= histogram.max_bins_each_way * bin.picos,
     "--range must be from 0 to 8000000 bins. To look further, widen --bin",
-    (interval?.picos else 1) > 0, "--every must be above zero"
+    (interval?.picos else 1) > 0, "--every must be above zero",
+    (follow?.picos else 1) > 0, "--follow must be above zero"
 
 Command is cli.Cli
 
@@ -37,7 +40,8 @@ Options is cli.Cli {
   delay as "--delay TIME",
   range as "--range TIME",
   bin as "--bin TIME",
-  interval as "--every TIME"
+  interval as "--every TIME",
+  follow as "--follow TIME"
 }
 
 // This much is read in order before other cores are started. Each time that they have to stop,
@@ -53,6 +57,9 @@ fn Options.delay_to_use(self) -> Delay {
   :unknown(Search { range: @range.picos, bin: @bin.picos })
 }
 
+// How long to wait for a followed file to grow.
+fn Options.patience(self) -> Duration { (@follow?.picos else 0).ceil_div(1_000_000) * 1us }
+
 fn count_pairs(a: cli.FileOrDash, b: cli.FileOrDash, options: Options) -> u8 {
   // It exits with 0 only if it has read both streams to their ends, and met no damage.
   claim if succeeds and result == 0 {
@@ -63,27 +70,32 @@ fn count_pairs(a: cli.FileOrDash, b: cli.FileOrDash, options: Options) -> u8 {
     return cli.report(cli.invalid("tagmatch", "only one stream can come from standard input"))
   }
 
-  (a_file, b_file) = (open(a), open(b))
-  var a_reader = reader_of(a_file), b_reader = reader_of(b_file)
+  follows = options.follow is not none
+  var a_source = Source.open(a, follows), b_source = Source.open(b, follows)
   var session = Session.new(options.delay_to_use(), options.window.picos, options.interval?.picos)
   var exit_code: u8 = 0
   var in_order_until = first_bytes_in_order
   var bytes_in_order = first_bytes_in_order
   while session.wanted() is some(side) {
-    piece = if side is :a { a_reader.next() } else { b_reader.next() }
+    patience = if session.track(side).has_ended { 0s } else { options.patience() }
+    piece = if side is :a {
+      a_source.next(patience, b_source)
+    } else {
+      b_source.next(patience, a_source)
+    }
+
     session.feed(side, piece) catch damage {
       name = if side is :a { a.text() } else { b.text() }
       exit_code = complain(damaged_exit_code, "{name}: {damage}")
     }
 
     session.catch_up(tell)
-    if a_reader.position() + b_reader.position() >= in_order_until and session.can_be_shared() {
-      if input_of(a_file, a_reader) is some(a_input)
-          and input_of(b_file, b_reader) is some(b_input) {
+    if a_source.position() + b_source.position() >= in_order_until and session.can_be_shared() {
+      if a_source.input() is some(a_input) and b_source.input() is some(b_input) {
         (advanced, offsets) = files.count(session, a_input, b_input, tell)
         session = advanced
-        _ = a_reader.seek(offsets.a)
-        _ = b_reader.seek(offsets.b)
+        a_source.seek(offsets.a)
+        b_source.seek(offsets.b)
         bytes_in_order *= 2
         in_order_until = offsets.a + offsets.b + bytes_in_order
       }
@@ -98,17 +110,6 @@ fn count_pairs(a: cli.FileOrDash, b: cli.FileOrDash, options: Options) -> u8 {
 
   io.write_stdout(report.summary(counts, session.track(:a), session.track(:b)))
   exit_code
-}
-
-fn open(stream: cli.FileOrDash) -> io.File? { io.open(try stream.path()) }
-
-fn reader_of(file: io.File?) -> io.Reader {
-  if file is some(opened) { opened.reader() } else { io.stdin() }
-}
-
-// Only a regular file can be read out of order.
-fn input_of(file: io.File?, reader: io.Reader) -> Input? {
-  Input { file: try file, offset: reader.position(), size: try reader.size() }
 }
 
 fn tell(news: News) {

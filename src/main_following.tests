@@ -111,7 +111,10 @@ test "a followed file gives the answer that it gives afterward, however it grew"
       if seed % 5 == 3 { a.truncate(rng.below(a.size)) }
       if seed % 5 == 4 { b[rng.below(b.size / 2)] = 0xEE }
       delay = if seed % 2 == 0 { "" } else { "--delay {trial.window.delay}ps" }
-      command = "count a b {delay} --window {trial.window.width}ps --every 300ms"
+
+      // A changed byte may make a run last for days, which would have too many running totals.
+      totals = if seed % 5 == 4 { "" } else { "--every 300ms" }
+      command = "count a b {delay} --window {trial.window.width}ps {totals}"
 
       write_file("a", [])
       write_file("b", [])
