@@ -1,6 +1,6 @@
 import random
 import ./clicks { Clicks }
-import ./helpers { any_trial, encode }
+import ./helpers { any_long_trial, any_trial, encode }
 import ./matcher { Counts }
 import ./pace { Start }
 import ./session { Interval }
@@ -68,6 +68,24 @@ fn run_cores(edit board: Board, a: [u8], b: [u8], edit rng: random.Rng) -> List<
   news
 }
 
+// Counts as much as it can on the cores, and the rest in order. Also returns where they got to.
+fn share(take session: Session, a: [u8], b: [u8], edit rng: random.Rng) -> (Outcome, Offsets) {
+  session.feed(:a, a[..4])
+  session.feed(:b, b[..4])
+  starts = [(Side.a, a.size), (Side.b, b.size)].map(((side, file_size)) => {
+    Start {
+      place: Place { offset: 4, time: session.time_reached(side) },
+      file_size,
+      picos_per_byte: 1.0,
+    }
+  })
+
+  pace = Pace.new(starts[0], starts[1], rng.between(200, 900))
+  var board = Board.new(session, Offsets { a: 4, b: 4 }, pace, 3)
+  news = run_cores(edit board, a, b, edit rng)
+  (finish(board.session, a, b, board.offsets, news), board.offsets)
+}
+
 test "cores that finish in any order give what reading in order does, even with damage" {
   set_time_limit(120s)
 
@@ -80,25 +98,13 @@ test "cores that finish in any order give what reading in order does, even with 
     a_end = trial.a[trial.a.size - 1].time
     length = max(a_end, trial.b[trial.b.size - 1].time - trial.window.delay)
     interval = if seed % 5 == 0 { none } else { Interval.of(Int.of(length / 50 + 1) else 0) }
-    var session = Session.new(:given(trial.window.delay), trial.window.width, interval)
+    session = Session.new(:given(trial.window.delay), trial.window.width, interval)
     expected = finish(session, a, b, Offsets { a: 0, b: 0 }, [])
 
-    session.feed(:a, a[..4])
-    session.feed(:b, b[..4])
-    starts = [(Side.a, a.size), (Side.b, b.size)].map(((side, file_size)) => {
-      Start {
-        place: Place { offset: 4, time: session.time_reached(side) },
-        file_size,
-        picos_per_byte: 1.0,
-      }
-    })
-
-    pace = Pace.new(starts[0], starts[1], rng.between(200, 900))
-    var board = Board.new(session, Offsets { a: 4, b: 4 }, pace, 3)
-    news = run_cores(edit board, a, b, edit rng)
-    expect finish(board.session, a, b, board.offsets, news) == expected
+    (outcome, offsets) = share(session, a, b, edit rng)
+    expect outcome == expected
     if seed % 5 != 0 and trial.window.width <= 1 {
-      bytes_shared += board.offsets.a + board.offsets.b
+      bytes_shared += offsets.a + offsets.b
       bytes_in_all += a.size + b.size
     }
   }
@@ -106,4 +112,22 @@ test "cores that finish in any order give what reading in order does, even with 
   // Giving up at once would pass the rest of this test. It's right only for damage or a wide
   // window.
   expect 3 * bytes_shared > 2 * bytes_in_all
+}
+
+test "cores that finish in any order give the warning that reading in order does" {
+  set_time_limit(120s)
+
+  var warnings = 0
+  for seed in 0..500 {
+    var rng = random.new(seed)
+    trial = any_long_trial(edit rng)
+    (a, b) = (encode(trial.a), encode(trial.b))
+    interval = Interval.of([0, 70_000_000_000][seed % 2])
+    session = Session.new(:given(trial.window.delay), trial.window.width, interval)
+    expected = finish(session, a, b, Offsets { a: 0, b: 0 }, [])
+    expect share(session, a, b, edit rng).0 == expected
+    warnings += expected.news.count(item => item is :faded(_))
+  }
+
+  expect warnings > 100
 }
