@@ -31,7 +31,7 @@ A stream may be a file, a named pipe or `-`. To see totals while the stations ar
 
     ./tagmatch count --every 1s <(./tagmatch simulate a --duration 5s) <(./tagmatch simulate b --duration 5s)
 
-A file is read as far as it reached when `count` began. To count files that are still being written:
+A file is read as far as it reached when it was opened. To count files that are still growing:
 
     ./tagmatch count --every 1s --follow 10s a.tags b.tags
 
@@ -78,8 +78,8 @@ error. It then counts on, and its output and exit code are what they would have 
 No warning doesn't mean that no pairs were lost. The rule can miss:
 
 - A fall that leaves a quarter of the first block's rate or more, as a slow drift may.
-- Pairs that were already missing in the first block, as with a `--delay` that's slightly off. If the
-  source was still warming up, later blocks are held only to that low rate.
+- Pairs that were already missing in the first block, as with a `--delay` that's slightly off. If
+  the source was still warming up, later blocks are held only to that low rate.
 - Anything in a run that never has a first block, which takes at least 100 pairs. That includes a
   wrong `--delay`, and a clock that slips before then.
 - A gap that doesn't cover most of a block. Blocks are long if the link is weak, or if the source
@@ -89,7 +89,8 @@ No warning doesn't mean that no pairs were lost. The rule can miss:
 ## Limits
 
 - The format has no checksum, so a changed byte that leaves good records isn't reported as damage.
-  One flipped bit in a rollover shifts every later time, and so ends the pairs.
+  One flipped bit in a rollover shifts every later time, and so ends the pairs. The warning above is
+  then the only sign.
 - A run has one delay, which isn't adjusted for drifting clocks. If B's is fast by 10 parts in a
   billion, the example above gives a ninth of its pairs.
 - The search never adds up more than about a million clicks of the busier station. So a very weak
@@ -110,6 +111,10 @@ With only AVX2, the first takes twice as long. Memory doesn't grow with the leng
 very wide window has to hold the clicks that are waiting in it. A search that finds no delay took
 13 MB, or 45 MB at the widest range, and up to 80 MB with wide bins or only a few thousand clicks a
 second.
+
+Watching for a fade takes up to about a microsecond for each tenth of a second that has a click, and
+nothing for a silence. That shows only in very sparse runs: 35 days at one click a second took 0.7 s
+and 50 MB, or 2 s and 110 MB with a window so wide that all of its pairs came by chance.
 
 ## What's proved
 
@@ -150,7 +155,10 @@ If one of these fails, the program stops.
 
 - Reading the options and the files, and giving each station's bytes to the session once and in
   order. That includes sharing out the work, with cores that finish in any order and reads that
-  fail.
+  fail. It also includes `--follow`: files that grow at random have to give the answer that they
+  give afterward.
+- The warning that the pairs have faded. On generated runs it has to be just what a plain version of
+  the rule gives, whatever the reads, the cores and `--every`.
 - Finding the delay, and how much time the search skips. The proofs hold for whatever delay and
   start it chooses, even a wrong one. The histogram and its peak are compared with a plain
   version's. On generated runs, unrelated stations have to give no delay, and related ones have to
