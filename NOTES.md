@@ -1,7 +1,11 @@
 # Notes
 
 ## Open questions
-None.
+- `count --drift` makes a loss that would shrink to nothing last 1 ps. Should a click that came just
+  as that loss ended move on with its end? Here it keeps its own corrected time, so it's in the loss
+  and isn't usable.
+- May `--drift auto` follow the rate out of `--drift-range`? Here that limits only the starting
+  rate, and later ones may be any RATE.
 
 ## Rules that must always hold
 1. No click belongs to more than one pair.
@@ -17,6 +21,9 @@ None.
    `--every`.
 9. A followed file that gets finished gives just the answer that the finished file gives, however
    its bytes arrived.
+10. Rules 1 to 4 hold for B's corrected times, whatever correction is used.
+11. B's corrected clock never runs backward, or jumps by more than its rounding.
+12. The rates and the counts don't depend on the reads, the cores or `--every`.
 
 ## Other rules
 - There are two streams, one from each station, and a station has up to four detectors. One with a
@@ -54,3 +61,10 @@ None.
   record by the time both runs have ended are damage.
 - A followed file is looked at every 10 ms, and the other file's size is checked then too. Bytes
   that are rewritten after they were read aren't noticed, nor is a new file with the same name.
+- A click whose corrected time is that of a later loss, or of the run's end, isn't usable.
+- Only `--drift auto` prints rates. The `drift:` line comes before the time that was skipped, and a
+  rate of zero is `0ppb`.
+- If the rate changes just at a running total's time, that line has the rate from before.
+- Where `simulate` makes two of B's times one, the clicks there are written in order of their
+  detectors, and once for each. A loss lasts at least 1 ps, and a click that falls in a loss or on
+  the run's end is left out.
