@@ -131,3 +131,11 @@ test "help goes to standard output" with scenarios {
     expect result.stdout.starts_with("usage: tagmatch ") and result.stdout.ends_with("--help\n")
   })
 }
+
+test "simulate refuses a bad rate, and names its option" with scenarios {
+  with_tool(() => {
+    option = each("--drift", "--drift-to")
+    result = run_command("simulate b {option} {each("auto", "101ppm", "5")}")
+    expect result.exit_code == 2 and result.stdout == "" and result.stderr.contains("{option} ")
+  })
+}

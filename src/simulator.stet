@@ -2,21 +2,25 @@
 // so each can run as a process of its own.
 import cli
 import random { Rng }
+import ./drift { Drift }
 import ./encoder { Encoder }
+import ./skew { Ramp, Skew }
 import ./span { Span }
 import ./wire { Detector, Event, Kind, Side, Time }
 
 pub type Rate = Int where 0 <= it <= 1_000_000_000
 
 pub data Settings {
-  seed: Int = 1,                                       // chooses the run
+  seed: Int = 1,  // chooses the run
   duration: Span = Span { picos: 1_000_000_000_000 },  // how long the run lasts
-  pairs: Rate = 1_000_000,                             // photon pairs a second
-  noise: Rate = 1_000_000,                             // unrelated clicks a second at each station
-  delay: Span = Span { picos: 123_400 },               // how much later B sees a pair than A does
-  jitter: Span = Span { picos: 200 },                  // the most that a click's time is off by
-  losses: Rate = 10,                                   // losses of data a second at each station
-  loss_length: Span = Span { picos: 1_000_000_000 },   // how long each loss lasts
+  pairs: Rate = 1_000_000,  // photon pairs a second
+  noise: Rate = 1_000_000,  // unrelated clicks a second at each station
+  delay: Span = Span { picos: 123_400 },  // how much later B sees a pair than A does
+  jitter: Span = Span { picos: 200 },  // the most that a click's time is off by
+  losses: Rate = 10,  // losses of data a second at each station
+  loss_length: Span = Span { picos: 1_000_000_000 },  // how long each loss lasts
+  drift: Drift = Drift { parts: 0 },  // how fast B's clock runs against A's
+  drift_to: Drift? = none,  // move that rate evenly to this one by the run's end
 }
   where duration.picos > 0, "--duration must be above zero",
     0 <= jitter.picos <= 1_000_000_000, "--jitter must be from 0ps to 1ms",
@@ -26,7 +30,9 @@ pub Settings is cli.Cli {
   duration as "--duration TIME",
   delay as "--delay TIME",
   jitter as "--jitter TIME",
-  loss_length as "--loss-length TIME"
+  loss_length as "--loss-length TIME",
+  drift as "--drift RATE",
+  drift_to as "--drift-to RATE"
 }
 
 const picos_per_second = 1e12
@@ -49,6 +55,7 @@ pub type Simulator {
   is_losing: Bool = false,
   tags: List<Int> = [],  // Clicks that aren't written yet.
   encoder: Encoder = Encoder.new(),
+  skew: Skew?,  // There's none if the station's clock is true.
 }
 
 pub fn Simulator.new(settings: Settings, side: Side) -> Simulator {
@@ -58,7 +65,15 @@ pub fn Simulator.new(settings: Settings, side: Side) -> Simulator {
   next_pair = lag + wait(edit source, settings.pairs)
   next_noise = wait(edit local, settings.noise)
   next_toggle = wait(edit local, settings.losses)
-  Simulator { settings, side, source, local, next_pair, next_noise, next_toggle }
+  first = settings.drift.parts
+  ramp = Ramp {
+    first,
+    last: settings.drift_to?.parts else first,
+    duration: settings.duration.picos,
+  }
+
+  skew = if side is :b and (first != 0 or ramp.last != 0) { some(Skew.new(ramp)) } else { none }
+  Simulator { settings, side, source, local, next_pair, next_noise, next_toggle, skew }
 }
 
 // Returns the bytes for the counter's next period, or none once the run has ended.
@@ -81,7 +96,7 @@ pub fn Simulator.next(edit self) -> List<u8>? {
 
   @tags.remove_range(0, due)
   @toggle_until(@now - 1)
-  if @now == end { @write(end, :end) } else { @encoder.reach(Time(@now)) }
+  if @now == end { @write(end, :end) } else { @reach(@now) }
   @encoder.take_bytes()
 }
 
@@ -121,7 +136,19 @@ fn Simulator.toggle_until(edit self, time: Int) {
 }
 
 fn Simulator.write(edit self, time: Int, kind: Kind) {
-  @encoder.add(Event { time: Time(time), kind })
+  if edit @skew is some(skew) {
+    skew.add(edit @encoder, time, kind)
+  } else {
+    @encoder.add(Event { time: Time(time), kind })
+  }
+}
+
+fn Simulator.reach(edit self, time: Int) {
+  if edit @skew is some(skew) {
+    skew.reach(edit @encoder, time)
+  } else {
+    @encoder.reach(Time(time))
+  }
 }
 
 // Draws the picoseconds until the next event of a Poisson process.

@@ -26,11 +26,7 @@ pub Span is FromText {
 
   fn read(text: Str) -> Span? {
     unit = try Unit.all.last_where(unit => text.ends_with(unit.name))
-    (whole, after_point) = text.trim_suffix(unit.name).cut('.')
-    if whole.to_int() is none { return none }
-    fraction = (after_point else "").trim_end_chars("0")
-    if fraction.size > unit.places { return none }
-    picos = try "{whole}{fraction.pad_end(unit.places, '0')}".to_int()
+    picos = try read_decimal(text.trim_suffix(unit.name), unit.places)
     Span { picos: try Picos.of(picos) }
   }
 }
@@ -38,7 +34,16 @@ pub Span is FromText {
 // Writes a time in seconds, with every digit that it needs.
 pub fn seconds(picos: i128) -> Text { "{decimal(picos, Unit.s.places)} s" }
 
-fn decimal(picos: i128, places: Int) -> Text {
+// Reads a number, in units of its last allowed decimal place.
+pub fn read_decimal(text: Str, places: Int) -> Int? {
+  (whole, after_point) = text.cut('.')
+  if whole.to_int() is none { return none }
+  fraction = (after_point else "").trim_end_chars("0")
+  if fraction.size > places { return none }
+  "{whole}{fraction.pad_end(places, '0')}".to_int()
+}
+
+pub fn decimal(picos: i128, places: Int) -> Text {
   scale = 10.pow(places)
   sign = if picos < 0 { "-" } else { "" }
   fraction = Int(picos.abs() % scale).zero_pad(places)
