@@ -252,7 +252,7 @@ inline fn pair_row(
     if bursts.are_sound()
         and bursts.is_in_reach(i + k, j)
         and bursts.clashes(i + k, bursts.seek(i + k, j)) {
-      gaps[k] <= max_gap and a[i + k + 1] -% a[i + k] <= (gaps[k] | 15)
+      gaps[k] <= max_gap and (a[i + k + 1] | 3) -% a[i + k] <= (gaps[k] | 15)
     }
   } by {
     sees_clash(bursts, i + k, j, gaps[k])
@@ -267,7 +267,7 @@ inline fn pair_row(
   Row {
     pairs: masks.bitmask_x16(k => gaps[k] <= max_gap),
     clashes: masks.bitmask_x16(
-      k => (gaps[k] <= max_gap) & (a[i + k + 1] -% a[i + k] <= (gaps[k] | 15))
+      k => (gaps[k] <= max_gap) & ((a[i + k + 1] | 3) -% a[i + k] <= (gaps[k] | 15))
     ),
   }
 }
@@ -278,8 +278,8 @@ inline fn gaps_to(others: [u32; reach], targets: [u32; row_size]) -> [u32; row_s
 
   var at = [u32(0); row_size], gaps = [u32(0); row_size]
 
-  // A binary search leaves two clicks. One that's before the target has the larger gap, as it
-  // wraps.
+  // A binary search leaves two clicks. If they have the same time, the second may have the lower
+  // rank, so the smaller gap needn't be the right one.
   for level in 0..4 {
     invariant every k in 0..row_size { is_narrowed(others, targets[k], at[k], level) }
 
@@ -295,9 +295,9 @@ inline fn gaps_to(others: [u32; reach], targets: [u32; row_size]) -> [u32; row_s
   }
 
   for k in 0..row_size {
-    proof takes_nearer(others, targets[k], at[k])
-    gaps[k] =
-      min(others[Int(at[k] & 31)] -% targets[k], others[Int((at[k] | 1) & 31)] -% targets[k])
+    proof takes_earlier(others, targets[k], at[k])
+    (first, second) = (others[Int(at[k] & 31)], others[Int((at[k] | 1) & 31)])
+    gaps[k] = (if first < targets[k] { second } else { first }) -% targets[k]
   }
 
   gaps

@@ -1,7 +1,7 @@
 import random
 import ./clicks { Clicks }
 import ./helpers { any_trial, times_of }
-import ./wire { Event }
+import ./wire { Event, Time }
 
 // The clicks from this index on, as far as they're in one burst.
 fn burst_from(run: [Event], index: Int) -> Clicks {
@@ -49,4 +49,18 @@ test "the tally counts each outcome" (seed: Int, size: u16) {
   kinds = rng.between(1, 17)
   outcomes = List.filled_by(size, _ => u8(rng.below(kinds)))
   expect tally(outcomes).list() == List.filled_by(16, kind => outcomes.count(it => it == kind))
+}
+
+// Correcting for a drift can give clicks the same time, with their detectors in any order.
+test "of clicks with the same time, the first is paired first" {
+  for seed in 0..2000 {
+    var rng = random.new(seed), a = Clicks.new(), b = Clicks.new(), time: Time = 0
+    for _ in 0..100 {
+      time += rng.below([2, 5, 40][seed % 3])
+      if rng.chance(0.6) { a.push(time, wire.Detector(rng.below(4))) }
+      if rng.chance(0.9) { b.push(time, wire.Detector(rng.below(4))) }
+    }
+
+    expect_plain_answer(a, b, Window { delay: rng.between(-1, 1), width: rng.below(3) })
+  }
 }

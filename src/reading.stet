@@ -11,8 +11,15 @@ pub spec fn Tag.is_click(self) -> Bool { 4 <= @code <= 7 }
 
 pub spec fn Tag.later_by(self, time: Int) -> Tag { Tag { ..self, time: @time + time } }
 
-// Tags with the same time are in order of their codes, and none is repeated.
 pub spec fn in_order(tags: [Tag]) -> Bool {
+  every later in 0..tags.size {
+    every earlier in 0..later { tags[earlier].time <= tags[later].time }
+  }
+}
+
+// In a stream, tags with the same time are also in order of their codes, and none is repeated. That
+// may not be so once their times are corrected for a drift.
+spec fn in_strict_order(tags: [Tag]) -> Bool {
   every later in 0..tags.size {
     every earlier in 0..later { tags[earlier].is_before(tags[later]) }
   }
@@ -173,7 +180,7 @@ pub spec fn Reading.is_whole(self) -> Bool {
 pub spec fn Reading.is_sound(self) -> Bool {
   (@partial.is_empty() or @partial.size < size_of(@partial[0]))
     and -1 <= @last_rank < 1 << 32
-    and in_order(@tags)
+    and in_strict_order(@tags)
     and every k, tag in @tags {
       (0 <= tag.code <= 2 or tag.is_click())
         and 16 * tag.time + tag.code <= 16 * @epoch + @last_rank

@@ -6,7 +6,8 @@ spec data Bursts { a: List<u32>, b: List<u32>, low: Int, high: Int }
 
 spec fn are_in_order(ranks: [u32]) -> Bool {
   every later in 0..ranks.size {
-    4 <= ranks[later] % 16 <= 7 and every earlier in 0..later { ranks[earlier] <= ranks[later] }
+    4 <= ranks[later] % 16 <= 7
+      and every earlier in 0..later { ranks[earlier] / 16 <= ranks[later] / 16 }
   }
 }
 
@@ -140,20 +141,18 @@ proof fn narrows(others: [u32; 32], target: u32, at: u32, level: Int) {
 spec fn is_gap(others: [u32; 32], target: u32, gap: u32) -> Bool {
   every first in 0..32 {
     if every k in 0..32 {
-      if k < first { others[k] < target } else { others[k] >= others[first] >= target }
+      if k < first { others[k] < target } else { others[k] >= target }
     } {
       gap == others[first] - target
     }
   }
 }
 
-proof fn takes_nearer(others: [u32; 32], target: u32, at: u32) {
+proof fn takes_earlier(others: [u32; 32], target: u32, at: u32) {
   require is_narrowed(others, target, at, 4)
-  claim is_gap(
-    others,
-    target,
-    min(others[Int(at & 31)] -% target, others[Int((at | 1) & 31)] -% target),
-  )
+
+  (first, second) = (others[Int(at & 31)], others[Int((at | 1) & 31)])
+  claim is_gap(others, target, (if first < target { second } else { first }) -% target)
 }
 
 // A gap holds how far into its window the candidate is, and then both detectors.
@@ -180,7 +179,7 @@ proof fn finds_candidate(bursts: Bursts, i: Int, j: Int, others: [u32; 32], targ
 proof fn sees_clash(bursts: Bursts, i: Int, j: Int, gap: u32) {
   require bursts.are_sound(), bursts.is_in_reach(i, j), bursts.has_gap(i, j, gap)
   require bursts.clashes(i, bursts.seek(i, j))
-  claim bursts.a[i + 1] -% bursts.a[i] <= (gap | 15)
+  claim (bursts.a[i + 1] | 3) -% bursts.a[i] <= (gap | 15)
 
   prove (gap | 15) == gap / 16 * 16 + 15
 }
