@@ -2,6 +2,7 @@ import cli
 import io
 import system
 import ./decoder { Damage, Decoder }
+import ./drift { Drift }
 import ./files
 import ./histogram { Search }
 import ./report
@@ -25,6 +26,7 @@ data Options {
   bin: Span = Span { picos: 100 },  // the width of the histogram's bins
   interval: Span?,  // print the totals so far after each such stretch of A's time
   follow: Span?,  // wait up to this long for more bytes, if a file is unfinished
+  drift: Drift?,  // how fast B's clock runs against A's
 }
   where window.picos >= 0, "--window can't be negative",
     0 < bin.picos <= histogram.max_bin, "--bin must be from 1ps to 1ms",
@@ -41,7 +43,8 @@ Options is cli.Cli {
   range as "--range TIME",
   bin as "--bin TIME",
   interval as "--every TIME",
-  follow as "--follow TIME"
+  follow as "--follow TIME",
+  drift as "--drift RATE"
 }
 
 // This much is read in order before other cores are started. Each time that they have to stop,
@@ -72,7 +75,12 @@ fn count_pairs(a: cli.FileOrDash, b: cli.FileOrDash, options: Options) -> u8 {
 
   follows = options.follow is not none
   var a_source = Source.open(a, follows), b_source = Source.open(b, follows)
-  var session = Session.new(options.delay_to_use(), options.window.picos, options.interval?.picos)
+  var session = Session.new(
+    options.delay_to_use(),
+    options.window.picos,
+    options.interval?.picos,
+    options.drift?.parts,
+  )
   var exit_code: u8 = 0
   var in_order_until = first_bytes_in_order
   var bytes_in_order = first_bytes_in_order

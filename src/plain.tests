@@ -2,7 +2,7 @@
 // model, it's quick enough for long runs, and its pairs come from the proved pair_up.
 import ./matcher { Counts }
 import ./pairing { Pair, Window }
-import ./wire { Event }
+import ./wire { Event, Time }
 
 // The stretches in which a station was recording, from `start` on its own clock.
 fn recorded(run: [Event], start: i128) -> List<(i128, i128)> {
@@ -84,4 +84,34 @@ pub fn faded_block(a: [Event], b: [Event], window: Window, start: i128) -> (i128
   }
 
   none
+}
+
+// A run with each of its times corrected. Losses that then overlap become one.
+pub fn corrected(run: [Event], correct: fn(Time) -> i128) -> List<Event> {
+  var events = List<Event>(), losses = List<(i128, i128)>(), lost_since: i128? = none
+  for event in run {
+    time = correct(event.time)
+    if event.kind is :click(_) | :end { events.push(Event { ..event, time: Time(time) }) }
+    if event.kind is :resume | :end and lost_since.take() is some(start) {
+      losses.push((start, max(time, start + 1)))
+    }
+
+    if event.kind is :loss {
+      is_overlapping = losses.last() is some(last) and last.1 > time
+      lost_since = if is_overlapping { losses.pop()?.0 } else { time }
+    }
+  }
+
+  end = events.pop() else panic("a run has an end")
+  for (from, to) in losses {
+    events.push(Event { time: Time(from), kind: :loss })
+    if to < end.time { events.push(Event { time: Time(to), kind: :resume }) }
+  }
+
+  events.sorted_by(event => event.time) + [end]
+}
+
+// A time divided by 1 + rate, and rounded up. The rate is in millionths of a ppb.
+pub fn divided(time: Time, rate: Int) -> i128 {
+  time.mul_div(10.pow(15), 10.pow(15) + rate, :ceiling) else panic("a Time has room to spare")
 }

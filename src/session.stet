@@ -3,7 +3,9 @@
 part marks, station, proofs/session
 
 import ./clicks { Clicks }
+import ./corrector { Corrector }
 import ./decoder { Decoder }
+import ./drift { Parts }
 import ./fading { Fade, Watch, tenth }
 import ./finder { Finder }
 import ./histogram { Peak, Search }
@@ -105,7 +107,13 @@ spec fn Session.has_read(self, earlier: Session, side: Side, bytes: [u8]) -> Boo
 
 pub spec fn Session.is_open(self, side: Side) -> Bool { @station(side).is_open }
 
-pub fn Session.new(delay: Delay, width: Width, progress_interval: Interval? = none) -> Session {
+// If B's clock has a known rate, its times are corrected for that.
+pub fn Session.new(
+  delay: Delay,
+  width: Width,
+  progress_interval: Interval? = none,
+  rate: Parts? = none,
+) -> Session {
   claim result.a.bytes == []
     and result.b.bytes == []
     and result.tallies == []
@@ -123,7 +131,12 @@ pub fn Session.new(delay: Delay, width: Width, progress_interval: Interval? = no
 
   prove every m: Measurement { Counts {}.are_totals(m, m.start) } by { starts_from_zero(m) }
   start = if stage is :matching(matcher) { matcher.start } else { 0 }
-  Session { width, reporter: Reporter { progress_interval, watch: Watch.new(width, start) }, stage }
+  Session {
+    b: Station { corrector: rate.map(parts => Corrector.new(parts)) },
+    width,
+    reporter: Reporter { progress_interval, watch: Watch.new(width, start) },
+    stage,
+  }
 }
 
 // The final counts. There are none if the delay was never found.
@@ -149,14 +162,17 @@ pub fn Session.counts(self) -> Counts? {
   matcher.counts
 }
 
+// A station's track, on its own clock.
 pub fn Session.track(self, side: Side) -> read Track {
-  if side is :a { @a.track } else { @b.track }
+  if side is :a { @a.decoded() } else { @b.decoded() }
 }
 
 // How far a station's stream has been decoded, on A's clock once the delay is known.
 pub fn Session.time_reached(self, side: Side) -> i128 {
   delay = if side is :b and @stage is :matching(matcher) { matcher.window.delay } else { 0 }
-  @track(side).known_until - delay
+  time = @track(side).known_until
+  if side is :b and @b.corrector is some(corrector) { return corrector.clock.at(time) - delay }
+  time - delay
 }
 
 // Returns the station that's behind. A stream whose run has ended is read last, since its writer
@@ -164,7 +180,7 @@ pub fn Session.time_reached(self, side: Side) -> i128 {
 pub fn Session.wanted(self) -> Side? {
   claim if result is some(side) { @is_open(side) } else { not @is_open(:a) and not @is_open(:b) }
 
-  match (@a.track.has_ended, @b.track.has_ended) {
+  match (@track(:a).has_ended, @track(:b).has_ended) {
     (false, false) => if @time_reached(:a) <= @time_reached(:b) { :a } else { :b }
     (false, true) => :a
     (true, false) => :b
@@ -189,6 +205,7 @@ pub fn Session.feed(edit self, side: Side, piece: [u8]?) {
 
 // Does all that it can with what has arrived.
 pub fn Session.catch_up<E>(edit self, tell: fn(News) fails E) {
+  @b.correct()
   @search(tell)
   @count_to_horizon(tell)
 }
@@ -273,10 +290,13 @@ fn advance<E>(
 }
 
 // The rest of this file lets other cores do the work of `feed` and `catch_up`, once the delay is
-// known.
+// known, unless B's times have to be corrected.
 
 pub fn Session.can_be_shared(self) -> Bool {
-  @stage is :matching(_) and not @a.track.has_ended and not @b.track.has_ended
+  @stage is :matching(_)
+    and @b.corrector is none
+    and not @a.track.has_ended
+    and not @b.track.has_ended
 }
 
 // How many clicks and notices are waiting to be counted.

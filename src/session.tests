@@ -274,3 +274,88 @@ test "time that the search skipped isn't part of the first block's usable time" 
   news = measure_streams(Session.new(:unknown(search), 0), encode(a), encode(b), 1 << 16).news
   expect fades_in(news) == [(32 * tenth, 33 * tenth)]
 }
+
+test "with a known rate, generated runs have the plain version's counts of the corrected times" {
+  set_time_limit(120s)
+
+  for seed in 0..600 {
+    var rng = random.new(seed)
+    trial = any_trial(edit rng, 1200)
+    rate = rng.between(-100, 100) * 10.pow(rng.below(10))
+    b = plain.corrected(trial.b, time => plain.divided(time, rate))
+    session = Session.new(:given(trial.window.delay), trial.window.width, rate: rate)
+    expect measure_streams(
+      session,
+      encode(trial.a),
+      encode(trial.b),
+      [37, 601, 1 << 16][seed % 3],
+    ).counts == plain.counts(trial.a, b, trial.window, 0, 1 << 124)
+  }
+}
+
+// A few events around 10000 and 10001, which become one time at 100ppm.
+fn crowded_run(edit rng: random.Rng, toggle_chance: F64) -> List<wire.Event> {
+  var steps = List<(Time, Action)>()
+  for k in 0..rng.between(1, 12) {
+    wait = if k == 0 { rng.between(9997, 10_000) } else { Int(rng.chance(0.3)) }
+    steps.push(
+      (
+        Time(wait),
+        if rng.chance(toggle_chance) { :toggle } else { :click(wire.Detector(rng.below(4))) },
+      )
+    )
+  }
+
+  run_of(steps, Time(rng.below(3)))
+}
+
+test "any events that get the same time are counted as the plain version does, even after damage" {
+  for seed in 0..20_000 {
+    var rng = random.new(seed)
+    (a, b) = (crowded_run(edit rng, 0.05), crowded_run(edit rng, 0.5))
+    window = Window { delay: rng.between(-1, 1), width: rng.below(3) }
+    var session = Session.new(:given(window.delay), window.width, rate: drift.max_parts)
+    session.feed(:a, encode(a))
+
+    // Without its end record, the run ends at the record before that.
+    sent = if seed % 2 == 0 { b[..] } else { b[..b.size - 1] }
+    for piece in encode(sent).chunks(rng.between(1, 20)) {
+      session.feed(:b, piece)
+      session.catch_up(_ => {})
+    }
+
+    session.feed(:b, none) catch _ { expect seed % 2 == 1 }
+    session.catch_up(_ => {})
+    ended = b[..b.size - 1] + [wire.Event { time: sent[sent.size - 1].time, kind: :end }]
+    corrected = plain.corrected(ended, time => plain.divided(time, drift.max_parts))
+    expect session.counts() == plain.counts(a, corrected, window, 0, 1 << 124)
+  }
+}
+
+test "the warning and the running totals go by the corrected times" {
+  set_time_limit(120s)
+
+  for seed in 0..100 {
+    var rng = random.new(seed)
+    trial = any_long_trial(edit rng)
+    rate = rng.between(1, drift.max_parts)
+    fast = trial.b.map(event => wire.Event {
+      ..event,
+      time: event.time + event.time * rate / drift.whole,
+    })
+
+    (a, delay) = (encode(trial.a), Delay.given(trial.window.delay))
+    expect measure_streams(
+      Session.new(delay, trial.window.width, tenth / 2, rate),
+      a,
+      encode(fast),
+      601,
+    ).news
+      == measure_streams(
+        Session.new(delay, trial.window.width, tenth / 2),
+        a,
+        encode(trial.b),
+        601,
+      ).news
+  }
+}

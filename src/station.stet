@@ -3,7 +3,8 @@ part of session
 
 type Station {
   decoder: Decoder = Decoder.new(),
-  track: Track = Track.new(),
+  track: Track = Track.new(),    // The one that's counted.
+  corrector: Corrector? = none,  // If its clock drifts, events are decoded into this first.
   is_open: Bool = true,
   bytes: ProofOnly<List<u8>> = proof_only([]),  // All of the stream so far.
 }
@@ -11,12 +12,18 @@ type Station {
   // stream that's cut short ends the run at its last good record.
   claim Reading { ..@decoder.reading(), is_damaged: Reading {}.after(@bytes).is_damaged }
     == Reading {}.after(@bytes)
-  claim @track.known_until == @decoder.reading().now() and @track.run().is_up_to(@track.known_until)
+  claim @decoded().known_until == @decoder.reading().now()
+    and @decoded().run().is_up_to(@decoded().known_until)
   claim if @is_open {
-    not Reading {}.after(@bytes).is_damaged and @track.has_got(@decoder.given)
+    not Reading {}.after(@bytes).is_damaged and @decoded().has_got(@decoder.given)
   } else {
-    @track.has_ended and @track.run() == @decoder.reading().run()
+    @decoded().has_ended and @decoded().run() == @decoder.reading().run()
   }
+
+// The track that has the station's own times.
+fn Station.decoded(self) -> read Track {
+  if @corrector is some(corrector) { corrector.raw } else { @track }
+}
 
 fn Station.feed(edit self, piece: [u8]?) {
   proved require @is_open
@@ -31,18 +38,26 @@ fn Station.feed(edit self, piece: [u8]?) {
 
   proof reads_more(@bytes, piece else [])
   @is_open = false
+  edit decoded = if edit @corrector is some(corrector) { corrector.raw } else { @track }
   if piece is some(bytes) {
     @bytes = proof_only(@bytes + bytes)
-    @track.feed(edit @decoder, bytes)
+    decoded.feed(edit @decoder, bytes)
     @is_open = true
   } else {
-    @track.end()
+    decoded.end()
     @decoder.finish()
   }
 }
 
+// Corrects all that has been decoded, if the station's clock drifts.
+fn Station.correct(edit self) {
+  if edit @corrector is some(corrector) {
+    corrector.advance(edit @track, corrector.raw.known_until)
+  }
+}
+
 fn Station.join(edit self, take piece: Piece) -> Bool {
-  require @is_open
+  require @is_open, @corrector is none
 
   claim @bytes == (if result { old @bytes + piece.bytes } else { old @bytes })
     and @track.extends(old @track)

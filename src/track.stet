@@ -269,12 +269,23 @@ fn Track.end_at(edit self, time: Time) {
   @has_ended = true
 }
 
-fn Track.add_edge(edit self, edge: Edge, notice: ProofOnly<Tag>) {
+pub fn Track.add_edge(edit self, edge: Edge, notice: ProofOnly<Tag>) {
   proved require edge.is_notice(notice)
 
   if @lost_since.take() is some(start) { @lost_time += edge.time - start }
   @edges.push_back(edge)
   @notices = proof_only(@notices + [notice])
+}
+
+// For a track that's filled by a Corrector, and not from a stream.
+pub fn Track.reach(edit self, time: Time, has_ended: Bool) {
+  (@known_until, @has_ended) = (time, has_ended)
+}
+
+pub fn Track.pass_edge(edit self) -> Edge {
+  edge = @edges.pop_front() else panic("there's no edge to pass")
+  @is_recording = edge.is_recording
+  edge
 }
 
 // Afterward, is_recording says whether the station was recording at this time.

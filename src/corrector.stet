@@ -1,0 +1,66 @@
+// Moves B's events from the track that they're decoded into to the one that's counted, and corrects
+// their times on the way.
+import ./clicks { Clicks }
+import ./clock { DriftClock }
+import ./correction { Correction, are_joined }
+import ./drift { Parts }
+import ./reading { Run, Tag }
+import ./track { Edge, Track }
+import ./wire { Time }
+
+// A notice's corrected time, and the time that it was given, which may be 1 ps later.
+data Notice { exact: Time, time: Time }
+
+pub type Corrector {
+  pub raw: Track,
+  pub readonly clock: DriftClock,
+  pub readonly until: Time = 0,  // The raw time that it has reached.
+  last_notice: Notice? = none,
+  pub readonly correction: ProofOnly<Correction>,
+}
+
+pub fn Corrector.new(rate: Parts) -> Corrector {
+  clock = DriftClock.new(rate)
+  Corrector {
+    raw: Track.new(),
+    clock,
+    correction: proof_only(Correction { clocks: [clock], start: 0 }),
+  }
+}
+
+// Moves the events up to and including a raw time.
+pub fn Corrector.advance(edit self, edit track: Track, until: Time) {
+  require @until <= until <= @raw.known_until
+
+  track.clicks.compact()
+  move_clicks(edit @raw.clicks, edit track.clicks, @raw.clicks.count_before(until + 1), @clock)
+  while @raw.edges.first() is some(edge) and edge.time <= until { @move_edge(edit track) }
+  @until = until
+  track.reach(@clock.at(until), @raw.has_ended and @raw.held() == 0)
+}
+
+fn move_clicks(edit raw: Clicks, edit corrected: Clicks, count: Size, clock: DriftClock) {
+  var left = count
+  while left > 0 {
+    burst = raw.front(left)
+    for rank in burst.ranks[..burst.count] {
+      corrected.push(clock.at(burst.epoch + wire.counter_of(rank)), wire.detector_of(rank))
+    }
+
+    left -= burst.count
+    raw.drop(burst.count)
+  }
+}
+
+fn Corrector.move_edge(edit self, edit track: Track) {
+  spec code = @raw.notices[@raw.passed().notices].code
+  edge = @raw.pass_edge()
+  exact = @clock.at(edge.time)
+  var time = exact
+  if @last_notice is some(last) {
+    time = max(max(exact, last.exact + Int(edge.is_recording)), last.time)
+  }
+
+  @last_notice = Notice { exact, time }
+  track.add_edge(Edge { ..edge, time }, proof_only(Tag { time, code }))
+}
