@@ -18,8 +18,9 @@ pub data Sample { clicks: read Clicks, from: Size, to: Size }
 pub data Lags { lowest: Int, span: Int }
 
 // Some of A's times, and B's from the first one's lags to the last one's. They're shifted so that
-// B's minus A's is how far a difference is above the lowest, and so that A's start from 0.
-pub data Block { a: List<Int>, b: List<Int>, span: Int }
+// B's minus A's is how far a difference is above the lowest, and so that A's start from 0, and not
+// from the origin.
+pub data Block { a: List<Int>, b: List<Int>, span: Int, origin: i128 = 0 }
 
 // Calls visit with blocks of A's clicks in order. It may leave out clicks that have no differences.
 pub fn each_block(a: Sample, b: Sample, lags: Lags, visit: fn(Block)) {
@@ -34,6 +35,7 @@ pub fn each_block(a: Sample, b: Sample, lags: Lags, visit: fn(Block)) {
       a: a.times_after(origin, at, end),
       b: b.times_after(b_origin, b.index_of(b_origin), b_end),
       span: lags.span,
+      origin,
     })
 
     at = end
@@ -77,6 +79,13 @@ inline fn each_count(a: Sample, b: Sample, lags: Lags, visit: fn(Int)) {
   })
 }
 
+pub fn Sample.all(clicks: Clicks) -> Sample { Sample { clicks, from: 0, to: clicks.size() } }
+
+// Its clicks from one time up to another.
+pub fn Sample.between(self, from: i128, until: i128) -> Sample {
+  Sample { ..self, from: @index_of(from), to: @index_of(until) }
+}
+
 pub fn Sample.size(self) -> Size { @to - @from }
 
 // The times of this many of the clicks, evenly spread through the sample.
@@ -86,7 +95,7 @@ pub fn Sample.thinned_to(self, count: Size) -> Clicks {
   kept
 }
 
-fn Sample.time_at(self, index: Size) -> i128 {
+pub fn Sample.time_at(self, index: Size) -> i128 {
   @clicks.time_at(index) else panic("a sample's clicks are still held")
 }
 
@@ -136,7 +145,7 @@ pub inline fn Block.each_bin(self, bin: Int, visit: fn(Int)) {
 
 // Returns the first index from `from` on whose time isn't before this one. That's usually a short
 // and random way on, so it counts four at a time without a branch.
-inline fn skip_before(times: [Int], from: Size, time: Int) -> Size {
+pub inline fn skip_before(times: [Int], from: Size, time: Int) -> Size {
   var at = from
   while at + 4 <= times.size {
     count = (Int(times[at] < time) + Int(times[at + 1] < time))
