@@ -16,24 +16,31 @@ pub spec fn DriftClock.shows(self, raw: Int) -> Int {
   @time + ((raw - @from) * whole + @carry) / (whole + @rate)
 }
 
-pub inline fn DriftClock.at(self, raw: Time) -> Time {
+pub fn DriftClock.at(self, raw: Time) -> Time {
   require raw >= @from
 
   claim result == @shows(raw)
 
-  // Dividing in 128 bits is slow, so this guesses the quotient and checks it.
-  if Int.of(raw - @from) is some(elapsed) {
-    divisor = whole + @rate
-    behind = (F64(@carry) - F64(elapsed) * F64(@rate)) / F64(divisor)
-    quotient = i128(elapsed) + behind.floor().to_int_clamped(-whole, whole)
-    rest = i128(elapsed) * whole + @carry - quotient * divisor
-    if 0 <= rest < divisor {
-      proof division_is_unique(elapsed * whole + @carry, divisor, quotient, rest)
-      return Time(@time + quotient)
-    }
-  }
-
   @changed_at(raw, @rate).time
+}
+
+type Counter = Int where 0 <= it < wire.period
+
+// How far it has moved on after a raw time of less than a period. This is much quicker than `at`.
+pub inline fn DriftClock.moves_in(self, elapsed: Counter) -> Int {
+  claim result >= 0 and @time + result == @shows(@from + elapsed)
+
+  // Dividing in 128 bits is slow, so this guesses the quotient and checks it.
+  divisor = whole + @rate
+  scale = F64(1 << 44) / F64(divisor)
+  head_start = (F64(@carry) * scale).to_int_clamped(0, 1 << 44)
+  pace = (F64(@rate) * scale).to_int_clamped(-1 << 32, 1 << 32)
+  guess = elapsed + ((head_start - elapsed * pace) >> 44)
+  dividend = i128(elapsed) * whole + @carry
+  rest = dividend - i128(guess) * divisor
+  if not 0 <= rest < divisor { return Int(dividend / divisor) }
+  proof division_is_unique(dividend, divisor, guess, rest)
+  guess
 }
 
 // A clock that goes on from this one's time, at another rate.

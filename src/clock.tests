@@ -30,3 +30,13 @@ test "a change of rate makes no jump, and the rounding doesn't add up" {
 
   expect clock.at(1 << 40) == DriftClock.new(rate).at(1 << 40)
 }
+
+test "the quick way agrees, even where a time only just needs rounding" {
+  rate = each(drift.max_parts, -drift.max_parts, 1, -1, 7 * drift.ppm + 3)
+  clock = DriftClock.new(rate).changed_at(each(0, 10_001, 1 << 100), rate)
+  for near in [0, wire.period - 30_000] {
+    for elapsed in near..near + 30_000 {
+      expect clock.time + clock.moves_in(elapsed) == clock.at(clock.from + elapsed)
+    }
+  }
+}

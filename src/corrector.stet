@@ -1,6 +1,6 @@
 // Moves B's events from the track that they're decoded into to the one that's counted, and corrects
 // their times on the way.
-import ./clicks { Clicks }
+import ./clicks { Clicks, Ranks }
 import ./clock { DriftClock }
 import ./correction { Correction, are_joined }
 import ./drift { Parts }
@@ -42,14 +42,32 @@ pub fn Corrector.advance(edit self, edit track: Track, until: Time) {
 fn move_clicks(edit raw: Clicks, edit corrected: Clicks, count: Size, clock: DriftClock) {
   var left = count
   while left > 0 {
-    burst = raw.front(left)
-    for rank in burst.ranks[..burst.count] {
-      corrected.push(clock.at(burst.epoch + wire.counter_of(rank)), wire.detector_of(rank))
-    }
-
-    left -= burst.count
-    raw.drop(burst.count)
+    moved = add_burst(edit corrected, raw.front(left), clock)
+    raw.drop(moved)
+    left -= moved
   }
+}
+
+// Adds as many of a burst's clicks as stay in one period, and returns how many that is.
+fn add_burst(edit corrected: Clicks, burst: Ranks, clock: DriftClock) -> Size {
+  first = wire.counter_of(burst.ranks[0])
+  near = clock.changed_at(burst.epoch + first, clock.rate)
+  start = Int(near.time % wire.period)
+  count = correct_ranks(burst.ranks[..burst.count], near, start, edit corrected.room(burst.count))
+  corrected.commit(near.time - start, count)
+  count
+}
+
+// The clock starts at the first of the ranks, whose counter becomes `start`.
+fn correct_ranks(ranks: [u32], clock: DriftClock, start: Int, edit corrected: [u32]) -> Size {
+  first = wire.counter_of(ranks[0])
+  for k, rank in ranks {
+    counter = start + clock.moves_in(wire.counter_of(rank) - first)
+    if counter >= wire.period { return k }
+    corrected[k] = u32(counter * 16 + rank % 16)
+  }
+
+  ranks.size
 }
 
 fn Corrector.move_edge(edit self, edit track: Track) {
