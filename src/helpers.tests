@@ -4,6 +4,7 @@ import ./decoder { Decoder }
 import ./encoder { Encoder }
 import ./pairing { Window }
 import ./simulator { Settings, Simulator }
+import ./track { Track }
 import ./wire { Detector, Event, Side, Time }
 
 pub fn encode(events: [Event]) -> List<u8> {
@@ -23,6 +24,12 @@ pub fn simulated(settings: Settings, side: Side) -> List<u8> {
   var station = Simulator.new(settings, side), bytes = List<u8>()
   while station.next() is some(piece) { bytes.append(piece) }
   bytes
+}
+
+pub fn simulated_track(settings: Settings, side: Side) -> Track {
+  var track = Track.new(), decoder = Decoder.new()
+  track.feed(edit decoder, simulated(settings, side))
+  track
 }
 
 // The run of a station whose clock slips: each time from `from` on is later by one rollover.
