@@ -45,7 +45,7 @@ pub fn Finder.look(edit self, edit a: Track, edit b: Track) -> Peak? {
   claim a.is_on_from(old a) and b.is_on_from(old b)
   claim if was_behind { @is_ahead_of(a) and @is_ahead_of(b) }
 
-  while @sample_end(a, b) is some(end) {
+  while sample_end(a, b, @sample_size) is some(end) {
     invariant if was_behind { @is_ahead_of(a) and @is_ahead_of(b) }
 
     if @find_peak_before(a, b, end) is some(peak) { return peak }
@@ -73,12 +73,12 @@ fn Finder.find_peak_before(edit self, a: Track, b: Track, end: i128) -> Peak? {
 }
 
 // A sample ends when either station has had enough clicks, or as many notices, which take room too.
-fn Finder.sample_end(self, a: Track, b: Track) -> Time? {
+pub fn sample_end(a: Track, b: Track, size: Size) -> Time? {
   ends: List<Time?> = [
-    a.clicks.time_at(@sample_size),
-    b.clicks.time_at(@sample_size),
-    a.edges.get(@sample_size)?.time,
-    b.edges.get(@sample_size)?.time,
+    a.clicks.time_at(size),
+    b.clicks.time_at(size),
+    a.edges.get(size)?.time,
+    b.edges.get(size)?.time,
   ]
 
   end = try ends.filter_map(each_end => each_end).min()

@@ -72,6 +72,11 @@ pub fn Histogram.find_peak(edit self, a: Sample, b: Sample) -> Peak? {
   @peak_of(Sample { clicks: thinned, from: 0, to: thinned.size() }, b)
 }
 
+// About how many differences and bins `find_peak` would go through.
+pub fn Histogram.work_for(self, a: Sample, b: Sample) -> Int {
+  min(differences.total_if_over(a, b, @lags, 0) else 0, @enough) + @counts.size()
+}
+
 fn Histogram.peak_of(edit self, a: Sample, b: Sample) -> Peak? {
   @grow_to(a, b)
   Highest { start, height, runner_up } = @counts.highest()

@@ -308,6 +308,12 @@ pub fn Track.skip_to(edit self, time: i128) {
   @pass_edges(time)
 }
 
+// Like skip_to, but keeps the edges that are at that very time.
+pub fn Track.skip_before(edit self, time: i128) {
+  @clicks.drop_before(time)
+  @pass_edges(time - 1)
+}
+
 // Like skip_to, but returns a track of what was skipped.
 pub fn Track.take_before(edit self, time: i128) -> Track {
   claim @is_on_from(old self) and @passed_clicks(old self, time) and @passed_notices(old self, time)

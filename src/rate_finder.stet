@@ -1,0 +1,170 @@
+// Finds the delay and B's starting rate together. README.md gives the rule.
+//
+// The work of a sweep grows with the square of its sample's length. So unlike a Finder, this tries
+// short samples all the way along, and longer ones as often as it can afford to.
+import ./bins
+import ./clicks { Clicks }
+import ./clock { DriftClock }
+import ./differences { Sample }
+import ./drift { Parts }
+import ./finder { default_max_sample_size, sample_end }
+import ./fit { Fit }
+import ./histogram { Histogram, Peak, Search }
+import ./lags { Line, rate_of, slope_of }
+import ./pairing { Width }
+import ./sweep { Limits, steps_to_gather }
+import ./track { Track }
+import ./wire { Time }
+
+const smallest_sample = 64
+const sample_sizes = List.filled_by(8, k => smallest_sample * 4.pow(k))
+
+// What the samples of each size may take, on average.
+const steps_per_click = 128
+
+// A line is fitted to this much time after its sample too, since a bright link's sample is too
+// short to show the rate well.
+const lookahead = 20_000_000_000
+
+// How many standard deviations outside its range a rate may seem to be.
+const sigmas = 5.0
+
+// The fit has used B's clicks up to the raw time `until`.
+pub data Lock { peak: Peak, rate: Parts, fit: Fit, until: i128 }
+
+pub data RateSearch { delays: Search, range: Parts }
+
+pub type RateFinder {
+  search: RateSearch,
+  width: Width,
+  // The next samples end after this many of the clicks that are held.
+  size: Size = smallest_sample,
+  debts: List<Int> = sample_sizes.map(_ => 0),  // Steps that later clicks still have to pay for.
+  has_given_up: Bool = false,
+  pub readonly start: Time = 0,  // What came before this showed no line, and has been dropped.
+}
+
+pub fn RateFinder.new(search: RateSearch, width: Width) -> RateFinder {
+  RateFinder { search, width }
+}
+
+// Tries the samples that have arrived. Like a Finder, it drops the clicks once it holds too many.
+pub fn RateFinder.look(edit self, edit a: Track, edit b: Track) -> Lock? {
+  have_ended = a.has_ended and b.has_ended
+  while sample_end(a, b, @size) is some(end)
+      and (have_ended or end + lookahead <= track.horizon(a, b, 0)) {
+    if @try_samples(a, b, end, are_last: false) is some(lock) { return lock }
+
+    if @size < default_max_sample_size {
+      @size += smallest_sample
+    } else {
+      @start = max(@start, end)
+      a.skip_before(@start)
+      b.skip_before(@start)
+      @size = smallest_sample
+    }
+  }
+
+  if not have_ended or @has_given_up { return none }
+  @has_given_up = true
+  @try_samples(a, b, i128(max(a.known_until, b.known_until)) + 1, are_last: true)
+}
+
+// Samples of one size follow each other, but the last one reaches back from the end of the runs.
+fn RateFinder.try_samples(edit self, a: Track, b: Track, end: i128, are_last: Bool) -> Lock? {
+  for k, size in sample_sizes {
+    if @size % size != 0 and not are_last { break }
+    @debts[k] = max(@debts[k] - size * steps_per_click, 0)
+    if @debts[k] > 0 { continue }
+
+    from = if size >= @size {
+      @start
+    } else {
+      sample_end(a, b, @size - size) else panic("an earlier sample ended there")
+    }
+
+    var attempt = Attempt {
+      search: @search,
+      width: @width,
+      a: Sample.all(a.clicks).between(0, end + lookahead),
+      b: Sample.all(b.clicks).between(from, end + lookahead),
+    }
+
+    if attempt.lock(end) is some(lock) { return lock }
+    @debts[k] = attempt.steps
+    if size >= @size { break }
+  }
+
+  none
+}
+
+// B's clicks from the start of a sample to the end of its lookahead, and A's up to the same time.
+type Attempt { search: RateSearch, width: Width, a: Sample, b: Sample, steps: Int = 0 }
+
+fn Attempt.lock(edit self, end: i128) -> Lock? {
+  (a, b) = (@a, @b)
+  sample = b.between(0, end)
+  if sample.size() == 0 { return none }
+
+  row = F64(bins.peak_bins * @search.delays.bin)
+  rough = try @rough_line(sample, row)
+  fitted = (try fit.extended(a, b, sample, rough, row, edit @steps)).with_best_width(
+    a,
+    b,
+    min(row, F64(max(@width, 16))),
+    edit @steps,
+  )
+  rate = try @search.rate_for(fitted)
+
+  // Whether there's a delay, and what it is, is then decided just as for a known rate.
+  corrected = corrected_times(b, DriftClock.new(rate))
+  var counts = Histogram.new(@search.delays)
+  peak = try @find_peak(edit counts, Sample.all(corrected))
+  Lock {
+    peak: counts.sharpen(a, Sample.all(corrected), peak, @width),
+    rate,
+    fit: fitted,
+    until: end + lookahead,
+  }
+}
+
+fn Attempt.rough_line(edit self, sample: Sample, width: F64) -> Line? {
+  limits = Limits { range: F64(@search.delays.range), slope: -slope_of(-@search.range), width }
+  if limits.narrowed(@a, sample) is some(narrowed) {
+    return sweep.best_line(@a, sample, narrowed, edit @steps)
+  }
+
+  // There are too many lags to hold, but a histogram can still find a line that's nearly level.
+  times = corrected_times(sample, DriftClock.new(0))
+  var counts = Histogram.new(@search.delays)
+  peak = try @find_peak(edit counts, Sample.all(times))
+  Line { at: sample.time_at(sample.from), lag: F64(peak.delay), slope: 0.0 }
+}
+
+fn Attempt.find_peak(edit self, edit counts: Histogram, b: Sample) -> Peak? {
+  @steps += counts.work_for(@a, b) + 8 * steps_to_gather * b.size()
+  counts.find_peak(@a, b)
+}
+
+// The rate that suits a fit, and that's in range and gives a delay in range, if there's one.
+fn RateSearch.rate_for(self, fitted: Fit) -> Parts? {
+  (line, range) = (fitted.line, F64(@delays.range))
+
+  // The delay is the lag at time 0. If the pairs began so late that they say little about that,
+  // it's taken to be nearer the middle of its range.
+  elapsed = F64(line.at + 1)
+  trust = range * range / (range * range + fitted.slope_variance * elapsed * elapsed)
+  delay = (trust * line.lag_at(0)).clamp(-range, range)
+  rate = rate_of((line.lag - delay) / elapsed).clamp(-@range, @range)
+  error = max((slope_of(rate) - line.slope).abs() - slope_of(1), 0.0)
+  if error <= sigmas * fitted.slope_variance.sqrt() { rate } else { none }
+}
+
+fn corrected_times(sample: Sample, clock: DriftClock) -> Clicks {
+  var times = Clicks.new()
+  sample.clicks.each_burst(sample.from, sample.to, (epoch, ranks) => {
+    for rank in ranks { times.push(clock.at(epoch + wire.counter_of(rank)), 0) }
+  })
+
+  times
+}
