@@ -1,0 +1,95 @@
+// Follows the pairs' lags as the streams arrive. It goes by B's raw times, so it doesn't matter to
+// it how those are corrected.
+import ./differences { Sample }
+import ./estimate { Estimate }
+import ./fit { Fit }
+import ./lags { Band, Point, Rows }
+
+// It looks this many widths from the line, and further the longer it has seen no pairs. That allows
+// for a rate which changes by 10ppb a second meanwhile.
+const least_reach_in_widths = 8.0
+const unseen_change = 1e-20
+const most_extra_reach = 10_000_000.0
+
+// A step takes only its first lags if the step before had enough by itself.
+const points_when_bright = 256
+const max_points_in_step = 1 << 12
+const max_points = 1 << 18
+
+// Chance has to give a row that's as high less than once in e^this tries.
+const least_surprise = 22.0
+
+// Where a step's points start, and how many of them would be in a row by chance.
+data Step { first: Size, by_chance: F64 }
+
+pub type Tracker {
+  pub readonly estimate: Estimate,
+  pub readonly width: F64,
+  points: List<Point> = [],  // Since the estimate last changed.
+  steps: List<Step> = [],
+}
+
+pub fn Tracker.new(fit: Fit) -> Tracker {
+  Tracker { estimate: Estimate.new(fit), width: fit.width }
+}
+
+// Takes B's next clicks, which are a *step*, and returns whether the estimate has changed.
+pub fn Tracker.observe(edit self, a: Sample, b: Sample) -> Bool {
+  (first, reach) = (@points.size, @reach_at(b.time_at(b.from)))
+  enough = if first == 0 { points_when_bright } else { first + max_points_in_step }
+  lags.gather(a, b, @estimate.line, reach, enough, edit @points)
+  if @points.size == first { return false }
+  @steps.push(Step { first, by_chance: F64(@points.size - first) * @width / (2.0 * reach) })
+
+  pairs = @latest_pairs(reach)
+  if pairs is some((middle, variance)) { @estimate.update(middle, variance) }
+  if pairs is not none or @points.size >= max_points {
+    @points.clear()
+    @steps.clear()
+  }
+
+  pairs is not none
+}
+
+fn Tracker.reach_at(self, time: i128) -> F64 {
+  unseen = F64(time - @estimate.line.at)
+  extra = 5.0 * @estimate.variance_after(unseen).sqrt() + unseen_change * unseen * unseen / 2.0
+  least_reach_in_widths * @width + min(extra, most_extra_reach)
+}
+
+// Tries each step, each two, each four and so on, so that old noise can't hide new pairs.
+fn Tracker.latest_pairs(self, reach: F64) -> (Point, F64)? {
+  var count = 1
+  while @steps.size % count == 0 {
+    if @pairs_in(@steps.last_items(count), reach) is some(pairs) { return pairs }
+    count *= 2
+  }
+
+  none
+}
+
+// The middle of these steps' pairs and its variance, if they stand out.
+fn Tracker.pairs_in(self, steps: [Step], reach: F64) -> (Point, F64)? {
+  points = @points[steps[0].first..]
+  by_chance = steps.sum(step => step.by_chance)
+  rows = Rows.new(@width, 0.0, 2.0 * reach, points.size)
+  row = rows.highest(points)
+  needed = least_surprise + (2.0 * reach / @width).ln()
+  if surprise(F64(row.height), by_chance) < needed { return none }
+
+  var band = Band { offset: rows.middle(points, row), tilt: 0.0, width: @width }
+  var time = 0.0, variance = 0.0
+  for _ in 0..2 {
+    (count, mean) = try band.mean(points)
+    if surprise(count, by_chance) < needed { return none }
+    band.offset += mean.offset * count / (count - by_chance)
+    (time, variance) = (mean.time, band.variance(count, count - by_chance))
+  }
+
+  (Point { time, offset: band.offset }, variance)
+}
+
+// Chance gives a count as high as this less than once in e^surprise tries.
+fn surprise(count: F64, by_chance: F64) -> F64 {
+  if count <= by_chance { 0.0 } else { count * (count / by_chance).ln() - (count - by_chance) }
+}
