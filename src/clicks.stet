@@ -89,6 +89,9 @@ pub fn Clicks.new() -> Clicks {
   Clicks {}
 }
 
+// Holds none, as if these had been added and dropped.
+pub fn Clicks.after(dropped: ProofOnly<List<Tag>>) -> Clicks { Clicks { added: dropped } }
+
 // Drops every click, and makes room for `count` more, with `headroom` for `append` before them.
 pub fn Clicks.reset(edit self, headroom: Size, count: Size) {
   claim @added == []

@@ -15,17 +15,25 @@ pub type Corrector {
   pub raw: Track,
   pub readonly clock: DriftClock,
   pub readonly until: Time = 0,  // The raw time that it has reached.
+  start: Time,
   last_notice: Notice? = none,
   pub readonly correction: ProofOnly<Correction>,
 }
 
-pub fn Corrector.new(rate: Parts) -> Corrector {
+// Takes over a track that has skipped what came before `start`. Also returns the corrected track.
+pub fn take_over(take raw: Track, rate: Parts, start: Time) -> (Corrector, Track) {
   clock = DriftClock.new(rate)
-  Corrector {
-    raw: Track.new(),
-    clock,
-    correction: proof_only(Correction { clocks: [clock], start: 0 }),
-  }
+  spec correction = Correction { clocks: [clock], start }
+  track = Track.after(proof_only(correction.of(raw.past())), raw.is_recording)
+  (Corrector { raw, clock, start, correction: proof_only(correction) }, track)
+}
+
+// The new rate applies from the time that has been reached.
+pub fn Corrector.change_rate(edit self, rate: Parts) {
+  require @until >= @start
+
+  @clock = @clock.changed_at(@until, rate)
+  @correction = proof_only(Correction { clocks: @correction.clocks + [@clock], start: @start })
 }
 
 // Moves the events up to and including a raw time.

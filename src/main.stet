@@ -2,9 +2,10 @@ import cli
 import io
 import system
 import ./decoder { Damage, Decoder }
-import ./drift { Drift }
+import ./drift { Drift, Parts }
 import ./files
 import ./histogram { Search }
+import ./rate_finder { RateSearch }
 import ./report
 import ./session { Delay, News, Session }
 import ./simulator { Settings, Simulator }
@@ -26,14 +27,36 @@ data Options {
   bin: Span = Span { picos: 100 },  // the width of the histogram's bins
   interval: Span?,  // print the totals so far after each such stretch of A's time
   follow: Span?,  // wait up to this long for more bytes, if a file is unfinished
-  drift: Drift?,  // how fast B's clock runs against A's
+  drift: DriftOption?,  // how fast B's clock runs against A's, or auto to find and follow that
+  drift_range: Drift?,  // how far from zero auto looks for the starting rate (default: 10ppm)
 }
   where window.picos >= 0, "--window can't be negative",
     0 < bin.picos <= histogram.max_bin, "--bin must be from 1ps to 1ms",
     0 <= range.picos <= histogram.max_bins_each_way * bin.picos,
     "--range must be from 0 to 8000000 bins. To look further, widen --bin",
     (interval?.picos else 1) > 0, "--every must be above zero",
-    (follow?.picos else 1) > 0, "--follow must be above zero"
+    (follow?.picos else 1) > 0, "--follow must be above zero",
+    (drift_range?.parts else 0) >= 0, "--drift-range can't be negative",
+    drift_range is none or drift is some(:auto), "--drift-range needs --drift auto",
+    delay is none or drift is not some(:auto), "--delay can't be given with --drift auto"
+
+const default_drift_range = 10 * drift.ppm
+
+type DriftOption = auto | known(Parts)
+
+DriftOption is FromText {
+  misfit = "must be auto, or a rate such as 2.5ppm or -10ppb, in steps of 0.000001ppb, up to 100ppm"
+
+  fn read(text: Str) -> DriftOption? {
+    if text == "auto" { :auto } else { :known((try Drift.read(text)).parts) }
+  }
+}
+
+DriftOption is Shown {
+  fn text(self) -> Text {
+    if self is :known(parts) { "{Drift { parts }}" } else { "auto" }
+  }
+}
 
 Command is cli.Cli
 
@@ -44,7 +67,8 @@ Options is cli.Cli {
   bin as "--bin TIME",
   interval as "--every TIME",
   follow as "--follow TIME",
-  drift as "--drift RATE"
+  drift as "--drift RATE",
+  drift_range as "--drift-range RATE"
 }
 
 // This much is read in order before other cores are started. Each time that they have to stop,
@@ -57,7 +81,13 @@ const no_delay_exit_code = 3
 
 fn Options.delay_to_use(self) -> Delay {
   if @delay is some(delay) { return :given(delay.picos) }
-  :unknown(Search { range: @range.picos, bin: @bin.picos })
+  delays = Search { range: @range.picos, bin: @bin.picos }
+  if @drift is not some(:auto) { return :unknown(delays) }
+  :unknown_with_rate(RateSearch { delays, range: @drift_range?.parts else default_drift_range })
+}
+
+fn Options.known_rate(self) -> Parts? {
+  if @drift is some(:known(rate)) { rate } else { none }
 }
 
 // How long to wait for a followed file to grow.
@@ -79,7 +109,7 @@ fn count_pairs(a: cli.FileOrDash, b: cli.FileOrDash, options: Options) -> u8 {
     options.delay_to_use(),
     options.window.picos,
     options.interval?.picos,
-    options.drift?.parts,
+    options.known_rate(),
   )
   var exit_code: u8 = 0
   var in_order_until = first_bytes_in_order
@@ -123,8 +153,8 @@ fn count_pairs(a: cli.FileOrDash, b: cli.FileOrDash, options: Options) -> u8 {
 fn tell(news: News) {
   match news {
     :still_searching => Log.line("tagmatch: no delay stands out yet, so time is being skipped")
-    :found(peak, start) => io.write_stdout(report.delay_found(peak, start))
-    :progress(time, counts) => io.write_stdout(report.progress(time, counts))
+    :found(peak, start, rate) => io.write_stdout(report.delay_found(peak, start, rate))
+    :progress(time, counts, rate) => io.write_stdout(report.progress(time, counts, rate))
     :faded(fade) => Log.line("tagmatch: {system.unquoted_line(report.faded(fade))}")
   }
 }

@@ -96,8 +96,15 @@ test "empty files are unfinished, and nothing is counted" with scenarios {
 }
 
 test "a refusal names the option" with scenarios {
-  (options, name) =
-    each(("--drift 100.000000001ppm", "--drift "), ("--drift 0.0000005ppb", "--drift "))
+  (options, name) = each(
+    ("--drift 100.000000001ppm", "--drift "),
+    ("--drift 0.0000005ppb", "--drift "),
+    ("--drift auto --delay 123.4ns", "--delay"),
+    ("--drift 5ppm --drift-range 1ppm", "--drift-range"),
+    ("--drift-range 1ppm", "--drift-range"),
+    ("--drift auto --drift-range -1ppb", "--drift-range"),
+    ("--drift auto --drift-range auto", "--drift-range"),
+  )
   with_files([], [], () => {
     result = run_command("count a b {options}")
     expect result.exit_code == 2 and result.stdout == "" and result.stderr.lines()[0].contains(name)

@@ -26,7 +26,22 @@ fn next_tenth(matcher: Matcher, a: Track, b: Track, until: i128) -> i128? {
 }
 
 // Turns the totals at each mark into news.
-type Reporter { progress_interval: Interval?, watch: Watch }
+type Reporter {
+  progress_interval: Interval?,
+  watch: Watch,
+  rate: Parts? = none,  // The one that a pilot had chosen, up to the first of the changes.
+  changes: Deque<Change> = Deque(),
+}
+
+// B's clock is corrected for this rate after this time on A's.
+data Change { time: i128, rate: Parts }
+
+fn Reporter.pass_changes(edit self, time: i128) {
+  while @changes.first() is some(change) and change.time < time {
+    @rate = change.rate
+    @changes.pop_front()
+  }
+}
 
 fn Reporter.marks(self) -> Marks {
   Marks { progress_interval: @progress_interval, has_tenths: not @watch.has_warned }
@@ -34,5 +49,8 @@ fn Reporter.marks(self) -> Marks {
 
 fn Reporter.note<E>(edit self, mark: i128, totals: Counts, tell: fn(News) fails E) {
   if mark % tenth == 0 and @watch.note(mark, totals) is some(fade) { tell(:faded(fade)) }
-  if @progress_interval is some(interval) and mark % interval == 0 { tell(:progress(mark, totals)) }
+  if @progress_interval is some(interval) and mark % interval == 0 {
+    @pass_changes(mark)
+    tell(:progress(mark, totals, @rate))
+  }
 }

@@ -1,5 +1,6 @@
 // What the count command prints.
 import unicode
+import ./drift { Drift, Parts }
 import ./fading { Fade }
 import ./histogram { Peak }
 import ./matcher { Counts }
@@ -7,14 +8,16 @@ import ./span { Span, seconds }
 import ./track { Track }
 import ./wire { Time }
 
-pub fn delay_found(peak: Peak, start: Time) -> Text {
+pub fn delay_found(peak: Peak, start: Time, rate: Parts? = none) -> Text {
   delay = Span { picos: peak.delay }
-  line = "delay: {delay} (peak {peak.height}, runner-up {peak.runner_up})\n"
-  if start == 0 { line } else { "{line}skipped while searching: {seconds(start)}\n" }
+  var lines = "delay: {delay} (peak {peak.height}, runner-up {peak.runner_up})\n"
+  if rate is some(parts) { lines.add("drift: {Drift { parts }}\n") }
+  if start == 0 { lines } else { "{lines}skipped while searching: {seconds(start)}\n" }
 }
 
-pub fn progress(time: i128, counts: Counts) -> Text {
-  "at {seconds(time)}: {counts.pair_count()} pairs in {seconds(counts.usable_time)} usable\n"
+pub fn progress(time: i128, counts: Counts, rate: Parts?) -> Text {
+  ending = if rate is some(parts) { ", drift {Drift { parts }}" } else { "" }
+  "at {seconds(time)}: {counts.pair_count()} pairs in {seconds(counts.usable_time)} usable{ending}\n"
 }
 
 pub fn faded(fade: Fade) -> Text {

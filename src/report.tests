@@ -31,3 +31,10 @@ test "time that the search skipped is printed with the delay" {
   expect delay_found(peak, 0) == line
   expect delay_found(peak, 250_000_000_000) == "{line}skipped while searching: 0.25 s\n"
 }
+
+test "a rate that was found is printed just after the delay, and ends each running total" {
+  expect delay_found(Peak { delay: 7, height: 90, runner_up: 4 }, 250_000_000_000, 5_002_000_000)
+    == "delay: 7ps (peak 90, runner-up 4)\ndrift: 5.002ppm\nskipped while searching: 0.25 s\n"
+  expect progress(1_000_000_000_000, Counts {}, 5_000_001_000)
+    == "at 1 s: 0 pairs in 0 s usable, drift 5.000001ppm\n"
+}

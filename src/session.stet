@@ -3,6 +3,7 @@
 part marks, station, proofs/session
 
 import ./clicks { Clicks }
+import ./clock { DriftClock }
 import ./corrector { Corrector }
 import ./decoder { Decoder }
 import ./drift { Parts }
@@ -11,6 +12,8 @@ import ./finder { Finder }
 import ./histogram { Peak, Search }
 import ./matcher { Counts, Matcher, lost_time_adds_nothing, starts_from_zero }
 import ./pairing { Width, Window }
+import ./pilot { Pilot }
+import ./rate_finder { RateFinder, RateSearch }
 import ./reading {
   Reading, has_all_before, reads_in_order, reads_on, run_in, splits_in_order, splits_later_tags,
 }
@@ -19,16 +22,17 @@ import ./span { Picos }
 import ./track { Piece, Track }
 import ./wire { Side, Time }
 
-pub type Delay = given(Picos) | unknown(Search)
+pub type Delay = given(Picos) | unknown(Search) | unknown_with_rate(RateSearch)
 
-// What there is to tell the user while the streams are still arriving.
+// What there is to tell the user while the streams are still arriving. It has B's rate only if that
+// wasn't known.
 pub type News =
   | still_searching  // The first full sample had no peak.
-  | found(Peak, start: Time)
-  | progress(time: i128, Counts)  // The totals up to a time on A's clock.
+  | found(Peak, start: Time, rate: Parts?)
+  | progress(time: i128, Counts, rate: Parts?)  // The totals up to a time on A's clock.
   | faded(Fade)
 
-type Stage = searching(Finder) | matching(Matcher)
+type Stage = searching(Finder) | searching_with_rate(RateFinder) | matching(Matcher)
 
 pub type Interval = Picos where it > 0
 
@@ -38,6 +42,7 @@ pub type Session {
   width: Width,
   reporter: Reporter,
   stage: Stage,
+  pilot: Pilot? = none,
   tallies: ProofOnly<List<Tally>> = proof_only([]),  // Those that other cores have handed in.
 }
   claim if @stage is :searching(finder) {
@@ -114,6 +119,8 @@ pub fn Session.new(
   progress_interval: Interval? = none,
   rate: Parts? = none,
 ) -> Session {
+  require rate is none or delay is not :unknown_with_rate(_)
+
   claim result.a.bytes == []
     and result.b.bytes == []
     and result.tallies == []
@@ -127,12 +134,16 @@ pub fn Session.new(
   stage: Stage = match delay {
     :given(picos) => :matching(Matcher.new(Window { delay: picos, width }, 0))
     :unknown(search) => :searching(Finder.new(search, width))
+    :unknown_with_rate(search) => :searching_with_rate(RateFinder.new(search, width))
   }
+
+  var b = Station {}
+  if rate is some(parts) { b.start_correcting(parts, 0) }
 
   prove every m: Measurement { Counts {}.are_totals(m, m.start) } by { starts_from_zero(m) }
   start = if stage is :matching(matcher) { matcher.start } else { 0 }
   Session {
-    b: Station { corrector: rate.map(parts => Corrector.new(parts)) },
+    b,
     width,
     reporter: Reporter { progress_interval, watch: Watch.new(width, start) },
     stage,
@@ -205,9 +216,38 @@ pub fn Session.feed(edit self, side: Side, piece: [u8]?) {
 
 // Does all that it can with what has arrived.
 pub fn Session.catch_up<E>(edit self, tell: fn(News) fails E) {
-  @b.correct()
+  @search_with_rate(tell)
+  @correct()
   @search(tell)
   @count_to_horizon(tell)
+  if @stage is :matching(matcher) { @reporter.pass_changes(matcher.now) }
+}
+
+fn Session.correct(edit self) {
+  delay = if @stage is :matching(matcher) { matcher.window.delay } else { 0 }
+  @b.correct(edit @pilot, @a.track, (time, rate) => @reporter.changes.push_back(Change {
+    time: time - delay,
+    rate,
+  }))
+}
+
+fn Session.search_with_rate<E>(edit self, tell: fn(News) fails E) {
+  :searching_with_rate(finder) = edit @stage else return
+  had_dropped = finder.start > 0
+  found = finder.look(edit @a.track, edit @b.track)
+  skipped = finder.start
+  if skipped > 0 and not had_dropped { tell(:still_searching) }
+  lock = found else return
+
+  // Counting starts after all that was skipped, on B's corrected clock too.
+  start = if skipped == 0 { 0 } else { max(skipped, DriftClock.new(lock.rate).at(skipped - 1) + 1) }
+  tell(:found(lock.peak, start, lock.rate))
+  matcher = Matcher.new(Window { delay: lock.peak.delay, width: @width }, start)
+  @b.start_correcting(lock.rate, skipped)
+  @pilot = Pilot.new(lock, matcher.start)
+  @reporter.rate = lock.rate
+  @reporter.watch = Watch.new(@width, matcher.start)
+  @stage = :matching(matcher)
 }
 
 fn Session.search<E>(edit self, tell: fn(News) fails E) {
@@ -217,7 +257,7 @@ fn Session.search<E>(edit self, tell: fn(News) fails E) {
   start = finder.start
   if start > 0 and not had_dropped { tell(:still_searching) }
   found = peak else return
-  tell(:found(found, start))
+  tell(:found(found, start, none))
 
   matcher = Matcher.new(Window { delay: found.delay, width: @width }, start)
   prove every m: Measurement {

@@ -38,7 +38,7 @@ const lossy = Settings {
 test "the delay, the running totals and the counts don't depend on the size of the reads" {
   whole = measure(Session.new(:unknown(search), 1000, 1_000_000_000), lossy, 1 << 20)
   pieces = measure(Session.new(:unknown(search), 1000, 1_000_000_000), lossy, each(3, 4099))
-  expect whole.news.count(item => item is :progress(_, _)) == 10
+  expect whole.news.count(item => item is :progress(_, _, _)) == 10
   expect pieces.news == whole.news and pieces.counts == whole.counts
 }
 
@@ -48,7 +48,8 @@ test "simulated runs have the plain version's counts and running totals" {
   (a, b) = (decode(simulated(settings, :a)), decode(simulated(settings, :b)))
   outcome = measure(Session.new(:given(window.delay), window.width, 900_000_000), settings, 1 << 14)
   marks = List.filled_by(4, k => i128(k + 1) * 900_000_000)
-  expect outcome.news == marks.map(mark => News.progress(mark, plain.counts(a, b, window, 0, mark)))
+  expect outcome.news
+    == marks.map(mark => News.progress(mark, plain.counts(a, b, window, 0, mark), none))
   expect outcome.counts == plain.counts(a, b, window, 0, 1 << 124)
 }
 
@@ -197,7 +198,7 @@ test "a tally that's left out, repeated or out of order stops the count" {
 test "finding the delay loses no pairs, compared with knowing it" {
   settings = Settings { ..lossy, delay: Span { picos: each(-700_000, 0, 700_000) } }
   searched = measure(Session.new(:unknown(search), 1000), settings, 4096)
-  [:found(peak, 0)] = searched.news else panic("expected only the delay")
+  [:found(peak, 0, none)] = searched.news else panic("expected only the delay")
   expect (peak.delay - settings.delay.picos).abs() <= 15
   expect searched.counts == measure(Session.new(:given(peak.delay), 1000), settings, 4096).counts
 }
@@ -255,7 +256,8 @@ test "if the pairs begin after the largest sample, measuring starts where that e
   b = encode(run_of([(Time((unseen + 1) * period - 777), Action.click(0))] + click.repeat(999), 0))
 
   outcome = measure_streams(Session.new(:unknown(search), 0), a, b, 1 << 16)
-  [:still_searching, :found(peak, start)] = outcome.news else panic("expected a warning first")
+  [:still_searching, :found(peak, start, none)] =
+    outcome.news else panic("expected a warning first")
   expect peak.delay == -777 and start == (finder.default_max_sample_size + 1) * period
   expect outcome.counts?.pair_count() == 1000
   expect outcome.counts?.usable_time == 1099 * period + 1 - 777

@@ -49,10 +49,26 @@ fn Station.feed(edit self, piece: [u8]?) {
   }
 }
 
-// Corrects all that has been decoded, if the station's clock drifts.
-fn Station.correct(edit self) {
-  if edit @corrector is some(corrector) {
-    corrector.advance(edit @track, corrector.raw.known_until)
+// From now on, its times are corrected. What came before `start` has been skipped.
+fn Station.start_correcting(edit self, rate: Parts, start: Time) {
+  require @corrector is none
+
+  (started, track) = corrector.take_over(replace(edit @track, Track.new()), rate, start)
+  (@corrector, @track) = (started, track)
+}
+
+// Corrects as much as it can of what has been decoded. If a pilot changes the rate, `note` gets the
+// new rate and the corrected time that it starts at.
+fn Station.correct(edit self, edit pilot: Pilot?, a: Track, note: fn(Time, Parts)) {
+  edit corrector = @corrector else return
+  loop {
+    corrector.advance(edit @track, pilot?.limit(corrector) else corrector.raw.known_until)
+    edit steering = pilot else return
+    rate = steering.next_rate(a, corrector) else return
+    if rate != corrector.clock.rate {
+      corrector.change_rate(rate)
+      note(@track.known_until, rate)
+    }
   }
 }
 

@@ -40,6 +40,18 @@ spec fn Edge.is_notice(self, notice: Tag) -> Bool {
 
 pub fn Track.new() -> Track { Track {} }
 
+// Holds nothing, as if this much of a run had been dealt with.
+pub fn Track.after(past: ProofOnly<Run>, is_recording: Bool) -> Track {
+  proved require is_recording
+    == (past.notices.size == 0 or past.notices[past.notices.size - 1].code == 0)
+
+  Track {
+    clicks: Clicks.after(proof_only(past.clicks)),
+    is_recording,
+    notices: proof_only(past.notices),
+  }
+}
+
 pub fn Track.held(self) -> Int { @clicks.size() + @edges.size }
 
 // Returns a time, up to `until`, such that no click or edge lies from `from` to just before it.

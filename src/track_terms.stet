@@ -11,6 +11,10 @@ pub spec fn Track.passed(self) -> Passed {
   Passed { clicks: @clicks.passed(), notices: @notices.size - @edges.size }
 }
 
+pub spec fn Track.past(self) -> Run {
+  Run { clicks: @clicks.added[..@passed().clicks], notices: @notices[..@passed().notices] }
+}
+
 // Whether it has the first of a run's clicks and notices, and has passed no notice after `now`.
 pub spec fn Track.is_part_of(self, run: Run, now: Int) -> Bool {
   @clicks.added.is_prefix_of(run.clicks)

@@ -1,0 +1,92 @@
+// These tests run the real main with --drift auto.
+import server/scenarios { run_command }
+import ./drift { Drift, ppb, ppm }
+import ./helpers { simulated }
+import ./main
+import ./simulator { Settings }
+import ./span { Span }
+
+const second = 1_000_000_000_000
+
+fn with_files(a: [u8], b: [u8], scene: fn()) {
+  scenarios.run(main.main, autostart: false, files: [("a", a), ("b", b)], scene)
+}
+
+fn with_run(settings: Settings, scene: fn()) {
+  with_files(simulated(settings, :a), simulated(settings, :b), scene)
+}
+
+// Returns the lines of a count that has to go well.
+fn count(least_pairs: Int, options: Str = "") -> List<Text> {
+  result = run_command("count a b --drift auto {options}")
+  expect result.exit_code == 0 and result.stderr == ""
+  lines = result.stdout.lines()
+  expect lines.filter_map(line => line.strip_prefix("pairs: ")?.to_int())[0] >= least_pairs
+  lines.map(line => "{line}")
+}
+
+fn rate_in(line: Str) -> Int {
+  Drift.read(line.cut_last(' ').1 else "")?.parts else panic("expected a rate")
+}
+
+test "a steady rate is found" with scenarios {
+  set_time_limit(120s)
+
+  rate = each(5 * ppm, -9 * ppm, 10 * ppb, 0)
+  with_run(Settings { drift: Drift { parts: rate } }, () => {
+    lines = count(975_000)
+    expect lines[0].starts_with("delay: 123.") and lines[1].starts_with("drift: ")
+    expect (rate_in(lines[1]) - rate).abs() <= 50 * ppb
+  })
+}
+
+const modest = Settings { pairs: 20_000, noise: 30_000 }
+
+test "a wandering rate is followed" with scenarios {
+  set_time_limit(120s)
+
+  settings = Settings {
+    ..modest,
+    duration: Span { picos: 60 * second },
+    drift: Drift { parts: 2 * ppm },
+    drift_to: Drift { parts: 2060 * ppb },
+  }
+
+  with_run(settings, () => {
+    line = count(1_170_000, "--every 10s")[6]
+    expect line.starts_with("at 50 s: ") and (rate_in(line) - 2050 * ppb).abs() <= 2 * ppb
+  })
+}
+
+test "the rate is held through long losses" with scenarios {
+  set_time_limit(120s)
+
+  settings = Settings {
+    ..modest,
+    duration: Span { picos: 20 * second },
+    losses: 1,
+    loss_length: Span { picos: 7 * second / 10 },
+    drift: Drift { parts: -3 * ppm },
+  }
+
+  with_run(settings, () => { _ = count(105_000) })
+}
+
+test "a weak link is found and followed" with scenarios {
+  set_time_limit(120s)
+
+  settings = Settings {
+    duration: Span { picos: 4 * second },
+    pairs: 1000,
+    drift: Drift { parts: 40 * ppb },
+  }
+
+  with_run(settings, () => { _ = count(11_700, "--drift-range 100ppb") })
+}
+
+test "empty files have no delay" with scenarios {
+  with_files([], [], () => {
+    result = run_command("count a b --drift auto --drift-range 0.000001ppb")
+    expect result.exit_code == 1 and result.stdout == "" and result.stderr.contains("stands")
+  })
+}
