@@ -26,16 +26,24 @@ pub fn DriftClock.at(self, raw: Time) -> Time {
 
 type Counter = Int where 0 <= it < wire.period
 
+// Its carry and its rate, roughly, in units of 2^-44 ps.
+pub data Hint { carry: Int, rate: Int }
+
+pub fn DriftClock.hint(self) -> Hint {
+  divisor = whole + @rate
+  Hint {
+    carry: Int(i128(@carry) * (1 << 44) / divisor),
+    rate: Int(i128(@rate) * (1 << 44) / divisor),
+  }
+}
+
 // How far it has moved on after a raw time of less than a period. This is much quicker than `at`.
-pub inline fn DriftClock.moves_in(self, elapsed: Counter) -> Int {
+pub inline fn DriftClock.moves_in(self, elapsed: Counter, hint: Hint) -> Int {
   claim result >= 0 and @time + result == @shows(@from + elapsed)
 
   // Dividing in 128 bits is slow, so this guesses the quotient and checks it.
   divisor = whole + @rate
-  scale = F64(1 << 44) / F64(divisor)
-  head_start = (F64(@carry) * scale).to_int_clamped(0, 1 << 44)
-  pace = (F64(@rate) * scale).to_int_clamped(-1 << 32, 1 << 32)
-  guess = elapsed + ((head_start - elapsed * pace) >> 44)
+  guess = elapsed + ((hint.carry - elapsed * hint.rate) >> 44)
   dividend = i128(elapsed) * whole + @carry
   rest = dividend - i128(guess) * divisor
   if not 0 <= rest < divisor { return Int(dividend / divisor) }

@@ -36,7 +36,7 @@ test "the quick way agrees, even where a time only just needs rounding" {
   clock = DriftClock.new(rate).changed_at(each(0, 10_001, 1 << 100), rate)
   for near in [0, wire.period - 30_000] {
     for elapsed in near..near + 30_000 {
-      expect clock.time + clock.moves_in(elapsed) == clock.at(clock.from + elapsed)
+      expect clock.time + clock.moves_in(elapsed, clock.hint()) == clock.at(clock.from + elapsed)
     }
   }
 }

@@ -68,9 +68,9 @@ fn add_burst(edit corrected: Clicks, burst: Ranks, clock: DriftClock) -> Size {
 
 // The clock starts at the first of the ranks, whose counter becomes `start`.
 fn correct_ranks(ranks: [u32], clock: DriftClock, start: Int, edit corrected: [u32]) -> Size {
-  first = wire.counter_of(ranks[0])
+  (first, hint) = (wire.counter_of(ranks[0]), clock.hint())
   for k, rank in ranks {
-    counter = start + clock.moves_in(wire.counter_of(rank) - first)
+    counter = start + clock.moves_in(wire.counter_of(rank) - first, hint)
     if counter >= wire.period { return k }
     corrected[k] = u32(counter * 16 + rank % 16)
   }

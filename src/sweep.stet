@@ -7,7 +7,7 @@ import ./lags { Line, Point, Rows }
 // These bound the memory and the time that a sweep takes. Work is counted in *steps*, and a step is
 // about what it takes to add one lag to a histogram.
 pub const max_points = 3 << 20
-const max_steps = 1 << 29
+const max_steps = 400_000_000
 pub const steps_to_gather = 8
 
 // The furthest that a slope may have moved the lags, which keeps them well within an Int.

@@ -12,7 +12,7 @@ const unseen_change = 1e-20
 const most_extra_reach = 10_000_000.0
 
 // A step takes only its first lags if the step before had enough by itself.
-const points_when_bright = 256
+const points_when_bright = 128
 const max_points_in_step = 1 << 12
 const max_points = 1 << 18
 
