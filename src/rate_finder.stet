@@ -26,6 +26,10 @@ const steps_per_click = 128
 // short to show the rate well.
 const lookahead = 20_000_000_000
 
+// If the delay is negative, A's clicks come after their partners. It waits for the range, up to
+// this.
+const longest_wait_for_a = 200_000_000_000
+
 // How many standard deviations outside its range a rate may seem to be.
 const sigmas = 5.0
 
@@ -52,7 +56,7 @@ pub fn RateFinder.new(search: RateSearch, width: Width) -> RateFinder {
 pub fn RateFinder.look(edit self, edit a: Track, edit b: Track) -> Lock? {
   have_ended = a.has_ended and b.has_ended
   while sample_end(a, b, @size) is some(end)
-      and (have_ended or end + lookahead <= track.horizon(a, b, 0)) {
+      and (have_ended or @a_until(end) <= track.horizon(a, b, 0)) {
     if @try_samples(a, b, end, are_last: false) is some(lock) { return lock }
 
     if @size < default_max_sample_size {
@@ -68,6 +72,10 @@ pub fn RateFinder.look(edit self, edit a: Track, edit b: Track) -> Lock? {
   if not have_ended or @has_given_up { return none }
   @has_given_up = true
   @try_samples(a, b, i128(max(a.known_until, b.known_until)) + 1, are_last: true)
+}
+
+fn RateFinder.a_until(self, end: i128) -> i128 {
+  end + lookahead + min(@search.delays.range, longest_wait_for_a)
 }
 
 // Samples of one size follow each other, but the last one reaches back from the end of the runs.
@@ -86,7 +94,7 @@ fn RateFinder.try_samples(edit self, a: Track, b: Track, end: i128, are_last: Bo
     var attempt = Attempt {
       search: @search,
       width: @width,
-      a: Sample.all(a.clicks).between(0, end + lookahead),
+      a: Sample.all(a.clicks).between(0, @a_until(end)),
       b: Sample.all(b.clicks).between(from, end + lookahead),
     }
 
@@ -98,7 +106,8 @@ fn RateFinder.try_samples(edit self, a: Track, b: Track, end: i128, are_last: Bo
   none
 }
 
-// B's clicks from the start of a sample to the end of its lookahead, and A's up to the same time.
+// B's clicks from the start of a sample to the end of its lookahead, and A's that may pair with
+// them.
 type Attempt { search: RateSearch, width: Width, a: Sample, b: Sample, steps: Int = 0 }
 
 fn Attempt.lock(edit self, end: i128) -> Lock? {

@@ -78,3 +78,20 @@ test "true clocks are found after a silence of years" {
   var a = track_of(runs[0]), b = track_of(runs[1]), finder = RateFinder.new(search, 1000)
   expect finder.look(edit a, edit b) is some(lock) and lock.rate.abs() < 10
 }
+
+test "a delay that's far below zero is found" {
+  set_time_limit(120s)
+
+  settings = Settings {
+    duration: Span { picos: 150_000_000_000 },
+    delay: Span { picos: -50_000_000_000 },
+    drift: Drift { parts: 5 * ppm },
+  }
+
+  lock = lock_on(settings, RateSearch {
+    ..search,
+    delays: Search { range: 80_000_000_000, bin: 10_000 },
+  }) else panic("nothing found")
+
+  expect (lock.rate - 5 * ppm).abs() < 5 * ppb and (lock.peak.delay + 50_000_000_000).abs() < 60
+}
