@@ -10,6 +10,9 @@ pub const max_points = 3 << 20
 const max_steps = 400_000_000
 pub const steps_to_gather = 8
 
+// A few clicks before a long silence suit any slope, and would otherwise use up all of the steps.
+const max_steps_per_click = 1 << 16
+
 // The furthest that a slope may have moved the lags, which keeps them well within an Int.
 const max_gain = 1e15
 
@@ -52,7 +55,9 @@ pub fn best_line(a: Sample, b: Sample, limits: Limits, edit steps: Int) -> Line?
   // From one slope to the next, the ends of the sample move apart by a width.
   spacing = limits.width / F64(last - first + 1)
   most = (limits.slope / spacing).round().to_int() else panic("the gain is bounded")
-  var sweep = Sweep { limits, spacing, most, middle: F64(level.at), height: to_beat }, size = ways
+  allowed_steps = min(max_steps_per_click * b.size(), max_steps)
+  var sweep = Sweep { limits, spacing, most, middle: F64(level.at), height: to_beat, allowed_steps }
+  var size = ways
   while size / 2 < most { size *= ways }
   sweep.try_group(edit points, Group { center: 0, size })
   steps += sweep.steps
@@ -73,6 +78,7 @@ type Sweep {
   middle: F64,  // The time that the points' times are counted from.
   height: Int,  // What a line has to beat.
   best: Best? = none,
+  allowed_steps: Int,
   steps: Int = 0,
 }
 
@@ -100,7 +106,7 @@ fn Sweep.try_group(edit self, edit all_points: [Point], group: Group) {
     if size == 1 {
       @height = highest[k].height
       @best = Best { lag: all_rows[k].middle(points, highest[k]), slope: @slope(part) }
-    } else if @steps < max_steps {
+    } else if @steps < @allowed_steps {
       @try_group(edit points, part)
     }
   }

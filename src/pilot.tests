@@ -1,0 +1,196 @@
+// These tests steer whole sessions.
+import random
+import ./drift { Drift, ppb, ppm }
+import ./helpers { any_long_trial, any_trial, decode, encode, simulated }
+import ./histogram { Search }
+import ./matcher { Counts }
+import ./rate_finder { RateSearch }
+import ./session { Delay, Interval, News, Session }
+import ./simulator { Settings }
+import ./span { Span }
+import ./wire { Event, Side }
+
+const second = 1_000_000_000_000
+
+const auto = Delay.unknown_with_rate(RateSearch {
+  delays: Search { range: 1_000_000, bin: 100 },
+  range: 10 * ppm,
+})
+
+data Outcome { news: List<News>, counts: Counts?, most_held: Int }
+
+fn measure(take session: Session, a: [u8], b: [u8], piece_size: Int = 4096) -> Outcome {
+  var offsets = [0, 0], news = List<News>(), most_held = 0
+  while session.wanted() is some(side) {
+    piece = (if side is :a { a } else { b })[offsets[Int(side)]..].first_items(piece_size)
+    offsets[Int(side)] += piece.size
+
+    // Some are cut short.
+    session.feed(side, if piece.is_empty() { none } else { piece }) catch _ {}
+    session.catch_up(item => news.push(item))
+
+    // B has a second track once its times are being corrected.
+    uncorrected = if news.first() is some(:found(_, _, _)) { session.track(:b).held() } else { 0 }
+    most_held = max(most_held, session.held() + uncorrected)
+  }
+
+  Outcome { news, counts: session.counts(), most_held }
+}
+
+fn Outcome.pairs(self) -> Int { @counts?.pair_count() else 0 }
+
+// The news that there would be with running totals at this interval, or with none.
+fn Outcome.news_at(self, interval: Interval?) -> List<News> {
+  @news.filter(item => {
+    :progress(time, _, _) = item else return true
+    interval is some(length) and time % length == 0
+  })
+}
+
+// Returns whether a delay was found.
+fn expect_one_answer(a: [u8], b: [u8], interval: Interval?) -> Bool {
+  often = measure(Session.new(auto, 1000, interval), a, b, 1 << 20)
+  for (piece_size, other) in [
+    (7, interval),
+    (601, interval.map(length => Interval(3 * length))),
+    (64, none),
+  ] {
+    outcome = measure(Session.new(auto, 1000, other), a, b, piece_size)
+    expect outcome.counts == often.counts and outcome.news == often.news_at(other)
+  }
+
+  often.counts is not none
+}
+
+test "the rates and the counts don't depend on the reads or the interval" {
+  set_time_limit(120s)
+
+  for seed in 0..60 {
+    var rng = random.new(seed)
+    rate = rng.between(-9000, 9000) * ppb
+    settings = Settings {
+      seed,
+      pairs: rng.between(1000, 10_000),
+      noise: rng.below(10_000),
+      delay: Span { picos: rng.between(-900_000, 900_000) },
+      losses: 5,
+      loss_length: Span { picos: rng.between(1, second / 20) },
+      drift: Drift { parts: rate },
+      drift_to: Drift { parts: rate + rng.between(-100, 100) * ppb },
+    }
+
+    var a = simulated(settings, :a), b = simulated(settings, :b)
+    if seed % 4 == 0 { a.truncate(rng.between(a.size / 2, a.size)) }
+    if seed % 3 == 0 { b.truncate(rng.between(b.size / 2, b.size)) }
+    expect expect_one_answer(a, b, step_length / 3)
+  }
+}
+
+test "odd runs get one answer too, whether or not they have a delay" {
+  set_time_limit(120s)
+
+  var found = 0
+  for seed in 0..200 {
+    var rng = random.new(seed)
+    trial = if seed % 2 == 0 { any_trial(edit rng, 300) } else { any_long_trial(edit rng) }
+    interval = Interval.of(seed % 2 * second / 100)
+    found += Int(expect_one_answer(encode(trial.a), encode(trial.b), interval))
+  }
+
+  expect found > 25
+}
+
+const modest = Settings {
+  duration: Span { picos: 6 * second },
+  pairs: 20_000,
+  noise: 30_000,
+  losses: 0,
+}
+
+// The source is off from one true time until another.
+fn with_source_off(settings: Settings, side: Side, from: Int, until: Int) -> List<u8> {
+  on = decode(simulated(settings, side))
+  off = decode(simulated(Settings { ..settings, pairs: 0 }, side))
+  encode(
+    on.filter(event => event.time < from)
+      + off.filter(event => from <= event.time < until)
+      + on.filter(event => event.time >= until)
+  )
+}
+
+test "the rate is held while the source is off, and the pairs are picked up again" {
+  set_time_limit(120s)
+
+  change = each(0, ppb, -10 * ppb)  // In a second.
+  drifting = Settings {
+    ..modest,
+    drift: Drift { parts: 3 * ppm },
+    drift_to: Drift { parts: 3 * ppm + 6 * change },
+  }
+
+  a = with_source_off(modest, :a, second, 5 * second)
+  perfect =
+    measure(Session.new(:given(123_400), 1000), a, with_source_off(modest, :b, second, 5 * second))
+  outcome = measure(
+    Session.new(auto, 1000, second / 10),
+    a,
+    with_source_off(drifting, :b, second, 5 * second),
+  )
+  expect outcome.pairs() > perfect.pairs() - 50
+
+  held = outcome.news.filter_map(
+    item => if item is :progress(time, _, rate) and second < time < 5 * second {
+      rate
+    } else {
+      none
+    }
+  )
+  expect held == [held[0]].repeat(39) and (held[0] - 3 * ppm - change).abs() < ppb
+}
+
+test "a source that comes on late is found, whether or not time is skipped first" {
+  set_time_limit(120s)
+
+  (noise, is_skipped) = each((30_000, false), (300_000, true))
+  settings = Settings { ..modest, noise, drift: Drift { parts: each(7 * ppm, -7 * ppm) } }
+  outcome = measure(
+    Session.new(auto, 1000),
+    with_source_off(settings, :a, 0, 4 * second),
+    with_source_off(settings, :b, 0, 4 * second),
+  )
+  some(:found(peak, start, some(rate))) = outcome.news.last() else panic("expected a delay")
+  expect outcome.news.size == 1 + Int(is_skipped) and (start > 3 * second) == is_skipped
+  expect (rate - settings.drift.parts).abs() < 5 * ppb and (peak.delay - 123_400).abs() < 20_000
+
+  counts = outcome.counts else panic("it has a delay")
+  expect (counts.usable_time - (6 * second - start)).abs() < 200_000
+  by_chance = noise * noise * 2000 * counts.usable_time / second / second
+  expect counts.pair_count() - by_chance > 39_500
+}
+
+test "a silence of years takes no time, before more clicks or before the end" {
+  years = i128(1) << each(66, 72, 80)
+  settings = Settings {
+    ..modest,
+    duration: Span { picos: second / 10 },
+    drift: Drift { parts: 5 * ppm },
+  }
+
+  streams = Side.all.map(side => {
+    clicks = decode(simulated(settings, side)).filter(event => event.kind is not :end)
+    later = clicks.map(event => Event { ..event, time: event.time + years })
+    encode(clicks + later + [Event { time: 2 * years, kind: :end }])
+  })
+
+  expect 1900 < measure(Session.new(auto, 1000), streams[0], streams[1]).pairs() < 2100
+}
+
+test "little more than the search's lookahead is ever held" {
+  settings = Settings { ..modest, drift: Drift { parts: -9 * ppm } }
+  expect measure(
+    Session.new(auto, 1000),
+    simulated(settings, :a),
+    simulated(settings, :b),
+    400,
+  ).most_held < 2600
+}
