@@ -56,6 +56,7 @@ pub fn DriftClock.changed_at(self, raw: Time, rate: Parts) -> DriftClock {
   require raw >= @from
 
   claim result.rate == rate and result.from == raw and result.time == @shows(raw)
+  claim if rate == @rate { result.is_on_from(self) }
 
   // The product is split in two so that it fits.
   (elapsed, divisor) = (raw - @from, whole + @rate)
@@ -64,6 +65,27 @@ pub fn DriftClock.changed_at(self, raw: Time, rate: Parts) -> DriftClock {
   proof division_is_unique(elapsed * whole + @carry, divisor, quotient, rest % divisor)
   carry = Int(rest % divisor * (whole + rate) / divisor)
   DriftClock { rate, from: raw, time: Time(@time + quotient), carry }
+}
+
+// Whether it's an earlier clock with a later start.
+pub spec fn DriftClock.is_on_from(self, earlier: DriftClock) -> Bool {
+  @rate == earlier.rate
+    and @from >= earlier.from
+    and (@time - earlier.time) * (whole + @rate) + @carry
+      == (@from - earlier.from) * whole + earlier.carry
+}
+
+pub proof fn runs_on(earlier: DriftClock, clock: DriftClock, raw: Int) {
+  require clock.is_on_from(earlier), raw >= clock.from
+  claim clock.shows(raw) == earlier.shows(raw)
+
+  (dividend, divisor) = ((raw - clock.from) * whole + clock.carry, whole + clock.rate)
+  division_is_unique(
+    (raw - earlier.from) * whole + earlier.carry,
+    divisor,
+    clock.shows(raw) - earlier.time,
+    dividend % divisor,
+  )
 }
 
 // With one rate from the start, it shows raw / (1 + rate), rounded up.

@@ -15,7 +15,7 @@ test "however the rate changes, each time is corrected once, by the clock that w
     for event in run {
       if event.time < start or rng.chance(0.9) { continue }
       corrector.advance(edit track, event.time)
-      corrector.change_rate(rng.between(-100, 100) * drift.ppm)
+      corrector.change_rate(rng.between(-100, 100) * drift.ppm, proof_only(track))
       clocks.push(corrector.clock)
       expect corrector.clock.time == track.known_until
     }

@@ -52,11 +52,22 @@ pub fn RateFinder.new(search: RateSearch, width: Width) -> RateFinder {
   RateFinder { search, width }
 }
 
+// Whether the search has dropped just what came before its start.
+pub spec fn RateFinder.is_level_with(self, track: Track) -> Bool {
+  track.run().is_in_order() and track.has_skipped(@start)
+}
+
 // Tries the samples that have arrived. Like a Finder, it drops the clicks once it holds too many.
 pub fn RateFinder.look(edit self, edit a: Track, edit b: Track) -> Lock? {
+  spec was_level = (old self).is_level_with(old a) and (old self).is_level_with(old b)
+  claim a.is_on_from(old a) and b.is_on_from(old b)
+  claim if was_level { @is_level_with(a) and @is_level_with(b) }
+
   have_ended = a.has_ended and b.has_ended
   while sample_end(a, b, @size) is some(end)
       and (have_ended or @a_until(end) <= track.horizon(a, b, 0)) {
+    invariant if was_level { @is_level_with(a) and @is_level_with(b) }
+
     if @try_samples(a, b, end, are_last: false) is some(lock) { return lock }
 
     if @size < default_max_sample_size {

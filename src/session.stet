@@ -4,7 +4,8 @@ part marks, station, proofs/session
 
 import ./clicks { Clicks }
 import ./clock { DriftClock }
-import ./corrector { Corrector }
+import ./correction { Correction, are_joined }
+import ./corrector { Corrector, stays_filled }
 import ./decoder { Decoder }
 import ./drift { Parts }
 import ./fading { Fade, Watch, tenth }
@@ -15,7 +16,8 @@ import ./pairing { Width, Window }
 import ./pilot { Pilot }
 import ./rate_finder { RateFinder, RateSearch }
 import ./reading {
-  Reading, has_all_before, reads_in_order, reads_on, run_in, splits_in_order, splits_later_tags,
+  Reading, Run, has_all_before, reads_in_order, reads_on, run_in, splits_in_order,
+  splits_later_tags,
 }
 import ./rules { Measurement }
 import ./span { Picos }
@@ -45,6 +47,10 @@ pub type Session {
   pilot: Pilot? = none,
   tallies: ProofOnly<List<Tally>> = proof_only([]),  // Those that other cores have handed in.
 }
+  claim @a.corrector is none
+  claim if @stage is :searching_with_rate(finder) {
+    @b.corrector is none and finder.is_level_with(@a.track) and finder.is_level_with(@b.track)
+  }
   claim if @stage is :searching(finder) {
     finder.is_ahead_of(@a.track) and finder.is_ahead_of(@b.track)
   }
@@ -61,6 +67,14 @@ pub type Session {
       }
   }
 
+  // B's clock has no jump where its rate changes, and a rate that was given, or none, stays.
+  claim if @b.correction() is some(correction) { are_joined(correction.clocks) }
+  claim every method {
+    if (old self).has_fixed_rate() {
+      @has_fixed_rate() and @b.correction() == (old self).b.correction()
+    }
+  }
+
   // Nothing else counts as reading a stream.
   claim every method except [feed, join] { @a.bytes == old @a.bytes and @b.bytes == old @b.bytes }
 
@@ -72,6 +86,10 @@ pub type Session {
       }
     }
   }
+
+spec fn Session.has_fixed_rate(self) -> Bool {
+  @pilot is none and @stage is not :searching_with_rate(_)
+}
 
 spec fn may_measure(m: Measurement, matcher: Matcher, a: Track, b: Track) -> Bool {
   m.is_sound()
@@ -93,7 +111,7 @@ spec fn is_right(m: Measurement, matcher: Matcher, a: Track, b: Track, tallies: 
 spec fn Session.measurement(self, matcher: Matcher) -> Measurement {
   Measurement {
     a: Reading {}.after(@a.bytes).run(),
-    b: Reading {}.after(@b.bytes).run(),
+    b: @b.run(),
     delay: matcher.window.delay,
     width: @width,
     start: matcher.start,
@@ -125,6 +143,13 @@ pub fn Session.new(
     and result.b.bytes == []
     and result.tallies == []
     and result.width == width
+  claim result.has_fixed_rate() == (delay is not :unknown_with_rate(_))
+  claim if rate is some(parts) {
+    result.b.correction() == Correction { clocks: [DriftClock.new(parts)], start: 0 }
+  } else {
+    result.b.correction() is none
+  }
+
   claim if delay is :given(picos) {
     result.stage is :matching(matcher)
       and matcher.window.delay == picos
@@ -244,6 +269,14 @@ fn Session.search_with_rate<E>(edit self, tell: fn(News) fails E) {
   tell(:found(lock.peak, start, lock.rate))
   matcher = Matcher.new(Window { delay: lock.peak.delay, width: @width }, start)
   @b.start_correcting(lock.rate, skipped)
+  prove every m: Measurement {
+    if may_measure(m, matcher, @a.track, @b.track) {
+      is_right(m, matcher, @a.track, @b.track, @tallies)
+    }
+  } by {
+    starts_right(m, matcher, @a.track, @b.track, @tallies)
+  }
+
   @pilot = Pilot.new(lock, matcher.start)
   @reporter.rate = lock.rate
   @reporter.watch = Watch.new(@width, matcher.start)

@@ -19,6 +19,17 @@ type Station {
   } else {
     @decoded().has_ended and @decoded().run() == @decoder.reading().run()
   }
+  claim if @corrector is some(corrector) { corrector.has_filled(@track) }
+
+spec fn Station.correction(self) -> Correction? {
+  if @corrector is some(corrector) { corrector.correction } else { none }
+}
+
+// The run that its bytes stand for, with the times that are counted.
+spec fn Station.run(self) -> Run {
+  run = Reading {}.after(@bytes).run()
+  if @correction() is some(correction) { correction.of(run) } else { run }
+}
 
 // The track that has the station's own times.
 fn Station.decoded(self) -> read Track {
@@ -29,6 +40,7 @@ fn Station.feed(edit self, piece: [u8]?) {
   proved require @is_open
   claim @bytes == old @bytes + (piece else []) and @track.extends(old @track)
   claim @is_open == (succeeds and piece is not none)
+  claim @correction() == (old self).correction()
   claim succeeds
     == if piece is none {
       Reading {}.after(@bytes).is_whole()
@@ -37,6 +49,7 @@ fn Station.feed(edit self, piece: [u8]?) {
     }
 
   proof reads_more(@bytes, piece else [])
+  proof if @corrector is some(corrector) { stays_filled(corrector, @track) }
   @is_open = false
   edit decoded = if edit @corrector is some(corrector) { corrector.raw } else { @track }
   if piece is some(bytes) {
@@ -51,7 +64,9 @@ fn Station.feed(edit self, piece: [u8]?) {
 
 // From now on, its times are corrected. What came before `start` has been skipped.
 fn Station.start_correcting(edit self, rate: Parts, start: Time) {
-  require @corrector is none
+  proved require @corrector is none and @track.has_skipped(start)
+  spec correction = Correction { clocks: [DriftClock.new(rate)], start }
+  claim @correction() == correction and @track.has_passed_only(correction.time(start - 1) + 1)
 
   (started, track) = corrector.take_over(replace(edit @track, Track.new()), rate, start)
   (@corrector, @track) = (started, track)
@@ -60,13 +75,22 @@ fn Station.start_correcting(edit self, rate: Parts, start: Time) {
 // Corrects as much as it can of what has been decoded. If a pilot changes the rate, `note` gets the
 // new rate and the corrected time that it starts at.
 fn Station.correct(edit self, edit pilot: Pilot?, a: Track, note: fn(Time, Parts)) {
+  claim @track.extends(old @track) and (@corrector is none) == (old @corrector is none)
+  claim if old pilot is none { pilot is none and @correction() == (old self).correction() }
+  claim if old @corrector is none { identical(self, old self) }
+
   edit corrector = @corrector else return
+  spec before = corrector
   loop {
+    invariant corrector.has_filled(@track) and @track.extends(old @track)
+    invariant corrector.raw.is_on_from(before.raw)
+    invariant if old pilot is none { pilot is none and corrector.correction == before.correction }
+
     corrector.advance(edit @track, pilot?.limit(corrector) else corrector.raw.known_until)
     edit steering = pilot else return
     rate = steering.next_rate(a, corrector) else return
     if rate != corrector.clock.rate {
-      corrector.change_rate(rate)
+      corrector.change_rate(rate, proof_only(@track))
       note(@track.known_until, rate)
     }
   }

@@ -322,6 +322,10 @@ pub fn Track.skip_to(edit self, time: i128) {
 
 // Like skip_to, but keeps the edges that are at that very time.
 pub fn Track.skip_before(edit self, time: i128) {
+  claim @is_on_from(old self)
+    and @passed_clicks(old self, time)
+    and @passed_notices(old self, time - 1)
+
   @clicks.drop_before(time)
   @pass_edges(time - 1)
 }

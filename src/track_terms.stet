@@ -37,6 +37,19 @@ pub spec fn Track.has_passed_only(self, time: Int) -> Bool {
     and every k in 0..@passed().notices { @notices[k].time <= time }
 }
 
+pub spec fn Track.holds_none_before(self, time: Int) -> Bool {
+  (every k in @passed().clicks..@clicks.added.size { @clicks.added[k].time >= time })
+    and every k in @passed().notices..@notices.size { @notices[k].time >= time }
+}
+
+// Whether what it has dealt with is just what came before this time, and no more of that can come.
+pub spec fn Track.has_skipped(self, time: Int) -> Bool {
+  (every k in 0..@passed().clicks { @clicks.added[k].time < time })
+    and (every k in 0..@passed().notices { @notices[k].time < time })
+    and @holds_none_before(time)
+    and (@has_ended or time <= @known_until)
+}
+
 // Whether it differs from an earlier state only by what has arrived since, which was in order.
 pub spec fn Track.extends(self, earlier: Track) -> Bool {
   @passed() == earlier.passed()
