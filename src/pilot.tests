@@ -121,7 +121,8 @@ fn with_source_off(settings: Settings, side: Side, from: Int, until: Int) -> Lis
 test "the rate is held while the source is off, and the pairs are picked up again" {
   set_time_limit(120s)
 
-  change = each(0, ppb, -10 * ppb)  // In a second.
+  // The last rate has moved by 400ppb when the pairs come back, and takes a few steps to learn.
+  (change, most_lost) = each((0, 50), (ppb, 50), (-10 * ppb, 50), (100 * ppb, 500))
   drifting = Settings {
     ..modest,
     drift: Drift { parts: 3 * ppm },
@@ -136,7 +137,7 @@ test "the rate is held while the source is off, and the pairs are picked up agai
     a,
     with_source_off(drifting, :b, second, 5 * second),
   )
-  expect outcome.pairs() > perfect.pairs() - 50
+  expect outcome.pairs() > perfect.pairs() - most_lost
 
   held = outcome.news.filter_map(
     item => if item is :progress(time, _, rate) and second < time < 5 * second {
@@ -145,7 +146,7 @@ test "the rate is held while the source is off, and the pairs are picked up agai
       none
     }
   )
-  expect held == [held[0]].repeat(39) and (held[0] - 3 * ppm - change).abs() < ppb
+  expect held == [held[0]].repeat(39) and (held[0] - 3 * ppm - change).abs() < max(ppb, change / 20)
 }
 
 test "a source that comes on late is found, whether or not time is skipped first" {

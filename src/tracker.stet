@@ -5,10 +5,8 @@ import ./estimate { Estimate }
 import ./fit { Fit }
 import ./lags { Band, Point, Rows }
 
-// It looks this many widths from the line, and further the longer it has seen no pairs. That allows
-// for a rate which changes by 10ppb a second meanwhile.
+// It looks this many widths from the line, and further the longer it has seen no pairs.
 const least_reach_in_widths = 8.0
-const unseen_change = 1e-20
 const most_extra_reach = 10_000_000.0
 
 // A step takes only its first lags if the step before had enough by itself.
@@ -52,8 +50,7 @@ pub fn Tracker.observe(edit self, a: Sample, b: Sample) -> Bool {
 }
 
 fn Tracker.reach_at(self, time: i128) -> F64 {
-  unseen = F64(time - @estimate.line.at)
-  extra = 5.0 * @estimate.variance_after(unseen).sqrt() + unseen_change * unseen * unseen / 2.0
+  extra = @estimate.worst_error(F64(time - @estimate.line.at))
   least_reach_in_widths * @width + min(extra, most_extra_reach)
 }
 
