@@ -19,8 +19,9 @@ import ./wire { Time }
 const smallest_sample = 64
 const sample_sizes = List.filled_by(8, k => smallest_sample * 4.pow(k))
 
-// What the samples of each size may take, on average.
-const steps_per_click = 128
+// What the samples of one size may take, on average. Short ones can only find a bright link, and
+// that needs few tries.
+fn steps_per_click(size: Size) -> Int { (size / 512).clamp(16, 96) }
 
 // A line is fitted to this much time after its sample too, since a bright link's sample is too
 // short to show the rate well.
@@ -93,7 +94,7 @@ fn RateFinder.a_until(self, end: i128) -> i128 {
 fn RateFinder.try_samples(edit self, a: Track, b: Track, end: i128, are_last: Bool) -> Lock? {
   for k, size in sample_sizes {
     if @size % size != 0 and not are_last { break }
-    @debts[k] = max(@debts[k] - size * steps_per_click, 0)
+    @debts[k] = max(@debts[k] - size * steps_per_click(size), 0)
     if @debts[k] > 0 { continue }
 
     from = if size >= @size {
