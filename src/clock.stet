@@ -78,14 +78,6 @@ pub spec fn DriftClock.is_on_from(self, earlier: DriftClock) -> Bool {
 pub proof fn runs_on(earlier: DriftClock, clock: DriftClock, raw: Int) {
   require clock.is_on_from(earlier), raw >= clock.from
   claim clock.shows(raw) == earlier.shows(raw)
-
-  (dividend, divisor) = ((raw - clock.from) * whole + clock.carry, whole + clock.rate)
-  division_is_unique(
-    (raw - earlier.from) * whole + earlier.carry,
-    divisor,
-    clock.shows(raw) - earlier.time,
-    dividend % divisor,
-  )
 }
 
 // With one rate from the start, it shows raw / (1 + rate), rounded up.

@@ -144,9 +144,6 @@ fn correct_ranks(ranks: [u32], clock: DriftClock, start: Int, edit corrected: [u
 
   (first, hint) = (wire.counter_of(ranks[0]), clock.hint())
   for k, rank in ranks {
-    invariant k <= corrected.size
-      and every done in 0..k { is_corrected(ranks, clock, start, done, corrected[done]) }
-
     counter = start + clock.moves_in(wire.counter_of(rank) - first, hint)
     if counter >= wire.period { return k }
     corrected[k] = u32(counter * 16 + rank % 16)

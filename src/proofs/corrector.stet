@@ -105,6 +105,7 @@ pub proof fn stays_filled(corrector: Corrector, track: Track) {
   }
 }
 
+// A notice's corrected time depends only on the notices up to it.
 proof fn ignores_later_notices(correction: Correction, notices: [Tag], all: [Tag], count: Int) {
   require notices.is_prefix_of(all), 0 <= count <= notices.size
   decreases count
