@@ -46,7 +46,7 @@ pub fn Estimate.update(edit self, middle: Point, variance: F64) {
   // If the pairs have bent away during a gap, the slope is that much less sure.
   time = middle.time
   bend = min(middle.offset.abs(), @worst_bend(time))
-  wander = max(@wander, bend * bend / time.powi(3))
+  wander = if bend > 0.0 { max(@wander, bend * bend / time.powi(3)) } else { @wander }
 
   lag_variance = @variance_after(time, wander)
   covariance = @covariance + time * (@slope_variance + time * wander / 2.0)

@@ -28,7 +28,7 @@ data Options {
   interval: Span?,  // print the totals so far after each such stretch of A's time
   follow: Span?,  // wait up to this long for more bytes, if a file is unfinished
   drift: DriftOption?,  // how fast B's clock runs against A's, or auto to find and follow that
-  drift_range: Drift?,  // how far from zero auto looks for the starting rate (default: 10ppm)
+  drift_range: Drift?,  // how far from zero auto looks for the starting rate (10ppm by default)
 }
   where window.picos >= 0, "--window can't be negative",
     0 < bin.picos <= histogram.max_bin, "--bin must be from 1ps to 1ms",

@@ -135,7 +135,7 @@ fn Simulator.toggle_until(edit self, time: Int) {
   }
 }
 
-fn Simulator.write(edit self, time: Int, kind: Kind) {
+inline fn Simulator.write(edit self, time: Int, kind: Kind) {
   if edit @skew is some(skew) {
     skew.add(edit @encoder, time, kind)
   } else {
