@@ -68,3 +68,4 @@
 - Where `simulate` makes two of B's times one, the clicks there are written in order of their
   detectors, and once for each. A loss lasts at least 1 ps, and a click that falls in a loss or on
   the run's end is left out.
+- `--drift auto` prints a starting rate within `--drift-range`, even if its estimate is just outside.

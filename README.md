@@ -47,6 +47,8 @@ becomes shorter than what has been read is a failed read. Both files have to exi
 | `--bin` | 100ps | The width of the histogram's bins. The peak should fit in about 8 of them |
 | `--every` | never | Print the totals so far after each such stretch of A's time |
 | `--follow` | don't wait | How long to wait for an unfinished file to grow. It doesn't apply to a pipe or `-` |
+| `--drift` | none | How fast B's clock runs against A's, or `auto` to find and follow that |
+| `--drift-range` | 10ppm | How far from zero `--drift auto` looks for the starting rate |
 
 `./tagmatch dump a.tags` lists a stream's events with their full times, in picoseconds, and
 `./tagmatch simulate --help` lists the simulator's options. Give both stations the same ones.
@@ -55,6 +57,90 @@ The exit code is 1 for a damaged or unfinished stream, 2 for a wrong option or a
 write, and 3 if no delay was found. After damage, the counts cover only the time before the first
 bad record. If their reader stops early, as `| head` does, `dump` and `simulate` end quietly with
 141.
+
+## Clocks that drift
+
+A RATE, such as `2.5ppm` or `-10ppb`, says how fast B's clock runs against A's. It's a multiple of
+0.000001ppb, up to 100ppm either way. `simulate --drift RATE` gives B such a clock, and
+`--drift-to RATE` moves the rate evenly to another by the run's end.
+
+`count --drift RATE` corrects each of B's times t to t ÷ (1 + RATE), rounded up to a picosecond.
+Events keep their order, and a loss lasts at least 1 ps. All other rules then go by the corrected
+times, but B's `run` and `lost` stay on its own clock.
+
+`count --drift auto` finds the delay and the starting rate together, so it takes no `--delay`. It
+then adjusts the rate, and never the delay, to keep the pairs in the middle of the window.
+
+    ./tagmatch simulate b --drift 5ppm > b.tags
+    ./tagmatch count a.tags b.tags --drift auto --every 1s
+
+begins
+
+    delay: 123.399ns (peak 20018, runner-up 95)
+    drift: 5.000115992ppm
+    at 1 s: 976798 pairs in 0.976999876599 s usable, drift 4.99998987ppm
+
+### How `auto` finds the rate
+
+A *lag* is one of B's times minus one of A's. Against time, the pairs' lags lie on a line, whose
+slope gives the rate and whose height at time 0 is the delay.
+
+1. It takes samples of 64 clicks, 256, and so on up to about a million, as each is complete. A size
+   that took a lot of work is passed over for a while.
+2. In a sample it tries every slope in range, and takes the line with the most lags in a row of 8
+   bins. If that's too much work, or over 3 million lags, it tries the slopes nearest zero.
+3. It fits that line to the sample and the next 20 ms. The line is refused if it's over five
+   standard deviations from any whose rate and delay are in range.
+4. With B's times corrected for that rate, a delay has to stand out by the usual rule.
+
+After about a million clicks with no such line, that time is skipped, as it is without `--drift`.
+
+### How `auto` follows the rate
+
+- For each millisecond that has a click, it collects the lags near the line. They count as pairs
+  once a row of them is higher than chance would give once in 3 billion tries. A weak link takes
+  many milliseconds for that.
+- The middle of those pairs updates an estimate of the line, by a Kalman filter. That reacts more
+  quickly if the pairs keep falling on one side.
+- The corrected clock then runs slightly off the estimated rate until it's back on the line. That
+  takes 10 to 100 ms, or as little as 1 ms if pairs would be lost. With no pairs, it then holds the
+  estimated rate.
+- The longer it has seen no pairs, the further from the line it looks, up to 10 us more than usual.
+
+Running totals come up to 3 ms of the streams later than they would otherwise.
+
+### Measured limits of `auto`
+
+These are for simulated runs with the default jitter, bins and window. Pairs and noise are per
+second. Each figure held for all of the seeds that were tried, which were 8, or 4 for the gaps.
+
+| Noise | `--drift-range` | True rate | Pairs that it finds | Pairs that it may miss |
+|-|-|-|-|-|
+| 1 | 10ppm | 9ppm | 1 | |
+| 30,000 | 10ppm | 9ppm | 30 | 10 |
+| 1,000,000 | 10ppm | 9ppm | 3000 | 2000 |
+| 1,000,000 | 100ppb | 90ppb | 1000 | 700 |
+
+| Pairs | Noise | Change in a second that keeps 99% of the count | One that doesn't |
+|-|-|-|-|
+| 1,000,000 | 1,000,000 | 5ppm | 25ppm, which keeps 97% |
+| 20,000 | 30,000 | 5ppm | 15ppm, which keeps 97% |
+| 1000 | 1,000,000 | 20ppb | 40ppb |
+| 100 | 100 | 1ppb | 10ppb |
+
+| Pairs | Noise | Change in a second | Gap that it survives | Pairs lost after it | One that it may not |
+|-|-|-|-|-|-|
+| 20,000 | 30,000 | none | 1000 s | 0.01 s | |
+| 20,000 | 30,000 | 1ppb | 120 s | 0.15 s | 160 s |
+| 20,000 | 30,000 | 10ppb | 40 s | 0.16 s | 50 s |
+| 20,000 | 30,000 | 100ppb | 10 s | 0.1 s | |
+| 1000 | 1,000,000 | none | 15 s | 0.5 s | 30 s |
+| 1000 | 1,000,000 | 1ppb | 5 s | 0.25 s | 20 s |
+
+- Once the pairs are out of its reach, it doesn't search afresh. The warning below is then the sign.
+- The delay is the lag at time 0, so it's less exact if the pairs begin late: perhaps by 10 ns after
+  4 s. The rate makes up for that. But if the rate has wandered meanwhile, the delay may need a
+  wider `--range`. And clocks that are already over 20 ms apart when the pairs begin may be missed.
 
 ## When the pairs fade
 
@@ -91,8 +177,8 @@ No warning doesn't mean that no pairs were lost. The rule can miss:
 - The format has no checksum, so a changed byte that leaves good records isn't reported as damage.
   One flipped bit in a rollover shifts every later time, and so ends the pairs. The warning above is
   then the only sign.
-- A run has one delay, which isn't adjusted for drifting clocks. If B's is fast by 10 parts in a
-  billion, the example above gives a ninth of its pairs.
+- Without `--drift`, the clocks have to agree. If B's is fast by 10 parts in a billion, the first
+  example gives a ninth of its pairs.
 - The search never adds up more than about a million clicks of the busier station. So a very weak
   link, such as 150 pairs a second among 10 million clicks, needs `--delay`, however long the run.
 
@@ -111,6 +197,11 @@ With only AVX2, the first takes twice as long. Memory doesn't grow with the leng
 very wide window has to hold the clicks that are waiting in it. A search that finds no delay took
 13 MB, or 45 MB at the widest range, and up to 80 MB with wide bins or only a few thousand clicks a
 second.
+
+With `--drift`, counting is on one core. The first load then takes 2.5 s and 3 MB with a known rate,
+or 4 s and 7 MB with `auto`. While `auto` finds nothing, it takes about 2 s for the first million
+clicks of a station and under 1 s for each million after that, in up to 80 MB. So it falls behind
+live streams that have much over a million clicks a second and no pairs.
 
 Watching for a fade takes up to about a microsecond for each tenth of a second that has a click, and
 nothing for a silence. That shows only in very sparse runs: 35 days at one click a second took 0.7 s
@@ -136,12 +227,18 @@ what has to be found in two runs, and the claim on `Session.counts` ties the pro
     click in it or straddles it. All other time in which both stations were recording is usable,
     apart from what the search for the delay skipped.
   - No other choice of partners that keeps those three rules makes more pairs.
+- **Drift.** With `--drift`, all of that holds for B's run with its times corrected, as
+  src/correction.stet says, whichever rates are chosen and whenever they change.
+  - With a known rate, a time is exactly t ÷ (1 + RATE), rounded up. The start or end of a loss, or
+    the run's end, may be 1 ps later, so that recording resumes only after the loss's corrected start.
+  - B's corrected clock never runs backward. Between changes of rate it's within 1 ps of running
+    evenly, and at a change it goes on from the time that it had reached.
 - **Several cores.** A stretch that's cut off for another core gets exactly the counts that the
   whole runs have in that time, and what's left is counted as if nothing had been cut off.
 
-The proofs start at the bytes that a session is given, with its window and delay, and stop at the
-numbers that it returns. They don't show that it returns: nothing proves that `count` never panics
-or hangs. With several cores, they take it that the counts which are handed in came from this
+The proofs start at the bytes that a session is given, with its window, delay and rate, and stop at
+the numbers that it returns. They don't show that it returns: nothing proves that `count` never
+panics or hangs. With several cores, they take it that the counts which are handed in came from this
 session's own stretches.
 
 ## What's checked as it runs
@@ -163,6 +260,8 @@ If one of these fails, the program stops.
   start it chooses, even a wrong one. The histogram and its peak are compared with a plain
   version's. On generated runs, unrelated stations have to give no delay, and related ones have to
   give nearly the pairs that the true delay does.
+- Which rates `--drift auto` chooses, and that neither they nor the counts depend on the reads, the
+  cores or `--every`. slow/drift_speed.sh, which the gate doesn't run, checks the limits on time.
 - The running totals of `--every`, and each station's own `run`, `lost` and `clicks`.
 - Which problem and which byte a report of damage names.
 - The simulator, and what's printed.
