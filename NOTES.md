@@ -1,11 +1,10 @@
 # Notes
 
 ## Open questions
-- `count --drift` makes a loss that would shrink to nothing last 1 ps. Should a click that came just
-  as that loss ended move on with its end? Here it keeps its own corrected time, so it's in the loss
-  and isn't usable.
-- May `--drift auto` follow the rate out of `--drift-range`? Here that limits only the starting
-  rate, and later ones may be any RATE.
+- Should the search for the delay use a click that `--offset` moves to before its run's start or
+  past its end? Here it doesn't. It does use one that's moved into a loss.
+- If `--offset` leaves two of B's clicks 1 ps apart, and `--drift` then makes their times one, which
+  is first? Here it's the one that was earlier after `--offset`, even if it was sent second.
 
 ## Rules that must always hold
 1. No click belongs to more than one pair.
@@ -24,6 +23,9 @@
 10. Rules 1 to 4 hold for B's corrected times, whatever correction is used.
 11. B's corrected clock never runs backward, or jumps by more than its rounding.
 12. The rates and the counts don't depend on the reads, the cores or `--every`.
+13. With `--offset`, each click moves by exactly its own detector's offset, and the rules above hold
+    for the new times.
+14. Offsets of zero give just the answer that no `--offset` gives.
 
 ## Other rules
 - There are two streams, one from each station, and a station has up to four detectors. One with a
@@ -69,3 +71,11 @@
   detectors, and once for each. A loss lasts at least 1 ps, and a click that falls in a loss or on
   the run's end is left out.
 - `--drift auto` prints a starting rate within `--drift-range`, even if its estimate is just outside.
+- `--drift-range` limits only the starting rate, and later ones may be any RATE.
+- A click that comes just as a 1 ps loss ends keeps its own corrected time, so it may be in that
+  loss.
+- A click that `--offset` moves into a loss or out of its run isn't usable, but is still one of its
+  station's `clicks`. One that it moves right across a loss is usable.
+- A known `--drift` above zero rounds a time of -1 ps up to 0, so a click of B's that's moved there
+  is in the run. `--drift auto` corrects only the times from 0 on.
+- If `--offset` is given more than once, its lists are joined.
