@@ -1,7 +1,9 @@
+import arrays
 import random { Rng }
 import ./clicks { Clicks }
 import ./decoder { Decoder }
 import ./encoder { Encoder }
+import ./offsets { Offset, Offsets, max_offset }
 import ./pairing { Window }
 import ./simulator { Settings, Simulator }
 import ./track { Track }
@@ -167,4 +169,10 @@ fn run_at(actions: [(Time, Action)], last_wait: Time) -> List<Event> {
   }
 
   run_of(steps, last_wait)
+}
+
+// Some are equal, and some are at the ends of their range.
+pub fn any_offsets(edit rng: Rng) -> Offsets {
+  most = one_of(edit rng, [0, 3, 100, 10_000, max_offset, max_offset])
+  arrays.map([0; 4], _ => Offset(one_of(edit rng, [-most, 0, most, rng.between(-most, most)])))
 }

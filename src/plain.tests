@@ -1,6 +1,7 @@
 // The plain way to count: with both runs whole and in memory, and every time in full. Unlike the
 // model, it's quick enough for long runs, and its pairs come from the proved pair_up.
 import ./matcher { Counts }
+import ./offsets { Offsets }
 import ./pairing { Pair, Window }
 import ./wire { Event, Time }
 
@@ -114,4 +115,16 @@ pub fn corrected(run: [Event], correct: fn(Time) -> i128) -> List<Event> {
 // A time divided by 1 + rate, and rounded up. The rate is in millionths of a ppb.
 pub fn divided(time: Time, rate: Int) -> i128 {
   time.mul_div(10.pow(15), 10.pow(15) + rate, :ceiling) else panic("a Time has room to spare")
+}
+
+// A run with each click moved by its detector's offset. All of its times are then `margin` later,
+// so that no click has to be left out for being before 0. Until then, it's losing data.
+pub fn shifted(run: [Event], offsets: Offsets, margin: Time) -> List<Event> {
+  moved = run.map(event => {
+    offset = if event.kind is :click(detector) { offsets[detector] } else { 0 }
+    Event { ..event, time: event.time + margin - offset }
+  })
+
+  before_start = [Event { time: 0, kind: :loss }, Event { time: margin, kind: :resume }]
+  (before_start + moved).sorted_by(event => event.time)
 }

@@ -1,4 +1,4 @@
-// Puts a station's clicks back in order, once each has been moved by its detector's offset.
+// Moves each of a station's clicks by its detector's offset, and puts them back in order.
 //
 // One detector's clicks are still in order, so they wait in a queue of their own, and the earliest
 // of all is at the front of some queue. That takes as long for each click however crowded they are.
@@ -11,6 +11,7 @@ import ./wire { Detector, detector_count }
 type Turn = Int where 0 <= it < detector_count
 
 pub type Sorter {
+  pub readonly offsets: Offsets,
   turns: [Turn; detector_count],          // By detector.
   detectors: [Detector; detector_count],  // By turn.
   queues: [Deque<i128>; detector_count],  // Of keys, by turn.
@@ -21,16 +22,16 @@ pub fn Sorter.new(offsets: Offsets) -> Sorter {
   detectors.sort_by(detector => offsets[detector])
   var turns: [Turn; detector_count] = [0; detector_count]
   for turn, detector in detectors { turns[detector] = turn }
-  Sorter { turns, detectors, queues: [Deque(), Deque(), Deque(), Deque()] }
+  Sorter { offsets, turns, detectors, queues: [Deque(), Deque(), Deque(), Deque()] }
 }
 
-// One detector's clicks have to be added in order.
+// Takes the click that the station sent next, with the time that it was stamped.
 pub inline fn Sorter.add(edit self, time: i128, detector: Detector) {
   turn = @turns[detector]
-  @queues[turn].push_back(4 * time + turn)
+  @queues[turn].push_back(4 * (time - @offsets[detector]) + turn)
 }
 
-// Removes the earliest click, if it's before this time.
+// Removes the click with the earliest new time, if that's before this one.
 pub inline fn Sorter.take_before(edit self, time: i128) -> (i128, Detector)? {
   limit = 4 * time
   var key = limit

@@ -16,9 +16,9 @@ test "clicks come out by their new times, and those that tie as they were sent" 
     for slot in 0..40 {
       if rng.chance(0.5) { continue }
       detector = Detector(slot % 4)
-      time = start + slot / 4 - offsets[detector]
+      time = start + slot / 4
       sorter.add(time, detector)
-      sent.push((time, detector))
+      sent.push((time - offsets[detector], detector))
     }
 
     expected = sent.sorted_by(click => click.0)
