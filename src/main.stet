@@ -5,6 +5,7 @@ import ./decoder { Damage, Decoder }
 import ./drift { Drift, Parts }
 import ./files
 import ./histogram { Search }
+import ./offsets { OffsetList }
 import ./rate_finder { RateSearch }
 import ./report
 import ./session { Delay, News, Session }
@@ -29,6 +30,8 @@ data Options {
   follow: Span?,  // wait up to this long for more bytes, if a file is unfinished
   drift: DriftOption?,  // how fast B's clock runs against A's, or auto to find and follow that
   drift_range: Drift?,  // how far from zero auto looks for the starting rate (10ppm by default)
+  // how late some detectors' clicks are stamped, as in A0=-200ps,B2=1.5ns
+  offsets: List<OffsetList>,
 }
   where window.picos >= 0, "--window can't be negative",
     0 < bin.picos <= histogram.max_bin, "--bin must be from 1ps to 1ms",
@@ -38,7 +41,8 @@ data Options {
     (follow?.picos else 1) > 0, "--follow must be above zero",
     (drift_range?.parts else 0) >= 0, "--drift-range can't be negative",
     drift_range is none or drift is some(:auto), "--drift-range needs --drift auto",
-    delay is none or drift is not some(:auto), "--delay can't be given with --drift auto"
+    delay is none or drift is not some(:auto), "--delay can't be given with --drift auto",
+    not OffsetList.joined(offsets).has_repeat(), "--offset names a detector twice"
 
 const default_drift_range = 10 * drift.ppm
 
@@ -68,7 +72,8 @@ Options is cli.Cli {
   interval as "--every TIME",
   follow as "--follow TIME",
   drift as "--drift RATE",
-  drift_range as "--drift-range RATE"
+  drift_range as "--drift-range RATE",
+  offsets as "--offset LIST"
 }
 
 // This much is read in order before other cores are started. Each time that they have to stop,
@@ -105,11 +110,14 @@ fn count_pairs(a: cli.FileOrDash, b: cli.FileOrDash, options: Options) -> u8 {
 
   follows = options.follow is not none
   var a_source = Source.open(a, follows), b_source = Source.open(b, follows)
+  offset_list = OffsetList.joined(options.offsets)
   var session = Session.new(
     options.delay_to_use(),
     options.window.picos,
     options.interval?.picos,
     options.known_rate(),
+    offset_list.at(:a),
+    offset_list.at(:b),
   )
   var exit_code: u8 = 0
   var in_order_until = first_bytes_in_order

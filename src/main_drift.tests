@@ -6,16 +6,16 @@ import ./main
 import ./simulator { Settings }
 import ./wire { Event, Kind, Time }
 
-fn with_files(a: [u8], b: [u8], scene: fn()) {
+pub fn with_files(a: [u8], b: [u8], scene: fn()) {
   scenarios.run(main.main, autostart: false, files: [("a", a), ("b", b)], scene)
 }
 
-fn stream(events: [(Time, Kind)]) -> List<u8> {
+pub fn stream(events: [(Time, Kind)]) -> List<u8> {
   encode(events.map(((time, kind)) => Event { time, kind }))
 }
 
 // Returns the lines of a count that has to go well, with single spaces between their words.
-fn count(options: Str) -> List<Text> {
+pub fn count(options: Str) -> List<Text> {
   result = run_command("count a b {options}")
   expect result.exit_code == 0 and result.stderr == ""
   result.stdout.lines().map(line => line.words().list().join(" "))

@@ -9,6 +9,8 @@ pub type Offset = Int where -max_offset <= it <= max_offset
 // One station's, by detector.
 pub type Offsets = [Offset; detector_count]
 
+pub const no_offsets: Offsets = [0; detector_count]
+
 table Name | side: Side | detector: Detector {
   a0       | :a         | 0
   a1       | :a         | 1
@@ -58,7 +60,7 @@ pub fn OffsetList.has_repeat(self) -> Bool {
 
 // A detector that isn't named has an offset of zero.
 pub fn OffsetList.at(self, side: Side) -> Offsets {
-  var offsets: Offsets = [0; detector_count]
+  var offsets = no_offsets
   for entry in @entries {
     if entry.name.side == side { offsets[entry.name.detector] = entry.offset }
   }

@@ -12,6 +12,7 @@ import ./fading { Fade, Watch, tenth }
 import ./finder { Finder }
 import ./histogram { Peak, Search }
 import ./matcher { Counts, Matcher, lost_time_adds_nothing, starts_from_zero }
+import ./offsets { Offsets, no_offsets }
 import ./pairing { Width, Window }
 import ./pilot { Pilot }
 import ./rate_finder { RateFinder, RateSearch }
@@ -20,6 +21,7 @@ import ./reading {
   splits_later_tags,
 }
 import ./rules { Measurement }
+import ./shifter { Shifter }
 import ./span { Picos }
 import ./track { Piece, Track }
 import ./wire { Side, Time }
@@ -39,8 +41,8 @@ type Stage = searching(Finder) | searching_with_rate(RateFinder) | matching(Matc
 pub type Interval = Picos where it > 0
 
 pub type Session {
-  a: Station = Station {},
-  b: Station = Station {},
+  a: Station,
+  b: Station,
   width: Width,
   reporter: Reporter,
   stage: Stage,
@@ -130,12 +132,15 @@ spec fn Session.has_read(self, earlier: Session, side: Side, bytes: [u8]) -> Boo
 
 pub spec fn Session.is_open(self, side: Side) -> Bool { @station(side).is_open }
 
-// If B's clock has a known rate, its times are corrected for that.
+// Clicks are moved by their detectors' offsets. If B's clock has a known rate, its times are then
+// corrected for that.
 pub fn Session.new(
   delay: Delay,
   width: Width,
   progress_interval: Interval? = none,
   rate: Parts? = none,
+  a_offsets: Offsets = no_offsets,
+  b_offsets: Offsets = no_offsets,
 ) -> Session {
   require rate is none or delay is not :unknown_with_rate(_)
 
@@ -162,13 +167,11 @@ pub fn Session.new(
     :unknown_with_rate(search) => :searching_with_rate(RateFinder.new(search, width))
   }
 
-  var b = Station {}
-  if rate is some(parts) { b.start_correcting(parts, 0) }
-
   prove every m: Measurement { Counts {}.are_totals(m, m.start) } by { starts_from_zero(m) }
   start = if stage is :matching(matcher) { matcher.start } else { 0 }
   Session {
-    b,
+    a: Station.new(a_offsets, none),
+    b: Station.new(b_offsets, rate),
     width,
     reporter: Reporter { progress_interval, watch: Watch.new(width, start) },
     stage,
@@ -198,15 +201,15 @@ pub fn Session.counts(self) -> Counts? {
   matcher.counts
 }
 
-// A station's track, on its own clock.
+// A station's track, with the times that it sent.
 pub fn Session.track(self, side: Side) -> read Track {
   if side is :a { @a.decoded() } else { @b.decoded() }
 }
 
-// How far a station's stream has been decoded, on A's clock once the delay is known.
+// How far a station's stream has been decoded and shifted, on A's clock once the delay is known.
 pub fn Session.time_reached(self, side: Side) -> i128 {
   delay = if side is :b and @stage is :matching(matcher) { matcher.window.delay } else { 0 }
-  time = @track(side).known_until
+  time = if side is :a { @a.shifted().known_until } else { @b.shifted().known_until }
   if side is :b and @b.corrector is some(corrector) { return corrector.clock.at(time) - delay }
   time - delay
 }
@@ -241,6 +244,8 @@ pub fn Session.feed(edit self, side: Side, piece: [u8]?) {
 
 // Does all that it can with what has arrived.
 pub fn Session.catch_up<E>(edit self, tell: fn(News) fails E) {
+  @a.shift()
+  @b.shift()
   @search_with_rate(tell)
   @correct()
   @search(tell)
@@ -363,10 +368,12 @@ fn advance<E>(
 }
 
 // The rest of this file lets other cores do the work of `feed` and `catch_up`, once the delay is
-// known, unless B's times have to be corrected.
+// known, unless times have to be shifted or corrected.
 
 pub fn Session.can_be_shared(self) -> Bool {
   @stage is :matching(_)
+    and @a.shifter is none
+    and @b.shifter is none
     and @b.corrector is none
     and not @a.track.has_ended
     and not @b.track.has_ended

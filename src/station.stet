@@ -4,7 +4,8 @@ part of session
 type Station {
   decoder: Decoder = Decoder.new(),
   track: Track = Track.new(),    // The one that's counted.
-  corrector: Corrector? = none,  // If its clock drifts, events are decoded into this first.
+  shifter: Shifter? = none,      // If its detectors have offsets, events go through this first.
+  corrector: Corrector? = none,  // If its clock drifts, they go through this next.
   is_open: Bool = true,
   bytes: ProofOnly<List<u8>> = proof_only([]),  // All of the stream so far.
 }
@@ -31,8 +32,23 @@ spec fn Station.run(self) -> Run {
   if @correction() is some(correction) { correction.of(run) } else { run }
 }
 
-// The track that has the station's own times.
+fn Station.new(offsets: Offsets, rate: Parts?) -> Station {
+  var station = Station {}
+  if rate is some(parts) { station.start_correcting(parts, 0) }
+  if offsets != no_offsets {
+    station.shifter = Shifter.new(offsets, if (rate else 0) > 0 { -1 } else { 0 })
+  }
+
+  station
+}
+
+// The track that has the times that the station sent.
 fn Station.decoded(self) -> read Track {
+  if @shifter is some(shifter) { shifter.raw } else { @shifted() }
+}
+
+// The one whose clicks have been moved by their offsets, and are still on the station's own clock.
+fn Station.shifted(self) -> read Track {
   if @corrector is some(corrector) { corrector.raw } else { @track }
 }
 
@@ -51,7 +67,8 @@ fn Station.feed(edit self, piece: [u8]?) {
   proof reads_more(@bytes, piece else [])
   proof if @corrector is some(corrector) { stays_filled(corrector, @track) }
   @is_open = false
-  edit decoded = if edit @corrector is some(corrector) { corrector.raw } else { @track }
+  edit shifted = if edit @corrector is some(corrector) { corrector.raw } else { @track }
+  edit decoded = if edit @shifter is some(shifter) { shifter.raw } else { shifted }
   if piece is some(bytes) {
     @bytes = proof_only(@bytes + bytes)
     decoded.feed(edit @decoder, bytes)
@@ -60,6 +77,13 @@ fn Station.feed(edit self, piece: [u8]?) {
     decoded.end()
     @decoder.finish()
   }
+}
+
+// Shifts as much as it can of what has been decoded.
+fn Station.shift(edit self) {
+  edit shifter = @shifter else return
+  edit shifted = if edit @corrector is some(corrector) { corrector.raw } else { @track }
+  shifter.advance(edit shifted)
 }
 
 // From now on, its times are corrected. What came before `start` has been skipped.
@@ -97,7 +121,7 @@ fn Station.correct(edit self, edit pilot: Pilot?, a: Track, note: fn(Time, Parts
 }
 
 fn Station.join(edit self, take piece: Piece) -> Bool {
-  require @is_open, @corrector is none
+  require @is_open, @shifter is none, @corrector is none
 
   claim @bytes == (if result { old @bytes + piece.bytes } else { old @bytes })
     and @track.extends(old @track)
