@@ -25,7 +25,14 @@ pub fn Shifter.new(offsets: Offsets, earliest: Earliest) -> Shifter {
 
 // Moves all that it can. Clicks that end up outside the run are left out.
 pub fn Shifter.advance(edit self, edit track: Track) {
-  sort_clicks(edit @raw.clicks, edit @sorter)
+  track.clicks.compact()
+  while @raw.clicks.size() > 0 {
+    burst = @raw.clicks.front(@raw.clicks.size())
+    release(edit @sorter, edit track.clicks, @earliest, burst.epoch - @lead)
+    @sorter.add(burst)
+    @raw.clicks.drop(burst.count)
+  }
+
   while not @raw.edges.is_empty() {
     spec notice = @raw.notices[@raw.passed().notices]
     track.add_edge(@raw.pass_edge(), proof_only(notice))
@@ -34,20 +41,8 @@ pub fn Shifter.advance(edit self, edit track: Track) {
   // A damaged run may end at a click's own time, and still has that click.
   known_until = if @raw.has_ended { @raw.known_until } else { max(@raw.known_until - @lead, 0) }
   until = if @raw.has_ended { @raw.known_until + 1 } else { @raw.known_until - @lead }
-  track.clicks.compact()
   release(edit @sorter, edit track.clicks, @earliest, until)
   track.reach(Time(known_until), @raw.has_ended)
-}
-
-fn sort_clicks(edit raw: Clicks, edit sorter: Sorter) {
-  while raw.size() > 0 {
-    burst = raw.front(raw.size())
-    for rank in burst.ranks[..burst.count] {
-      sorter.add(burst.epoch + wire.counter_of(rank), wire.detector_of(rank))
-    }
-
-    raw.drop(burst.count)
-  }
 }
 
 fn release(edit sorter: Sorter, edit shifted: Clicks, earliest: Earliest, until: i128) {

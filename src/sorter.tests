@@ -1,5 +1,6 @@
 import arrays
 import random
+import ./clicks { Clicks }
 
 fn take_all_before(edit sorter: Sorter, time: i128) -> List<(i128, Detector)> {
   var clicks = List<(i128, Detector)>()
@@ -11,13 +12,15 @@ test "clicks come out by their new times, and those that tie as they were sent" 
   for seed in 0..2000 {
     var rng = random.new(seed)
     offsets = arrays.map([0; detector_count], _ => offsets.Offset(rng.between(-3, 3)))
-    start = [i128(0), i128(1) << 123][seed % 2]
+    start = [i128(0), i128(1) << 123, wire.period - 5][seed % 3]
     var sorter = Sorter.new(offsets), sent = List<(i128, Detector)>()
     for slot in 0..40 {
       if rng.chance(0.5) { continue }
       detector = Detector(slot % 4)
       time = start + slot / 4
-      sorter.add(time, detector)
+      var one = Clicks.new()
+      one.push(time, detector)
+      sorter.add(one.front(1))
       sent.push((time - offsets[detector], detector))
     }
 
