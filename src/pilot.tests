@@ -1,9 +1,12 @@
 // These tests steer whole sessions.
+import arrays
 import random
 import ./drift { Drift, ppb, ppm }
-import ./helpers { any_long_trial, any_trial, decode, encode, simulated }
+import ./helpers { any_long_trial, any_offsets, any_trial, decode, encode, simulated }
 import ./histogram { Search }
 import ./matcher { Counts }
+import ./offsets { Offset }
+import ./plain
 import ./rate_finder { RateSearch }
 import ./session { Delay, Interval, News, Session }
 import ./simulator { Settings }
@@ -194,4 +197,31 @@ test "little more than the search's lookahead is ever held" {
     simulated(settings, :b),
     400,
   ).most_held < 2600
+}
+
+test "with offsets, the delay, the rates and the totals are those of streams with the new times" {
+  set_time_limit(120s)
+
+  for seed in 0..40 {
+    var rng = random.new(seed)
+    (delay, rate) = if seed % 4 == 0 {
+      (Delay.unknown(Search { range: 1_000_000, bin: 100 }), 0)
+    } else {
+      (auto, rng.between(-9000, 9000) * ppb)
+    }
+
+    settings = Settings { seed, pairs: 5000, noise: 5000, losses: 0, drift: Drift { parts: rate } }
+    offsets = Side.all.map(_ => any_offsets(edit rng))
+    sent = Side.all.map(side => {
+      cables = arrays.map(offsets[Int(side)], offset => Offset(-offset))
+      plain.shifted(decode(simulated(settings, side)), cables)
+    })
+
+    (a, b) = (plain.shifted(sent[0], offsets[0]), plain.shifted(sent[1], offsets[1]))
+    expected = measure(Session.new(delay, 1000, step_length), encode(a), encode(b))
+    session = Session.new(delay, 1000, step_length, none, offsets[0], offsets[1])
+    outcome = measure(session, encode(sent[0]), encode(sent[1]), [7, 601, 1 << 20][seed % 3])
+    expect outcome.news == expected.news and outcome.counts == expected.counts
+    expect outcome.pairs() > 4500
+  }
 }

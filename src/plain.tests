@@ -113,18 +113,18 @@ pub fn corrected(run: [Event], correct: fn(Time) -> i128) -> List<Event> {
 }
 
 // A time divided by 1 + rate, and rounded up. The rate is in millionths of a ppb.
-pub fn divided(time: Time, rate: Int) -> i128 {
+pub fn divided(time: i128, rate: Int) -> i128 {
   time.mul_div(10.pow(15), 10.pow(15) + rate, :ceiling) else panic("a Time has room to spare")
 }
 
-// A run with each click moved by its detector's offset. All of its times are then `margin` later,
-// so that no click has to be left out for being before 0. Until then, it's losing data.
-pub fn shifted(run: [Event], offsets: Offsets, margin: Time) -> List<Event> {
-  moved = run.map(event => {
-    offset = if event.kind is :click(detector) { offsets[detector] } else { 0 }
-    Event { ..event, time: event.time + margin - offset }
-  })
-
-  before_start = [Event { time: 0, kind: :loss }, Event { time: margin, kind: :resume }]
-  (before_start + moved).sorted_by(event => event.time)
+// A run with each click moved by its detector's offset, and then corrected if there's a rate.
+// Clicks that end up before 0 are left out, since an Event can't hold them.
+pub fn shifted(run: [Event], offsets: Offsets, rate: Int = 0) -> List<Event> {
+  clicks = run
+    .filter(event => event.kind is :click(_))
+    .map(click => (click.time - offsets[detector_of(click)], click.kind))
+    .sorted_by(click => click.0)
+    .filter_map(((time, kind)) => some(Event { time: try Time.of(divided(time, rate)), kind }))
+  notices = corrected(run.filter(event => event.kind is not :click(_)), time => divided(time, rate))
+  (notices + clicks).sorted_by(event => event.time)
 }

@@ -1,7 +1,11 @@
+import arrays
 import random
 import sim
 import tasks
-import ./helpers { Action, any_long_trial, any_trial, decode, encode, run_of, simulated }
+import ./helpers {
+  Action, any_long_trial, any_offsets, any_trial, decode, encode, run_of, simulated,
+}
+import ./offsets { Offset, max_offset }
 import ./plain
 import ./simulator { Settings }
 import ./span { Span }
@@ -359,5 +363,65 @@ test "the warning and the running totals go by the corrected times" {
         encode(trial.b),
         601,
       ).news
+  }
+}
+
+test "with offsets, generated runs have the plain version's counts of the new times" {
+  set_time_limit(120s)
+
+  for seed in 0..600 {
+    var rng = random.new(seed)
+    trial = any_trial(edit rng, 1200)
+    (a_offsets, b_offsets) = (any_offsets(edit rng), any_offsets(edit rng))
+    rate: Parts? = if seed % 2 == 0 { none } else { rng.between(-100, 100) * 10.pow(rng.below(10)) }
+    (a, b) = (plain.shifted(trial.a, a_offsets), plain.shifted(trial.b, b_offsets, rate else 0))
+    session =
+      Session.new(:given(trial.window.delay), trial.window.width, none, rate, a_offsets, b_offsets)
+    piece_size = [37, 601, 1 << 16][seed % 3]
+    expect measure_streams(session, encode(trial.a), encode(trial.b), piece_size).counts
+      == plain.counts(a, b, trial.window, 0, 1 << 124)
+  }
+}
+
+test "clicks that move onto each other, a loss or the end are counted as the plain version does" {
+  set_time_limit(120s)
+
+  for seed in 0..20_000 {
+    var rng = random.new(seed)
+    (a, b) = (crowded_run(edit rng, 0.05), crowded_run(edit rng, 0.3))
+    window = Window { delay: rng.between(-1, 1), width: rng.below(3) }
+    a_offsets = arrays.map(no_offsets, _ => Offset(rng.between(-2, 2)))
+    b_offsets = arrays.map(no_offsets, _ => Offset(rng.between(-2, 2)))
+    rate: Parts? = if seed % 3 == 0 { none } else { drift.max_parts }
+    var session = Session.new(:given(window.delay), window.width, none, rate, a_offsets, b_offsets)
+    session.feed(:a, encode(a))
+
+    // Without its end record, the run ends at the record before that.
+    sent = if seed % 2 == 0 { b[..] } else { b[..b.size - 1] }
+    for piece in encode(sent).chunks(rng.between(1, 20)) {
+      session.feed(:b, piece)
+      session.catch_up(_ => {})
+    }
+
+    session.feed(:b, none) catch _ { expect seed % 2 == 1 }
+    session.catch_up(_ => {})
+    ended = b[..b.size - 1] + [wire.Event { time: sent[sent.size - 1].time, kind: :end }]
+    (new_a, new_b) = (plain.shifted(a, a_offsets), plain.shifted(ended, b_offsets, rate else 0))
+    expect session.counts() == plain.counts(new_a, new_b, window, 0, 1 << 124)
+  }
+}
+
+test "with offsets, the warning is the plain version's for the new times" {
+  set_time_limit(120s)
+
+  for seed in 0..200 {
+    var rng = random.new(seed)
+    trial = any_long_trial(edit rng)
+    (a_offsets, b_offsets) = (any_offsets(edit rng), any_offsets(edit rng))
+    (a, b) = (plain.shifted(trial.a, a_offsets), plain.shifted(trial.b, b_offsets))
+    session =
+      Session.new(:given(trial.window.delay), trial.window.width, none, none, a_offsets, b_offsets)
+    news = measure_streams(session, encode(trial.a), encode(trial.b), 61).news
+    expect fades_in(news).first() == plain.faded_block(a, b, trial.window, 0)
   }
 }

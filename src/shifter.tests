@@ -24,9 +24,8 @@ test "each click moves by its own detector's offset, and nothing else moves" {
     var rng = random.new(seed)
     (run, offsets) = (any_trial(edit rng, 300).a, any_offsets(edit rng))
     end = run[run.size - 1].time
-    expected = plain.shifted(run, offsets, max_offset)
-      .filter(event => event.kind is :click(_) and 0 <= event.time - max_offset <= end)
-      .map(event => Event { ..event, time: event.time - max_offset })
+    expected =
+      plain.shifted(run, offsets).filter(event => event.kind is :click(_) and event.time <= end)
 
     var shifter = Shifter.new(offsets, 0), track = Track.new(), decoder = Decoder.new()
     for piece in encode(run).chunks([3, 101, 1 << 16][seed % 3]) {
