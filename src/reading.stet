@@ -25,6 +25,11 @@ spec fn in_strict_order(tags: [Tag]) -> Bool {
   }
 }
 
+// Whether a station could have sent these clicks, in this order.
+pub spec fn are_as_sent(clicks: [Tag]) -> Bool {
+  in_strict_order(clicks) and every click in clicks { click.is_click() }
+}
+
 // Whether these are the first of all the tags, and the rest aren't before this time.
 pub spec fn has_all_before(tags: [Tag], all: [Tag], time: Int) -> Bool {
   tags.is_prefix_of(all) and every k in tags.size..all.size { all[k].time >= time }
@@ -188,9 +193,13 @@ pub spec fn Reading.is_sound(self) -> Bool {
     }
 }
 
-// Whether its end, if it has one, is its last notice, and no notice is after `now`.
+// Whether its end, if it has one, is its last notice, its clicks are as they were sent, and nothing
+// is after `now`.
 pub spec fn Run.is_up_to(self, now: Int) -> Bool {
-  @is_in_order() and every k, notice in @notices {
-    notice.time <= now and (notice.code != 2 or k == @notices.size - 1)
-  }
+  @is_in_order()
+    and are_as_sent(@clicks)
+    and (every click in @clicks { click.time <= now })
+    and every k, notice in @notices {
+      notice.time <= now and (notice.code != 2 or k == @notices.size - 1)
+    }
 }

@@ -21,7 +21,8 @@ import ./reading {
   splits_later_tags,
 }
 import ./rules { Measurement }
-import ./shifter { Shifter }
+import ./shifter { Shifter, stays_shifted }
+import ./shifting { Shifting }
 import ./span { Picos }
 import ./track { Piece, Track }
 import ./wire { Side, Time }
@@ -69,6 +70,11 @@ pub type Session {
       }
   }
 
+  // The offsets never change.
+  claim every method {
+    @a.shifting() == (old self).a.shifting() and @b.shifting() == (old self).b.shifting()
+  }
+
   // B's clock has no jump where its rate changes, and a rate that was given, or none, stays.
   claim if @b.correction() is some(correction) { are_joined(correction.clocks) }
   claim every method {
@@ -112,7 +118,7 @@ spec fn is_right(m: Measurement, matcher: Matcher, a: Track, b: Track, tallies: 
 // The runs that the streams' bytes stand for, and the window and start that they're counted with.
 spec fn Session.measurement(self, matcher: Matcher) -> Measurement {
   Measurement {
-    a: Reading {}.after(@a.bytes).run(),
+    a: @a.run(),
     b: @b.run(),
     delay: matcher.window.delay,
     width: @width,
@@ -148,6 +154,8 @@ pub fn Session.new(
     and result.b.bytes == []
     and result.tallies == []
     and result.width == width
+  claim result.a.shifting() == shifting_for(a_offsets, none)
+    and result.b.shifting() == shifting_for(b_offsets, rate)
   claim result.has_fixed_rate() == (delay is not :unknown_with_rate(_))
   claim if rate is some(parts) {
     result.b.correction() == Correction { clocks: [DriftClock.new(parts)], start: 0 }

@@ -20,7 +20,18 @@ type Station {
   } else {
     @decoded().has_ended and @decoded().run() == @decoder.reading().run()
   }
+  claim if @shifter is some(shifter) { shifter.has_filled(@shifted()) }
   claim if @corrector is some(corrector) { corrector.has_filled(@track) }
+
+spec fn Station.shifting(self) -> Shifting? {
+  if @shifter is some(shifter) { shifter.shifting() } else { none }
+}
+
+// With offsets of zero, nothing is done to the run at all.
+spec fn shifting_for(offsets: Offsets, rate: Parts?) -> Shifting? {
+  if offsets == [0, 0, 0, 0] { return none }
+  Shifting { offsets, earliest: if rate is some(parts) and parts > 0 { -1 } else { 0 } }
+}
 
 spec fn Station.correction(self) -> Correction? {
   if @corrector is some(corrector) { corrector.correction } else { none }
@@ -28,11 +39,19 @@ spec fn Station.correction(self) -> Correction? {
 
 // The run that its bytes stand for, with the times that are counted.
 spec fn Station.run(self) -> Run {
-  run = Reading {}.after(@bytes).run()
+  reading = Reading {}.after(@bytes)
+  run = if @shifting() is some(shifting) {
+    shifting.of(reading.run(), reading.now())
+  } else {
+    reading.run()
+  }
+
   if @correction() is some(correction) { correction.of(run) } else { run }
 }
 
 fn Station.new(offsets: Offsets, rate: Parts?) -> Station {
+  claim result.shifting() == shifting_for(offsets, rate)
+
   var station = Station {}
   if rate is some(parts) { station.start_correcting(parts, 0) }
   if offsets != no_offsets {
@@ -56,7 +75,7 @@ fn Station.feed(edit self, piece: [u8]?) {
   proved require @is_open
   claim @bytes == old @bytes + (piece else []) and @track.extends(old @track)
   claim @is_open == (succeeds and piece is not none)
-  claim @correction() == (old self).correction()
+  claim @shifting() == (old self).shifting() and @correction() == (old self).correction()
   claim succeeds
     == if piece is none {
       Reading {}.after(@bytes).is_whole()
@@ -65,6 +84,7 @@ fn Station.feed(edit self, piece: [u8]?) {
     }
 
   proof reads_more(@bytes, piece else [])
+  proof if @shifter is some(shifter) { stays_shifted(shifter, @shifted()) }
   proof if @corrector is some(corrector) { stays_filled(corrector, @track) }
   @is_open = false
   edit shifted = if edit @corrector is some(corrector) { corrector.raw } else { @track }
@@ -81,6 +101,10 @@ fn Station.feed(edit self, piece: [u8]?) {
 
 // Shifts as much as it can of what has been decoded.
 fn Station.shift(edit self) {
+  claim @track.extends(old @track)
+  claim @shifting() == (old self).shifting() and @correction() == (old self).correction()
+
+  proof if @corrector is some(corrector) { stays_filled(corrector, @track) }
   edit shifter = @shifter else return
   edit shifted = if edit @corrector is some(corrector) { corrector.raw } else { @track }
   shifter.advance(edit shifted)

@@ -64,7 +64,9 @@ pub proof fn reads_in_order(start: Reading, bytes: [u8]) {
   claim end.is_sound()
     and end.now() >= start.now()
     and has_all_before(start.tags, end.tags, start.now())
-  claim if start.phase is :ended { end.phase is :ended and end.tags == start.tags }
+  claim if start.phase is :ended {
+    end.phase is :ended and end.tags == start.tags and end.now() == start.now()
+  }
 
   if bytes.size > 0 { reads_in_order(start, bytes[..bytes.size - 1]) }
 }
@@ -74,10 +76,13 @@ pub proof fn reads_on(start: Reading, bytes: [u8], more: [u8]) {
 }
 
 pub proof fn splits_in_order(tags: [Tag], now: Int) {
-  require in_order(tags),
+  require in_strict_order(tags),
     every k, tag in tags { tag.time <= now and (tag.code != 2 or k == tags.size - 1) }
   decreases tags.size
   claim run_in(tags).is_up_to(now)
+  claim every click in run_in(tags).clicks {
+    tags.last() is some(latest) and not latest.is_before(click)
+  }
 
   if tags.size > 0 {
     earlier = tags[..tags.size - 1]
