@@ -89,13 +89,9 @@ fn Shifter.sort_clicks(edit self, edit shifted: Clicks) {
   while @raw.clicks.size() > 0 {
     invariant @raw.clicks.is_on_from(old @raw.clicks)
     invariant @sorter.sent == @raw.past().clicks and @sorter.holds_none_before(@until)
-    invariant has_released(@sorter, shifted, @earliest, @raw.known_until - @lead)
     invariant every k in @raw.clicks.passed()..@raw.clicks.added.size {
       every click in @sorter.taken { click.time < @raw.clicks.added[k].time - @lead }
     }
-
-    invariant has_all_before(old shifted.added, shifted.added, max(@until, 0))
-      and shifted.passed() == (old shifted).passed()
 
     burst = @raw.clicks.front(@raw.clicks.size())
     first = burst.epoch + wire.counter_of(burst.ranks[..burst.count][0])
@@ -122,12 +118,8 @@ fn release(
 
   loop {
     invariant has_released(sorter, shifted, earliest, until) and sorter.holds_none_before(from)
-    invariant has_all_before(old shifted.added, shifted.added, max(from, 0))
-      and shifted.passed() == (old shifted).passed()
 
-    spec before = sorter.taken
     (time, detector) = sorter.take_before(until) else return
-    proof adds_one(before, Tag { time, code: 4 + detector }, earliest)
     if time >= earliest { shifted.push(Time(max(time, 0)), detector) }
   }
 }

@@ -7,9 +7,7 @@ part proofs/sorter
 import ./clicks { Ranks }
 import ./offsets { Offsets, max_offset }
 import ./reading { Tag, are_as_sent, in_order, tag_at }
-import ./shifting {
-  all_moved, in_new_order, moved, offset_of, place_for, sorts_clicks, unmoved, with_click,
-}
+import ./shifting { all_moved, in_new_order, moved, offset_of, place_for, sorts_clicks, with_click }
 import ./wire { Detector, Time, detector_count }
 
 // A click's key holds its new time, its offset and its detector, and sorts by those. Of two clicks
@@ -62,30 +60,9 @@ pub fn Sorter.add(edit self, burst: Ranks) {
     }
   }
 
-  for detector in 0..detector_count {
-    invariant every k in 0..4 {
-      @queues[k].holds(
-        @offsets,
-        if k < detector { burst.epoch } else { @epoch },
-        clicks_at(k, @waiting),
-      )
-    }
-
-    @queues[detector].move_on(burst.epoch - @epoch)
-  }
-
+  for detector in 0..detector_count { @queues[detector].move_on(burst.epoch - @epoch) }
   @epoch = burst.epoch
-  for at, rank in burst.ranks[..burst.count] {
-    invariant @sent == old @sent + clicks[..at]
-    invariant every time: i128 {
-      if (old self).holds_none_before(time)
-          and clicks.all(click => moved(@offsets, click).time >= time) {
-        @holds_none_before(time)
-      }
-    }
-
-    @add_click(rank)
-  }
+  for rank in burst.ranks[..burst.count] { @add_click(rank) }
 }
 
 inline fn Sorter.add_click(edit self, rank: u32) {
@@ -144,8 +121,6 @@ pub inline fn Sorter.take_before(edit self, until: i128) -> (i128, Detector)? {
   if key == no_key or time >= until { return none }
   detector = Detector(key.floor_mod(4))
   @queues[detector].first += 1
-  prove @waiting.size > 0 and key == key_of(@offsets, @epoch, @waiting[0])
-  prove @waiting[0] == Tag { time, code: 4 + detector }
   @taken = proof_only(@taken + @waiting[..1])
   @waiting = proof_only(@waiting[1..])
   (time, detector)

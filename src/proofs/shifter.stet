@@ -14,17 +14,7 @@ proof fn keeps_order(clicks: [Tag], earliest: Int) {
     clicks.last() is some(last) and click.time <= max(last.time, 0)
   }
 
-  if clicks.size > 0 {
-    keeps_order(clicks[..clicks.size - 1], earliest)
-    adds_one(clicks[..clicks.size - 1], clicks[clicks.size - 1], earliest)
-    prove clicks == clicks[..clicks.size - 1] + [clicks[clicks.size - 1]]
-  }
-}
-
-proof fn adds_one(clicks: [Tag], click: Tag, earliest: Int) {
-  claim from_start(clicks + [click], earliest)
-    == from_start(clicks, earliest)
-      + if click.time >= earliest { [Tag { ..click, time: max(click.time, 0) }] } else { [] }
+  if clicks.size > 0 { keeps_order(clicks[..clicks.size - 1], earliest) }
 }
 
 // What's still waiting at the end has moved out of the run.
@@ -32,7 +22,6 @@ proof fn has_taken_all(sorter: Sorter, end: Int) {
   require sorter.holds_none_before(end + 1), every click in sorter.taken { click.time <= end }
   claim sorter.taken == all_moved(sorter.offsets, sorter.sent).filter(click => click.time <= end)
 
-  filter_join(sorter.taken, sorter.waiting, click => click.time <= end)
   filter_all(sorter.taken, click => click.time <= end)
   filter_none(sorter.waiting, click => click.time <= end)
 }

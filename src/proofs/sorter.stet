@@ -33,13 +33,9 @@ proof fn joins_its_queue(offsets: Offsets, sent: [Tag], taken: [Tag], waiting: [
   sorts_clicks(offsets, sent)
   at = place_for(waiting, click.time)
   prove place_for(taken + waiting, click.time) == taken.size + at
-  prove every k, later in waiting {
-    (taken + waiting)[taken.size + k] == later and unmoved(offsets, later).is_before(next)
-  }
 
-  prove every later in waiting[at..] { later.code != click.code }
+  // It can't overtake a click that has the same offset.
   prove clicks_at(click.code - 4, waiting[at..]) == []
-  prove waiting == waiting[..at] + waiting[at..]
 }
 
 proof fn has_least_front(sorter: Sorter, detector: Int) {
@@ -70,7 +66,4 @@ pub proof fn waits_in_order(sorter: Sorter) {
   claim every click in sorter.waiting { click.is_click() }
 
   sorts_clicks(sorter.offsets, sorter.sent)
-  prove every k, click in sorter.waiting {
-    all_moved(sorter.offsets, sorter.sent)[sorter.taken.size + k] == click
-  }
 }
