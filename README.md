@@ -49,6 +49,7 @@ becomes shorter than what has been read is a failed read. Both files have to exi
 | `--follow` | don't wait | How long to wait for an unfinished file to grow. It doesn't apply to a pipe or `-` |
 | `--drift` | none | How fast B's clock runs against A's, or `auto` to find and follow that |
 | `--drift-range` | 10ppm | How far from zero `--drift auto` looks for the starting rate |
+| `--offset` | none | How late some detectors' clicks are stamped, as in `A0=-200ps,B2=1.5ns` |
 
 `./tagmatch dump a.tags` lists a stream's events with their full times, in picoseconds, and
 `./tagmatch simulate --help` lists the simulator's options. Give both stations the same ones.
@@ -57,6 +58,26 @@ The exit code is 1 for a damaged or unfinished stream, 2 for a wrong option or a
 write, and 3 if no delay was found. After damage, the counts cover only the time before the first
 bad record. If their reader stops early, as `| head` does, `dump` and `simulate` end quietly with
 141.
+
+## Detectors with different cables
+
+An extra 30 cm of cable makes B2's clicks 1.5 ns late, so nearly all of its pairs miss the window.
+This brings them back:
+
+    ./tagmatch count a.tags b.tags --offset B2=1.5ns
+
+Separate several entries with commas, as in `--offset A0=-200ps,B2=1.5ns`. Each names a different
+detector, A0 to A3 or B0 to B3, and how late its clicks are stamped, from -1us to 1us. A detector
+that isn't named has an offset of zero.
+
+- `count` subtracts the offset from the time of each of that detector's clicks. Losses and the run's
+  end don't move, so a click that lands in a loss or outside the run isn't usable.
+- This comes first, on the station's own clock. All other rules then go by the new times, including
+  `--drift` and the search for the delay.
+- Of two clicks that come to share a time, the one that the station sent first is first.
+- A station's `run`, `lost` and `clicks` stay as they are.
+
+Running totals come up to 1 us of the streams later than they would otherwise.
 
 ## Clocks that drift
 
@@ -203,6 +224,9 @@ or 4 s and 7 MB with `auto`. While `auto` finds nothing, it takes about 2 s for 
 clicks of a station and under 1 s for each million after that, in up to 80 MB. So it falls behind
 live streams that have much over a million clicks a second and no pairs.
 
+With an offset that isn't zero, counting is on one core too. If both stations have one, the first
+load takes 6 s and 3 MB however large they are, or 8 s and 7 MB with `--drift auto` as well.
+
 Watching for a fade takes up to about a microsecond for each tenth of a second that has a click, and
 nothing for a silence. That shows only in very sparse runs: 35 days at one click a second took 0.7 s
 and 50 MB, or 2 s and 110 MB with a window so wide that all of its pairs came by chance.
@@ -227,6 +251,14 @@ what has to be found in two runs, and the claim on `Session.counts` ties the pro
     click in it or straddles it. All other time in which both stations were recording is usable,
     apart from what the search for the delay skipped.
   - No other choice of partners that keeps those three rules makes more pairs.
+- **Offsets.** With `--offset`, all of that holds for the runs with their clicks moved, as
+  src/shifting.stet says, and any drift is corrected afterward.
+  - Each click moves by exactly its own detector's offset, and nothing else moves. None is repeated,
+    and only those that end up outside the run are left out.
+  - Clicks that come to share a time stay in the order in which they were sent.
+  - A station whose offsets are all zero is counted just as it is with no `--offset`.
+  - With a known rate above zero, a click of B's that moves to -1 ps is counted at 0. That this is
+    where the rate rounds it to is only tested.
 - **Drift.** With `--drift`, all of that holds for B's run with its times corrected, as
   src/correction.stet says, whichever rates are chosen and whenever they change.
   - With a known rate, a time is exactly t ÷ (1 + RATE), rounded up. The start or end of a loss, or
@@ -236,10 +268,10 @@ what has to be found in two runs, and the claim on `Session.counts` ties the pro
 - **Several cores.** A stretch that's cut off for another core gets exactly the counts that the
   whole runs have in that time, and what's left is counted as if nothing had been cut off.
 
-The proofs start at the bytes that a session is given, with its window, delay and rate, and stop at
-the numbers that it returns. They don't show that it returns: nothing proves that `count` never
-panics or hangs. With several cores, they take it that the counts which are handed in came from this
-session's own stretches.
+The proofs start at the bytes that a session is given, with its window, delay, rate and offsets, and
+stop at the numbers that it returns. They don't show that it returns: nothing proves that `count`
+never panics or hangs. With several cores, they take it that the counts which are handed in came
+from this session's own stretches.
 
 ## What's checked as it runs
 
@@ -262,6 +294,8 @@ If one of these fails, the program stops.
   give nearly the pairs that the true delay does.
 - Which rates `--drift auto` chooses, and that neither they nor the counts depend on the reads, the
   cores or `--every`. slow/drift_speed.sh, which the gate doesn't run, checks the limits on time.
+- That with `--offset`, the delay, `auto`'s rates and the warning are those of streams that had the
+  new times. slow/offset_speed.sh, which the gate doesn't run either, checks the limit on time.
 - The running totals of `--every`, and each station's own `run`, `lost` and `clicks`.
 - Which problem and which byte a report of damage names.
 - The simulator, and what's printed.
