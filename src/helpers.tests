@@ -1,9 +1,8 @@
-import arrays
 import random { Rng }
 import ./clicks { Clicks }
 import ./decoder { Decoder }
 import ./encoder { Encoder }
-import ./offsets { Offset, Offsets, max_offset }
+import ./offsets { Offsets, max_offset, no_offsets }
 import ./pairing { Window }
 import ./simulator { Settings, Simulator }
 import ./track { Track }
@@ -171,8 +170,14 @@ fn run_at(actions: [(Time, Action)], last_wait: Time) -> List<Event> {
   run_of(steps, last_wait)
 }
 
+pub fn offsets_by(offset_of: fn(Int) -> Int) -> Offsets {
+  var offsets = no_offsets
+  for detector in 0..offsets.size { offsets[detector] = offset_of(detector) }
+  offsets
+}
+
 // Some are equal, and some are at the ends of their range.
 pub fn any_offsets(edit rng: Rng) -> Offsets {
   most = one_of(edit rng, [0, 3, 100, 10_000, max_offset, max_offset])
-  arrays.map([0; 4], _ => Offset(one_of(edit rng, [-most, 0, most, rng.between(-most, most)])))
+  offsets_by(_ => one_of(edit rng, [-most, 0, most, rng.between(-most, most)]))
 }

@@ -1,11 +1,9 @@
 // These tests steer whole sessions.
-import arrays
 import random
 import ./drift { Drift, ppb, ppm }
-import ./helpers { any_long_trial, any_offsets, any_trial, decode, encode, simulated }
+import ./helpers { any_long_trial, any_offsets, any_trial, decode, encode, offsets_by, simulated }
 import ./histogram { Search }
 import ./matcher { Counts }
-import ./offsets { Offset }
 import ./plain
 import ./rate_finder { RateSearch }
 import ./session { Delay, Interval, News, Session }
@@ -213,7 +211,7 @@ test "with offsets, the delay, the rates and the totals are those of streams wit
     settings = Settings { seed, pairs: 5000, noise: 5000, losses: 0, drift: Drift { parts: rate } }
     offsets = Side.all.map(_ => any_offsets(edit rng))
     sent = Side.all.map(side => {
-      cables = arrays.map(offsets[Int(side)], offset => Offset(-offset))
+      cables = offsets_by(detector => -offsets[Int(side)][detector])
       plain.shifted(decode(simulated(settings, side)), cables)
     })
 

@@ -1,11 +1,9 @@
-import arrays
 import random
 import sim
 import tasks
 import ./helpers {
-  Action, any_long_trial, any_offsets, any_trial, decode, encode, run_of, simulated,
+  Action, any_long_trial, any_offsets, any_trial, decode, encode, offsets_by, run_of, simulated,
 }
-import ./offsets { Offset, max_offset }
 import ./plain
 import ./simulator { Settings }
 import ./span { Span }
@@ -390,8 +388,8 @@ test "clicks that move onto each other, a loss or the end are counted as the pla
     var rng = random.new(seed)
     (a, b) = (crowded_run(edit rng, 0.05), crowded_run(edit rng, 0.3))
     window = Window { delay: rng.between(-1, 1), width: rng.below(3) }
-    a_offsets = arrays.map(no_offsets, _ => Offset(rng.between(-2, 2)))
-    b_offsets = arrays.map(no_offsets, _ => Offset(rng.between(-2, 2)))
+    a_offsets = offsets_by(_ => rng.between(-2, 2))
+    b_offsets = offsets_by(_ => rng.between(-2, 2))
     rate: Parts? = if seed % 3 == 0 { none } else { drift.max_parts }
     var session = Session.new(:given(window.delay), window.width, none, rate, a_offsets, b_offsets)
     session.feed(:a, encode(a))

@@ -1,6 +1,6 @@
-import arrays
 import random
 import ./clicks { Clicks }
+import ./helpers { offsets_by }
 
 fn take_all_before(edit sorter: Sorter, time: i128) -> List<(i128, Detector)> {
   var clicks = List<(i128, Detector)>()
@@ -11,7 +11,7 @@ fn take_all_before(edit sorter: Sorter, time: i128) -> List<(i128, Detector)> {
 test "clicks come out by their new times, and those that tie as they were sent" {
   for seed in 0..2000 {
     var rng = random.new(seed)
-    offsets = arrays.map([0; detector_count], _ => offsets.Offset(rng.between(-3, 3)))
+    offsets = offsets_by(_ => rng.between(-3, 3))
     start = [i128(0), i128(1) << 123, wire.period - 5][seed % 3]
     var sorter = Sorter.new(offsets), sent = List<(i128, Detector)>()
     for slot in 0..40 {
