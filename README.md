@@ -237,6 +237,11 @@ These proofs are about the code that `count` and `dump` run, vector code include
 bytes, wherever the reads end. src/reading.stet says what a stream's bytes mean, src/rules.stet says
 what has to be found in two runs, and the claim on `Session.counts` ties the program to both.
 
+The counts are proved for the delay and the rates that `count` uses. Nothing proves that it finds the
+right ones, or how much time it skips while it searches. With a wrong delay or rate, every rule below
+still holds, and yet nearly all of the true pairs may be missed. REVIEWS.md has runs where
+`--drift auto` does that.
+
 - **Decoding.** Each record gives one event, in order, with its exact time, its kind and its
   detector, after any number of rollovers. That holds for a piece of a file that's decoded out of
   order too.
@@ -261,17 +266,16 @@ what has to be found in two runs, and the claim on `Session.counts` ties the pro
     where the rate rounds it to is only tested.
 - **Drift.** With `--drift`, all of that holds for B's run with its times corrected, as
   src/correction.stet says, whichever rates are chosen and whenever they change.
-  - With a known rate, a time is exactly t ÷ (1 + RATE), rounded up. The start or end of a loss, or
-    the run's end, may be 1 ps later, so that recording resumes only after the loss's corrected start.
+  - With a known rate, a time t becomes exactly t ÷ (1 + RATE), rounded up. If that would shrink a
+    loss to nothing, its end is put 1 ps later, and so is a loss or run's end that follows at once.
   - B's corrected clock never runs backward. Between changes of rate it's within 1 ps of running
     evenly, and at a change it goes on from the time that it had reached.
-- **Several cores.** A stretch that's cut off for another core gets exactly the counts that the
-  whole runs have in that time, and what's left is counted as if nothing had been cut off.
+- **Several cores.** Counting some stretches of time on other cores doesn't change the final counts,
+  as long as each core hands back the counts of the stretch that it was given. That it does is only
+  tested.
 
-The proofs start at the bytes that a session is given, with its window, delay, rate and offsets, and
-stop at the numbers that it returns. They don't show that it returns: nothing proves that `count`
-never panics or hangs. With several cores, they take it that the counts which are handed in came
-from this session's own stretches.
+The proofs start once the bytes and the options have been read, and stop at the final counts, before
+they're printed. Nothing proves that `count` never panics or hangs.
 
 ## What's checked as it runs
 
@@ -282,16 +286,15 @@ If one of these fails, the program stops.
 
 ## What's only tested
 
-- Reading the options and the files, and giving each station's bytes to the session once and in
+- Reading the options and the files, and giving each station's bytes to its decoder once and in
   order. That includes sharing out the work, with cores that finish in any order and reads that
   fail. It also includes `--follow`: files that grow at random have to give the answer that they
   give afterward.
 - The warning that the pairs have faded. On generated runs it has to be just what a plain version of
   the rule gives, whatever the reads, the cores and `--every`.
-- Finding the delay, and how much time the search skips. The proofs hold for whatever delay and
-  start it chooses, even a wrong one. The histogram and its peak are compared with a plain
-  version's. On generated runs, unrelated stations have to give no delay, and related ones have to
-  give nearly the pairs that the true delay does.
+- Finding the delay, and how much time the search skips. The histogram and its peak are compared
+  with a plain version's. On generated runs, unrelated stations have to give no delay, and related
+  ones have to give nearly the pairs that the true delay does.
 - Which rates `--drift auto` chooses, and that neither they nor the counts depend on the reads, the
   cores or `--every`. slow/drift_speed.sh, which the gate doesn't run, checks the limits on time.
 - That with `--offset`, the delay, `auto`'s rates and the warning are those of streams that had the
