@@ -181,3 +181,17 @@ pub fn any_offsets(edit rng: Rng) -> Offsets {
   most = one_of(edit rng, [0, 3, 100, 10_000, max_offset, max_offset])
   offsets_by(_ => one_of(edit rng, [-most, 0, most, rng.between(-most, most)]))
 }
+
+// A run with no losses, as it would be if each detector's clicks were stamped this much later.
+pub fn with_cables(run: [Event], lateness: Offsets) -> List<Event> {
+  end = run[run.size - 1]
+  clicks = run.filter_map(event => {
+    :click(detector) = event.kind else return none
+    some((event.time + lateness[detector], detector))
+  })
+
+  clicks
+    .filter(((time, _)) => time < end.time)
+    .sorted()
+    .map(((time, detector)) => Event { time: Time(time), kind: :click(detector) }) + [end]
+}

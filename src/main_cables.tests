@@ -1,0 +1,27 @@
+// These tests run the real main on stations whose cables differ, with no --offset to allow for it.
+import server/scenarios { run_command }
+import ./helpers { decode, encode, simulated, with_cables }
+import ./main
+import ./simulator { Settings }
+
+const modest = Settings { pairs: 20_000, noise: 30_000, losses: 0 }
+
+fn expect_pairs(a: [u8], b: [u8], options: Str, least: Int) {
+  scenarios.run(main.main, autostart: false, files: [("a", a), ("b", b)], () => {
+    result = run_command("count a b {options}")
+    expect result.exit_code == 0 and result.stderr == ""
+    lines = result.stdout.lines()
+    expect lines.filter_map(line => line.strip_prefix("pairs: ")?.to_int())[0] >= least
+  })
+}
+
+test "bins that hide two peaks give a delay at one of them, or at both" with scenarios {
+  (options, least) = each(
+    ("--bin 1ns", 9800),
+    ("--bin 2ns", 9800),
+    ("--bin 10ns", 9800),
+    ("--bin 1ns --window 4ns", 19_900),
+  )
+  b = with_cables(decode(simulated(modest, :b)), [0, 0, 5000, 5000])
+  expect_pairs(simulated(modest, :a), encode(b), options, least)
+}
