@@ -1,7 +1,10 @@
+import random
 import ./decoder { Decoder }
-import ./helpers { Action, encode, run_of, simulated }
+import ./helpers { Action, decode, encode, offsets_by, run_of, simulated, with_cables }
+import ./pairing { Window }
+import ./plain
 import ./simulator { Settings }
-import ./span { Span }
+import ./span { Picos, Span }
 
 const search = Search { range: 1_000_000, bin: 100 }
 const width = 1000
@@ -49,4 +52,34 @@ test "a stream of nothing but notices isn't held either" {
   var finder = Finder.new(search, width, max_sample_size: 100)
   expect finder.look(edit a, edit b) is none
   expect a.edges.size <= 100
+}
+
+test "a delay that's found has pairs in its window, whatever the cables, the bins and the window" {
+  set_time_limit(120s)
+
+  var seeds_with_few_pairs = List<Int>(), found = 0
+  for seed in 0..600 {
+    var rng = random.new(seed)
+    (bin, half_window) = (2.pow(rng.between(5, 14)), 2.pow(rng.below(14)) - 1)
+    jitter = Span { picos: rng.below(min(half_window, bin) + 1) }
+    settings = Settings { seed, pairs: 2000, noise: rng.below(2000), losses: 0, jitter }
+    step = rng.below(12 * bin)
+    cables = offsets_by(_ => step * rng.below(2 + seed % 3))
+    a = decode(simulated(settings, :a))
+    b = with_cables(decode(simulated(settings, :b)), cables)
+
+    var a_track = track_of(encode(a)), b_track = track_of(encode(b))
+    var finder = Finder.new(Search { range: 4_000_000, bin }, half_window)
+    peak = finder.look(edit a_track, edit b_track) else continue
+    found += 1
+
+    // It has to do nearly as well as the true delay of the detector that does worst.
+    pairs = ([peak.delay] + cables.map(late => Picos(123_400 + late))).map(delay => {
+      plain.counts(a, b, Window { delay, width: half_window }, 0, 1 << 124).pair_count()
+    })
+
+    if pairs[1..].all(other => 10 * pairs[0] < 8 * other) { seeds_with_few_pairs.push(seed) }
+  }
+
+  expect seeds_with_few_pairs == [] and found > 400
 }
