@@ -26,6 +26,7 @@
 13. With `--offset`, each click moves by exactly its own detector's offset, and the rules above hold
     for the new times.
 14. Offsets of zero give just the answer that no `--offset` gives.
+15. A delay that's found has pairs within its window, or is refused.
 
 ## Other rules
 - There are two streams, one from each station, and a station has up to four detectors. One with a
@@ -43,6 +44,9 @@
 - If the bins are wider than a quarter of `--window`, the peak is looked at again with finer ones,
   for as long as it still stands out. So the delay may differ slightly with the window. The heights
   that are printed are the first histogram's.
+- Peaks that share a row of bins count as one, and the delay is their mean. If the window has no
+  differences there, or three standard deviations fewer than it would nearby, the delay moves to
+  where it has the most. So wide bins take one of two equal peaks that finer bins refuse.
 - A histogram takes about 268 million differences at most. If a search is too wide for that, it uses
   fewer of A's clicks, evenly spread through the stretch that it's searching.
 - The clicks that the delay was found from are paired too. But if about a million clicks of one

@@ -191,7 +191,8 @@ pub fn with_cables(run: [Event], lateness: Offsets) -> List<Event> {
   })
 
   clicks
-    .filter(((time, _)) => time < end.time)
-    .sorted()
-    .map(((time, detector)) => Event { time: Time(time), kind: :click(detector) }) + [end]
+      .filter(((time, _)) => time < end.time)
+      .sorted()
+      .map(((time, detector)) => Event { time: Time(time), kind: :click(detector) })
+    + [end]
 }

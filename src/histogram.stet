@@ -19,6 +19,9 @@ const enough_differences = 1 << 28
 // How many standard deviations a peak has to stand above the runner-up.
 const sigmas = 5
 
+// And how many another window has to stand above the delay's own, for the delay to move there.
+const sigmas_to_move = 3
+
 // A click has only one true partner. A peak with many more differences than clicks comes from bins
 // so wide that they show when the stations were recording, and not which clicks were pairs. Only
 // the clicks with a difference in or next to the peak count, since the rest say nothing about it.
@@ -80,8 +83,7 @@ pub fn Histogram.work_for(self, a: Sample, b: Sample) -> Int {
 fn Histogram.peak_of(edit self, a: Sample, b: Sample) -> Peak? {
   @grow_to(a, b)
   Highest { start, height, runner_up } = @counts.highest()
-  lead = height - runner_up
-  if lead <= 0 or lead * lead < sigmas * sigmas * (height + runner_up) { return none }
+  if not leads(height, runner_up, sigmas) { return none }
 
   row = peak_bins * @search.bin
   near = Lags { lowest: @lags.lowest + start * @search.bin - row, span: 3 * row }
@@ -97,19 +99,56 @@ fn Histogram.peak_of(edit self, a: Sample, b: Sample) -> Peak? {
 }
 
 // A peak's delay may be off by a bin or so, and the pairs would then miss a narrow window. So this
-// looks at it with ever finer bins, until a row of them is as narrow as the window, or the peak is
-// too broad to stand out in them.
+// looks at it with ever finer bins, until a row of them is as narrow as the window, or the peak no
+// longer stands out in them.
 pub fn Histogram.sharpen(self, a: Sample, b: Sample, peak: Peak, width: Width) -> Peak {
   finest = max(2 * width / peak_bins, 1)
   var delay = peak.delay, bin = @search.bin
   while bin > finest {
-    range = peak_bins * bin
-    bin = max(bin / peak_bins, finest)
-    var closer = Histogram.new(Search { range, bin, center: delay }, @enough)
+    finer = max(bin / peak_bins, finest)
+    var closer =
+      Histogram.new(Search { range: peak_bins * bin, bin: finer, center: delay }, @enough)
     delay = closer.find_peak(a, b)?.delay else break
+    bin = finer
+  }
+
+  // The delay is a mean, so it may be in a gap between peaks that those bins showed as one.
+  var reach = peak_bins * bin
+  while reach > width {
+    range = 2 * reach
+    reach = max(reach / peak_bins, width)
+    delay = moved_to_pairs(a, b, delay, range, reach)
   }
 
   Peak { ..peak, delay }
+}
+
+// Keeps the delay, unless a window of this width has no differences there, or has clearly more at
+// another delay within the range.
+fn moved_to_pairs(a: Sample, b: Sample, delay: Picos, range: Picos, width: Int) -> Picos {
+  bin = (2 * width / peak_bins).clamp(1, max_bin)
+  var near = Histogram.new(Search { range, bin, center: delay })
+  near.grow_to(a, b)
+
+  counts = near.counts.counts(0, near.counts.size()).map(count => Int(count))
+  (own, size) = (counts.size / 2 - width / bin, max(width / bin * 2, 1))
+  heights = List.filled_by(counts.size - size + 1, start => counts[start..start + size].sum())
+  var best = own
+  for start, height in heights {
+    if (height, (best - own).abs()) > (heights[best], (start - own).abs()) { best = start }
+  }
+
+  if best == own or (heights[own] > 0 and not leads(heights[best], heights[own], sigmas_to_move)) {
+    return delay
+  }
+
+  near.weighted_mean(a, b, near.lags.lowest + best * bin, counts[best..best + size])
+}
+
+// Whether one height is above another by this many standard deviations.
+fn leads(height: Int, other: Int, deviations: Int) -> Bool {
+  lead = height - other
+  lead > 0 and lead * lead >= deviations * deviations * (height + other)
 }
 
 // Adds only the differences that the last samples didn't have.

@@ -144,6 +144,18 @@ test "two equal peaks, or a pulsed laser's many, give no answer" {
   expect find_peak(pulses, pulses, search) is none
 }
 
+test "the widest bins give a delay that has pairs, with any window" {
+  a = List.filled_by(200, n => Time(n * 1000 * max_bin))
+  b = shifted(a[..100], 3 * max_bin) + shifted(a[100..], -3 * max_bin)
+  (a_clicks, b_clicks) = (clicks_of(a), clicks_of(b))
+  (a_sample, b_sample) = (Sample.all(a_clicks), Sample.all(b_clicks))
+  var histogram = Histogram.new(Search { range: 10 * max_bin, bin: max_bin })
+  peak = histogram.find_peak(a_sample, b_sample) else panic("no peak")
+  width = each(0, 1, 1000, max_bin, 7 * max_bin, 1 << 59)
+  delay = histogram.sharpen(a_sample, b_sample, peak, width).delay
+  expect (delay.abs() - 3 * max_bin).abs() <= width
+}
+
 test "the true peak is found among a pulsed laser's" {
   on_pulses = [1, 2].map(seed => random_times(seed, 5000).map(t => Time(t - t % 12_500)))
   b = shifted((on_pulses[0][..1000] + on_pulses[1]).sorted(), 30_000)
