@@ -139,3 +139,20 @@ test "simulate refuses a bad rate, and names its option" with scenarios {
     expect result.exit_code == 2 and result.stdout == "" and result.stderr.contains("{option} ")
   })
 }
+
+test "the advice names the options that could help, and that may be given together" with scenarios {
+  with_auto = "Try a wider --range or --drift-range, another --bin, or --offset"
+  otherwise = "Try a wider --range, another --bin, --offset, --drift or --delay"
+  (options, advice) = each(
+    ("--drift auto", with_auto),
+    ("--drift auto --bin 1ns", with_auto),
+    ("", otherwise),
+    ("--bin 1ns", otherwise),
+    ("--drift 5ppm", otherwise),
+  )
+  scenarios.run(main, autostart: false, files: [("a", []), ("b", [])], () => {
+    result = run_command("count a b {options}")
+    expect result.exit_code == 1 and result.stdout == ""
+    expect result.stderr.ends_with("tagmatch: no delay within 1us of zero stands out. {advice}\n")
+  })
+}

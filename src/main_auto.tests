@@ -90,3 +90,14 @@ test "empty files have no delay" with scenarios {
     expect result.exit_code == 1 and result.stdout == "" and result.stderr.contains("stands")
   })
 }
+
+test "a rate that's out of range gets advice that cures it" with scenarios {
+  set_time_limit(120s)
+
+  with_run(Settings { drift: Drift { parts: 12 * ppm } }, () => {
+    refused = run_command("count a b --drift auto")
+    expect refused.exit_code == 3 and refused.stdout == ""
+    expect refused.stderr.contains("--drift-range") and not refused.stderr.contains("--delay")
+    _ = count(976_798 * 99 / 100, "--drift-range 20ppm")
+  })
+}
