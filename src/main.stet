@@ -149,7 +149,12 @@ fn count_pairs(a: cli.FileOrDash, b: cli.FileOrDash, options: Options) -> u8 {
   }
 
   counts = session.counts() else {
-    advice = "Try a wider --range, another --bin, or --delay"
+    advice = if options.drift is some(:auto) {
+      "Try a wider --range or --drift-range, another --bin, or --offset"
+    } else {
+      "Try a wider --range, another --bin, --offset, --drift or --delay"
+    }
+
     code = if exit_code == 0 { no_delay_exit_code } else { exit_code }
     return complain(code, "no delay within {options.range} of zero stands out. {advice}")
   }
