@@ -196,3 +196,10 @@ pub fn with_cables(run: [Event], lateness: Offsets) -> List<Event> {
       .map(((time, detector)) => Event { time: Time(time), kind: :click(detector) })
     + [end]
 }
+
+// A run with one more loss, and without the clicks in it.
+pub fn with_loss(run: [Event], from: Time, until: Time) -> List<Event> {
+  run.filter(event => event.time < from)
+    + [Event { time: from, kind: :loss }, Event { time: until, kind: :resume }]
+    + run.filter(event => event.time >= until)
+}

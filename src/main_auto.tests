@@ -1,7 +1,7 @@
 // These tests run the real main with --drift auto.
 import server/scenarios { run_command }
 import ./drift { Drift, ppb, ppm }
-import ./helpers { simulated }
+import ./helpers { decode, encode, simulated, with_loss }
 import ./main
 import ./simulator { Settings }
 import ./span { Span }
@@ -100,4 +100,37 @@ test "a rate that's out of range gets advice that cures it" with scenarios {
     expect refused.stderr.contains("--drift-range") and not refused.stderr.contains("--delay")
     _ = count(976_798 * 99 / 100, "--drift-range 20ppm")
   })
+}
+
+test "a bright link with many losses keeps its pairs" with scenarios {
+  set_time_limit(120s)
+
+  with_run(Settings { seed: 90, losses: 1000, duration: Span { picos: 10 * second } }, () => {
+    lines = count(2_474_215 * 99 / 100)
+    expect lines[0].starts_with("delay: 123.") and rate_in(lines[1]).abs() <= 50 * ppb
+  })
+}
+
+test "so do shorter runs of it" with scenarios {
+  set_time_limit(120s)
+
+  // These are the pairs without --drift.
+  (seed, pairs) = each(
+    (109, 257_121),
+    (365, 235_099),
+    (406, 249_302),
+    (453, 239_532),
+    (485, 244_947),
+    (724, 242_468),
+    (799, 250_057),
+  )
+  with_run(Settings { seed, losses: 1000 }, () => { _ = count(pairs * 95 / 100) })
+}
+
+test "a long loss just after the first pairs costs no others" with scenarios {
+  set_time_limit(120s)
+
+  settings = Settings { losses: 0 }
+  a = with_loss(decode(simulated(settings, :a)), 50_000_000, 18_000_000_000)
+  with_files(encode(a), simulated(settings, :b), () => { _ = count(982_121 * 95 / 100) })
 }
