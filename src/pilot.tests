@@ -1,15 +1,18 @@
 // These tests steer whole sessions.
 import random
 import ./drift { Drift, ppb, ppm }
-import ./helpers { any_long_trial, any_offsets, any_trial, decode, encode, offsets_by, simulated }
+import ./helpers {
+  any_long_trial, any_offsets, any_trial, decode, encode, offsets_by, simulated, with_loss,
+}
 import ./histogram { Search }
 import ./matcher { Counts }
+import ./pairing { Window }
 import ./plain
 import ./rate_finder { RateSearch }
 import ./session { Delay, Interval, News, Session }
 import ./simulator { Settings }
 import ./span { Span }
-import ./wire { Event, Side }
+import ./wire { Event, Side, Time }
 
 const second = 1_000_000_000_000
 
@@ -222,4 +225,47 @@ test "with offsets, the delay, the rates and the totals are those of streams wit
     expect outcome.news == expected.news and outcome.counts == expected.counts
     expect outcome.pairs() > 4500
   }
+}
+
+// Whether auto counts nearly all that the true delay and rate give, in the time that it calls
+// usable.
+fn keeps_pairs(a: [Event], b: [Event], truth: Settings, search: Delay = auto) -> Bool {
+  outcome = measure(Session.new(search, 1000), encode(a), encode(b))
+  [start] = outcome.news.filter_map(item => if item is :found(_, time, _) { time } else { none })
+    else return false
+  corrected = plain.corrected(b, time => plain.divided(time, truth.drift.parts))
+  window = Window { delay: truth.delay.picos, width: 1000 }
+  100 * outcome.pairs() >= 97 * plain.counts(a, corrected, window, start, 1 << 124).pair_count()
+}
+
+fn any_steady_link(edit rng: random.Rng) -> Settings {
+  Settings {
+    seed: rng.below(1 << 30),
+    losses: 0,
+    delay: Span { picos: rng.between(-900_000, 900_000) },
+    drift: Drift { parts: rng.between(-9000, 9000) * ppb },
+  }
+}
+
+test "steady clocks keep their pairs, wherever the first losses fall" {
+  set_time_limit(120s)
+
+  var seeds_with_lost_pairs = List<Int>()
+  for seed in 0..300 {
+    var rng = random.new(seed)
+    pairs = [30_000, 200_000, 1_000_000][seed % 3]
+    duration = Span { picos: 50 * step_length + 5000 * second / pairs }
+    settings = Settings { ..any_steady_link(edit rng), pairs, noise: pairs, duration }
+    var runs = Side.all.map(side => decode(simulated(settings, side))), time = 0
+    for _ in 0..rng.between(1, 3) {
+      from = time + rng.between(1, 100) * second / pairs
+      time = from + rng.between(1, max(25 * step_length - from, step_length))
+      edit run = runs[rng.below(2)]
+      run = with_loss(run, Time(from), Time(time))
+    }
+
+    if not keeps_pairs(runs[0], runs[1], settings) { seeds_with_lost_pairs.push(seed) }
+  }
+
+  expect seeds_with_lost_pairs == []
 }
