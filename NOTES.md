@@ -27,6 +27,8 @@
     for the new times.
 14. Offsets of zero give just the answer that no `--offset` gives.
 15. A delay that's found has pairs within its window, or is refused.
+16. On steady clocks and within README.md's limits, `--drift auto` counts nearly all the pairs that
+    the true delay and rate give in the time that it calls usable.
 
 ## Other rules
 - There are two streams, one from each station, and a station has up to four detectors. One with a

@@ -110,8 +110,9 @@ slope gives the rate and whose height at time 0 is the delay.
    that took a lot of work is passed over for a while.
 2. In a sample it tries every slope in range, and takes the line with the most lags in a row of 8
    bins. If that's too much work, or over 3 million lags, it tries the slopes nearest zero.
-3. It fits that line to the sample and the next 20 ms. The line is refused if it's over five
-   standard deviations from any whose rate and delay are in range.
+3. It fits that line to the sample's pairs, and to as much of the next 20 ms as shows pairs too. The
+   line is refused if it's over five standard deviations from any whose rate and delay are in range.
+   Unless a run is about to end, so is one that spans under 10 ms and is unsure by over 10ppb.
 4. With B's times corrected for that rate, a delay has to stand out by the usual rule.
 
 After about a million clicks with no such line, that time is skipped, as it is without `--drift`.

@@ -1,6 +1,6 @@
 // Turns a rough line into a close one, by least squares, and measures how widely the pairs scatter.
 import ./differences { Sample }
-import ./lags { Band, Line, Point }
+import ./lags { Band, Line, Point, surprise }
 import ./sweep { max_points, steps_to_gather }
 
 // The line's time is the mean of its pairs' times, where its lag and its slope are independent.
@@ -9,15 +9,25 @@ pub data Fit {
   width: F64,  // Nearly all of the pairs are within half of this of the line.
   lag_variance: F64,
   slope_variance: F64,
-  time_deviation: F64,
+  from: i128,  // It was fitted to B's clicks from this raw time up to `until`.
+  until: i128,
   sharpness: F64,  // Of fits to the same clicks, this is highest at the width that suits the pairs.
 }
 
 // Pairs that all came at once say nothing of the slope, which is then still as unsure as this.
 const widest_slope_variance = 1e-8
 
-// Fits the line to the clicks in `seen`, and then to ever more of those in `b`, so that it never
-// has to be trusted far beyond what it was fitted to.
+// How many standard deviations a fit's slope may be off by.
+pub const sigmas = 5.0
+
+// Further clicks have pairs if chance would give as many less than once in e^this tries. This many
+// of their lags are enough to tell.
+const least_surprise = 6.0
+const enough_points = 1 << 18
+
+// Fits the line to the pairs in `seen`, and then to ever more of those in `b`, so that it never has
+// to be trusted far beyond what it was fitted to. It takes in only clicks that show pairs, since
+// lags that are there by chance would make a wrong slope seem sure.
 pub fn extended(
   a: Sample,
   b: Sample,
@@ -26,17 +36,66 @@ pub fn extended(
   width: F64,
   edit steps: Int,
 ) -> Fit? {
-  var fit = try Fit.of(a, seen, rough, width, edit steps), size = seen.size()
-  var radius = i128((4.0 * fit.time_deviation).to_int_clamped(1, 1 << 62))
-  while size < b.size() {
-    more = b.between(0, fit.line.at + radius)
-    radius *= 2
-    if more.size() <= size { continue }
-    size = more.size()
-    fit = Fit.of(a, more, fit.line, width, edit steps) else break
+  (first, last) = try spell_of_pairs(a, seen, rough, width, edit steps)
+  var fit = try Fit.of(a, seen.between(first, last + 1), rough, width, edit steps)
+  var until = fit.until
+  while until <= b.time_at(b.to - 1) {
+    until = 2 * b.time_at(b.between(0, until).to) - fit.from + 1
+    line = fit.turned_to(a, b.between(fit.until, until), edit steps) else continue
+    fit = Fit.of(a, b.between(fit.from, until), line, width, edit steps) else break
   }
 
   fit
+}
+
+// The times of the first and last of a line's pairs, which may fill only a part of the sample.
+// That's the spell with the most lags beyond what chance and half of the pairs' mean rate give.
+fn spell_of_pairs(a: Sample, b: Sample, line: Line, width: F64, edit steps: Int) -> (i128, i128)? {
+  points = points_near(a, b, line, 2.0 * width, max_points, edit steps)
+  inside = points.filter(point => point.offset.abs() <= width / 2.0)
+  by_chance = F64(points.size - inside.size) / 3.0
+  rate = (F64(inside.size) + by_chance) / 2.0 / F64(b.time_at(b.to - 1) - b.time_at(b.from) + 1)
+
+  var start = 0, best: (Int, Int)? = none, most = 0.0
+  for k, point in inside {
+    excess = F64(k - start) - rate * (point.time - inside[start].time)
+    if excess < 0.0 { start = k }
+    if excess > most { (best, most) = ((start, k), excess) }
+  }
+
+  (first, last) = try best
+  (line.through(inside[first], 0.0).at, line.through(inside[last], 0.0).at)
+}
+
+// The line with the slope that best suits some further clicks, if it has pairs among them.
+fn Fit.turned_to(self, a: Sample, b: Sample, edit steps: Int) -> Line? {
+  furthest = max(@line.at - b.time_at(b.from), b.time_at(b.to - 1) - @line.at)
+  most = sigmas * @slope_variance.sqrt()
+  reach = 4.0 * @width + most * F64(furthest)
+  points = points_near(a, b, @line, reach, enough_points, edit steps)
+
+  // As the band turns, each point enters it at one tilt, and leaves it at another.
+  var changes = List<(F64, F64)>()
+  for point in points {
+    (tilt, play) = (point.offset / point.time, @width / 2.0 / point.time.abs())
+    if tilt.abs() - play < most {
+      changes.extend([(max(tilt - play, -most), 1.0), (min(tilt + play, most), -1.0)])
+    }
+  }
+
+  changes.sort_by(change => change.0)
+  by_chance = F64(points.size) * @width / (2.0 * reach)
+  var best: Line? = none, to_beat = least_surprise + (2.0 * reach / @width).ln(), count = 0.0
+  for k in 1..changes.size {
+    count += changes[k - 1].1
+    tilt = (0.0).clamp(changes[k - 1].0, changes[k].0)
+    score = surprise(count, by_chance) - tilt * tilt / @slope_variance / 2.0
+    if score > to_beat {
+      (best, to_beat) = (Line { ..@line, slope: @line.slope + tilt }, score)
+    }
+  }
+
+  best
 }
 
 // Tries the widths from eight times its own down to `finest`, and keeps the one that suits best.
@@ -45,7 +104,7 @@ pub fn Fit.with_best_width(self, a: Sample, b: Sample, finest: F64, edit steps: 
   for factor in [2.0, 0.5] {
     var fit = self
     while finest <= factor * fit.width <= 8.0 * @width {
-      fit = Fit.of(a, b, fit.line, factor * fit.width, edit steps) else break
+      fit = Fit.of(a, b.between(@from, @until), fit.line, factor * fit.width, edit steps) else break
       if fit.sharpness > best.sharpness { best = fit }
     }
   }
@@ -55,10 +114,7 @@ pub fn Fit.with_best_width(self, a: Sample, b: Sample, finest: F64, edit steps: 
 
 // Returns none if the lags near the line are hardly more than those beside it.
 fn Fit.of(a: Sample, b: Sample, rough: Line, width: F64, edit steps: Int) -> Fit? {
-  var points = List<Point>()
-  lags.gather(a, b, rough, 2.0 * width, max_points, edit points)
-  steps += steps_to_gather * (b.size() + 4 * points.size)
-
+  points = points_near(a, b, rough, 2.0 * width, max_points, edit steps)
   var band = Band { offset: 0.0, tilt: 0.0, width }, fit: Fit? = none
   for _ in 0..4 {
     (count, mean) = try band.mean(points)
@@ -85,10 +141,25 @@ fn Fit.of(a: Sample, b: Sample, rough: Line, width: F64, edit steps: Int) -> Fit
       width,
       lag_variance,
       slope_variance: lag_variance / leverage,
-      time_deviation: (squares / count).sqrt(),
+      from: b.time_at(b.from),
+      until: b.time_at(b.to - 1) + 1,
       sharpness: (central - by_chance / 2.0) / width.sqrt(),
     }
   }
 
   fit
+}
+
+fn points_near(
+  a: Sample,
+  b: Sample,
+  line: Line,
+  reach: F64,
+  enough: Size,
+  edit steps: Int,
+) -> List<Point> {
+  var points = List<Point>()
+  lags.gather(a, b, line, reach, enough, edit points)
+  steps += steps_to_gather * (b.size() + 4 * points.size)
+  points
 }

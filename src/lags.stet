@@ -139,3 +139,8 @@ pub fn Band.mean(self, points: [Point]) -> (F64, Point)? {
 pub fn Band.variance(self, count: F64, surplus: F64) -> F64 {
   count * (@width / 4.0 / surplus).powi(2)
 }
+
+// Chance gives a count as high as this less than once in e^surprise tries.
+pub fn surprise(count: F64, by_chance: F64) -> F64 {
+  if count <= by_chance { 0.0 } else { count * (count / by_chance).ln() - (count - by_chance) }
+}

@@ -259,7 +259,7 @@ test "steady clocks keep their pairs, wherever the first losses fall" {
     var runs = Side.all.map(side => decode(simulated(settings, side))), time = 0
     for _ in 0..rng.between(1, 3) {
       from = time + rng.between(1, 100) * second / pairs
-      time = from + rng.between(1, max(25 * step_length - from, step_length))
+      time = from + rng.between(1, max(40 * step_length - from, step_length))
       edit run = runs[rng.below(2)]
       run = with_loss(run, Time(from), Time(time))
     }

@@ -6,7 +6,7 @@ import ./bins
 import ./clicks { Clicks }
 import ./clock { DriftClock }
 import ./differences { Sample }
-import ./drift { Parts }
+import ./drift { Parts, ppb }
 import ./finder { default_max_sample_size, sample_end }
 import ./fit { Fit }
 import ./histogram { Histogram, Peak, Search }
@@ -27,12 +27,15 @@ fn steps_per_click(size: Size) -> Int { (size / 512).clamp(16, 96) }
 // short to show the rate well.
 const lookahead = 20_000_000_000
 
+// A few pairs just before a long loss show too little of the rate to find the next ones by. Their
+// line is taken only if a run is about to end.
+fn is_too_brief(fitted: Fit) -> Bool {
+  fitted.until - fitted.from < lookahead / 2 and fitted.slope_variance.sqrt() > slope_of(10 * ppb)
+}
+
 // If the delay is negative, A's clicks come after their partners. It waits for the range, up to
 // this.
 const longest_wait_for_a = 200_000_000_000
-
-// How many standard deviations outside its range a rate may seem to be.
-const sigmas = 5.0
 
 // The fit has used B's clicks up to the raw time `until`.
 pub data Lock { peak: Peak, rate: Parts, fit: Fit, until: i128 }
@@ -110,7 +113,8 @@ fn RateFinder.try_samples(edit self, a: Track, b: Track, end: i128, are_last: Bo
       b: Sample.all(b.clicks).between(from, end + lookahead),
     }
 
-    if attempt.lock(end) is some(lock) { return lock }
+    is_ending = min(a.known_until, b.known_until) < @a_until(end)
+    if attempt.lock(end, is_ending) is some(lock) { return lock }
     @debts[k] = attempt.steps
     if size >= @size { break }
   }
@@ -122,7 +126,7 @@ fn RateFinder.try_samples(edit self, a: Track, b: Track, end: i128, are_last: Bo
 // them.
 type Attempt { search: RateSearch, width: Width, a: Sample, b: Sample, steps: Int = 0 }
 
-fn Attempt.lock(edit self, end: i128) -> Lock? {
+fn Attempt.lock(edit self, end: i128, is_ending: Bool) -> Lock? {
   (a, b) = (@a, @b)
   sample = b.between(0, end)
   if sample.size() == 0 { return none }
@@ -135,6 +139,7 @@ fn Attempt.lock(edit self, end: i128) -> Lock? {
     min(row, F64(max(@width, 16))),
     edit @steps,
   )
+  if is_too_brief(fitted) and not is_ending { return none }
   rate = try @search.rate_for(fitted)
 
   // Whether there's a delay, and what it is, is then decided just as for a known rate.
@@ -178,7 +183,7 @@ fn RateSearch.rate_for(self, fitted: Fit) -> Parts? {
   delay = (trust * line.lag_at(0)).clamp(-range, range)
   rate = rate_of((line.lag - delay) / elapsed).clamp(-@range, @range)
   error = max((slope_of(rate) - line.slope).abs() - slope_of(1), 0.0)
-  if error <= sigmas * fitted.slope_variance.sqrt() { rate } else { none }
+  if error <= fit.sigmas * fitted.slope_variance.sqrt() { rate } else { none }
 }
 
 fn corrected_times(sample: Sample, clock: DriftClock) -> Clicks {

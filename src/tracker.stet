@@ -3,7 +3,7 @@
 import ./differences { Sample }
 import ./estimate { Estimate }
 import ./fit { Fit }
-import ./lags { Band, Point, Rows }
+import ./lags { Band, Point, Rows, surprise }
 
 // It looks this many widths from the line, and further the longer it has seen no pairs.
 const least_reach_in_widths = 8.0
@@ -84,9 +84,4 @@ fn Tracker.pairs_in(self, steps: [Step], reach: F64) -> (Point, F64)? {
   }
 
   (Point { time, offset: band.offset }, variance)
-}
-
-// Chance gives a count as high as this less than once in e^surprise tries.
-fn surprise(count: F64, by_chance: F64) -> F64 {
-  if count <= by_chance { 0.0 } else { count * (count / by_chance).ln() - (count - by_chance) }
 }

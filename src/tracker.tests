@@ -9,7 +9,8 @@ const start = Fit {
   width: 800.0,
   lag_variance: 100.0,
   slope_variance: 1e-18,
-  time_deviation: 0.0,
+  from: 0,
+  until: 0,
   sharpness: 0.0,
 }
 
