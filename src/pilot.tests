@@ -2,7 +2,8 @@
 import random
 import ./drift { Drift, ppb, ppm }
 import ./helpers {
-  any_long_trial, any_offsets, any_trial, decode, encode, offsets_by, simulated, with_loss,
+  any_long_trial, any_offsets, any_trial, decode, encode, offsets_by, simulated, with_cables,
+  with_loss,
 }
 import ./histogram { Search }
 import ./matcher { Counts }
@@ -268,4 +269,48 @@ test "steady clocks keep their pairs, wherever the first losses fall" {
   }
 
   expect seeds_with_lost_pairs == []
+}
+
+test "steady clocks keep the pairs that were found, whatever other peak there is" {
+  set_time_limit(120s)
+
+  var seeds_with_lost_pairs = List<Int>(), found = 0
+  for seed in 0..210 {
+    var rng = random.new(seed)
+    pairs = [300, 20_000, 100_000][seed % 3]
+    duration = Span { picos: 5000 * second / pairs }
+    settings = Settings { ..any_steady_link(edit rng), pairs, noise: pairs, duration }
+    (late, dropped) = (rng.between(500, 8000), F64(rng.below(4)) / 10.0)
+    a = decode(simulated(settings, :a))
+    seen = decode(simulated(settings, :b))
+      .filter(event => event.kind is not :click(2 | 3) or not rng.chance(dropped))
+    b = with_cables(seen, offsets_by(detector => late * ((detector / 2 + seed) % 2)))
+
+    width = [300, 1000, 4000][rng.below(3)]
+    delays = Search { range: 1_000_000, bin: 10.pow(rng.between(2, 4)) }
+    session = Session.new(:unknown_with_rate(RateSearch { delays, range: 10 * ppm }), width)
+    counts = measure(session, encode(a), encode(b)).counts else continue
+    found += 1
+
+    // Wide bins may give either peak.
+    at_peaks = [0, late]
+      .map(extra => {
+        known = Session.new(:given(settings.delay.picos + extra), width, rate: settings.drift.parts)
+        measure(known, encode(a), encode(b)).pairs()
+      })
+      .sorted()
+    least = 92 * at_peaks[Int(delays.bin == 100)] / 100
+    if counts.pair_count() < least { seeds_with_lost_pairs.push(seed) }
+  }
+
+  expect seeds_with_lost_pairs == [] and found > 170
+}
+
+test "a second peak that appears later doesn't draw it off the first" {
+  set_time_limit(120s)
+
+  settings = Settings { ..modest, seed: each(0..4), duration: Span { picos: 3 * second } }
+  b = with_cables(decode(simulated(settings, :b)), [0, 0, 5000, 5000])
+    .filter(event => event.kind is not :click(2 | 3) or event.time > second)
+  expect keeps_pairs(decode(simulated(settings, :a)), b, settings)
 }
