@@ -114,6 +114,8 @@ slope gives the rate and whose height at time 0 is the delay.
    line is refused if it's over five standard deviations from any whose rate and delay are in range.
    Unless a run is about to end, so is one that spans under 10 ms and is unsure by over 10ppb.
 4. With B's times corrected for that rate, a delay has to stand out by the usual rule.
+5. It fits the line again to the pairs in that delay's window, in case there's another peak nearby.
+   In the first 16,384 clicks, a peak under 200 that doesn't fit in the window waits for more pairs.
 
 After about a million clicks with no such line, that time is skipped, as it is without `--drift`.
 
@@ -122,6 +124,8 @@ After about a million clicks with no such line, that time is skipped, as it is w
 - For each millisecond that has a click, it collects the lags near the line. They count as pairs
   once a row of them is higher than chance would give once in 3 billion tries. A weak link takes
   many milliseconds for that.
+- A row that's off the line may be another detector's peak. So it also has to lead the rows that are
+  nearer the line by five standard deviations, which takes at least 25 pairs.
 - The middle of those pairs updates an estimate of the line, by a Kalman filter. That reacts more
   quickly if the pairs keep falling on one side.
 - The corrected clock then runs slightly off the estimated rate until it's back on the line. That

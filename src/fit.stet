@@ -1,6 +1,7 @@
 // Turns a rough line into a close one, by least squares, and measures how widely the pairs scatter.
 import ./differences { Sample }
 import ./lags { Band, Line, Point, surprise }
+import ./offsets { max_offset }
 import ./sweep { max_points, steps_to_gather }
 
 // The line's time is the mean of its pairs' times, where its lag and its slope are independent.
@@ -20,8 +21,8 @@ const widest_slope_variance = 1e-8
 // How many standard deviations a fit's slope may be off by.
 pub const sigmas = 5.0
 
-// Further clicks have pairs if chance would give as many less than once in e^this tries. This many
-// of their lags are enough to tell.
+// Once there's a fit, more lags near it are pairs if chance would give as many less than once in
+// e^this tries. This many lags are enough to tell.
 const least_surprise = 6.0
 const enough_points = 1 << 18
 
@@ -98,18 +99,47 @@ fn Fit.turned_to(self, a: Sample, b: Sample, edit steps: Int) -> Line? {
   best
 }
 
-// Tries the widths from eight times its own down to `finest`, and keeps the one that suits best.
-pub fn Fit.with_best_width(self, a: Sample, b: Sample, finest: F64, edit steps: Int) -> Fit {
-  var best = self
-  for factor in [2.0, 0.5] {
-    var fit = self
-    while finest <= factor * fit.width <= 8.0 * @width {
-      fit = Fit.of(a, b.between(@from, @until), fit.line, factor * fit.width, edit steps) else break
-      if fit.sharpness > best.sharpness { best = fit }
+// Tries the widths from eight times its own down to `finest`, and returns the one that suits best.
+// Given a window, it passes over a fit that moves away from the lags in that, as one does that
+// takes in a second peak.
+pub fn Fit.with_best_width(
+  self,
+  a: Sample,
+  b: Sample,
+  finest: F64,
+  edit steps: Int,
+  window: F64? = none,
+) -> Fit? {
+  clicks = b.between(@from, @until)
+  held = if window is some(reach) { @lags_within(reach, a, b, edit steps) } else { 0.0 }
+  least = held - min(3.0 * held.sqrt(), held / 3.0)
+  var fits = List<Fit>()
+  for (first, factor) in [(1.0, 2.0), (0.5, 0.5)] {
+    var line = @line, width = first * @width
+    while finest <= width <= 8.0 * @width {
+      if Fit.of(a, clicks, line, width, edit steps) is some(fit)
+          and (window is not some(reach) or fit.lags_within(reach, a, b, edit steps) >= least) {
+        line = fit.line
+        fits.push(fit)
+      }
+
+      width *= factor
     }
   }
 
-  best
+  fits.max_by(fit => fit.sharpness)
+}
+
+// Whether some detectors' pairs are off its line, as far away as their cables could put them.
+pub fn Fit.has_second_peak(self, a: Sample, b: Sample, edit steps: Int) -> Bool {
+  reach = 8.0 * @width + F64(max_offset)
+  points = points_near(a, b.between(@from, @until), @line, reach, enough_points, edit steps)
+  lags.show_second_peak(points, @width, reach, least_surprise)
+}
+
+// How many of its own clicks' lags are this near its line.
+pub fn Fit.lags_within(self, reach: F64, a: Sample, b: Sample, edit steps: Int) -> F64 {
+  F64(points_near(a, b.between(@from, @until), @line, reach, max_points, edit steps).size)
 }
 
 // Returns none if the lags near the line are hardly more than those beside it.
@@ -143,7 +173,8 @@ fn Fit.of(a: Sample, b: Sample, rough: Line, width: F64, edit steps: Int) -> Fit
       slope_variance: lag_variance / leverage,
       from: b.time_at(b.from),
       until: b.time_at(b.to - 1) + 1,
-      sharpness: (central - by_chance / 2.0) / width.sqrt(),
+      // A few pairs can look narrow by luck, so this takes off two standard deviations.
+      sharpness: (central - by_chance / 2.0 - 2.0 * central.sqrt()) / width.sqrt(),
     }
   }
 

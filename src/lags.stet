@@ -69,7 +69,7 @@ pub fn gather(
   })
 }
 
-fn picos_of(time: F64) -> Picos? { Picos.of(try time.to_int()) }
+pub fn picos_of(time: F64) -> Picos? { Picos.of(try time.to_int()) }
 
 // A histogram of the points' offsets from a tilted line. Two bins make a row, and the bins wrap
 // around, so that a few points which lie far apart don't need many.
@@ -143,4 +143,19 @@ pub fn Band.variance(self, count: F64, surplus: F64) -> F64 {
 // Chance gives a count as high as this less than once in e^surprise tries.
 pub fn surprise(count: F64, by_chance: F64) -> F64 {
   if count <= by_chance { 0.0 } else { count * (count / by_chance).ln() - (count - by_chance) }
+}
+
+// A peak with less than this share of another's pairs is never mistaken for it.
+pub const least_second_peak = 0.2
+
+// Whether a row that's clear of the line has pairs too. The points are all those within reach.
+pub fn show_second_peak(points: [Point], width: F64, reach: F64, least_surprise: F64) -> Bool {
+  own = F64(points.count(point => point.offset.abs() <= width / 2.0))
+  others = points.filter(point => point.offset.abs() > width)
+  by_chance = F64(others.size) * width / (2.0 * (reach - width))
+
+  // These rows have bins to spare, so that points which wrap around seldom share one.
+  height = F64(Rows.new(width, 0.0, 2.0 * reach, 1 << 16).highest(others).height)
+  height - by_chance >= least_second_peak * (own - by_chance)
+    and surprise(height, by_chance) >= least_surprise + (2.0 * reach / width).ln()
 }

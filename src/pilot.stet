@@ -32,7 +32,12 @@ pub type Pilot {
 }
 
 pub fn Pilot.new(lock: Lock, start: i128) -> Pilot {
-  Pilot { tracker: Tracker.new(lock.fit), delay: lock.peak.delay, start, observed: lock.until }
+  Pilot {
+    tracker: Tracker.new(lock.fit, lock.has_second_peak),
+    delay: lock.peak.delay,
+    start,
+    observed: lock.until,
+  }
 }
 
 // The raw time that B can be corrected up to before the rate may have to change.

@@ -33,12 +33,17 @@ fn is_too_brief(fitted: Fit) -> Bool {
   fitted.until - fitted.from < lookahead / 2 and fitted.slope_variance.sqrt() > slope_of(10 * ppb)
 }
 
+// A lower peak than this is too rough to show whether it's really two. If it doesn't fit in the
+// window, the search waits for a larger sample, until it holds this many clicks.
+const height_to_show_shape = 200
+const clicks_to_wait_for = 1 << 14
+
 // If the delay is negative, A's clicks come after their partners. It waits for the range, up to
 // this.
 const longest_wait_for_a = 200_000_000_000
 
 // The fit has used B's clicks up to the raw time `until`.
-pub data Lock { peak: Peak, rate: Parts, fit: Fit, until: i128 }
+pub data Lock { peak: Peak, rate: Parts, fit: Fit, has_second_peak: Bool, until: i128 }
 
 pub data RateSearch { delays: Search, range: Parts }
 
@@ -111,10 +116,11 @@ fn RateFinder.try_samples(edit self, a: Track, b: Track, end: i128, are_last: Bo
       width: @width,
       a: Sample.all(a.clicks).between(0, @a_until(end)),
       b: Sample.all(b.clicks).between(from, end + lookahead),
+      is_ending: min(a.known_until, b.known_until) < @a_until(end),
+      is_early: @size < clicks_to_wait_for,
     }
 
-    is_ending = min(a.known_until, b.known_until) < @a_until(end)
-    if attempt.lock(end, is_ending) is some(lock) { return lock }
+    if attempt.lock(end) is some(lock) { return lock }
     @debts[k] = attempt.steps
     if size >= @size { break }
   }
@@ -124,34 +130,61 @@ fn RateFinder.try_samples(edit self, a: Track, b: Track, end: i128, are_last: Bo
 
 // B's clicks from the start of a sample to the end of its lookahead, and A's that may pair with
 // them.
-type Attempt { search: RateSearch, width: Width, a: Sample, b: Sample, steps: Int = 0 }
+type Attempt {
+  search: RateSearch,
+  width: Width,
+  a: Sample,
+  b: Sample,
+  is_ending: Bool,
+  is_early: Bool,
+  steps: Int = 0,
+}
 
-fn Attempt.lock(edit self, end: i128, is_ending: Bool) -> Lock? {
+fn Attempt.row(self) -> F64 { F64(bins.peak_bins * @search.delays.bin) }
+
+// The least width that a fit may have.
+fn Attempt.finest(self) -> F64 { min(@row(), F64(max(@width, 16))) }
+
+fn Attempt.lock(edit self, end: i128) -> Lock? {
   (a, b) = (@a, @b)
   sample = b.between(0, end)
   if sample.size() == 0 { return none }
 
-  row = F64(bins.peak_bins * @search.delays.bin)
-  rough = try @rough_line(sample, row)
-  fitted = (try fit.extended(a, b, sample, rough, row, edit @steps)).with_best_width(
-    a,
-    b,
-    min(row, F64(max(@width, 16))),
-    edit @steps,
-  )
-  if is_too_brief(fitted) and not is_ending { return none }
+  rough = try @rough_line(sample, @row())
+  extended = try fit.extended(a, b, sample, rough, @row(), edit @steps)
+  fitted = try extended.with_best_width(a, b, @finest(), edit @steps)
+  if is_too_brief(fitted) and not @is_ending { return none }
   rate = try @search.rate_for(fitted)
 
-  // Whether there's a delay, and what it is, is then decided just as for a known rate.
+  // Whether there's a delay, and which pairs it has, is then decided just as for a known rate.
   corrected = corrected_times(b, DriftClock.new(rate))
   var counts = Histogram.new(@search.delays)
-  peak = try @find_peak(edit counts, Sample.all(corrected))
+  rough_peak = try @find_peak(edit counts, Sample.all(corrected))
+  peak = counts.sharpen(a, Sample.all(corrected), rough_peak, @width)
+  kept = try @fit_to_peak(fitted, peak, rate)
+
+  start_rate = try @search.rate_for(kept)
+  delay = try lags.picos_of((kept.line.lag - slope_of(start_rate) * F64(kept.line.at)).round())
   Lock {
-    peak: counts.sharpen(a, Sample.all(corrected), peak, @width),
-    rate,
-    fit: fitted,
+    peak: Peak { ..peak, delay },
+    rate: start_rate,
+    fit: kept,
+    has_second_peak: kept.has_second_peak(a, b, edit @steps),
     until: end + lookahead,
   }
+}
+
+// If there are several peaks, the fit may not be to the pairs that are in this one's window.
+fn Attempt.fit_to_peak(edit self, fitted: Fit, peak: Peak, rate: Parts) -> Fit? {
+  (a, b) = (@a, @b)
+  line = Line { ..fitted.line, lag: F64(peak.delay) + slope_of(rate) * F64(fitted.line.at) }
+  moved = Fit { ..fitted, line, width: @row() }
+  window = F64(@width).clamp(@finest(), 8.0 * @row())
+  kept = try moved.with_best_width(a, b, @finest(), edit @steps, window)
+
+  if @is_ending or not @is_early or peak.height >= height_to_show_shape { return kept }
+  in_window = kept.lags_within(window, a, b, edit @steps)
+  if in_window >= 0.9 * F64(peak.height - peak.runner_up) { kept } else { none }
 }
 
 fn Attempt.rough_line(edit self, sample: Sample, width: F64) -> Line? {

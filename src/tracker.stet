@@ -17,6 +17,9 @@ const max_points = 1 << 18
 // Chance has to give a row that's as high less than once in e^this tries.
 const least_surprise = 22.0
 
+// By how many standard deviations a row that's off the line has to lead those that are nearer.
+const sigmas_to_leave = 5.0
+
 // Where a step's points start, and how many of them would be in a row by chance.
 data Step { first: Size, by_chance: F64 }
 
@@ -25,10 +28,16 @@ pub type Tracker {
   pub readonly width: F64,
   points: List<Point> = [],  // Since the estimate last changed.
   steps: List<Step> = [],
+
+  // Allowing for a second peak makes it slower to follow a change of rate. So it does that only if
+  // there was one at the start, or in the last batch of points.
+  had_second_peak: Bool,
+  has_second_peak: Bool = false,
+  batch: List<Point> = [],
 }
 
-pub fn Tracker.new(fit: Fit) -> Tracker {
-  Tracker { estimate: Estimate.new(fit), width: fit.width }
+pub fn Tracker.new(fit: Fit, has_second_peak: Bool = false) -> Tracker {
+  Tracker { estimate: Estimate.new(fit), width: fit.width, had_second_peak: has_second_peak }
 }
 
 // Takes B's next clicks, which are a *step*, and returns whether the estimate has changed.
@@ -40,13 +49,27 @@ pub fn Tracker.observe(edit self, a: Sample, b: Sample) -> Bool {
   @steps.push(Step { first, by_chance: F64(@points.size - first) * @width / (2.0 * reach) })
 
   pairs = @latest_pairs(reach)
-  if pairs is some((middle, variance)) { @estimate.update(middle, variance) }
+  if pairs is some((middle, variance)) {
+    @estimate.update(middle, variance)
+    if @is_on_line(middle.offset) { @look_for_second_peak(reach) }
+  }
+
   if pairs is not none or @points.size >= max_points {
     @points.clear()
     @steps.clear()
   }
 
   pairs is not none
+}
+
+fn Tracker.is_on_line(self, offset: F64) -> Bool { offset.abs() <= @width / 4.0 }
+
+// A second peak may appear at any time, as when a detector is switched on.
+fn Tracker.look_for_second_peak(edit self, reach: F64) {
+  @batch.extend(@points)
+  if @batch.size < points_when_bright { return }
+  @has_second_peak = lags.show_second_peak(@batch, @width, reach, least_surprise)
+  @batch.clear()
 }
 
 fn Tracker.reach_at(self, time: i128) -> F64 {
@@ -70,11 +93,10 @@ fn Tracker.pairs_in(self, steps: [Step], reach: F64) -> (Point, F64)? {
   points = @points[steps[0].first..]
   by_chance = steps.sum(step => step.by_chance)
   rows = Rows.new(@width, 0.0, 2.0 * reach, points.size)
-  row = rows.highest(points)
   needed = least_surprise + (2.0 * reach / @width).ln()
-  if surprise(F64(row.height), by_chance) < needed { return none }
+  offset = try @row_to_follow(points, rows, by_chance, needed)
 
-  var band = Band { offset: rows.middle(points, row), tilt: 0.0, width: @width }
+  var band = Band { offset, tilt: 0.0, width: @width }
   var time = 0.0, variance = 0.0
   for _ in 0..2 {
     (count, mean) = try band.mean(points)
@@ -84,4 +106,25 @@ fn Tracker.pairs_in(self, steps: [Step], reach: F64) -> (Point, F64)? {
   }
 
   (Point { time, offset: band.offset }, variance)
+}
+
+// The middle of the highest row, if it stands out. But one that's off the line may be a second
+// peak's, so it then has to lead every nearer row clearly, or else those are tried without it.
+fn Tracker.row_to_follow(self, points: [Point], rows: Rows, by_chance: F64, needed: F64) -> F64? {
+  row = rows.highest(points)
+  if surprise(F64(row.height), by_chance) < needed { return none }
+  middle = rows.middle(points, row)
+  if @is_on_line(middle) { return middle }
+
+  // A second peak that's too new to have been seen leaves some pairs on the line.
+  pairs = F64(row.height) - by_chance
+  pairs_on_line = F64(points.count(point => point.offset.abs() <= @width / 2.0)) - by_chance
+  may_be_new = middle.abs() > @width and pairs_on_line >= lags.least_second_peak * pairs
+  if not (@had_second_peak or @has_second_peak or may_be_new) { return middle }
+
+  nearer = points.filter(point => point.offset.abs() < max(middle.abs(), @width) - @width / 2.0)
+  if nearer.size == points.size { return middle }
+  nearer_pairs = max(F64(rows.highest(nearer).height) - by_chance, 0.0)
+  if pairs - nearer_pairs >= sigmas_to_leave * (pairs + nearer_pairs).sqrt() { return middle }
+  @row_to_follow(nearer, rows, by_chance, needed)
 }
