@@ -4,7 +4,7 @@ import ./decoder { Decoder }
 import ./encoder { Encoder }
 import ./offsets { Offsets, max_offset, no_offsets }
 import ./pairing { Window }
-import ./simulator { Settings, Simulator }
+import ./simulator { Rate, Settings, Simulator }
 import ./track { Track }
 import ./wire { Detector, Event, Side, Time }
 
@@ -202,4 +202,11 @@ pub fn with_loss(run: [Event], from: Time, until: Time) -> List<Event> {
   run.filter(event => event.time < from)
     + [Event { time: from, kind: :loss }, Event { time: until, kind: :resume }]
     + run.filter(event => event.time >= until)
+}
+
+// A run with no losses, whose source sends only `early_pairs` a second until this time.
+pub fn brightened(settings: Settings, side: Side, early_pairs: Rate, time: Int) -> List<Event> {
+  early = decode(simulated(Settings { ..settings, pairs: early_pairs }, side))
+  early.filter(event => event.time < time)
+    + decode(simulated(settings, side)).filter(event => event.time >= time)
 }

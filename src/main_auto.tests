@@ -1,10 +1,11 @@
 // These tests run the real main with --drift auto.
 import server/scenarios { run_command }
 import ./drift { Drift, ppb, ppm }
-import ./helpers { decode, encode, simulated, with_loss }
+import ./helpers { brightened, decode, encode, simulated, with_loss }
 import ./main
-import ./simulator { Settings }
+import ./simulator { Rate, Settings }
 import ./span { Span }
+import ./wire { Side }
 
 const second = 1_000_000_000_000
 
@@ -133,4 +134,40 @@ test "a long loss just after the first pairs costs no others" with scenarios {
   settings = Settings { losses: 0 }
   a = with_loss(decode(simulated(settings, :a)), 50_000_000, 18_000_000_000)
   with_files(encode(a), simulated(settings, :b), () => { _ = count(982_121 * 95 / 100) })
+}
+
+fn with_brightened_run(settings: Settings, early_pairs: Rate, time: Int, scene: fn()) {
+  streams = Side.all.map(side => encode(brightened(settings, side, early_pairs, time)))
+  with_files(streams[0], streams[1], scene)
+}
+
+test "the pairs of a late source are counted, even from long before it's found" with scenarios {
+  set_time_limit(120s)
+
+  settings = Settings {
+    pairs: 1000,
+    noise: 20_000,
+    losses: 0,
+    duration: Span { picos: 20 * second },
+    delay: Span { picos: 3_000_000_000 },
+    drift: Drift { parts: 30 * ppb },
+  }
+
+  with_brightened_run(settings, 0, 2 * second, () => {
+    _ = count(17_895 * 99 / 100, "--range 5ms --bin 1ns")
+  })
+}
+
+test "a weak link that gets brighter keeps its earlier pairs" with scenarios {
+  set_time_limit(120s)
+
+  settings = Settings {
+    pairs: 1000,
+    noise: 30_000,
+    losses: 0,
+    duration: Span { picos: 21 * second },
+    drift: Drift { parts: 5 * ppm },
+  }
+
+  with_brightened_run(settings, 10, 20 * second, () => { _ = count(1245 * 99 / 100) })
 }
