@@ -2,8 +2,8 @@
 import random
 import ./drift { Drift, ppb, ppm }
 import ./helpers {
-  any_long_trial, any_offsets, any_trial, decode, encode, offsets_by, simulated, with_cables,
-  with_loss,
+  any_long_trial, any_offsets, any_trial, brightened, decode, encode, offsets_by, simulated,
+  with_cables, with_loss,
 }
 import ./histogram { Search }
 import ./matcher { Counts }
@@ -11,7 +11,7 @@ import ./pairing { Window }
 import ./plain
 import ./rate_finder { RateSearch }
 import ./session { Delay, Interval, News, Session }
-import ./simulator { Settings }
+import ./simulator { Rate, Settings }
 import ./span { Span }
 import ./wire { Event, Side, Time }
 
@@ -230,8 +230,8 @@ test "with offsets, the delay, the rates and the totals are those of streams wit
 
 // Whether auto counts nearly all that the true delay and rate give, in the time that it calls
 // usable.
-fn keeps_pairs(a: [Event], b: [Event], truth: Settings, search: Delay = auto) -> Bool {
-  outcome = measure(Session.new(search, 1000), encode(a), encode(b))
+fn keeps_pairs(a: [Event], b: [Event], truth: Settings) -> Bool {
+  outcome = measure(Session.new(auto, 1000), encode(a), encode(b))
   [start] = outcome.news.filter_map(item => if item is :found(_, time, _) { time } else { none })
     else return false
   corrected = plain.corrected(b, time => plain.divided(time, truth.drift.parts))
@@ -313,4 +313,21 @@ test "a second peak that appears later doesn't draw it off the first" {
   b = with_cables(decode(simulated(settings, :b)), [0, 0, 5000, 5000])
     .filter(event => event.kind is not :click(2 | 3) or event.time > second)
   expect keeps_pairs(decode(simulated(settings, :a)), b, settings)
+}
+
+test "steady clocks keep their earlier pairs, however late those are found" {
+  set_time_limit(120s)
+
+  var seeds_with_lost_pairs = List<Int>()
+  for seed in 0..40 {
+    var rng = random.new(seed)
+    (pairs, time) = ([300, 1000, 20_000][seed % 3], rng.between(second, 8 * second))
+    duration = Span { picos: time + 300 * second / pairs }
+    settings = Settings { ..any_steady_link(edit rng), pairs, noise: rng.below(30_000), duration }
+    early_pairs = rng.between(0, 15)
+    runs = Side.all.map(side => brightened(settings, side, Rate(early_pairs), time))
+    if not keeps_pairs(runs[0], runs[1], settings) { seeds_with_lost_pairs.push(seed) }
+  }
+
+  expect seeds_with_lost_pairs == []
 }
