@@ -116,6 +116,8 @@ slope gives the rate and whose height at time 0 is the delay.
 4. With B's times corrected for that rate, a delay has to stand out by the usual rule.
 5. It fits the line again to the pairs in that delay's window, in case there's another peak nearby.
    In the first 16,384 clicks, a peak under 200 that doesn't fit in the window waits for more pairs.
+6. It extends the line back through the clicks before the sample, as far as they show pairs, and
+   takes the delay and the starting rate from that.
 
 After about a million clicks with no such line, that time is skipped, as it is without `--drift`.
 

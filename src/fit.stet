@@ -49,6 +49,18 @@ pub fn extended(
   fit
 }
 
+// Extends it in the same way to those of B's clicks that came before its own.
+pub fn Fit.extended_back(self, a: Sample, b: Sample, edit steps: Int) -> Fit {
+  var fit = self, from = @from
+  while from > b.time_at(b.from) {
+    from = 2 * b.time_at(b.between(0, from).to - 1) - fit.until
+    line = fit.turned_to(a, b.between(from, fit.from), edit steps) else continue
+    fit = Fit.of(a, b.between(from, fit.until), line, @width, edit steps) else break
+  }
+
+  fit
+}
+
 // The times of the first and last of a line's pairs, which may fill only a part of the sample.
 // That's the spell with the most lags beyond what chance and half of the pairs' mean rate give.
 fn spell_of_pairs(a: Sample, b: Sample, line: Line, width: F64, edit steps: Int) -> (i128, i128)? {

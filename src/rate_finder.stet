@@ -163,8 +163,10 @@ fn Attempt.lock(edit self, end: i128) -> Lock? {
   peak = counts.sharpen(a, Sample.all(corrected), rough_peak, @width)
   kept = try @fit_to_peak(fitted, peak, rate)
 
-  start_rate = try @search.rate_for(kept)
-  delay = try lags.picos_of((kept.line.lag - slope_of(start_rate) * F64(kept.line.at)).round())
+  // The clicks before the sample will be counted along the line too, so it has to suit their pairs.
+  whole = kept.extended_back(a, Sample.all(b.clicks), edit @steps)
+  start_rate = try @search.rate_for(whole)
+  delay = try lags.picos_of((whole.line.lag - slope_of(start_rate) * F64(whole.line.at)).round())
   Lock {
     peak: Peak { ..peak, delay },
     rate: start_rate,
