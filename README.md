@@ -117,7 +117,8 @@ slope gives the rate and whose height at time 0 is the delay.
 5. It fits the line again to the pairs in that delay's window, in case there's another peak nearby.
    In the first 16,384 clicks, a peak under 200 that doesn't fit in the window waits for more pairs.
 6. It extends the line back through the clicks before the sample, as far as they show pairs, and
-   takes the delay and the starting rate from that.
+   takes the delay and the starting rate from that. If it sees earlier pairs bend away from the line,
+   because the rate has wandered, their time is skipped.
 
 After about a million clicks with no such line, that time is skipped, as it is without `--drift`.
 

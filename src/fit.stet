@@ -61,6 +61,32 @@ pub fn Fit.extended_back(self, a: Sample, b: Sample, edit steps: Int) -> Fit {
   fit
 }
 
+// Follows its pairs back through these earlier clicks, by fits as long as itself. If they stray
+// too far from a line, as they do if the rate has wandered, it returns the time by which they were
+// on it.
+pub fn Fit.strays_until(
+  self,
+  a: Sample,
+  b: Sample,
+  line: Line,
+  too_far: F64,
+  edit steps: Int,
+) -> i128? {
+  // The pairs have run out once three fits in a row fail.
+  var fit = self, earlier = b, misses = 0
+  while earlier.size() > 0 and misses < 3 {
+    until = earlier.time_at(earlier.to - 1) + 1
+    clicks = earlier.between(until - (@until - @from), until)
+    earlier.to = clicks.from
+    misses += 1
+    fit = Fit.of(a, clicks, fit.line, @width, edit steps) else continue
+    misses = 0
+    if (fit.line.lag - line.lag_at(fit.line.at)).abs() > too_far { return until }
+  }
+
+  none
+}
+
 // The times of the first and last of a line's pairs, which may fill only a part of the sample.
 // That's the spell with the most lags beyond what chance and half of the pairs' mean rate give.
 fn spell_of_pairs(a: Sample, b: Sample, line: Line, width: F64, edit steps: Int) -> (i128, i128)? {

@@ -331,3 +331,26 @@ test "steady clocks keep their earlier pairs, however late those are found" {
 
   expect seeds_with_lost_pairs == []
 }
+
+test "earlier pairs that a wandering rate took off the line have their time skipped" {
+  set_time_limit(120s)
+
+  // So wide a range makes the search pass over most samples, and find the source late.
+  search = RateSearch { delays: Search { range: 5_000_000_000, bin: 1000 }, range: 10 * ppm }
+  settings = Settings {
+    pairs: 1000,
+    noise: 20_000,
+    losses: 0,
+    duration: Span { picos: 20 * second },
+    delay: Span { picos: 3_000_000_000 },
+    drift: Drift { parts: 30 * ppb },
+    drift_to: Drift { parts: each(32, 50) * ppb },
+  }
+
+  streams = Side.all.map(side => encode(brightened(settings, side, 0, 2 * second)))
+  outcome = measure(Session.new(:unknown_with_rate(search), 1000), streams[0], streams[1])
+  [:still_searching, :found(_, start, _)] = outcome.news else panic("expected a warning first")
+  usable_time = outcome.counts?.usable_time else panic("it has a delay")
+  expect 2 * second < start < 18 * second and usable_time <= 20 * second - start
+  expect i128(outcome.pairs()) * second > 950 * usable_time
+}

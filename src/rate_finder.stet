@@ -42,8 +42,9 @@ const clicks_to_wait_for = 1 << 14
 // this.
 const longest_wait_for_a = 200_000_000_000
 
-// The fit has used B's clicks up to the raw time `until`.
-pub data Lock { peak: Peak, rate: Parts, fit: Fit, has_second_peak: Bool, until: i128 }
+// The delay and the rate don't suit the pairs before the raw time `from`, so that time is skipped.
+// The fit has used B's clicks up to `until`.
+pub data Lock { peak: Peak, rate: Parts, fit: Fit, has_second_peak: Bool, from: Time, until: i128 }
 
 pub data RateSearch { delays: Search, range: Parts }
 
@@ -77,21 +78,30 @@ pub fn RateFinder.look(edit self, edit a: Track, edit b: Track) -> Lock? {
       and (have_ended or @a_until(end) <= track.horizon(a, b, 0)) {
     invariant if was_level { @is_level_with(a) and @is_level_with(b) }
 
-    if @try_samples(a, b, end, are_last: false) is some(lock) { return lock }
+    if @try_samples(a, b, end, are_last: false) is some(lock) {
+      @skip_before(edit a, edit b, min(lock.from, end))
+      return lock
+    }
 
     if @size < default_max_sample_size {
       @size += smallest_sample
     } else {
-      @start = max(@start, end)
-      a.skip_before(@start)
-      b.skip_before(@start)
+      @skip_before(edit a, edit b, end)
       @size = smallest_sample
     }
   }
 
   if not have_ended or @has_given_up { return none }
   @has_given_up = true
-  @try_samples(a, b, i128(max(a.known_until, b.known_until)) + 1, are_last: true)
+  lock = try @try_samples(a, b, i128(max(a.known_until, b.known_until)) + 1, are_last: true)
+  @skip_before(edit a, edit b, lock.from)
+  lock
+}
+
+inline fn RateFinder.skip_before(edit self, edit a: Track, edit b: Track, time: Time) {
+  @start = max(@start, time)
+  a.skip_before(@start)
+  b.skip_before(@start)
 }
 
 fn RateFinder.a_until(self, end: i128) -> i128 {
@@ -167,11 +177,14 @@ fn Attempt.lock(edit self, end: i128) -> Lock? {
   whole = kept.extended_back(a, Sample.all(b.clicks), edit @steps)
   start_rate = try @search.rate_for(whole)
   delay = try lags.picos_of((whole.line.lag - slope_of(start_rate) * F64(whole.line.at)).round())
+  earlier = Sample { ..b, from: 0, to: b.from }
+  too_far = max(F64(@width), kept.width) / 2.0
   Lock {
     peak: Peak { ..peak, delay },
     rate: start_rate,
     fit: kept,
     has_second_peak: kept.has_second_peak(a, b, edit @steps),
+    from: Time(kept.strays_until(a, earlier, whole.line, too_far, edit @steps) else 0),
     until: end + lookahead,
   }
 }
