@@ -38,7 +38,9 @@ pub fn extended(
   edit steps: Int,
 ) -> Fit? {
   (first, last) = try spell_of_pairs(a, seen, rough, width, edit steps)
-  var fit = try Fit.of(a, seen.between(first, last + 1), rough, width, edit steps)
+  is_partial = 2 * (last - first) < seen.time_at(seen.to - 1) - seen.time_at(seen.from)
+  clicks = if is_partial { seen.between(first, last + 1) } else { seen }
+  var fit = try Fit.of(a, clicks, rough, width, edit steps)
   var until = fit.until
   while until <= b.time_at(b.to - 1) {
     until = 2 * b.time_at(b.between(0, until).to) - fit.from + 1
