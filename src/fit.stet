@@ -63,27 +63,27 @@ pub fn Fit.extended_back(self, a: Sample, b: Sample, edit steps: Int) -> Fit {
   fit
 }
 
-// Follows its pairs back through these earlier clicks, by fits as long as itself. If they stray
-// too far from a line, as they do if the rate has wandered, it returns the time by which they were
-// on it.
+// Follows its pairs back from a time, by fits that overlap. If they stray too far from a line, as
+// they do if the rate has wandered, it returns the time by which they were on it.
 pub fn Fit.strays_until(
   self,
   a: Sample,
   b: Sample,
+  time: i128,
   line: Line,
   too_far: F64,
   edit steps: Int,
 ) -> i128? {
+  length = @until - @from
+  var fit = self, from = time, misses = 0
+
   // The pairs have run out once three fits in a row fail.
-  var fit = self, earlier = b, misses = 0
-  while earlier.size() > 0 and misses < 3 {
-    until = earlier.time_at(earlier.to - 1) + 1
-    clicks = earlier.between(until - (@until - @from), until)
-    earlier.to = clicks.from
-    misses += 1
-    fit = Fit.of(a, clicks, fit.line, @width, edit steps) else continue
+  while from > b.time_at(b.from) and misses < 3 {
+    middle = b.time_at(b.between(0, from).to - 1)
+    (from, misses) = (middle - length, misses + 1)
+    fit = Fit.of(a, b.between(from, middle + length), fit.line, @width, edit steps) else continue
+    if (fit.line.lag - line.lag_at(fit.line.at)).abs() > too_far { return middle }
     misses = 0
-    if (fit.line.lag - line.lag_at(fit.line.at)).abs() > too_far { return until }
   }
 
   none

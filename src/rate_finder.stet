@@ -174,17 +174,18 @@ fn Attempt.lock(edit self, end: i128) -> Lock? {
   kept = try @fit_to_peak(fitted, peak, rate)
 
   // The clicks before the sample will be counted along the line too, so it has to suit their pairs.
-  whole = kept.extended_back(a, Sample.all(b.clicks), edit @steps)
+  held = Sample.all(b.clicks)
+  whole = kept.extended_back(a, held, edit @steps)
   start_rate = try @search.rate_for(whole)
   delay = try lags.picos_of((whole.line.lag - slope_of(start_rate) * F64(whole.line.at)).round())
-  earlier = Sample { ..b, from: 0, to: b.from }
   too_far = max(F64(@width), kept.width) / 2.0
+  strayed = kept.strays_until(a, held, b.time_at(b.from), whole.line, too_far, edit @steps)
   Lock {
     peak: Peak { ..peak, delay },
     rate: start_rate,
     fit: kept,
     has_second_peak: kept.has_second_peak(a, b, edit @steps),
-    from: Time(kept.strays_until(a, earlier, whole.line, too_far, edit @steps) else 0),
+    from: Time(strayed else 0),
     until: end + lookahead,
   }
 }
