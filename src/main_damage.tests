@@ -1,0 +1,67 @@
+// These tests run the real main on streams that are damaged just after a long rollover.
+import server/scenarios { run_command, start_command, wait, write_file }
+import ./helpers { encode, simulated }
+import ./main
+import ./simulator { Settings }
+import ./wire { Event }
+
+fn with_files(a: [u8], b: [u8], scene: fn()) {
+  scenarios.run(main.main, autostart: false, files: [("a", a), ("b", b)], scene)
+}
+
+test "a dropped byte that makes a long rollover cuts the run off there" with scenarios {
+  set_time_limit(120s)
+
+  var a = simulated(Settings {}, :a)
+  _ = a.remove(4_000_043)
+  with_files(a[..4_000_046], simulated(Settings {}, :b), () => {
+    expected = run_command("count a b --every 10ms").stdout
+    expect expected.lines().count(line => line.starts_with("at ")) == 99
+    expect expected.contains("usable time: 0.495410036076 s\npairs: 496117\n")
+    expect expected.contains("\nA        0.505410036076 s ")
+
+    write_file("a", a)
+    expect run_command("count a b").stdout.contains("usable time: 0.495410036076 s\n")
+    for name in ["a", "-"] {
+      result = run_command("count {name} b --every 10ms", input: a)
+      expect result.exit_code == 1 and result.stdout == expected
+      expect result.stderr.starts_with("tagmatch: {name}: byte 4000056: ")
+      expect result.stderr.lines().size == 1
+    }
+
+    write_file("a", [])
+    counter = start_command("count a b --every 10ms --follow 60s")
+    for size in 4_000_040..4_000_070 by 3 {
+      write_file("a", a[..size])
+      wait(1s)
+    }
+
+    expect counter.wait_for_exit(1s) == 1 and counter.stdout() == expected
+  })
+}
+
+fn click_at(time: wire.Time) -> Event { Event { time, kind: :click(0) } }
+
+// Two clicks, and one record of this many rollovers.
+fn stream_with_rollovers(count: Int) -> List<u8> {
+  encode([click_at(10_000), click_at(20_000)]) + [0x90] + u32(count - 1).be_bytes()
+}
+
+const short_b = encode([click_at(10_000), Event { time: 100_000, kind: :end }])
+
+test "the cut takes over an hour of rollovers, and a bad record within 64 bytes" with scenarios {
+  (rollovers, good_bytes, bad_bytes, usable_time) = each(
+    (13_411_046, 59, 1, "0.00000002"),
+    (13_411_046, 60, 1, "0.0000001"),
+    (13_411_045, 59, 1, "0.0000001"),
+    (13_411_046, 59, 0, "0.0000001"),
+  )
+  a = stream_with_rollovers(rollovers)
+    + [u8(0x80)].repeat(good_bytes)
+    + [u8(0xA0)].repeat(bad_bytes)
+  with_files(a, short_b, () => {
+    result = run_command("count a b --delay 0ps")
+    expect result.exit_code == 1 and result.stderr == run_command("dump a").stderr
+    expect result.stdout.starts_with("usable time: {usable_time} s\npairs: 1\n")
+  })
+}
