@@ -1,9 +1,12 @@
 import random
 import ./clicks { Clicks }
-import ./helpers { any_long_trial, any_trial, encode }
+import ./decoder { Damage }
+import ./helpers { any_long_trial, any_offsets, any_trial, decode, encode }
 import ./matcher { Counts }
+import ./offsets { no_offsets }
 import ./pace { Start }
 import ./session { Interval }
+import ./drift
 
 data Outcome { news: List<News>, counts: Counts?, damage: List<Text>, totals: List<i128> }
 
@@ -14,11 +17,12 @@ fn finish(
   b: [u8],
   from: Offsets,
   take news: List<News>,
+  piece_size: Size = 500,
 ) -> Outcome {
   var offsets = from, damage = List<Text>()
   while session.wanted() is some(side) {
     edit offset = if side is :a { offsets.a } else { offsets.b }
-    piece = (if side is :a { a } else { b })[offset..].first_items(500)
+    piece = (if side is :a { a } else { b })[offset..].first_items(piece_size)
     offset += piece.size
     session.feed(side, if piece.is_empty() { none } else { piece }) catch e {
       damage.push("{side}: {e}")
@@ -130,4 +134,91 @@ test "cores that finish in any order give the warning that reading in order does
   }
 
   expect warnings > 100
+}
+
+fn record_starts(bytes: [u8]) -> List<Size> {
+  var starts = List<Size>(), at: Size = 4
+  while at < bytes.size {
+    starts.push(at)
+    at += wire.record_size(bytes[at])
+  }
+
+  starts
+}
+
+fn damage_in(bytes: [u8]) -> Damage? {
+  _ = decode(bytes) catch damage { return damage }
+  none
+}
+
+// The good records that are counted, by README.md's rule.
+fn counted_part(bytes: [u8]) -> [u8] {
+  damage = damage_in(bytes) else return bytes
+  if damage.problem is :cut_short { return bytes }
+  cut = record_starts(bytes[..damage.offset]).first_where(at => {
+    if bytes[at] / 16 != 9 or damage.offset - at > 64 { return false }
+    rollovers = i128(bytes[at] % 16) * (1 << 32) + bytes.load_be32(at + 1) + 1
+    rollovers * (1 << 28) > 3600 * 1_000_000_000_000
+  })
+
+  bytes[..cut else damage.offset]
+}
+
+// Puts some rollovers of about an hour close together. Then it may spoil the stream soon after.
+fn spoil(edit bytes: List<u8>, edit rng: random.Rng) {
+  starts = record_starts(bytes)
+  near = rng.between(if rng.chance(0.3) { max(starts.size - 20, 0) } else { 0 }, starts.size - 1)
+  for k in reverse near..min(near + 20, starts.size) {
+    if k > near and rng.chance(0.95) { continue }
+    count = u32(rng.between(13_411_044, 13_411_047))
+    bytes = bytes[..starts[k]] + [0x90] + count.be_bytes() + bytes[starts[k]..]
+  }
+
+  at = min(starts[near] + rng.below(90), bytes.size - 1)
+  match rng.below(6) {
+    0 => {}
+    1 => bytes.truncate(at)
+    2 => _ = bytes.remove(at)
+    3 => bytes.extend(List.filled_by(rng.between(1, 5), _ => u8(rng.below(256))))
+    else => bytes = bytes[..at] + [u8(rng.between(0xE0, 0xFF))].repeat(8) + bytes[at..]
+  }
+}
+
+test "a spoiled stream has the totals of the part that's counted, however its bytes arrive" {
+  set_time_limit(120s)
+
+  var wrong_seeds = List<Int>(), cuts = 0
+  start = Offsets { a: 0, b: 0 }
+  for seed in 0..1500 {
+    var rng = random.new(seed)
+    trial = any_trial(edit rng, 400)
+    var streams = [encode(trial.a), encode(trial.b)], damage = List<Text>()
+    for side in Side.all {
+      edit bytes = streams[Int(side)]
+      if rng.chance(0.7) { spoil(edit bytes, edit rng) }
+      found = damage_in(bytes) else continue
+      damage.push("{side}: {found}")
+      cuts += Int(counted_part(bytes).size < found.offset)
+    }
+
+    session = Session.new(
+      :given(trial.window.delay),
+      trial.window.width,
+      rate: if seed % 3 == 0 { drift.ppm } else { none },
+      b_offsets: if seed % 4 == 0 { any_offsets(edit rng) } else { no_offsets },
+    )
+    [a, b] = streams
+    expected = Outcome { ..finish(session, counted_part(a), counted_part(b), start, []), damage }
+    var outcomes =
+      [1, rng.between(2, 90), 1 << 16].map(size => finish(session, a, b, start, [], size))
+    if session.can_be_shared() { outcomes.push(share(session, a, b, edit rng).0) }
+    if outcomes.any(outcome => outcome != expected) { wrong_seeds.push(seed) }
+
+    // None of that part is left out.
+    var plainly = decoder.Decoder.new()
+    plainly.feed(counted_part(a), _ => {})
+    expect expected.totals[2] == plainly.now()
+  }
+
+  expect wrong_seeds.size == 0 and cuts > 300
 }
