@@ -29,6 +29,7 @@
 15. A delay that's found has pairs within its window, or is refused.
 16. On steady clocks and within README.md's limits, `--drift auto` counts nearly all the pairs that
     the true delay and rate give in the time that it calls usable.
+17. No total includes time after a damaged run was cut off, however the bytes arrive.
 
 ## Other rules
 - There are two streams, one from each station, and a station has up to four detectors. One with a
@@ -54,8 +55,12 @@
 - The clicks that the delay was found from are paired too. But if about a million clicks of one
   station show no peak, that stretch is skipped with a warning, and the search starts again. Skipped
   time isn't usable, and its length is printed with the delay.
-- Damage is reported at once, and ends that station's run at its last good record. The other stream
-  is still read to its end.
+- Damage is reported at once, and ends that station's run at its last good record, or earlier by
+  README.md's rule for a long rollover. The other stream is still read to its end.
+- Nothing from a rollover of over an hour on is counted until the bytes that could cut it off have
+  come, or the stream has stopped.
+- If an end record is among those bytes, the other stream is read on first. Once about 4 million
+  clicks are waiting, `count` waits for the ended pipe to close, or for `--follow`'s time.
 - A station's `run`, `lost` and `clicks` are its own totals, whatever the other station did.
 - A running total counts a pair once both of its clicks are before that line's time.
 - A block's surplus is compared exactly, with no rounding. A block with no usable time has none.
@@ -65,8 +70,8 @@
   rollovers, and a program that writes both streams mustn't let one wait for the other.
 - `--follow`'s time starts when `count` begins to wait for that file, and again with each new byte.
   So two files that have both stopped take twice that time to give up.
-- Nothing waits for a file that's damaged, or whose end record has come. Bytes that follow an end
-  record by the time both runs have ended are damage.
+- Nothing waits for a file that's damaged, or otherwise for one whose end record has come. Bytes
+  that follow an end record by the time both runs have ended are damage.
 - A followed file is looked at every 10 ms, and the other file's size is checked then too. Bytes
   that are rewritten after they were read aren't noticed, nor is a new file with the same name.
 - A click whose corrected time is that of a later loss, or of the run's end, isn't usable.

@@ -59,6 +59,12 @@ write, and 3 if no delay was found. After damage, the counts cover only the time
 bad record. If their reader stops early, as `| head` does, `dump` and `simulate` end quietly with
 141.
 
+A dropped byte can look like a very long rollover. So if the first bad record begins at most 64 bytes
+after the start of a rollover record that by itself adds over an hour, `count` takes the stream as cut
+off just before the earliest such rollover. Bytes after an end record are a bad record here, but
+merely stopping early isn't. Counting waits for the bytes that decide this. The report of damage
+still names the bad record, and `dump` lists all that came before it.
+
 ## Detectors with different cables
 
 An extra 30 cm of cable makes B2's clicks 1.5 ns late, so nearly all of its pairs miss the window.
@@ -206,6 +212,8 @@ No warning doesn't mean that no pairs were lost. The rule can miss:
 - The format has no checksum, so a changed byte that leaves good records isn't reported as damage.
   One flipped bit in a rollover shifts every later time, and so ends the pairs. The warning above is
   then the only sign.
+- A stream can't show where its damage really began. A false rollover of an hour or less, or one over
+  64 bytes before the first bad record, still lengthens the run and may add usable time.
 - Without `--drift`, the clocks have to agree. If B's is fast by 10 parts in a billion, the first
   example gives a ninth of its pairs.
 - The search never adds up more than about a million clicks of the busier station. So a very weak

@@ -107,14 +107,14 @@ test "cores that finish in any order give what reading in order does, even with 
 
     (outcome, offsets) = share(session, a, b, edit rng)
     expect outcome == expected
-    if seed % 5 != 0 and trial.window.width <= 1 {
+    if seed % 5 != 0 and trial.window.width <= 1 and length < decoder.hour {
       bytes_shared += offsets.a + offsets.b
       bytes_in_all += a.size + b.size
     }
   }
 
-  // Giving up at once would pass the rest of this test. It's right only for damage or a wide
-  // window.
+  // Giving up at once would pass the rest of this test. It's right only for damage, a wide window
+  // or a leap in doubt.
   expect 3 * bytes_shared > 2 * bytes_in_all
 }
 

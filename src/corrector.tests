@@ -6,7 +6,7 @@ test "however the rate changes, each time is corrected once, by the clock that w
   for seed in 0..300 {
     var rng = random.new(seed), raw = Track.new(), decoder = Decoder.new()
     run = any_trial(edit rng, 300).b
-    raw.feed(edit decoder, encode(run))
+    _ = raw.feed(edit decoder, encode(run))
     start = Time([0, run[rng.below(run.size)].time][seed % 2])
     raw.skip_before(start)
 

@@ -1,11 +1,12 @@
 // Turns a station's bytes into events with full times, from pieces that may end anywhere.
 must only panic explicitly
 
-part proofs/decoder
+part leaps, proofs/decoder
 
 import masks
 import ./reading {
-  Phase, Reading, Tag, damage_is_final, reads_a_record, reads_in_parts, tag_at, tag_of,
+  Phase, Reading, Tag, damage_is_final, reads_a_record, reads_in_parts, starts_with_leap, tag_at,
+  tag_of,
 }
 import ./wire { Event, Kind, Time }
 
@@ -161,6 +162,18 @@ pub inline fn Decoder.feed_clicks(edit self, bytes: [u8], edit ranks: [u32]) -> 
   @offset = @offset.checked_add(4 * count) else panic("no stream has 2^63 bytes")
   count
 }
+
+// What it would become if it was fed these bytes.
+pub fn Decoder.after(self, bytes: [u8]) -> Decoder {
+  claim fails == @reading().after(bytes).is_damaged
+  claim if succeeds { result.reading() == @reading().after(bytes) }
+
+  var probe = copy self
+  probe.feed(bytes, _ => {})
+  probe
+}
+
+pub fn Decoder.has_ended(self) -> Bool { @phase is :ended }
 
 pub fn Decoder.is_mid_record(self) -> Bool { not @partial.is_empty() }
 

@@ -11,7 +11,7 @@ const width = 1000
 
 fn track_of(bytes: [u8]) -> Track {
   var track = Track.new(), decoder = Decoder.new()
-  track.feed(edit decoder, bytes)
+  _ = track.feed(edit decoder, bytes)
   track
 }
 

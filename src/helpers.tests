@@ -29,7 +29,7 @@ pub fn simulated(settings: Settings, side: Side) -> List<u8> {
 
 pub fn simulated_track(settings: Settings, side: Side) -> Track {
   var track = Track.new(), decoder = Decoder.new()
-  track.feed(edit decoder, simulated(settings, side))
+  _ = track.feed(edit decoder, simulated(settings, side))
   track
 }
 

@@ -123,7 +123,7 @@ fn count_pairs(a: cli.FileOrDash, b: cli.FileOrDash, options: Options) -> u8 {
   var in_order_until = first_bytes_in_order
   var bytes_in_order = first_bytes_in_order
   while session.wanted() is some(side) {
-    patience = if session.track(side).has_ended { 0s } else { options.patience() }
+    patience = if session.has_both_ends() { 0s } else { options.patience() }
     piece = if side is :a {
       a_source.next(patience, b_source)
     } else {

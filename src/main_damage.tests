@@ -65,3 +65,18 @@ test "the cut takes over an hour of rollovers, and a bad record within 64 bytes"
     expect result.stdout.starts_with("usable time: {usable_time} s\npairs: 1\n")
   })
 }
+
+const ends_after_an_hour = stream_with_rollovers(13_411_046) + [0x20, 0, 0, 0]
+
+test "a followed file's end stays in doubt until the other run ends, and no longer" with scenarios {
+  extra = each([u8(0x80)].list(), [u8(0x40)].list(), List<u8>())
+  with_files(ends_after_an_hour, short_b[..short_b.size - 1], () => {
+    counter = start_command("count {each("a b", "b a")} --delay 0ps --follow 60s")
+    wait(1s)
+    write_file("a", ends_after_an_hour + extra)
+    write_file("b", short_b)
+    (exit_code, usable_time) = if extra.is_empty() { (0, "0.0000001") } else { (1, "0.00000002") }
+    expect counter.wait_for_exit(1s) == exit_code
+    expect counter.stdout().starts_with("usable time: {usable_time} s\n")
+  })
+}

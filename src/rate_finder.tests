@@ -60,7 +60,7 @@ test "wide bins, and ranges from zero to the widest, give the same lock" {
 
 fn track_of(run: [Event]) -> Track {
   var track = Track.new(), decoder = Decoder.new()
-  track.feed(edit decoder, encode(run))
+  _ = track.feed(edit decoder, encode(run))
   track
 }
 

@@ -181,6 +181,18 @@ pub spec fn Reading.is_whole(self) -> Bool {
   not @is_damaged and @phase is :ended and @partial.is_empty()
 }
 
+// Bytes after the end are a bad record, however few they are. Merely stopping early isn't.
+pub spec fn Reading.has_bad_record(self) -> Bool {
+  @is_damaged or (@phase is :ended and not @partial.is_empty())
+}
+
+// Whether the first record is rollovers that add over an hour.
+pub spec fn starts_with_leap(bytes: [u8]) -> Bool {
+  bytes.size >= 5
+    and bytes[0] / 16 == 9
+    and (number_in(bytes[..5]) + 1) * (1 << 28) > 3_600_000_000_000_000
+}
+
 // What's true after any bytes at all.
 pub spec fn Reading.is_sound(self) -> Bool {
   (@partial.is_empty() or @partial.size < size_of(@partial[0]))

@@ -3,7 +3,7 @@ import ./helpers { Action, encode, run_of }
 
 fn track_of(steps: [(Time, Action)]) -> Track {
   var track = Track.new(), decoder = Decoder.new()
-  track.feed(edit decoder, encode(run_of(steps, 0)))
+  _ = track.feed(edit decoder, encode(run_of(steps, 0)))
   track
 }
 

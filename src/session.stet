@@ -18,13 +18,13 @@ import ./pilot { Pilot }
 import ./rate_finder { RateFinder, RateSearch }
 import ./reading {
   Reading, Run, has_all_before, reads_in_order, reads_on, run_in, splits_in_order,
-  splits_later_tags,
+  splits_later_tags, starts_with_leap,
 }
 import ./rules { Measurement }
 import ./shifter { Shifter, stays_shifted }
 import ./shifting { Shifting }
 import ./span { Picos }
-import ./track { Piece, Track }
+import ./track { Piece, Track, may_stop_at }
 import ./wire { Side, Time }
 
 pub type Delay = given(Picos) | unknown(Search) | unknown_with_rate(RateSearch)
@@ -84,7 +84,9 @@ pub type Session {
   }
 
   // Nothing else counts as reading a stream.
-  claim every method except [feed, join] { @a.bytes == old @a.bytes and @b.bytes == old @b.bytes }
+  claim every method except [feed, join] {
+    @a.bytes() == (old self).a.bytes() and @b.bytes() == (old self).b.bytes()
+  }
 
   // Whatever the rest of the streams turn out to hold, the counts so far are right.
   claim if @stage is :matching(matcher) {
@@ -132,7 +134,7 @@ spec fn Session.station(self, side: Side) -> Station {
 
 // Whether one station has had these bytes since an earlier state, and the other has had nothing.
 spec fn Session.has_read(self, earlier: Session, side: Side, bytes: [u8]) -> Bool {
-  @station(side).bytes == earlier.station(side).bytes + bytes
+  @station(side).bytes() == earlier.station(side).bytes() + bytes
     and if side is :a { identical(@b, earlier.b) } else { identical(@a, earlier.a) }
 }
 
@@ -150,8 +152,8 @@ pub fn Session.new(
 ) -> Session {
   require rate is none or delay is not :unknown_with_rate(_)
 
-  claim result.a.bytes == []
-    and result.b.bytes == []
+  claim result.a.bytes() == []
+    and result.b.bytes() == []
     and result.tallies == []
     and result.width == width
   claim result.a.shifting() == shifting_for(a_offsets, none)
@@ -227,7 +229,7 @@ pub fn Session.time_reached(self, side: Side) -> i128 {
 pub fn Session.wanted(self) -> Side? {
   claim if result is some(side) { @is_open(side) } else { not @is_open(:a) and not @is_open(:b) }
 
-  match (@track(:a).has_ended, @track(:b).has_ended) {
+  match (@can_wait(@a), @can_wait(@b)) {
     (false, false) => if @time_reached(:a) <= @time_reached(:b) { :a } else { :b }
     (false, true) => :a
     (true, false) => :b
@@ -235,10 +237,25 @@ pub fn Session.wanted(self) -> Side? {
   }
 }
 
+// While the end of one run is in doubt, the other's clicks pile up. So that stream is left for last
+// only until this many have.
+const max_held_in_doubt = 1 << 22
+
+fn Session.can_wait(self, station: Station) -> Bool {
+  station.decoded().has_ended
+    or (station.has_sent_end and max(@held(), @b.shifted().held()) < max_held_in_doubt)
+}
+
+// Whether any more bytes could only be damage.
+pub fn Session.has_both_ends(self) -> Bool {
+  (@a.has_sent_end or not @a.is_open) and (@b.has_sent_end or not @b.is_open)
+}
+
 // Takes a stream's next piece, or none at its end. If that shows damage, the station's run ends at
-// its last good record, and the session can carry on with the other.
+// its last good record, or before a leap that came just earlier. The session can carry on with the
+// other.
 pub fn Session.feed(edit self, side: Side, piece: [u8]?) {
-  spec reading = Reading {}.after((old self).station(side).bytes + (piece else []))
+  spec reading = Reading {}.after((old self).station(side).bytes() + (piece else []))
   proved require @is_open(side)
   claim @has_read(old self, side, piece else [])
 
@@ -383,6 +400,8 @@ pub fn Session.can_be_shared(self) -> Bool {
     and @a.shifter is none
     and @b.shifter is none
     and @b.corrector is none
+    and @a.doubted.is_empty()
+    and @b.doubted.is_empty()
     and not @a.track.has_ended
     and not @b.track.has_ended
 }

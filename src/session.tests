@@ -423,3 +423,23 @@ test "with offsets, the warning is the plain version's for the new times" {
     expect fades_in(news).first() == plain.faded_block(a, b, trial.window, 0)
   }
 }
+
+test "clicks don't pile up without limit while the other run's end is in doubt" {
+  set_time_limit(120s)
+
+  dark = encode(run_of([], 2 * decoder.hour))
+  burst = encode(run_of([(Time(1), Action.click(0))].repeat(1 << 16), 0))
+  var session = Session.new(:given(0), 1000)
+  session.feed(:a, dark)
+  session.feed(:b, burst[..4])
+  for _ in 0..max_held_in_doubt >> 16 {
+    expect session.wanted() == :b
+    session.feed(:b, burst[4..burst.size - 4] + [0x80])
+    session.catch_up(_ => {})
+  }
+
+  expect session.wanted() == :a
+  session.feed(:a, none)
+  session.catch_up(_ => {})
+  expect session.held() <= 1
+}

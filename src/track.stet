@@ -2,10 +2,10 @@
 part track_terms
 
 import ./clicks { Clicks }
-import ./decoder { Decoder }
+import ./decoder { Decoder, hour, size_before_leap }
 import ./reading {
   Reading, Run, Tag, adds_clicks, adds_later_tags, damage_is_final, has_all_before, in_order,
-  reads_apart, reads_in_parts, run_in, tag_of,
+  reads_apart, reads_in_parts, run_in, starts_with_leap, tag_of,
 }
 import ./rules { was_recording }
 import ./wire { Event, Time }
@@ -63,10 +63,12 @@ pub fn Track.quiet_until(self, from: i128, until: i128) -> i128 {
 }
 
 // Adds the events that a piece of the stream completes. If it's damaged, the run ends at the last
-// good record.
-pub fn Track.feed(edit self, edit decoder: Decoder, piece: [u8]) {
+// good record. If it's wary, it stops at a leap that's in doubt. It returns how many bytes it took.
+pub fn Track.feed(edit self, edit decoder: Decoder, piece: [u8], is_wary: Bool = false) -> Size {
   proved require @has_got(decoder.given)
-  claim Reading { ..decoder.reading(), is_damaged: fails } == (old decoder).reading().after(piece)
+  claim if succeeds { may_stop_at(result, decoder, piece, is_wary) }
+  claim Reading { ..decoder.reading(), is_damaged: fails }
+    == (old decoder).reading().after(if succeeds { piece[..result] } else { piece })
   claim @known_until == decoder.now() and @passed() == (old self).passed()
   claim if succeeds { @has_got(decoder.given) }
   claim if fails {
@@ -74,21 +76,31 @@ pub fn Track.feed(edit self, edit decoder: Decoder, piece: [u8]) {
   }
 
   @clicks.compact()
-  @decode(edit decoder, piece) catch damage {
+  size = @decode(edit decoder, piece, is_wary) catch damage {
     @known_until = decoder.now()
     @end()
     fail damage
   }
 
   @known_until = decoder.now()
+  size
+}
+
+pub spec fn may_stop_at(size: Int, decoder: Decoder, piece: [u8], is_wary: Bool) -> Bool {
+  size == piece.size
+    or (is_wary
+      and 0 <= size < piece.size
+      and starts_with_leap(decoder.reading().partial + piece[size..]))
 }
 
 // Takes clicks in bulk, and the record after them by itself. Where few clicks come in a row, it's
 // quicker to feed a stretch of records in the ordinary way.
-fn Track.decode(edit self, edit decoder: Decoder, piece: [u8]) {
+fn Track.decode(edit self, edit decoder: Decoder, piece: [u8], is_wary: Bool) -> Size {
   spec start = (old decoder).reading()
   proved require @has_got(decoder.given)
-  claim Reading { ..decoder.reading(), is_damaged: fails } == start.after(piece)
+  claim if succeeds { may_stop_at(result, decoder, piece, is_wary) }
+  claim Reading { ..decoder.reading(), is_damaged: fails }
+    == start.after(if succeeds { piece[..result] } else { piece })
   claim @has_got(decoder.given) and @passed() == (old self).passed()
 
   var at: Size = 0
@@ -106,8 +118,15 @@ fn Track.decode(edit self, edit decoder: Decoder, piece: [u8]) {
     at += 4 * count
 
     next_byte = piece.get(at) else break
+    if is_wary and decoder.doubts(piece[at..]) { break }
     is_sparse = count < 8 and not decoder.is_mid_record()
-    end = min(at + if is_sparse { 256 } else { decoder.bytes_to_finish(next_byte) }, piece.size)
+    size = if is_sparse {
+      size_before_leap(piece[at..], 256)
+    } else {
+      decoder.bytes_to_finish(next_byte)
+    }
+
+    end = min(at + size, piece.size)
     proof {
       reads_in_parts(start, piece, at, end)
       damage_is_final(start, piece, end)
@@ -116,6 +135,8 @@ fn Track.decode(edit self, edit decoder: Decoder, piece: [u8]) {
     @feed_plainly(edit decoder, piece[at..end])
     at = end
   }
+
+  at
 }
 
 // This is apart from `decode` so that its closure has a small proof of its own.
@@ -152,8 +173,8 @@ const head_size = 64
 // Room for the clicks that a track still holds when the piece is joined to it.
 const headroom = 1 << 14
 
-// Returns none unless some guess makes it all good records, from before the run's end. It reuses
-// the memory of `spare`.
+// Returns none unless some guess makes it all good records, from before the run's end, and with no
+// leap in doubt. It reuses the memory of `spare`.
 pub fn Piece.decode(bytes: [u8], take spare: Clicks) -> Piece? {
   claim if result is some(piece) { piece.bytes == bytes }
 
@@ -168,8 +189,8 @@ pub fn Piece.decode(bytes: [u8], take spare: Clicks) -> Piece? {
 
       track = Track { clicks: take track.clicks }
       track.clicks.reset(headroom, bytes.size / 4)
-      track.decode(edit decoder, bytes[head.size..]) catch _ { continue }
-      if not track.has_ended {
+      size = track.decode(edit decoder, bytes[head.size..], is_wary: true) catch _ { continue }
+      if head.size + size == bytes.size and not track.has_ended {
         return Piece { head, after_head, after_all: decoder, track, bytes: proof_only(bytes) }
       }
     }
@@ -178,8 +199,8 @@ pub fn Piece.decode(bytes: [u8], take spare: Clicks) -> Piece? {
   none
 }
 
-// Does what `feed` would with the piece's bytes. If its guess was wrong, returns false and changes
-// nothing.
+// Does what `feed` would with the piece's bytes. If its guess was wrong, or its head may have a
+// leap in doubt, returns false and changes nothing.
 pub fn Track.join(edit self, edit decoder: Decoder, take piece: Piece) -> Bool {
   spec start = (old decoder).reading()
   proved require @has_got(decoder.given)
@@ -201,6 +222,7 @@ pub fn Track.join(edit self, edit decoder: Decoder, take piece: Piece) -> Bool {
   }
 
   if not probe.is_like(piece.after_head) { return false }
+  if probe.epoch - decoder.epoch > hour and not piece.after_all.is_past_doubt() { return false }
 
   proof {
     reads_apart(probe.reading(), piece.bytes[piece.head.size..])
