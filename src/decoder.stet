@@ -91,11 +91,28 @@ pub fn Decoder.now(self) -> Time { later(@epoch, max(@last_rank, 0) / 16) }
 // Calls visit for each event that the piece completes. A decoder that has failed mustn't be fed
 // again.
 pub inline fn Decoder.feed(edit self, piece: [u8], visit: fn(Event)) {
-  spec start = (old self).reading()
-
   // It gives just the events that the format says, each with its exact time, its kind and its
   // detector, and fails at just the first record that the format doesn't allow.
-  claim Reading { ..@reading(), is_damaged: fails } == start.after(piece)
+  claim Reading { ..@reading(), is_damaged: fails } == (old self).reading().after(piece)
+
+  _ = @feed_some(piece, false, visit)
+}
+
+// Like feed, but it can stop before any leap after the first record. Returns how many bytes it
+// took.
+pub inline fn Decoder.feed_some(
+  edit self,
+  piece: [u8],
+  stops_at_leap: Bool,
+  visit: fn(Event),
+) -> Size {
+  spec start = (old self).reading()
+  claim if succeeds {
+    result == piece.size or (stops_at_leap and result < piece.size)
+  }
+
+  claim Reading { ..@reading(), is_damaged: fails }
+    == start.after(if succeeds { piece[..result] } else { piece })
 
   var at: Size = 0
   if @partial.first() is some(first_byte) {
@@ -103,7 +120,7 @@ pub inline fn Decoder.feed(edit self, piece: [u8], visit: fn(Event)) {
     if at > piece.size {
       proof if piece.size > 0 { reads_a_record(start, piece) }
       @partial.extend(piece)
-      return
+      return piece.size
     }
 
     proof {
@@ -124,6 +141,7 @@ pub inline fn Decoder.feed(edit self, piece: [u8], visit: fn(Event)) {
     if at == piece.size { break }
     size = wire.record_size(piece[at])
     if size > piece.size - at { break }
+    if stops_at_leap and at > 0 and is_leap(piece[at..]) { return at }
 
     proof {
       reads_a_record(@reading(), piece[at..at + size])
@@ -141,6 +159,7 @@ pub inline fn Decoder.feed(edit self, piece: [u8], visit: fn(Event)) {
   }
 
   @partial.extend(piece[at..])
+  piece.size
 }
 
 // A quicker way to feed clicks, which are nearly all of a stream. It takes as many good ones as

@@ -26,19 +26,6 @@ pub fn Decoder.doubts(self, bytes: [u8]) -> Bool {
 // Whether it has read enough good records since it restarted to clear a leap from before that.
 pub fn Decoder.is_past_doubt(self) -> Bool { @offset > bytes_in_doubt }
 
-// How many bytes the first records take up, as far as the next leap after the first, or about
-// `enough`.
-pub fn size_before_leap(bytes: [u8], enough: Size) -> Size {
-  claim result <= bytes.size
-
-  var at: Size = 0
-  while at < min(enough, bytes.size) and (at == 0 or not is_leap(bytes[at..])) {
-    at += wire.record_size(bytes[at])
-  }
-
-  min(at, bytes.size)
-}
-
 inline fn is_leap(bytes: [u8]) -> Bool {
   claim result == starts_with_leap(bytes)
 

@@ -2,7 +2,7 @@
 part track_terms
 
 import ./clicks { Clicks }
-import ./decoder { Decoder, hour, size_before_leap }
+import ./decoder { Decoder, hour }
 import ./reading {
   Reading, Run, Tag, adds_clicks, adds_later_tags, damage_is_final, has_all_before, in_order,
   reads_apart, reads_in_parts, run_in, starts_with_leap, tag_of,
@@ -120,32 +120,29 @@ fn Track.decode(edit self, edit decoder: Decoder, piece: [u8], is_wary: Bool) ->
     next_byte = piece.get(at) else break
     if is_wary and decoder.doubts(piece[at..]) { break }
     is_sparse = count < 8 and not decoder.is_mid_record()
-    size = if is_sparse {
-      size_before_leap(piece[at..], 256)
-    } else {
-      decoder.bytes_to_finish(next_byte)
-    }
-
-    end = min(at + size, piece.size)
+    end = min(at + if is_sparse { 256 } else { decoder.bytes_to_finish(next_byte) }, piece.size)
     proof {
       reads_in_parts(start, piece, at, end)
       damage_is_final(start, piece, end)
     }
 
-    @feed_plainly(edit decoder, piece[at..end])
-    at = end
+    size = @feed_plainly(edit decoder, piece[at..end])
+    proof reads_in_parts(start, piece, at, at + size)
+    at += size
   }
 
   at
 }
 
 // This is apart from `decode` so that its closure has a small proof of its own.
-inline fn Track.feed_plainly(edit self, edit decoder: Decoder, bytes: [u8]) {
+inline fn Track.feed_plainly(edit self, edit decoder: Decoder, bytes: [u8]) -> Size {
   proved require @has_got(decoder.given)
-  claim Reading { ..decoder.reading(), is_damaged: fails } == (old decoder).reading().after(bytes)
+  claim if succeeds { result <= bytes.size }
+  claim Reading { ..decoder.reading(), is_damaged: fails }
+    == (old decoder).reading().after(if succeeds { bytes[..result] } else { bytes })
   claim @has_got(decoder.given) and @passed() == (old self).passed()
 
-  decoder.feed(bytes, event => {
+  decoder.feed_some(bytes, true, event => {
     invariant @has_got(decoder.given) and @passed() == (old self).passed()
 
     @add(event)
