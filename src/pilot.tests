@@ -354,3 +354,16 @@ test "earlier pairs that a wandering rate took off the line have their time skip
   expect 2 * second < start < 18 * second and usable_time <= 20 * second - start
   expect i128(outcome.pairs()) * second > 950 * usable_time
 }
+
+test "a delay that's found has pairs even in a window of a picosecond" {
+  var found = 0
+  for seed in 0..200 {
+    jitter = Span { picos: [0, 200][seed % 2] }
+    settings = Settings { seed, jitter, losses: 0, duration: Span { picos: step_length / 10 } }
+    outcome = measure(Session.new(auto, 0), simulated(settings, :a), simulated(settings, :b))
+    expect outcome.counts is none or outcome.pairs() > 0
+    found += Int(outcome.counts is not none)
+  }
+
+  expect found >= 100
+}

@@ -5,13 +5,14 @@
 import ./bins
 import ./clicks { Clicks }
 import ./clock { DriftClock }
-import ./differences { Sample }
+import ./differences { Lags, Sample }
 import ./drift { Parts, ppb }
 import ./finder { default_max_sample_size, sample_end }
 import ./fit { Fit }
 import ./histogram { Histogram, Peak, Search }
 import ./lags { Line, rate_of, slope_of }
 import ./pairing { Width }
+import ./span { Picos }
 import ./sweep { Limits, steps_to_gather }
 import ./track { Track }
 import ./wire { Time }
@@ -177,7 +178,7 @@ fn Attempt.lock(edit self, end: i128) -> Lock? {
   held = Sample.all(b.clicks)
   whole = kept.extended_back(a, held, edit @steps)
   start_rate = try @search.rate_for(whole)
-  delay = try lags.picos_of((whole.line.lag - slope_of(start_rate) * F64(whole.line.at)).round())
+  delay = try @delay_for(whole, DriftClock.new(start_rate))
   too_far = max(F64(@width), kept.width) / 2.0
   strayed = kept.strays_until(a, held, b.time_at(b.from), whole.line, too_far, edit @steps)
   Lock {
@@ -188,6 +189,15 @@ fn Attempt.lock(edit self, end: i128) -> Lock? {
     from: Time(strayed else 0),
     until: end + lookahead,
   }
+}
+
+// The delay that puts this clock on a fit's line, if its window has any differences.
+fn Attempt.delay_for(self, fitted: Fit, clock: DriftClock) -> Picos? {
+  time = Time(fitted.line.at.clamp(fitted.from, fitted.until))
+  delay = try lags.picos_of((fitted.line.lag - F64(time - clock.at(time))).round())
+  corrected = corrected_times(Sample.all(@b.clicks).between(fitted.from, fitted.until), clock)
+  window = Lags { lowest: delay - @width, span: 2 * @width + 1 }
+  if differences.clicks_involved(@a, Sample.all(corrected), window) > 0 { delay } else { none }
 }
 
 // If there are several peaks, the fit may not be to the pairs that are in this one's window.
