@@ -80,3 +80,12 @@ test "a followed file's end stays in doubt until the other run ends, and no long
     expect counter.stdout().starts_with("usable time: {usable_time} s\n")
   })
 }
+
+test "a file that isn't a stream has no running totals" with scenarios {
+  with_files("not a stream", [], () => {
+    result = run_command("count a b --delay 0ps --every 10ms")
+    expect result.exit_code == 1 and result.stderr.contains("begin")
+    expect result.stdout.starts_with("usable time: 0 s\npairs: 0\n")
+    expect result.stdout == run_command("count b b --delay 0ps").stdout
+  })
+}

@@ -46,3 +46,16 @@ for options in '' '--every 7ms'; do
   test "$(wc -l < files.err)" = 1
   grep -q '^tagmatch: pairs faded between 0.6 s and 0.8 s: ' files.err
 done
+
+# A dropped byte that makes a rollover of 107 days. The run is cut off before that.
+expected_code=1
+simulate
+{ head -c 4000043 a.tags; tail -c +4000045 a.tags; } > dropped.tags
+head -c 4000046 dropped.tags > cut.tags
+mv dropped.tags a.tags
+same
+grep -q '^usable time: 0.495410036076 s$' files.out
+same --every 10ms
+test "$(wc -l < files.err)" = 1
+grep -q 'a.tags: byte 4000056: ' files.err
+"$PROGRAM" count cut.tags b.tags --every 10ms 2> cut.err | diff files.out -
