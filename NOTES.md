@@ -1,10 +1,7 @@
 # Notes
 
 ## Open questions
-- Should the search for the delay use a click that `--offset` moves to before its run's start or
-  past its end? Here it doesn't. It does use one that's moved into a loss.
-- If `--offset` leaves two of B's clicks 1 ps apart, and `--drift` then makes their times one, which
-  is first? Here it's the one that was earlier after `--offset`, even if it was sent second.
+None.
 
 ## Rules that must always hold
 1. No click belongs to more than one pair.
@@ -89,4 +86,9 @@
   station's `clicks`. One that it moves right across a loss is usable.
 - A known `--drift` above zero rounds a time of -1 ps up to 0, so a click of B's that's moved there
   is in the run. `--drift auto` corrects only the times from 0 on.
+- The search for the delay doesn't use a click that `--offset` moves out of its run. It does use one
+  that's moved into a loss.
+- If `--drift` makes two moved times one, the click with the earlier moved time is first.
+- Time that `--drift auto` skips because its pairs bent away gets the same warning and the same line
+  as time in which no peak stood out.
 - If `--offset` is given more than once, its lists are joined.

@@ -172,10 +172,26 @@ second. Each figure held for all of the seeds that were tried, which were 8, or 
 | 1000 | 1,000,000 | none | 15 s | 0.5 s | 30 s |
 | 1000 | 1,000,000 | 1ppb | 5 s | 0.25 s | 20 s |
 
-- Once the pairs are out of its reach, it doesn't search afresh. The warning below is then the sign.
-- The delay is the lag at time 0, so it's less exact if the pairs begin late: perhaps by 10 ns after
-  4 s. The rate makes up for that. But if the rate has wandered meanwhile, the delay may need a
-  wider `--range`. And clocks that are already over 20 ms apart when the pairs begin may be missed.
+The delay is the lag at time 0, so it's less exact if the pairs begin late: perhaps by 10 ns after
+4 s. The rate makes up for that. But if the rate has wandered meanwhile, the delay may need a wider
+`--range`. And clocks that are already over 20 ms apart when the pairs begin may be missed.
+
+### Where `auto` can still lose pairs
+
+In each of these, the time still counts as usable, and the warning below may be the only sign.
+
+- **Beyond the limits above.** Once the pairs are out of its reach, it doesn't search afresh.
+- **A sudden change of rate.** At 20,000 pairs a second, it follows a step of 100ppb, but may never
+  find the pairs again after one of 1ppm.
+- **Before the sample that it found the line in.** It may miss pairs there that hardly stand out
+  from chance, such as 1 a second among 30,000 clicks, though it kept 3 a second. If the rate has
+  wandered, it may also miss those from before a gap, or from when the link was much weaker.
+- **A second peak,** until `--offset` removes it. It's then slower to follow a change of rate, so the
+  limits above may not hold, and after a long gap it may take up the other peak. With wide bins it
+  may start on the lower one, and of two that only just fit in the window it may keep only one.
+- **A window that's narrower than the peak.** On a weak link, the corrected clock is unsteady enough
+  to lose a tenth of what that window would hold, or more if there's a second peak too.
+- **A pulsed source.** After a gap in which the rate has changed, it may take up another pulse's peak.
 
 ## When the pairs fade
 
@@ -216,6 +232,10 @@ No warning doesn't mean that no pairs were lost. The rule can miss:
   64 bytes before the first bad record, still lengthens the run and may add usable time.
 - Without `--drift`, the clocks have to agree. If B's is fast by 10 parts in a billion, the first
   example gives a ninth of its pairs.
+- The first peak that stands out sets the delay for good. Stray clicks that both stations see before
+  the source is on, as from electrical pickup, can make one, and nearly all pairs are then missed.
+- A pulsed source has other peaks, from photons of different pulses. If only one of those is within
+  `--range`, it's taken for the delay, and its chance pairs are counted with no warning.
 - The search never adds up more than about a million clicks of the busier station. So a very weak
   link, such as 150 pairs a second among 10 million clicks, needs `--delay`, however long the run.
 
@@ -231,7 +251,8 @@ with the files in the system's cache:
 | 10 s of a weak link, with `--range 500us` | 20 million | 0.13 s | 18 MB | 0.4 s, 18 MB |
 
 With only AVX2, the first takes twice as long. Memory doesn't grow with the length of a run, but a
-very wide window has to hold the clicks that are waiting in it. A search that finds no delay took
+very wide window has to hold the clicks that are waiting in it, and up to about 4 million may wait for
+a stream that ends just after an hour's rollover. A search that finds no delay took
 13 MB, or 45 MB at the widest range, and up to 80 MB with wide bins or only a few thousand clicks a
 second.
 
@@ -255,15 +276,17 @@ what has to be found in two runs, and the claim on `Session.counts` ties the pro
 
 The counts are proved for the delay and the rates that `count` uses. Nothing proves that it finds the
 right ones, or how much time it skips while it searches. With a wrong delay or rate, every rule below
-still holds, and yet nearly all of the true pairs may be missed. REVIEWS.md has runs where
-`--drift auto` does that.
+still holds, and yet nearly all of the true pairs may be missed. The limits above say where that's
+known to happen.
 
 - **Decoding.** Each record gives one event, in order, with its exact time, its kind and its
   detector, after any number of rollovers. That holds for a piece of a file that's decoded out of
   order too.
 - **Damage.** A stream is refused just when it breaks the format or stops before its end record, and
-  its run then ends at the last good record. `count` and `dump` exit with 0 only if neither
-  happened. The format has no checksum, so a changed byte that leaves good records isn't noticed.
+  `count` and `dump` exit with 0 only if neither happened. Its run then ends at the last good record,
+  or, only if it has a bad one, just before a rollover of over an hour. Which of those it is, by the
+  rule of 64 bytes, is only tested. The format has no checksum, so a changed byte that leaves good
+  records isn't noticed.
 - **The counts.** The final pairs by detector, usable time and usable clicks are exactly those of
   the two whole runs, however they were cut into batches. In those counts:
   - No click is in two pairs.
@@ -310,7 +333,12 @@ If one of these fails, the program stops.
   the rule gives, whatever the reads, the cores and `--every`.
 - Finding the delay, and how much time the search skips. The histogram and its peak are compared
   with a plain version's. On generated runs, unrelated stations have to give no delay, and related
-  ones have to give nearly the pairs that the true delay does.
+  ones have to give nearly the pairs that the true delay does. With unequal cables, a delay has to
+  give at least 80% of what one of the true ones does.
+- That `--drift auto` keeps nearly all the pairs of steady clocks, on generated runs with early
+  losses, a second peak or a source that comes on late.
+- Where a long rollover cuts a damaged run off. On generated streams it has to be just where a plain
+  version of the rule says, whatever the reads and the cores.
 - Which rates `--drift auto` chooses, and that neither they nor the counts depend on the reads, the
   cores or `--every`. slow/drift_speed.sh, which the gate doesn't run, checks the limits on time.
 - That with `--offset`, the delay, `auto`'s rates and the warning are those of streams that had the

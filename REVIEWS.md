@@ -1,5 +1,7 @@
 # Reviews
 
+Bugs 1 to 5 below have since been fixed, and README.md names the gaps as limits.
+
 ## 2027-01-07, at 0ca3856
 
 Two bugs, both in `--drift auto`. None was found in `--offset`, or in counting with a given delay
