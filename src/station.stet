@@ -168,7 +168,6 @@ fn Station.close(edit self) {
   claim @counted == old @counted and @doubted == old @doubted
 
   proof reads_more(@counted, [])
-  proof if @shifter is some(shifter) { stays_shifted(shifter, @shifted()) }
   proof if @corrector is some(corrector) { stays_filled(corrector, @track) }
   @is_open = false
   edit shifted = if edit @corrector is some(corrector) { corrector.raw } else { @track }
