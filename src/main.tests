@@ -156,3 +156,23 @@ test "the advice names the options that could help, and that may be given togeth
     expect result.stderr.ends_with("tagmatch: no delay within 1us of zero stands out. {advice}\n")
   })
 }
+
+test "dump refuses a file that isn't a stream, and an empty one" with scenarios {
+  (name, problem) = each(("a", "begin"), ("-", "stops"))
+  scenarios.run(main, autostart: false, files: [("a", "not a stream")], () => {
+    result = run_command("dump {name}", input: "")
+    expect result.exit_code == 1 and result.stdout == "" and result.stderr.contains(problem)
+  })
+}
+
+test "a refusal says what's wrong with the command line" with scenarios {
+  (arguments, problem) = each(
+    ("- -", "standard"),
+    ("a b --bin 1ps --range 8000001ps", "--range"),
+    ("a b --offset B2=1ns --offset B2=1ns", "twice"),
+  )
+  scenarios.run(main, autostart: false, files: [("a", []), ("b", [])], () => {
+    result = run_command("count {arguments}")
+    expect result.exit_code == 2 and result.stdout == "" and result.stderr.contains(problem)
+  })
+}

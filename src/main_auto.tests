@@ -171,3 +171,54 @@ test "a weak link that gets brighter keeps its earlier pairs" with scenarios {
 
   with_brightened_run(settings, 10, 20 * second, () => { _ = count(1245 * 99 / 100) })
 }
+
+// The last two tests hold the search and the pilot to their exact answers, so that tidying them
+// can't change a digit unnoticed. A change that's meant to find other rates has to update them.
+
+test "a late source on a wandering clock has just this delay and skipped time" with scenarios {
+  set_time_limit(120s)
+
+  expected = """
+    delay: 2.99983371ms (peak 69, runner-up 6)
+    drift: 48.246962ppb
+    skipped while searching: 17.018382963075 s
+    usable time: 2.978617036937 s
+    pairs: 3031
+
+    """
+  settings = Settings {
+    pairs: 1000,
+    noise: 20_000,
+    losses: 0,
+    duration: Span { picos: 20 * second },
+    delay: Span { picos: 3_000_000_000 },
+    drift: Drift { parts: 30 * ppb },
+    drift_to: Drift { parts: 50 * ppb },
+  }
+
+  with_brightened_run(settings, 0, 2 * second, () => {
+    result = run_command("count a b --range 5ms --bin 1ns --drift auto")
+    expect result.exit_code == 0 and result.stdout.starts_with(expected)
+    expect result.stderr == "tagmatch: no delay stands out yet, so time is being skipped\n"
+  })
+}
+
+test "a wandering clock with offsets has just these rates and totals" with scenarios {
+  settings = Settings {
+    ..modest,
+    duration: Span { picos: 2 * second },
+    drift: Drift { parts: -3 * ppm },
+    drift_to: Drift { parts: -2900 * ppb },
+  }
+
+  with_run(settings, () => {
+    expect count(39_123, "--every 1s --offset A1=100ps,B2=-100ps")[..6] == [
+      "delay: 123.454ns (peak 456, runner-up 2)",
+      "drift: -2.99914655ppm",
+      "at 1 s: 19623 pairs in 0.983999999995 s usable, drift -2.948343834ppm",
+      "at 2 s: 39123 pairs in 1.955802603829 s usable, drift -2.90091609ppm",
+      "usable time: 1.955802603829 s",
+      "pairs: 39123",
+    ]
+  })
+}

@@ -66,6 +66,22 @@ test "the cut takes over an hour of rollovers, and a bad record within 64 bytes"
   })
 }
 
+test "of two long rollovers, the cut is before the first that's near the damage" with scenarios {
+  (good_bytes, run) = each(
+    (54, "0.00000002"),
+    (55, "3600.000248446976"),
+    (59, "3600.000248446976"),
+    (60, "7200.016603021312"),
+  )
+  second_rollover = stream_with_rollovers(13_411_046).last_items(5).list()
+  a = stream_with_rollovers(13_411_046) + second_rollover + [u8(0x80)].repeat(good_bytes) + [0xA0]
+  with_files(a, short_b, () => {
+    result = run_command("count a b --delay 0ps")
+    expect result.exit_code == 1 and result.stdout.contains("\npairs: 1\n")
+    expect result.stdout.lines().any(line => line.words().list().starts_with(["A", run, "s"]))
+  })
+}
+
 const ends_after_an_hour = stream_with_rollovers(13_411_046) + [0x20, 0, 0, 0]
 
 test "a followed file's end stays in doubt until the other run ends, and no longer" with scenarios {
