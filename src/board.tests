@@ -1,12 +1,13 @@
 import random
 import ./clicks { Clicks }
 import ./decoder { Damage }
+import ./drift
 import ./helpers { any_long_trial, any_offsets, any_trial, decode, encode }
+import ./leaps
 import ./matcher { Counts }
 import ./offsets { no_offsets }
 import ./pace { Start }
 import ./session { Interval }
-import ./drift
 
 data Outcome { news: List<News>, counts: Counts?, damage: List<Text>, totals: List<i128> }
 
@@ -107,7 +108,7 @@ test "cores that finish in any order give what reading in order does, even with 
 
     (outcome, offsets) = share(session, a, b, edit rng)
     expect outcome == expected
-    if seed % 5 != 0 and trial.window.width <= 1 and length < decoder.hour {
+    if seed % 5 != 0 and trial.window.width <= 1 and length < leaps.hour {
       bytes_shared += offsets.a + offsets.b
       bytes_in_all += a.size + b.size
     }

@@ -1,12 +1,11 @@
 // Turns a station's bytes into events with full times, from pieces that may end anywhere.
 must only panic explicitly
 
-part leaps, proofs/decoder
+part proofs/decoder
 
 import masks
 import ./reading {
-  Phase, Reading, Tag, damage_is_final, reads_a_record, reads_in_parts, starts_with_leap, tag_at,
-  tag_of,
+  Phase, Reading, Tag, damage_is_final, reads_a_record, reads_in_parts, tag_at, tag_of,
 }
 import ./wire { Event, Kind, Time }
 
@@ -34,8 +33,8 @@ pub type Decoder {
   phase: Phase = :unstarted,
   pub readonly epoch: Time = 0,  // The time of the latest rollover.
   last_rank: Rank = -1,
-  offset: Int = 0,  // How many bytes the good records have taken up.
-  partial: List<u8> = [],  // The start of a record whose other bytes are still to come.
+  pub readonly offset: Int = 0,  // How many bytes the good records have taken up.
+  pub readonly partial: List<u8> = [],  // The start of a record whose other bytes are to come.
   pub readonly given: ProofOnly<List<Tag>> = proof_only([]),  // The events so far.
 }
   claim @partial.is_empty() or @partial.size < wire.record_size(@partial[0])
@@ -95,20 +94,20 @@ pub inline fn Decoder.feed(edit self, piece: [u8], visit: fn(Event)) {
   // detector, and fails at just the first record that the format doesn't allow.
   claim Reading { ..@reading(), is_damaged: fails } == (old self).reading().after(piece)
 
-  _ = @feed_some(piece, false, visit)
+  _ = @feed_until(piece, _ => false, visit)
 }
 
-// Like feed, but it can stop before any leap after the first record. Returns how many bytes it
-// took.
-pub inline fn Decoder.feed_some(
+// Like feed, but stops if `is_stop` accepts the bytes from some record on, and returns how many it
+// took. It doesn't ask about a click, or about the first record, so it always gets somewhere.
+pub inline fn Decoder.feed_until(
   edit self,
   piece: [u8],
-  stops_at_leap: Bool,
+  is_stop: pure fn([u8]) -> Bool,
   visit: fn(Event),
 ) -> Size {
   spec start = (old self).reading()
   claim if succeeds {
-    result == piece.size or (stops_at_leap and result < piece.size)
+    result == piece.size or (result < piece.size and is_stop(piece[result..]))
   }
 
   claim Reading { ..@reading(), is_damaged: fails }
@@ -141,7 +140,7 @@ pub inline fn Decoder.feed_some(
     if at == piece.size { break }
     size = wire.record_size(piece[at])
     if size > piece.size - at { break }
-    if stops_at_leap and at > 0 and is_leap(piece[at..]) { return at }
+    if at > 0 and is_stop(piece[at..]) { return at }
 
     proof {
       reads_a_record(@reading(), piece[at..at + size])
@@ -374,7 +373,8 @@ fn kind_of(code: u8) -> Kind? {
   :click(try wire.Detector.of(Int(code) - wire.first_click_code))
 }
 
-fn rollover_count(record: [u8]) -> Int? {
+// Returns none if the record isn't a rollover.
+pub fn rollover_count(record: [u8]) -> Int? {
   require record.size > 0, record.size == wire.record_size(record[0])
 
   code = record[0] / 16

@@ -1,6 +1,6 @@
 import random
 import ./decoder { Decoder }
-import ./helpers { Action, decode, encode, offsets_by, run_of, simulated, with_cables }
+import ./helpers { Action, decode, encode, feed_whole, offsets_by, run_of, simulated, with_cables }
 import ./pairing { Window }
 import ./plain
 import ./simulator { Settings }
@@ -11,7 +11,7 @@ const width = 1000
 
 fn track_of(bytes: [u8]) -> Track {
   var track = Track.new(), decoder = Decoder.new()
-  _ = track.feed(edit decoder, bytes)
+  feed_whole(edit track, edit decoder, bytes)
   track
 }
 

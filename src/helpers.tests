@@ -27,9 +27,15 @@ pub fn simulated(settings: Settings, side: Side) -> List<u8> {
   bytes
 }
 
+// Gives a track all of these bytes, even those from a leap that's in doubt.
+pub fn feed_whole(edit track: Track, edit decoder: Decoder, bytes: [u8]) {
+  taken = track.feed(edit decoder, bytes)
+  track.feed_all(edit decoder, bytes[taken..])
+}
+
 pub fn simulated_track(settings: Settings, side: Side) -> Track {
   var track = Track.new(), decoder = Decoder.new()
-  _ = track.feed(edit decoder, simulated(settings, side))
+  feed_whole(edit track, edit decoder, simulated(settings, side))
   track
 }
 

@@ -1,6 +1,6 @@
 import random
 import ./decoder { Decoder }
-import ./helpers { Action, encode, run_of }
+import ./helpers { Action, encode, feed_whole, run_of }
 import ./model
 import ./wire { Detector, Event }
 
@@ -16,8 +16,8 @@ fn counts_of(
   var b = Track.new(), b_decoder = Decoder.new(), b_bytes = encode(b_run)
   var matcher = Matcher.new(window, start), rng = random.new(seed)
   while not (a.has_ended and b.has_ended) {
-    _ = a.feed(edit a_decoder, take_some(edit a_bytes, rng.below(20)))
-    _ = b.feed(edit b_decoder, take_some(edit b_bytes, rng.below(20)))
+    feed_whole(edit a, edit a_decoder, take_some(edit a_bytes, rng.below(20)))
+    feed_whole(edit b, edit b_decoder, take_some(edit b_bytes, rng.below(20)))
     matcher.advance(edit a, edit b, matcher.horizon(a, b))
   }
 
@@ -89,9 +89,13 @@ fn after(silence: Time, run: [Event]) -> List<Event> {
 test "clicks aren't kept while the other station is silent, losing data or finished" {
   notice: List<u8> = each([], [0x10, 0, 0, 0], [0x20, 0, 0, 0])
   var a = Track.new(), a_decoder = Decoder.new(), b = Track.new(), b_decoder = Decoder.new()
-  _ = a.feed(edit a_decoder, concat([wire.start_record, notice]))
-  if not a.has_ended { _ = a.feed(edit a_decoder, [0x80]) }
-  _ = b.feed(edit b_decoder, encode(run_of([(Time(10), Action.click(0))].repeat(1000), 0)[..1000]))
+  feed_whole(edit a, edit a_decoder, concat([wire.start_record, notice]))
+  if not a.has_ended { feed_whole(edit a, edit a_decoder, [0x80]) }
+  feed_whole(
+    edit b,
+    edit b_decoder,
+    encode(run_of([(Time(10), Action.click(0))].repeat(1000), 0)[..1000]),
+  )
 
   var matcher = Matcher.new(Window { delay: 0, width: 20 }, 0)
   matcher.advance(edit a, edit b, matcher.horizon(a, b))

@@ -1,7 +1,7 @@
 import random
 import ./decoder { Decoder }
 import ./drift { Drift, ppb, ppm }
-import ./helpers { decode, encode, simulated, simulated_track }
+import ./helpers { decode, encode, feed_whole, simulated, simulated_track }
 import ./simulator { Settings }
 import ./span { Span }
 import ./wire { Event }
@@ -60,7 +60,7 @@ test "wide bins, and ranges from zero to the widest, give the same lock" {
 
 fn track_of(run: [Event]) -> Track {
   var track = Track.new(), decoder = Decoder.new()
-  _ = track.feed(edit decoder, encode(run))
+  feed_whole(edit track, edit decoder, encode(run))
   track
 }
 

@@ -1,9 +1,9 @@
 import ./decoder { Decoder }
-import ./helpers { Action, encode, run_of }
+import ./helpers { Action, encode, feed_whole, run_of }
 
 fn track_of(steps: [(Time, Action)]) -> Track {
   var track = Track.new(), decoder = Decoder.new()
-  _ = track.feed(edit decoder, encode(run_of(steps, 0)))
+  feed_whole(edit track, edit decoder, encode(run_of(steps, 0)))
   track
 }
 

@@ -6,25 +6,22 @@ import ./clicks { Clicks }
 import ./clock { DriftClock }
 import ./correction { Correction, are_joined }
 import ./corrector { Corrector, stays_filled }
-import ./decoder { Decoder }
 import ./drift { Parts }
 import ./fading { Fade, Watch, tenth }
 import ./finder { Finder }
 import ./histogram { Peak, Search }
+import ./leaps { Intake }
 import ./matcher { Counts, Matcher, lost_time_adds_nothing, starts_from_zero }
 import ./offsets { Offsets, no_offsets }
 import ./pairing { Width, Window }
 import ./pilot { Pilot }
 import ./rate_finder { RateFinder, RateSearch }
-import ./reading {
-  Reading, Run, has_all_before, reads_in_order, reads_on, run_in, splits_in_order,
-  splits_later_tags, starts_with_leap,
-}
+import ./reading { Reading, Run }
 import ./rules { Measurement }
 import ./shifter { Shifter, stays_shifted }
 import ./shifting { Shifting }
 import ./span { Picos }
-import ./track { Piece, Track, may_stop_at }
+import ./track { Piece, Track }
 import ./wire { Side, Time }
 
 pub type Delay = given(Picos) | unknown(Search) | unknown_with_rate(RateSearch)
@@ -138,7 +135,7 @@ spec fn Session.has_read(self, earlier: Session, side: Side, bytes: [u8]) -> Boo
     and if side is :a { identical(@b, earlier.b) } else { identical(@a, earlier.a) }
 }
 
-pub spec fn Session.is_open(self, side: Side) -> Bool { @station(side).is_open }
+pub spec fn Session.is_open(self, side: Side) -> Bool { @station(side).intake.is_open }
 
 // Clicks are moved by their detectors' offsets. If B's clock has a known rate, its times are then
 // corrected for that.
@@ -233,7 +230,7 @@ pub fn Session.wanted(self) -> Side? {
     (false, false) => if @time_reached(:a) <= @time_reached(:b) { :a } else { :b }
     (false, true) => :a
     (true, false) => :b
-    (true, true) => if @a.is_open { :a } else if @b.is_open { :b } else { none }
+    (true, true) => if @a.intake.is_open { :a } else if @b.intake.is_open { :b } else { none }
   }
 }
 
@@ -243,12 +240,13 @@ const max_held_in_doubt = 1 << 22
 
 fn Session.can_wait(self, station: Station) -> Bool {
   station.decoded().has_ended
-    or (station.has_sent_end and max(@held(), @b.shifted().held()) < max_held_in_doubt)
+    or (station.intake.has_sent_end and max(@held(), @b.shifted().held()) < max_held_in_doubt)
 }
 
 // Whether any more bytes could only be damage.
 pub fn Session.has_both_ends(self) -> Bool {
-  (@a.has_sent_end or not @a.is_open) and (@b.has_sent_end or not @b.is_open)
+  (@a.intake.has_sent_end or not @a.intake.is_open)
+    and (@b.intake.has_sent_end or not @b.intake.is_open)
 }
 
 // Takes a stream's next piece, or none at its end. If that shows damage, the station's run ends at
@@ -400,8 +398,8 @@ pub fn Session.can_be_shared(self) -> Bool {
     and @a.shifter is none
     and @b.shifter is none
     and @b.corrector is none
-    and @a.doubted.is_empty()
-    and @b.doubted.is_empty()
+    and not @a.intake.is_holding_back()
+    and not @b.intake.is_holding_back()
     and not @a.track.has_ended
     and not @b.track.has_ended
 }

@@ -427,7 +427,7 @@ test "with offsets, the warning is the plain version's for the new times" {
 test "clicks don't pile up without limit while the other run's end is in doubt" {
   set_time_limit(120s)
 
-  dark = encode(run_of([], 2 * decoder.hour))
+  dark = encode(run_of([], 2 * leaps.hour))
   burst = encode(run_of([(Time(1), Action.click(0))].repeat(1 << 16), 0))
   var session = Session.new(:given(0), 1000)
   session.feed(:a, dark)

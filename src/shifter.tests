@@ -1,6 +1,6 @@
 import random
 import ./decoder { Decoder }
-import ./helpers { any_offsets, any_trial, encode, run_of, times_of }
+import ./helpers { any_offsets, any_trial, encode, feed_whole, run_of, times_of }
 import ./offsets { max_offset }
 import ./plain
 import ./wire { Event }
@@ -29,7 +29,7 @@ test "each click moves by its own detector's offset, and nothing else moves" {
 
     var shifter = Shifter.new(offsets, 0), track = Track.new(), decoder = Decoder.new()
     for piece in encode(run).chunks([3, 101, 1 << 16][seed % 3]) {
-      _ = shifter.raw.feed(edit decoder, piece)
+      feed_whole(edit shifter.raw, edit decoder, piece)
       shifter.advance(edit track)
       expect track.known_until >= shifter.raw.known_until - max_offset
       expect track.clicks.size()
@@ -45,7 +45,7 @@ test "each click moves by its own detector's offset, and nothing else moves" {
 test "a run that's cut short keeps the clicks that aren't moved past its last record" {
   run = run_of([(100, :click(0)), (1, :click(0)), (9, :click(1))], 0)
   var shifter = Shifter.new([-10, 0, 0, 0], 0), track = Track.new(), decoder = Decoder.new()
-  _ = shifter.raw.feed(edit decoder, encode(run[..3]))
+  feed_whole(edit shifter.raw, edit decoder, encode(run[..3]))
   shifter.advance(edit track)
   shifter.raw.end()
   shifter.advance(edit track)

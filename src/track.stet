@@ -2,7 +2,8 @@
 part track_terms
 
 import ./clicks { Clicks }
-import ./decoder { Decoder, hour }
+import ./decoder { Decoder }
+import ./leaps
 import ./reading {
   Reading, Run, Tag, adds_clicks, adds_later_tags, damage_is_final, has_all_before, in_order,
   reads_apart, reads_in_parts, run_in, starts_with_leap, tag_of,
@@ -63,10 +64,10 @@ pub fn Track.quiet_until(self, from: i128, until: i128) -> i128 {
 }
 
 // Adds the events that a piece of the stream completes. If it's damaged, the run ends at the last
-// good record. If it's wary, it stops at a leap that's in doubt. It returns how many bytes it took.
-pub fn Track.feed(edit self, edit decoder: Decoder, piece: [u8], is_wary: Bool = false) -> Size {
+// good record. It stops before a leap that's in doubt, and returns how many bytes it took.
+pub fn Track.feed(edit self, edit decoder: Decoder, piece: [u8]) -> Size {
   proved require @has_got(decoder.given)
-  claim if succeeds { may_stop_at(result, decoder, piece, is_wary) }
+  claim if succeeds { may_stop_at(result, decoder, piece) }
   claim Reading { ..decoder.reading(), is_damaged: fails }
     == (old decoder).reading().after(if succeeds { piece[..result] } else { piece })
   claim @known_until == decoder.now() and @passed() == (old self).passed()
@@ -76,7 +77,7 @@ pub fn Track.feed(edit self, edit decoder: Decoder, piece: [u8], is_wary: Bool =
   }
 
   @clicks.compact()
-  size = @decode(edit decoder, piece, is_wary) catch damage {
+  size = @decode(edit decoder, piece) catch damage {
     @known_until = decoder.now()
     @end()
     fail damage
@@ -86,19 +87,37 @@ pub fn Track.feed(edit self, edit decoder: Decoder, piece: [u8], is_wary: Bool =
   size
 }
 
-pub spec fn may_stop_at(size: Int, decoder: Decoder, piece: [u8], is_wary: Bool) -> Bool {
+// Takes the few bytes that `feed` left, once they're to be counted after all.
+pub fn Track.feed_all(edit self, edit decoder: Decoder, bytes: [u8]) {
+  proved require @has_got(decoder.given)
+  claim Reading { ..decoder.reading(), is_damaged: fails } == (old decoder).reading().after(bytes)
+  claim @known_until == decoder.now() and @passed() == (old self).passed()
+  claim if succeeds { @has_got(decoder.given) }
+
+  decoder.feed(bytes, event => {
+    invariant @has_got(decoder.given) and @passed() == (old self).passed()
+
+    @add(event)
+  }) catch damage {
+    @known_until = decoder.now()
+    @end()
+    fail damage
+  }
+
+  @known_until = decoder.now()
+}
+
+spec fn may_stop_at(size: Int, decoder: Decoder, piece: [u8]) -> Bool {
   size == piece.size
-    or (is_wary
-      and 0 <= size < piece.size
-      and starts_with_leap(decoder.reading().partial + piece[size..]))
+    or (0 <= size < piece.size and starts_with_leap(decoder.reading().partial + piece[size..]))
 }
 
 // Takes clicks in bulk, and the record after them by itself. Where few clicks come in a row, it's
 // quicker to feed a stretch of records in the ordinary way.
-fn Track.decode(edit self, edit decoder: Decoder, piece: [u8], is_wary: Bool) -> Size {
+fn Track.decode(edit self, edit decoder: Decoder, piece: [u8]) -> Size {
   spec start = (old decoder).reading()
   proved require @has_got(decoder.given)
-  claim if succeeds { may_stop_at(result, decoder, piece, is_wary) }
+  claim if succeeds { may_stop_at(result, decoder, piece) }
   claim Reading { ..decoder.reading(), is_damaged: fails }
     == start.after(if succeeds { piece[..result] } else { piece })
   claim @has_got(decoder.given) and @passed() == (old self).passed()
@@ -118,7 +137,7 @@ fn Track.decode(edit self, edit decoder: Decoder, piece: [u8], is_wary: Bool) ->
     at += 4 * count
 
     next_byte = piece.get(at) else break
-    if is_wary and decoder.doubts(piece[at..]) { break }
+    if leaps.is_in_doubt(decoder, piece[at..]) { break }
     is_sparse = count < 8 and not decoder.is_mid_record()
     end = min(at + if is_sparse { 256 } else { decoder.bytes_to_finish(next_byte) }, piece.size)
     proof {
@@ -134,7 +153,8 @@ fn Track.decode(edit self, edit decoder: Decoder, piece: [u8], is_wary: Bool) ->
   at
 }
 
-// This is apart from `decode` so that its closure has a small proof of its own.
+// Stops at the next leap, so that `decode` can ask whether it's in doubt. This is a function so
+// that its closure has a small proof of its own.
 inline fn Track.feed_plainly(edit self, edit decoder: Decoder, bytes: [u8]) -> Size {
   proved require @has_got(decoder.given)
   claim if succeeds { result <= bytes.size }
@@ -142,7 +162,7 @@ inline fn Track.feed_plainly(edit self, edit decoder: Decoder, bytes: [u8]) -> S
     == (old decoder).reading().after(if succeeds { bytes[..result] } else { bytes })
   claim @has_got(decoder.given) and @passed() == (old self).passed()
 
-  decoder.feed_some(bytes, true, event => {
+  decoder.feed_until(bytes, leaps.is_leap, event => {
     invariant @has_got(decoder.given) and @passed() == (old self).passed()
 
     @add(event)
@@ -186,7 +206,7 @@ pub fn Piece.decode(bytes: [u8], take spare: Clicks) -> Piece? {
 
       track = Track { clicks: take track.clicks }
       track.clicks.reset(headroom, bytes.size / 4)
-      size = track.decode(edit decoder, bytes[head.size..], is_wary: true) catch _ { continue }
+      size = track.decode(edit decoder, bytes[head.size..]) catch _ { continue }
       if head.size + size == bytes.size and not track.has_ended {
         return Piece { head, after_head, after_all: decoder, track, bytes: proof_only(bytes) }
       }
@@ -219,7 +239,9 @@ pub fn Track.join(edit self, edit decoder: Decoder, take piece: Piece) -> Bool {
   }
 
   if not probe.is_like(piece.after_head) { return false }
-  if probe.epoch - decoder.epoch > hour and not piece.after_all.is_past_doubt() { return false }
+
+  // Piece.decode has looked for leaps only after the head.
+  if leaps.may_be_in_doubt(probe.epoch - decoder.epoch, piece.after_all.offset) { return false }
 
   proof {
     reads_apart(probe.reading(), piece.bytes[piece.head.size..])

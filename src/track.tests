@@ -1,6 +1,6 @@
 import random
 import ./decoder { Damage }
-import ./helpers { any_trial, encode, simulated, times_of }
+import ./helpers { any_trial, encode, feed_whole, simulated, times_of }
 import ./simulator { Settings }
 import ./span { Span }
 
@@ -16,18 +16,18 @@ const run = [
 test "a track keeps clicks until they're dropped, and adds up its losses" {
   var track = Track.new(), decoder = Decoder.new()
   bytes = encode(run)
-  _ = track.feed(edit decoder, bytes[..10])
+  feed_whole(edit track, edit decoder, bytes[..10])
   expect times_of(track.clicks) == [5] and track.known_until == 5 and not track.has_ended
 
   track.clicks.drop_before(6)
-  _ = track.feed(edit decoder, bytes[10..])
+  feed_whole(edit track, edit decoder, bytes[10..])
   expect times_of(track.clicks) == [30] and wire.detector_of(track.clicks.front(1).ranks[0]) == 2
   expect track.has_ended and track.click_count == 2 and track.lost_time == 23
 }
 
 test "a loss includes its start and not its end" {
   var track = Track.new(), decoder = Decoder.new()
-  _ = track.feed(edit decoder, encode(run))
+  feed_whole(edit track, edit decoder, encode(run))
   for time in 0..50 {
     track.pass_edges(time)
     expect track.is_recording == (time < 10 or 30 <= time < 40)
@@ -40,7 +40,7 @@ test "a damaged or unfinished run ends at its last good record" {
   if each(true, false) {
     expect track.feed(edit decoder, good + [0xEE]) fails Damage { problem: :unknown_record, .. }
   } else {
-    _ = track.feed(edit decoder, good)
+    feed_whole(edit track, edit decoder, good)
     track.end()
   }
 
@@ -62,7 +62,7 @@ fn plainly_decoded(bytes: [u8]) -> Decoded {
 fn decoded_in_bulk(bytes: [u8], piece_size: Int) -> Decoded {
   var track = Track.new(), decoder = Decoder.new(), clicks = List<Event>(), damage: Damage? = none
   {
-    for piece in bytes.chunks(piece_size) { _ = track.feed(edit decoder, piece) }
+    for piece in bytes.chunks(piece_size) { feed_whole(edit track, edit decoder, piece) }
   } catch e {
     damage = e
   }
@@ -122,12 +122,12 @@ test "joining a piece does what feeding it would, or nothing" {
         false
       }
 
-      _ = fed.feed(edit fed_decoder, piece_bytes) catch _ {
+      feed_whole(edit fed, edit fed_decoder, piece_bytes) catch _ {
         expect not is_joined
         break
       }
 
-      if not is_joined { _ = track.feed(edit decoder, piece_bytes) }
+      if not is_joined { feed_whole(edit track, edit decoder, piece_bytes) }
       expect_same(track, fed)
       expect decoder.is_like(fed_decoder) and decoder.epoch == fed_decoder.epoch
       expect damage_at_end(decoder) == damage_at_end(fed_decoder)
@@ -144,7 +144,7 @@ test "every piece from the middle of a simulated stream is joined" {
   duration = Span { picos: 20_000 * 1_000_000_000_000 / noise }
   bytes = simulated(Settings { duration, pairs: 0, noise, losses: 100 }, :a)
   var track = Track.new(), decoder = Decoder.new()
-  _ = track.feed(edit decoder, bytes[..4])
+  feed_whole(edit track, edit decoder, bytes[..4])
   for piece in bytes[4..bytes.size - 4].chunks(1001) {
     expect track.join(edit decoder, Piece.decode(piece, Clicks.new()) else panic("no guess fits"))
   }
