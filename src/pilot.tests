@@ -33,10 +33,7 @@ fn measure(take session: Session, a: [u8], b: [u8], piece_size: Int = 4096) -> O
     // Some are cut short.
     session.feed(side, if piece.is_empty() { none } else { piece }) catch _ {}
     session.catch_up(item => news.push(item))
-
-    // B has a second track once its times are being corrected.
-    uncorrected = if news.first() is some(:found(_, _, _)) { session.track(:b).held() } else { 0 }
-    most_held = max(most_held, session.held() + uncorrected)
+    most_held = max(most_held, session.held())
   }
 
   Outcome { news, counts: session.counts(), most_held }

@@ -221,6 +221,9 @@ pub fn Session.time_reached(self, side: Side) -> i128 {
   time - delay
 }
 
+// How many clicks and notices are waiting to be shifted, corrected or counted.
+pub fn Session.held(self) -> Int { @a.held() + @b.held() }
+
 // Returns the station that's behind. A stream whose run has ended is read last, since its writer
 // may keep it open until the other is finished too.
 pub fn Session.wanted(self) -> Side? {
@@ -239,8 +242,7 @@ pub fn Session.wanted(self) -> Side? {
 const max_held_in_doubt = 1 << 22
 
 fn Session.can_wait(self, station: Station) -> Bool {
-  station.decoded().has_ended
-    or (station.intake.has_sent_end and max(@held(), @b.shifted().held()) < max_held_in_doubt)
+  station.decoded().has_ended or (station.intake.has_sent_end and @held() < max_held_in_doubt)
 }
 
 // Whether any more bytes could only be damage.
@@ -403,9 +405,6 @@ pub fn Session.can_be_shared(self) -> Bool {
     and not @a.track.has_ended
     and not @b.track.has_ended
 }
-
-// How many clicks and notices are waiting to be counted.
-pub fn Session.held(self) -> Int { @a.track.held() + @b.track.held() }
 
 // Like feed, but returns false and does nothing if the piece doesn't fit.
 pub fn Session.join(edit self, side: Side, take piece: Piece) -> Bool {

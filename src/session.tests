@@ -443,3 +443,14 @@ test "clicks don't pile up without limit while the other run's end is in doubt" 
   session.catch_up(_ => {})
   expect session.held() <= 1
 }
+
+test "a click is held once, whether it's waiting to be shifted, corrected or counted" {
+  stream = encode(run_of([(Time(1000), Action.click(2))].repeat(10), 0))
+  b_offsets: Offsets = each(no_offsets, [0, 0, 500, 5000])
+  rate: Parts? = each(none, drift.ppm)
+  var session = Session.new(:given(0), 1000, rate: rate, b_offsets: b_offsets)
+  session.feed(:b, stream[..stream.size - 4])
+  expect session.held() == 10
+  session.catch_up(_ => {})
+  expect session.held() == 10
+}

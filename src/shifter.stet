@@ -50,6 +50,9 @@ pub fn Shifter.new(offsets: Offsets, earliest: Earliest) -> Shifter {
   Shifter { sorter: Sorter.new(offsets), lead, earliest, until: -lead }
 }
 
+// How many clicks and notices it has yet to move.
+pub fn Shifter.held(self) -> Int { @raw.held() + @sorter.held() }
+
 // Moves all that it can. Clicks that end up outside the run are left out.
 pub fn Shifter.advance(edit self, edit track: Track) {
   proved require @has_filled(track) and @raw.run().is_up_to(@raw.known_until)

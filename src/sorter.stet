@@ -45,6 +45,8 @@ pub spec fn Sorter.holds_none_before(self, time: Int) -> Bool {
 
 pub fn Sorter.new(offsets: Offsets) -> Sorter { Sorter { offsets } }
 
+pub fn Sorter.held(self) -> Int { @queues.sum(queue => queue.keys.size - queue.first) }
+
 // Takes the clicks that the station sent next. After a long silence, the earlier ones have to be
 // taken out first, or their keys wouldn't fit.
 pub fn Sorter.add(edit self, burst: Ranks) {

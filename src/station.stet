@@ -63,6 +63,10 @@ fn Station.shifted(self) -> edit Track {
   if edit @corrector is some(corrector) { corrector.raw } else { @track }
 }
 
+fn Station.held(self) -> Int {
+  (@shifter?.held() else 0) + (@corrector?.raw.held() else 0) + @track.held()
+}
+
 fn Station.feed(edit self, piece: [u8]?) {
   proved require @intake.is_open
   claim @bytes() == (old self).bytes() + (piece else []) and @track.extends(old @track)
