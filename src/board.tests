@@ -2,43 +2,12 @@ import random
 import ./clicks { Clicks }
 import ./decoder { Damage }
 import ./drift
+import ./feeding { Feeder, Outcome }
 import ./helpers { any_long_trial, any_offsets, any_trial, decode, encode }
 import ./leaps
-import ./matcher { Counts }
 import ./offsets { no_offsets }
 import ./pace { Start }
 import ./session { Interval }
-
-data Outcome { news: List<News>, counts: Counts?, damage: List<Text>, totals: List<i128> }
-
-// Reads on in order from these offsets, to the end of both streams.
-fn finish(
-  take session: Session,
-  a: [u8],
-  b: [u8],
-  from: Offsets,
-  take news: List<News>,
-  piece_size: Size = 500,
-) -> Outcome {
-  var offsets = from, damage = List<Text>()
-  while session.wanted() is some(side) {
-    edit offset = if side is :a { offsets.a } else { offsets.b }
-    piece = (if side is :a { a } else { b })[offset..].first_items(piece_size)
-    offset += piece.size
-    session.feed(side, if piece.is_empty() { none } else { piece }) catch e {
-      damage.push("{side}: {e}")
-    }
-
-    session.catch_up(item => news.push(item))
-  }
-
-  totals = Side.all.flat_map(side => {
-    track = session.track(side)
-    [i128(track.click_count), track.lost_time, track.known_until].list()
-  })
-
-  Outcome { news, counts: session.counts(), damage: damage.sorted(), totals }
-}
 
 fn piece_of(bytes: [u8], range: Range) -> Piece? {
   Piece.decode(bytes[range.from..range.from + range.size], Clicks.new())
@@ -88,7 +57,7 @@ fn share(take session: Session, a: [u8], b: [u8], edit rng: random.Rng) -> (Outc
   pace = Pace.new(starts[0], starts[1], rng.between(200, 900))
   var board = Board.new(session, Offsets { a: 4, b: 4 }, pace, 3)
   news = run_cores(edit board, a, b, edit rng)
-  (finish(board.session, a, b, board.offsets, news), board.offsets)
+  (Feeder { session: board.session, a, b, offsets: board.offsets, news }.finish(), board.offsets)
 }
 
 test "cores that finish in any order give what reading in order does, even with damage" {
@@ -104,7 +73,7 @@ test "cores that finish in any order give what reading in order does, even with 
     length = max(a_end, trial.b[trial.b.size - 1].time - trial.window.delay)
     interval = if seed % 5 == 0 { none } else { Interval.of(Int.of(length / 50 + 1) else 0) }
     session = Session.new(:given(trial.window.delay), trial.window.width, interval)
-    expected = finish(session, a, b, Offsets { a: 0, b: 0 }, [])
+    expected = Feeder { session, a, b }.finish()
 
     (outcome, offsets) = share(session, a, b, edit rng)
     expect outcome == expected
@@ -129,7 +98,7 @@ test "cores that finish in any order give the warning that reading in order does
     (a, b) = (encode(trial.a), encode(trial.b))
     interval = Interval.of([0, 70_000_000_000][seed % 2])
     session = Session.new(:given(trial.window.delay), trial.window.width, interval)
-    expected = finish(session, a, b, Offsets { a: 0, b: 0 }, [])
+    expected = Feeder { session, a, b }.finish()
     expect share(session, a, b, edit rng).0 == expected
     warnings += expected.news.count(item => item is :faded(_))
   }
@@ -189,7 +158,6 @@ test "a spoiled stream has the totals of the part that's counted, however its by
   set_time_limit(120s)
 
   var wrong_seeds = List<Int>(), cuts = 0
-  start = Offsets { a: 0, b: 0 }
   for seed in 0..1500 {
     var rng = random.new(seed)
     trial = any_trial(edit rng, 400)
@@ -209,16 +177,17 @@ test "a spoiled stream has the totals of the part that's counted, however its by
       b_offsets: if seed % 4 == 0 { any_offsets(edit rng) } else { no_offsets },
     )
     [a, b] = streams
-    expected = Outcome { ..finish(session, counted_part(a), counted_part(b), start, []), damage }
+    counted = Feeder { session, a: counted_part(a), b: counted_part(b) }.finish()
+    expected = Outcome { ..counted, damage }
     var outcomes =
-      [1, rng.between(2, 90), 1 << 16].map(size => finish(session, a, b, start, [], size))
+      [1, rng.between(2, 90), 1 << 16].map(size => Feeder { session, a, b }.finish(size))
     if session.can_be_shared() { outcomes.push(share(session, a, b, edit rng).0) }
     if outcomes.any(outcome => outcome != expected) { wrong_seeds.push(seed) }
 
     // None of that part is left out.
     var plainly = decoder.Decoder.new()
     plainly.feed(counted_part(a), _ => {})
-    expect expected.totals[2] == plainly.now()
+    expect expected.totals[0].run == plainly.now()
   }
 
   expect wrong_seeds.size == 0 and cuts > 300

@@ -1,12 +1,12 @@
 // These tests steer whole sessions.
 import random
 import ./drift { Drift, ppb, ppm }
+import ./feeding { Feeder, measure, most_held }
 import ./helpers {
   any_long_trial, any_offsets, any_trial, brightened, decode, encode, offsets_by, simulated,
   with_cables, with_loss,
 }
 import ./histogram { Search }
-import ./matcher { Counts }
 import ./pairing { Window }
 import ./plain
 import ./rate_finder { RateSearch }
@@ -22,43 +22,24 @@ const auto = Delay.unknown_with_rate(RateSearch {
   range: 10 * ppm,
 })
 
-data Outcome { news: List<News>, counts: Counts?, most_held: Int }
-
-fn measure(take session: Session, a: [u8], b: [u8], piece_size: Int = 4096) -> Outcome {
-  var offsets = [0, 0], news = List<News>(), most_held = 0
-  while session.wanted() is some(side) {
-    piece = (if side is :a { a } else { b })[offsets[Int(side)]..].first_items(piece_size)
-    offsets[Int(side)] += piece.size
-
-    // Some are cut short.
-    session.feed(side, if piece.is_empty() { none } else { piece }) catch _ {}
-    session.catch_up(item => news.push(item))
-    most_held = max(most_held, session.held())
-  }
-
-  Outcome { news, counts: session.counts(), most_held }
-}
-
-fn Outcome.pairs(self) -> Int { @counts?.pair_count() else 0 }
-
 // The news that there would be with running totals at this interval, or with none.
-fn Outcome.news_at(self, interval: Interval?) -> List<News> {
-  @news.filter(item => {
+fn news_at(news: [News], interval: Interval?) -> List<News> {
+  news.filter(item => {
     :progress(time, _, _) = item else return true
     interval is some(length) and time % length == 0
   })
 }
 
-// Returns whether a delay was found.
+// The streams may be cut short. Returns whether a delay was found.
 fn expect_one_answer(a: [u8], b: [u8], interval: Interval?) -> Bool {
-  often = measure(Session.new(auto, 1000, interval), a, b, 1 << 20)
+  often = Feeder { session: Session.new(auto, 1000, interval), a, b }.finish(1 << 20)
   for (piece_size, other) in [
     (7, interval),
     (601, interval.map(length => Interval(3 * length))),
     (64, none),
   ] {
-    outcome = measure(Session.new(auto, 1000, other), a, b, piece_size)
-    expect outcome.counts == often.counts and outcome.news == often.news_at(other)
+    outcome = Feeder { session: Session.new(auto, 1000, other), a, b }.finish(piece_size)
+    expect outcome.counts == often.counts and outcome.news == news_at(often.news, other)
   }
 
   often.counts is not none
@@ -190,12 +171,8 @@ test "a silence of years takes no time, before more clicks or before the end" {
 
 test "little more than the search's lookahead is ever held" {
   settings = Settings { ..modest, drift: Drift { parts: -9 * ppm } }
-  expect measure(
-    Session.new(auto, 1000),
-    simulated(settings, :a),
-    simulated(settings, :b),
-    400,
-  ).most_held < 2600
+  (a, b) = (simulated(settings, :a), simulated(settings, :b))
+  expect most_held(Session.new(auto, 1000), a, b, 400) < 2600
 }
 
 test "with offsets, the delay, the rates and the totals are those of streams with the new times" {

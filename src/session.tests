@@ -1,6 +1,7 @@
 import random
 import sim
 import tasks
+import ./feeding { Feeder, Outcome, measure, most_held }
 import ./helpers {
   Action, any_long_trial, any_offsets, any_trial, decode, encode, offsets_by, run_of, simulated,
 }
@@ -10,25 +11,8 @@ import ./span { Span }
 
 const search = Search { range: 1_000_000, bin: 100 }
 
-data Outcome { news: List<News>, counts: Counts?, most_clicks_held: Int }
-
-fn measure(take session: Session, settings: Settings, piece_size: Int) -> Outcome {
-  measure_streams(session, simulated(settings, :a), simulated(settings, :b), piece_size)
-}
-
-fn measure_streams(take session: Session, a: [u8], b: [u8], piece_size: Int) -> Outcome {
-  var a_pieces = Deque.of(a.chunks(piece_size).map(piece => piece.list()))
-  var b_pieces = Deque.of(b.chunks(piece_size).map(piece => piece.list()))
-  var news = List<News>(), most_clicks_held = 0
-  while session.wanted() is some(side) {
-    piece = if side is :a { a_pieces.pop_front() } else { b_pieces.pop_front() }
-    session.feed(side, piece)
-    session.catch_up(item => news.push(item))
-    held = session.track(:a).clicks.size() + session.track(:b).clicks.size()
-    most_clicks_held = max(most_clicks_held, held)
-  }
-
-  Outcome { news, counts: session.counts(), most_clicks_held }
+fn measure_run(take session: Session, settings: Settings, piece_size: Size) -> Outcome {
+  measure(session, simulated(settings, :a), simulated(settings, :b), piece_size)
 }
 
 const lossy = Settings {
@@ -38,8 +22,8 @@ const lossy = Settings {
 }
 
 test "the delay, the running totals and the counts don't depend on the size of the reads" {
-  whole = measure(Session.new(:unknown(search), 1000, 1_000_000_000), lossy, 1 << 20)
-  pieces = measure(Session.new(:unknown(search), 1000, 1_000_000_000), lossy, each(3, 4099))
+  whole = measure_run(Session.new(:unknown(search), 1000, 1_000_000_000), lossy, 1 << 20)
+  pieces = measure_run(Session.new(:unknown(search), 1000, 1_000_000_000), lossy, each(3, 4099))
   expect whole.news.count(item => item is :progress(_, _, _)) == 10
   expect pieces.news == whole.news and pieces.counts == whole.counts
 }
@@ -48,7 +32,8 @@ test "simulated runs have the plain version's counts and running totals" {
   settings = Settings { ..lossy, noise: 4_000_000, duration: Span { picos: 4_000_000_000 } }
   window = Window { delay: settings.delay.picos, width: each(200, 1000, 100_000) }
   (a, b) = (decode(simulated(settings, :a)), decode(simulated(settings, :b)))
-  outcome = measure(Session.new(:given(window.delay), window.width, 900_000_000), settings, 1 << 14)
+  outcome =
+    measure_run(Session.new(:given(window.delay), window.width, 900_000_000), settings, 1 << 14)
   marks = List.filled_by(4, k => i128(k + 1) * 900_000_000)
   expect outcome.news
     == marks.map(mark => News.progress(mark, plain.counts(a, b, window, 0, mark), none))
@@ -63,33 +48,33 @@ test "generated runs have the plain version's counts" {
     trial = any_trial(edit rng, 1200)
     session = Session.new(:given(trial.window.delay), trial.window.width)
     piece_size = [37, 601, 1 << 16][seed % 3]
-    expect measure_streams(session, encode(trial.a), encode(trial.b), piece_size).counts
+    expect measure(session, encode(trial.a), encode(trial.b), piece_size).counts
       == plain.counts(trial.a, trial.b, trial.window, 0, 1 << 124)
   }
 }
 
 // Switches at random between catching up and taking stretches, which are counted later.
 fn measure_in_stretches(take session: Session, a: [u8], b: [u8], edit rng: random.Rng) -> Outcome {
-  var a_pieces = Deque.of(a.chunks(rng.between(1, 300)).map(piece => piece.list()))
-  var b_pieces = Deque.of(b.chunks(rng.between(1, 300)).map(piece => piece.list()))
-  var news = List<News>(), stretches = Deque<Stretch>()
-  while session.wanted() is some(side) {
-    session.feed(side, if side is :a { a_pieces.pop_front() } else { b_pieces.pop_front() })
-    if session.wanted() is not none
+  piece_sizes = Side.all.map(_ => rng.between(1, 300))
+  var feeder = Feeder { session, a, b }, stretches = Deque<Stretch>()
+  while feeder.session.wanted() is some(side) {
+    feeder.feed(side, piece_sizes[Int(side)])
+    if feeder.session.wanted() is not none
         and rng.chance(0.9)
-        and session.take_stretch() is some(stretch) {
+        and feeder.session.take_stretch() is some(stretch) {
       stretches.push_back(stretch)
       continue
     }
 
     while stretches.pop_front() is some(stretch) {
-      session.add(stretch.count().0, item => news.push(item))
+      feeder.session.add(stretch.count().0, item => feeder.news.push(item))
     }
 
-    session.catch_up(item => news.push(item))
+    feeder.catch_up()
   }
 
-  Outcome { news, counts: session.counts(), most_clicks_held: 0 }
+  expect feeder.damage == []
+  feeder.finish()
 }
 
 test "counting in stretches gives the same counts and running totals" {
@@ -104,7 +89,7 @@ test "counting in stretches gives the same counts and running totals" {
     session = Session.new(:given(trial.window.delay), trial.window.width, interval)
     (a, b) = (encode(trial.a), encode(trial.b))
     (plainly, apart) =
-      (measure_streams(session, a, b, 1 << 16), measure_in_stretches(session, a, b, edit rng))
+      (measure(session, a, b, 1 << 16), measure_in_stretches(session, a, b, edit rng))
     expect apart.counts == plainly.counts and apart.news == plainly.news
   }
 }
@@ -122,7 +107,7 @@ test "the warning is the plain version's, whatever the reads, the stretches and 
     (a, b) = (encode(trial.a), encode(trial.b))
     interval = Interval.of([0, 0, tenth / 3, tenth, 7 * tenth / 2, 10 * tenth][rng.below(6)])
     session = Session.new(:given(trial.window.delay), trial.window.width, interval)
-    plainly = measure_streams(session, a, b, [3, 601, 1 << 16][seed % 3])
+    plainly = measure(session, a, b, [3, 601, 1 << 16][seed % 3])
     expect fades_in(plainly.news).first() == plain.faded_block(trial.a, trial.b, trial.window, 0)
     expect fades_in(plainly.news).size <= 1
     expect measure_in_stretches(session, a, b, edit rng).news == plainly.news
@@ -135,7 +120,7 @@ fn bright_start(steps: [(Time, Action)], last_wait: Time) -> List<u8> {
 }
 
 fn fades_of(a: [u8], b: [u8]) -> List<(i128, i128)> {
-  fades_in(measure_streams(Session.new(:given(0), 1000), a, b, 1 << 16).news)
+  fades_in(measure(Session.new(:given(0), 1000), a, b, 1 << 16).news)
 }
 
 test "a block is judged if either run lasts to its end" {
@@ -199,10 +184,11 @@ test "a tally that's left out, repeated or out of order stops the count" {
 
 test "finding the delay loses no pairs, compared with knowing it" {
   settings = Settings { ..lossy, delay: Span { picos: each(-700_000, 0, 700_000) } }
-  searched = measure(Session.new(:unknown(search), 1000), settings, 4096)
+  searched = measure_run(Session.new(:unknown(search), 1000), settings, 4096)
   [:found(peak, 0, none)] = searched.news else panic("expected only the delay")
   expect (peak.delay - settings.delay.picos).abs() <= 15
-  expect searched.counts == measure(Session.new(:given(peak.delay), 1000), settings, 4096).counts
+  expect searched.counts
+    == measure_run(Session.new(:given(peak.delay), 1000), settings, 4096).counts
 }
 
 test "a delay that's found gives nearly the true delay's pairs, whatever the bins and the window" {
@@ -223,9 +209,9 @@ test "a delay that's found gives nearly the true delay's pairs, whatever the bin
     }
 
     searched =
-      measure(Session.new(:unknown(Search { range: 2_000_000, bin }), width), settings, 1 << 16)
+      measure_run(Session.new(:unknown(Search { range: 2_000_000, bin }), width), settings, 1 << 16)
     found = searched.counts?.pair_count() else panic("no delay")
-    known = measure(Session.new(:given(delay), width), settings, 1 << 16).counts?.pair_count()
+    known = measure_run(Session.new(:given(delay), width), settings, 1 << 16).counts?.pair_count()
       else panic("it was given")
     if 100 * found < 97 * known { seeds_with_lost_pairs.push(seed) }
   }
@@ -236,7 +222,7 @@ test "a delay that's found gives nearly the true delay's pairs, whatever the bin
 test "every pair that the source sent is counted, once" {
   settings = Settings { ..lossy, noise: 0, losses: 0 }
   counts =
-    measure(Session.new(:unknown(search), 1000), settings, 4096).counts else panic("no delay")
+    measure_run(Session.new(:unknown(search), 1000), settings, 4096).counts else panic("no delay")
   b_clicks = decode(simulated(settings, :b)).count(event => event.kind is :click(_))
   expect counts.pair_count() == b_clicks
 }
@@ -244,7 +230,8 @@ test "every pair that the source sent is counted, once" {
 test "little more than a piece is held, even if the delay is most of the run" {
   delay = each(-8_000_000_000, 8_000_000_000)
   settings = Settings { ..lossy, delay: Span { picos: delay } }
-  expect measure(Session.new(:given(delay), 1000), settings, 400).most_clicks_held <= 110
+  (a, b) = (simulated(settings, :a), simulated(settings, :b))
+  expect most_held(Session.new(:given(delay), 1000), a, b, 400) <= 110
 }
 
 test "if the pairs begin after the largest sample, measuring starts where that ended" {
@@ -257,7 +244,7 @@ test "if the pairs begin after the largest sample, measuring starts where that e
   a = encode(run_of(click.repeat(unseen + 1000), 0))
   b = encode(run_of([(Time((unseen + 1) * period - 777), Action.click(0))] + click.repeat(999), 0))
 
-  outcome = measure_streams(Session.new(:unknown(search), 0), a, b, 1 << 16)
+  outcome = measure(Session.new(:unknown(search), 0), a, b, 1 << 16)
   [:still_searching, :found(peak, start, none)] =
     outcome.news else panic("expected a warning first")
   expect peak.delay == -777 and start == (finder.default_max_sample_size + 1) * period
@@ -275,7 +262,7 @@ test "time that the search skipped isn't part of the first block's usable time" 
   a = run_of(click.repeat(unseen + 1000), 10 * tenth)
   b = run_of([(Time((unseen + 1) * period), Action.click(0))] + click.repeat(999), 10 * tenth)
 
-  news = measure_streams(Session.new(:unknown(search), 0), encode(a), encode(b), 1 << 16).news
+  news = measure(Session.new(:unknown(search), 0), encode(a), encode(b), 1 << 16).news
   expect fades_in(news) == [(32 * tenth, 33 * tenth)]
 }
 
@@ -288,12 +275,8 @@ test "with a known rate, generated runs have the plain version's counts of the c
     rate = rng.between(-100, 100) * 10.pow(rng.below(10))
     b = plain.corrected(trial.b, time => plain.divided(time, rate))
     session = Session.new(:given(trial.window.delay), trial.window.width, rate: rate)
-    expect measure_streams(
-      session,
-      encode(trial.a),
-      encode(trial.b),
-      [37, 601, 1 << 16][seed % 3],
-    ).counts == plain.counts(trial.a, b, trial.window, 0, 1 << 124)
+    expect measure(session, encode(trial.a), encode(trial.b), [37, 601, 1 << 16][seed % 3]).counts
+      == plain.counts(trial.a, b, trial.window, 0, 1 << 124)
   }
 }
 
@@ -349,18 +332,13 @@ test "the warning and the running totals go by the corrected times" {
     })
 
     (a, delay) = (encode(trial.a), Delay.given(trial.window.delay))
-    expect measure_streams(
+    expect measure(
       Session.new(delay, trial.window.width, tenth / 2, rate),
       a,
       encode(fast),
       601,
     ).news
-      == measure_streams(
-        Session.new(delay, trial.window.width, tenth / 2),
-        a,
-        encode(trial.b),
-        601,
-      ).news
+      == measure(Session.new(delay, trial.window.width, tenth / 2), a, encode(trial.b), 601).news
   }
 }
 
@@ -376,7 +354,7 @@ test "with offsets, generated runs have the plain version's counts of the new ti
     session =
       Session.new(:given(trial.window.delay), trial.window.width, none, rate, a_offsets, b_offsets)
     piece_size = [37, 601, 1 << 16][seed % 3]
-    expect measure_streams(session, encode(trial.a), encode(trial.b), piece_size).counts
+    expect measure(session, encode(trial.a), encode(trial.b), piece_size).counts
       == plain.counts(a, b, trial.window, 0, 1 << 124)
   }
 }
@@ -419,7 +397,7 @@ test "with offsets, the warning is the plain version's for the new times" {
     (a, b) = (plain.shifted(trial.a, a_offsets), plain.shifted(trial.b, b_offsets))
     session =
       Session.new(:given(trial.window.delay), trial.window.width, none, none, a_offsets, b_offsets)
-    news = measure_streams(session, encode(trial.a), encode(trial.b), 61).news
+    news = measure(session, encode(trial.a), encode(trial.b), 61).news
     expect fades_in(news).first() == plain.faded_block(a, b, trial.window, 0)
   }
 }
