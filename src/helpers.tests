@@ -6,12 +6,16 @@ import ./offsets { Offsets, max_offset, no_offsets }
 import ./pairing { Window }
 import ./simulator { Rate, Settings, Simulator }
 import ./track { Track }
-import ./wire { Detector, Event, Side, Time }
+import ./wire { Detector, Event, Kind, Side, Time }
 
 pub fn encode(events: [Event]) -> List<u8> {
   var encoder = Encoder.new()
   for event in events { encoder.add(event) }
   encoder.take_bytes()
+}
+
+pub fn stream(events: [(Time, Kind)]) -> List<u8> {
+  encode(events.map(((time, kind)) => Event { time, kind }))
 }
 
 pub fn decode(bytes: [u8], piece_size: Int = 1 << 16) -> List<Event> {

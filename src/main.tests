@@ -1,5 +1,6 @@
 // These tests run the real main on a simulated machine.
 import server/scenarios { CommandResult, run_command }
+import ./commands { with_files }
 import ./helpers { encode, run_of }
 
 // On A's clock, B's clicks are at 1.5, 3.5 and 9 ns, and it loses the time from 5 to 7 ns.
@@ -13,9 +14,7 @@ const b_stream = encode(
   )
 )
 
-fn with_tool(scene: fn()) {
-  scenarios.run(main, autostart: false, files: [("a", a_stream), ("b", b_stream)], scene)
-}
+fn with_tool(scene: fn()) { with_files(a_stream, b_stream, scene) }
 
 const short_run: [u8] = [0xF7, 'T', 'A', 'G', 0x80, 0x50, 0, 0, 4, 0x20, 0, 0, 9]
 
@@ -150,7 +149,7 @@ test "the advice names the options that could help, and that may be given togeth
     ("--bin 1ns", otherwise),
     ("--drift 5ppm", otherwise),
   )
-  scenarios.run(main, autostart: false, files: [("a", []), ("b", [])], () => {
+  with_files([], [], () => {
     result = run_command("count a b {options}")
     expect result.exit_code == 1 and result.stdout == ""
     expect result.stderr.ends_with("tagmatch: no delay within 1us of zero stands out. {advice}\n")
@@ -159,7 +158,7 @@ test "the advice names the options that could help, and that may be given togeth
 
 test "dump refuses a file that isn't a stream, and an empty one" with scenarios {
   (name, problem) = each(("a", "begin"), ("-", "stops"))
-  scenarios.run(main, autostart: false, files: [("a", "not a stream")], () => {
+  with_files("not a stream", [], () => {
     result = run_command("dump {name}", input: "")
     expect result.exit_code == 1 and result.stdout == "" and result.stderr.contains(problem)
   })
@@ -171,7 +170,7 @@ test "a refusal says what's wrong with the command line" with scenarios {
     ("a b --bin 1ps --range 8000001ps", "--range"),
     ("a b --offset B2=1ns --offset B2=1ns", "twice"),
   )
-  scenarios.run(main, autostart: false, files: [("a", []), ("b", [])], () => {
+  with_files([], [], () => {
     result = run_command("count {arguments}")
     expect result.exit_code == 2 and result.stdout == "" and result.stderr.contains(problem)
   })

@@ -1,29 +1,16 @@
 // These tests run the real main with --drift auto.
 import server/scenarios { run_command }
+import ./commands { count_at_least, with_files, with_run }
 import ./drift { Drift, ppb, ppm }
 import ./helpers { brightened, decode, encode, simulated, with_loss }
-import ./main
 import ./simulator { Rate, Settings }
 import ./span { Span }
 import ./wire { Side }
 
 const second = 1_000_000_000_000
 
-fn with_files(a: [u8], b: [u8], scene: fn()) {
-  scenarios.run(main.main, autostart: false, files: [("a", a), ("b", b)], scene)
-}
-
-fn with_run(settings: Settings, scene: fn()) {
-  with_files(simulated(settings, :a), simulated(settings, :b), scene)
-}
-
-// Returns the lines of a count that has to go well.
-fn count(least_pairs: Int, options: Str = "") -> List<Text> {
-  result = run_command("count a b --drift auto {options}")
-  expect result.exit_code == 0 and result.stderr == ""
-  lines = result.stdout.lines()
-  expect lines.filter_map(line => line.strip_prefix("pairs: ")?.to_int())[0] >= least_pairs
-  lines.map(line => "{line}")
+fn count_auto(least_pairs: Int, options: Str = "") -> List<Text> {
+  count_at_least(least_pairs, "--drift auto {options}")
 }
 
 fn rate_in(line: Str) -> Int {
@@ -35,7 +22,7 @@ test "a steady rate is found" with scenarios {
 
   rate = each(5 * ppm, -9 * ppm, 10 * ppb, 0)
   with_run(Settings { drift: Drift { parts: rate } }, () => {
-    lines = count(975_000)
+    lines = count_auto(975_000)
     expect lines[0].starts_with("delay: 123.") and lines[1].starts_with("drift: ")
     expect (rate_in(lines[1]) - rate).abs() <= 50 * ppb
   })
@@ -54,7 +41,7 @@ test "a wandering rate is followed" with scenarios {
   }
 
   with_run(settings, () => {
-    line = count(1_170_000, "--every 10s")[6]
+    line = count_auto(1_170_000, "--every 10s")[6]
     expect line.starts_with("at 50 s: ") and (rate_in(line) - 2050 * ppb).abs() <= 2 * ppb
   })
 }
@@ -70,7 +57,7 @@ test "the rate is held through long losses" with scenarios {
     drift: Drift { parts: -3 * ppm },
   }
 
-  with_run(settings, () => { _ = count(105_000) })
+  with_run(settings, () => { _ = count_auto(105_000) })
 }
 
 test "a weak link is found and followed" with scenarios {
@@ -82,7 +69,7 @@ test "a weak link is found and followed" with scenarios {
     drift: Drift { parts: 40 * ppb },
   }
 
-  with_run(settings, () => { _ = count(11_700, "--drift-range 100ppb") })
+  with_run(settings, () => { _ = count_auto(11_700, "--drift-range 100ppb") })
 }
 
 test "empty files have no delay" with scenarios {
@@ -99,7 +86,7 @@ test "a rate that's out of range gets advice that cures it" with scenarios {
     refused = run_command("count a b --drift auto")
     expect refused.exit_code == 3 and refused.stdout == ""
     expect refused.stderr.contains("--drift-range") and not refused.stderr.contains("--delay")
-    _ = count(976_798 * 99 / 100, "--drift-range 20ppm")
+    _ = count_auto(976_798 * 99 / 100, "--drift-range 20ppm")
   })
 }
 
@@ -107,7 +94,7 @@ test "a bright link with many losses keeps its pairs" with scenarios {
   set_time_limit(120s)
 
   with_run(Settings { seed: 90, losses: 1000, duration: Span { picos: 10 * second } }, () => {
-    lines = count(2_474_215 * 99 / 100)
+    lines = count_auto(2_474_215 * 99 / 100)
     expect lines[0].starts_with("delay: 123.") and rate_in(lines[1]).abs() <= 50 * ppb
   })
 }
@@ -125,7 +112,7 @@ test "so do shorter runs of it" with scenarios {
     (724, 242_468),
     (799, 250_057),
   )
-  with_run(Settings { seed, losses: 1000 }, () => { _ = count(pairs * 95 / 100) })
+  with_run(Settings { seed, losses: 1000 }, () => { _ = count_auto(pairs * 95 / 100) })
 }
 
 test "a long loss just after the first pairs costs no others" with scenarios {
@@ -133,7 +120,7 @@ test "a long loss just after the first pairs costs no others" with scenarios {
 
   settings = Settings { losses: 0 }
   a = with_loss(decode(simulated(settings, :a)), 50_000_000, 18_000_000_000)
-  with_files(encode(a), simulated(settings, :b), () => { _ = count(982_121 * 95 / 100) })
+  with_files(encode(a), simulated(settings, :b), () => { _ = count_auto(982_121 * 95 / 100) })
 }
 
 fn with_brightened_run(settings: Settings, early_pairs: Rate, time: Int, scene: fn()) {
@@ -154,7 +141,7 @@ test "the pairs of a late source are counted, even from long before it's found" 
   }
 
   with_brightened_run(settings, 0, 2 * second, () => {
-    _ = count(17_895 * 99 / 100, "--range 5ms --bin 1ns")
+    _ = count_auto(17_895 * 99 / 100, "--range 5ms --bin 1ns")
   })
 }
 
@@ -169,7 +156,7 @@ test "a weak link that gets brighter keeps its earlier pairs" with scenarios {
     drift: Drift { parts: 5 * ppm },
   }
 
-  with_brightened_run(settings, 10, 20 * second, () => { _ = count(1245 * 99 / 100) })
+  with_brightened_run(settings, 10, 20 * second, () => { _ = count_auto(1245 * 99 / 100) })
 }
 
 // The last two tests hold the search and the pilot to their exact answers, so that tidying them
@@ -212,7 +199,7 @@ test "a wandering clock with offsets has just these rates and totals" with scena
   }
 
   with_run(settings, () => {
-    expect count(39_123, "--every 1s --offset A1=100ps,B2=-100ps")[..6] == [
+    expect count_auto(39_123, "--every 1s --offset A1=100ps,B2=-100ps")[..6] == [
       "delay: 123.454ns (peak 456, runner-up 2)",
       "drift: -2.99914655ppm",
       "at 1 s: 19623 pairs in 0.983999999995 s usable, drift -2.948343834ppm",

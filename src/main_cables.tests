@@ -1,7 +1,7 @@
 // These tests run the real main on stations whose cables differ, with no --offset to allow for it.
-import server/scenarios { run_command }
+import server/scenarios
+import ./commands { count_at_least, with_files }
 import ./helpers { decode, encode, simulated, with_cables }
-import ./main
 import ./offsets { Offset }
 import ./simulator { Settings }
 import ./span { Span }
@@ -10,12 +10,7 @@ import ./wire { Event }
 const modest = Settings { pairs: 20_000, noise: 30_000, losses: 0 }
 
 fn expect_pairs(a: [u8], b: [u8], options: Str, least: Int) {
-  scenarios.run(main.main, autostart: false, files: [("a", a), ("b", b)], () => {
-    result = run_command("count a b {options}")
-    expect result.exit_code == 0 and result.stderr == ""
-    lines = result.stdout.lines()
-    expect lines.filter_map(line => line.strip_prefix("pairs: ")?.to_int())[0] >= least
-  })
+  with_files(a, b, () => { _ = count_at_least(least, options) })
 }
 
 test "bins that hide two peaks give a delay at one of them, or at both" with scenarios {

@@ -1,13 +1,8 @@
 // These tests run the real main on streams that are damaged just after a long rollover.
 import server/scenarios { run_command, start_command, wait, write_file }
-import ./helpers { encode, simulated }
-import ./main
+import ./commands { with_files }
+import ./helpers { simulated, stream }
 import ./simulator { Settings }
-import ./wire { Event }
-
-fn with_files(a: [u8], b: [u8], scene: fn()) {
-  scenarios.run(main.main, autostart: false, files: [("a", a), ("b", b)], scene)
-}
 
 test "a dropped byte that makes a long rollover cuts the run off there" with scenarios {
   set_time_limit(120s)
@@ -40,14 +35,11 @@ test "a dropped byte that makes a long rollover cuts the run off there" with sce
   })
 }
 
-fn click_at(time: wire.Time) -> Event { Event { time, kind: :click(0) } }
+const two_clicks = stream([(10_000, :click(0)), (20_000, :click(0))])
+const short_b = stream([(10_000, :click(0)), (100_000, :end)])
 
-// Two clicks, and one record of this many rollovers.
-fn stream_with_rollovers(count: Int) -> List<u8> {
-  encode([click_at(10_000), click_at(20_000)]) + [0x90] + u32(count - 1).be_bytes()
-}
-
-const short_b = encode([click_at(10_000), Event { time: 100_000, kind: :end }])
+// One record of this many rollovers.
+fn long_rollover(count: Int) -> List<u8> { [u8(0x90)].list() + u32(count - 1).be_bytes() }
 
 test "the cut takes over an hour of rollovers, and a bad record within 64 bytes" with scenarios {
   (rollovers, good_bytes, bad_bytes, usable_time) = each(
@@ -56,7 +48,8 @@ test "the cut takes over an hour of rollovers, and a bad record within 64 bytes"
     (13_411_045, 59, 1, "0.0000001"),
     (13_411_046, 59, 0, "0.0000001"),
   )
-  a = stream_with_rollovers(rollovers)
+  a = two_clicks
+    + long_rollover(rollovers)
     + [u8(0x80)].repeat(good_bytes)
     + [u8(0xA0)].repeat(bad_bytes)
   with_files(a, short_b, () => {
@@ -73,8 +66,7 @@ test "of two long rollovers, the cut is before the first that's near the damage"
     (59, "3600.000248446976"),
     (60, "7200.016603021312"),
   )
-  second_rollover = stream_with_rollovers(13_411_046).last_items(5).list()
-  a = stream_with_rollovers(13_411_046) + second_rollover + [u8(0x80)].repeat(good_bytes) + [0xA0]
+  a = two_clicks + long_rollover(13_411_046).repeat(2) + [u8(0x80)].repeat(good_bytes) + [0xA0]
   with_files(a, short_b, () => {
     result = run_command("count a b --delay 0ps")
     expect result.exit_code == 1 and result.stdout.contains("\npairs: 1\n")
@@ -82,7 +74,7 @@ test "of two long rollovers, the cut is before the first that's near the damage"
   })
 }
 
-const ends_after_an_hour = stream_with_rollovers(13_411_046) + [0x20, 0, 0, 0]
+const ends_after_an_hour = two_clicks + long_rollover(13_411_046) + [0x20, 0, 0, 0]
 
 test "a followed file's end stays in doubt until the other run ends, and no longer" with scenarios {
   extra = each([u8(0x80)].list(), [u8(0x40)].list(), List<u8>())

@@ -1,25 +1,10 @@
 // These tests run the real main on stations whose clocks differ by a known rate.
 import server/scenarios { CommandResult, run_command }
+import ./commands { count, with_files, with_run }
 import ./drift { Drift, ppm }
-import ./helpers { encode, simulated }
-import ./main
+import ./helpers { stream }
 import ./simulator { Settings }
-import ./wire { Event, Kind, Time }
-
-pub fn with_files(a: [u8], b: [u8], scene: fn()) {
-  scenarios.run(main.main, autostart: false, files: [("a", a), ("b", b)], scene)
-}
-
-pub fn stream(events: [(Time, Kind)]) -> List<u8> {
-  encode(events.map(((time, kind)) => Event { time, kind }))
-}
-
-// Returns the lines of a count that has to go well, with single spaces between their words.
-pub fn count(options: Str) -> List<Text> {
-  result = run_command("count a b {options}")
-  expect result.exit_code == 0 and result.stderr == ""
-  result.stdout.lines().map(line => line.words().list().join(" "))
-}
+import ./wire { Time }
 
 test "a known rate gives the pairs that true clocks do, and B's totals stay its own"
     with scenarios {
@@ -27,7 +12,7 @@ test "a known rate gives the pairs that true clocks do, and B's totals stay its 
 
   (rate, totals) = each((5, "B 1.000005 s 0.013000065 s "), (-5, "B 0.999995 s 0.012999935 s "))
   settings = Settings { drift: Drift { parts: rate * ppm } }
-  with_files(simulated(settings, :a), simulated(settings, :b), () => {
+  with_run(settings, () => {
     lines = count("--drift {rate}ppm --delay 123.4ns")
     expect lines[..2] == ["usable time: 0.9769998766 s", "pairs: 976797"]
     expect lines[lines.size - 1].starts_with(totals)
@@ -54,7 +39,7 @@ test "the delay is found from the corrected times" with scenarios {
 
     """
   settings = Settings { drift: Drift { parts: 5 * ppm } }
-  with_files(simulated(settings, :a), simulated(settings, :b), () => {
+  with_run(settings, () => {
     expect run_command("count a b --drift 5ppm") == CommandResult { stdout: expected }
   })
 }

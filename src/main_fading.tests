@@ -1,8 +1,8 @@
 // These tests run the real main on runs whose pairs may fade.
 import random
 import server/scenarios { run_command, write_file }
+import ./commands { with_files }
 import ./helpers { any_long_trial, decode, encode, simulated, slipped }
-import ./main
 import ./plain
 import ./simulator { Settings }
 import ./span { Span, seconds }
@@ -16,7 +16,7 @@ fn warning(from: Str, until: Str) -> Text {
 }
 
 fn expect_count(a: [u8], b: [u8], pairs: Int, stderr: Str) {
-  scenarios.run(main.main, autostart: false, files: [("a", a), ("b", b)], () => {
+  with_files(a, b, () => {
     result = run_command("count a b --delay 123.4ns")
     expect result.exit_code == 0 and result.stdout.contains("\npairs: {pairs}\n")
     expect result.stderr == stderr
@@ -78,7 +78,7 @@ test "long losses get no warning" with scenarios {
 test "generated runs get just the warning that the plain rule gives" with scenarios {
   set_time_limit(120s)
 
-  scenarios.run(main.main, autostart: false, () => {
+  with_files([], [], () => {
     var wrong_seeds = List<Int>(), warnings = 0
     for seed in 0..200 {
       var rng = random.new(seed)
@@ -102,7 +102,7 @@ test "generated runs get just the warning that the plain rule gives" with scenar
 test "a strong source gets a warning soon after a slip, and never without one" with scenarios {
   set_time_limit(120s)
 
-  scenarios.run(main.main, autostart: false, () => {
+  with_files([], [], () => {
     for seed in 0..12 {
       var rng = random.new(seed)
       settings = Settings {

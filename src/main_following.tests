@@ -1,14 +1,10 @@
 // These tests run the real main on files that are still being written.
 import random
 import server/scenarios { CommandResult, run_command, start_command, wait, write_file }
+import ./commands { with_files }
 import ./helpers { any_long_trial, decode, encode, simulated, slipped }
-import ./main
 import ./simulator { Settings }
 import ./span { Span }
-
-fn with_files(a: [u8], b: [u8], scene: fn()) {
-  scenarios.run(main.main, autostart: false, files: [("a", a), ("b", b)], scene)
-}
 
 fn unfinished(name: Str, offset: Int) -> Text {
   "tagmatch: {name}: byte {offset}: the stream stops before its end record\n"

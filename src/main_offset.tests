@@ -1,7 +1,7 @@
 // These tests run the real main on stations whose detectors have offsets.
 import server/scenarios { run_command }
-import ./helpers { simulated }
-import ./main_drift { count, stream, with_files }
+import ./commands { count, with_files, with_run }
+import ./helpers { stream }
 import ./simulator { Settings }
 
 // B2 is 1.5 ns late.
@@ -58,7 +58,7 @@ test "an offset is subtracted before the drift is corrected" with scenarios {
 
 test "the delay is found from the new times" with scenarios {
   settings = Settings { pairs: 20_000, noise: 30_000, losses: 0 }
-  with_files(simulated(settings, :a), simulated(settings, :b), () => {
+  with_run(settings, () => {
     (before, after) = (count(""), count("--offset B0=5ns,B1=5ns,B2=5ns,B3=5ns"))
     expect before[0].starts_with("delay: 123.398ns ") and before[2] == "pairs: 19938"
     expect after[0].starts_with("delay: 118.398ns ") and after[2] == "pairs: 19938"
