@@ -1,12 +1,11 @@
 import random
-import ./decoder { Decoder }
-import ./helpers { any_trial, encode, feed_whole, times_of }
+import ./helpers { any_trial, encode, times_of, track_of }
 
 test "however the rate changes, each time is corrected once, by the clock that was in use" {
   for seed in 0..300 {
-    var rng = random.new(seed), raw = Track.new(), decoder = Decoder.new()
+    var rng = random.new(seed)
     run = any_trial(edit rng, 300).b
-    feed_whole(edit raw, edit decoder, encode(run))
+    var raw = track_of(encode(run))
     start = Time([0, run[rng.below(run.size)].time][seed % 2])
     raw.skip_before(start)
 

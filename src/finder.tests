@@ -1,6 +1,5 @@
 import random
-import ./decoder { Decoder }
-import ./helpers { Action, decode, encode, feed_whole, offsets_by, run_of, simulated, with_cables }
+import ./helpers { Action, decode, encode, offsets_by, run_of, simulated, track_of, with_cables }
 import ./pairing { Window }
 import ./plain
 import ./simulator { Settings }
@@ -8,12 +7,6 @@ import ./span { Picos, Span }
 
 const search = Search { range: 1_000_000, bin: 100 }
 const width = 1000
-
-fn track_of(bytes: [u8]) -> Track {
-  var track = Track.new(), decoder = Decoder.new()
-  feed_whole(edit track, edit decoder, bytes)
-  track
-}
 
 test "the delay is found before the streams end, and no click is dropped" {
   settings = Settings { duration: Span { picos: 10_000_000_000 }, losses: 0 }

@@ -8,6 +8,8 @@ import ./simulator { Rate, Settings, Simulator }
 import ./track { Track }
 import ./wire { Detector, Event, Kind, Side, Time }
 
+pub const second = 1_000_000_000_000
+
 pub fn encode(events: [Event]) -> List<u8> {
   var encoder = Encoder.new()
   for event in events { encoder.add(event) }
@@ -37,10 +39,14 @@ pub fn feed_whole(edit track: Track, edit decoder: Decoder, bytes: [u8]) {
   track.feed_all(edit decoder, bytes[taken..])
 }
 
-pub fn simulated_track(settings: Settings, side: Side) -> Track {
+pub fn track_of(bytes: [u8]) -> Track {
   var track = Track.new(), decoder = Decoder.new()
-  feed_whole(edit track, edit decoder, simulated(settings, side))
+  feed_whole(edit track, edit decoder, bytes)
   track
+}
+
+pub fn simulated_track(settings: Settings, side: Side) -> Track {
+  track_of(simulated(settings, side))
 }
 
 // The run of a station whose clock slips: each time from `from` on is later by one rollover.
@@ -214,9 +220,12 @@ pub fn with_loss(run: [Event], from: Time, until: Time) -> List<Event> {
     + run.filter(event => event.time >= until)
 }
 
-// A run with no losses, whose source sends only `early_pairs` a second until this time.
-pub fn brightened(settings: Settings, side: Side, early_pairs: Rate, time: Int) -> List<Event> {
-  early = decode(simulated(Settings { ..settings, pairs: early_pairs }, side))
-  early.filter(event => event.time < time)
-    + decode(simulated(settings, side)).filter(event => event.time >= time)
+// A run with no losses, whose source sends only this many pairs a second from one time until
+// another.
+pub fn dimmed(settings: Settings, side: Side, pairs: Rate, from: Int, until: Int) -> List<Event> {
+  bright = decode(simulated(settings, side))
+  dim = decode(simulated(Settings { ..settings, pairs }, side))
+  bright.filter(event => event.time < from)
+    + dim.filter(event => from <= event.time < until)
+    + bright.filter(event => event.time >= until)
 }

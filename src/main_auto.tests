@@ -2,12 +2,10 @@
 import server/scenarios { run_command }
 import ./commands { count_at_least, with_files, with_run }
 import ./drift { Drift, ppb, ppm }
-import ./helpers { brightened, decode, encode, simulated, with_loss }
+import ./helpers { decode, dimmed, encode, second, simulated, with_loss }
 import ./simulator { Rate, Settings }
 import ./span { Span }
 import ./wire { Side }
-
-const second = 1_000_000_000_000
 
 fn count_auto(least_pairs: Int, options: Str = "") -> List<Text> {
   count_at_least(least_pairs, "--drift auto {options}")
@@ -124,7 +122,7 @@ test "a long loss just after the first pairs costs no others" with scenarios {
 }
 
 fn with_brightened_run(settings: Settings, early_pairs: Rate, time: Int, scene: fn()) {
-  streams = Side.all.map(side => encode(brightened(settings, side, early_pairs, time)))
+  streams = Side.all.map(side => encode(dimmed(settings, side, early_pairs, 0, time)))
   with_files(streams[0], streams[1], scene)
 }
 

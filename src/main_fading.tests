@@ -2,13 +2,11 @@
 import random
 import server/scenarios { run_command, write_file }
 import ./commands { with_files }
-import ./helpers { any_long_trial, decode, encode, simulated, slipped }
+import ./helpers { any_long_trial, decode, encode, second, simulated, slipped }
 import ./plain
 import ./simulator { Settings }
 import ./span { Span, seconds }
 import ./wire { Event }
-
-const second = 1_000_000_000_000
 
 fn warning(from: Str, until: Str) -> Text {
   "tagmatch: pairs faded between {from} and {until}: "

@@ -3,7 +3,7 @@ import random
 import ./drift { Drift, ppb, ppm }
 import ./feeding { Feeder, measure, most_held }
 import ./helpers {
-  any_long_trial, any_offsets, any_trial, brightened, decode, encode, offsets_by, simulated,
+  any_long_trial, any_offsets, any_trial, decode, dimmed, encode, offsets_by, second, simulated,
   with_cables, with_loss,
 }
 import ./histogram { Search }
@@ -14,8 +14,6 @@ import ./session { Delay, Interval, News, Session }
 import ./simulator { Rate, Settings }
 import ./span { Span }
 import ./wire { Event, Side, Time }
-
-const second = 1_000_000_000_000
 
 const auto = Delay.unknown_with_rate(RateSearch {
   delays: Search { range: 1_000_000, bin: 100 },
@@ -90,17 +88,6 @@ const modest = Settings {
   losses: 0,
 }
 
-// The source is off from one true time until another.
-fn with_source_off(settings: Settings, side: Side, from: Int, until: Int) -> List<u8> {
-  on = decode(simulated(settings, side))
-  off = decode(simulated(Settings { ..settings, pairs: 0 }, side))
-  encode(
-    on.filter(event => event.time < from)
-      + off.filter(event => from <= event.time < until)
-      + on.filter(event => event.time >= until)
-  )
-}
-
 test "the rate is held while the source is off, and the pairs are picked up again" {
   set_time_limit(120s)
 
@@ -112,14 +99,11 @@ test "the rate is held while the source is off, and the pairs are picked up agai
     drift_to: Drift { parts: 3 * ppm + 6 * change },
   }
 
-  a = with_source_off(modest, :a, second, 5 * second)
-  perfect =
-    measure(Session.new(:given(123_400), 1000), a, with_source_off(modest, :b, second, 5 * second))
-  outcome = measure(
-    Session.new(auto, 1000, second / 10),
-    a,
-    with_source_off(drifting, :b, second, 5 * second),
-  )
+  a = encode(dimmed(modest, :a, 0, second, 5 * second))
+  b = encode(dimmed(modest, :b, 0, second, 5 * second))
+  drifting_b = encode(dimmed(drifting, :b, 0, second, 5 * second))
+  perfect = measure(Session.new(:given(123_400), 1000), a, b)
+  outcome = measure(Session.new(auto, 1000, second / 10), a, drifting_b)
   expect outcome.pairs() > perfect.pairs() - most_lost
 
   held = outcome.news.filter_map(
@@ -137,11 +121,8 @@ test "a source that comes on late is found, whether or not time is skipped first
 
   (noise, is_skipped) = each((30_000, false), (300_000, true))
   settings = Settings { ..modest, noise, drift: Drift { parts: each(7 * ppm, -7 * ppm) } }
-  outcome = measure(
-    Session.new(auto, 1000),
-    with_source_off(settings, :a, 0, 4 * second),
-    with_source_off(settings, :b, 0, 4 * second),
-  )
+  streams = Side.all.map(side => encode(dimmed(settings, side, 0, 0, 4 * second)))
+  outcome = measure(Session.new(auto, 1000), streams[0], streams[1])
   some(:found(peak, start, some(rate))) = outcome.news.last() else panic("expected a delay")
   expect outcome.news.size == 1 + Int(is_skipped) and (start > 3 * second) == is_skipped
   expect (rate - settings.drift.parts).abs() < 5 * ppb and (peak.delay - 123_400).abs() < 20_000
@@ -299,7 +280,7 @@ test "steady clocks keep their earlier pairs, however late those are found" {
     duration = Span { picos: time + 300 * second / pairs }
     settings = Settings { ..any_steady_link(edit rng), pairs, noise: rng.below(30_000), duration }
     early_pairs = rng.between(0, 15)
-    runs = Side.all.map(side => brightened(settings, side, Rate(early_pairs), time))
+    runs = Side.all.map(side => dimmed(settings, side, Rate(early_pairs), 0, time))
     if not keeps_pairs(runs[0], runs[1], settings) { seeds_with_lost_pairs.push(seed) }
   }
 
@@ -321,7 +302,7 @@ test "earlier pairs that a wandering rate took off the line have their time skip
     drift_to: Drift { parts: each(32, 50) * ppb },
   }
 
-  streams = Side.all.map(side => encode(brightened(settings, side, 0, 2 * second)))
+  streams = Side.all.map(side => encode(dimmed(settings, side, 0, 0, 2 * second)))
   outcome = measure(Session.new(:unknown_with_rate(search), 1000), streams[0], streams[1])
   [:still_searching, :found(_, start, _)] = outcome.news else panic("expected a warning first")
   usable_time = outcome.counts?.usable_time else panic("it has a delay")

@@ -1,7 +1,6 @@
 import random
-import ./decoder { Decoder }
 import ./drift { Drift, ppb, ppm }
-import ./helpers { decode, encode, feed_whole, simulated, simulated_track }
+import ./helpers { decode, encode, simulated, simulated_track, track_of }
 import ./simulator { Settings }
 import ./span { Span }
 import ./wire { Event }
@@ -58,15 +57,9 @@ test "wide bins, and ranges from zero to the widest, give the same lock" {
   expect (lock.rate - rate_range).abs() < 5 * ppb and (lock.peak.delay - 123_400).abs() < 60
 }
 
-fn track_of(run: [Event]) -> Track {
-  var track = Track.new(), decoder = Decoder.new()
-  feed_whole(edit track, edit decoder, encode(run))
-  track
-}
-
 test "the equal peaks of a pulsed source give no lock" {
   pulses = List.filled_by(3000, k => Event { time: Time(k * 100_000), kind: :click(0) })
-  var a = track_of(pulses + [Event { time: 300_000_000, kind: :end }]), b = copy a
+  var a = track_of(encode(pulses + [Event { time: 300_000_000, kind: :end }])), b = copy a
   var finder = RateFinder.new(search, 1000)
   expect finder.look(edit a, edit b) is none
 }
@@ -75,7 +68,9 @@ test "true clocks are found after a silence of years" {
   years = i128(1) << each(66, 76, 84)
   runs = wire.Side.all.map(side => decode(simulated(short, side))
     .map(event => Event { ..event, time: event.time + years }))
-  var a = track_of(runs[0]), b = track_of(runs[1]), finder = RateFinder.new(search, 1000)
+  var a = track_of(encode(runs[0]))
+  var b = track_of(encode(runs[1]))
+  var finder = RateFinder.new(search, 1000)
   expect finder.look(edit a, edit b) is some(lock) and lock.rate.abs() < 10
 }
 

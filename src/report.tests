@@ -1,23 +1,13 @@
-import ./decoder { Decoder }
-import ./helpers { Action, encode, feed_whole, run_of }
-
-fn track_of(steps: [(Time, Action)]) -> Track {
-  var track = Track.new(), decoder = Decoder.new()
-  feed_whole(edit track, edit decoder, encode(run_of(steps, 0)))
-  track
-}
+import ./helpers { encode, run_of, track_of }
 
 // No two figures are alike, so none can stand in for another.
 test "each station's row has its own figures" {
-  a = track_of([(1, :click(0)), (1, :click(0)), (1, :click(0)), (1, :toggle), (5, :toggle)])
-  b = track_of([
-    (2, :toggle),
-    (7, :toggle),
-    (1, :toggle),
-    (1, :toggle),
-    (1, :click(0)),
-    (1, :click(0)),
-  ])
+  a_run = run_of([(1, :click(0)), (1, :click(0)), (1, :click(0)), (1, :toggle), (5, :toggle)], 0)
+  b_run = run_of(
+    [(2, :toggle), (7, :toggle), (1, :toggle), (1, :toggle), (1, :click(0)), (1, :click(0))],
+    0,
+  )
+  (a, b) = (track_of(encode(a_run)), track_of(encode(b_run)))
   lines = summary(Counts { usable_a_clicks: 0, usable_b_clicks: 1 }, a, b)
     .lines()
     .map(line => line.words().list().join(" "))

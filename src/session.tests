@@ -8,6 +8,7 @@ import ./helpers {
 import ./plain
 import ./simulator { Settings }
 import ./span { Span }
+import ./wire { Event }
 
 const search = Search { range: 1_000_000, bin: 100 }
 
@@ -281,7 +282,7 @@ test "with a known rate, generated runs have the plain version's counts of the c
 }
 
 // A few events around 10000 and 10001, which become one time at 100ppm.
-fn crowded_run(edit rng: random.Rng, toggle_chance: F64) -> List<wire.Event> {
+fn crowded_run(edit rng: random.Rng, toggle_chance: F64) -> List<Event> {
   var steps = List<(Time, Action)>()
   for k in 0..rng.between(1, 12) {
     wait = if k == 0 { rng.between(9997, 10_000) } else { Int(rng.chance(0.3)) }
@@ -296,26 +297,44 @@ fn crowded_run(edit rng: random.Rng, toggle_chance: F64) -> List<wire.Event> {
   run_of(steps, Time(rng.below(3)))
 }
 
-test "any events that get the same time are counted as the plain version does, even after damage" {
-  for seed in 0..20_000 {
-    var rng = random.new(seed)
-    (a, b) = (crowded_run(edit rng, 0.05), crowded_run(edit rng, 0.5))
-    window = Window { delay: rng.between(-1, 1), width: rng.below(3) }
-    var session = Session.new(:given(window.delay), window.width, rate: drift.max_parts)
-    session.feed(:a, encode(a))
+// Compares the counts of two crowded runs with the plain version's. B's is cut short for odd seeds.
+fn expect_crowded_counts(seed: Int, b_toggle_chance: F64, rate: Parts?, most_offset: Int) {
+  var rng = random.new(seed)
+  (a, b) = (crowded_run(edit rng, 0.05), crowded_run(edit rng, b_toggle_chance))
+  window = Window { delay: rng.between(-1, 1), width: rng.below(3) }
+  a_offsets = offsets_by(_ => rng.between(-most_offset, most_offset))
+  b_offsets = offsets_by(_ => rng.between(-most_offset, most_offset))
+  var session = Session.new(:given(window.delay), window.width, none, rate, a_offsets, b_offsets)
+  session.feed(:a, encode(a))
 
-    // Without its end record, the run ends at the record before that.
-    sent = if seed % 2 == 0 { b[..] } else { b[..b.size - 1] }
-    for piece in encode(sent).chunks(rng.between(1, 20)) {
-      session.feed(:b, piece)
-      session.catch_up(_ => {})
-    }
-
-    session.feed(:b, none) catch _ { expect seed % 2 == 1 }
+  // Without its end record, the run ends at the record before that.
+  sent = if seed % 2 == 0 { b[..] } else { b[..b.size - 1] }
+  for piece in encode(sent).chunks(rng.between(1, 20)) {
+    session.feed(:b, piece)
     session.catch_up(_ => {})
-    ended = b[..b.size - 1] + [wire.Event { time: sent[sent.size - 1].time, kind: :end }]
-    corrected = plain.corrected(ended, time => plain.divided(time, drift.max_parts))
-    expect session.counts() == plain.counts(a, corrected, window, 0, 1 << 124)
+  }
+
+  session.feed(:b, none) catch _ { expect seed % 2 == 1 }
+  session.catch_up(_ => {})
+  ended = b[..b.size - 1] + [Event { time: sent[sent.size - 1].time, kind: :end }]
+  (new_a, new_b) = (plain.shifted(a, a_offsets), plain.shifted(ended, b_offsets, rate else 0))
+  expect session.counts() == plain.counts(new_a, new_b, window, 0, 1 << 124)
+}
+
+test "any events that get the same time are counted as the plain version does, even after damage" {
+  set_time_limit(120s)
+
+  for seed in 0..20_000 {
+    expect_crowded_counts(seed, 0.5, drift.max_parts, most_offset: 0)
+  }
+}
+
+test "clicks that move onto each other, a loss or the end are counted as the plain version does" {
+  set_time_limit(120s)
+
+  for seed in 0..20_000 {
+    rate: Parts? = if seed % 3 == 0 { none } else { drift.max_parts }
+    expect_crowded_counts(seed, 0.3, rate, most_offset: 2)
   }
 }
 
@@ -326,10 +345,8 @@ test "the warning and the running totals go by the corrected times" {
     var rng = random.new(seed)
     trial = any_long_trial(edit rng)
     rate = rng.between(1, drift.max_parts)
-    fast = trial.b.map(event => wire.Event {
-      ..event,
-      time: event.time + event.time * rate / drift.whole,
-    })
+    fast =
+      trial.b.map(event => Event { ..event, time: event.time + event.time * rate / drift.whole })
 
     (a, delay) = (encode(trial.a), Delay.given(trial.window.delay))
     expect measure(
@@ -356,34 +373,6 @@ test "with offsets, generated runs have the plain version's counts of the new ti
     piece_size = [37, 601, 1 << 16][seed % 3]
     expect measure(session, encode(trial.a), encode(trial.b), piece_size).counts
       == plain.counts(a, b, trial.window, 0, 1 << 124)
-  }
-}
-
-test "clicks that move onto each other, a loss or the end are counted as the plain version does" {
-  set_time_limit(120s)
-
-  for seed in 0..20_000 {
-    var rng = random.new(seed)
-    (a, b) = (crowded_run(edit rng, 0.05), crowded_run(edit rng, 0.3))
-    window = Window { delay: rng.between(-1, 1), width: rng.below(3) }
-    a_offsets = offsets_by(_ => rng.between(-2, 2))
-    b_offsets = offsets_by(_ => rng.between(-2, 2))
-    rate: Parts? = if seed % 3 == 0 { none } else { drift.max_parts }
-    var session = Session.new(:given(window.delay), window.width, none, rate, a_offsets, b_offsets)
-    session.feed(:a, encode(a))
-
-    // Without its end record, the run ends at the record before that.
-    sent = if seed % 2 == 0 { b[..] } else { b[..b.size - 1] }
-    for piece in encode(sent).chunks(rng.between(1, 20)) {
-      session.feed(:b, piece)
-      session.catch_up(_ => {})
-    }
-
-    session.feed(:b, none) catch _ { expect seed % 2 == 1 }
-    session.catch_up(_ => {})
-    ended = b[..b.size - 1] + [wire.Event { time: sent[sent.size - 1].time, kind: :end }]
-    (new_a, new_b) = (plain.shifted(a, a_offsets), plain.shifted(ended, b_offsets, rate else 0))
-    expect session.counts() == plain.counts(new_a, new_b, window, 0, 1 << 124)
   }
 }
 

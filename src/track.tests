@@ -1,6 +1,6 @@
 import random
 import ./decoder { Damage }
-import ./helpers { any_trial, encode, feed_whole, simulated, times_of }
+import ./helpers { any_trial, encode, feed_whole, simulated, times_of, track_of }
 import ./simulator { Settings }
 import ./span { Span }
 
@@ -26,8 +26,7 @@ test "a track keeps clicks until they're dropped, and adds up its losses" {
 }
 
 test "a loss includes its start and not its end" {
-  var track = Track.new(), decoder = Decoder.new()
-  feed_whole(edit track, edit decoder, encode(run))
+  var track = track_of(encode(run))
   for time in 0..50 {
     track.pass_edges(time)
     expect track.is_recording == (time < 10 or 30 <= time < 40)
