@@ -1,9 +1,12 @@
 import random
 import sim
 import tasks
+import ./auto_links { auto }
+import ./drift { Drift, ppb }
 import ./feeding { Feeder, Outcome, measure, most_held }
 import ./helpers {
-  Action, any_long_trial, any_offsets, any_trial, decode, encode, offsets_by, run_of, simulated,
+  Action, any_long_trial, any_offsets, any_trial, decode, encode, offsets_by, run_of, second,
+  simulated,
 }
 import ./plain
 import ./simulator { Settings }
@@ -388,6 +391,33 @@ test "with offsets, the warning is the plain version's for the new times" {
       Session.new(:given(trial.window.delay), trial.window.width, none, none, a_offsets, b_offsets)
     news = measure(session, encode(trial.a), encode(trial.b), 61).news
     expect fades_in(news).first() == plain.faded_block(a, b, trial.window, 0)
+  }
+}
+
+test "with offsets, the delay, the rates and the totals are those of streams with the new times" {
+  set_time_limit(120s)
+
+  for seed in 0..40 {
+    var rng = random.new(seed)
+    (delay, rate) = if seed % 4 == 0 {
+      (Delay.unknown(search), 0)
+    } else {
+      (auto, rng.between(-9000, 9000) * ppb)
+    }
+
+    settings = Settings { seed, pairs: 5000, noise: 5000, losses: 0, drift: Drift { parts: rate } }
+    offsets = Side.all.map(_ => any_offsets(edit rng))
+    sent = Side.all.map(side => {
+      cables = offsets_by(detector => -offsets[Int(side)][detector])
+      plain.shifted(decode(simulated(settings, side)), cables)
+    })
+
+    (a, b) = (plain.shifted(sent[0], offsets[0]), plain.shifted(sent[1], offsets[1]))
+    expected = measure(Session.new(delay, 1000, second / 1000), encode(a), encode(b))
+    session = Session.new(delay, 1000, second / 1000, none, offsets[0], offsets[1])
+    outcome = measure(session, encode(sent[0]), encode(sent[1]), [7, 601, 1 << 20][seed % 3])
+    expect outcome.news == expected.news and outcome.counts == expected.counts
+    expect outcome.pairs() > 4500
   }
 }
 
