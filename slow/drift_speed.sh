@@ -2,16 +2,11 @@
 # Holds --drift to its limits on time. It needs an idle machine, and 2.4 GB for temporary files.
 #   PROGRAM=$PWD/tagmatch slow/drift_speed.sh
 set -eu
+. "$(dirname "$0")/../test/helpers.sh"
 
 folder=$(mktemp -d)
 trap 'rm -r "$folder"' EXIT
 cd "$folder"
-
-simulate() {
-  "$PROGRAM" simulate a "$@" > a.tags &
-  "$PROGRAM" simulate b "$@" > b.tags
-  wait
-}
 
 # README.md's bright run has 60.71 million pairs, and has to take a fifth of its own length.
 simulate --duration 60s --noise 4000000 --drift 5ppm

@@ -2,14 +2,13 @@
 # Holds --offset to its limit on time. It needs an idle machine, and 2.4 GB for temporary files.
 #   PROGRAM=$PWD/tagmatch slow/offset_speed.sh
 set -eu
+. "$(dirname "$0")/../test/helpers.sh"
 
 folder=$(mktemp -d)
 trap 'rm -r "$folder"' EXIT
 cd "$folder"
 
-"$PROGRAM" simulate a --duration 60s --noise 4000000 > a.tags &
-"$PROGRAM" simulate b --duration 60s --noise 4000000 > b.tags
-wait
+simulate --duration 60s --noise 4000000
 
 # README.md's bright run has to take a third of its own length.
 for list in A0=-200ps,B2=1.5ns A0=-1us,A1=1us,B2=1us,B3=-1us; do

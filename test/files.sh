@@ -1,6 +1,7 @@
 #!/bin/sh
 # Files are counted on all cores, and standard input in order. Both have to print the same.
 set -eu
+. "$(dirname "$0")/helpers.sh"
 
 same() {
   files_code=0
@@ -11,12 +12,6 @@ same() {
   sed 's/b\.tags/-/' files.err | diff - stream.err
   test "$files_code" = "$expected_code"
   test "$stream_code" = "$expected_code"
-}
-
-simulate() {
-  "$PROGRAM" simulate a "$@" > a.tags &
-  "$PROGRAM" simulate b "$@" > b.tags
-  wait
 }
 
 expected_code=0

@@ -1,12 +1,7 @@
 #!/bin/sh
 # Searches for the delay at full size, where a histogram can't take every difference.
 set -eu
-
-simulate() {
-  "$PROGRAM" simulate a "$@" > a.tags &
-  "$PROGRAM" simulate b "$@" > b.tags
-  wait
-}
+. "$(dirname "$0")/helpers.sh"
 
 finds_no_delay() {
   code=0
