@@ -69,7 +69,7 @@ fn Finder.find_peak_before(edit self, a: Track, b: Track, end: i128) -> Peak? {
   a_sample = Sample { clicks: a.clicks, from: 0, to: a.clicks.count_before(end) }
   b_sample = Sample { clicks: b.clicks, from: 0, to: b.clicks.count_before(end) }
   peak = try @histogram.find_peak(a_sample, b_sample)
-  @histogram.sharpen(a_sample, b_sample, peak, @width)
+  @histogram.aim_window(a_sample, b_sample, peak, @width)
 }
 
 // A sample ends when either station has had enough clicks, or as many notices, which take room too.

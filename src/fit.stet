@@ -26,6 +26,18 @@ pub const sigmas = 5.0
 const least_surprise = 6.0
 const enough_points = 1 << 18
 
+// To tell pairs from chance, a fit gathers the lags within two widths either side of its line. Its
+// band is one of those four widths, so chance puts a third as many lags in it as there are beside
+// it.
+const reach_in_widths = 2.0
+const widths_beside_band = 2.0 * reach_in_widths - 1.0
+
+// A fit is refused unless its pairs stand this many standard deviations above chance.
+const least_sigmas = 3.0
+
+// A band may be widened to this many times the width that it was first given.
+pub const most_widening = 8.0
+
 // Fits the line to the pairs in `seen`, and then to ever more of those in `b`, so that it never has
 // to be trusted far beyond what it was fitted to. It takes in only clicks that show pairs, since
 // lags that are there by chance would make a wrong slope seem sure.
@@ -38,6 +50,8 @@ pub fn extended(
   edit steps: Int,
 ) -> Fit? {
   (first, last) = try spell_of_pairs(a, seen, rough, width, edit steps)
+
+  // Pairs that fill half of the sample or more are taken to fill it all.
   is_partial = 2 * (last - first) < seen.time_at(seen.to - 1) - seen.time_at(seen.from)
   clicks = if is_partial { seen.between(first, last + 1) } else { seen }
   var fit = try Fit.of(a, clicks, rough, width, edit steps)
@@ -90,16 +104,18 @@ pub fn Fit.strays_until(
 }
 
 // The times of the first and last of a line's pairs, which may fill only a part of the sample.
-// That's the spell with the most lags beyond what chance and half of the pairs' mean rate give.
+// That's the spell with the most lags beyond what chance and half of the pairs would give, if
+// they were evenly spread.
 fn spell_of_pairs(a: Sample, b: Sample, line: Line, width: F64, edit steps: Int) -> (i128, i128)? {
-  points = points_near(a, b, line, 2.0 * width, max_points, edit steps)
+  points = points_near(a, b, line, reach_in_widths * width, max_points, edit steps)
   inside = points.filter(point => point.offset.abs() <= width / 2.0)
-  by_chance = F64(points.size - inside.size) / 3.0
-  rate = (F64(inside.size) + by_chance) / 2.0 / F64(b.time_at(b.to - 1) - b.time_at(b.from) + 1)
+  by_chance = F64(points.size - inside.size) / widths_beside_band
+  length = F64(b.time_at(b.to - 1) - b.time_at(b.from) + 1)
+  lags_per_pico = (F64(inside.size) + by_chance) / 2.0 / length
 
   var start = 0, best: (Int, Int)? = none, most = 0.0
   for k, point in inside {
-    excess = F64(k - start) - rate * (point.time - inside[start].time)
+    excess = F64(k - start) - lags_per_pico * (point.time - inside[start].time)
     if excess < 0.0 { start = k }
     if excess > most { (best, most) = ((start, k), excess) }
   }
@@ -112,6 +128,8 @@ fn spell_of_pairs(a: Sample, b: Sample, line: Line, width: F64, edit steps: Int)
 fn Fit.turned_to(self, a: Sample, b: Sample, edit steps: Int) -> Line? {
   furthest = max(@line.at - b.time_at(b.from), b.time_at(b.to - 1) - @line.at)
   most = sigmas * @slope_variance.sqrt()
+
+  // It looks a few widths beyond where the pairs can be, to see how many lags come by chance.
   reach = 4.0 * @width + most * F64(furthest)
   points = points_near(a, b, @line, reach, enough_points, edit steps)
 
@@ -139,26 +157,46 @@ fn Fit.turned_to(self, a: Sample, b: Sample, edit steps: Int) -> Line? {
   best
 }
 
-// Tries the widths from eight times its own down to `finest`, and returns the one that suits best.
-// Given a window, it passes over a fit that moves away from the lags in that, as one does that
-// takes in a second peak.
-pub fn Fit.with_best_width(
+// The fit to the same clicks whose width suits their pairs best.
+pub fn Fit.with_best_width(self, a: Sample, b: Sample, finest: F64, edit steps: Int) -> Fit? {
+  @best_width_where(a, b, finest, edit steps, (_, edit _) => true)
+}
+
+// The same, among the fits that keep the lags which are within `window` of its own line. One that
+// takes in a second peak moves away from those.
+pub fn Fit.with_best_width_keeping(
+  self,
+  window: F64,
+  a: Sample,
+  b: Sample,
+  finest: F64,
+  edit steps: Int,
+) -> Fit? {
+  // A fit may lose three standard deviations of them by chance. Of a few lags that would be most,
+  // so it may never lose over a third, where giving up one of two equal peaks would lose a half.
+  held = @lags_within(window, a, b, edit steps)
+  least = held - min(3.0 * held.sqrt(), held / 3.0)
+  @best_width_where(a, b, finest, edit steps, (fit, edit more_steps) => {
+    fit.lags_within(window, a, b, edit more_steps) >= least
+  })
+}
+
+// Doubles its width as far as it may, and then halves it down to `finest`. Each fit starts from the
+// last line that was allowed.
+fn Fit.best_width_where(
   self,
   a: Sample,
   b: Sample,
   finest: F64,
   edit steps: Int,
-  window: F64? = none,
+  is_allowed: fn(Fit, edit Int) -> Bool,
 ) -> Fit? {
   clicks = b.between(@from, @until)
-  held = if window is some(reach) { @lags_within(reach, a, b, edit steps) } else { 0.0 }
-  least = held - min(3.0 * held.sqrt(), held / 3.0)
   var fits = List<Fit>()
   for (first, factor) in [(1.0, 2.0), (0.5, 0.5)] {
     var line = @line, width = first * @width
-    while finest <= width <= 8.0 * @width {
-      if Fit.of(a, clicks, line, width, edit steps) is some(fit)
-          and (window is not some(reach) or fit.lags_within(reach, a, b, edit steps) >= least) {
+    while finest <= width <= most_widening * @width {
+      if Fit.of(a, clicks, line, width, edit steps) is some(fit) and is_allowed(fit, edit steps) {
         line = fit.line
         fits.push(fit)
       }
@@ -172,6 +210,7 @@ pub fn Fit.with_best_width(
 
 // Whether some detectors' pairs are off its line, as far away as their cables could put them.
 pub fn Fit.has_second_peak(self, a: Sample, b: Sample, edit steps: Int) -> Bool {
+  // The extra widths leave room for a whole peak at the furthest offset.
   reach = 8.0 * @width + F64(max_offset)
   points = points_near(a, b.between(@from, @until), @line, reach, enough_points, edit steps)
   lags.show_second_peak(points, @width, reach, least_surprise)
@@ -184,13 +223,15 @@ pub fn Fit.lags_within(self, reach: F64, a: Sample, b: Sample, edit steps: Int) 
 
 // Returns none if the lags near the line are hardly more than those beside it.
 fn Fit.of(a: Sample, b: Sample, rough: Line, width: F64, edit steps: Int) -> Fit? {
-  points = points_near(a, b, rough, 2.0 * width, max_points, edit steps)
+  points = points_near(a, b, rough, reach_in_widths * width, max_points, edit steps)
   var band = Band { offset: 0.0, tilt: 0.0, width }, fit: Fit? = none
+
+  // Each move of the band changes which points it has, so it takes a few to settle.
   for _ in 0..4 {
     (count, mean) = try band.mean(points)
-    by_chance = (F64(points.size) - count) / 3.0
+    by_chance = (F64(points.size) - count) / widths_beside_band
     surplus = count - by_chance
-    if surplus < 3.0 * count.sqrt() { return none }
+    if surplus < least_sigmas * count.sqrt() { return none }
 
     var squares = 0.0, products = 0.0, central = 0.0
     for point in points {

@@ -98,12 +98,18 @@ fn Histogram.peak_of(edit self, a: Sample, b: Sample) -> Peak? {
   Peak { delay, height, runner_up }
 }
 
+// Moves a peak's delay to where a window of this width holds its pairs.
+pub fn Histogram.aim_window(self, a: Sample, b: Sample, peak: Peak, width: Width) -> Peak {
+  (delay, bin) = @sharpened(a, b, peak.delay, width)
+  Peak { ..peak, delay: out_of_gap(a, b, delay, bin, width) }
+}
+
 // A peak's delay may be off by a bin or so, and the pairs would then miss a narrow window. So this
 // looks at it with ever finer bins, until a row of them is as narrow as the window, or the peak no
-// longer stands out in them.
-pub fn Histogram.sharpen(self, a: Sample, b: Sample, peak: Peak, width: Width) -> Peak {
+// longer stands out in them. It returns the delay, and the bin that gave it.
+fn Histogram.sharpened(self, a: Sample, b: Sample, rough: Picos, width: Width) -> (Picos, Picos) {
   finest = max(2 * width / peak_bins, 1)
-  var delay = peak.delay, bin = @search.bin
+  var delay = rough, bin = @search.bin
   while bin > finest {
     finer = max(bin / peak_bins, finest)
     var closer =
@@ -112,15 +118,20 @@ pub fn Histogram.sharpen(self, a: Sample, b: Sample, peak: Peak, width: Width) -
     bin = finer
   }
 
-  // The delay is a mean, so it may be in a gap between peaks that those bins showed as one.
-  var reach = peak_bins * bin
+  (delay, bin)
+}
+
+// A delay is a mean, so it may be in a gap between peaks that a row of its bins showed as one. This
+// closes in on the pairs by ever narrower windows, down to the real one.
+fn out_of_gap(a: Sample, b: Sample, mean: Picos, bin: Picos, width: Width) -> Picos {
+  var delay = mean, reach = peak_bins * bin
   while reach > width {
     range = 2 * reach
     reach = max(reach / peak_bins, width)
     delay = moved_to_pairs(a, b, delay, range, reach)
   }
 
-  Peak { ..peak, delay }
+  delay
 }
 
 // Keeps the delay, unless a window of this width has no differences there, or has clearly more at

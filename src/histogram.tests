@@ -152,7 +152,7 @@ test "the widest bins give a delay that has pairs, with any window" {
   var histogram = Histogram.new(Search { range: 10 * max_bin, bin: max_bin })
   peak = histogram.find_peak(a_sample, b_sample) else panic("no peak")
   width = each(0, 1, 1000, max_bin, 7 * max_bin, 1 << 59)
-  delay = histogram.sharpen(a_sample, b_sample, peak, width).delay
+  delay = histogram.aim_window(a_sample, b_sample, peak, width).delay
   expect (delay.abs() - 3 * max_bin).abs() <= width
 }
 

@@ -1,4 +1,5 @@
-// Finds the delay and B's starting rate together. README.md gives the rule.
+// Finds the delay and B's starting rate together. README.md gives the six steps, under "How
+// `auto` finds the rate". A RateFinder takes the first, and an Attempt takes the rest.
 //
 // The work of a sweep grows with the square of its sample's length. So unlike a Finder, this tries
 // short samples all the way along, and longer ones as often as it can afford to.
@@ -38,6 +39,10 @@ fn is_too_brief(fitted: Fit) -> Bool {
 // window, the search waits for a larger sample, until it holds this many clicks.
 const height_to_show_shape = 200
 const clicks_to_wait_for = 1 << 14
+
+// A peak fits in the window if this share of its pairs are there. That leaves room for its tails
+// and for chance, but not for a second peak.
+const least_share_in_window = 0.9
 
 // If the delay is negative, A's clicks come after their partners. It waits for the range, up to
 // this.
@@ -109,7 +114,8 @@ fn RateFinder.a_until(self, end: i128) -> i128 {
   end + lookahead + min(@search.delays.range, longest_wait_for_a)
 }
 
-// Samples of one size follow each other, but the last one reaches back from the end of the runs.
+// Step 1. Samples of one size follow each other, but the last one reaches back from the end of the
+// runs.
 fn RateFinder.try_samples(edit self, a: Track, b: Track, end: i128, are_last: Bool) -> Lock? {
   for k, size in sample_sizes {
     if @size % size != 0 and not are_last { break }
@@ -146,47 +152,105 @@ type Attempt {
   width: Width,
   a: Sample,
   b: Sample,
-  is_ending: Bool,
-  is_early: Bool,
-  steps: Int = 0,
+  is_ending: Bool,  // A run ends within the lookahead, so there's no better sample to wait for.
+  is_early: Bool,   // The search holds few enough clicks to wait for a larger sample.
+  steps: Int = 0,   // The work that it has taken, in a sweep's units.
 }
 
+// The width of the row of bins that a peak should fit in.
 fn Attempt.row(self) -> F64 { F64(bins.peak_bins * @search.delays.bin) }
 
-// The least width that a fit may have.
+// The least width that a fit may have. There's no need to go below the window, or a row if that's
+// narrower. Lags are whole picoseconds, so a tiny window still gets a band that has several.
 fn Attempt.finest(self) -> F64 { min(@row(), F64(max(@width, 16))) }
 
+// Tries the sample that ends at this time. Any step may refuse it.
 fn Attempt.lock(edit self, end: i128) -> Lock? {
-  (a, b) = (@a, @b)
+  b = @b
   sample = b.between(0, end)
   if sample.size() == 0 { return none }
 
-  rough = try @rough_line(sample, @row())
-  extended = try fit.extended(a, b, sample, rough, @row(), edit @steps)
-  fitted = try extended.with_best_width(a, b, @finest(), edit @steps)
-  if is_too_brief(fitted) and not @is_ending { return none }
-  rate = try @search.rate_for(fitted)
+  line = try @find_line(sample)
+  (line_fit, rate) = try @fit_line(sample, line)
+  peak = try @find_delay(rate)
+  peak_fit = try @fit_to_peak(line_fit, peak, rate)
+  @extend_back(peak_fit, peak, end)
+}
 
-  // Whether there's a delay, and which pairs it has, is then decided just as for a known rate.
-  corrected = corrected_times(b, DriftClock.new(rate))
+// Step 2: the line with the most lags in a row of bins.
+fn Attempt.find_line(edit self, sample: Sample) -> Line? {
+  limits = Limits {
+    range: F64(@search.delays.range),
+    slope: -slope_of(-@search.range),
+    width: @row(),
+  }
+
+  if limits.narrowed(@a, sample) is some(narrowed) {
+    return sweep.best_line(@a, sample, narrowed, edit @steps)
+  }
+
+  // There are too many lags to hold, but a histogram can still find a line that's nearly level.
+  times = corrected_times(sample, DriftClock.new(0))
   var counts = Histogram.new(@search.delays)
-  rough_peak = try @find_peak(edit counts, Sample.all(corrected))
-  peak = counts.sharpen(a, Sample.all(corrected), rough_peak, @width)
-  kept = try @fit_to_peak(fitted, peak, rate)
+  peak = try @find_peak(edit counts, Sample.all(times))
+  Line { at: sample.time_at(sample.from), lag: F64(peak.delay), slope: 0.0 }
+}
 
-  // The clicks before the sample will be counted along the line too, so it has to suit their pairs.
-  held = Sample.all(b.clicks)
-  whole = kept.extended_back(a, held, edit @steps)
-  start_rate = try @search.rate_for(whole)
-  delay = try @delay_for(whole, DriftClock.new(start_rate))
-  too_far = max(F64(@width), kept.width) / 2.0
-  strayed = kept.strays_until(a, held, b.time_at(b.from), whole.line, too_far, edit @steps)
+// Step 3: that line fitted to the pairs of the sample and its lookahead, and the rate that it
+// gives.
+fn Attempt.fit_line(edit self, sample: Sample, line: Line) -> (Fit, Parts)? {
+  (a, b) = (@a, @b)
+  row_fit = try fit.extended(a, b, sample, line, @row(), edit @steps)
+  best_fit = try row_fit.with_best_width(a, b, @finest(), edit @steps)
+  if is_too_brief(best_fit) and not @is_ending { return none }
+  (best_fit, try @search.rate_for(best_fit))
+}
+
+// Step 4: whether there's a delay, and which pairs it has, is decided just as for a known rate.
+fn Attempt.find_delay(edit self, rate: Parts) -> Peak? {
+  corrected = corrected_times(@b, DriftClock.new(rate))
+  var counts = Histogram.new(@search.delays)
+  peak = try @find_peak(edit counts, Sample.all(corrected))
+  counts.aim_window(@a, Sample.all(corrected), peak, @width)
+}
+
+// Step 5: the line fitted again to the pairs in this peak's window. If there are several peaks, the
+// first fit may be to another, or lie between them.
+fn Attempt.fit_to_peak(edit self, line_fit: Fit, peak: Peak, rate: Parts) -> Fit? {
+  (a, b) = (@a, @b)
+  line = Line { ..line_fit.line, lag: F64(peak.delay) + slope_of(rate) * F64(line_fit.line.at) }
+  on_peak = Fit { ..line_fit, line, width: @row() }
+
+  // The window counts for no less than the narrowest fit, and no more than the widest.
+  window = F64(@width).clamp(@finest(), fit.most_widening * @row())
+  peak_fit = try on_peak.with_best_width_keeping(window, a, b, @finest(), edit @steps)
+
+  if @is_ending or not @is_early or peak.height >= height_to_show_shape { return peak_fit }
+  pairs = F64(peak.height - peak.runner_up)
+  in_window = peak_fit.lags_within(window, a, b, edit @steps)
+  if in_window >= least_share_in_window * pairs { peak_fit } else { none }
+}
+
+// Step 6: the clicks before the sample will be counted along the line too, so the delay and the
+// starting rate have to suit their pairs. The pilot goes on from the sample's own fit.
+fn Attempt.extend_back(edit self, peak_fit: Fit, peak: Peak, end: i128) -> Lock? {
+  (a, b) = (@a, @b)
+  all_of_b = Sample.all(b.clicks)
+  long_fit = peak_fit.extended_back(a, all_of_b, edit @steps)
+  rate = try @search.rate_for(long_fit)
+  delay = try @delay_for(long_fit, DriftClock.new(rate))
+
+  // Pairs have bent away once they're halfway to the window's edge, or out of their own band if
+  // that's further.
+  too_far = max(F64(@width), peak_fit.width) / 2.0
+  bent_until =
+    peak_fit.strays_until(a, all_of_b, b.time_at(b.from), long_fit.line, too_far, edit @steps)
   Lock {
     peak: Peak { ..peak, delay },
-    rate: start_rate,
-    fit: kept,
-    has_second_peak: kept.has_second_peak(a, b, edit @steps),
-    from: Time(strayed else 0),
+    rate,
+    fit: peak_fit,
+    has_second_peak: peak_fit.has_second_peak(a, b, edit @steps),
+    from: Time(bent_until else 0),
     until: end + lookahead,
   }
 }
@@ -198,32 +262,6 @@ fn Attempt.delay_for(self, fitted: Fit, clock: DriftClock) -> Picos? {
   corrected = corrected_times(Sample.all(@b.clicks).between(fitted.from, fitted.until), clock)
   window = Lags { lowest: delay - @width, span: 2 * @width + 1 }
   if differences.clicks_involved(@a, Sample.all(corrected), window) > 0 { delay } else { none }
-}
-
-// If there are several peaks, the fit may not be to the pairs that are in this one's window.
-fn Attempt.fit_to_peak(edit self, fitted: Fit, peak: Peak, rate: Parts) -> Fit? {
-  (a, b) = (@a, @b)
-  line = Line { ..fitted.line, lag: F64(peak.delay) + slope_of(rate) * F64(fitted.line.at) }
-  moved = Fit { ..fitted, line, width: @row() }
-  window = F64(@width).clamp(@finest(), 8.0 * @row())
-  kept = try moved.with_best_width(a, b, @finest(), edit @steps, window)
-
-  if @is_ending or not @is_early or peak.height >= height_to_show_shape { return kept }
-  in_window = kept.lags_within(window, a, b, edit @steps)
-  if in_window >= 0.9 * F64(peak.height - peak.runner_up) { kept } else { none }
-}
-
-fn Attempt.rough_line(edit self, sample: Sample, width: F64) -> Line? {
-  limits = Limits { range: F64(@search.delays.range), slope: -slope_of(-@search.range), width }
-  if limits.narrowed(@a, sample) is some(narrowed) {
-    return sweep.best_line(@a, sample, narrowed, edit @steps)
-  }
-
-  // There are too many lags to hold, but a histogram can still find a line that's nearly level.
-  times = corrected_times(sample, DriftClock.new(0))
-  var counts = Histogram.new(@search.delays)
-  peak = try @find_peak(edit counts, Sample.all(times))
-  Line { at: sample.time_at(sample.from), lag: F64(peak.delay), slope: 0.0 }
 }
 
 fn Attempt.find_peak(edit self, edit counts: Histogram, b: Sample) -> Peak? {

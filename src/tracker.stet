@@ -23,21 +23,22 @@ const sigmas_to_leave = 5.0
 // Where a step's points start, and how many of them would be in a row by chance.
 data Step { first: Size, by_chance: F64 }
 
+// Allowing for a second peak makes it slower to follow a change of rate. So it does that only if
+// there was one at the start, which holds for the whole run, or in the last batch of points.
+type SecondPeak = unseen | at_start | in_last_batch
+
 pub type Tracker {
   pub readonly estimate: Estimate,
   pub readonly width: F64,
   points: List<Point> = [],  // Since the estimate last changed.
   steps: List<Step> = [],
-
-  // Allowing for a second peak makes it slower to follow a change of rate. So it does that only if
-  // there was one at the start, or in the last batch of points.
-  had_second_peak: Bool,
-  has_second_peak: Bool = false,
-  batch: List<Point> = [],
+  second_peak: SecondPeak,
+  batch: List<Point> = [],  // Since it last looked for a second peak.
 }
 
 pub fn Tracker.new(fit: Fit, has_second_peak: Bool = false) -> Tracker {
-  Tracker { estimate: Estimate.new(fit), width: fit.width, had_second_peak: has_second_peak }
+  second_peak: SecondPeak = if has_second_peak { :at_start } else { :unseen }
+  Tracker { estimate: Estimate.new(fit), width: fit.width, second_peak }
 }
 
 // Takes B's next clicks, which are a *step*, and returns whether the estimate has changed.
@@ -62,13 +63,16 @@ pub fn Tracker.observe(edit self, a: Sample, b: Sample) -> Bool {
   pairs is not none
 }
 
+// Whether it's in the middle half of the band.
 fn Tracker.is_on_line(self, offset: F64) -> Bool { offset.abs() <= @width / 4.0 }
 
 // A second peak may appear at any time, as when a detector is switched on.
 fn Tracker.look_for_second_peak(edit self, reach: F64) {
+  if @second_peak is :at_start { return }
   @batch.extend(@points)
   if @batch.size < points_when_bright { return }
-  @has_second_peak = lags.show_second_peak(@batch, @width, reach, least_surprise)
+  is_seen = lags.show_second_peak(@batch, @width, reach, least_surprise)
+  @second_peak = if is_seen { :in_last_batch } else { :unseen }
   @batch.clear()
 }
 
@@ -120,7 +124,7 @@ fn Tracker.row_to_follow(self, points: [Point], rows: Rows, by_chance: F64, need
   pairs = F64(row.height) - by_chance
   pairs_on_line = F64(points.count(point => point.offset.abs() <= @width / 2.0)) - by_chance
   may_be_new = middle.abs() > @width and pairs_on_line >= lags.least_second_peak * pairs
-  if not (@had_second_peak or @has_second_peak or may_be_new) { return middle }
+  if @second_peak is :unseen and not may_be_new { return middle }
 
   nearer = points.filter(point => point.offset.abs() < max(middle.abs(), @width) - @width / 2.0)
   if nearer.size == points.size { return middle }
