@@ -1,15 +1,14 @@
 // Why a session's counts stay right as its streams arrive.
 part of session
 
-proof fn starts_right(m: Measurement, matcher: Matcher, a: Track, b: Track, tallies: [Tally]) {
-  require may_measure(m, matcher, a, b),
-    matcher.now == matcher.start,
-    matcher.time_owed == 0,
-    matcher.counts == Counts {}
-  require a.has_passed_only(matcher.start), b.has_passed_only(matcher.start + m.delay)
-  claim is_right(m, matcher, a, b, tallies)
-
-  starts_from_zero(m)
+proof fn starts_right(matcher: Matcher, a: Track, b: Track, tallies: [Tally]) {
+  require matcher.now == matcher.start, matcher.time_owed == 0, matcher.counts == Counts {}
+  require a.has_passed_only(matcher.start), b.has_passed_only(matcher.start + matcher.window.delay)
+  claim every m: Measurement {
+    if may_measure(m, matcher, a, b) { is_right(m, matcher, a, b, tallies) }
+  } by {
+    starts_from_zero(m)
+  }
 }
 
 // Once both runs have ended, they can be only one measurement, and nothing later is usable.
