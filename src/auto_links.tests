@@ -7,7 +7,7 @@ import ./histogram { Search }
 import ./pairing { Window }
 import ./plain
 import ./rate_finder { RateSearch }
-import ./session { Delay, Session }
+import ./session { Delay, Setup }
 import ./simulator { Settings }
 import ./span { Span }
 import ./wire { Event }
@@ -27,7 +27,7 @@ pub const modest = Settings {
 // Whether auto counts nearly all that the true delay and rate give, in the time that it calls
 // usable.
 pub fn keeps_pairs(a: [Event], b: [Event], truth: Settings) -> Bool {
-  outcome = measure(Session.new(auto, 1000), encode(a), encode(b))
+  outcome = measure(Setup { delay: auto, width: 1000 }, encode(a), encode(b))
   [start] = outcome.news.filter_map(item => if item is :found(_, time, _) { time } else { none })
     else return false
   corrected = plain.corrected(b, time => plain.divided(time, truth.drift.parts))

@@ -2,12 +2,12 @@ import random
 import ./clicks { Clicks }
 import ./decoder { Damage }
 import ./drift
-import ./feeding { Feeder, Outcome }
+import ./feeding { Feeder, Outcome, given }
 import ./helpers { any_long_trial, any_offsets, any_trial, decode, encode }
 import ./leaps
 import ./offsets { no_offsets }
 import ./pace { Start }
-import ./session { Interval }
+import ./session { Interval, Setup }
 
 fn piece_of(bytes: [u8], range: Range) -> Piece? {
   Piece.decode(bytes[range.from..range.from + range.size], Clicks.new())
@@ -72,7 +72,7 @@ test "cores that finish in any order give what reading in order does, even with 
     a_end = trial.a[trial.a.size - 1].time
     length = max(a_end, trial.b[trial.b.size - 1].time - trial.window.delay)
     interval = if seed % 5 == 0 { none } else { Interval.of(Int.of(length / 50 + 1) else 0) }
-    session = Session.new(:given(trial.window.delay), trial.window.width, interval)
+    session = Session.new(Setup { ..given(trial.window), progress_interval: interval })
     expected = Feeder { session, a, b }.finish()
 
     (outcome, offsets) = share(session, a, b, edit rng)
@@ -97,7 +97,7 @@ test "cores that finish in any order give the warning that reading in order does
     trial = any_long_trial(edit rng)
     (a, b) = (encode(trial.a), encode(trial.b))
     interval = Interval.of([0, 70_000_000_000][seed % 2])
-    session = Session.new(:given(trial.window.delay), trial.window.width, interval)
+    session = Session.new(Setup { ..given(trial.window), progress_interval: interval })
     expected = Feeder { session, a, b }.finish()
     expect share(session, a, b, edit rng).0 == expected
     warnings += expected.news.count(item => item is :faded(_))
@@ -170,12 +170,12 @@ test "a spoiled stream has the totals of the part that's counted, however its by
       cuts += Int(counted_part(bytes).size < found.offset)
     }
 
-    session = Session.new(
-      :given(trial.window.delay),
-      trial.window.width,
+    session = Session.new(Setup {
+      ..given(trial.window),
       rate: if seed % 3 == 0 { drift.ppm } else { none },
       b_offsets: if seed % 4 == 0 { any_offsets(edit rng) } else { no_offsets },
-    )
+    })
+
     [a, b] = streams
     counted = Feeder { session, a: counted_part(a), b: counted_part(b) }.finish()
     expected = Outcome { ..counted, damage }

@@ -1,8 +1,11 @@
 // Feeds two streams to a session in order, as `count` does, and keeps all that it says.
 import ./board { Offsets }
 import ./matcher { Counts }
-import ./session { News, Session }
+import ./pairing { Window }
+import ./session { News, Session, Setup }
 import ./wire { Side }
+
+pub fn given(window: Window) -> Setup { Setup { delay: :given(window.delay), width: window.width } }
 
 // A station's own figures.
 pub data Totals { clicks: Int, lost: i128, run: i128 }
@@ -51,15 +54,15 @@ pub fn Feeder.finish(take self, piece_size: Size = 500) -> Outcome {
 }
 
 // Counts two streams that have to be whole.
-pub fn measure(take session: Session, a: [u8], b: [u8], piece_size: Size = 4096) -> Outcome {
-  outcome = Feeder { session, a, b }.finish(piece_size)
+pub fn measure(setup: Setup, a: [u8], b: [u8], piece_size: Size = 4096) -> Outcome {
+  outcome = Feeder { session: Session.new(setup), a, b }.finish(piece_size)
   expect outcome.damage == []
   outcome
 }
 
 // The most clicks and notices that are waiting after any piece of two whole streams.
-pub fn most_held(take session: Session, a: [u8], b: [u8], piece_size: Size) -> Int {
-  var feeder = Feeder { session, a, b }, most = 0
+pub fn most_held(setup: Setup, a: [u8], b: [u8], piece_size: Size) -> Int {
+  var feeder = Feeder { session: Session.new(setup), a, b }, most = 0
   feeder.read_on(piece_size, fed => most = max(most, fed.held()))
   expect feeder.damage == []
   most

@@ -1,4 +1,5 @@
 import system { FakeDisk }
+import ./feeding { given }
 import ./helpers { decode, simulated }
 import ./pairing { Window }
 import ./plain
@@ -28,7 +29,7 @@ with Fs, Disk, FileInfo, FileControl = disk_with_streams()
 // Counts the middle of the files on all cores, and the rest in order. Returns where the cores got
 // to.
 fn expect_plain_counts(a_file: io.File, b_file: io.File) -> Offsets {
-  var started = Session.new(:given(window.delay), window.width)
+  var started = Session.new(given(window))
   started.feed(:a, a_stream[..4])
   started.feed(:b, b_stream[..4])
   a = Input { file: a_file, offset: 4, size: a_stream.size }

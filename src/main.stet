@@ -8,7 +8,7 @@ import ./histogram { Search }
 import ./offsets { OffsetList }
 import ./rate_finder { RateSearch }
 import ./report
-import ./session { Delay, News, Session }
+import ./session { Delay, News, Session, Setup }
 import ./simulator { Settings, Simulator }
 import ./source { Source }
 import ./span { Span }
@@ -91,8 +91,16 @@ fn Options.delay_to_use(self) -> Delay {
   :unknown_with_rate(RateSearch { delays, range: @drift_range?.parts else default_drift_range })
 }
 
-fn Options.known_rate(self) -> Parts? {
-  if @drift is some(:known(rate)) { rate } else { none }
+fn Options.setup(self) -> Setup {
+  offset_list = OffsetList.joined(@offsets)
+  Setup {
+    delay: @delay_to_use(),
+    width: @window.picos,
+    progress_interval: @interval?.picos,
+    rate: if @drift is some(:known(rate)) { rate } else { none },
+    a_offsets: offset_list.at(:a),
+    b_offsets: offset_list.at(:b),
+  }
 }
 
 // How long to wait for a followed file to grow.
@@ -110,15 +118,7 @@ fn count_pairs(a: cli.FileOrDash, b: cli.FileOrDash, options: Options) -> u8 {
 
   follows = options.follow is not none
   var a_source = Source.open(a, follows), b_source = Source.open(b, follows)
-  offset_list = OffsetList.joined(options.offsets)
-  var session = Session.new(
-    options.delay_to_use(),
-    options.window.picos,
-    options.interval?.picos,
-    options.known_rate(),
-    offset_list.at(:a),
-    offset_list.at(:b),
-  )
+  var session = Session.new(options.setup())
   var exit_code: u8 = 0
   var in_order_until = first_bytes_in_order
   var bytes_in_order = first_bytes_in_order

@@ -2,13 +2,13 @@
 import random
 import ./auto_links { any_steady_link, auto, keeps_pairs, modest }
 import ./drift { Drift, ppb, ppm }
-import ./feeding { Feeder, measure }
+import ./feeding { Feeder, Outcome, measure }
 import ./helpers {
   any_long_trial, any_trial, decode, dimmed, encode, offsets_by, second, simulated, with_cables,
 }
 import ./histogram { Search }
 import ./rate_finder { RateSearch }
-import ./session { Interval, News, Session }
+import ./session { Interval, News, Session, Setup }
 import ./simulator { Settings }
 import ./span { Span }
 import ./wire { Event, Side }
@@ -21,15 +21,21 @@ fn news_at(news: [News], interval: Interval?) -> List<News> {
   })
 }
 
-// The streams may be cut short. Returns whether a delay was found.
+// The streams may be cut short.
+fn count_auto(a: [u8], b: [u8], progress_interval: Interval?, piece_size: Size) -> Outcome {
+  session = Session.new(Setup { delay: auto, width: 1000, progress_interval })
+  Feeder { session, a, b }.finish(piece_size)
+}
+
+// Returns whether a delay was found.
 fn expect_one_answer(a: [u8], b: [u8], interval: Interval?) -> Bool {
-  often = Feeder { session: Session.new(auto, 1000, interval), a, b }.finish(1 << 20)
+  often = count_auto(a, b, interval, 1 << 20)
   for (piece_size, other) in [
     (7, interval),
     (601, interval.map(length => Interval(3 * length))),
     (64, none),
   ] {
-    outcome = Feeder { session: Session.new(auto, 1000, other), a, b }.finish(piece_size)
+    outcome = count_auto(a, b, other, piece_size)
     expect outcome.counts == often.counts and outcome.news == news_at(often.news, other)
   }
 
@@ -88,8 +94,9 @@ test "the rate is held while the source is off, and the pairs are picked up agai
   a = encode(dimmed(modest, :a, 0, second, 5 * second))
   b = encode(dimmed(modest, :b, 0, second, 5 * second))
   drifting_b = encode(dimmed(drifting, :b, 0, second, 5 * second))
-  perfect = measure(Session.new(:given(123_400), 1000), a, b)
-  outcome = measure(Session.new(auto, 1000, second / 10), a, drifting_b)
+  perfect = measure(Setup { delay: :given(123_400), width: 1000 }, a, b)
+  outcome =
+    measure(Setup { delay: auto, width: 1000, progress_interval: second / 10 }, a, drifting_b)
   expect outcome.pairs() > perfect.pairs() - most_lost
 
   held = outcome.news.filter_map(
@@ -116,7 +123,7 @@ test "a silence of years takes no time, before more clicks or before the end" {
     encode(clicks + later + [Event { time: 2 * years, kind: :end }])
   })
 
-  expect 1900 < measure(Session.new(auto, 1000), streams[0], streams[1]).pairs() < 2100
+  expect 1900 < measure(Setup { delay: auto, width: 1000 }, streams[0], streams[1]).pairs() < 2100
 }
 
 test "steady clocks keep the pairs that were found, whatever other peak there is" {
@@ -136,14 +143,19 @@ test "steady clocks keep the pairs that were found, whatever other peak there is
 
     width = [300, 1000, 4000][rng.below(3)]
     delays = Search { range: 1_000_000, bin: 10.pow(rng.between(2, 4)) }
-    session = Session.new(:unknown_with_rate(RateSearch { delays, range: 10 * ppm }), width)
-    counts = measure(session, encode(a), encode(b)).counts else continue
+    setup = Setup { delay: :unknown_with_rate(RateSearch { delays, range: 10 * ppm }), width }
+    counts = measure(setup, encode(a), encode(b)).counts else continue
     found += 1
 
     // Wide bins may give either peak.
     at_peaks = [0, late]
       .map(extra => {
-        known = Session.new(:given(settings.delay.picos + extra), width, rate: settings.drift.parts)
+        known = Setup {
+          delay: :given(settings.delay.picos + extra),
+          width,
+          rate: settings.drift.parts,
+        }
+
         measure(known, encode(a), encode(b)).pairs()
       })
       .sorted()

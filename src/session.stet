@@ -38,6 +38,17 @@ type Stage = searching(Finder) | searching_with_rate(RateFinder) | matching(Matc
 
 pub type Interval = Picos where it > 0
 
+// How two streams are to be counted. Clicks are moved by their detectors' offsets. If B's clock has
+// a known rate, its times are then corrected for that.
+pub data Setup {
+  delay: Delay,
+  width: Width,
+  progress_interval: Interval? = none,
+  rate: Parts? = none,
+  a_offsets: Offsets = no_offsets,
+  b_offsets: Offsets = no_offsets,
+} where rate is none or delay is not :unknown_with_rate(_)
+
 pub type Session {
   a: Station,
   b: Station,
@@ -137,38 +148,28 @@ spec fn Session.has_read(self, earlier: Session, side: Side, bytes: [u8]) -> Boo
 
 pub spec fn Session.is_open(self, side: Side) -> Bool { @station(side).intake.is_open }
 
-// Clicks are moved by their detectors' offsets. If B's clock has a known rate, its times are then
-// corrected for that.
-pub fn Session.new(
-  delay: Delay,
-  width: Width,
-  progress_interval: Interval? = none,
-  rate: Parts? = none,
-  a_offsets: Offsets = no_offsets,
-  b_offsets: Offsets = no_offsets,
-) -> Session {
-  require rate is none or delay is not :unknown_with_rate(_)
-
+pub fn Session.new(setup: Setup) -> Session {
   claim result.a.bytes() == []
     and result.b.bytes() == []
     and result.tallies == []
-    and result.width == width
-  claim result.a.shifting() == shifting_for(a_offsets, none)
-    and result.b.shifting() == shifting_for(b_offsets, rate)
-  claim result.has_fixed_rate() == (delay is not :unknown_with_rate(_))
-  claim if rate is some(parts) {
+    and result.width == setup.width
+  claim result.a.shifting() == shifting_for(setup.a_offsets, none)
+    and result.b.shifting() == shifting_for(setup.b_offsets, setup.rate)
+  claim result.has_fixed_rate() == (setup.delay is not :unknown_with_rate(_))
+  claim if setup.rate is some(parts) {
     result.b.correction() == Correction { clocks: [DriftClock.new(parts)], start: 0 }
   } else {
     result.b.correction() is none
   }
 
-  claim if delay is :given(picos) {
+  claim if setup.delay is :given(picos) {
     result.stage is :matching(matcher)
       and matcher.window.delay == picos
       and matcher.start == max(0, -picos)
   }
 
-  stage: Stage = match delay {
+  width = setup.width
+  stage: Stage = match setup.delay {
     :given(picos) => :matching(Matcher.new(Window { delay: picos, width }, 0))
     :unknown(search) => :searching(Finder.new(search, width))
     :unknown_with_rate(search) => :searching_with_rate(RateFinder.new(search, width))
@@ -177,10 +178,13 @@ pub fn Session.new(
   prove every m: Measurement { Counts {}.are_totals(m, m.start) } by { starts_from_zero(m) }
   start = if stage is :matching(matcher) { matcher.start } else { 0 }
   Session {
-    a: Station.new(a_offsets, none),
-    b: Station.new(b_offsets, rate),
+    a: Station.new(setup.a_offsets, none),
+    b: Station.new(setup.b_offsets, setup.rate),
     width,
-    reporter: Reporter { progress_interval, watch: Watch.new(width, start) },
+    reporter: Reporter {
+      progress_interval: setup.progress_interval,
+      watch: Watch.new(width, start),
+    },
     stage,
   }
 }

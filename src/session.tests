@@ -3,7 +3,7 @@ import sim
 import tasks
 import ./auto_links { auto }
 import ./drift { Drift, ppb }
-import ./feeding { Feeder, Outcome, measure, most_held }
+import ./feeding { Feeder, Outcome, given, measure, most_held }
 import ./helpers {
   Action, any_long_trial, any_offsets, any_trial, decode, encode, offsets_by, run_of, second,
   simulated,
@@ -15,8 +15,8 @@ import ./wire { Event }
 
 const search = Search { range: 1_000_000, bin: 100 }
 
-fn measure_run(take session: Session, settings: Settings, piece_size: Size) -> Outcome {
-  measure(session, simulated(settings, :a), simulated(settings, :b), piece_size)
+fn measure_run(setup: Setup, settings: Settings, piece_size: Size) -> Outcome {
+  measure(setup, simulated(settings, :a), simulated(settings, :b), piece_size)
 }
 
 const lossy = Settings {
@@ -26,8 +26,8 @@ const lossy = Settings {
 }
 
 test "the delay, the running totals and the counts don't depend on the size of the reads" {
-  whole = measure_run(Session.new(:unknown(search), 1000, 1_000_000_000), lossy, 1 << 20)
-  pieces = measure_run(Session.new(:unknown(search), 1000, 1_000_000_000), lossy, each(3, 4099))
+  setup = Setup { delay: :unknown(search), width: 1000, progress_interval: 1_000_000_000 }
+  (whole, pieces) = (measure_run(setup, lossy, 1 << 20), measure_run(setup, lossy, each(3, 4099)))
   expect whole.news.count(item => item is :progress(_, _, _)) == 10
   expect pieces.news == whole.news and pieces.counts == whole.counts
 }
@@ -37,7 +37,7 @@ test "simulated runs have the plain version's counts and running totals" {
   window = Window { delay: settings.delay.picos, width: each(200, 1000, 100_000) }
   (a, b) = (decode(simulated(settings, :a)), decode(simulated(settings, :b)))
   outcome =
-    measure_run(Session.new(:given(window.delay), window.width, 900_000_000), settings, 1 << 14)
+    measure_run(Setup { ..given(window), progress_interval: 900_000_000 }, settings, 1 << 14)
   marks = List.filled_by(4, k => i128(k + 1) * 900_000_000)
   expect outcome.news
     == marks.map(mark => News.progress(mark, plain.counts(a, b, window, 0, mark), none))
@@ -50,17 +50,17 @@ test "generated runs have the plain version's counts" {
   for seed in 0..600 {
     var rng = random.new(seed)
     trial = any_trial(edit rng, 1200)
-    session = Session.new(:given(trial.window.delay), trial.window.width)
+    setup = given(trial.window)
     piece_size = [37, 601, 1 << 16][seed % 3]
-    expect measure(session, encode(trial.a), encode(trial.b), piece_size).counts
+    expect measure(setup, encode(trial.a), encode(trial.b), piece_size).counts
       == plain.counts(trial.a, trial.b, trial.window, 0, 1 << 124)
   }
 }
 
 // Switches at random between catching up and taking stretches, which are counted later.
-fn measure_in_stretches(take session: Session, a: [u8], b: [u8], edit rng: random.Rng) -> Outcome {
+fn measure_in_stretches(setup: Setup, a: [u8], b: [u8], edit rng: random.Rng) -> Outcome {
   piece_sizes = Side.all.map(_ => rng.between(1, 300))
-  var feeder = Feeder { session, a, b }, stretches = Deque<Stretch>()
+  var feeder = Feeder { session: Session.new(setup), a, b }, stretches = Deque<Stretch>()
   while feeder.session.wanted() is some(side) {
     feeder.feed(side, piece_sizes[Int(side)])
     if feeder.session.wanted() is not none
@@ -90,10 +90,9 @@ test "counting in stretches gives the same counts and running totals" {
     length =
       max(trial.a[trial.a.size - 1].time, trial.b[trial.b.size - 1].time - trial.window.delay)
     interval = Interval.of(Int.of(length / rng.between(1, 400) + 1) else 0)
-    session = Session.new(:given(trial.window.delay), trial.window.width, interval)
+    setup = Setup { ..given(trial.window), progress_interval: interval }
     (a, b) = (encode(trial.a), encode(trial.b))
-    (plainly, apart) =
-      (measure(session, a, b, 1 << 16), measure_in_stretches(session, a, b, edit rng))
+    (plainly, apart) = (measure(setup, a, b, 1 << 16), measure_in_stretches(setup, a, b, edit rng))
     expect apart.counts == plainly.counts and apart.news == plainly.news
   }
 }
@@ -110,11 +109,11 @@ test "the warning is the plain version's, whatever the reads, the stretches and 
     trial = any_long_trial(edit rng)
     (a, b) = (encode(trial.a), encode(trial.b))
     interval = Interval.of([0, 0, tenth / 3, tenth, 7 * tenth / 2, 10 * tenth][rng.below(6)])
-    session = Session.new(:given(trial.window.delay), trial.window.width, interval)
-    plainly = measure(session, a, b, [3, 601, 1 << 16][seed % 3])
+    setup = Setup { ..given(trial.window), progress_interval: interval }
+    plainly = measure(setup, a, b, [3, 601, 1 << 16][seed % 3])
     expect fades_in(plainly.news).first() == plain.faded_block(trial.a, trial.b, trial.window, 0)
     expect fades_in(plainly.news).size <= 1
-    expect measure_in_stretches(session, a, b, edit rng).news == plainly.news
+    expect measure_in_stretches(setup, a, b, edit rng).news == plainly.news
   }
 }
 
@@ -124,7 +123,7 @@ fn bright_start(steps: [(Time, Action)], last_wait: Time) -> List<u8> {
 }
 
 fn fades_of(a: [u8], b: [u8]) -> List<(i128, i128)> {
-  fades_in(measure(Session.new(:given(0), 1000), a, b, 1 << 16).news)
+  fades_in(measure(Setup { delay: :given(0), width: 1000 }, a, b, 1 << 16).news)
 }
 
 test "a block is judged if either run lasts to its end" {
@@ -157,7 +156,7 @@ test "silences and losses of a thousand years take no time" {
 fn pairs_after_adding(order: [Int], catches_up: Bool = true) -> Int? {
   stream = encode(run_of([(Time(10), Action.click(0))].repeat(6), 0))
   tasks.isolated(() => {
-    var session = Session.new(:given(0), 0), tallies = List<Tally>()
+    var session = Session.new(Setup { delay: :given(0), width: 0 }), tallies = List<Tally>()
     for piece in [stream[..12], stream[12..20], stream[20..]] {
       for side in Side.all { session.feed(side, piece) }
       if tallies.size < 2 { tallies.push((try session.take_stretch()).count().0) }
@@ -188,11 +187,11 @@ test "a tally that's left out, repeated or out of order stops the count" {
 
 test "finding the delay loses no pairs, compared with knowing it" {
   settings = Settings { ..lossy, delay: Span { picos: each(-700_000, 0, 700_000) } }
-  searched = measure_run(Session.new(:unknown(search), 1000), settings, 4096)
+  searched = measure_run(Setup { delay: :unknown(search), width: 1000 }, settings, 4096)
   [:found(peak, 0, none)] = searched.news else panic("expected only the delay")
   expect (peak.delay - settings.delay.picos).abs() <= 15
   expect searched.counts
-    == measure_run(Session.new(:given(peak.delay), 1000), settings, 4096).counts
+    == measure_run(Setup { delay: :given(peak.delay), width: 1000 }, settings, 4096).counts
 }
 
 test "a delay that's found gives nearly the true delay's pairs, whatever the bins and the window" {
@@ -212,11 +211,9 @@ test "a delay that's found gives nearly the true delay's pairs, whatever the bin
       jitter: Span { picos: jitter },
     }
 
-    searched =
-      measure_run(Session.new(:unknown(Search { range: 2_000_000, bin }), width), settings, 1 << 16)
-    found = searched.counts?.pair_count() else panic("no delay")
-    known = measure_run(Session.new(:given(delay), width), settings, 1 << 16).counts?.pair_count()
-      else panic("it was given")
+    setup = Setup { delay: :unknown(Search { range: 2_000_000, bin }), width }
+    found = measure_run(setup, settings, 1 << 16).counts?.pair_count() else panic("no delay")
+    known = measure_run(given(Window { delay, width }), settings, 1 << 16).pairs()
     if 100 * found < 97 * known { seeds_with_lost_pairs.push(seed) }
   }
 
@@ -225,8 +222,8 @@ test "a delay that's found gives nearly the true delay's pairs, whatever the bin
 
 test "every pair that the source sent is counted, once" {
   settings = Settings { ..lossy, noise: 0, losses: 0 }
-  counts =
-    measure_run(Session.new(:unknown(search), 1000), settings, 4096).counts else panic("no delay")
+  counts = measure_run(Setup { delay: :unknown(search), width: 1000 }, settings, 4096).counts
+    else panic("no delay")
   b_clicks = decode(simulated(settings, :b)).count(event => event.kind is :click(_))
   expect counts.pair_count() == b_clicks
 }
@@ -235,7 +232,7 @@ test "little more than a piece is held, even if the delay is most of the run" {
   delay = each(-8_000_000_000, 8_000_000_000)
   settings = Settings { ..lossy, delay: Span { picos: delay } }
   (a, b) = (simulated(settings, :a), simulated(settings, :b))
-  expect most_held(Session.new(:given(delay), 1000), a, b, 400) <= 110
+  expect most_held(Setup { delay: :given(delay), width: 1000 }, a, b, 400) <= 110
 }
 
 test "if the pairs begin after the largest sample, measuring starts where that ended" {
@@ -248,7 +245,7 @@ test "if the pairs begin after the largest sample, measuring starts where that e
   a = encode(run_of(click.repeat(unseen + 1000), 0))
   b = encode(run_of([(Time((unseen + 1) * period - 777), Action.click(0))] + click.repeat(999), 0))
 
-  outcome = measure(Session.new(:unknown(search), 0), a, b, 1 << 16)
+  outcome = measure(Setup { delay: :unknown(search), width: 0 }, a, b, 1 << 16)
   [:still_searching, :found(peak, start, none)] =
     outcome.news else panic("expected a warning first")
   expect peak.delay == -777 and start == (finder.default_max_sample_size + 1) * period
@@ -266,7 +263,7 @@ test "time that the search skipped isn't part of the first block's usable time" 
   a = run_of(click.repeat(unseen + 1000), 10 * tenth)
   b = run_of([(Time((unseen + 1) * period), Action.click(0))] + click.repeat(999), 10 * tenth)
 
-  news = measure(Session.new(:unknown(search), 0), encode(a), encode(b), 1 << 16).news
+  news = measure(Setup { delay: :unknown(search), width: 0 }, encode(a), encode(b), 1 << 16).news
   expect fades_in(news) == [(32 * tenth, 33 * tenth)]
 }
 
@@ -278,8 +275,8 @@ test "with a known rate, generated runs have the plain version's counts of the c
     trial = any_trial(edit rng, 1200)
     rate = rng.between(-100, 100) * 10.pow(rng.below(10))
     b = plain.corrected(trial.b, time => plain.divided(time, rate))
-    session = Session.new(:given(trial.window.delay), trial.window.width, rate: rate)
-    expect measure(session, encode(trial.a), encode(trial.b), [37, 601, 1 << 16][seed % 3]).counts
+    setup = Setup { ..given(trial.window), rate }
+    expect measure(setup, encode(trial.a), encode(trial.b), [37, 601, 1 << 16][seed % 3]).counts
       == plain.counts(trial.a, b, trial.window, 0, 1 << 124)
   }
 }
@@ -307,7 +304,7 @@ fn expect_crowded_counts(seed: Int, b_toggle_chance: F64, rate: Parts?, most_off
   window = Window { delay: rng.between(-1, 1), width: rng.below(3) }
   a_offsets = offsets_by(_ => rng.between(-most_offset, most_offset))
   b_offsets = offsets_by(_ => rng.between(-most_offset, most_offset))
-  var session = Session.new(:given(window.delay), window.width, none, rate, a_offsets, b_offsets)
+  var session = Session.new(Setup { ..given(window), rate, a_offsets, b_offsets })
   session.feed(:a, encode(a))
 
   // Without its end record, the run ends at the record before that.
@@ -351,14 +348,9 @@ test "the warning and the running totals go by the corrected times" {
     fast =
       trial.b.map(event => Event { ..event, time: event.time + event.time * rate / drift.whole })
 
-    (a, delay) = (encode(trial.a), Delay.given(trial.window.delay))
-    expect measure(
-      Session.new(delay, trial.window.width, tenth / 2, rate),
-      a,
-      encode(fast),
-      601,
-    ).news
-      == measure(Session.new(delay, trial.window.width, tenth / 2), a, encode(trial.b), 601).news
+    (a, setup) = (encode(trial.a), Setup { ..given(trial.window), progress_interval: tenth / 2 })
+    expect measure(Setup { ..setup, rate }, a, encode(fast), 601).news
+      == measure(setup, a, encode(trial.b), 601).news
   }
 }
 
@@ -371,10 +363,9 @@ test "with offsets, generated runs have the plain version's counts of the new ti
     (a_offsets, b_offsets) = (any_offsets(edit rng), any_offsets(edit rng))
     rate: Parts? = if seed % 2 == 0 { none } else { rng.between(-100, 100) * 10.pow(rng.below(10)) }
     (a, b) = (plain.shifted(trial.a, a_offsets), plain.shifted(trial.b, b_offsets, rate else 0))
-    session =
-      Session.new(:given(trial.window.delay), trial.window.width, none, rate, a_offsets, b_offsets)
+    setup = Setup { ..given(trial.window), rate, a_offsets, b_offsets }
     piece_size = [37, 601, 1 << 16][seed % 3]
-    expect measure(session, encode(trial.a), encode(trial.b), piece_size).counts
+    expect measure(setup, encode(trial.a), encode(trial.b), piece_size).counts
       == plain.counts(a, b, trial.window, 0, 1 << 124)
   }
 }
@@ -387,9 +378,8 @@ test "with offsets, the warning is the plain version's for the new times" {
     trial = any_long_trial(edit rng)
     (a_offsets, b_offsets) = (any_offsets(edit rng), any_offsets(edit rng))
     (a, b) = (plain.shifted(trial.a, a_offsets), plain.shifted(trial.b, b_offsets))
-    session =
-      Session.new(:given(trial.window.delay), trial.window.width, none, none, a_offsets, b_offsets)
-    news = measure(session, encode(trial.a), encode(trial.b), 61).news
+    setup = Setup { ..given(trial.window), a_offsets, b_offsets }
+    news = measure(setup, encode(trial.a), encode(trial.b), 61).news
     expect fades_in(news).first() == plain.faded_block(a, b, trial.window, 0)
   }
 }
@@ -413,9 +403,10 @@ test "with offsets, the delay, the rates and the totals are those of streams wit
     })
 
     (a, b) = (plain.shifted(sent[0], offsets[0]), plain.shifted(sent[1], offsets[1]))
-    expected = measure(Session.new(delay, 1000, second / 1000), encode(a), encode(b))
-    session = Session.new(delay, 1000, second / 1000, none, offsets[0], offsets[1])
-    outcome = measure(session, encode(sent[0]), encode(sent[1]), [7, 601, 1 << 20][seed % 3])
+    setup = Setup { delay, width: 1000, progress_interval: second / 1000 }
+    expected = measure(setup, encode(a), encode(b))
+    with_offsets = Setup { ..setup, a_offsets: offsets[0], b_offsets: offsets[1] }
+    outcome = measure(with_offsets, encode(sent[0]), encode(sent[1]), [7, 601, 1 << 20][seed % 3])
     expect outcome.news == expected.news and outcome.counts == expected.counts
     expect outcome.pairs() > 4500
   }
@@ -426,7 +417,7 @@ test "clicks don't pile up without limit while the other run's end is in doubt" 
 
   dark = encode(run_of([], 2 * leaps.hour))
   burst = encode(run_of([(Time(1), Action.click(0))].repeat(1 << 16), 0))
-  var session = Session.new(:given(0), 1000)
+  var session = Session.new(Setup { delay: :given(0), width: 1000 })
   session.feed(:a, dark)
   session.feed(:b, burst[..4])
   for _ in 0..max_held_in_doubt >> 16 {
@@ -445,7 +436,7 @@ test "a click is held once, whether it's waiting to be shifted, corrected or cou
   stream = encode(run_of([(Time(1000), Action.click(2))].repeat(10), 0))
   b_offsets: Offsets = each(no_offsets, [0, 0, 500, 5000])
   rate: Parts? = each(none, drift.ppm)
-  var session = Session.new(:given(0), 1000, rate: rate, b_offsets: b_offsets)
+  var session = Session.new(Setup { delay: :given(0), width: 1000, rate, b_offsets })
   session.feed(:b, stream[..stream.size - 4])
   expect session.held() == 10
   session.catch_up(_ => {})

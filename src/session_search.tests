@@ -6,7 +6,7 @@ import ./feeding { measure, most_held }
 import ./helpers { decode, dimmed, encode, second, simulated, with_loss }
 import ./histogram { Search }
 import ./rate_finder { RateSearch }
-import ./session { Session }
+import ./session { Setup }
 import ./simulator { Rate, Settings }
 import ./span { Span }
 import ./wire { Side, Time }
@@ -19,7 +19,7 @@ test "a source that comes on late is found, whether or not time is skipped first
   (noise, is_skipped) = each((30_000, false), (300_000, true))
   settings = Settings { ..modest, noise, drift: Drift { parts: each(7 * ppm, -7 * ppm) } }
   streams = Side.all.map(side => encode(dimmed(settings, side, 0, 0, 4 * second)))
-  outcome = measure(Session.new(auto, 1000), streams[0], streams[1])
+  outcome = measure(Setup { delay: auto, width: 1000 }, streams[0], streams[1])
   some(:found(peak, start, some(rate))) = outcome.news.last() else panic("expected a delay")
   expect outcome.news.size == 1 + Int(is_skipped) and (start > 3 * second) == is_skipped
   expect (rate - settings.drift.parts).abs() < 5 * ppb and (peak.delay - 123_400).abs() < 20_000
@@ -33,7 +33,7 @@ test "a source that comes on late is found, whether or not time is skipped first
 test "little more than the search's lookahead is ever held" {
   settings = Settings { ..modest, drift: Drift { parts: -9 * ppm } }
   (a, b) = (simulated(settings, :a), simulated(settings, :b))
-  expect most_held(Session.new(auto, 1000), a, b, 400) < 2600
+  expect most_held(Setup { delay: auto, width: 1000 }, a, b, 400) < 2600
 }
 
 test "steady clocks keep their pairs, wherever the first losses fall" {
@@ -92,7 +92,8 @@ test "earlier pairs that a wandering rate took off the line have their time skip
   }
 
   streams = Side.all.map(side => encode(dimmed(settings, side, 0, 0, 2 * second)))
-  outcome = measure(Session.new(:unknown_with_rate(search), 1000), streams[0], streams[1])
+  outcome =
+    measure(Setup { delay: :unknown_with_rate(search), width: 1000 }, streams[0], streams[1])
   [:still_searching, :found(_, start, _)] = outcome.news else panic("expected a warning first")
   usable_time = outcome.counts?.usable_time else panic("it has a delay")
   expect 2 * second < start < 18 * second and usable_time <= 20 * second - start
@@ -104,7 +105,8 @@ test "a delay that's found has pairs even in a window of a picosecond" {
   for seed in 0..200 {
     jitter = Span { picos: [0, 200][seed % 2] }
     settings = Settings { seed, jitter, losses: 0, duration: Span { picos: millisecond / 10 } }
-    outcome = measure(Session.new(auto, 0), simulated(settings, :a), simulated(settings, :b))
+    outcome =
+      measure(Setup { delay: auto, width: 0 }, simulated(settings, :a), simulated(settings, :b))
     expect outcome.counts is none or outcome.pairs() > 0
     found += Int(outcome.counts is not none)
   }
