@@ -3,14 +3,13 @@ import io
 import system
 import ./decoder { Damage, Decoder }
 import ./drift { Drift, Parts }
-import ./files
 import ./histogram { Search }
 import ./offsets { OffsetList }
 import ./rate_finder { RateSearch }
 import ./report
 import ./session { Delay, News, Session, Setup }
 import ./simulator { Settings, Simulator }
-import ./source { Source }
+import ./source { Sources }
 import ./span { Span }
 import ./wire { Side }
 
@@ -76,10 +75,6 @@ Options is cli.Cli {
   offsets as "--offset LIST"
 }
 
-// This much is read in order before other cores are started. Each time that they have to stop,
-// twice as much is, so that streams which don't suit them lose little time.
-const first_bytes_in_order = 1 << 20
-
 const damaged_exit_code = 1
 const io_exit_code = 2
 const no_delay_exit_code = 3
@@ -116,47 +111,24 @@ fn count_pairs(a: cli.FileOrDash, b: cli.FileOrDash, options: Options) -> u8 {
     return cli.report(cli.invalid("tagmatch", "only one stream can come from standard input"))
   }
 
-  follows = options.follow is not none
-  var a_source = Source.open(a, follows), b_source = Source.open(b, follows)
-  var session = Session.new(options.setup())
-  var exit_code: u8 = 0
-  var in_order_until = first_bytes_in_order
-  var bytes_in_order = first_bytes_in_order
+  var sources = Sources.open(a, b, follows: options.follow is not none)
+  var session = Session.new(options.setup()), exit_code: u8 = 0
   while session.wanted() is some(side) {
-    patience = if session.has_both_ends() { 0s } else { options.patience() }
-    piece = if side is :a {
-      a_source.next(patience, b_source)
-    } else {
-      b_source.next(patience, a_source)
-    }
-
+    piece = sources.next(side, if session.has_both_ends() { 0s } else { options.patience() })
     session.feed(side, piece) catch damage {
       name = if side is :a { a.text() } else { b.text() }
       exit_code = complain(damaged_exit_code, "{name}: {damage}")
     }
 
     session.catch_up(tell)
-    if a_source.position() + b_source.position() >= in_order_until and session.can_be_shared() {
-      if a_source.input() is some(a_input) and b_source.input() is some(b_input) {
-        (advanced, offsets) = files.count(session, a_input, b_input, tell)
-        session = advanced
-        a_source.seek(offsets.a)
-        b_source.seek(offsets.b)
-        bytes_in_order *= 2
-        in_order_until = offsets.a + offsets.b + bytes_in_order
-      }
+    if sources.are_due_for_cores() and session.can_be_shared() {
+      session = sources.count_on_cores(session, tell)
     }
   }
 
   counts = session.counts() else {
-    advice = if options.drift is some(:auto) {
-      "Try a wider --range or --drift-range, another --bin, or --offset"
-    } else {
-      "Try a wider --range, another --bin, --offset, --drift or --delay"
-    }
-
-    code = if exit_code == 0 { no_delay_exit_code } else { exit_code }
-    return complain(code, "no delay within {options.range} of zero stands out. {advice}")
+    message = report.no_delay(options.range, is_auto: options.drift is some(:auto))
+    return complain(if exit_code == 0 { no_delay_exit_code } else { exit_code }, message)
   }
 
   io.write_stdout(report.summary(counts, session.track(:a), session.track(:b)))

@@ -15,6 +15,17 @@ pub fn delay_found(peak: Peak, start: Time, rate: Parts? = none) -> Text {
   if start == 0 { lines } else { "{lines}skipped while searching: {seconds(start)}\n" }
 }
 
+// The advice names only the options that can be given along with the user's.
+pub fn no_delay(range: Span, is_auto: Bool) -> Text {
+  advice = if is_auto {
+    "Try a wider --range or --drift-range, another --bin, or --offset"
+  } else {
+    "Try a wider --range, another --bin, --offset, --drift or --delay"
+  }
+
+  "no delay within {range} of zero stands out. {advice}"
+}
+
 pub fn progress(time: i128, counts: Counts, rate: Parts?) -> Text {
   ending = if rate is some(parts) { ", drift {Drift { parts }}" } else { "" }
   "at {seconds(time)}: {counts.pair_count()} pairs in {seconds(counts.usable_time)} usable{ending}\n"

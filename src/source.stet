@@ -1,10 +1,52 @@
-// Reads one station's stream in order.
+// Reads the two stations' streams in order, and hands the middle of two files to the other cores.
 import cli
 import io
 import tasks
 import ./files { Input }
+import ./session { News, Session }
+import ./wire { Side }
 
-pub type Source =
+// This much is read in order before other cores are started. Each time that they have to stop,
+// twice as much is, so that streams which don't suit them lose little time.
+const first_bytes_in_order = 1 << 20
+
+pub type Sources {
+  a: Source,
+  b: Source,
+  bytes_in_order: Int = first_bytes_in_order,
+  in_order_until: Int = first_bytes_in_order,  // Counted in both streams together.
+}
+
+pub fn Sources.open(a: cli.FileOrDash, b: cli.FileOrDash, follows: Bool) -> Sources {
+  Sources { a: Source.open(a, follows), b: Source.open(b, follows) }
+}
+
+// Returns a station's next piece, or none at its end.
+pub fn Sources.next(edit self, side: Side, patience: Duration) -> List<u8>? {
+  if side is :a { @a.next(patience, @b) } else { @b.next(patience, @a) }
+}
+
+pub fn Sources.are_due_for_cores(self) -> Bool { @a.position() + @b.position() >= @in_order_until }
+
+// Carries a session that can be shared as far as the cores get, and goes on from there. It does
+// nothing unless both streams are regular files.
+pub fn Sources.count_on_cores<E: Copy>(
+  edit self,
+  take session: Session,
+  tell: concurrent fn(News) fails E,
+) -> Session {
+  a = @a.input() else return session
+  b = @b.input() else return session
+  (advanced, offsets) = files.count(session, a, b, tell)
+  @a.seek(offsets.a)
+  @b.seek(offsets.b)
+  @bytes_in_order *= 2
+  @in_order_until = offsets.a + offsets.b + @bytes_in_order
+  advanced
+}
+
+// One station's stream.
+type Source =
   | standard_input(io.Reader)
   | named(io.File, io.Reader)  // A regular file is read only as far as it reached at first.
   | followed(io.File, offset: Size)
@@ -13,14 +55,14 @@ pub type Source =
 const poll_interval = 10ms
 
 // Only a named regular file can be followed.
-pub fn Source.open(stream: cli.FileOrDash, follows: Bool) -> Source {
+fn Source.open(stream: cli.FileOrDash, follows: Bool) -> Source {
   path = stream.path() else return :standard_input(io.stdin())
   file = io.open(path)
   reader = file.reader()
   if follows and reader.size() is not none { :followed(file, 0) } else { :named(file, reader) }
 }
 
-pub fn Source.position(self) -> Int {
+fn Source.position(self) -> Int {
   match self {
     :standard_input(reader) | :named(_, reader) => reader.position()
     :followed(_, offset) => offset
@@ -29,7 +71,7 @@ pub fn Source.position(self) -> Int {
 
 // Returns the next piece, or none at the end. A followed file is at its end once it has gained no
 // byte for as long as `patience`. The wait fails if this file or the other has shrunk.
-pub fn Source.next(edit self, patience: Duration, other: Source) -> List<u8>? {
+fn Source.next(edit self, patience: Duration, other: Source) -> List<u8>? {
   deadline = Clock.monotonic() + patience
   loop {
     // This comes before the read, so that a pause of this process can't make a file seem idle.
@@ -50,7 +92,7 @@ fn Source.fail_if_shrunk(self) {
 }
 
 // Only a named regular file can be read out of order.
-pub fn Source.input(self) -> Input? {
+fn Source.input(self) -> Input? {
   match self {
     :standard_input(_) => none
     :named(file, reader) => Input { file, offset: reader.position(), size: try reader.size() }
@@ -59,7 +101,7 @@ pub fn Source.input(self) -> Input? {
 }
 
 // Goes on from where its Input was read to.
-pub fn Source.seek(edit self, to: Size) {
+fn Source.seek(edit self, to: Size) {
   match edit self {
     :standard_input(reader) | :named(_, reader) => _ = reader.seek(to)
     :followed(_, offset) => offset = to
