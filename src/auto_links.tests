@@ -4,12 +4,12 @@ import ./drift { Drift, ppb, ppm }
 import ./feeding { measure }
 import ./helpers { encode, second }
 import ./histogram { Search }
-import ./pairing { Window }
 import ./plain
 import ./rate_finder { RateSearch }
 import ./session { Delay, Setup }
 import ./simulator { Settings }
 import ./span { Span }
+import ./windows { Window }
 import ./wire { Event }
 
 pub const auto = Delay.unknown_with_rate(RateSearch {

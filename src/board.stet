@@ -5,7 +5,7 @@
 // core if possible, since the clicks are still in its cache.
 //
 // Anything unusual, such as damage or a failed read, just ends the work early.
-import ./pace { Order, Pace, Place, Range }
+import ./pace { Order, Pace, Progress, Range }
 import ./session { News, Session, Spare, Stretch, Tally }
 import ./track { Piece }
 import ./wire { Side }
@@ -24,14 +24,14 @@ type Turn =
   | finished(Tally?)
 
 // How far the session has got in each file.
-pub data Offsets { a: Size, b: Size }
+pub data Positions { a: Size, b: Size }
 
 // A stalled core or a full output pipe holds the others up after this many turns, or lines.
 const max_backlog = 64
 
 pub type Board {
   pub session: Session,
-  pub readonly offsets: Offsets,
+  pub readonly positions: Positions,
   pace: Pace,
   max_in_memory: Int,  // How many turns may have clicks at once.
   in_memory: Int = 0,
@@ -46,8 +46,13 @@ pub type Board {
 }
 
 // The session has to know its delay.
-pub fn Board.new(take session: Session, offsets: Offsets, take pace: Pace, cores: Int) -> Board {
-  Board { session, offsets, pace, max_in_memory: cores + cores / 2 }
+pub fn Board.new(
+  take session: Session,
+  positions: Positions,
+  take pace: Pace,
+  cores: Int,
+) -> Board {
+  Board { session, positions, pace, max_in_memory: cores + cores / 2 }
 }
 
 // Returns none if this core has to wait for another's job.
@@ -134,8 +139,8 @@ fn Board.join_piece(edit self, side: Side, range: Range, take decoded: Piece?) -
   piece = take decoded else return false
   if not @session.join(side, piece) { return false }
 
-  offset = range.from + range.size
-  if side is :a { @offsets.a = offset } else { @offsets.b = offset }
-  @pace.note(side, Place { offset, time: @session.time_reached(side) })
+  position = range.from + range.size
+  if side is :a { @positions.a = position } else { @positions.b = position }
+  @pace.note(side, Progress { position, time: @session.time_reached(side) })
   true
 }

@@ -43,21 +43,24 @@ fn run_cores(edit board: Board, a: [u8], b: [u8], edit rng: random.Rng) -> List<
 }
 
 // Counts as much as it can on the cores, and the rest in order. Also returns where they got to.
-fn share(take session: Session, a: [u8], b: [u8], edit rng: random.Rng) -> (Outcome, Offsets) {
+fn share(take session: Session, a: [u8], b: [u8], edit rng: random.Rng) -> (Outcome, Positions) {
   session.feed(:a, a[..4])
   session.feed(:b, b[..4])
   starts = [(Side.a, a.size), (Side.b, b.size)].map(((side, file_size)) => {
     Start {
-      place: Place { offset: 4, time: session.time_reached(side) },
+      progress: Progress { position: 4, time: session.time_reached(side) },
       file_size,
       picos_per_byte: 1.0,
     }
   })
 
   pace = Pace.new(starts[0], starts[1], rng.between(200, 900))
-  var board = Board.new(session, Offsets { a: 4, b: 4 }, pace, 3)
+  var board = Board.new(session, Positions { a: 4, b: 4 }, pace, 3)
   news = run_cores(edit board, a, b, edit rng)
-  (Feeder { session: board.session, a, b, offsets: board.offsets, news }.finish(), board.offsets)
+  (
+    Feeder { session: board.session, a, b, positions: board.positions, news }.finish(),
+    board.positions,
+  )
 }
 
 test "cores that finish in any order give what reading in order does, even with damage" {
@@ -75,10 +78,10 @@ test "cores that finish in any order give what reading in order does, even with 
     session = Session.new(Setup { ..given(trial.window), progress_interval: interval })
     expected = Feeder { session, a, b }.finish()
 
-    (outcome, offsets) = share(session, a, b, edit rng)
+    (outcome, positions) = share(session, a, b, edit rng)
     expect outcome == expected
     if seed % 5 != 0 and trial.window.width <= 1 and length < leaps.hour {
-      bytes_shared += offsets.a + offsets.b
+      bytes_shared += positions.a + positions.b
       bytes_in_all += a.size + b.size
     }
   }

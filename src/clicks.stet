@@ -344,3 +344,6 @@ fn renumber(edit bursts: List<Burst>, first_burst: Size, shift: Int) {
   bursts.remove_range(0, first_burst)
   for edit burst in bursts { burst.end += shift }
 }
+
+// A position in each station's clicks.
+pub data Pair { a: Size, b: Size }

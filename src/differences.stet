@@ -111,9 +111,9 @@ fn Sample.times_after(self, origin: i128, from: Size, to: Size) -> List<Int> {
   times
 }
 
-type Offset = Int where -1 << 62 < it < 1 << 62
+type RelativeTime = Int where -1 << 62 < it < 1 << 62
 
-simd fn write_times(ranks: [u32], epoch: Offset, edit times: [Int]) {
+simd fn write_times(ranks: [u32], epoch: RelativeTime, edit times: [Int]) {
   require times.size == ranks.size
 
   for k in 0..ranks.size { times[k] = epoch + wire.counter_of(ranks[k]) }

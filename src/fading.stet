@@ -2,7 +2,7 @@
 // says what a *block* and its *surplus* are.
 import big { Integer }
 import ./matcher { Counts }
-import ./pairing { Width }
+import ./windows { Width }
 
 // Blocks start and end at multiples of 0.1 s on A's clock.
 pub const tenth = 100_000_000_000

@@ -1,8 +1,8 @@
 // Feeds two streams to a session in order, as `count` does, and keeps all that it says.
-import ./board { Offsets }
+import ./board { Positions }
 import ./matcher { Counts }
-import ./pairing { Window }
 import ./session { News, Session, Setup }
+import ./windows { Window }
 import ./wire { Side }
 
 pub fn given(window: Window) -> Setup { Setup { delay: :given(window.delay), width: window.width } }
@@ -18,15 +18,15 @@ pub data Feeder {
   session: Session,
   a: [u8],
   b: [u8],
-  offsets: Offsets = Offsets { a: 0, b: 0 },
+  positions: Positions = Positions { a: 0, b: 0 },
   news: List<News> = [],
   damage: List<Text> = [],
 }
 
 pub fn Feeder.feed(edit self, side: Side, piece_size: Size) {
-  edit offset = if side is :a { @offsets.a } else { @offsets.b }
-  piece = (if side is :a { @a } else { @b })[offset..].first_items(piece_size)
-  offset += piece.size
+  edit position = if side is :a { @positions.a } else { @positions.b }
+  piece = (if side is :a { @a } else { @b })[position..].first_items(piece_size)
+  position += piece.size
   @session.feed(side, if piece.is_empty() { none } else { piece }) catch e {
     @damage.push("{side}: {e}")
   }

@@ -5,9 +5,9 @@
 import cores
 import io
 import tasks
-import ./board { Board, Done, Job, Offsets, Pieces }
+import ./board { Board, Done, Job, Pieces, Positions }
 import ./clicks { Clicks }
-import ./pace { Pace, Place, Range, Start }
+import ./pace { Pace, Progress, Range, Start }
 import ./session { News, Session }
 import ./track { Piece }
 import ./wire { Side }
@@ -19,7 +19,7 @@ const default_order_size = 1 << 18
 const max_cores = 16
 
 // An open file, how far the session has got in it, and its size.
-pub data Input { file: read io.File, offset: Size, size: Size }
+pub data Input { file: read io.File, position: Size, size: Size }
 
 const board_changed = tasks.Notify.new()
 
@@ -48,21 +48,21 @@ pub fn count<E: Copy>(
   b: Input,
   tell: concurrent fn(News) fails E,
   order_size: Size = default_order_size,
-) -> (Session, Offsets) {
+) -> (Session, Positions) {
   pace = Pace.new(start_of(session, :a, a), start_of(session, :b, b), order_size)
   core_count = min(cores.count(), max_cores)
-  board = Board.new(session, Offsets { a: a.offset, b: b.offset }, pace, core_count)
+  board = Board.new(session, Positions { a: a.position, b: b.position }, pace, core_count)
   with Jobs = SharedBoard { board } {
     cores.each(core_count, core => work(core, a.file, b.file, tell))
     closed = Jobs.close() else panic("the board is closed only here")
-    (take closed.session, closed.offsets)
+    (take closed.session, closed.positions)
   }
 }
 
 fn start_of(session: Session, side: Side, input: Input) -> Start {
-  picos_per_byte = F64(session.track(side).known_until) / F64(input.offset + 1)
-  place = Place { offset: input.offset, time: session.time_reached(side) }
-  Start { place, file_size: input.size, picos_per_byte }
+  picos_per_byte = F64(session.track(side).known_until) / F64(input.position + 1)
+  progress = Progress { position: input.position, time: session.time_reached(side) }
+  Start { progress, file_size: input.size, picos_per_byte }
 }
 
 // Does jobs until there are none left, or another core has failed.

@@ -3,8 +3,8 @@
 // streams always give the same delay.
 import ./differences { Sample }
 import ./histogram { Histogram, Peak, Search }
-import ./pairing { Width }
 import ./track { Track }
+import ./windows { Width }
 import ./wire { Time }
 
 const first_sample_size = 1 << 12

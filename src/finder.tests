@@ -1,9 +1,9 @@
 import random
 import ./helpers { Action, decode, encode, offsets_by, run_of, simulated, track_of, with_cables }
-import ./pairing { Window }
 import ./plain
 import ./simulator { Settings }
 import ./span { Picos, Span }
+import ./windows { Window }
 
 const search = Search { range: 1_000_000, bin: 100 }
 const width = 1000

@@ -3,9 +3,9 @@ import ./clicks { Clicks }
 import ./decoder { Decoder }
 import ./encoder { Encoder }
 import ./offsets { Offsets, max_offset, no_offsets }
-import ./pairing { Window }
-import ./simulator { Rate, Settings, Simulator }
+import ./simulator { PerSecond, Settings, Simulator }
 import ./track { Track }
+import ./windows { Window }
 import ./wire { Detector, Event, Kind, Side, Time }
 
 pub const second = 1_000_000_000_000
@@ -222,7 +222,13 @@ pub fn with_loss(run: [Event], from: Time, until: Time) -> List<Event> {
 
 // A run with no losses, whose source sends only this many pairs a second from one time until
 // another.
-pub fn dimmed(settings: Settings, side: Side, pairs: Rate, from: Int, until: Int) -> List<Event> {
+pub fn dimmed(
+  settings: Settings,
+  side: Side,
+  pairs: PerSecond,
+  from: Int,
+  until: Int,
+) -> List<Event> {
   bright = decode(simulated(settings, side))
   dim = decode(simulated(Settings { ..settings, pairs }, side))
   bright.filter(event => event.time < from)

@@ -2,9 +2,9 @@
 import parallel
 import ./bins { Bins, Highest, peak_bins }
 import ./differences { Block, Lags, Sample }
-import ./pairing { Width }
 import ./slices
 import ./span { Picos }
+import ./windows { Width }
 
 // These two keep a histogram within about 80 MB, and its sums within an Int.
 pub const max_bins_each_way = 8_000_000

@@ -3,7 +3,7 @@ import server/scenarios { run_command }
 import ./commands { count_at_least, with_files, with_run }
 import ./drift { Drift, ppb, ppm }
 import ./helpers { decode, dimmed, encode, second, simulated, with_loss }
-import ./simulator { Rate, Settings }
+import ./simulator { PerSecond, Settings }
 import ./span { Span }
 import ./wire { Side }
 
@@ -121,7 +121,7 @@ test "a long loss just after the first pairs costs no others" with scenarios {
   with_files(encode(a), simulated(settings, :b), () => { _ = count_auto(982_121 * 95 / 100) })
 }
 
-fn with_brightened_run(settings: Settings, early_pairs: Rate, time: Int, scene: fn()) {
+fn with_brightened_run(settings: Settings, early_pairs: PerSecond, time: Int, scene: fn()) {
   streams = Side.all.map(side => encode(dimmed(settings, side, early_pairs, 0, time)))
   with_files(streams[0], streams[1], scene)
 }

@@ -5,11 +5,11 @@ part proofs/matcher
 
 import ./clicks { Clicks }
 import ./merge
-import ./pairing { Window }
 import ./place { Place, is_cut, is_gap, partners_are_waiting, skips_to_gap, stops_waiting }
 import ./reading { Tag, has_all_before, in_order }
 import ./rules { Measurement }
 import ./track { Track, knows_recording }
+import ./windows { Window }
 import ./wire { Time, detector_count }
 
 pub data Counts {

@@ -2,10 +2,10 @@
 part proofs/merge
 
 import masks
-import ./clicks { Ranks }
-import ./pairing { Pair, Window }
+import ./clicks { Pair, Ranks }
 import ./place { Place, lines_up }
 import ./rules { Measurement }
+import ./windows { Window }
 import ./wire { counter_of, detector_count, detector_of }
 
 // What became of one of A's clicks. A pair is 4 times A's detector, plus B's.

@@ -1,6 +1,7 @@
 import random
 import ./clicks { Clicks }
 import ./helpers { any_trial, times_of }
+import ./pairing
 import ./wire { Event, Time }
 
 // The clicks from this index on, as far as they're in one burst.
@@ -28,7 +29,7 @@ fn expect_plain_answer(a: Clicks, b: Clicks, window: Window) {
   expect outcomes[..settled.a] == expected
 }
 
-test "each click has the outcome that the proved pair_up gives it" {
+test "each click has the outcome that the plain pair_up gives it" {
   set_time_limit(120s)
 
   for seed in 0..2000 {

@@ -7,13 +7,13 @@ pub data Range { from: Size, size: Size }
 pub data Order { a: Range, b: Range }
 
 // How far a file has been decoded, in bytes and on A's clock.
-pub data Place { offset: Size, time: i128 }
+pub data Progress { position: Size, time: i128 }
 
-type File { size: Size, decoded: Place, ordered: Size, picos: F64, bytes: F64 }
+type File { size: Size, decoded: Progress, ordered: Size, picos: F64, bytes: F64 }
 
 pub type Pace { a: File, b: File, pub readonly order_size: Size }
 
-pub data Start { place: Place, file_size: Size, picos_per_byte: F64 }
+pub data Start { progress: Progress, file_size: Size, picos_per_byte: F64 }
 
 // Each order is for about `order_size` bytes in all.
 pub fn Pace.new(a: Start, b: Start, order_size: Size) -> Pace {
@@ -24,8 +24,8 @@ fn File.new(start: Start, order_size: Size) -> File {
   bytes = F64(order_size)
   File {
     size: start.file_size,
-    decoded: start.place,
-    ordered: start.place.offset,
+    decoded: start.progress,
+    ordered: start.progress.position,
     picos: start.picos_per_byte * bytes,
     bytes,
   }
@@ -46,18 +46,18 @@ pub fn Pace.next(edit self) -> Order? {
   order
 }
 
-pub fn Pace.note(edit self, side: Side, decoded: Place) {
+pub fn Pace.note(edit self, side: Side, decoded: Progress) {
   edit file = if side is :a { @a } else { @b }
-  if decoded.offset == file.decoded.offset { return }
+  if decoded.position == file.decoded.position { return }
 
   // Older pieces count for less and less.
   file.picos = 0.9 * file.picos + F64(decoded.time - file.decoded.time)
-  file.bytes = 0.9 * file.bytes + F64(decoded.offset - file.decoded.offset)
+  file.bytes = 0.9 * file.bytes + F64(decoded.position - file.decoded.position)
   file.decoded = decoded
 }
 
 fn File.picos_per_byte(self) -> F64 { (@picos + 1.0) / (@bytes + 1.0) }
-fn File.picos_on_order(self) -> F64 { F64(@ordered - @decoded.offset) * @picos_per_byte() }
+fn File.picos_on_order(self) -> F64 { F64(@ordered - @decoded.position) * @picos_per_byte() }
 
 // A very short piece isn't worth a read, and leaves too little to guess its decoder's state from.
 fn File.range(self, wanted: Size, order_size: Size) -> Range? {

@@ -1,15 +1,9 @@
 // Pairs up the clicks of two stations. This is the plain version, which only the tests use. `count`
 // runs the quicker one in merge.stet.
+import ./clicks { Pair }
 import ./span { Picos }
+import ./windows { Window }
 import ./wire { Time }
-
-pub type Width = Picos where it >= 0
-
-// Two clicks may be a pair if B's time minus A's is the delay, give or take the width.
-pub data Window { delay: Picos, width: Width }
-
-// A position in each station's clicks.
-pub data Pair { a: Size, b: Size }
 
 spec fn is_within(window: Window, a_time: Int, b_time: Int) -> Bool {
   -window.width <= (b_time - window.delay) - a_time <= window.width

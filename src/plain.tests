@@ -1,8 +1,10 @@
 // The plain way to count: with both runs whole and in memory, and every time in full. Unlike the
-// model, it's quick enough for long runs, and its pairs come from the proved pair_up.
+// model, it's quick enough for long runs, and its pairs come from pairing.pair_up.
+import ./clicks { Pair }
 import ./matcher { Counts }
 import ./offsets { Offsets }
-import ./pairing { Pair, Window }
+import ./pairing
+import ./windows { Window }
 import ./wire { Event, Time }
 
 // The stretches in which a station was recording, from `start` on its own clock.

@@ -12,10 +12,10 @@ import ./finder { default_max_sample_size, sample_end }
 import ./fit { Fit }
 import ./histogram { Histogram, Peak, Search }
 import ./lags { Line, rate_of, slope_of }
-import ./pairing { Width }
 import ./span { Picos }
 import ./sweep { Limits, steps_to_gather }
 import ./track { Track }
+import ./windows { Width }
 import ./wire { Time }
 
 const smallest_sample = 64

@@ -13,7 +13,6 @@ import ./histogram { Peak, Search }
 import ./leaps { Intake }
 import ./matcher { Counts, Matcher, lost_time_adds_nothing, starts_from_zero }
 import ./offsets { Offsets, no_offsets }
-import ./pairing { Width, Window }
 import ./pilot { Pilot }
 import ./rate_finder { RateFinder, RateSearch }
 import ./reading { Reading, Run }
@@ -22,6 +21,7 @@ import ./shifter { Shifter, stays_shifted }
 import ./shifting { Shifting }
 import ./span { Picos }
 import ./track { Piece, Track }
+import ./windows { Width, Window }
 import ./wire { Side, Time }
 
 pub type Delay = given(Picos) | unknown(Search) | unknown_with_rate(RateSearch)

@@ -7,7 +7,7 @@ import ./helpers { decode, dimmed, encode, second, simulated, with_loss }
 import ./histogram { Search }
 import ./rate_finder { RateSearch }
 import ./session { Setup }
-import ./simulator { Rate, Settings }
+import ./simulator { PerSecond, Settings }
 import ./span { Span }
 import ./wire { Side, Time }
 
@@ -69,7 +69,7 @@ test "steady clocks keep their earlier pairs, however late those are found" {
     duration = Span { picos: time + 300 * second / pairs }
     settings = Settings { ..any_steady_link(edit rng), pairs, noise: rng.below(30_000), duration }
     early_pairs = rng.between(0, 15)
-    runs = Side.all.map(side => dimmed(settings, side, Rate(early_pairs), 0, time))
+    runs = Side.all.map(side => dimmed(settings, side, PerSecond(early_pairs), 0, time))
     if not keeps_pairs(runs[0], runs[1], settings) { seeds_with_lost_pairs.push(seed) }
   }
 

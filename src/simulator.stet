@@ -8,16 +8,17 @@ import ./skew { Ramp, Skew }
 import ./span { Span }
 import ./wire { Detector, Event, Kind, Side, Time }
 
-pub type Rate = Int where 0 <= it <= 1_000_000_000
+// How many times a second something happens, on average.
+pub type PerSecond = Int where 0 <= it <= 1_000_000_000
 
 pub data Settings {
   seed: Int = 1,  // chooses the run
   duration: Span = Span { picos: 1_000_000_000_000 },  // how long the run lasts
-  pairs: Rate = 1_000_000,  // photon pairs a second
-  noise: Rate = 1_000_000,  // unrelated clicks a second at each station
+  pairs: PerSecond = 1_000_000,  // photon pairs a second
+  noise: PerSecond = 1_000_000,  // unrelated clicks a second at each station
   delay: Span = Span { picos: 123_400 },  // how much later B sees a pair than A does
   jitter: Span = Span { picos: 200 },  // the most that a click's time is off by
-  losses: Rate = 10,  // losses of data a second at each station
+  losses: PerSecond = 10,  // losses of data a second at each station
   loss_length: Span = Span { picos: 1_000_000_000 },  // how long each loss lasts
   drift: Drift = Drift { parts: 0 },  // how fast B's clock runs against A's
   drift_to: Drift? = none,  // move that rate evenly to this one by the run's end
@@ -61,8 +62,8 @@ pub type Simulator {
 pub fn Simulator.new(settings: Settings, side: Side) -> Simulator {
   var source = random.stream(settings.seed, 0)
   var local = random.stream(settings.seed, if side is :a { 1 } else { 2 })
-  lag = max(0, if side is :a { -settings.delay.picos } else { settings.delay.picos })
-  next_pair = lag + wait(edit source, settings.pairs)
+  lateness = max(0, if side is :a { -settings.delay.picos } else { settings.delay.picos })
+  next_pair = lateness + wait(edit source, settings.pairs)
   next_noise = wait(edit local, settings.noise)
   next_toggle = wait(edit local, settings.losses)
   first = settings.drift.parts
@@ -152,8 +153,8 @@ fn Simulator.reach(edit self, time: Int) {
 }
 
 // Draws the picoseconds until the next event of a Poisson process.
-fn wait(edit rng: Rng, rate: Rate) -> Int {
-  if rate == 0 { return never_again }
-  picos = -(1.0 - rng.float()).ln() * picos_per_second / F64(rate)
+fn wait(edit rng: Rng, per_second: PerSecond) -> Int {
+  if per_second == 0 { return never_again }
+  picos = -(1.0 - rng.float()).ln() * picos_per_second / F64(per_second)
   picos.round().to_int() else panic("the logarithm is at most 37, since a float has 53 bits")
 }

@@ -37,11 +37,11 @@ pub fn Sources.count_on_cores<E: Copy>(
 ) -> Session {
   a = @a.input() else return session
   b = @b.input() else return session
-  (advanced, offsets) = files.count(session, a, b, tell)
-  @a.seek(offsets.a)
-  @b.seek(offsets.b)
+  (advanced, positions) = files.count(session, a, b, tell)
+  @a.seek(positions.a)
+  @b.seek(positions.b)
   @bytes_in_order *= 2
-  @in_order_until = offsets.a + offsets.b + @bytes_in_order
+  @in_order_until = positions.a + positions.b + @bytes_in_order
   advanced
 }
 
@@ -49,7 +49,7 @@ pub fn Sources.count_on_cores<E: Copy>(
 type Source =
   | standard_input(io.Reader)
   | named(io.File, io.Reader)  // A regular file is read only as far as it reached at first.
-  | followed(io.File, offset: Size)
+  | followed(io.File, position: Size)
 
 // How long a wait for more bytes sleeps between looks.
 const poll_interval = 10ms
@@ -65,7 +65,7 @@ fn Source.open(stream: cli.FileOrDash, follows: Bool) -> Source {
 fn Source.position(self) -> Int {
   match self {
     :standard_input(reader) | :named(_, reader) => reader.position()
-    :followed(_, offset) => offset
+    :followed(_, position) => position
   }
 }
 
@@ -78,7 +78,7 @@ fn Source.next(edit self, patience: Duration, other: Source) -> List<u8>? {
     time_left = deadline - Clock.monotonic()
     match edit self {
       :standard_input(reader) | :named(_, reader) => return reader.next()
-      :followed(file, offset) => if file.next_at(edit offset) is some(piece) { return piece }
+      :followed(file, position) => if file.next_at(edit position) is some(piece) { return piece }
     }
 
     @fail_if_shrunk()
@@ -88,15 +88,15 @@ fn Source.next(edit self, patience: Duration, other: Source) -> List<u8>? {
 }
 
 fn Source.fail_if_shrunk(self) {
-  if self is :followed(file, offset) and file.size() < offset { fail file.error(:changed) }
+  if self is :followed(file, position) and file.size() < position { fail file.error(:changed) }
 }
 
 // Only a named regular file can be read out of order.
 fn Source.input(self) -> Input? {
   match self {
     :standard_input(_) => none
-    :named(file, reader) => Input { file, offset: reader.position(), size: try reader.size() }
-    :followed(file, offset) => Input { file, offset, size: file.size() }
+    :named(file, reader) => Input { file, position: reader.position(), size: try reader.size() }
+    :followed(file, position) => Input { file, position, size: file.size() }
   }
 }
 
@@ -104,6 +104,6 @@ fn Source.input(self) -> Input? {
 fn Source.seek(edit self, to: Size) {
   match edit self {
     :standard_input(reader) | :named(_, reader) => _ = reader.seek(to)
-    :followed(_, offset) => offset = to
+    :followed(_, position) => position = to
   }
 }

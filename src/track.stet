@@ -330,7 +330,7 @@ pub fn Track.add_edge(edit self, edge: Edge, notice: ProofOnly<Tag>) {
   @notices = proof_only(@notices + [notice])
 }
 
-// For a track that's filled by a Corrector, and not from a stream.
+// For a track that's filled by a Shifter or a Corrector, and not from a stream.
 pub fn Track.reach(edit self, time: Time, has_ended: Bool) {
   (@known_until, @has_ended) = (time, has_ended)
 }

@@ -78,7 +78,7 @@ fn decoded_in_bulk(bytes: [u8], piece_size: Int) -> Decoded {
   Decoded { clicks, damage, now: track.known_until }
 }
 
-test "decoding in bulk agrees with the proved decoder, on good and damaged streams" {
+test "decoding in bulk agrees with decoding a record at a time, on good and damaged streams" {
   for seed in 0..3000 {
     var rng = random.new(seed), bytes = encode(any_trial(edit rng, 200).a)
     at = rng.below(bytes.size - 7)
