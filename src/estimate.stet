@@ -2,7 +2,7 @@
 // takes a random walk.
 import ./drift { max_parts }
 import ./fit { Fit }
-import ./lags { Line, Point, slope_of }
+import ./lines { Line, Point, slope_of }
 
 // The variance that the slope gains in a picosecond: 0.3ppb in a second, and up to 10ppm.
 const least_wander = 1e-31

@@ -1,6 +1,6 @@
 // Turns a rough line into a close one, by least squares, and measures how widely the pairs scatter.
 import ./differences { Sample }
-import ./lags { Band, Line, Point, surprise }
+import ./lines { Band, Line, Point, surprise }
 import ./offsets { max_offset }
 import ./sweep { max_points, steps_to_gather }
 
@@ -213,7 +213,7 @@ pub fn Fit.has_second_peak(self, a: Sample, b: Sample, edit steps: Int) -> Bool 
   // The extra widths leave room for a whole peak at the furthest offset.
   reach = 8.0 * @width + F64(max_offset)
   points = points_near(a, b.between(@from, @until), @line, reach, enough_points, edit steps)
-  lags.show_second_peak(points, @width, reach, least_surprise)
+  lines.show_second_peak(points, @width, reach, least_surprise)
 }
 
 // How many of its own clicks' lags are this near its line.
@@ -271,7 +271,7 @@ fn points_near(
   edit steps: Int,
 ) -> List<Point> {
   var points = List<Point>()
-  lags.gather(a, b, line, reach, enough, edit points)
+  lines.gather(a, b, line, reach, enough, edit points)
   steps += steps_to_gather * (b.size() + 4 * points.size)
   points
 }

@@ -9,7 +9,7 @@ const drifting = Settings {
   drift: Drift { parts: 5 * ppm },
 }
 
-const truth = Line { at: 0, lag: 123_400.0, slope: lags.slope_of(5 * ppm) }
+const truth = Line { at: 0, lag: 123_400.0, slope: lines.slope_of(5 * ppm) }
 
 // Starts from a line that only suits the first 50 us.
 fn fitted(settings: Settings, width: F64) -> Fit? {

@@ -7,7 +7,7 @@
 import ./corrector { Corrector }
 import ./differences { Sample }
 import ./drift { Parts }
-import ./lags { rate_of }
+import ./lines { rate_of }
 import ./rate_finder { Lock }
 import ./track { Track }
 import ./tracker { Tracker }

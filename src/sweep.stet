@@ -2,7 +2,7 @@
 // proposes a line, which has to be checked.
 import parallel
 import ./differences { Lags, Sample }
-import ./lags { Line, Point, Rows }
+import ./lines { Line, Point, Rows }
 
 // These bound the memory and the time that a sweep takes. Work is counted in *steps*, and a step is
 // about what it takes to add one lag to a histogram.
@@ -45,7 +45,7 @@ pub fn best_line(a: Sample, b: Sample, limits: Limits, edit steps: Int) -> Line?
   (first, last) = (b.time_at(b.from), b.time_at(b.to - 1))
   (level, reach) = (Line { at: (first + last) / 2, lag: 0.0, slope: 0.0 }, limits.reach(b))
   var points = List<Point>()
-  lags.gather(a, b, level, reach, max_points, edit points)
+  lines.gather(a, b, level, reach, max_points, edit points)
   steps += steps_to_gather * (b.size() + points.size)
 
   by_chance = F64(points.size) * limits.width / (2.0 * reach)

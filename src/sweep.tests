@@ -4,7 +4,7 @@ import ./helpers { simulated_track }
 import ./simulator { Settings }
 import ./span { Span }
 
-const limits = Limits { range: 1e6, slope: -lags.slope_of(-10 * ppm), width: 800.0 }
+const limits = Limits { range: 1e6, slope: -lines.slope_of(-10 * ppm), width: 800.0 }
 
 fn line_in(settings: Settings, from: Int) -> Line? {
   (a, b) = (simulated_track(settings, :a), simulated_track(settings, :b))
@@ -32,7 +32,7 @@ test "the line is within a width of the pairs, for any rate and delay, early or 
 
     from = [0, end / 4 * 3][seed % 2]
     line = line_in(settings, from) else panic("no line for seed {seed}")
-    truth = Line { at: 0, lag: F64(delay), slope: lags.slope_of(rate) }
+    truth = Line { at: 0, lag: F64(delay), slope: lines.slope_of(rate) }
     for time in [from, end] {
       expect (line.lag_at(time) - truth.lag_at(time)).abs() < 800.0
     }

@@ -3,7 +3,7 @@
 import ./differences { Sample }
 import ./estimate { Estimate }
 import ./fit { Fit }
-import ./lags { Band, Point, Rows, surprise }
+import ./lines { Band, Point, Rows, surprise }
 
 // It looks this many widths from the line, and further the longer it has seen no pairs.
 const least_reach_in_widths = 8.0
@@ -45,7 +45,7 @@ pub fn Tracker.new(fit: Fit, has_second_peak: Bool = false) -> Tracker {
 pub fn Tracker.observe(edit self, a: Sample, b: Sample) -> Bool {
   (first, reach) = (@points.size, @reach_at(b.time_at(b.from)))
   enough = if first == 0 { points_when_bright } else { first + max_points_in_step }
-  lags.gather(a, b, @estimate.line, reach, enough, edit @points)
+  lines.gather(a, b, @estimate.line, reach, enough, edit @points)
   if @points.size == first { return false }
   @steps.push(Step { first, by_chance: F64(@points.size - first) * @width / (2.0 * reach) })
 
@@ -71,7 +71,7 @@ fn Tracker.look_for_second_peak(edit self, reach: F64) {
   if @second_peak is :at_start { return }
   @batch.extend(@points)
   if @batch.size < points_when_bright { return }
-  is_seen = lags.show_second_peak(@batch, @width, reach, least_surprise)
+  is_seen = lines.show_second_peak(@batch, @width, reach, least_surprise)
   @second_peak = if is_seen { :in_last_batch } else { :unseen }
   @batch.clear()
 }
@@ -123,7 +123,7 @@ fn Tracker.row_to_follow(self, points: [Point], rows: Rows, by_chance: F64, need
   // A second peak that's too new to have been seen leaves some pairs on the line.
   pairs = F64(row.height) - by_chance
   pairs_on_line = F64(points.count(point => point.offset.abs() <= @width / 2.0)) - by_chance
-  may_be_new = middle.abs() > @width and pairs_on_line >= lags.least_second_peak * pairs
+  may_be_new = middle.abs() > @width and pairs_on_line >= lines.least_second_peak * pairs
   if @second_peak is :unseen and not may_be_new { return middle }
 
   nearer = points.filter(point => point.offset.abs() < max(middle.abs(), @width) - @width / 2.0)

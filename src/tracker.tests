@@ -1,6 +1,6 @@
 import ./drift { Drift, Parts, ppb, ppm }
 import ./helpers { simulated_track }
-import ./lags { Line, rate_of, slope_of }
+import ./lines { Line, rate_of, slope_of }
 import ./simulator { Settings }
 import ./span { Span }
 

@@ -1,5 +1,5 @@
-// A *lag* is B's raw time minus A's, for a click of each. If the clocks drift, the lags of the
-// pairs lie along a sloping line, and the rest are scattered.
+// If the clocks drift, the lags of the pairs lie along a sloping line, against B's raw time, and
+// the rest are scattered. This finds the lags near such a line, and where they're thickest.
 import ./differences { Lags, Sample }
 import ./drift { Parts, max_parts, whole }
 import ./span { Picos }
