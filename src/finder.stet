@@ -1,8 +1,8 @@
 // Decides when to look for the delay. The tracks hold on to their clicks meanwhile, so that those
 // can be paired afterward. Samples end at set counts, and not where a read does, so the same
 // streams always give the same delay.
-import ./differences { Sample }
 import ./histogram { Histogram, Peak, Search }
+import ./lags { Sample }
 import ./track { Track }
 import ./windows { Width }
 import ./wire { Time }

@@ -1,5 +1,5 @@
 // Turns a rough line into a close one, by least squares, and measures how widely the pairs scatter.
-import ./differences { Sample }
+import ./lags { Sample }
 import ./lines { Band, Line, Point, surprise }
 import ./offsets { max_offset }
 import ./sweep { max_points, steps_to_gather }

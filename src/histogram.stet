@@ -1,7 +1,7 @@
-// Finds the delay between two stations, as the peak in a histogram of B's times minus A's.
+// Finds the delay between two stations, as the peak in a histogram of their lags.
 import parallel
 import ./bins { Bins, Highest, peak_bins }
-import ./differences { Block, Lags, Sample }
+import ./lags { Block, Lags, Sample }
 import ./slices
 import ./span { Picos }
 import ./windows { Width }
@@ -13,8 +13,8 @@ pub const max_bin = 1_000_000_000
 // Bins beyond each end of the range, so that a peak near an end is seen whole.
 const margin_bins = 3 * peak_bins
 
-// A histogram takes no more than about this many differences, which bounds the time that it takes.
-const enough_differences = 1 << 28
+// A histogram takes no more than about this many lags, which bounds the time that it takes.
+const enough_lags = 1 << 28
 
 // How many standard deviations a peak has to stand above the runner-up.
 const sigmas = 5
@@ -22,9 +22,9 @@ const sigmas = 5
 // And how many another window has to stand above the delay's own, for the delay to move there.
 const sigmas_to_move = 3
 
-// A click has only one true partner. A peak with many more differences than clicks comes from bins
-// so wide that they show when the stations were recording, and not which clicks were pairs. Only
-// the clicks with a difference in or next to the peak count, since the rest say nothing about it.
+// A click has only one true partner. A peak with many more lags than clicks comes from bins so wide
+// that they show when the stations were recording, and not which clicks were pairs. Only the clicks
+// with a lag in or next to the peak count, since the rest say nothing about it.
 const max_height_per_click = 4
 
 // The delay is looked for up to the range from the center, either way.
@@ -34,25 +34,25 @@ pub data Search { range: Picos, bin: Picos, center: Picos = 0 }
 // The runner-up is the greatest height that's well clear of the peak.
 pub data Peak { delay: Picos, height: Int, runner_up: Int }
 
-// The differences between the first clicks of two stations. Bin k counts those from
-// lowest + k * bin up to the next bin's.
+// The lags between the first clicks of two stations. Bin k counts those from lowest + k * bin up to
+// the next bin's.
 pub type Histogram {
   search: Search,
-  lags: Lags,
+  covered: Lags,
   enough: Int,
   counts: Bins,
   a_count: Size = 0,  // How many of each station's clicks are in it.
   b_count: Size = 0,
 }
 
-pub fn Histogram.new(search: Search, enough: Int = enough_differences) -> Histogram {
+pub fn Histogram.new(search: Search, enough: Int = enough_lags) -> Histogram {
   bins_each_way = search.range.ceil_div(search.bin) + margin_bins
-  lags = Lags {
+  covered = Lags {
     lowest: search.center - bins_each_way * search.bin,
     span: 2 * bins_each_way * search.bin,
   }
 
-  Histogram { search, lags, enough, counts: Bins.new(2 * bins_each_way) }
+  Histogram { search, covered, enough, counts: Bins.new(2 * bins_each_way) }
 }
 
 pub fn Histogram.clear(edit self) {
@@ -66,7 +66,7 @@ pub fn Histogram.clear(edit self) {
 // Each call's samples have to start at the first clicks, and include those of the call before,
 // unless it has been cleared since.
 pub fn Histogram.find_peak(edit self, a: Sample, b: Sample) -> Peak? {
-  total = differences.total_if_over(a, b, @lags, @enough) else return @peak_of(a, b)
+  total = lags.total_if_over(a, b, @covered, @enough) else return @peak_of(a, b)
 
   // A's first clicks alone would miss a peak if they had no partners, as with a negative delay.
   // Any later sample is larger, and so is thinned too, and starts afresh.
@@ -75,9 +75,9 @@ pub fn Histogram.find_peak(edit self, a: Sample, b: Sample) -> Peak? {
   @peak_of(Sample { clicks: thinned, from: 0, to: thinned.size() }, b)
 }
 
-// About how many differences and bins `find_peak` would go through.
+// About how many lags and bins `find_peak` would go through.
 pub fn Histogram.work_for(self, a: Sample, b: Sample) -> Int {
-  min(differences.total_if_over(a, b, @lags, 0) else 0, @enough) + @counts.size()
+  min(lags.total_if_over(a, b, @covered, 0) else 0, @enough) + @counts.size()
 }
 
 fn Histogram.peak_of(edit self, a: Sample, b: Sample) -> Peak? {
@@ -86,14 +86,14 @@ fn Histogram.peak_of(edit self, a: Sample, b: Sample) -> Peak? {
   if not leads(height, runner_up, sigmas) { return none }
 
   row = peak_bins * @search.bin
-  near = Lags { lowest: @lags.lowest + start * @search.bin - row, span: 3 * row }
-  if height > max_height_per_click * differences.clicks_involved(a, b, near) { return none }
+  near = Lags { lowest: @covered.lowest + start * @search.bin - row, span: 3 * row }
+  if height > max_height_per_click * lags.clicks_involved(a, b, near) { return none }
 
   // The peak's tails may be just outside its highest bins.
   from = max(start - peak_bins / 2, 0)
   around = @counts.counts(from, start + peak_bins + peak_bins / 2)
   weights = around.map(count => max(Int(count) * peak_bins - runner_up, 0))
-  delay = @weighted_mean(a, b, @lags.lowest + from * @search.bin, weights)
+  delay = @weighted_mean(a, b, @covered.lowest + from * @search.bin, weights)
   if (delay - @search.center).abs() > @search.range + @search.bin { return none }
   Peak { delay, height, runner_up }
 }
@@ -134,8 +134,8 @@ fn out_of_gap(a: Sample, b: Sample, mean: Picos, bin: Picos, width: Width) -> Pi
   delay
 }
 
-// Keeps the delay, unless a window of this width has no differences there, or has clearly more at
-// another delay within the range.
+// Keeps the delay, unless a window of this width has no lags there, or has clearly more at another
+// delay within the range.
 fn moved_to_pairs(a: Sample, b: Sample, delay: Picos, range: Picos, width: Int) -> Picos {
   bin = (2 * width / peak_bins).clamp(1, max_bin)
   var near = Histogram.new(Search { range, bin, center: delay })
@@ -153,7 +153,7 @@ fn moved_to_pairs(a: Sample, b: Sample, delay: Picos, range: Picos, width: Int) 
     return delay
   }
 
-  near.weighted_mean(a, b, near.lags.lowest + best * bin, counts[best..best + size])
+  near.weighted_mean(a, b, near.covered.lowest + best * bin, counts[best..best + size])
 }
 
 // Whether one height is above another by this many standard deviations.
@@ -162,7 +162,7 @@ fn leads(height: Int, other: Int, deviations: Int) -> Bool {
   lead > 0 and lead * lead >= deviations * deviations * (height + other)
 }
 
-// Adds only the differences that the last samples didn't have.
+// Adds only the lags that the last samples didn't have.
 fn Histogram.grow_to(edit self, a: Sample, b: Sample) {
   @add(Sample { ..a, to: @a_count }, Sample { ..b, from: @b_count })
   @add(Sample { ..a, from: @a_count }, b)
@@ -172,7 +172,7 @@ fn Histogram.grow_to(edit self, a: Sample, b: Sample) {
 fn Histogram.add(edit self, a: Sample, b: Sample) {
   bin = @search.bin
   edit counts = @counts
-  differences.each_block(a, b, @lags, block => {
+  lags.each_block(a, b, @covered, block => {
     if slices.suit(block, bin) {
       slices.add(edit counts, block, bin)
     } else {
@@ -181,13 +181,13 @@ fn Histogram.add(edit self, a: Sample, b: Sample) {
   })
 }
 
-// Averages the bins that have these weights. Each stands for the mean of its own differences, and
-// not for its middle, so the answer is much finer than a bin, unless many are there by chance.
+// Averages the bins that have these weights. Each stands for the mean of its own lags, and not for
+// its middle, so the answer is much finer than a bin, unless many are there by chance.
 fn Histogram.weighted_mean(self, a: Sample, b: Sample, lowest: Int, weights: [Int]) -> Int {
   bin = @search.bin
   var totals = [Total {}; 2 * peak_bins]
-  lags = Lags { lowest, span: weights.size * bin }
-  differences.each_block(a, b, lags, block => {
+  weighted = Lags { lowest, span: weights.size * bin }
+  lags.each_block(a, b, weighted, block => {
     for part in parallel.map(
       block.a.chunks(1 << 12).list(),
       times => totals_of(times, block, bin),
@@ -207,12 +207,12 @@ fn Histogram.weighted_mean(self, a: Sample, b: Sample, lowest: Int, weights: [In
   lowest + Int(moment.div_round(weights.sum(), :half_even) else panic("a peak has some weight"))
 }
 
-// The differences in one of the bins around a peak.
+// The lags in one of the bins around a peak.
 data Total { count: Int = 0, sum: i128 = 0 }
 
 fn totals_of(a_times: [Int], block: Block, bin: Int) -> [Total; 2 * peak_bins] {
   var totals = [Total {}; 2 * peak_bins]
-  differences.each_difference(a_times, block.b, block.span, above => {
+  lags.each_lag(a_times, block.b, block.span, above => {
     totals[above / bin].count += 1
     totals[above / bin].sum += above
   })

@@ -22,7 +22,7 @@ fn find_peak(a: [Time], b: [Time], options: Search) -> Peak? {
   histogram.find_peak(first(clicks_of(a), a.size), first(clicks_of(b), b.size))
 }
 
-test "the histogram matches a count of every difference" (a: List<u8>, b: List<u8>, size: u8) {
+test "the histogram matches a count of every lag" (a: List<u8>, b: List<u8>, size: u8) {
   (a_times, b_times) = (a.map(n => Time(n)).sorted(), b.map(n => Time(n)).sorted())
   bin = Int(size % 9) + 1
   var expected = List.filled(48, u32(0))
@@ -45,10 +45,10 @@ test "a delay anywhere in the range is found to within a tenth of a bin" {
   expect find_peak(a, b, search) is some(peak) and (peak.delay - delay).abs() <= 10
 }
 
-test "a histogram that's too small for every difference finds any delay, wherever the pairs are" {
+test "a histogram that's too small for every lag finds any delay, wherever the pairs are" {
   set_time_limit(120s)
 
-  // Each run is 10 ms, and the pairs are in half of it. There are over 10 million differences.
+  // Each run is 10 ms, and the pairs are in half of it. There are over 10 million lags.
   wide = Search { range: 400 * microsecond, bin: 1000 }
   var seeds_missed = List<Int>()
   for seed in 0..30 {
@@ -81,7 +81,7 @@ test "unrelated clicks have no peak" {
   expect find_peak(random_times(seed, count), random_times(seed + 100, count), search) is none
 }
 
-// The differences of any two short samples pile up around zero.
+// The lags of any two short samples pile up around zero.
 test "wide bins don't mistake the sample's own length for a peak" {
   bin = each(1, 10, 100, 1000) * microsecond
   wide = Search { range: 5000 * bin, bin }
@@ -183,7 +183,7 @@ fn expect_plain_growth(a: [Time], b: [Time], options: Search, enough: Int, ends:
     (a_sample, b_sample) = (a[..a_count], b[..b_count])
     expect histogram.find_peak(first(a_clicks, a_count), first(b_clicks, b_count))
       == plain_search.find_peak(a_sample, b_sample, options, enough)
-    (size, lags) = (histogram.counts.size(), histogram.lags)
+    (size, lags) = (histogram.counts.size(), histogram.covered)
     kept = plain_search.thinned(a_sample, b_sample, lags.lowest, lags.span, enough)
     expect histogram.counts.counts(0, size)
       == plain_search.bins_of(kept, b_sample, lags.lowest, options.bin, size)

@@ -1,7 +1,7 @@
 // If the clocks drift, the lags of the pairs lie along a sloping line, against B's raw time, and
 // the rest are scattered. This finds the lags near such a line, and where they're thickest.
-import ./differences { Lags, Sample }
 import ./drift { Parts, max_parts, whole }
+import ./lags { Lags, Sample }
 import ./span { Picos }
 
 // It has this lag at a raw time of B's.
@@ -51,7 +51,7 @@ pub fn gather(
   highest = picos_of((max(first, last) + reach).ceil()) else return
 
   // The stations swap their parts here, so block.a has B's times.
-  differences.each_block(b, a, Lags { lowest: -highest, span: highest - lowest + 1 }, block => {
+  lags.each_block(b, a, Lags { lowest: -highest, span: highest - lowest + 1 }, block => {
     origin = F64(block.origin - line.at)
     var from: Size = 0
     for b_time in block.a {
@@ -59,7 +59,7 @@ pub fn gather(
       time = origin + F64(b_time)
       room = F64(highest) - (line.lag + line.slope * time)
       earliest = b_time + (room - reach).ceil().to_int_clamped(0, block.span)
-      from = differences.skip_before(block.b, from, earliest)
+      from = lags.skip_before(block.b, from, earliest)
       for a_time in block.b[from..] {
         offset = room - F64(a_time - b_time)
         if offset < -reach { break }

@@ -58,13 +58,13 @@ pub fn pair_up(a: [Time], b: [Time], window: Window, edit pairs: List<Pair>) -> 
     }
 
     // Comparing in 64 bits is much quicker, and clicks that are too far apart for that are no pair.
-    difference = Int.of(b[j] - a[i]) else {
+    lag = Int.of(b[j] - a[i]) else {
       if a[i] < b[j] { i += 1 } else { j += 1 }
       continue
     }
 
-    is_a_settled = difference >= low
-    is_b_settled = difference <= high
+    is_a_settled = lag >= low
+    is_b_settled = lag <= high
     pairs[count] = Pair { a: i, b: j }
     count += Int(is_a_settled & is_b_settled)
     i += Int(is_a_settled)

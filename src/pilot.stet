@@ -5,8 +5,8 @@
 // the step needs haven't been counted and dropped, and it can change the rate in time for its own
 // pairs.
 import ./corrector { Corrector }
-import ./differences { Sample }
 import ./drift { Parts }
+import ./lags { Sample }
 import ./lines { rate_of }
 import ./rate_finder { Lock }
 import ./track { Track }

@@ -31,7 +31,7 @@ pub fn find_peak(all_of_a: [Time], b: [Time], search: Search, enough: Int = 1 <<
   Peak { delay, height, runner_up }
 }
 
-// A's clicks, or as many as have about enough differences, evenly spread.
+// A's clicks, or as many as have about enough lags, evenly spread.
 pub fn thinned(a: [Time], b: [Time], lowest: Int, span: Int, enough: Int) -> List<Time> {
   total = a.sum(time => count_in(b, time + lowest, span))
   count = if total <= enough { a.size } else { a.size * enough / total }
@@ -49,18 +49,18 @@ fn count_in(times: [Time], from: i128, span: Int) -> Int {
   times.partition_point(time => time < from + span) - times.partition_point(time => time < from)
 }
 
-// Bin k counts the differences from lowest + k * bin up to the next bin's.
+// Bin k counts the lags from lowest + k * bin up to the next bin's.
 pub fn bins_of(a: [Time], b: [Time], lowest: Int, bin: Int, size: Size) -> List<u32> {
   var bins = List.filled(size, u32(0))
-  each_difference(a, b, lowest, size * bin, above => bins[above / bin] += 1)
+  each_lag(a, b, lowest, size * bin, above => bins[above / bin] += 1)
   bins
 }
 
-// Averages the bins that have these weights. Each stands for the mean of its own differences, and
-// not for its middle, so the answer is much finer than a bin.
+// Averages the bins that have these weights. Each stands for the mean of its own lags, and not for
+// its middle, so the answer is much finer than a bin.
 fn weighted_mean(a: [Time], b: [Time], lowest: Int, bin: Int, weights: [Int]) -> Int {
   var counts = List.filled(weights.size, 0), sums = List.filled(weights.size, i128(0))
-  each_difference(a, b, lowest, weights.size * bin, above => {
+  each_lag(a, b, lowest, weights.size * bin, above => {
     counts[above / bin] += 1
     sums[above / bin] += above
   })
@@ -73,9 +73,8 @@ fn weighted_mean(a: [Time], b: [Time], lowest: Int, bin: Int, weights: [Int]) ->
   lowest + Int(moment.div_round(weights.sum(), :half_even) else panic("a peak has some weight"))
 }
 
-// For each difference that's from `lowest` up to `lowest + span`, says how far above `lowest` it
-// is.
-inline fn each_difference(a: [Time], b: [Time], lowest: Int, span: Int, visit: fn(Int)) {
+// For each lag that's from `lowest` up to `lowest + span`, says how far above `lowest` it is.
+inline fn each_lag(a: [Time], b: [Time], lowest: Int, span: Int, visit: fn(Int)) {
   var first: Size = 0
   for a_time in a {
     from = a_time + lowest

@@ -6,11 +6,11 @@
 import ./bins
 import ./clicks { Clicks }
 import ./clock { DriftClock }
-import ./differences { Lags, Sample }
 import ./drift { Parts, ppb }
 import ./finder { default_max_sample_size, sample_end }
 import ./fit { Fit }
 import ./histogram { Histogram, Peak, Search }
+import ./lags { Lags, Sample }
 import ./lines { Line, rate_of, slope_of }
 import ./span { Picos }
 import ./sweep { Limits, steps_to_gather }
@@ -255,13 +255,13 @@ fn Attempt.extend_back(edit self, peak_fit: Fit, peak: Peak, end: i128) -> Lock?
   }
 }
 
-// The delay that puts this clock on a fit's line, if its window has any differences.
+// The delay that puts this clock on a fit's line, if its window has any lags.
 fn Attempt.delay_for(self, fitted: Fit, clock: DriftClock) -> Picos? {
   time = Time(fitted.line.at.clamp(fitted.from, fitted.until))
   delay = try lines.picos_of((fitted.line.lag - F64(time - clock.at(time))).round())
   corrected = corrected_times(Sample.all(@b.clicks).between(fitted.from, fitted.until), clock)
   window = Lags { lowest: delay - @width, span: 2 * @width + 1 }
-  if differences.clicks_involved(@a, Sample.all(corrected), window) > 0 { delay } else { none }
+  if lags.clicks_involved(@a, Sample.all(corrected), window) > 0 { delay } else { none }
 }
 
 fn Attempt.find_peak(edit self, edit counts: Histogram, b: Sample) -> Peak? {

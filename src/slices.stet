@@ -1,12 +1,12 @@
-// Adds a block's differences to a large histogram, one slice of its bins at a time. A slice stays
-// in the fastest cache while it's counted, and each core can take slices of its own.
+// Adds a block's lags to a large histogram, one slice of its bins at a time. A slice stays in the
+// fastest cache while it's counted, and each core can take slices of its own.
 //
-// Each station's time is cut into *cells* of 4096 bins. A slice takes the differences whose click
-// in B is from 15 cells, a set number after that of their click in A. So a table gives each click's
+// Each station's time is cut into *cells* of 4096 bins. A slice takes the lags whose click in B is
+// from 15 cells, a set number after that of their click in A. So a table gives each click's
 // partners without a search, and their bins are within a *window* of 16 cells.
 import parallel
-import ./bins { Bins, Added }
-import ./differences { Block }
+import ./bins { Added, Bins }
+import ./lags { Block }
 
 const cell_size = 1 << 12
 const slice_cells = 15
@@ -14,7 +14,7 @@ const slice_size = slice_cells * cell_size
 const window_size = 16 * cell_size
 
 // A key has a time's bin in its high half, which wraps around as an index into a window does. The
-// low half has the rest of the time. So the high half of a difference is that difference's bin.
+// low half has the rest of the time. So the high half of two keys' difference is their lag's bin.
 const max_bin = 1 << 16
 
 const row_size = 16
@@ -28,8 +28,8 @@ data Cells {
   b_starts: List<u32>,  // The index of B's first click in each cell or after it.
 }
 
-// Whether slices are quicker than going through the differences in order. There have to be several,
-// with about a difference for each click in each, and enough of those to pay for clearing a window.
+// Whether slices are quicker than going through the lags in order. There have to be several, with
+// about a lag for each click in each, and enough of those to pay for clearing a window.
 pub fn suit(block: Block, bin: Int) -> Bool {
   last = block.a.last() else return false
   b_slices = (last + block.span) / bin / slice_size + 1
@@ -80,7 +80,7 @@ inline fn click_at(time: Int, bin: Int) -> Click {
   Click { key: (u32.wrap(quotient) <<% 16) | u32(rest), cell: u32(quotient / cell_size) }
 }
 
-// Adds a slice's differences to the histogram's bytes, which start where its window does, or at 0.
+// Adds a slice's lags to the histogram's bytes, which start where its window does, or at 0.
 fn Cells.count(self, slice: Int, edit bytes: [u8]) -> Added {
   skipped = max(-window_start(slice), 0)
   kept = min(window_size - skipped, bytes.size)
@@ -114,7 +114,7 @@ fn Cells.count(self, slice: Int, edit bytes: [u8]) -> Added {
 // The difference of two keys that's at the start of a slice's window.
 fn key_of(slice: Int) -> u32 { u32.wrap(window_start(slice)) <<% 16 }
 
-// Says where in a slice's window each of a click's differences is, and returns how many there are.
+// Says where in a slice's window each of a click's lags is, and returns how many there are.
 inline fn Cells.each_partner(self, click: Click, slice: Int, visit: fn(u16)) -> Int {
   cell = Int(click.cell) + slice * slice_cells
   partners = @b_keys[@b_starts[cell]..@b_starts[cell + slice_cells]]
@@ -123,8 +123,8 @@ inline fn Cells.each_partner(self, click: Click, slice: Int, visit: fn(u16)) -> 
   partners.size
 }
 
-// Counts the differences of the first clicks, until one has more than a row of them or the list is
-// full. Returns how many clicks that was, and how many differences.
+// Counts the lags of the first clicks, until one has more than a row of them or the list is full.
+// Returns how many clicks that was, and how many lags.
 //
 // It lists a whole row for each click, and keeps as much of it as the click has partners, so that
 // their number needs no branch.

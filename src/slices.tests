@@ -15,7 +15,7 @@ fn any_times(edit rng: random.Rng, length: Int, bin: Int) -> List<Int> {
   times.sorted()
 }
 
-test "slices count each difference once, in its bin" {
+test "slices count each lag once, in its bin" {
   set_time_limit(120s)
 
   for seed in 0..150 {

@@ -1,7 +1,7 @@
 // Looks for the line that has the most lags along it, by trying every slope in a range. It only
 // proposes a line, which has to be checked.
 import parallel
-import ./differences { Lags, Sample }
+import ./lags { Lags, Sample }
 import ./lines { Line, Point, Rows }
 
 // These bound the memory and the time that a sweep takes. Work is counted in *steps*, and a step is
@@ -36,7 +36,7 @@ pub fn Limits.narrowed(self, a: Sample, b: Sample) -> Limits? {
 
 fn Limits.is_too_wide(self, a: Sample, b: Sample) -> Bool {
   reach = @reach(b).to_int() else panic("the range and the gain are bounded")
-  differences.total_if_over(b, a, Lags { lowest: -reach, span: 2 * reach }, max_points) is not none
+  lags.total_if_over(b, a, Lags { lowest: -reach, span: 2 * reach }, max_points) is not none
 }
 
 // Returns none unless a line has many more lags than chance would give. The limits have to be

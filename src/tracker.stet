@@ -1,8 +1,8 @@
 // Follows the pairs' lags as the streams arrive. It goes by B's raw times, so it doesn't matter to
 // it how those are corrected.
-import ./differences { Sample }
 import ./estimate { Estimate }
 import ./fit { Fit }
+import ./lags { Sample }
 import ./lines { Band, Point, Rows, surprise }
 
 // It looks this many widths from the line, and further the longer it has seen no pairs.

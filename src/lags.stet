@@ -1,4 +1,5 @@
-// Goes through the differences between two stations' times, a block of A's clicks at a time.
+// A *lag* is the time of one of B's clicks minus that of one of A's. This goes through the lags of
+// two samples, a block of A's clicks at a time.
 import ./clicks { Clicks }
 import ./wire { Time }
 
@@ -8,33 +9,33 @@ const max_block_size = 1 << 15
 // This keeps a block's numbers well within an Int.
 const max_block_time = 1 << 60
 
-// The rough bound on a sample's differences takes this many clicks at a time.
+// The rough bound on a sample's lags takes this many clicks at a time.
 const group_size = 128
 
 // Some of a station's clicks, from index `from` up to `to`.
 pub data Sample { clicks: read Clicks, from: Size, to: Size }
 
-// The differences from `lowest` up to `lowest + span`.
+// The lags from `lowest` up to `lowest + span`.
 pub data Lags { lowest: Int, span: Int }
 
 // Some of A's times, and B's from the first one's lags to the last one's. They're shifted so that
-// B's minus A's is how far a difference is above the lowest, and so that A's start from 0, and not
-// from the origin.
+// B's minus A's is how far a lag is above the lowest, and so that A's start from 0, and not from
+// the origin.
 pub data Block { a: List<Int>, b: List<Int>, span: Int, origin: i128 = 0 }
 
-// Calls visit with blocks of A's clicks in order. It may leave out clicks that have no differences.
-pub fn each_block(a: Sample, b: Sample, lags: Lags, visit: fn(Block)) {
+// Calls visit with blocks of A's clicks in order. It may leave out clicks that have no lags.
+pub fn each_block(a: Sample, b: Sample, wanted: Lags, visit: fn(Block)) {
   if b.from == b.to { return }
-  var at = a.index_of(b.time_at(b.from) - lags.lowest - lags.span + 1)
+  var at = a.index_of(b.time_at(b.from) - wanted.lowest - wanted.span + 1)
   while at < a.to {
     origin = a.time_at(at)
     end = min(at + max_block_size, a.index_of(origin + max_block_time))
-    b_origin = origin + lags.lowest
-    b_end = b.index_of(a.time_at(end - 1) + lags.lowest + lags.span)
+    b_origin = origin + wanted.lowest
+    b_end = b.index_of(a.time_at(end - 1) + wanted.lowest + wanted.span)
     visit(Block {
       a: a.times_after(origin, at, end),
       b: b.times_after(b_origin, b.index_of(b_origin), b_end),
-      span: lags.span,
+      span: wanted.span,
       origin,
     })
 
@@ -42,34 +43,34 @@ pub fn each_block(a: Sample, b: Sample, lags: Lags, visit: fn(Block)) {
   }
 }
 
-// How many differences there are among these lags, or none if that's within the limit.
-pub fn total_if_over(a: Sample, b: Sample, lags: Lags, limit: Int) -> Int? {
+// How many of the wanted lags there are, or none if that's within the limit.
+pub fn total_if_over(a: Sample, b: Sample, wanted: Lags, limit: Int) -> Int? {
   // Most samples are far within the limit, which a rough bound shows more quickly.
   var bound = 0
   for first in a.from..a.to by group_size {
     last = min(first + group_size, a.to) - 1
-    b_end = b.index_of(a.time_at(last) + lags.lowest + lags.span)
-    bound += group_size * (b_end - b.index_of(a.time_at(first) + lags.lowest))
+    b_end = b.index_of(a.time_at(last) + wanted.lowest + wanted.span)
+    bound += group_size * (b_end - b.index_of(a.time_at(first) + wanted.lowest))
   }
 
   if bound <= limit { return none }
   var total = 0
-  each_count(a, b, lags, count => total += count)
+  each_count(a, b, wanted, count => total += count)
   if total > limit { total } else { none }
 }
 
-// How many clicks have a difference among these lags, at the station where fewer do.
-pub fn clicks_involved(a: Sample, b: Sample, lags: Lags) -> Int {
-  seen_from_b = Lags { lowest: 1 - lags.lowest - lags.span, span: lags.span }
+// How many clicks have one of the wanted lags, at the station where fewer do.
+pub fn clicks_involved(a: Sample, b: Sample, wanted: Lags) -> Int {
+  seen_from_b = Lags { lowest: 1 - wanted.lowest - wanted.span, span: wanted.span }
   var a_clicks = 0, b_clicks = 0
-  each_count(a, b, lags, count => a_clicks += Int(count > 0))
+  each_count(a, b, wanted, count => a_clicks += Int(count > 0))
   each_count(b, a, seen_from_b, count => b_clicks += Int(count > 0))
   min(a_clicks, b_clicks)
 }
 
-// Says how many differences each of A's clicks has. It may leave out clicks that have none.
-inline fn each_count(a: Sample, b: Sample, lags: Lags, visit: fn(Int)) {
-  each_block(a, b, lags, block => {
+// Says how many lags each of A's clicks has. It may leave out clicks that have none.
+inline fn each_count(a: Sample, b: Sample, wanted: Lags, visit: fn(Int)) {
+  each_block(a, b, wanted, block => {
     var first: Size = 0, end: Size = 0
     for time in block.a {
       first = skip_before(block.b, first, time)
@@ -119,8 +120,8 @@ simd fn write_times(ranks: [u32], epoch: RelativeTime, edit times: [Int]) {
   for k in 0..ranks.size { times[k] = epoch + wire.counter_of(ranks[k]) }
 }
 
-// Says how far each difference is above the lowest.
-pub inline fn each_difference(a_times: [Int], b_times: [Int], span: Int, visit: fn(Int)) {
+// Says how far each lag is above the lowest.
+pub inline fn each_lag(a_times: [Int], b_times: [Int], span: Int, visit: fn(Int)) {
   earliest = a_times.first() else return
   var first = b_times.partition_point(time => time < earliest)
   for a_time in a_times {
@@ -132,15 +133,15 @@ pub inline fn each_difference(a_times: [Int], b_times: [Int], span: Int, visit: 
   }
 }
 
-// Says which bin each difference is in.
+// Says which bin each lag is in.
 //
-// It divides each time, and not each difference. With the quotient in a number's high bits and the
+// It divides each time, and not each lag. With the quotient in a number's high bits and the
 // remainder in its low ones, a subtraction leaves the bin in the high bits.
 pub inline fn Block.each_bin(self, bin: Int, visit: fn(Int)) {
   shift = (bin - 1).bit_width()
   a = @a.map(time => ((time / bin) << shift) + time % bin)
   b = @b.map(time => ((time / bin) << shift) + time % bin)
-  each_difference(a, b, (@span / bin) << shift, above => visit(above >> shift))
+  each_lag(a, b, (@span / bin) << shift, above => visit(above >> shift))
 }
 
 // Returns the first index from `from` on whose time isn't before this one. That's usually a short
