@@ -12,9 +12,9 @@ Rules 1 to 4 go by the times that are paired: after `--offset`, and after any co
    a loss.
 4. Time that's lost at either station is excluded at both, from the pairs and from the usable time.
 5. A rebuilt timestamp is exact, however many rollovers came before it.
-6. The counts, the delay, the rates and the warning that pairs have faded depend only on the streams
-   and on how they're to be counted. They don't depend on where reads end, how a followed file grew
-   before it was finished, how many cores count, or `--every`.
+6. The results don't depend on where reads end, how a followed file grew before it was finished, how
+   many cores count, or `--every`. That covers the counts, the delay, the rates, and whether and
+   where the pairs are said to have faded.
 7. A stream that breaks the format or is unfinished is never passed off as a good one, and no total
    includes time after its run was cut off.
 8. B's corrected clock never runs backward, or jumps by more than its rounding.
@@ -30,9 +30,6 @@ Rules 1 to 4 go by the times that are paired: after `--offset`, and after any co
 - If several clicks are in a click's window, its partner is the earliest free one. That makes the
   most pairs, even if a later one is nearer.
 - A loss includes its start and not its end, and a run doesn't include its end.
-- Usable time is when both stations were recording, after correcting for the delay. So the part of
-  one run that the other doesn't overlap is excluded too.
-- A station's `run`, `lost` and `clicks` are its own totals, whatever the other station did.
 - A running total counts a pair once both of its clicks are before that line's time.
 
 ### The search for the delay
@@ -62,7 +59,8 @@ Rules 1 to 4 go by the times that are paired: after `--offset`, and after any co
 ### Reading and damage
 - `count` waits for the station that's behind. So a silent station has to keep reporting its
   rollovers, and a program that writes both streams mustn't let one wait for the other.
-- Damage is reported at once, and the other stream is still read to its end.
+- Damage is reported at once, and the other stream is still read to its end. So if both are damaged,
+  the two reports may come in either order.
 - If an end record is among the 64 bytes that could still cut a run off before a long rollover, the
   other stream is read on first. Once about 4 million clicks are waiting, `count` waits for the
   ended pipe to close, or for `--follow`'s time.

@@ -1,17 +1,35 @@
 # tagmatch
 
-Counts the photons that two stations saw in pairs. It decodes each station's packed time tags as
-they arrive, finds the delay between the stations, and prints the pairs by detector and the usable
-measuring time. It also simulates the stations. src/wire.stet describes their format.
+A quantum optics experiment sends photons in pairs, one to station A and one to station B. Each
+station records when its detectors fire, but many of those records are noise. `tagmatch` reads the
+two stations' recordings, even while they're still arriving, and counts the photons that came in
+pairs. It can also simulate the stations, so you can try it without a laboratory.
 
-## Running it
+- A *click* is one firing of a detector. Each station has up to four detectors, and stamps its
+  clicks to the picosecond by its own clock.
+- A *stream* is the bytes that a station sends during its *run*. Besides clicks, it reports each
+  *loss*, which is a time in which the station wasn't recording, and each *rollover* of the short
+  counter that stamps the clicks. src/wire.stet describes the format.
+- The *delay* is how much later B sees its photon than A does, as when its fiber is longer.
+- A *pair* is a click at A and a click at B that are within the *window* of each other, once the
+  delay is allowed for. The window is 1 ns either way, unless you choose another.
+- The *usable time* is the time in which both stations were recording, once the delay is allowed for.
+  It leaves out each one's losses, and any part of one run that the other doesn't overlap. Only
+  clicks in that time are paired.
+
+The counts are proved to be exact for the delay that's used, but finding that delay is only tested.
+[What's proved](#whats-proved) says more.
+
+## A first count
+
+These commands build the program, simulate one second at each station, and count the pairs:
 
     stet build -o tagmatch
     ./tagmatch simulate a > a.tags
     ./tagmatch simulate b > b.tags
     ./tagmatch count a.tags b.tags
 
-prints
+The last one prints this:
 
     delay: 123.401ns (peak 2083, runner-up 18)
     usable time: 0.976999876599 s
@@ -27,11 +45,26 @@ prints
     A        1 s   0.01 s  1979033        1953134
     B        1 s  0.013 s  1972117        1952029
 
-A stream may be a file, a named pipe or `-`. To see totals while the stations are running (in bash):
+- The first line gives the delay that it found. A *lag* is the time of one of B's clicks minus that
+  of one of A's, and the pairs' lags make a peak in a histogram. Here the peak had 2083 lags and the
+  best place elsewhere had 18, so the delay is clear. A high runner-up is a sign of a weak link or of
+  unequal cables.
+- The next two lines are the result: 976,798 pairs in 0.977 s of usable time, which is about a
+  million a second. That includes unrelated clicks that fell within the window by chance.
+- The first table splits the pairs by detector. For example, 122,669 of them were seen by A's
+  detector 0 and B's detector 0.
+- The second table says how long each station ran, how much of that it lost and how many clicks it
+  sent, whatever the other station did. Its last column counts the clicks in the usable time.
+
+## Streams and options
+
+A stream may be a file, a named pipe, or `-` for standard input. This bash command prints totals
+while the stations are running:
 
     ./tagmatch count --every 1s <(./tagmatch simulate a --duration 5s) <(./tagmatch simulate b --duration 5s)
 
-A file is read as far as it reached when it was opened. To count files that are still growing:
+A file is read as far as it reached when it was opened. To count files that are still growing, add
+`--follow`:
 
     ./tagmatch count --every 1s --follow 10s a.tags b.tags
 
@@ -59,18 +92,107 @@ write, and 3 if no delay was found. After damage, the counts cover only the time
 bad record. If their reader stops early, as `| head` does, `dump` and `simulate` end quietly with
 141.
 
-A dropped byte can look like a very long rollover. So if the first bad record begins at most 64 bytes
-after the start of a rollover record that by itself adds over an hour, `count` takes the stream as cut
-off just before the earliest such rollover. Bytes after an end record are a bad record here, but
-merely stopping early isn't. Counting waits for the bytes that decide this. The report of damage
-still names the bad record, and `dump` lists all that came before it.
+## What's proved
+
+A proof covers every input, while a test tries only some. `stet prove` checks the proofs, and
+`stet test --scripts` runs the tests. Later sections explain the offsets, the drift, the rule of 64
+bytes and the warning that are mentioned here.
+
+These proofs are about the code that `count` and `dump` run, vector code included. They hold for any
+bytes, wherever the reads end. src/reading.stet says what a stream's bytes mean, src/rules.stet says
+what has to be found in two runs, and the claim on `Session.counts` ties the program to both.
+
+The counts are proved for the delay and the rates that `count` uses. Nothing proves that it finds the
+right ones, or how much time it skips while it searches. With a wrong delay or rate, every rule below
+still holds, and yet nearly all of the true pairs may be missed. The limits below say where that's
+known to happen.
+
+- **Decoding.** Each record gives one event, in order, with its exact time, its kind and its
+  detector, after any number of rollovers. That holds for a piece of a file that's decoded out of
+  order too.
+- **Damage.** A stream is refused just when it breaks the format or stops before its end record, and
+  `count` and `dump` exit with 0 only if neither happened. Its run then ends at the last good record,
+  or, only if it has a bad one, just before a rollover of over an hour. Which of those it is, by the
+  rule of 64 bytes, is only tested. The format has no checksum, so a changed byte that leaves good
+  records isn't noticed.
+- **The counts.** The final pairs by detector, usable time and usable clicks are exactly those of
+  the two whole runs, however they were cut into batches. In those counts:
+  - No click is in two pairs.
+  - Each pair is within the window, after the delay.
+  - Time that's lost at either station is excluded at both. It isn't usable time, and no pair has a
+    click in it or straddles it. All other time in which both stations were recording is usable,
+    apart from what the search for the delay skipped.
+  - No other choice of partners that keeps those three rules makes more pairs.
+- **Offsets.** With `--offset`, all of that holds for the runs with their clicks moved, as
+  src/shifting.stet says, and any drift is corrected afterward.
+  - Each click moves by exactly its own detector's offset, and nothing else moves. None is repeated,
+    and only those that end up outside the run are left out.
+  - Clicks that come to share a time stay in the order in which they were sent.
+  - A station whose offsets are all zero is counted just as it is with no `--offset`.
+  - With a known rate above zero, a click of B's that moves to -1 ps is counted at 0. That this is
+    where the rate rounds it to is only tested.
+- **Drift.** With `--drift`, all of that holds for B's run with its times corrected, as
+  src/correction.stet says, whichever rates are chosen and whenever they change.
+  - With a known rate, a time t becomes exactly t ÷ (1 + RATE), rounded up. If that would shrink a
+    loss to nothing, its end is put 1 ps later, and so is a loss or run's end that follows at once.
+  - B's corrected clock never runs backward. Between changes of rate it's within 1 ps of running
+    evenly, and at a change it goes on from the time that it had reached.
+- **Several cores.** Counting some stretches of time on other cores doesn't change the final counts,
+  as long as each core hands back the counts of the stretch that it was given. That it does is only
+  tested.
+
+The proofs start once the bytes and the options have been read, and stop at the final counts, before
+they're printed. Nothing proves that `count` never panics or hangs.
+
+## What's checked as it runs
+
+If one of these fails, the program stops.
+
+- Each stretch's counts are added once and in order, and none is missing from the final counts.
+- Times fit in 124 bits, which it would take exabytes of rollovers to exceed.
+
+## What's only tested
+
+These jobs have tests, but no proof.
+
+- Reading the options and the files, and giving each station's bytes to its decoder once and in
+  order. That includes sharing out the work, with cores that finish in any order and reads that
+  fail. It also includes `--follow`: files that grow at random have to give the answer that they
+  give afterward.
+- The warning that the pairs have faded. On generated runs it has to be just what a plain version of
+  the rule gives, whatever the reads, the cores and `--every`.
+- Finding the delay, and how much time the search skips. The histogram and its peak are compared
+  with a plain version's. On generated runs, unrelated stations have to give no delay, and related
+  ones have to give nearly the pairs that the true delay does. With unequal cables, a delay has to
+  give at least 80% of what one of the true ones does.
+- That `--drift auto` keeps nearly all the pairs of steady clocks, on generated runs with early
+  losses, a second peak or a source that comes on late.
+- Where a long rollover cuts a damaged run off. On generated streams it has to be just where a plain
+  version of the rule says, whatever the reads and the cores.
+- Which rates `--drift auto` chooses, and that neither they nor the counts depend on the reads, the
+  cores or `--every`. slow/drift_speed.sh, which the gate doesn't run, checks the limits on time.
+- That with `--offset`, the delay, `auto`'s rates and the warning are those of streams that had the
+  new times. slow/offset_speed.sh, which the gate doesn't run either, checks the limit on time.
+- The running totals of `--every`, and each station's own `run`, `lost` and `clicks`.
+- Which problem and which byte a report of damage names.
+- The simulator, and what's printed.
+
+The tests also compare the counts with a plain model and a plain pairing on thousands of generated
+runs, which would show a mistake that the code shared with src/rules.stet.
 
 ## Detectors with different cables
 
-An extra 30 cm of cable makes B2's clicks 1.5 ns late, so nearly all of its pairs miss the window.
-This brings them back:
+An extra 30 cm of cable makes a detector's clicks 1.5 ns late, so nearly all of its pairs miss the
+window. `--offset B2=1.5ns` brings them back, if that detector is B2.
 
-    ./tagmatch count a.tags b.tags --offset B2=1.5ns
+The simulator can't make just one detector late, so this example makes all four of B's 1.5 ns late.
+It gives the first example's true delay, since the search would otherwise just find a longer one.
+
+    ./tagmatch simulate b --delay 124.9ns > late.tags
+    ./tagmatch count a.tags late.tags --delay 123.4ns
+    ./tagmatch count a.tags late.tags --delay 123.4ns --offset B0=1.5ns,B1=1.5ns,B2=1.5ns,B3=1.5ns
+
+The first count prints `pairs: 7771`, which are there by chance. The second prints `pairs: 982898`.
 
 Separate several entries with commas, as in `--offset A0=-200ps,B2=1.5ns`. Each names a different
 detector, A0 to A3 or B0 to B3, and how late its clicks are stamped, from -1us to 1us. A detector
@@ -96,53 +218,17 @@ Events keep their order, and a loss lasts at least 1 ps. All other rules then go
 times, but B's `run` and `lost` stay on its own clock.
 
 `count --drift auto` finds the delay and the starting rate together, so it takes no `--delay`. It
-then adjusts the rate, and never the delay, to keep the pairs in the middle of the window.
+then adjusts the rate, and never the delay, to keep the pairs in the middle of the window. These
+commands count the first example's a.tags against a B whose clock is fast:
 
-    ./tagmatch simulate b --drift 5ppm > b.tags
-    ./tagmatch count a.tags b.tags --drift auto --every 1s
+    ./tagmatch simulate b --drift 5ppm > fast.tags
+    ./tagmatch count a.tags fast.tags --drift auto --every 1s
 
-begins
+The output begins with these lines:
 
     delay: 123.399ns (peak 20018, runner-up 95)
     drift: 5.000115992ppm
     at 1 s: 976798 pairs in 0.976999876599 s usable, drift 4.99998987ppm
-
-### How `auto` finds the rate
-
-A *lag* is one of B's times minus one of A's. Against time, the pairs' lags lie on a line, whose
-slope gives the rate and whose height at time 0 is the delay.
-
-1. It takes samples of 64 clicks, 256, and so on up to about a million, as each is complete. A size
-   that took a lot of work is passed over for a while.
-2. In a sample it tries every slope in range, and takes the line with the most lags in a row of 8
-   bins. If that's too much work, or over 3 million lags, it tries the slopes nearest zero.
-3. It fits that line to the sample's pairs, and to as much of the next 20 ms as shows pairs too. The
-   line is refused if it's over five standard deviations from any whose rate and delay are in range.
-   Unless a run is about to end, so is one that spans under 10 ms and is unsure by over 10ppb.
-4. With B's times corrected for that rate, a delay has to stand out by the usual rule.
-5. It fits the line again to the pairs in that delay's window, in case there's another peak nearby.
-   In the first 16,384 clicks, a peak under 200 that doesn't fit in the window waits for more pairs.
-6. It extends the line back through the clicks before the sample, as far as they show pairs, and
-   takes the delay and the starting rate from that. If it sees earlier pairs bend away from the line,
-   because the rate has wandered, their time is skipped.
-
-After about a million clicks with no such line, that time is skipped, as it is without `--drift`.
-
-### How `auto` follows the rate
-
-- For each millisecond that has a click, it collects the lags near the line. They count as pairs
-  once a row of them is higher than chance would give once in 3 billion tries. A weak link takes
-  many milliseconds for that.
-- A row that's off the line may be another detector's peak. So it also has to lead the rows that are
-  nearer the line by five standard deviations, which takes at least 25 pairs.
-- The middle of those pairs updates an estimate of the line, by a Kalman filter. That reacts more
-  quickly if the pairs keep falling on one side.
-- The corrected clock then runs slightly off the estimated rate until it's back on the line. That
-  takes 10 to 100 ms, or as little as 1 ms if pairs would be lost. With no pairs, it then holds the
-  estimated rate.
-- The longer it has seen no pairs, the further from the line it looks, up to 10 us more than usual.
-
-Running totals come up to 3 ms of the streams later than they would otherwise.
 
 ### Measured limits of `auto`
 
@@ -223,6 +309,14 @@ No warning doesn't mean that no pairs were lost. The rule can miss:
   came on late.
 - A fade near the end of the runs, after the last whole block or partway through it.
 
+## Damage after a long rollover
+
+A dropped byte can look like a very long rollover. So if the first bad record begins at most 64 bytes
+after the start of a rollover record that by itself adds over an hour, `count` takes the stream as cut
+off just before the earliest such rollover. Bytes after an end record are a bad record here, but
+merely stopping early isn't. Counting waits for the bytes that decide this. The report of damage
+still names the bad record, and `dump` lists all that came before it.
+
 ## Limits
 
 - The format has no checksum, so a changed byte that leaves good records isn't reported as damage.
@@ -268,84 +362,59 @@ Watching for a fade takes up to about a microsecond for each tenth of a second t
 nothing for a silence. That shows only in very sparse runs: 35 days at one click a second took 0.7 s
 and 50 MB, or 2 s and 110 MB with a window so wide that all of its pairs came by chance.
 
-## What's proved
+## How `auto` finds the rate
 
-These proofs are about the code that `count` and `dump` run, vector code included. They hold for any
-bytes, wherever the reads end. src/reading.stet says what a stream's bytes mean, src/rules.stet says
-what has to be found in two runs, and the claim on `Session.counts` ties the program to both.
+Against time, the pairs' lags lie on a line, whose slope gives the rate and whose height at time 0 is
+the delay. src/rate_finder.stet has a function for each of these steps.
 
-The counts are proved for the delay and the rates that `count` uses. Nothing proves that it finds the
-right ones, or how much time it skips while it searches. With a wrong delay or rate, every rule below
-still holds, and yet nearly all of the true pairs may be missed. The limits above say where that's
-known to happen.
+1. It takes samples of 64 clicks, 256, and so on up to about a million, as each is complete. A size
+   that took a lot of work is passed over for a while.
+2. In a sample it tries every slope in range, and takes the line with the most lags in a row of 8
+   bins. If that's too much work, or over 3 million lags, it tries the slopes nearest zero.
+3. It fits that line to the sample's pairs, and to as much of the next 20 ms as shows pairs too. The
+   line is refused if it's over five standard deviations from any whose rate and delay are in range.
+   Unless a run is about to end, so is one that spans under 10 ms and is unsure by over 10ppb.
+4. With B's times corrected for that rate, a delay has to stand out by the usual rule.
+5. It fits the line again to the pairs in that delay's window, in case there's another peak nearby.
+   In the first 16,384 clicks, a peak under 200 that doesn't fit in the window waits for more pairs.
+6. It extends the line back through the clicks before the sample, as far as they show pairs, and
+   takes the delay and the starting rate from that. If it sees earlier pairs bend away from the line,
+   because the rate has wandered, their time is skipped.
 
-- **Decoding.** Each record gives one event, in order, with its exact time, its kind and its
-  detector, after any number of rollovers. That holds for a piece of a file that's decoded out of
-  order too.
-- **Damage.** A stream is refused just when it breaks the format or stops before its end record, and
-  `count` and `dump` exit with 0 only if neither happened. Its run then ends at the last good record,
-  or, only if it has a bad one, just before a rollover of over an hour. Which of those it is, by the
-  rule of 64 bytes, is only tested. The format has no checksum, so a changed byte that leaves good
-  records isn't noticed.
-- **The counts.** The final pairs by detector, usable time and usable clicks are exactly those of
-  the two whole runs, however they were cut into batches. In those counts:
-  - No click is in two pairs.
-  - Each pair is within the window, after the delay.
-  - Time that's lost at either station is excluded at both. It isn't usable time, and no pair has a
-    click in it or straddles it. All other time in which both stations were recording is usable,
-    apart from what the search for the delay skipped.
-  - No other choice of partners that keeps those three rules makes more pairs.
-- **Offsets.** With `--offset`, all of that holds for the runs with their clicks moved, as
-  src/shifting.stet says, and any drift is corrected afterward.
-  - Each click moves by exactly its own detector's offset, and nothing else moves. None is repeated,
-    and only those that end up outside the run are left out.
-  - Clicks that come to share a time stay in the order in which they were sent.
-  - A station whose offsets are all zero is counted just as it is with no `--offset`.
-  - With a known rate above zero, a click of B's that moves to -1 ps is counted at 0. That this is
-    where the rate rounds it to is only tested.
-- **Drift.** With `--drift`, all of that holds for B's run with its times corrected, as
-  src/correction.stet says, whichever rates are chosen and whenever they change.
-  - With a known rate, a time t becomes exactly t ÷ (1 + RATE), rounded up. If that would shrink a
-    loss to nothing, its end is put 1 ps later, and so is a loss or run's end that follows at once.
-  - B's corrected clock never runs backward. Between changes of rate it's within 1 ps of running
-    evenly, and at a change it goes on from the time that it had reached.
-- **Several cores.** Counting some stretches of time on other cores doesn't change the final counts,
-  as long as each core hands back the counts of the stretch that it was given. That it does is only
-  tested.
+After about a million clicks with no such line, that time is skipped, as it is without `--drift`.
 
-The proofs start once the bytes and the options have been read, and stop at the final counts, before
-they're printed. Nothing proves that `count` never panics or hangs.
+## How `auto` follows the rate
 
-## What's checked as it runs
+- For each millisecond that has a click, it collects the lags near the line. They count as pairs
+  once a row of them is higher than chance would give once in 3 billion tries. A weak link takes
+  many milliseconds for that.
+- A row that's off the line may be another detector's peak. So it also has to lead the rows that are
+  nearer the line by five standard deviations, which takes at least 25 pairs.
+- The middle of those pairs updates an estimate of the line, by a Kalman filter. That reacts more
+  quickly if the pairs keep falling on one side.
+- The corrected clock then runs slightly off the estimated rate until it's back on the line. That
+  takes 10 to 100 ms, or as little as 1 ms if pairs would be lost. With no pairs, it then holds the
+  estimated rate.
+- The longer it has seen no pairs, the further from the line it looks, up to 10 us more than usual.
 
-If one of these fails, the program stops.
+Running totals come up to 3 ms of the streams later than they would otherwise.
 
-- Each stretch's counts are added once and in order, and none is missing from the final counts.
-- Times fit in 124 bits, which it would take exabytes of rollovers to exceed.
+## Finding your way in the source
 
-## What's only tested
+| Job | Files in src/ |
+|-|-|
+| Reading the options and the streams, and printing | main, source, report |
+| Carrying one measurement from bytes to counts | session, station, marks, fading |
+| Decoding, and the rule for a long rollover | wire, decoder, leaps, track, clicks |
+| Applying offsets and correcting for drift | shifter, sorter, corrector, clock |
+| Pairing | matcher, merge |
+| Finding the delay | finder, histogram, lags, bins, slices |
+| Finding the rate, and following it | rate_finder, sweep, fit, lines, pilot, tracker, estimate |
+| Sharing the work among cores | files, board, pace, sharing |
+| Simulating | simulator, skew, encoder |
+| Saying what the proofs have to show | reading, rules, shifting, correction |
 
-- Reading the options and the files, and giving each station's bytes to its decoder once and in
-  order. That includes sharing out the work, with cores that finish in any order and reads that
-  fail. It also includes `--follow`: files that grow at random have to give the answer that they
-  give afterward.
-- The warning that the pairs have faded. On generated runs it has to be just what a plain version of
-  the rule gives, whatever the reads, the cores and `--every`.
-- Finding the delay, and how much time the search skips. The histogram and its peak are compared
-  with a plain version's. On generated runs, unrelated stations have to give no delay, and related
-  ones have to give nearly the pairs that the true delay does. With unequal cables, a delay has to
-  give at least 80% of what one of the true ones does.
-- That `--drift auto` keeps nearly all the pairs of steady clocks, on generated runs with early
-  losses, a second peak or a source that comes on late.
-- Where a long rollover cuts a damaged run off. On generated streams it has to be just where a plain
-  version of the rule says, whatever the reads and the cores.
-- Which rates `--drift auto` chooses, and that neither they nor the counts depend on the reads, the
-  cores or `--every`. slow/drift_speed.sh, which the gate doesn't run, checks the limits on time.
-- That with `--offset`, the delay, `auto`'s rates and the warning are those of streams that had the
-  new times. slow/offset_speed.sh, which the gate doesn't run either, checks the limit on time.
-- The running totals of `--every`, and each station's own `run`, `lost` and `clicks`.
-- Which problem and which byte a report of damage names.
-- The simulator, and what's printed.
-
-The tests also compare the counts with a plain model and a plain pairing on thousands of generated
-runs, which would show a mistake that the code shared with src/rules.stet.
+Tests are in the .tests files, and the scripts in test/ and slow/ run the built program. The tests
+compare the code with the slow versions in pairing.stet, model.tests, plain.tests and
+plain_search.tests, so keep those apart from it. NOTES.md has the rules that must always hold, and the
+finer ones that this page leaves out.

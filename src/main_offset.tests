@@ -1,8 +1,9 @@
 // These tests run the real main on stations whose detectors have offsets.
 import server/scenarios { run_command }
 import ./commands { count, with_files, with_run }
-import ./helpers { stream }
+import ./helpers { simulated, stream }
 import ./simulator { Settings }
+import ./span { Span }
 
 // B2 is 1.5 ns late.
 fn with_long_cable(scene: fn()) {
@@ -62,6 +63,17 @@ test "the delay is found from the new times" with scenarios {
     (before, after) = (count(""), count("--offset B0=5ns,B1=5ns,B2=5ns,B3=5ns"))
     expect before[0].starts_with("delay: 123.398ns ") and before[2] == "pairs: 19938"
     expect after[0].starts_with("delay: 118.398ns ") and after[2] == "pairs: 19938"
+  })
+}
+
+test "README's offsets bring back the pairs of late cables" with scenarios {
+  set_time_limit(120s)
+
+  late = Settings { delay: Span { picos: 124_900 } }
+  with_files(simulated(Settings {}, :a), simulated(late, :b), () => {
+    expect count("--delay 123.4ns")[1] == "pairs: 7771"
+    expect count("--delay 123.4ns --offset B0=1.5ns,B1=1.5ns,B2=1.5ns,B3=1.5ns")[1]
+      == "pairs: 982898"
   })
 }
 
