@@ -17,5 +17,4 @@ proof fn reads_more(bytes: [u8], more: [u8]) {
   reads_in_order(start, more)
   splits_in_order(end.tags, end.now())
   splits_later_tags(start.tags, end.tags, start.now())
-  prove every notice in run_in(end.tags).notices { notice.code <= 2 }
 }

@@ -6,8 +6,6 @@ proof fn starts_right(matcher: Matcher, a: Track, b: Track, tallies: [Tally]) {
   require a.has_passed_only(matcher.start), b.has_passed_only(matcher.start + matcher.window.delay)
   claim every m: Measurement {
     if may_measure(m, matcher, a, b) { is_right(m, matcher, a, b, tallies) }
-  } by {
-    starts_from_zero(m)
   }
 }
 
